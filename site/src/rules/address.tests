@@ -1,0 +1,53 @@
+fn resource(typed: Str) -> Text {
+  read_resource(typed, read_site("https://shop.example/a/b.html")).text()
+}
+
+test "a site may be typed without its scheme" {
+  expect read_site(" Shop.Example ") == Address { scheme: "https", host: "shop.example", path: "/" }
+  expect read_site("shop.example:8443/cart").text() == "https://shop.example:8443/cart"
+  expect read_site("localhost:3000").text() == "http://localhost:3000/"
+  expect read_site("127.0.0.1:3000").text() == "http://127.0.0.1:3000/"
+  expect read_site("127.example").text() == "https://127.example/"
+}
+
+test "a site has to be a web page" {
+  expect read_site("  ") fails :blank
+  expect read_site("data:text/html,hi") fails :not_a_site
+  expect read_site("https://") fails :malformed
+  expect read_site("my shop") fails :malformed
+  expect read_site("https://shop.example:99999") fails :malformed
+  expect read_site("münchen.example") fails :non_ascii_host
+  expect read_site("*.shop.example") fails :wildcard_host
+}
+
+test "the usual port is the same as no port" {
+  expect resource("HTTPS://CDN.example:443/A.js") == "https://cdn.example/A.js"
+  expect resource("http://cdn.example:443") == "http://cdn.example:443/"
+}
+
+test "a resource may be relative to the site" {
+  expect resource("/app.js") == "https://shop.example/app.js"
+  expect resource("logo.png") == "https://shop.example/a/logo.png"
+  expect resource("img/logo.png") == "https://shop.example/a/img/logo.png"
+  expect resource("../app.js") == "https://shop.example/app.js"
+  expect resource("//cdn.example/app.js") == "https://cdn.example/app.js"
+  expect resource("cdn.example/app.js") == "https://cdn.example/app.js"
+}
+
+test "a user name, a query or dots can't disguise where an address leads" {
+  expect resource("https://cdn.example@evil.example/") == "https://evil.example/"
+  expect resource("https://evil.example?.cdn.example/#/x") == "https://evil.example/"
+  expect resource("https://cdn.example/js/%2e%2e/secret.js") == "https://cdn.example/secret.js"
+  expect resource(`https://evil.example\@cdn.example/`) fails :malformed
+}
+
+test "a path has one spelling" {
+  expect resource("/%61pp.js") == "https://shop.example/app.js"
+  expect resource("/a b/é") == resource("/a%20b/%c3%a9")
+  expect resource("/a%2fb") == "https://shop.example/a%2Fb"
+}
+
+test "data: and blob: addresses have only a scheme" {
+  expect resource("data:image/svg+xml,<svg a='b c'/>") == "data:"
+  expect resource("blob:https://shop.example/1234") == "blob:"
+}
