@@ -1,0 +1,129 @@
+// Reads one entry of a directive, such as 'self' or https://*.cdn.example/js/.
+import ./address
+
+pub table Keyword          | word: Str {
+  unsafe_inline            | "unsafe-inline"
+  unsafe_eval              | "unsafe-eval"
+  wasm_unsafe_eval         | "wasm-unsafe-eval"
+  trusted_types_eval       | "trusted-types-eval"
+  unsafe_hashes            | "unsafe-hashes"
+  strict_dynamic           | "strict-dynamic"
+  report_sample            | "report-sample"
+  report_sha256            | "report-sha256"
+  report_sha384            | "report-sha384"
+  report_sha512            | "report-sha512"
+  inline_speculation_rules | "inline-speculation-rules"
+}
+
+pub type HostRule = any_host | subdomains_of(Text) | exactly(Text)
+pub type PortRule = any_port | usual | number(Int)
+
+// An entry that names a host. Its path is canonical, or empty if it has none.
+pub data Location { scheme: Text? = none, host: HostRule, port: PortRule = :usual, path: Text = "" }
+
+// Why a browser can't read an entry.
+pub type Flaw =
+  | unknown_keyword
+  | needless_quotes
+  | wrong_quotes
+  | bad_nonce
+  | bad_hash
+  | misplaced_wildcard
+  | bad_port
+  | bad_host
+
+pub type Source =
+  | star
+  | own_origin
+  | nothing
+  | scheme(Text)
+  | location(Location)
+  | keyword(Keyword)
+  | nonce(Text)
+  | hash(Text)
+  | invalid(Flaw)
+
+const host_bytes = ascii_set_where(c => c is 'a'..='z' | 'A'..='Z' | '0'..='9' | '-')
+const base64_bytes = ascii_set_where(c => host_bytes.has(c) or c is '+' | '/' | '_')
+const path_ends = ascii_set("?#")
+
+pub fn read_source(text: Str) -> Source {
+  if text == "*" { return :star }
+  if text.strip_prefix("'")?.strip_suffix("'") is some(word) { return read_quoted(word) }
+  if text.starts_with("'") or text.ends_with("'") or text.has('"') {
+    return :invalid(:wrong_quotes)
+  }
+
+  if text.strip_suffix(":") is some(scheme) and address.is_scheme(scheme) {
+    return :scheme(scheme.lower_ascii())
+  }
+
+  Source.location(read_location(text)) catch flaw { Source.invalid(flaw) }
+}
+
+fn read_quoted(word: Str) -> Source {
+  lower = word.lower_ascii()
+  if lower == "self" { return :own_origin }
+  if lower == "none" { return :nothing }
+  if Keyword.all.first_where(keyword => keyword.word == lower) is some(found) {
+    return :keyword(found)
+  }
+
+  if lower.starts_with("nonce-") {
+    value = word.cut('-').1 else ""
+    return if is_base64(value) { :nonce(value) } else { :invalid(:bad_nonce) }
+  }
+
+  if read_hash(word) is some(hash) { return :hash(hash) }
+  if word.has('.') or word.has(':') or word == "*" { return :invalid(:needless_quotes) }
+  :invalid(if lower.starts_with("sha") { :bad_hash } else { :unknown_keyword })
+}
+
+// Reads a hash such as sha256-…, and gives it one spelling, since base64 has two alphabets.
+pub fn read_hash(text: Str) -> Text? {
+  (written_algorithm, some(digest)) = text.cut('-') else return none
+  algorithm = written_algorithm.lower_ascii()
+  if algorithm is not "sha256" | "sha384" | "sha512" or not is_base64(digest) { return none }
+  "{algorithm}-{digest.cut('=').0.replace("-", "+").replace("_", "/")}"
+}
+
+fn is_base64(text: Str) -> Bool {
+  digits = text.trim_suffix("=").trim_suffix("=")
+  not digits.is_empty() and digits.bytes.all(c => base64_bytes.has(c))
+}
+
+fn read_location(text: Str) -> Location {
+  var scheme: Text? = none
+  var rest = text
+  if text.cut_text("://") is (before, some(after)) and address.is_scheme(before) {
+    scheme = before.lower_ascii()
+    rest = after
+  }
+
+  (authority, path) = rest.cut('/')
+  (host, port) = authority.cut(':')
+  Location {
+    scheme,
+    host: read_host(host.lower_ascii()),
+    port: if port is some(digits) { read_port(digits) } else { :usual },
+    path: path.map(written => address.canonical_path("/{written.cut_in(path_ends).0}")) else "",
+  }
+}
+
+fn read_host(text: Str) -> HostRule {
+  if text == "*" { return :any_host }
+  name = text.trim_prefix("*.")
+  if name.has('*') { fail Flaw.misplaced_wildcard }
+  if not is_host_name(name) { fail Flaw.bad_host }
+  if text.starts_with("*.") { :subdomains_of(name) } else { :exactly(name) }
+}
+
+fn is_host_name(text: Str) -> Bool {
+  labels = text.trim_suffix(".").split('.').list()
+  labels.all(label => not label.is_empty() and label.bytes.all(c => host_bytes.has(c)))
+}
+
+fn read_port(text: Str) -> PortRule {
+  if text == "*" { return :any_port }
+  :number(text.parse_digits(10) else fail Flaw.bad_port)
+}

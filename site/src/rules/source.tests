@@ -1,0 +1,46 @@
+test "keywords and schemes may be in any case, but a nonce keeps its own" {
+  expect read_source("'SELF'") == :own_origin
+  expect read_source("'none'") == :nothing
+  expect read_source("'Strict-Dynamic'") == :keyword(:strict_dynamic)
+  expect read_source("DATA:") == :scheme("data")
+  expect read_source("'NONCE-aB-c='") == :nonce("aB-c=")
+}
+
+test "a hash is the same in both alphabets of base64" {
+  expect read_source("'SHA256-a-b_c='") == :hash("sha256-a+b/c")
+  expect read_source("'sha256-a+b/c'") == :hash("sha256-a+b/c")
+}
+
+test "a location has up to four parts" {
+  expect read_source("CDN.example") == :location(Location { host: :exactly("cdn.example") })
+  expect read_source("*:*") == :location(Location { host: :any_host, port: :any_port })
+  expect read_source("HTTPS://*.cdn.example:8443/Js/%61/?v=1") == :location(Location {
+    scheme: "https",
+    host: :subdomains_of("cdn.example"),
+    port: :number(8443),
+    path: "/Js/a/",
+  })
+}
+
+test "a keyword without its quotes is a host" {
+  expect read_source("self") == :location(Location { host: :exactly("self") })
+}
+
+test "an entry that a browser can't read says what's wrong with it" {
+  expect read_source("'unsafe-inlne'") == :invalid(:unknown_keyword)
+  expect read_source("'https://cdn.example'") == :invalid(:needless_quotes)
+  expect read_source("'self") == :invalid(:wrong_quotes)
+  expect read_source(`"self"`) == :invalid(:wrong_quotes)
+  expect read_source("'") == :invalid(:wrong_quotes)
+  expect read_source(`'nonce-{random}'`) == :invalid(:bad_nonce)
+  expect read_source("'nonce-'") == :invalid(:bad_nonce)
+  expect read_source("'sha1-abcd'") == :invalid(:bad_hash)
+  expect read_source("*cdn.example") == :invalid(:misplaced_wildcard)
+  expect read_source("cdn.*.example") == :invalid(:misplaced_wildcard)
+  expect read_source("cdn.example:http") == :invalid(:bad_port)
+  expect read_source("my_cdn.example") == :invalid(:bad_host)
+  expect read_source("https://") == :invalid(:bad_host)
+  expect read_source("*.") == :invalid(:bad_host)
+}
+
+test "any text can be read" (text: Text) { _ = read_source(text) }
