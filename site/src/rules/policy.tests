@@ -1,0 +1,31 @@
+fn standings(text: Str, delivery: Delivery = Delivery {}) -> List<Standing> {
+  policy = read_policy(text, delivery: delivery)
+  List.filled_by(policy.directives.size, index => policy.standing(index))
+}
+
+test "directives are split at semicolons, and entries at any whitespace" {
+  policy = read_policy(" ;IMG-SRC\t'self'\n  data: ;; sandbox;")
+  expect policy.directives.map(it => it.text()) == ["IMG-SRC 'self' data:", "sandbox"]
+  expect policy.directives.map(it => it.name) == [:img_src, :sandbox]
+}
+
+test "only the first of a repeated directive counts, whatever its case" {
+  expect standings("img-src a; font-src b; IMG-SRC c; img-src")
+    == [:in_force, :in_force, :repeated, :repeated]
+}
+
+test "unknown, retired and garbled directives are ignored" {
+  expect standings("img_src a; script-src: b; prefetch-src c; font-src ‘self’")
+    == [:unknown, :unknown, :retired, :garbled]
+}
+
+test "some directives depend on how the policy is delivered" {
+  text = "frame-ancestors a; sandbox; upgrade-insecure-requests"
+  expect standings(text) == [:in_force, :in_force, :in_force]
+  expect standings(text, delivery: Delivery { is_meta_tag: true })
+    == [:not_for_meta_tags, :not_for_meta_tags, :in_force]
+  expect standings(text, delivery: Delivery { is_report_only: true })
+    == [:in_force, :not_for_report_only, :not_for_report_only]
+  expect standings("img-src a", delivery: Delivery { is_meta_tag: true, is_report_only: true })
+    == [:not_for_meta_tags]
+}
