@@ -1,0 +1,131 @@
+// Whether policies allow a request, and why.
+import ./address { Address }
+import ./kinds { Kind }
+import ./pattern { Pattern }
+import ./policy { Directive, Entry, Policy }
+
+pub data Request {
+  kind: Kind,
+  site: Address,
+  target: Address,
+  nonce: Text = "",
+  hashes: List<Text> = [],  // These come from the tag's integrity attribute.
+  is_added_by_script: Bool = false,
+  is_redirected: Bool = false,
+}
+
+// What one policy says about a request.
+pub table Ruling | allows: Bool {
+  unrestricted   | true
+  listed         | true
+  by_nonce       | true
+  by_hash        | true
+  by_trust       | true
+  not_listed     | false
+  needs_trust    | false
+  sandboxed      | false
+}
+
+// A report-only policy never blocks anything, so it has no say here.
+pub fn is_allowed(policies: [Policy], request: Request) -> Bool {
+  claim result == every policy in policies {
+    policy.delivery.is_report_only or ruling(policy, request).allows
+  }
+
+  blockers(policies, request).is_empty()
+}
+
+// The positions of the policies that block the request.
+pub fn blockers(policies: [Policy], request: Request) -> List<Size> {
+  claim every index in result { index < policies.size }
+  claim every index, policy in policies { result.has(index) == blocks(policy, request) }
+
+  var found = List<Size>()
+  for index, policy in policies {
+    if blocks(policy, request) { found.push(index) }
+  }
+
+  found
+}
+
+fn blocks(policy: Policy, request: Request) -> Bool {
+  not policy.delivery.is_report_only and not ruling(policy, request).allows
+}
+
+pub fn ruling(policy: Policy, request: Request) -> Ruling {
+  if is_sandboxed(policy, request.kind) { return :sandboxed }
+  index = kinds.governor(policy, request.kind) else return :unrestricted
+  judge(policy.directives[index], request)
+}
+
+pub fn judge(directive: Directive, request: Request) -> Ruling {
+  // An empty list, or one that only says 'none', lets nothing through.
+  claim if every entry in directive.entries { entry.source == :nothing } { not result.allows }
+
+  if request.kind is :script | :style and directive.has(:nonce(request.nonce)) { return :by_nonce }
+  if request.kind == :script and lists_all(directive, request.hashes) { return :by_hash }
+  if is_strict_dynamic(directive, request.kind) {
+    // Only a script can start a worker.
+    return if request.is_added_by_script or request.kind == :worker {
+      :by_trust
+    } else {
+      :needs_trust
+    }
+  }
+
+  if directive.entries.any(entry => admits(entry, request)) { :listed } else { :not_listed }
+}
+
+fn lists_all(directive: Directive, hashes: [Text]) -> Bool {
+  not hashes.is_empty() and hashes.all(hash => directive.has(:hash(hash)))
+}
+
+// With 'strict-dynamic', a script is trusted for how it was added and not for its address.
+pub fn is_strict_dynamic(directive: Directive, kind: Kind) -> Bool {
+  kind is :script | :worker | :inline_script | :event_handler
+    and directive.has(:keyword(:strict_dynamic))
+}
+
+pub fn admits(entry: Entry, request: Request) -> Bool {
+  pattern_for(entry, request) is some(found) and found.matches(request.target)
+}
+
+// Paths aren't compared after a redirect, or a page could use its policy to learn where one led.
+pub fn pattern_for(entry: Entry, request: Request) -> Pattern? {
+  found = try pattern.pattern_of(entry.source, request.site)
+  if request.is_redirected { Pattern { ..found, path: "" } } else { found }
+}
+
+// The word that a sandbox directive needs if it's to allow `kind`.
+pub table sandbox_permit(kind: Kind) -> Text? {
+  :script or :inline_script or :event_handler or :eval or :worker => "allow-scripts"
+  :form => "allow-forms"
+  else  => none
+}
+
+pub fn is_sandboxed(policy: Policy, kind: Kind) -> Bool {
+  index = policy.find(:sandbox) else return false
+  permit = sandbox_permit(kind) else return kind == :object
+  not policy.directives[index].entries.any(entry => entry.text.equals_no_case_ascii(permit))
+}
+
+// Once a kind's own directive is in force, the ruling comes from that directive alone. Nothing in
+// default-src is added to it.
+pub proof fn specific_replaces_default(policy: Policy, request: Request, step: Size, index: Size) {
+  spec chain = kinds.fallbacks(request.kind)
+
+  require step < chain.size and policy.find(chain[step]) == index
+  require every earlier in 0..step { policy.find(chain[earlier]) is none }
+
+  claim is_sandboxed(policy, request.kind)
+    or ruling(policy, request) == judge(policy.directives[index], request)
+}
+
+// However lax another policy is, it can't let through a request that these block.
+pub proof fn more_policies_never_allow_more(policies: [Policy], all: [Policy], request: Request) {
+  require every policy in policies {
+    any other in all { identical(other, policy) }
+  }
+
+  claim if is_allowed(all, request) { is_allowed(policies, request) }
+}
