@@ -1,0 +1,26 @@
+import ./helpers { request }
+import ./policy { read_policy }
+
+test "a secure page's images are upgraded, and its insecure scripts are mixed content" {
+  expect transport([], request(:image, "http://a.example")) == :upgraded_by_browser
+  expect transport([], request(:image, "http://192.0.2.1")) == :mixed_content
+  expect transport([], request(:script, "http://a.example")) == :mixed_content
+  expect transport([], request(:script, "http://localhost")) == :as_typed
+  expect transport([], request(:script, "https://a.example")) == :as_typed
+}
+
+test "one policy's upgrade-insecure-requests changes the address for them all" {
+  policies = [read_policy("script-src https:"), read_policy("upgrade-insecure-requests")]
+  expect as_sent(policies, request(:script, "http://a.example/a.js")).target.text()
+    == "https://a.example/a.js"
+  expect as_sent(policies, request(:connection, "ws://a.example:81")).target.text()
+    == "wss://a.example:81/"
+  expect as_sent(policies, request(:frame, "http://a.example:443")).target.text()
+    == "https://a.example/"
+}
+
+test "an embedding page has no path, and isn't upgraded" {
+  sent =
+    as_sent([read_policy("upgrade-insecure-requests")], request(:ancestor, "http://a.example/b"))
+  expect sent.target.text() == "http://a.example/"
+}
