@@ -10,7 +10,7 @@ pub type AddressError = blank | malformed | non_ascii_host | wildcard_host | not
 const letters = ascii_set_where(c => c is 'a'..='z' | 'A'..='Z')
 const scheme_bytes = ascii_set_where(c => c is 'a'..='z' | 'A'..='Z' | '0'..='9' | '+' | '-' | '.')
 const host_ends = ascii_set("/?#")
-const plain_path_bytes = ascii_set_where(c => scheme_bytes.has(c) or "_~!$&()*=:@".has(c))
+const plain_path_bytes = ascii_set_where(c => scheme_bytes.has(c) or "/_~!$&()*=:@".has(c))
 
 // None of these is a top-level domain, so "logo.png" can only be a file.
 const file_extensions: List<Text> = [
@@ -35,13 +35,10 @@ pub fn is_scheme(text: Str) -> Bool {
   text.size > 0 and letters.has(text[0]) and text.bytes.all(c => scheme_bytes.has(c))
 }
 
-// Gives each character one spelling, so that /%61pp.js equals /app.js. An escaped slash stays
-// escaped, since it doesn't end a folder's name.
+// Gives each character one spelling, so that /%61pp.js equals /app.js. Like Chromium, and unlike
+// the standard, this takes an escaped slash for a plain one.
 pub fn canonical_path(path: Str) -> Text {
-  path.split('/')
-    .list()
-    .map(part => part.percent_decode_lenient().percent_encode(keep: plain_path_bytes))
-    .join("/")
+  path.percent_decode_lenient().percent_encode(keep: plain_path_bytes)
 }
 
 pub fn Address.port_in_use(self) -> Int? {

@@ -44,7 +44,7 @@ test "a user name, a query or dots can't disguise where an address leads" {
 test "a path has one spelling" {
   expect resource("/%61pp.js") == "https://shop.example/app.js"
   expect resource("/a b/é") == resource("/a%20b/%c3%a9")
-  expect resource("/a%2fb") == "https://shop.example/a%2Fb"
+  expect resource("/a%2fb") == "https://shop.example/a/b"
 }
 
 test "data: and blob: addresses have only a scheme" {

@@ -44,10 +44,12 @@ fn own_origin(site: Address) -> Pattern {
 }
 
 // Browsers let http://a.example:80 match https://a.example:443, just as if it named no port.
+// With a port such as 8080, Chromium holds an entry to its own scheme.
 fn located(location: Location, scheme: Str) -> Pattern {
   names_usual_port = location.port is :number(port) and address.usual_port(scheme) == port
+  can_upgrade = names_usual_port or location.port is :usual | :any_port | :number(443)
   Pattern {
-    schemes: with_secure_twin(scheme),
+    schemes: if can_upgrade { with_secure_twin(scheme) } else { [scheme] },
     host: location.host,
     port: if names_usual_port { :usual } else { location.port },
     path: location.path,

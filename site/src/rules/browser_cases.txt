@@ -1,0 +1,110 @@
+# What Chromium does. verdict.tests holds the rules to this list, and slow/chromium.mjs holds
+# Chromium to it. A line is: outcome | kind | policy | address | how the request is made.
+
+site https://shop.example
+allowed | image | default-src 'self' | https://shop.example/a
+blocked | image | default-src 'self' | https://www.shop.example/a
+blocked | image | default-src 'self' | https://shop.example:8443/a
+blocked | image | default-src 'self'; img-src a.example | https://shop.example/a
+blocked | image | default-src *; img-src | https://shop.example/a
+blocked | image | img-src a.example; IMG-SRC b.example | https://b.example/a
+allowed | image | img-src a.example; img-src 'none' | https://a.example/a
+blocked | image | img-src a.example, img-src b.example | https://a.example/a
+allowed | image | img-src a.example, default-src https: | https://a.example/a
+allowed | image | img-src 'none' a.example | https://a.example/a
+blocked | image | img-src *.a.example | https://a.example/a
+blocked | image | img-src *.a.example | https://ba.example/a
+allowed | image | img-src *.A.example | https://c.b.a.example/a
+blocked | image | img-src *a.example | https://ba.example/a
+blocked | image | img-src a_b.example | https://a_b.example/a
+blocked | image | img-src a.example | https://a.example./a
+allowed | image | img-src a.example. | https://a.example./a
+allowed | image | img-src 192.0.2.1 | https://192.0.2.1/a
+blocked | image | img-src self | https://shop.example/a
+blocked | image | img-src 'a.example' | https://a.example/a
+allowed | image | img-src ‘self’ | https://a.example/a
+allowed | image | img-src ‘self’; img-src 'none' | https://a.example/a
+allowed | image | img-src: 'none' | https://a.example/a
+allowed | image | img-src * | https://a.example:8443/a
+blocked | image | img-src https://* | https://a.example:8443/a
+allowed | image | img-src a.example:* | https://a.example:8443/a
+allowed | image | img-src a.example:443 | https://a.example/a
+blocked | image | img-src a.example:8443 | https://a.example/a
+blocked | image | img-src a.example:80 | https://a.example/a
+allowed | image | img-src http: | https://a.example:8443/a
+allowed | image | img-src http://a.example | https://a.example/a
+allowed | image | img-src http://a.example:80 | https://a.example/a
+allowed | image | img-src http://a.example:443 | https://a.example/a
+allowed | image | img-src http://a.example:* | https://a.example:8443/a
+blocked | image | img-src http://a.example:8443 | https://a.example:8443/a
+allowed | image | img-src https://a.example | http://a.example/a
+blocked | image | img-src * | data:image/png,a
+allowed | image | img-src data: | data:image/png,a
+allowed | image | img-src data://* | data:image/png,a
+blocked | image | img-src * 'self' | blob:https://shop.example/1
+allowed | image | img-src blob: | blob:https://shop.example/1
+allowed | image | img-src a.example/b/ | https://a.example/b/c/d?e
+blocked | image | img-src a.example/b/ | https://a.example/b
+blocked | image | img-src a.example/b | https://a.example/b/c
+blocked | image | img-src a.example/b | https://a.example/B
+allowed | image | img-src a.example/%62?c | https://a.example/b?d
+blocked | image | img-src a.example/b/ | https://a.example/b/../c
+allowed | image | img-src a.example/b/ | https://a.example/b%2Fc
+allowed | image | img-src 'self' a.example/b/ | https://a.example/c | redirected
+blocked | image | img-src 'self' a.example/b/ | https://b.example/b/ | redirected
+allowed | image | default-src 'self' 'strict-dynamic' | https://shop.example/a
+allowed | script | script-src https:; upgrade-insecure-requests | http://a.example/a
+allowed | script | script-src 'none'; script-src-elem a.example | https://a.example/a
+allowed | script | script-src 'nonce-abc' | https://a.example/a | nonce abc
+blocked | script | script-src 'nonce-abc' | https://a.example/a | nonce ABC
+allowed | script | script-src 'nonce-abc' a.example | https://a.example/a
+blocked | script | script-src 'strict-dynamic' a.example | https://a.example/a
+allowed | script | script-src 'strict-dynamic' | https://a.example/a | added
+allowed | script | default-src 'strict-dynamic' | https://a.example/a | added
+blocked | script | script-src 'self' | https://a.example/a | added
+allowed | script | script-src 'sha256-47DEQpj8HBSa-_TImW-5JCeuQeRkm5NMpJWZG3hSuFU=' | https://a.example/a | integrity sha256-47DEQpj8HBSa+/TImW+5JCeuQeRkm5NMpJWZG3hSuFU=
+blocked | script | script-src 'sha256-47DEQpj8HBSa+/TImW+5JCeuQeRkm5NMpJWZG3hSuFU=' | https://a.example/a
+allowed | style | default-src 'nonce-abc' | https://a.example/a | nonce abc
+blocked | style | style-src *; style-src-elem 'self' | https://a.example/a
+blocked | font | default-src *; font-src 'self' | https://a.example/a
+blocked | media | default-src 'self' | https://a.example/a
+allowed | connection | connect-src 'self' | wss://shop.example/a
+allowed | connection | connect-src * | wss://a.example/a
+blocked | connection | connect-src a.example | wss://a.example/a
+blocked | connection | connect-src https: | wss://a.example/a
+allowed | connection | connect-src ws://a.example | wss://a.example/a
+blocked | connection | connect-src wss://a.example | https://a.example/a
+allowed | frame | default-src 'none'; child-src a.example | https://a.example/a
+blocked | frame | child-src a.example; frame-src 'self' | https://a.example/a
+blocked | frame | frame-src a.example/b/ | https://a.example/a
+allowed | frame | frame-src https:; upgrade-insecure-requests | http://a.example/a
+blocked | worker | default-src 'self'; script-src a.example | https://shop.example/a
+allowed | worker | script-src 'none'; child-src 'self' | https://shop.example/a
+allowed | worker | script-src 'strict-dynamic' | https://shop.example/a
+allowed | worker | worker-src 'strict-dynamic' | https://shop.example/a
+blocked | object | default-src 'self' | https://a.example/a
+allowed | form | default-src 'none' | https://a.example/a
+blocked | form | form-action 'self' | https://a.example/a
+allowed | form | form-action https:; upgrade-insecure-requests | http://a.example/a
+allowed | base | default-src 'none' | https://a.example/a
+blocked | base | base-uri 'self' | https://a.example/a
+allowed | ancestor | default-src 'none' | https://a.example/a
+allowed | ancestor | frame-ancestors a.example | https://a.example/a
+blocked | ancestor | frame-ancestors a.example/a | https://a.example/a
+blocked | ancestor | frame-ancestors 'self' | https://a.example/a
+
+site http://shop.example
+allowed | image | img-src 'self' | https://shop.example/a
+allowed | image | img-src a.example | http://a.example/a
+allowed | image | img-src a.example | https://a.example/a
+blocked | image | img-src a.example:8443 | https://a.example:8443/a
+blocked | image | img-src https://a.example | http://a.example/a
+allowed | connection | connect-src 'self' | ws://shop.example/a
+allowed | connection | connect-src 'self' | wss://shop.example/a
+
+site http://shop.example:3000
+allowed | image | img-src 'self' | http://shop.example:3000/a
+blocked | image | img-src 'self' | http://shop.example/a
+allowed | image | img-src 'self' | https://shop.example:3000/a
+blocked | image | img-src shop.example | http://shop.example:3000/a
+allowed | connection | connect-src 'self' | ws://shop.example:3000/a
