@@ -1,0 +1,41 @@
+import ./helpers { shop }
+import ./paste
+
+fn row_for(text: Str, kind: Kind) -> Row {
+  policies = paste.read_paste(text).policies
+  row(kind, policies, policies.map(each => review.review_policy(each, shop)), shop)
+}
+
+test "a directive reaches as far as its widest entry that counts" {
+  expect row_for("img-src 'self' data:", :image).reach == :listed
+  expect row_for("img-src 'self' https:", :image).reach == :any_host
+  expect row_for("img-src 'unsafe-inline'", :image).reach == :blocked
+  expect row_for("img-src 'self'", :font).reach == :unrestricted
+  expect row_for("script-src https: 'nonce-a' 'strict-dynamic'", :script).reach == :marked
+  expect row_for("script-src https: 'nonce-a' 'strict-dynamic'", :worker).reach == :trusted
+  expect row_for("script-src *; sandbox", :script).reach == :blocked
+}
+
+test "inline code needs a keyword, a nonce or a hash" {
+  expect row_for("default-src *", :inline_script).reach == :blocked
+  expect row_for("default-src 'unsafe-inline'", :event_handler).reach == :all_allowed
+  expect row_for("default-src 'unsafe-inline'", :eval).reach == :blocked
+  expect row_for("default-src 'unsafe-eval'", :eval).reach == :all_allowed
+  expect row_for("default-src 'unsafe-inline' 'nonce-a'", :inline_style).reach == :marked
+  expect row_for("default-src 'unsafe-inline' 'nonce-a'", :style_attribute).reach == :blocked
+  expect row_for("default-src 'sha256-a'", :event_handler).reach == :blocked
+  expect row_for("default-src 'sha256-a' 'unsafe-hashes'", :event_handler).reach == :marked
+}
+
+test "a row has the reach of the strictest policy that's enforced" {
+  expect row_for("img-src *, img-src 'self', font-src 'none'", :image).reach == :listed
+  expect row_for("Content-Security-Policy-Report-Only: img-src 'none'", :image).reach
+    == :unrestricted
+}
+
+test "a row lists an ignored directive only if the fallbacks get that far" {
+  text = "default-src a; default-src b; img-src c; img-src d"
+  expect row_for(text, :image).treatments[0].ignored.map(it => it.directive.text()) == ["img-src d"]
+  expect row_for(text, :font).treatments[0].ignored.map(it => it.directive.text())
+    == ["default-src b"]
+}
