@@ -5,20 +5,20 @@ import ./policy { Policy }
 // A kind that has no address is code that's written in the page itself.
 pub table Kind    | plural: Str        | singular: Str     | has_address: Bool {
   script          | "Scripts"          | "script"          | true
-  inline_script   | "Inline scripts"   | "inline script"   | false
-  event_handler   | "Event handlers"   | "event handler"   | false
-  eval            | "eval()"           | "call of eval()"  | false
   style           | "Stylesheets"      | "stylesheet"      | true
-  inline_style    | "Inline styles"    | "inline style"    | false
-  style_attribute | "Style attributes" | "style attribute" | false
   image           | "Images"           | "image"           | true
+  frame           | "Frames"           | "frame"           | true
+  connection      | "Connections"      | "connection"      | true
   font            | "Fonts"            | "font"            | true
   media           | "Audio and video"  | "media file"      | true
-  connection      | "Connections"      | "connection"      | true
-  frame           | "Frames"           | "frame"           | true
   worker          | "Workers"          | "worker"          | true
   manifest        | "Manifests"        | "manifest"        | true
   object          | "Objects"          | "object"          | true
+  inline_script   | "Inline scripts"   | "inline script"   | false
+  event_handler   | "Event handlers"   | "event handler"   | false
+  eval            | "eval()"           | "call of eval()"  | false
+  inline_style    | "Inline styles"    | "inline style"    | false
+  style_attribute | "Style attributes" | "style attribute" | false
   form            | "Form targets"     | "form target"     | true
   base            | "Base addresses"   | "base address"    | true
   ancestor        | "Embedding pages"  | "embedding page"  | true
@@ -69,7 +69,8 @@ pub fn governor(policy: Policy, kind: Kind) -> Size? {
   none
 }
 
-// The kinds that the directive at `index` governs.
-pub fn governed_by(policy: Policy, index: Size) -> List<Kind> {
-  Kind.all.filter(kind => governor(policy, kind) == index)
+// The fallbacks that a browser looks for, up to the one that it `found`.
+pub fn consulted(kind: Kind, found: Name?) -> List<Name> {
+  chain = fallbacks(kind)
+  if chain.find_where(name => name == found) is some(last) { chain[..last + 1] } else { chain }
 }

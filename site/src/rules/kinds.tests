@@ -24,8 +24,8 @@ test "eval() and event handlers pass over script-src-elem" {
 }
 
 test "default-src governs all but forms, base addresses and embedding pages" {
-  governed = governed_by(read_policy("default-src 'none'"), 0)
-  expect Kind.all.filter(kind => not governed.has(kind)) == [:form, :base, :ancestor]
+  parsed = read_policy("default-src 'none'")
+  expect Kind.all.filter(kind => governor(parsed, kind) is none) == [:form, :base, :ancestor]
 }
 
 test "a garbled directive leaves the fallback in charge" {

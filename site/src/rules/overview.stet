@@ -48,10 +48,9 @@ pub fn row(kind: Kind, policies: [Policy], reviews: [List<Review>], site: Addres
 }
 
 fn treatment(kind: Kind, policy: Policy, reviews: [Review]) -> Treatment {
-  governing = reviews.first_where(each => each.by_kind.has(kind))
+  governing: read Review? = reviews.first_where(each => each.by_kind.has(kind))
   governor = governing?.directive.name
-  chain = kinds.fallbacks(kind)
-  consulted = chain.first_items((chain.find_where(name => name == governor) else chain.size) + 1)
+  consulted = kinds.consulted(kind, governor)
   Treatment {
     governor,
     findings: governing?.by_kind.get(kind) else [],

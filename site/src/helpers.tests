@@ -1,0 +1,7 @@
+import test_tabs { BrowserTab, open_tab }
+
+pub fn open_with(policy: Str) -> BrowserTab {
+  tab = open_tab("/")
+  tab.type("Policy", policy)
+  tab
+}

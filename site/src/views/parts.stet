@@ -1,0 +1,51 @@
+// Small views that several panels share.
+import ../rules/review { Finding, Review }
+import ./wording
+
+table Mark  | label: Str    | tone: Literal {
+  plain     | "In effect"   | "success"
+  redundant | "Redundant"   | "warning"
+  ignored   | "Ignored"     | "danger"
+  slip      | "Likely slip" | "primary"
+}
+
+fn mark_for(finding: Finding) -> Mark {
+  if finding.slip is not none { return :slip }
+  if finding.status.is_redundant() { return :redundant }
+  if finding.status.is_ignored() { :ignored } else { :plain }
+}
+
+pub view Prose(text: Str) {
+  for index, piece in text.split_text("`") key index {
+    if index % 2 == 1 { <code>{piece}</code> } else { {piece} }
+  }
+}
+
+// A directive's entries, and a note for each that doesn't do what it seems to.
+pub view Entries(findings: [Finding]) {
+  <div class="entries">
+    for index, finding in findings key index {
+      <code class="entry" data-mark={mark_for(finding)}>{finding.text}</code>
+    }
+  </div>
+  for index, finding in findings.filter(each => each.is_notable()) key index {
+    <Note mark={mark_for(finding)}><Prose text={wording.finding(finding)}/></Note>
+  }
+}
+
+pub view IgnoredDirective(review: Review) {
+  <Note mark={:ignored}>
+    <del><code>{review.directive.text()}</code></del> " "
+    <Prose text={wording.standing(review.standing)}/>
+  </Note>
+}
+
+view Note(mark: Mark, children: view()) {
+  <p class="note"><b class={mark.tone}>{mark.label}</b> " " <span>children()</span></p>
+}
+
+pub view PolicyName(index: Int, is_report_only: Bool) {
+  <span class="badge hue-{index % 6 + 1}">
+    "Policy {index + 1}" if is_report_only { ", report only" }
+  </span>
+}

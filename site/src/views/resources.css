@@ -1,0 +1,25 @@
+.resources :global(td) { padding-block: 0.7rem; vertical-align: top }
+
+.strays { margin-bottom: 1rem }
+
+strong { font-weight: 600 }
+.example { display: block; color: var(--muted-foreground); font-size: 0.75rem; font-weight: 400 }
+.remark { margin: 0.1rem 0; color: var(--muted-foreground); font-size: 0.8125rem }
+
+.treatment { display: grid; grid-template-columns: 11rem minmax(0, 1fr); gap: 0.4rem 0.75rem }
+
+.treatment + .treatment {
+  margin-top: 0.6rem;
+  padding-top: 0.6rem;
+  border-top: 1px dashed var(--border);
+}
+
+.fallbacks { margin: 0; padding: 0; list-style: none; color: var(--muted-foreground) }
+.fallbacks li { margin: 0; white-space: nowrap }
+.fallbacks li + li::before { content: "↳ " / ""; color: var(--muted-foreground) }
+.fallbacks small { font-size: 0.6875rem; font-style: italic }
+.governor code { color: var(--primary-text); font-weight: 700 }
+
+@container (max-width: 52rem) {
+  .treatment { grid-template-columns: minmax(0, 1fr) }
+}

@@ -1,0 +1,89 @@
+// The page's sentences about policies. `Prose` draws whatever is between backticks as code.
+import ../rules/address { AddressError }
+import ../rules/kinds { Kind }
+import ../rules/policy { Standing }
+import ../rules/review { Finding, Status }
+import ../rules/slips { Slip }
+import ../rules/source { Flaw }
+import ../rules/verdict
+
+pub table kind_example(kind: Kind) -> Str {
+  :script          => "<script src>"
+  :inline_script   => "<script>…</script>"
+  :event_handler   => `onclick="…"`
+  :eval            => "new Function()"
+  :style           => "<link>, @import"
+  :inline_style    => "<style>…</style>"
+  :style_attribute => `style="…"`
+  :image           => "<img>, url()"
+  :font            => "@font-face"
+  :media           => "<audio>, <video>"
+  :connection      => "fetch(), WebSocket"
+  :frame           => "<iframe>"
+  :worker          => "new Worker()"
+  :manifest        => `rel="manifest"`
+  :object          => "<object>, <embed>"
+  :form            => "<form action>"
+  :base            => "<base href>"
+  :ancestor        => "who may frame you"
+}
+
+pub table address_error(error: AddressError) -> Str {
+  :blank          => "Type an address, such as `https://shop.example`."
+  :malformed      => "That isn't a web address. Check its host and its port."
+  :non_ascii_host => "Write the host in its `xn--` form, as a policy has to."
+  :wildcard_host  => "Type a real address, with no `*` in its host."
+  :not_a_site     => "A site's address begins with `https://` or `http://`."
+}
+
+pub table standing(reason: Standing) -> Str {
+  :in_force            => "It's in force."
+  :repeated            => "It repeats an earlier directive, and only the first counts."
+  :unknown             => "This isn't the name of a known directive. Check its spelling, and that it has no colon."
+  :retired             => "Browsers no longer read this directive."
+  :garbled             => "It has a character that isn't plain ASCII, such as a curly quote or a no-break space, so all of it is dropped."
+  :not_for_meta_tags   => "This works in a header, but not in a `<meta>` tag."
+  :not_for_report_only => "This has no effect in a report-only policy."
+}
+
+pub fn sandbox(kind: Kind) -> Text {
+  permit = verdict.sandbox_permit(kind) else return "The `sandbox` directive blocks all of these."
+  "The `sandbox` directive blocks all of these, since it doesn't say `{permit}`."
+}
+
+// A slip comes first, since it's what its author would most want to know.
+pub fn finding(found: Finding) -> Text {
+  if found.slip is some(likely) { return "`{found.text}` {slip(likely, found.text)}" }
+  "`{found.text}` {status(found.status)}"
+}
+
+table status(reason: Status) -> Text {
+  :in_effect                   => "is in effect."
+  :duplicate                   => "is already in the list."
+  :covered_by(wider)           => "is already covered by `{wider}`."
+  :invalid(cause)              => "can't be read. {flaw(cause)}"
+  :none_among_others           => "counts only when it's the sole entry."
+  :meaningless_here            => "has no effect in this directive."
+  :set_aside_by_nonce_or_hash  => "is turned off by the nonce or hash beside it. Only very old browsers use it."
+  :set_aside_by_strict_dynamic => "is turned off by `'strict-dynamic'`. Only old browsers use it."
+  :superseded                  => "is never reached, since more specific directives govern all that it applies to."
+}
+
+table flaw(cause: Flaw) -> Str {
+  :unknown_keyword    => "There's no such keyword."
+  :needless_quotes    => "Hosts and schemes take no quotes."
+  :wrong_quotes       => "A keyword takes a single quote on each side, and a host takes none."
+  :bad_nonce          => "A nonce has to be base64. If this is a placeholder, paste the header as it's sent."
+  :bad_hash           => "A hash is sha256, sha384 or sha512, then a dash and base64."
+  :misplaced_wildcard => "A `*` can only be the whole first part of a host, as in `*.example.com`."
+  :bad_port           => "A port is a number or `*`."
+  :bad_host           => "A host has only letters, digits and dashes, with dots between its parts."
+}
+
+table slip(likely: Slip, entry: Str) -> Text {
+  :missing_quotes    | _ => "is read as the name of a host. You probably meant `'{entry}'`, in quotes."
+  :missing_semicolon | _ => "is read as the name of a host. A semicolon is probably missing before it."
+  :missing_colon     | _ => "is read as the name of a host. You probably meant `{entry}:`, with a colon."
+  :wildcard_in_path  | _ => "has a `*` in its path, which is no wildcard there. End a folder with `/`."
+  :has_query         | _ => "is read without its query or fragment, so it allows any."
+}
