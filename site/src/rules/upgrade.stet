@@ -24,16 +24,21 @@ pub fn transport(policies: [Policy], request: Request) -> Transport {
   }
 }
 
+// The request that a report-only policy sees, which is before any upgrade.
+pub fn as_reported(take request: Request) -> Request {
+  // A framed page is only told the origin of the page round it.
+  if request.kind == :ancestor and not request.target.host.is_empty() { request.target.path = "/" }
+  request
+}
+
 // The request that the policies are enforced on.
 pub fn as_sent(policies: [Policy], request: Request) -> Request {
-  var target = request.target
-  if transport(policies, request) is :upgraded_by_policy | :upgraded_by_browser {
-    target = secured(target)
+  is_upgraded = transport(policies, request) is :upgraded_by_policy | :upgraded_by_browser
+  if is_upgraded {
+    Request { ..request, target: secured(request.target) }
+  } else {
+    as_reported(request)
   }
-
-  // A framed page is only told the origin of the page round it.
-  if request.kind == :ancestor and not target.host.is_empty() { target.path = "/" }
-  Request { ..request, target }
 }
 
 fn secured(target: Address) -> Address {
