@@ -47,4 +47,5 @@ code {
   .page > main { padding: 1rem 1rem 3rem }
 }
 
-.lead { margin: 0 0 1rem; color: var(--muted-foreground) }
+.panel { padding-top: 1.25rem }
+.lead { color: var(--muted-foreground) }

@@ -1,15 +1,54 @@
 import icons { Icon }
+import widgets/tabs
 import ./reader
+import ./rules/kinds { Kind }
+import ./tester { Question }
+import ./views/answer { Answer }
+import ./views/question { QuestionForm }
 import ./views/inputs { Inputs }
 import ./views/resources { Resources }
+
+table Panel | label: Str {
+  resources | "By resource"
+  tester    | "Test an address"
+}
+
+var panel = Panel.resources
+
+fn open_tester(kind: Kind) {
+  tester.set_question(Question { ..tester.question, kind })
+  @panel = :tester
+  Window.focus("resource")
+}
 
 view Page() {
   <div class="page">
     <aside aria-label="Your policy"><Inputs/></aside>
     <main>
-      if reader.policies.is_empty() { <NoPolicy/> } else { <Resources/> }
+      if reader.policies.is_empty() { <NoPolicy/> } else { <Panels/> }
     </main>
   </div>
+}
+
+view Panels() {
+  <tabs.Tabs
+    id="panels"
+    aria-label="Views"
+    items={Panel.all}
+    selected={@panel}
+    on.select={@panel = value}
+  >
+    view label(each) { {each.label} }
+  </tabs.Tabs>
+  <tabs.Panel id="panels" class="stack panel">
+    match @panel {
+      :resources => <Resources on.test={open_tester(value)}/>
+      :tester => {
+        <QuestionForm/>
+        <Answer/>
+      }
+    }
+  </tabs.Panel>
 }
 
 view NoPolicy() {

@@ -1,5 +1,5 @@
 // Policies to try the page with. The first is there on a first visit.
-pub data Example { title: Text, site: Text, pasted: Text }
+pub data Example { title: Text, site: Text, pasted: Text, address: Text }
 
 pub const inherited = Example {
   title: "A policy that grew over the years",
@@ -13,4 +13,5 @@ pub const inherited = Example {
     object-src 'none';
     script-src https://stats.example
     """,
+  address: "https://cdn.example/app.js",
 }

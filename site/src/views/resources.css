@@ -1,7 +1,6 @@
 .resources :global(td) { padding-block: 0.7rem; vertical-align: top }
 
-.strays { margin-bottom: 1rem }
-
+.link { display: block; margin-top: 0.25rem; font-size: 0.75rem }
 strong { font-weight: 600 }
 .example { display: block; color: var(--muted-foreground); font-size: 0.75rem; font-weight: 400 }
 .remark { margin: 0.1rem 0; color: var(--muted-foreground); font-size: 0.8125rem }

@@ -18,7 +18,7 @@ table tone(reach: Reach) -> Literal {
   :blocked                                   => "muted"
 }
 
-pub view Resources() {
+pub view Resources(on.test: Kind) {
   live columns = [
     data_table.column("kind", "Resource", sortable: false, width: 176),
     data_table.column(
@@ -44,18 +44,31 @@ pub view Resources() {
   </p>
   <Strays/>
   <data_table.Table table={@table} label="Rules by resource" class="resources in-pane">
-    view cell(line, field) { <Cell row={reader.rows[Int(line.kind)]} field={field}/> }
+    view cell(line, field) {
+      <Cell row={reader.rows[Int(line.kind)]} field={field} on.test={on.test(line.kind)}/>
+    }
   </data_table.Table>
 }
 
-view Cell(row: Row, field: Str) {
+view Cell(row: Row, field: Str, on.test) {
   <div data-kind={row.kind}>
     match field {
       "kind" => {
         <strong>{row.kind.plural}</strong>
         <code class="example">{wording.kind_example(row.kind)}</code>
       }
-      "reach" => <span class="reach badge {tone(row.reach)}">{row.reach.label}</span>
+      "reach" => {
+        <span class="reach badge {tone(row.reach)}">{row.reach.label}</span>
+        if row.kind.has_address {
+          <button
+            class="link"
+            aria-label="Test an address for {row.kind.plural.lower_ascii()}"
+            on.click={on.test()}
+          >
+            "Test an address"
+          </button>
+        }
+      }
       else => {
         for index, treatment in row.treatments key index {
           <PolicyRules index={index} kind={row.kind} treatment={treatment}/>

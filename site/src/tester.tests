@@ -1,0 +1,101 @@
+import test_tabs { BrowserTab, css, open_tab }
+import ./helpers { open_with }
+
+with test_tabs
+
+fn ask_about(policy: Str, typed: Str) -> BrowserTab {
+  tab = open_with(policy)
+  tab.click("Test an address for scripts")
+  tab.type("Resource address", typed)
+  tab
+}
+
+fn headline(tab: BrowserTab) -> Text { tab.texts(css(".verdict h2")).join("") }
+
+test "the example's script is tested against each entry, part by part" {
+  tab = open_tab("/")
+  tab.click("Test an address for scripts")
+  expect tab.is_focused("Resource address")
+  expect headline(tab) == "This script is blocked"
+  expect tab.texts(css(".verdict dd")) == ["https", "cdn.example", "443", "/app.js"]
+  expect tab.texts(css(".chain")) == ["script-src-elem → script-src"]
+  expect tab.texts(css(".clue"))
+    == ["*.cdn.example matches only subdomains, and never cdn.example itself."]
+  expect tab.texts(css(".check")).chunks(4).list().map(row => row.join(" ")) == [
+    "✓ https, wss ✗ shop.example ✓ default ✓ any",
+    "✓ https ✗ under cdn.example ✓ default ✓ any",
+    "✓ https ✗ js.cdn.example ✓ default ✓ any",
+    "✓ https ✗ pay.example ✓ default ✗ in /v3/",
+  ]
+
+  tab.type("Resource address", "js.cdn.example/app.js")
+  expect headline(tab) == "This script is allowed"
+  expect tab.texts(css(".matching")) == ["*.cdn.example", "js.cdn.example"]
+  tab.type("Kind", "Frames")
+  expect headline(tab) == "This frame is blocked"
+  expect tab.texts(css(".reason")) == ["No entry of child-src matches it."]
+}
+
+test "the verdict names the policies that block" {
+  tab = ask_about(
+    "default-src *, script-src a.example, script-src a.example b.example",
+    "c.example",
+  )
+  expect headline(tab) == "This script is blocked by policy 2 and policy 3"
+  tab.type("Resource address", "b.example")
+  expect tab.texts(css(".working h3"))
+    == ["Policy 1 allows it", "Policy 2 blocks it", "Policy 3 allows it"]
+  tab.type("Resource address", "a.example")
+  expect headline(tab) == "This script is allowed"
+}
+
+test "a report, mixed content and an upgrade are each told apart from a plain yes" {
+  tab = ask_about("Content-Security-Policy-Report-Only: script-src 'none'", "a.example")
+  expect headline(tab) == "This script is allowed, but reported"
+  tab.type("Policy", "script-src *")
+  tab.type("Resource address", "http://a.example")
+  expect headline(tab) == "This script passes the policy, but is mixed content"
+  tab.type("Policy", "script-src https:; upgrade-insecure-requests")
+  expect headline(tab) == "This script is allowed"
+  expect tab.texts(css(".verdict dd")) == ["https", "a.example", "443", "/"]
+}
+
+test "a nonce, a hash or a running script gets past 'strict-dynamic'" {
+  tab = ask_about("default-src 'strict-dynamic' 'nonce-abc' 'sha256-def='", "a.example")
+  expect headline(tab) == "This script is blocked"
+  for (field, text) in [("Its nonce", "abc"), ("Its integrity", "sha256-def=")] {
+    tab.type(field, text)
+    expect headline(tab) == "This script is allowed"
+    tab.type(field, "")
+    expect headline(tab) == "This script is blocked"
+  }
+
+  tab.click("Added by a running script")
+  expect headline(tab) == "This script is allowed"
+}
+
+test "a field that's no longer shown has no effect" {
+  tab = ask_about("default-src 'nonce-abc'; base-uri a.example/b/", "a.example/c")
+  tab.type("Its nonce", "abc")
+  tab.click("Reached by a redirect")
+  tab.type("Kind", "Images")
+  expect headline(tab) == "This image is blocked"
+  tab.type("Kind", "Base addresses")
+  expect headline(tab) == "This base address is blocked"
+}
+
+test "a redirect excuses the path" {
+  tab = ask_about("script-src a.example/b.js", "a.example/c.js")
+  expect tab.texts(css(".failed")) == ["✗ just /b.js"]
+  tab.click("Reached by a redirect")
+  expect headline(tab) == "This script is allowed"
+}
+
+test "there's no verdict without both addresses" {
+  tab = ask_about("script-src *", "*.cdn.example")
+  expect tab.is_visible("Type a real address, with no * in its host.") and headline(tab) == ""
+  tab.type("Resource address", "/app.js")
+  tab.type("Your site's address", "")
+  expect tab.is_visible("Give your site's address first, since the answer depends on it.")
+  expect headline(tab) == ""
+}
