@@ -99,3 +99,23 @@ test "there's no verdict without both addresses" {
   expect tab.is_visible("Give your site's address first, since the answer depends on it.")
   expect headline(tab) == ""
 }
+
+test "the suggested directive can be copied, and then lets the resource through" {
+  tab = ask_about("default-src 'self'", "a.example/b.js")
+  expect tab.has_text(css(".suggestion"), "It repeats what default-src allowed")
+  tab.click(css(".suggestion button"))
+  expect tab.copied() == "script-src 'self' https://a.example/b.js"
+  tab.type("Policy", "default-src 'self'; script-src 'self' https://a.example/b.js")
+  expect headline(tab) == "This script is allowed" and tab.count(css(".suggestion")) == 0
+}
+
+test "no entry is suggested if something else would still block the resource" {
+  tab = ask_about("script-src 'self'; sandbox", "a.example")
+  expect tab.texts(css(".reason"))
+    == ["The sandbox directive blocks all of these, since it doesn't say allow-scripts."]
+  expect tab.count(css(".suggestion")) == 0
+  tab.type("Policy", "script-src 'self'")
+  expect tab.count(css(".suggestion")) == 1
+  tab.type("Resource address", "http://a.example")
+  expect tab.count(css(".suggestion")) == 0
+}

@@ -8,6 +8,7 @@ import ../rules/trial { Comparison, Hearing, Trial }
 import ../tester
 import ./parts { PolicyName, Prose }
 import ./reasons
+import ./suggestion { Suggestion }
 import ./wording
 
 pub view Answer() {
@@ -26,7 +27,9 @@ pub view Answer() {
     }
   </div>
   if tester.answer is :tried(held) {
-    for index, hearing in held.hearings key index { <Working index={index} hearing={hearing}/> }
+    for index, hearing in held.hearings key index {
+      <Working index={index} hearing={hearing} is_mixed_content={held.transport == :mixed_content}/>
+    }
   }
 }
 
@@ -59,7 +62,7 @@ view Verdict(held: Trial) {
   </div>
 }
 
-view Working(index: Int, hearing: Hearing) {
+view Working(index: Int, hearing: Hearing, is_mixed_content: Bool) {
   <section class="working">
     <header>
       <h3>
@@ -84,6 +87,7 @@ view Working(index: Int, hearing: Hearing) {
     if hearing.ruling is :listed | :not_listed and not hearing.comparisons.is_empty() {
       <Comparisons comparisons={hearing.comparisons} label="Entries of policy {index + 1}"/>
     }
+    if not is_mixed_content { <Suggestion hearing={hearing}/> }
   </section>
 }
 

@@ -1,0 +1,55 @@
+// Suggests a change to a policy that lets a blocked request through.
+import ./kinds { Kind }
+import ./names { Name }
+import ./policy { Directive }
+import ./verdict { Request }
+
+// `directive` takes the place of any that has its name.
+pub data Remedy { added: Text, directive: Directive, copied_from: Name? }
+
+// Returns none if no entry could allow the request, or if none should.
+pub fn suggest(governor: Directive, request: Request) -> Remedy? {
+  claim if result is some(remedy) { verdict.judge(remedy.directive, request).allows }
+
+  added = try entry_for(request)
+  is_borrowed = is_fallback(governor.name, request.kind)
+  name = if is_borrowed { own_directive(request.kind) } else { governor.name }
+
+  // A new directive replaces the fallback, so it has to repeat what that allowed. A new script-src
+  // or style-src takes over inline code too, and so needs the keywords as well.
+  keeps_all = not is_borrowed or request.kind is :script | :style
+  var entries = governor.entries.filter(entry => if keeps_all {
+    entry.source != :nothing
+  } else {
+    verdict.pattern_for(entry, request) is not none
+  })
+
+  entries.push(policy.read_entry(added))
+
+  directive = Directive { name, spelling: name.text(), entries }
+  if not verdict.judge(directive, request).allows { return none }
+  Remedy { added, directive, copied_from: if is_borrowed { governor.name } else { none } }
+}
+
+fn entry_for(request: Request) -> Text? {
+  target = request.target
+  if target.origin() == request.site.origin() { return "'self'" }
+
+  // Allowing data: for code would let anyone who can inject a tag run whatever they like.
+  if target.scheme == "data" and request.kind is :script | :worker | :object { return none }
+  if request.kind == :script and not request.is_redirected {
+    target.text()
+  } else {
+    target.origin()
+  }
+}
+
+table own_directive(kind: Kind) -> Name {
+  :script => :script_src
+  :style  => :style_src
+  else    => kinds.fallbacks(kind)[0]
+}
+
+fn is_fallback(name: Name, kind: Kind) -> Bool {
+  not kinds.consulted(kind, own_directive(kind)).has(name)
+}

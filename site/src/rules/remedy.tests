@@ -1,0 +1,44 @@
+import ./helpers { request }
+
+fn suggested(text: Str, kind: Kind, typed: Str) -> Text? {
+  suggest(policy.read_policy(text).directives[0], request(kind, typed))?.directive.text()
+}
+
+test "a script is allowed by its file, and anything else by its origin" {
+  expect suggested("script-src-elem 'self'", :script, "a.example/b;c.js")
+    == "script-src-elem 'self' https://a.example/b%3Bc.js"
+  expect suggested("img-src 'none'", :image, "a.example:81/b.png") == "img-src https://a.example:81"
+  expect suggested("img-src data:", :image, "/b.png") == "img-src data: 'self'"
+}
+
+test "a fallback is copied and not widened" {
+  text = "default-src 'self' 'unsafe-inline'"
+  expect suggested(text, :image, "data:,") == "img-src 'self' data:"
+  expect suggested(text, :style, "a.example")
+    == "style-src 'self' 'unsafe-inline' https://a.example"
+}
+
+test "nothing is suggested that wouldn't work, or that would let any code run" {
+  expect suggested("img-src 'self'", :image, "https://a_b.example") is none
+  expect suggested("script-src 'strict-dynamic'", :script, "a.example") is none
+  expect suggested("script-src 'self'", :script, "data:,") is none
+}
+
+test "a remedy allows its request, and blocks nothing that was allowed" (
+  picks: List<(u8, List<u8>)>,
+  choice: u8,
+) {
+  before = helpers.policy_from(picks)
+  requests = helpers.sample_requests()
+  wanted = requests[choice % requests.size]
+  if verdict.ruling(before, wanted).allows { return }
+  index = kinds.governor(before, wanted.kind) else panic("nothing blocked it")
+  directive = suggest(before.directives[index], wanted)?.directive else return
+
+  others = before.directives.filter(it => it.name != directive.name)
+  after = policy.read_policy((others + [directive]).map(it => it.text()).join(";"))
+  expect verdict.is_allowed([after], wanted)
+  for other in requests {
+    if verdict.is_allowed([before], other) { expect verdict.is_allowed([after], other) }
+  }
+}
