@@ -1,0 +1,43 @@
+import ./helpers { shop }
+import ./kinds { Kind }
+import ./overview
+import ./paste
+import ./policy { Policy, read_policy }
+import ./verdict
+
+fn tidied(untidy: Policy) -> Text { tidy_text(review.review_policy(untidy, shop)) }
+
+test "what's redundant, repeated or meaningless goes" {
+  untidy =
+    read_policy("img-src 'none' a.example https: HTTPS:; font-src 'nonce-a'; img-src *; sandbox")
+  expect tidied(untidy) == "img-src https:; font-src 'none'; sandbox"
+}
+
+test "mistakes stay, and so does what older browsers need" {
+  for text in [
+    `script-src 'nonce-{placeholder}'; scirpt-src a`,
+    "img-src 'self' script-src 'self' 'unsafe-eval'",
+    "script-src 'nonce-a' 'strict-dynamic' https: 'unsafe-inline'",
+    "child-src a; frame-src a; worker-src a",
+  ] {
+    expect tidied(read_policy(text)) == text
+  }
+}
+
+test "a tidied policy decides everything as it did before" (picks: List<(u8, List<u8>)>) {
+  before = helpers.policy_from(picks)
+  after = read_policy(tidied(before))
+  for request in helpers.sample_requests() {
+    expect verdict.ruling(after, request) == verdict.ruling(before, request)
+  }
+
+  for kind in Kind.all {
+    expect overview.reach(after, kind, shop) == overview.reach(before, kind, shop)
+  }
+}
+
+test "a delivered policy can be pasted back" (delivery: Delivery) {
+  text = "img-src 'self'; report-uri /a?b&amp;c"
+  expect paste.read_paste(delivered(text, delivery)).policies
+    == [read_policy(text, delivery: delivery)]
+}
