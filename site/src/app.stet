@@ -4,13 +4,15 @@ import ./reader
 import ./rules/kinds { Kind }
 import ./tester { Question }
 import ./views/answer { Answer }
-import ./views/question { QuestionForm }
+import ./views/directives { Directives }
 import ./views/inputs { Inputs }
+import ./views/question { QuestionForm }
 import ./views/resources { Resources }
 
-table Panel | label: Str {
-  resources | "By resource"
-  tester    | "Test an address"
+table Panel  | label: Str {
+  resources  | "By resource"
+  tester     | "Test an address"
+  directives | "By directive"
 }
 
 var panel = Panel.resources
@@ -43,6 +45,7 @@ view Panels() {
   <tabs.Panel id="panels" class="stack panel">
     match @panel {
       :resources => <Resources on.test={open_tester(value)}/>
+      :directives => <Directives/>
       :tester => {
         <QuestionForm/>
         <Answer/>

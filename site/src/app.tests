@@ -74,3 +74,20 @@ test "a directive that's dropped isn't called unset, and a misspelled one is sti
   expect in_row(tab, "image", "li") == ["img-src ignored", "default-src"]
   expect tab.texts(css(".strays del")) == ["scirpt-src 'none'"]
 }
+
+test "each directive says what it governs, and the tidy copy leaves nothing more to tidy" {
+  tab = open_with("script-src 'self' shop.example; child-src *; script-src *; report-uri /r")
+  tab.click("By directive")
+  expect tab.texts(css(".purpose")) == [
+    "Governs scripts, inline scripts, event handlers, eval().",
+    "Governs frames, workers.",
+    "Sends reports of violations to these addresses.",
+  ]
+  expect tab.texts(css(".ignored del")) == ["script-src *"]
+
+  tidy = "Content-Security-Policy: script-src 'self'; child-src *; report-uri /r"
+  tab.click(css(".tidy button"))
+  expect tab.copied() == tidy
+  tab.type("Policy", tidy)
+  expect tab.is_visible("There's nothing here that could simply be deleted.")
+}

@@ -1,8 +1,9 @@
 // The page's sentences about policies. `Prose` draws whatever is between backticks as code.
 import ../rules/address { AddressError }
 import ../rules/kinds { Kind }
+import ../rules/names { Name }
 import ../rules/policy { Standing }
-import ../rules/review { Finding, Status }
+import ../rules/review { Finding, Review, Status }
 import ../rules/slips { Slip }
 import ../rules/source { Flaw }
 import ../rules/verdict
@@ -44,6 +45,26 @@ pub table standing(reason: Standing) -> Str {
   :garbled             => "It has a character that isn't plain ASCII, such as a curly quote or a no-break space, so all of it is dropped."
   :not_for_meta_tags   => "This works in a header, but not in a `<meta>` tag."
   :not_for_report_only => "This has no effect in a report-only policy."
+}
+
+// What a directive that's in force does.
+pub fn purpose(review: Review) -> Text {
+  if setting(review.directive.name) is some(meaning) { return meaning }
+  governed = review.by_kind.keys().map(kind => kind.plural.lower_ascii())
+  if governed.is_empty() { "Governs nothing here." } else { "Governs {governed.join(", ")}." }
+}
+
+table setting(name: Name) -> Text? {
+  :sandbox                   => "Treats the page as a sandboxed frame, with only these permissions."
+  :upgrade_insecure_requests => "Changes http addresses to https before they're loaded."
+  :block_all_mixed_content   => "Blocks http addresses on an https page. It's obsolete, since browsers now upgrade or block them."
+  :report_uri                => "Sends reports of violations to these addresses."
+  :report_to                 => "Sends reports of violations to this endpoint of the Reporting-Endpoints header."
+  :trusted_types             => "Names the Trusted Types policies that scripts may create."
+  :require_trusted_types_for => "Makes innerHTML and the like refuse plain strings."
+  :fenced_frame_src          => "Limits fenced frames, in the browsers that have them."
+  :webrtc                    => "Allows or blocks WebRTC, in the browsers that read it."
+  else                       => none
 }
 
 pub fn sandbox(kind: Kind) -> Text {

@@ -1,0 +1,55 @@
+// Each policy in the order that it's written, and then a tidy copy of it.
+import extra/code_view
+import ../reader
+import ../rules/policy { Delivery }
+import ../rules/review { Review }
+import ../rules/tidy
+import ./parts { Entries, IgnoredDirective, PolicyName }
+import ./wording
+
+pub view Directives() {
+  for index, policy in reader.policies key index {
+    reviews = reader.reviews.get(index) else continue
+    <section>
+      <h2><PolicyName index={index} is_report_only={policy.delivery.is_report_only}/></h2>
+      <dl>
+        for position, review in reviews key position { <Directive review={review}/> }
+      </dl>
+      <TidyCopy reviews={reviews} delivery={policy.delivery}/>
+    </section>
+  }
+}
+
+view Directive(review: Review) {
+  <div class="directive" class.ignored={review.standing != :in_force}>
+    <dt><code>{review.directive.spelling}</code></dt>
+    <dd>
+      if review.standing == :in_force {
+        <p class="purpose">{wording.purpose(review)}</p>
+        <Entries findings={review.findings}/>
+      } else {
+        <IgnoredDirective review={review}/>
+      }
+    </dd>
+  </div>
+}
+
+view TidyCopy(reviews: [Review], delivery: Delivery) {
+  live text = tidy.tidy_text(reviews)
+
+  <div class="tidy">
+    if @text == reviews.map(review => review.directive.text()).join("; ") {
+      <p class="muted">"There's nothing here that could simply be deleted."</p>
+    } else {
+      <p class="muted">
+        "This shorter policy does the same on your site. Mistakes are left for you to mend, and what older browsers need is kept."
+      </p>
+      <code_view.Code
+        text={tidy.delivered(@text, delivery)}
+        title="Tidy copy"
+        line_numbers={false}
+        wrap={true}
+      />
+    }
+  </div>
+}
