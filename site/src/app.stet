@@ -1,5 +1,6 @@
 import icons { Icon }
 import widgets/tabs
+import widgets/toasts
 import ./reader
 import ./rules/kinds { Kind }
 import ./tester { Question }
@@ -29,6 +30,7 @@ view Page() {
     <main>
       if reader.policies.is_empty() { <NoPolicy/> } else { <Panels/> }
     </main>
+    <toasts.ToastList/>
   </div>
 }
 

@@ -3,6 +3,7 @@ import icons { Icon }
 import ../reader
 import ../rules/policy { Policy }
 import ./parts { PolicyName, Prose }
+import ./toolbar { Toolbar }
 import ./wording
 
 pub view Inputs() {
@@ -13,6 +14,7 @@ pub view Inputs() {
         "See what a content security policy really allows, and why it blocks the rest."
       </p>
     </header>
+    <Toolbar/>
     <SiteField/>
     <PolicyField/>
     <Found/>
@@ -23,6 +25,7 @@ view SiteField() {
   <label>
     "Your site's address"
     <input
+      id="site"
       aria-label="Your site's address"
       aria-describedby="site-hint"
       class="code"

@@ -1,0 +1,45 @@
+import test_tabs { css, open_tab }
+import ./helpers { open_with }
+
+with test_tabs
+
+test "each example has a blocked resource, and says why" {
+  tab = open_tab("/")
+  tab.click("Test an address")
+  for (title, verdict, why) in [
+    (
+      "Three headers in one response",
+      "This frame is blocked by policy 2",
+      "No entry of default-src",
+    ),
+    ("A strict policy, with nonces", "This script is blocked", "turns off every address"),
+    ("A meta tag full of mistakes", "This image is blocked", "images names one file"),
+  ] {
+    tab.click("Examples")
+    tab.click(title)
+    expect tab.texts(css(".verdict h2")) == [verdict]
+    expect tab.has_text(css("main"), why)
+  }
+}
+
+test "opening an example can be undone, even if it's opened twice" {
+  tab = open_with("img-src mine.example")
+  for _ in 0..2 {
+    tab.click("Examples")
+    tab.click("A strict policy, with nonces")
+  }
+
+  expect tab.value("Your site's address") == "https://bank.example"
+  tab.click("Undo")
+  expect tab.value("Policy") == "img-src mine.example"
+  expect tab.value("Your site's address") == "https://shop.example"
+}
+
+test "clearing can be undone" {
+  tab = open_with("img-src mine.example")
+  tab.click("Clear")
+  expect tab.is_visible("Paste a policy to begin") and tab.is_disabled("Clear")
+  expect tab.is_focused("Your site's address")
+  tab.click("Undo")
+  expect tab.value("Policy") == "img-src mine.example"
+}
