@@ -1,10 +1,19 @@
-// All that the person has typed, taken as one value.
+// All that the person has typed, taken as one value that can be replaced, kept or shared.
+import browser
+import json { Json }
+import router
 import widgets/toasts
 import ./examples { Example }
 import ./reader
+import ./rules/tidy
 import ./tester { Question }
 
+const storage_key = "work"
+
 data Work { site: Text = "", pasted: Text = "", question: Question = Question {} }
+Work is Json
+
+var has_restored = false
 
 live work = Work { site: reader.site_text, pasted: reader.pasted, question: tester.question }
 pub live is_clear = @work == Work {}
@@ -32,4 +41,49 @@ pub fn open_example(example: Example) {
     Work { site: example.site, pasted: example.pasted, question },
     "Opened “{example.title}”.",
   )
+}
+
+fn read_work(text: Str) -> Work? {
+  found = try json.try_decode<Work>(text)
+  if found.question.kind.has_address { found } else { none }
+}
+
+// Each tab keeps its own work over a reload, so that two policies can be read side by side.
+task keep_work {
+  restart on @work
+
+  if @has_restored { _ = Storage.set(:session, storage_key, json.encode(@work)) }
+}
+
+// A link has the work in its fragment, which a browser never sends to the server. It has only
+// the policies from the paste, since the headers round them may hold cookies.
+pub fn copy_link() {
+  policies = reader.policies.map(policy => tidy.delivered(policy.text(), policy.delivery))
+  shared = Work { ..@work, pasted: policies.join("\n") }
+  link = "{window.origin}/#{json.encode(shared).percent_encode()}"
+  if await Clipboard.write(link) {
+    toasts.show("Copied a link to this policy and test.", kind: :success)
+  } else {
+    toasts.show("This browser wouldn't copy the link.", kind: :error)
+  }
+}
+
+task restore_or_open_link {
+  restart on router.fragment()
+
+  if not @has_restored and read_work(Storage.get(:session, storage_key) else "") is some(kept) {
+    show(kept)
+  }
+
+  @has_restored = true
+  if router.fragment().is_empty() { return }
+
+  if read_work(router.fragment()) is some(shared) {
+    replace_work(shared, "Opened a shared policy.")
+  } else {
+    toasts.show("That link is damaged, so its policy wasn't opened.", kind: :error, duration: 0s)
+  }
+
+  // If the link stayed in the address, a reload would undo any changes made since.
+  router.replace("/")
 }

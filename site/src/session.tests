@@ -43,3 +43,38 @@ test "clearing can be undone" {
   tab.click("Undo")
   expect tab.value("Policy") == "img-src mine.example"
 }
+
+test "work outlasts a reload, and each tab has its own" {
+  first = open_with("img-src first.example")
+  second = open_with("img-src second.example")
+  first.reload()
+  second.reload()
+  expect first.value("Policy") == "img-src first.example"
+  expect second.value("Policy") == "img-src second.example"
+}
+
+test "a link carries the policy and the test, but no other header" {
+  tab = open_with("set-cookie: secret\ncontent-security-policy: img-src a.example/%41+b")
+  tab.type("Your site's address", "mine.example")
+  tab.click("Test an address for images")
+  tab.click("Copy link")
+  link = tab.copied() else panic("nothing was copied")
+  expect not link.contains("secret")
+
+  friend = open_tab("/#{link.cut('#').1 else ""}", browser: "friend")
+  expect friend.value("Policy") == "Content-Security-Policy: img-src a.example/%41+b"
+  expect friend.value("Your site's address") == "mine.example"
+  friend.click("Test an address")
+  expect friend.texts(css(".verdict h2")) == ["This image is blocked"]
+
+  friend.type("Policy", "img-src *")
+  friend.reload()
+  expect friend.value("Policy") == "img-src *"
+}
+
+test "a damaged link is refused, and the work stays" {
+  tab = open_with("img-src mine.example")
+  tab.visit("/#%7B%22site")
+  expect tab.is_visible("That link is damaged, so its policy wasn't opened.")
+  expect tab.value("Policy") == "img-src mine.example"
+}

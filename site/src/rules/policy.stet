@@ -41,6 +41,8 @@ pub fn Directive.text(self) -> Text { ([@spelling] + @entries.map(entry => entry
 
 pub fn Directive.has(self, wanted: Source) -> Bool { @entries.any(entry => entry.source == wanted) }
 
+pub fn Policy.text(self) -> Text { @directives.map(directive => directive.text()).join("; ") }
+
 pub fn Policy.standing(self, index: Size) -> Standing {
   require index < @directives.size
 

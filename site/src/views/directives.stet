@@ -1,7 +1,7 @@
 // Each policy in the order that it's written, and then a tidy copy of it.
 import extra/code_view
 import ../reader
-import ../rules/policy { Delivery }
+import ../rules/policy { Policy }
 import ../rules/review { Review }
 import ../rules/tidy
 import ./parts { Entries, IgnoredDirective, PolicyName }
@@ -15,7 +15,7 @@ pub view Directives() {
       <dl>
         for position, review in reviews key position { <Directive review={review}/> }
       </dl>
-      <TidyCopy reviews={reviews} delivery={policy.delivery}/>
+      <TidyCopy policy={policy} reviews={reviews}/>
     </section>
   }
 }
@@ -34,18 +34,18 @@ view Directive(review: Review) {
   </div>
 }
 
-view TidyCopy(reviews: [Review], delivery: Delivery) {
+view TidyCopy(policy: Policy, reviews: [Review]) {
   live text = tidy.tidy_text(reviews)
 
   <div class="tidy">
-    if @text == reviews.map(review => review.directive.text()).join("; ") {
+    if @text == policy.text() {
       <p class="muted">"There's nothing here that could simply be deleted."</p>
     } else {
       <p class="muted">
         "This shorter policy does the same on your site. Mistakes are left for you to mend, and what older browsers need is kept."
       </p>
       <code_view.Code
-        text={tidy.delivered(@text, delivery)}
+        text={tidy.delivered(@text, policy.delivery)}
         title="Tidy copy"
         line_numbers={false}
         wrap={true}

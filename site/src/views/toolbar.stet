@@ -20,5 +20,8 @@ pub view Toolbar() {
     <button class="small ghost" disabled={session.is_clear} on.click={clear()}>
       <Icon name={icons.eraser}/>"Clear"
     </button>
+    <button class="small ghost" disabled={session.is_clear} on.click={await session.copy_link()}>
+      <Icon name={icons.link}/>"Copy link"
+    </button>
   </div>
 }
