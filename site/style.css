@@ -49,3 +49,4 @@ code {
 
 .panel { padding-top: 1.25rem }
 .lead { color: var(--muted-foreground) }
+.empty code { display: inline-block }

@@ -20,6 +20,7 @@ test "the first visit explains the example, row by row" {
     "By nonce or hash", "All blocked", "All blocked", "All allowed", "All allowed",
     "Not restricted", "Not restricted", "Not restricted",
   ]
+  expect tab.texts(css(".tally")) == ["Redundant: 2", "Ignored: 2"]
   expect in_row(tab, "worker", "li") == ["worker-src not set", "child-src"]
   expect in_row(tab, "form", ".remark")
     == ["No directive limits these, and default-src never does."]
@@ -36,6 +37,7 @@ test "a row marks what's redundant or ignored, and says why" {
   ]
   expect in_row(tab, "font", ".entry") == ["'self'"]
   expect in_row(tab, "font", ".note") == []
+  expect tab.texts(css(".tally")) == ["Redundant: 1", "Ignored: 2", "Likely slip: 1"]
 }
 
 test "what's redundant follows the site's address" {
@@ -89,5 +91,21 @@ test "each directive says what it governs, and the tidy copy leaves nothing more
   tab.click(css(".tidy button"))
   expect tab.copied() == tidy
   tab.type("Policy", tidy)
-  expect tab.is_visible("There's nothing here that could simply be deleted.")
+  expect tab.is_visible("There's nothing that the page can safely tidy.")
+}
+
+test "every panel fits a phone, even with long entries" {
+  set_time_limit(120s)
+  long = "https://{"a".repeat(60)}.example/{"b".repeat(90)}"
+  tab = open_with("default-src {long} {long}; {long}")
+  tab.resize(360, 800)
+  for panel in ["Test an address", "By directive", "By resource"] {
+    tab.click(panel)
+    expect not tab.overflows_horizontally(css("html"))
+  }
+}
+
+test "random use doesn't break the page" {
+  set_time_limit(120s)
+  open_tab("/").run_random_steps(60)
 }

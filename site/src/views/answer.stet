@@ -123,7 +123,7 @@ view Comparisons(comparisons: [Comparison], label: Str) {
 
   live table = data_table.table(@lines, line => "{line.position}", @columns, is_paged: false)
 
-  <data_table.Table table={@table} label={label} class="comparisons in-pane">
+  <data_table.Table table={@table} label={label} class="comparisons">
     view cell(line, field) {
       if Part.from_name(field) is some(part) {
         <Check comparison={line.comparison} part={part}/>

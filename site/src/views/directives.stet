@@ -39,7 +39,7 @@ view TidyCopy(policy: Policy, reviews: [Review]) {
 
   <div class="tidy">
     if @text == policy.text() {
-      <p class="muted">"There's nothing here that could simply be deleted."</p>
+      <p class="muted">"There's nothing that the page can safely tidy."</p>
     } else {
       <p class="muted">
         "This shorter policy does the same on your site. Mistakes are left for you to mend, and what older browsers need is kept."

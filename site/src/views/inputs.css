@@ -25,3 +25,5 @@ pre { white-space: pre-wrap; overflow-wrap: anywhere }
   list-style: none;
   color: var(--muted-foreground);
 }
+
+.found li { display: flex; flex-wrap: wrap; align-items: baseline; gap: 0.25rem 0.6rem }

@@ -2,7 +2,7 @@
 import icons { Icon }
 import ../reader
 import ../rules/policy { Policy }
-import ./parts { PolicyName, Prose }
+import ./parts { PolicyName, Prose, Tally }
 import ./toolbar { Toolbar }
 import ./wording
 
@@ -72,6 +72,7 @@ view Found() {
       <li>
         <PolicyName index={index} is_report_only={policy.delivery.is_report_only}/>
         " {size_of(policy)}"
+        <Tally reviews={reader.reviews.get(index) else []}/>
       </li>
     }
   </ul>

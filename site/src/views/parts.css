@@ -35,5 +35,6 @@
   font-size: 0.8125rem;
 }
 
+.note del { text-decoration-color: color-mix(in srgb, var(--destructive) 60%, transparent) }
 .note b { font-size: 0.75rem; font-weight: 600 }
 .note code { color: var(--foreground); font-size: 0.75rem }

@@ -44,6 +44,19 @@ view Note(mark: Mark, children: view()) {
   <p class="note"><b class={mark.tone}>{mark.label}</b> " " <span>children()</span></p>
 }
 
+// How many notes of each sort a policy has. An ignored directive counts once.
+pub view Tally(reviews: [Review]) {
+  live marks = reviews.flat_map(marks_in)
+
+  for mark in Mark.all if mark != :plain and @marks.has(mark) {
+    <small class="tally {mark.tone}">"{mark.label}: {@marks.count(each => each == mark)}"</small>
+  }
+}
+
+fn marks_in(review: Review) -> List<Mark> {
+  if review.standing == :in_force { review.findings.map(mark_for) } else { [:ignored] }
+}
+
 pub view PolicyName(index: Int, is_report_only: Bool) {
   <span class="badge hue-{index % 6 + 1}">
     "Policy {index + 1}" if is_report_only { ", report only" }

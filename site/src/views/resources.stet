@@ -20,7 +20,7 @@ table tone(reach: Reach) -> Literal {
 
 pub view Resources(on.test: Kind) {
   live columns = [
-    data_table.column("kind", "Resource", sortable: false, width: 176),
+    data_table.column("kind", "Resource", sortable: false, width: 164),
     data_table.column(
       "rules",
       "Governing directive and its entries",
@@ -30,7 +30,7 @@ pub view Resources(on.test: Kind) {
     data_table.column(
       "reach",
       "What gets through",
-      width: 156,
+      width: 148,
       cell_class: "card-top",
       has_data: false,
     ),
@@ -39,11 +39,11 @@ pub view Resources(on.test: Kind) {
     data_table.table(Kind.all.map(kind => Line { kind }), line => line.kind.name, @columns)
 
   <p class="lead">
-    "A browser tries each row's directives from the top down, and obeys only the first that the policy sets."
+    "A browser tries each row's directives in turn, and obeys only the first that the policy sets."
     if reader.policies.size > 1 { " A resource has to get through every enforced policy." }
   </p>
   <Strays/>
-  <data_table.Table table={@table} label="Rules by resource" class="resources in-pane">
+  <data_table.Table table={@table} label="Rules by resource" class="resources">
     view cell(line, field) {
       <Cell row={reader.rows[Int(line.kind)]} field={field} on.test={on.test(line.kind)}/>
     }
@@ -79,8 +79,8 @@ view Cell(row: Row, field: Str, on.test) {
 }
 
 view PolicyRules(index: Int, kind: Kind, treatment: Treatment) {
-  <div class="treatment">
-    <div>
+  <div class="treatment" class.alone={reader.policies.size == 1}>
+    <div class="route">
       if reader.policies.size > 1 or treatment.is_report_only {
         <PolicyName index={index} is_report_only={treatment.is_report_only}/>
       }
