@@ -59,7 +59,7 @@ test "each policy has its own line in a row" {
     """)
   expect tab.texts(css(".found li"))
     == ["Policy 1 1 directive", "Policy 2, report only 2 directives"]
-  expect tab.is_visible("Skipped 1 line with no policy")
+  expect tab.is_visible("Skipped 1 line of the paste")
   expect in_row(tab, "image", ".governor") == ["default-src", "img-src"]
   expect in_row(tab, "image", ".reach") == ["Any host"]
 }

@@ -22,6 +22,8 @@ pub fn read_paste(text: Str) -> Paste {
   while lines.next() is some(line) {
     if line.starts_with("<") {
       paste.read_markup(lines.take_tag(line))
+    } else if line.starts_with("HTTP/") {
+      paste.begin_response(line)
     } else if find_header(line) is some((delivery, value)) {
       paste.add(lines.take_header_value(value, is_name_alone: leading_name(line) == line), delivery)
     } else if looks_like_policy(line) {
@@ -40,6 +42,13 @@ fn Paste.add(edit self, value: Str, delivery: Delivery) {
     found = policy.read_policy(text, delivery: delivery)
     if not found.directives.is_empty() { @policies.push(found) }
   }
+}
+
+// curl -L prints each redirect's headers too, but only the last response's policies apply.
+fn Paste.begin_response(edit self, status_line: Str) {
+  @skipped.append(@policies.map(earlier => earlier.text()))
+  @skipped.push(status_line)
+  @policies.clear()
 }
 
 fn Paste.read_markup(edit self, tag: Str) {
@@ -97,11 +106,11 @@ fn starts_with_directive(text: Str) -> Bool {
 }
 
 fn is_other_header(line: Str) -> Bool {
-  name = leading_name(line)
+  if line.starts_with("HTTP/") { return true }
+  name = leading_name(line).lower_ascii()
   after = line[name.size..]
-  is_header =
-    (after == ":" or after.starts_with(": ")) and not common_schemes.has(name.lower_ascii())
-  (is_header and not starts_with_directive(line)) or line.starts_with("HTTP/")
+  is_scheme = common_schemes.has(name) or name.ends_with("-extension")
+  (after == ":" or after.starts_with(": ")) and not is_scheme and not starts_with_directive(line)
 }
 
 fn leading_name(text: Str) -> Str { text[..text.bytes.skip(0, name_bytes)] }

@@ -71,3 +71,13 @@ test "no jumble gives an empty policy or a panic" (picks: List<u8>) {
   text = picks.map(pick => scraps[pick % scraps.size]).join("")
   expect read_paste(text).policies.all(it => not it.directives.is_empty())
 }
+
+test "a redirect's policy doesn't apply to the page that it leads to" {
+  text = "HTTP/2 301\ncontent-security-policy: img-src a\n\nHTTP/2 200\ncontent-security-policy: img-src b"
+  expect found(text) == ["img-src b"]
+  expect read_paste(text).skipped == ["HTTP/2 301", "img-src a", "HTTP/2 200"]
+}
+
+test "an extension's scheme at the start of a line isn't a header" {
+  expect found("Content-Security-Policy: img-src\nmoz-extension: a") == ["img-src moz-extension: a"]
+}

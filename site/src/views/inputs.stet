@@ -78,7 +78,7 @@ view Found() {
   </ul>
   if not reader.skipped.is_empty() {
     <details>
-      <summary>"Skipped {reader.skipped.size.with_noun("line", "lines")} with no policy"</summary>
+      <summary>"Skipped {reader.skipped.size.with_noun("line", "lines")} of the paste"</summary>
       <pre class="code">{reader.skipped.join("\n")}</pre>
     </details>
   }
