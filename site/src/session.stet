@@ -30,7 +30,10 @@ action replace_work(next: Work, notice: Text) {
   previous = @work
   if next == previous { return }
   show(next)
-  if await toasts.show_with_button(notice, "Undo") { show(previous) }
+  if not await toasts.show_with_button(notice, "Undo") { return }
+
+  // Whatever was typed while the toast was showing gets an Undo of its own.
+  if @work == next { show(previous) } else { replace_work(previous, "Restored your earlier work.") }
 }
 
 pub fn clear() { replace_work(Work {}, "Cleared.") }

@@ -78,3 +78,13 @@ test "a damaged link is refused, and the work stays" {
   expect tab.is_visible("That link is damaged, so its policy wasn't opened.")
   expect tab.value("Policy") == "img-src mine.example"
 }
+
+test "a late Undo doesn't lose what was typed since" {
+  tab = open_with("img-src old.example")
+  tab.click("Clear")
+  tab.type("Policy", "img-src new.example")
+  tab.click("Undo")
+  expect tab.value("Policy") == "img-src old.example"
+  tab.click("Undo")
+  expect tab.value("Policy") == "img-src new.example"
+}
