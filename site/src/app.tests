@@ -109,3 +109,13 @@ test "random use doesn't break the page" {
   set_time_limit(120s)
   open_tab("/").run_random_steps(60)
 }
+
+test "there's no tidy copy until the site is known, since a bare host takes its scheme" {
+  tab = open_with("img-src a.example https:")
+  tab.click("By directive")
+  expect tab.count(css(".tidy button")) == 1
+  for site in ["", "http://shop.example"] {
+    tab.type("Your site's address", site)
+    expect tab.count(css(".tidy button")) == 0
+  }
+}

@@ -38,7 +38,9 @@ view TidyCopy(policy: Policy, reviews: [Review]) {
   live text = tidy.tidy_text(reviews)
 
   <div class="tidy">
-    if @text == policy.text() {
+    if reader.site_error is not none {
+      <p class="muted">"Give your site's address to get a tidy copy."</p>
+    } else if @text == policy.text() {
       <p class="muted">"There's nothing that the page can safely tidy."</p>
     } else {
       <p class="muted">
