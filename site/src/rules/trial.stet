@@ -3,6 +3,7 @@ import ./kinds
 import ./names { Name }
 import ./pattern { Part, Pattern }
 import ./policy { Directive, Entry, Policy, Standing }
+import ./source { Flaw }
 import ./upgrade { Transport }
 import ./verdict { Request, Ruling }
 
@@ -13,6 +14,7 @@ pub data Comparison { entry: Text, pattern: Pattern, failed: List<Part> }
 pub type Clue =
   | replaced(fallback: Name)
   | ignored(directive: Name, standing: Standing)
+  | unreadable(entry: Text, flaw: Flaw)
   | bare_domain(entry: Text)
   | subdomain(entry: Text)
   | missing_slash(entry: Text)
@@ -53,10 +55,13 @@ pub fn hold_trial(policies: [Policy], request: Request) -> Trial {
 fn hear(policy: Policy, request: Request) -> Hearing {
   ruling = verdict.ruling(policy, request)
   governor = kinds.governor(policy, request.kind).map(index => policy.directives[index])
-  comparisons = (governor?.entries else []).filter_map(entry => compare(entry, request))
+  entries = governor?.entries else []
+  comparisons = entries.filter_map(entry => compare(entry, request))
   var clues = List<Clue>()
   if ruling == :not_listed {
-    clues = comparisons.filter_map(each => near_miss(each, request)) + passed_over(policy, request)
+    clues = comparisons.filter_map(each => near_miss(each, request))
+      + entries.filter_map(unreadable)
+      + passed_over(policy, request)
   }
 
   Hearing {
@@ -86,6 +91,11 @@ fn near_miss(comparison: Comparison, request: Request) -> Clue? {
     :path if target.path.starts_with("{pattern.path}/") => :missing_slash(entry)
     else => :one_part_differs(entry, part)
   }
+}
+
+fn unreadable(entry: Entry) -> Clue? {
+  :invalid(flaw) = entry.source else return none
+  :unreadable(entry.text, flaw)
 }
 
 // The directives that would have allowed the request, if they had had a say.

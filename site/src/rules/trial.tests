@@ -35,3 +35,8 @@ test "a report-only policy sees an address before it's upgraded" {
   expect held.hearings.map(it => it.ruling) == [:listed, :not_listed]
   expect held.blockers == []
 }
+
+test "an entry that can't be compared is a clue" {
+  expect clues("script-src 'a.example'", "a.example")
+    == [:unreadable("'a.example'", :needless_quotes)]
+}

@@ -53,6 +53,8 @@ pub fn clue(found: Clue, request: Request) -> Text {
       "`{fallback.text()}` would allow it, but a more specific directive replaces that completely."
     :ignored(name, standing) =>
       "An ignored `{name.text()}` would allow it. {wording.standing(standing)}"
+    :unreadable(entry, flaw) =>
+      "`{entry}` can't be read, so it allows nothing. {wording.flaw(flaw)}"
     :bare_domain(entry) =>
       "`{entry}` matches only subdomains, and never `{request.target.host}` itself."
     :subdomain(entry) => "`{entry}` matches one host, and none of its subdomains."

@@ -90,7 +90,7 @@ table status(reason: Status) -> Text {
   :superseded                  => "is never reached, since more specific directives govern all that it applies to."
 }
 
-table flaw(cause: Flaw) -> Str {
+pub table flaw(cause: Flaw) -> Str {
   :unknown_keyword    => "There's no such keyword."
   :needless_quotes    => "Hosts and schemes take no quotes."
   :wrong_quotes       => "A keyword takes a single quote on each side, and a host takes none."
