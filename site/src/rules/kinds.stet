@@ -74,3 +74,10 @@ pub fn consulted(kind: Kind, found: Name?) -> List<Name> {
   chain = fallbacks(kind)
   if chain.find_where(name => name == found) is some(last) { chain[..last + 1] } else { chain }
 }
+
+// default-src is always the last resort, and no kind has it alone.
+claim every kind: Kind {
+  every step, name in fallbacks(kind) {
+    if name == :default_src { 0 < step and step == fallbacks(kind).size - 1 }
+  }
+}

@@ -75,6 +75,9 @@ fn hear(policy: Policy, request: Request) -> Hearing {
 }
 
 fn compare(entry: Entry, request: Request) -> Comparison? {
+  // The four marks that are shown for an entry agree with the verdict.
+  claim (result is some(found) and found.failed.is_empty()) == verdict.admits(entry, request)
+
   pattern = try verdict.pattern_for(entry, request)
   failed = Part.all.filter(part => not pattern.passes(part, request.target))
   Comparison { entry: entry.text, pattern, failed }

@@ -87,6 +87,11 @@ pub fn is_strict_dynamic(directive: Directive, kind: Kind) -> Bool {
 }
 
 pub fn admits(entry: Entry, request: Request) -> Bool {
+  // Not even a redirect lets a wildcard match the bare domain.
+  claim if entry.source is :location(place) and place.host == :subdomains_of(request.target.host) {
+    not result
+  }
+
   pattern_for(entry, request) is some(found) and found.matches(request.target)
 }
 
