@@ -2,6 +2,7 @@ import test_tabs { BrowserTab, open_tab }
 
 pub fn open_with(policy: Str) -> BrowserTab {
   tab = open_tab("/")
-  tab.type("Policy", policy)
+  tab.type("Policy", "")
+  tab.paste("Policy", policy)
   tab
 }

@@ -119,3 +119,11 @@ test "no entry is suggested if something else would still block the resource" {
   tab.type("Resource address", "http://a.example")
   expect tab.count(css(".suggestion")) == 0
 }
+
+test "a policy of 600 hosts is read to its last entry" {
+  set_time_limit(120s)
+  hosts = List.filled_by(600, number => "https://*.host-{number}.example")
+  tab = ask_about("default-src {hosts.join(" ")} a.host-599.example", "b.host-599.example")
+  expect tab.texts(css(".reason")) == ["It matches https://*.host-599.example in default-src."]
+  expect tab.texts(css(".tally")) == ["Redundant: 1"]
+}

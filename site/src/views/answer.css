@@ -31,6 +31,7 @@ h2, h3, p { margin: 0 }
 
 .clue :global(svg) { flex: none; margin-top: 0.15rem; color: var(--primary-text) }
 
+.comparisons { max-height: 80dvh }
 .comparisons :global(tr:has(.matching)) { --row-background: var(--success-soft) }
 .matching { font-weight: 700 }
 .check { color: var(--muted-foreground); font-size: 0.8125rem; overflow-wrap: anywhere }
