@@ -119,3 +119,11 @@ test "there's no tidy copy until the site is known, since a bare host takes its 
     expect tab.count(css(".tidy button")) == 0
   }
 }
+
+test "each policy has its own directives and its own count of notes" {
+  tab = open_with("img-src a.example, font-src b.example b.example")
+  tab.click("By directive")
+  expect tab.texts(css(".directive dt")) == ["img-src", "font-src"]
+  expect tab.texts(css(".found li:last-child .tally")) == ["Redundant: 1"]
+  expect tab.count(css(".tally")) == 1
+}

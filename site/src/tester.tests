@@ -127,3 +127,12 @@ test "a policy of 600 hosts is read to its last entry" {
   expect tab.texts(css(".reason")) == ["It matches https://*.host-599.example in default-src."]
   expect tab.texts(css(".tally")) == ["Redundant: 1"]
 }
+
+test "a port is compared by its number, and the verdict's color follows" {
+  tab = ask_about("script-src a.example:8443", "a.example:9000")
+  expect tab.texts(css(".verdict.blocked dd")) == ["https", "a.example", "9000", "/"]
+  expect tab.texts(css(".failed")) == ["✗ 8443"]
+  expect tab.texts(css(".clue")) == ["a.example:8443 differs only in its port."]
+  tab.type("Resource address", "a.example:8443")
+  expect tab.count(css(".verdict.blocked, .verdict.doubtful")) == 0
+}
