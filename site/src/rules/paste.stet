@@ -144,11 +144,32 @@ fn Lines.take_through(edit self, start: Str, closer: Str) -> Text {
 }
 
 fn Lines.take_tag(edit self, start: Str) -> Text {
-  closer = if start.starts_with("<!--") { "-->" } else { ">" }
-  text = @take_through(start, closer)
-  (tag, after) = text.cut_text(closer)
-  if after?.cut('<') is some((_, some(next_tag))) { @unread.push("<{next_tag}") }
-  tag.replace("\t", " ") + closer
+  is_comment = start.starts_with("<!--")
+  var tag = "", line = Text(start), is_in_quotes = false
+  loop {
+    if tag_end(line, is_comment, edit is_in_quotes) is some(end) {
+      // Each tag that follows on this line becomes a line of its own.
+      for later in line[end..].split_text("<")[1..].reversed() { @unread.push("<{later}") }
+      return (tag + line[..end]).replace("\t", " ")
+    }
+
+    tag += "{line} "
+    line = @next() else return tag
+  }
+}
+
+// A ">" in quotes, as in a template's placeholder for a nonce, doesn't end its tag.
+fn tag_end(line: Str, is_comment: Bool, edit is_in_quotes: Bool) -> Int? {
+  if is_comment {
+    return line.bytes.find_bytes("-->").map(at => at + "-->".size)
+  }
+
+  for at, byte in line.bytes {
+    if byte == '"' { is_in_quotes = not is_in_quotes }
+    if byte == '>' and not is_in_quotes { return at + 1 }
+  }
+
+  none
 }
 
 fn Lines.take_header_value(edit self, start: Str, is_name_alone: Bool) -> Text {

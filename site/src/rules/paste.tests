@@ -81,3 +81,13 @@ test "a redirect's policy doesn't apply to the page that it leads to" {
 test "an extension's scheme at the start of a line isn't a header" {
   expect found("Content-Security-Policy: img-src\nmoz-extension: a") == ["img-src moz-extension: a"]
 }
+
+test "a template's placeholder doesn't cut a meta tag short" {
+  tag = `<meta http-equiv="Content-Security-Policy" content="script-src 'nonce-<%=n%>'; img-src a">`
+  expect found(tag) == ["script-src 'nonce-<%=n%>'; img-src a"]
+}
+
+test "a policy is found among thousands of tags on one line" {
+  tag = `<meta http-equiv="Content-Security-Policy" content="img-src a">`
+  expect found("<p>Hello</p>".repeat(5000) + tag) == ["img-src a"]
+}
