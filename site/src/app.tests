@@ -127,3 +127,22 @@ test "each policy has its own directives and its own count of notes" {
   expect tab.texts(css(".found li:last-child .tally")) == ["Redundant: 1"]
   expect tab.count(css(".tally")) == 1
 }
+
+test "a header below the policy changes no row, and leaves nothing to tidy" {
+  tab = open_with("""
+    HTTP/2 200
+    content-security-policy: default-src 'self'; object-src 'none'
+    report-to: \{"group":"csp","max_age":86400}
+    """)
+  expect tab.texts(css(".found li")) == ["Policy 1 2 directives"]
+  expect tab.is_visible("Skipped 2 lines of the paste")
+  expect in_row(tab, "object", ".reach") == ["All blocked"]
+  tab.click("By directive")
+  expect tab.is_visible("There's nothing that the page can safely tidy.")
+}
+
+test "a colon after a bare policy's first directive is explained" {
+  tab = open_with("default-src: 'self'; img-src *")
+  expect tab.texts(css(".strays del")) == ["default-src: 'self'"]
+  expect tab.has_text(css(".strays"), "that it has no colon")
+}

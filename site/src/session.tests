@@ -88,3 +88,19 @@ test "a late Undo doesn't lose what was typed since" {
   tab.click("Undo")
   expect tab.value("Policy") == "img-src new.example"
 }
+
+test "a link has nothing of a Report-To header, or of the cookie after it" {
+  for between in [": ", "\n", ":\n"] {
+    tab = open_with("""
+      HTTP/2 200
+      report-to{between}\{"group":"csp","max_age":86400}
+      set-cookie{between}session=SECRET; Path=/
+      content-security-policy{between}default-src 'self'
+      """)
+    tab.click("Copy link")
+    link = tab.copied() else panic("nothing was copied")
+    expect not link.contains("SECRET") and not link.contains("max_age")
+    tab.visit("/#{link.cut('#').1 else ""}")
+    expect tab.value("Policy") == "Content-Security-Policy: default-src 'self'"
+  }
+}

@@ -91,3 +91,52 @@ test "a policy is found among thousands of tags on one line" {
   tag = `<meta http-equiv="Content-Security-Policy" content="img-src a">`
   expect found("<p>Hello</p>".repeat(5000) + tag) == ["img-src a"]
 }
+
+const report = `{"group":"csp","max_age":86400}`
+
+test "a Report-To header doesn't begin a policy" {
+  others = ["HTTP/2 200", "report-to: {report}", "set-cookie: session=SECRET; Path=/"]
+  text = "{others.join("\n")}\ncontent-security-policy: default-src 'self'"
+  expect found(text) == ["default-src 'self'"]
+  expect read_paste(text).skipped == others
+}
+
+test "a Report-To header doesn't join the policy above it" {
+  status = each("HTTP/2 200\n", "")
+  written = "default-src 'self'; object-src 'none'"
+  expect found("{status}content-security-policy: {written}\nreport-to: {report}") == [written]
+}
+
+test "other headers on alternate lines give no policy" {
+  colon = each("", ":")
+  text = """
+    Referrer Policy{colon}
+    strict-origin
+    content-security-policy{colon}
+    default-src 'self'
+    report-to{colon}
+    {report}
+    set-cookie{colon}
+    session=SECRET; Path=/
+    """
+  expect found(text) == ["default-src 'self'"]
+  expect read_paste(text).skipped.size == 6
+}
+
+test "a header that only mentions the policy's gives no policy" {
+  text = """
+    HTTP/2 200
+    access-control-expose-headers: ETag, Content-Security-Policy, Location
+    report-to: {report}
+    """
+  expect read_paste(text) == Paste { skipped: text.lines().map(line => Text(line)) }
+}
+
+test "a policy's own lines may look like headers" {
+  expect found(
+    "Content-Security-Policy: default-src 'self';\nreport-to csp;\nimg-src\nhttps: data:"
+  ) == ["default-src 'self'; report-to csp; img-src https: data:"]
+  expect found("Content-Security-Policy:\n  img-src a;\n  font-src: b;\n  media-src c")
+    == ["img-src a; font-src: b; media-src c"]
+  expect found("default-src: 'self'; img-src *") == ["default-src: 'self'; img-src *"]
+}
