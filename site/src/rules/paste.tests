@@ -140,3 +140,101 @@ test "a policy's own lines may look like headers" {
     == ["img-src a; font-src: b; media-src c"]
   expect found("default-src: 'self'; img-src *") == ["default-src: 'self'; img-src *"]
 }
+
+// The ways that tools print a header.
+table Form              | before: Str | between: Str {
+  curl                  | ""          | ": "
+  verbose_curl          | "< "        | ": "
+  indented              | "  "        | ": "
+  unspaced              | ""          | ":"
+  alternate             | ""          | "\n"
+  alternate_with_colons | ""          | ":\n"
+  alternate_with_tabs   | ""          | "\n\t"
+}
+
+// Most of these could pass for a directive, a scheme or the policy's own header.
+const other_names: List<Text> = [
+  "set-cookie", "report-to", "Report-To", "Referrer Policy", "date", "via", "link", "sandbox",
+  "referrer", "img-src", "upgrade-insecure-requests", "x-image-src", "data", "https",
+  "file-extension", "x-content-security-policy", "content-security-policy-id", "trace.id",
+  ":status",
+]
+
+// And these for a policy, a tag, a status line, a comment or a line of config.
+const other_values: List<Text> = [
+  "session=SECRET; Path=/",
+  report,
+  "SECRET",
+  "",
+  "a=b; sandbox",
+  "sandbox",
+  "script-src 'none'",
+  "Content-Security-Policy",
+  "ETag, Content-Security-Policy, Location",
+  "</a.css>; rel=preload",
+  `<meta http-equiv="Content-Security-Policy" content="font-src a">`,
+  "<!--",
+  `"SECRET`,
+  "HTTP/1.1 proxy",
+  "#fff",
+  "86400",
+  "see Content-Security-Policy below",
+  `set $csp "`,
+]
+
+const some_policies: List<Text> = [
+  "default-src 'self'; object-src 'none'", "img-src https: data:;", "upgrade-insecure-requests",
+  "report-to csp; font-src a", "scirpt-src a", "default-src: 'self'; img-src *",
+]
+
+type Sent = other(name: u8, value: u8) | policy(pick: u8, is_report_only: Bool)
+
+test "a response gives just the policies that it sent, and the rest is skipped" (
+  headers: List<Sent>,
+  has_status: Bool,
+) {
+  for form in Form.all {
+    var lines = List<Text>(), expected = Paste {}
+
+    // Without either of these, a header such as "sandbox: a" is a bare policy with a slip.
+    if has_status or headers.all(header => header is :other(_, _)) {
+      lines.push("{form.before}HTTP/2 200")
+      expected.skipped.push("HTTP/2 200")
+    }
+
+    for header in headers {
+      match header {
+        :other(name, value) => {
+          text = other_names[name % other_names.size]
+            + form.between
+            + other_values[value % other_values.size]
+          lines.push("{form.before}{text}")
+          for line in text.lines() {
+            if not line.is_blank() { expected.skipped.push(line.trim()) }
+          }
+        }
+        :policy(pick, is_report_only) => {
+          text = some_policies[pick % some_policies.size]
+          suffix = if is_report_only { "-Report-Only" } else { "" }
+          lines.push("{form.before}Content-Security-Policy{suffix}{form.between}{text}")
+          expected.policies.push(policy.read_policy(text, delivery: Delivery { is_report_only }))
+        }
+      }
+    }
+
+    expect read_paste(lines.join("\r\n")) == expected
+  }
+}
+
+test "a common header gives no policy, even with no status line to show what it is" {
+  form = each(Form.all)
+  for (name, value) in [
+    ("report-to", report),
+    ("Referrer Policy", "strict-origin"),
+    ("set-cookie", "a=SECRET; sandbox"),
+    ("x-webkit-csp", "default-src 'self'"),
+    ("vary", "ETag, Content-Security-Policy, Location"),
+  ] {
+    expect found("{form.before}{name}{form.between}{value}") == []
+  }
+}
