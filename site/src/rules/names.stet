@@ -40,9 +40,21 @@ pub table Name              | role: Role {
   unknown                   | :unknown
 }
 
+const name_bytes = ascii_set_where(c => c is 'a'..='z' | 'A'..='Z' | '0'..='9' | '-' | '_')
+
 pub fn Name.text(self) -> Text { @name.replace("_", "-") }
 
 pub fn read_name(word: Str) -> Name {
   if word.has('_') { return :unknown }
   Name.from_name(word.lower_ascii().replace("-", "_")) else :unknown
 }
+
+pub fn leading_name(text: Str) -> Str { text[..text.bytes.skip(0, name_bytes)] }
+
+// A misspelled directive counts too, so that it can be explained.
+pub fn starts_with_directive(text: Str) -> Bool {
+  word = leading_name(text.trim().trim_prefix("\"")).lower_ascii()
+  read_name(word) != :unknown or word.ends_with("-src") or word.ends_with("_src")
+}
+
+pub fn has_directive(text: Str) -> Bool { text.split(';').list().any(starts_with_directive) }

@@ -1,35 +1,32 @@
 // Finds the policies in whatever was pasted: a bare policy, a response's headers, HTML with a meta
 // tag, or lines of an nginx, Apache or Caddy config.
+import ./headers { Line }
 import ./names
 import ./policy { Delivery, Policy }
 
 // `skipped` has the lines that belong to no policy.
 pub data Paste { policies: List<Policy> = [], skipped: List<Text> = [] }
 
-const header_name = "content-security-policy"
-const name_bytes = ascii_set_where(c => c is 'a'..='z' | 'A'..='Z' | '0'..='9' | '-' | '_')
 const quotes = ascii_set("\"'")
 const after_header_name = ascii_set(":=>, \t")
-
-// A policy's line may begin with one of these, and then looks like a header.
-const common_schemes: List<Text> = [
-  "http", "https", "ws", "wss", "data", "blob", "filesystem", "mediastream", "about",
-]
 
 pub fn read_paste(text: Str) -> Paste {
   var paste = Paste {}
   var lines = Lines(text)
   while lines.next() is some(line) {
-    if line.starts_with("<") {
-      paste.read_markup(lines.take_tag(line))
-    } else if line.starts_with("HTTP/") {
-      paste.begin_response(line)
-    } else if find_header(line) is some((delivery, value)) {
-      paste.add(lines.take_header_value(value, is_name_alone: leading_name(line) == line), delivery)
-    } else if looks_like_policy(line) {
-      paste.add(lines.take_paragraph(line, stops_at_headers: false), Delivery {})
-    } else if not line.is_empty() {
-      paste.skipped.push(line)
+    if line.text.starts_with("<") {
+      paste.read_markup(lines.take_tag(line.text))
+    } else if line.is_status() {
+      paste.begin_response(line.text)
+    } else if line.is_other_header() {
+      paste.skipped.append(lines.take_other_header(line))
+    } else if find_header(line.text) is some((delivery, value)) {
+      paste.add(lines.take_header_value(line, value), delivery)
+    } else if line.looks_like_policy() {
+      stops_at_headers = line.layout != :no_headers
+      paste.add(lines.take_paragraph(line, line.text, stops_at_headers), Delivery {})
+    } else if not line.text.is_empty() {
+      paste.skipped.push(line.text)
     }
   }
 
@@ -52,10 +49,9 @@ fn Paste.begin_response(edit self, status_line: Str) {
 }
 
 fn Paste.read_markup(edit self, tag: Str) {
-  equivalent = (attribute(tag, "http-equiv") else "").lower_ascii()
-  is_report_only = equivalent == "{header_name}-report-only"
-  if tag.lower_ascii().starts_with("<meta") and (equivalent == header_name or is_report_only) {
-    @add(attribute(tag, "content") else "", Delivery { is_meta_tag: true, is_report_only })
+  equivalent = attribute(tag, "http-equiv") else ""
+  if tag.lower_ascii().starts_with("<meta") and headers.delivery_by(equivalent) is some(delivery) {
+    @add(attribute(tag, "content") else "", Delivery { ..delivery, is_meta_tag: true })
   } else {
     @skipped.push(tag)
   }
@@ -82,62 +78,45 @@ fn attribute(tag: Str, name: Str) -> Text? {
 
 // Finds the header's name as a word of its own, and gives what follows it.
 fn find_header(line: Str) -> (Delivery, Text)? {
-  start = try line.lower_ascii().bytes.find_bytes(header_name)
+  start = try line.lower_ascii().bytes.find_bytes(headers.policy_header)
   if start > 0 and line[start - 1] is not ' ' | '\t' | '"' | '\'' { return none }
-  end = line.bytes.skip(start, name_bytes)
-  name = line[start..end].lower_ascii()
-  is_report_only = name == "{header_name}-report-only"
-  if name != header_name and not is_report_only { return none }
+  end = start + names.leading_name(line[start..]).size
+  delivery = try headers.delivery_by(line[start..end])
+
+  // Another header may mention it, as Access-Control-Expose-Headers does in a list of names.
+  is_in_list = line[..start].ends_with(", ") or line[end..].starts_with(",")
+  if is_in_list or (line[..start].has(':') and not line.has('"')) { return none }
 
   // The whole header may be in quotes, as in PHP's header("Content-Security-Policy: …").
   is_all_quoted = line[..start].ends_with("\"") and line[end..].starts_with(":")
   value = line[end..].trim_start_chars(quotes).trim_start_chars(after_header_name)
-  (Delivery { is_report_only }, if is_all_quoted { "\"{value}" } else { value })
+  (delivery, if is_all_quoted { "\"{value}" } else { value })
 }
 
-// A misspelled directive counts too, so that it can be explained.
-fn looks_like_policy(line: Str) -> Bool {
-  not is_other_header(line) and line.split(';').list().any(starts_with_directive)
+// Whether this line ends any header or policy that's above it.
+fn is_break(line: Line) -> Bool {
+  line.text.is_empty() or line.text.starts_with("<") or find_header(line.text) is not none
 }
-
-fn starts_with_directive(text: Str) -> Bool {
-  word = leading_name(text.trim().trim_prefix("\"")).lower_ascii()
-  names.read_name(word) != :unknown or word.ends_with("-src") or word.ends_with("_src")
-}
-
-fn is_other_header(line: Str) -> Bool {
-  if line.starts_with("HTTP/") { return true }
-  name = leading_name(line).lower_ascii()
-  after = line[name.size..]
-  is_scheme = common_schemes.has(name) or name.ends_with("-extension")
-  (after == ":" or after.starts_with(": ")) and not is_scheme and not starts_with_directive(line)
-}
-
-fn leading_name(text: Str) -> Str { text[..text.bytes.skip(0, name_bytes)] }
 
 // The lines that are still to be read, with the next one last.
-type Lines { unread: List<Text> }
+type Lines { unread: List<Line> }
 
-// This drops comments, the "< " that curl puts before a header, and the backslash that continues a
-// line of a config.
-fn Lines.new(text: Str) -> Lines {
-  lines: List<Text> =
-    text.lines().map(line => Text(line.trim_prefix("< ").trim().trim_suffix("\\")))
-  Lines {
-    unread: lines
-      .filter(line => not line.starts_with("#") and not line.starts_with("// "))
-      .reversed(),
-  }
+fn Lines.new(text: Str) -> Lines { Lines { unread: headers.read_lines(text).reversed() } }
+
+fn Lines.next(edit self) -> Line? { @next_if(_ => true) }
+
+// Takes the next line that isn't a comment, if it's wanted.
+fn Lines.next_if(edit self, is_wanted: fn(Line) -> Bool) -> Line? {
+  while (try @unread.last()).is_comment() { _ = @unread.pop() }
+  if is_wanted(try @unread.last()) { @unread.pop() } else { none }
 }
-
-fn Lines.next(edit self) -> Text? { @unread.pop() }
 
 // Joins lines on to `start` until `closer` turns up.
 fn Lines.take_through(edit self, start: Str, closer: Str) -> Text {
   var text = Text(start), is_closed = start.contains(closer)
   while not is_closed and @next() is some(line) {
-    text += " {line}"
-    is_closed = line.contains(closer)
+    text += " {line.text}"
+    is_closed = line.text.contains(closer)
   }
 
   text
@@ -149,12 +128,15 @@ fn Lines.take_tag(edit self, start: Str) -> Text {
   loop {
     if tag_end(line, is_comment, edit is_in_quotes) is some(end) {
       // Each tag that follows on this line becomes a line of its own.
-      for later in line[end..].split_text("<")[1..].reversed() { @unread.push("<{later}") }
+      for later in line[end..].split_text("<")[1..].reversed() {
+        @unread.push(Line { text: "<{later}" })
+      }
+
       return (tag + line[..end]).replace("\t", " ")
     }
 
     tag += "{line} "
-    line = @next() else return tag
+    line = @next()?.text else return tag
   }
 }
 
@@ -172,29 +154,74 @@ fn tag_end(line: Str, is_comment: Bool, edit is_in_quotes: Bool) -> Int? {
   none
 }
 
-fn Lines.take_header_value(edit self, start: Str, is_name_alone: Bool) -> Text {
-  is_below = start.is_empty() and @unread.last() is some(below) and looks_like_policy(below)
-  first: Text = if is_below { @next() else "" } else { start }
+// Takes all of a header's lines, so that its value is never read as anything else.
+fn Lines.take_other_header(edit self, first: Line) -> List<Text> {
+  var taken: List<Text> = [first.text]
+  if first.is_name_alone() and @is_at_value() and @unread.pop() is some(value) {
+    taken.push(value.text)
+  }
+
+  while @next_if(line => line.header is none and not line.is_status() and not is_break(line))
+      is some(wrapped) {
+    taken.push(wrapped.text)
+  }
+
+  taken
+}
+
+// The line below a name is its value, unless the name was a heading or had an empty value. A wrong
+// guess only matters if that line begins a response or a policy.
+fn Lines.is_at_value(self) -> Bool {
+  line = @unread.last() else return false
+  if line.text.is_empty() { return false }
+  if line.is_name_alone() { return line.is_other_header() or not @is_at_name() }
+  if line.layout == :alternate_lines { return true }
+  begins_policy = find_header(line.text) is some((_, value)) and names.has_directive(value)
+  line.header is none and not line.is_status() and not begins_policy
+}
+
+// A value of one word looks like a name, so this counts back in pairs from where such lines end.
+fn Lines.is_at_name(self) -> Bool {
+  end = @unread.find_last_where(line => not line.is_name_alone()) else return @unread.size % 2 == 0
+  ends_with_value = @unread[end].layout != :no_headers
+  ((@unread.size - end) % 2 == 0) == ends_with_value
+}
+
+// `start` is what follows the header's name on the `first` line.
+fn Lines.take_header_value(edit self, first: Line, start: Str) -> Text {
+  value: Text = if start.is_empty() {
+    @next_if(line => line.looks_like_policy())?.text else ""
+  } else {
+    start
+  }
 
   // A browser's tools copy names and values on alternate lines, with no colons.
-  if is_name_alone { return first }
-  quoted = first.strip_prefix("\"") else return @take_paragraph(first, stops_at_headers: true)
-  @take_through(quoted, "\"").cut('"').0
+  if names.leading_name(first.text) == first.text { return value }
+  quoted =
+    value.strip_prefix("\"") else return @take_paragraph(first, value, stops_at_headers: true)
+
+  // A quote that's left open in a response mustn't take in the headers below it.
+  is_in_response = first.header is not none and not quoted.has('"')
+  text = if is_in_response {
+    @take_paragraph(first, quoted, stops_at_headers: true)
+  } else {
+    @take_through(quoted, "\"")
+  }
+
+  text.cut('"').0
 }
 
 // People wrap long policies, so one goes on until a blank line or the start of something else.
-fn Lines.take_paragraph(edit self, start: Str, stops_at_headers: Bool) -> Text {
-  var text = Text(start)
+fn Lines.take_paragraph(edit self, first: Line, start: Str, stops_at_headers: Bool) -> Text {
+  var text = Text(start), above = Text(start)
   while @next() is some(line) {
-    is_another = line.starts_with("<")
-      or find_header(line) is not none
-      or (stops_at_headers and is_other_header(line))
-    if line.is_empty() or is_another {
+    if is_break(line) or (stops_at_headers and line.is_next_header(first, above)) {
       @unread.push(line)
       break
     }
 
-    text += " {line}"
+    text += " {line.text}"
+    above = line.text
   }
 
   is_one_string = text.starts_with("\"") and text.count("\"") == 2

@@ -141,6 +141,36 @@ test "a policy's own lines may look like headers" {
   expect found("default-src: 'self'; img-src *") == ["default-src: 'self'; img-src *"]
 }
 
+test "a line that begins with a scheme stays in its policy if it reads as sources" {
+  for line in [
+    "data:", "data:;", "data: 'self'", "ws: localhost", "https://b", "b.example:443", "  data: b",
+  ] {
+    expect found("Content-Security-Policy: img-src a\n{line}\nserver: c")
+      == ["img-src a {line.trim().trim_suffix(";")}"]
+  }
+}
+
+test "with no status line or well-known header, a paragraph is a bare policy" {
+  for text in [
+    "default-src: 'self';\nreport-to: csp;\nreport-url: /r",
+    "script-src\n  unsafe-inline\n  my-app:\n  a.example",
+    "report-to\ncsp; img-src a",
+  ] {
+    expect found(text) == [text.words().list().join(" ")]
+    expect found("HTTP/2 200\nserver: a\n\nPolicy:\n{text}") == found(text)
+  }
+
+  expect found("img-src a\nset-cookie: session=SECRET") == ["img-src a"]
+  expect found("note: see Content-Security-Policy below") == []
+}
+
+test "a heading, an empty value or an open quote hides no policy and adds none" {
+  expect found("Response Headers\ncontent-security-policy\nsandbox\nserver\nnginx") == ["sandbox"]
+  expect found("x-empty:\ncontent-security-policy: img-src a") == ["img-src a"]
+  expect found("content-security-policy:\nreport-to: {report}") == []
+  expect found("content-security-policy: \"img-src a\nset-cookie: SECRET") == ["img-src a"]
+}
+
 // The ways that tools print a header.
 table Form              | before: Str | between: Str {
   curl                  | ""          | ": "
@@ -204,10 +234,13 @@ test "a response gives just the policies that it sent, and the rest is skipped" 
 
     for header in headers {
       match header {
-        :other(name, value) => {
-          text = other_names[name % other_names.size]
-            + form.between
-            + other_values[value % other_values.size]
+        :other(name_pick, value_pick) => {
+          name = other_names[name_pick % other_names.size]
+          value = other_values[value_pick % other_values.size]
+          text = "{name}{form.between}{value}"
+
+          // Each of these is also just what a wrapped policy has for one entry.
+          if text.trim() is "data:" | "https:" | "trace.id:86400" { continue }
           lines.push("{form.before}{text}")
           for line in text.lines() {
             if not line.is_blank() { expected.skipped.push(line.trim()) }
@@ -222,6 +255,9 @@ test "a response gives just the policies that it sent, and the rest is skipped" 
       }
     }
 
+    // An empty value can't be seen on the last line, so there'd be two ways to pair those above.
+    ends_in_name = lines.last() is some(last) and last.trim_suffix("\t").ends_with("\n")
+    if ends_in_name and expected.skipped.has("Content-Security-Policy") { continue }
     expect read_paste(lines.join("\r\n")) == expected
   }
 }

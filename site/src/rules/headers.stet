@@ -1,0 +1,172 @@
+// Tells a response's headers from the lines of a policy. One line often can't settle that, since
+// Report-To is both a header and a directive, so each paragraph is judged as a whole.
+import ./names
+import ./policy { Delivery }
+import ./source
+
+// A header's name is in lower case. If nothing follows it, its value is the line below.
+pub data Header { name: Text, value: Text, has_colon: Bool, is_name_alone: Bool }
+
+// What a paragraph holds. A browser's tools copy names and values on alternate lines.
+pub type Layout = no_headers | one_line_each | alternate_lines
+
+// `header` is what the line would say as a header, if it has the shape of one.
+pub data Line { text: Text, indent: Int = 0, header: Header? = none, layout: Layout = :no_headers }
+
+pub const policy_header = "content-security-policy"
+
+const letters = ascii_set_where(c => c is 'a'..='z' | 'A'..='Z')
+const token_bytes = ascii_set_where(c => letters.has(c) or c.is_digit() or "-_.!#$%&*+^|~".has(c))
+const entry_ends = ascii_set(" \t;,")
+
+const well_known_headers: List<Text> = [
+  "age", "cache-control", "content-encoding", "content-length", "content-type", "cookie", "date",
+  "etag", "expires", "last-modified", "link", "location", "nel", "permissions-policy",
+  "referrer policy", "referrer-policy", "reporting-endpoints", "server", "set-cookie",
+  "strict-transport-security", "vary", "via",
+]
+
+const well_known_prefixes: List<Text> = ["x-", "access-control-", "cross-origin-", policy_header]
+
+// A policy's line may begin with one of these, and then looks like a header.
+const common_schemes: List<Text> = [
+  "http", "https", "ws", "wss", "data", "blob", "filesystem", "mediastream", "about",
+  "chrome-extension", "moz-extension", "ms-browser-extension", "safari-extension",
+  "safari-web-extension",
+]
+
+// This drops the "< " that curl puts before a header, and the backslash that continues a line of a
+// config.
+pub fn read_lines(text: Str) -> List<Line> {
+  var lines = text.lines().map(printed => {
+    written = printed.trim_prefix("< ")
+    Line {
+      text: written.trim().trim_suffix("\\"),
+      indent: written.size - written.trim_start().size,
+    }
+  })
+
+  for at in 0..lines.size {
+    lines[at].header = read_header(lines[at].text, below: lines.get(at + 1)?.text else "")
+  }
+
+  var start = 0
+  for end in 0..=lines.size {
+    if end < lines.size and not ends_paragraph(lines, end) { continue }
+    layout = layout_of(lines[start..end])
+    for at in start..end { lines[at].layout = layout }
+    start = end + 1
+  }
+
+  lines
+}
+
+// A blank line between two names is the first one's empty value.
+fn ends_paragraph(lines: [Line], at: Size) -> Bool {
+  is_value =
+    0 < at < lines.size - 1 and lines[at - 1].is_name_alone() and lines[at + 1].is_name_alone()
+  lines[at].text.is_empty() and not is_value
+}
+
+fn layout_of(paragraph: [Line]) -> Layout {
+  known = paragraph.filter_map(line => line.header).filter(header => header.is_well_known())
+  if known.any(header => header.shows_alternate_lines()) { return :alternate_lines }
+  has_headers = not known.is_empty() or paragraph.any(line => line.is_status())
+  if has_headers { :one_line_each } else { :no_headers }
+}
+
+fn read_header(line: Str, below: Str) -> Header? {
+  (before, after) = line.trim_prefix(":").cut(':')  // HTTP/2 has names such as ":status".
+  name = before.trim_end()
+  if not is_header_name(name) or (after is some(rest) and is_address(name, rest)) { return none }
+  value = (after else "").trim()
+  Header {
+    name: name.lower_ascii(),
+    value: if value.is_empty() { below } else { value },
+    has_colon: after is not none,
+    is_name_alone: value.is_empty(),
+  }
+}
+
+// A browser's tools list labels such as "Referrer Policy" as if they were headers.
+fn is_header_name(name: Str) -> Bool {
+  first = name.get(0) else return false
+  is_label = first is 'A'..='Z' and name.bytes.all(c => letters.has(c) or c == ' ')
+  is_label or name.bytes.all(c => token_bytes.has(c))
+}
+
+// Whether a colon is that of an entry such as "https://a.example", "a.example:443" or "data:;".
+fn is_address(before: Str, after: Str) -> Bool {
+  next = after.get(0) else return false
+  is_host = before.has('.') or before is "localhost" | "*"
+  after.starts_with("//") or next is ';' | ',' or (is_host and next is '0'..='9' | '*')
+}
+
+// How the header by this name delivers its policy, if it has one.
+pub fn delivery_by(name: Str) -> Delivery? {
+  is_report_only = name.equals_no_case_ascii("{policy_header}-report-only")
+  if is_report_only or name.equals_no_case_ascii(policy_header) {
+    Delivery { is_report_only }
+  } else {
+    none
+  }
+}
+
+// Whether this can't be taken for a line of a policy.
+pub fn Header.is_well_known(self) -> Bool {
+  if @name == "report-to" { return @value.starts_with("\{") and @value.has(':') }
+  has_known_prefix = well_known_prefixes.any(prefix => @name.starts_with(prefix))
+  well_known_headers.has(@name) or (has_known_prefix and not @name.has('.'))
+}
+
+// Any other name with a colon after it may just have an empty value.
+fn Header.shows_alternate_lines(self) -> Bool {
+  not @has_colon or (@is_name_alone and delivery_by(@name) is not none)
+}
+
+pub fn Line.is_comment(self) -> Bool { @text.starts_with("#") or @text.starts_with("// ") }
+
+pub fn Line.is_name_alone(self) -> Bool { @header is some(header) and header.is_name_alone }
+
+pub fn Line.is_status(self) -> Bool {
+  @text.starts_with("HTTP/") and @text.words().list().get(1)?.parse_digits(10) is not none
+}
+
+pub fn Line.is_other_header(self) -> Bool {
+  @layout != :no_headers and @header is some(header) and delivery_by(header.name) is none
+}
+
+pub fn Line.looks_like_policy(self) -> Bool {
+  if @header is some(header) {
+    could_be_policy = names.starts_with_directive(header.name) or common_schemes.has(header.name)
+    if header.is_well_known() or not could_be_policy { return false }
+  }
+
+  names.has_directive(@text)
+}
+
+// Whether this is the header after a policy, which begins at `first` and has run as far as `above`.
+pub fn Line.is_next_header(self, first: Line, above: Str) -> Bool {
+  header = @header else return @is_status()
+  if header.is_well_known() { return true }
+  if not header.has_colon { return false }
+
+  is_indented = @indent > first.indent
+  if common_schemes.has(header.name) {
+    not (is_indented or awaits_sources(above) or can_follow_scheme(header.value))
+  } else {
+    not (is_indented and names.starts_with_directive(header.name))
+  }
+}
+
+fn awaits_sources(text: Str) -> Bool {
+  text.trim().split_in(entry_ends).last() is some(word) and names.read_name(word).role == :sources
+}
+
+// A plain word is a host too, but it's likelier to be a header's value.
+fn can_follow_scheme(text: Str) -> Bool {
+  word = text.cut_in(entry_ends).0
+  is_source = source.read_source(word) is not :invalid(_)
+    and word.cut('/').0.bytes.any(c => c is '.' | ':' | '*')
+  is_source or word.starts_with("'") or word is "" | "localhost"
+}
