@@ -146,3 +146,16 @@ test "a colon after a bare policy's first directive is explained" {
   expect tab.texts(css(".strays del")) == ["default-src: 'self'"]
   expect tab.has_text(css(".strays"), "that it has no colon")
 }
+
+test "a config that unsets the header and then sets it gets the verdicts of what it sets" {
+  tab = open_with("""
+    Header unset Content-Security-Policy
+    Header always set Content-Security-Policy "default-src 'self'; img-src *"
+    """)
+  expect tab.texts(css(".found li")) == ["Policy 1 2 directives"]
+  expect tab.is_visible("Skipped 1 line of the paste")
+  expect in_row(tab, "image", ".reach") == ["Any host"]
+  tab.click("Test an address")
+  tab.type(css("#resource"), "https://evil.example/a.js")
+  expect tab.texts(css(".verdict h2")) == ["This script is blocked"]
+}

@@ -274,3 +274,11 @@ test "a common header gives no policy, even with no status line to show what it 
     expect found("{form.before}{name}{form.between}{value}") == []
   }
 }
+
+test "a line that unsets the header gives no policy, and removes none" {
+  unset = "Header unset Content-Security-Policy"
+  set = `Header always set Content-Security-Policy "default-src 'self'; img-src *"`
+  text = each("{unset}\n{set}", "{set}\n{unset}")
+  expect found(text) == ["default-src 'self'; img-src *"]
+  expect read_paste(text).skipped == [unset]
+}
