@@ -282,3 +282,49 @@ test "a line that unsets the header gives no policy, and removes none" {
   expect found(text) == ["default-src 'self'; img-src *"]
   expect read_paste(text).skipped == [unset]
 }
+
+const sending_lines: List<Text> = [
+  `Header always set Content-Security-Policy "POLICY"`,
+  `Header set Content-Security-Policy "POLICY" env=unset`,
+  `add_header Content-Security-Policy "POLICY" always;`,
+  "add_header Content-Security-Policy\n  \"POLICY\";",
+  `proxy_hide_header X-Powered-By; add_header Content-Security-Policy "POLICY";`,
+  `header("Content-Security-Policy: POLICY");`,
+]
+
+const other_config_lines: List<Text> = [
+  "Header unset Content-Security-Policy",
+  "header always UNSET Content-Security-Policy-Report-Only",
+  `Header unset "Content-Security-Policy" env=legacy`,
+  "proxy_hide_header Content-Security-Policy;",
+  "more_clear_headers 'Server' 'Content-Security-Policy';",
+  "header -Content-Security-Policy",
+  `header_remove("Content-Security-Policy");`,
+  "http-response del-header Content-Security-Policy",
+  "RewriteEngine On",
+  "}",
+]
+
+type Statement = sends(line: u8, policy: u8) | other(line: u8)
+
+test "a config gives just the policies that it writes out, and the rest is skipped" (
+  statements: List<Statement>,
+) {
+  var lines = List<Text>(), expected = Paste {}
+  for statement in statements {
+    match statement {
+      :sends(line, pick) => {
+        text = some_policies[pick % some_policies.size]
+        lines.push(sending_lines[line % sending_lines.size].replace("POLICY", text))
+        expected.policies.push(policy.read_policy(text))
+      }
+      :other(line) => {
+        text = other_config_lines[line % other_config_lines.size]
+        lines.push(text)
+        for part in text.lines() { expected.skipped.push(part.trim()) }
+      }
+    }
+  }
+
+  expect read_paste(lines.join("\n")) == expected
+}
