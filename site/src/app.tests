@@ -156,6 +156,6 @@ test "a config that unsets the header and then sets it gets the verdicts of what
   expect tab.is_visible("Skipped 1 line of the paste")
   expect in_row(tab, "image", ".reach") == ["Any host"]
   tab.click("Test an address")
-  tab.type(css("#resource"), "https://evil.example/a.js")
+  tab.type("Resource address", "https://evil.example/a.js")
   expect tab.texts(css(".verdict h2")) == ["This script is blocked"]
 }

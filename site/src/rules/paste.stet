@@ -1,5 +1,6 @@
 // Finds the policies in whatever was pasted: a bare policy, a response's headers, HTML with a meta
 // tag, or lines of an nginx, Apache or Caddy config.
+import ./config
 import ./headers { Line }
 import ./names
 import ./policy { Delivery, Policy }
@@ -20,6 +21,8 @@ pub fn read_paste(text: Str) -> Paste {
       paste.begin_response(line.text)
     } else if line.is_other_header() {
       paste.skipped.append(lines.take_other_header(line))
+    } else if config.unsets_header(line.text) {
+      paste.skipped.push(line.text)
     } else if find_header(line.text) is some((delivery, value)) {
       paste.add(lines.take_header_value(line, value), delivery)
     } else if line.looks_like_policy() {
