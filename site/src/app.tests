@@ -159,3 +159,15 @@ test "a config that unsets the header and then sets it gets the verdicts of what
   tab.type("Resource address", "https://evil.example/a.js")
   expect tab.texts(css(".verdict h2")) == ["This script is blocked"]
 }
+
+test "a policy in a variable gets no verdict, and the page says what to paste" {
+  tab = open_with("""
+    set $csp "default-src 'self'; img-src *";
+    add_header Content-Security-Policy $csp always;
+    """)
+  expect tab.texts(css(".found li")) == []
+  expect tab.is_visible("Skipped 2 lines of the paste")
+  expect tab.is_visible("The policy is in a variable")
+  expect tab.has_text(css("main"), "Paste its value, or the response's headers.")
+  expect not tab.is_visible("Test an address")
+}

@@ -328,3 +328,18 @@ test "a config gives just the policies that it writes out, and the rest is skipp
 
   expect read_paste(lines.join("\n")) == expected
 }
+
+test "a variable gives no policy, where it's set or where it's sent" {
+  lines: List<Text> = [
+    `set $csp "default-src 'self'; img-src *";`,
+    "add_header Content-Security-Policy $csp always;",
+  ]
+  expect found(lines.join("\n")) == []
+  expect read_paste(lines.join("\n")).skipped == lines
+}
+
+test "a variable inside a written policy is read as it's written" {
+  written = each("script-src 'nonce-$id'", "img-src $hosts", "$base; img-src *")
+  expect read_paste("add_header Content-Security-Policy \"{written}\";")
+    == Paste { policies: [policy.read_policy(written)] }
+}
