@@ -303,43 +303,56 @@ const other_config_lines: List<Text> = [
   "http-response del-header Content-Security-Policy",
   "RewriteEngine On",
   "}",
+  `set $csp "POLICY";`,
+  `set $csp "${csp}; POLICY"; # Don't reorder these.`,
+  "set $csp \"\n  POLICY;\n  font-src a\n\";",
+  "set $csp\n  'img-src a;\n  font-src a';",
+  `set $header "Content-Security-Policy: POLICY";`,
+  `if ($is_admin) { set $csp "POLICY"; }`,
+  `~^/admin "POLICY";`,
+  "Define CSP \"POLICY;\n  font-src a\"",
+  `$csp = "POLICY";`,
+  `add_header X-Content-Security-Policy "POLICY";`,
+  `Header set Set-Cookie "a=SECRET; sandbox"`,
+  `add_header Access-Control-Expose-Headers "ETag, Content-Security-Policy, Location";`,
 ]
 
-type Statement = sends(line: u8, policy: u8) | other(line: u8)
+const variable_lines: List<Text> = [
+  "add_header Content-Security-Policy $csp;",
+  "add_header Content-Security-Policy-Report-Only $csp always;",
+  `add_header Content-Security-Policy "$default_src" always;`,
+  "add_header 'Content-Security-Policy' '$csp';",
+  `add_header Content-Security-Policy "${base}; ${more}$rest";`,
+  "add_header Content-Security-Policy\n  $csp always;",
+  "add_header Content-Security-Policy \"\n  $base;\n  $more\";",
+  "more_set_headers 'Content-Security-Policy: $csp';",
+  `Header set Content-Security-Policy "%{CSP}e"`,
+  `Header set Content-Security-Policy ${CSP} env=page`,
+  `header Content-Security-Policy {$CSP}`,
+]
+
+type Statement = sends | sends_variable | other
 
 test "a config gives just the policies that it writes out, and the rest is skipped" (
-  statements: List<Statement>,
+  statements: List<(Statement, u8, u8)>,
 ) {
   var lines = List<Text>(), expected = Paste {}
-  for statement in statements {
-    match statement {
-      :sends(line, pick) => {
-        text = some_policies[pick % some_policies.size]
-        lines.push(sending_lines[line % sending_lines.size].replace("POLICY", text))
-        expected.policies.push(policy.read_policy(text))
-      }
-      :other(line) => {
-        text = other_config_lines[line % other_config_lines.size]
-        lines.push(text)
-        for part in text.lines() { expected.skipped.push(part.trim()) }
-      }
+  for (statement, line_pick, policy_pick) in statements {
+    choices = match statement {
+      :sends => sending_lines
+      :sends_variable => variable_lines
+      :other => other_config_lines
+    }
+
+    written = some_policies[policy_pick % some_policies.size]
+    text = choices[line_pick % choices.size].replace("POLICY", written)
+    lines.push(text)
+    if statement == :sends {
+      expected.policies.push(policy.read_policy(written))
+    } else {
+      for line in text.lines() { expected.skipped.push(line.trim()) }
     }
   }
 
   expect read_paste(lines.join("\n")) == expected
-}
-
-test "a variable gives no policy, where it's set or where it's sent" {
-  lines: List<Text> = [
-    `set $csp "default-src 'self'; img-src *";`,
-    "add_header Content-Security-Policy $csp always;",
-  ]
-  expect found(lines.join("\n")) == []
-  expect read_paste(lines.join("\n")).skipped == lines
-}
-
-test "a variable inside a written policy is read as it's written" {
-  written = each("script-src 'nonce-$id'", "img-src $hosts", "$base; img-src *")
-  expect read_paste("add_header Content-Security-Policy \"{written}\";")
-    == Paste { policies: [policy.read_policy(written)] }
 }
