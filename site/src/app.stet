@@ -16,6 +16,9 @@ table Panel  | label: Str {
   directives | "By directive"
 }
 
+const variable_advice =
+  "This page doesn't follow variables. Paste its value, or the response's headers."
+
 var panel = Panel.resources
 
 fn open_tester(kind: Kind) {
@@ -28,13 +31,24 @@ view Page() {
   <div class="page">
     <aside aria-label="Your policy"><Inputs/></aside>
     <main>
-      if reader.policies.is_empty() { <NoPolicy/> } else { <Panels/> }
+      if not reader.policies.is_empty() {
+        <Panels/>
+      } else if reader.has_variable {
+        <OnlyVariable/>
+      } else {
+        <NoPolicy/>
+      }
     </main>
     <toasts.ToastList/>
   </div>
 }
 
 view Panels() {
+  if reader.has_variable {
+    <p class="alert warning" role="status">
+      "Another policy is in a variable, and these answers leave it out. {variable_advice}"
+    </p>
+  }
   <tabs.Tabs
     id="panels"
     aria-label="Views"
@@ -54,6 +68,14 @@ view Panels() {
       }
     }
   </tabs.Panel>
+}
+
+view OnlyVariable() {
+  <div class="empty">
+    <Icon name={icons.variable}/>
+    <h2>"The policy is in a variable"</h2>
+    <p>{variable_advice}</p>
+  </div>
 }
 
 view NoPolicy() {

@@ -171,3 +171,15 @@ test "a policy in a variable gets no verdict, and the page says what to paste" {
   expect tab.has_text(css("main"), "Paste its value, or the response's headers.")
   expect not tab.is_visible("Test an address")
 }
+
+test "answers about a written policy say that one in a variable is left out" {
+  written = `add_header Content-Security-Policy "img-src *";`
+  tab = open_with("add_header Content-Security-Policy $csp;\n{written}")
+  expect tab.has_text(
+    css("main .alert"),
+    "Another policy is in a variable, and these answers leave it out.",
+  )
+  expect in_row(tab, "image", ".reach") == ["Any host"]
+  tab.type("Policy", written)
+  expect tab.count(css("main .alert")) == 0
+}

@@ -18,6 +18,7 @@ pub live site_error = error_in_site(@site_text)
 live found = paste.read_paste(@pasted)
 pub live policies = @found.policies
 pub live skipped = @found.skipped
+pub live has_variable = @found.has_variable
 pub live reviews = @policies.map(policy => review.review_policy(policy, @site))
 pub live rows = Kind.all.map(kind => overview.row(kind, @policies, @reviews, @site))
 

@@ -1,7 +1,11 @@
 // Knows the lines of a server's config that look as if they gave a policy, and don't.
 import ./headers
+import ./names
 
-const word_ends = ascii_set(" \t(")
+const word_ends = ascii_set(" \t(;")
+
+// nginx writes $name, Apache ${name} or %{name}e, and Caddy {$name}.
+const variable_marks: List<Text> = ["$", `%{`, `{`]
 
 pub fn unsets_header(line: Str) -> Bool {
   lower = line.lower_ascii()
@@ -11,4 +15,29 @@ pub fn unsets_header(line: Str) -> Bool {
     word is "unset" | "more_clear_headers" | "header_remove" | "del-header"
       or word.ends_with("_hide_header")
   })
+}
+
+pub fn sets_variable(line: Str) -> Bool {
+  [command, name, ..] = line.lower_ascii().words_n(3) else return false
+  command is "define" | "setenv" or (command == "set" and name.starts_with("$"))
+}
+
+// Whether a header's value is a variable, with no directive written beside it.
+pub fn is_variable(value: Str) -> Bool {
+  bare = value.cut_text(" #").0.trim_prefix("'").trim_prefix("\"").trim_start()
+  variable_marks.any(mark => bare.starts_with(mark))
+    and not bare.split_in(word_ends).any(names.starts_with_directive)
+}
+
+// Whether this is a command, and so no line of a bare policy. Any words before directives in
+// quotes count as one.
+pub fn is_command(line: Str) -> Bool {
+  if line.cut_in(word_ends).0.lower_ascii() is "add_header" | "header" or sets_variable(line) {
+    return true
+  }
+
+  (before, some(quoted)) = line.cut('"') else return false
+  not before.is_empty()
+    and not names.has_directive(before)
+    and names.has_directive(quoted.cut('"').0)
 }

@@ -5,26 +5,39 @@ import ./headers { Line }
 import ./names
 import ./policy { Delivery, Policy }
 
-// `skipped` has the lines that belong to no policy.
-pub data Paste { policies: List<Policy> = [], skipped: List<Text> = [] }
+// `skipped` has the lines that belong to no policy. With `has_variable`, one of them sends a
+// policy that's in a variable.
+pub data Paste { policies: List<Policy> = [], skipped: List<Text> = [], has_variable: Bool = false }
 
 const quotes = ascii_set("\"'")
 const after_header_name = ascii_set(":=>, \t")
 
 pub fn read_paste(text: Str) -> Paste {
   var paste = Paste {}
-  var lines = Lines(text)
-  while lines.next() is some(line) {
+  var lines = Lines(text), is_in_response = false
+  while lines.begin() is some(line) {
     if line.text.starts_with("<") {
       paste.read_markup(lines.take_tag(line.text))
     } else if line.is_status() {
       paste.begin_response(line.text)
+      is_in_response = true
     } else if line.is_other_header() {
-      paste.skipped.append(lines.take_other_header(line))
+      lines.take_other_header(line)
+      paste.skipped.extend(lines.taken)
     } else if config.unsets_header(line.text) {
       paste.skipped.push(line.text)
     } else if find_header(line.text) is some((delivery, value)) {
-      paste.add(lines.take_header_value(line, value), delivery)
+      written = lines.take_header_value(line, value)
+      was_sent = is_in_response and line.header is not none
+      if config.is_variable(written) and not was_sent {
+        paste.has_variable = true
+        paste.skipped.extend(lines.taken)
+      } else {
+        paste.add(written, delivery)
+      }
+    } else if config.is_command(line.text) {
+      lines.take_command(line.text)
+      paste.skipped.extend(lines.taken)
     } else if line.looks_like_policy() {
       stops_at_headers = line.layout != :no_headers
       paste.add(lines.take_paragraph(line, line.text, stops_at_headers), Delivery {})
@@ -49,6 +62,7 @@ fn Paste.begin_response(edit self, status_line: Str) {
   @skipped.append(@policies.map(earlier => earlier.text()))
   @skipped.push(status_line)
   @policies.clear()
+  @has_variable = false
 }
 
 fn Paste.read_markup(edit self, tag: Str) {
@@ -89,6 +103,7 @@ fn find_header(line: Str) -> (Delivery, Text)? {
   // Another header may mention it, as Access-Control-Expose-Headers does in a list of names.
   is_in_list = line[..start].ends_with(", ") or line[end..].starts_with(",")
   if is_in_list or (line[..start].has(':') and not line.has('"')) { return none }
+  if config.sets_variable(line) and not line[..start].has(';') { return none }
 
   // The whole header may be in quotes, as in PHP's header("Content-Security-Policy: …").
   is_all_quoted = line[..start].ends_with("\"") and line[end..].starts_with(":")
@@ -98,20 +113,35 @@ fn find_header(line: Str) -> (Delivery, Text)? {
 
 // Whether this line ends any header or policy that's above it.
 fn is_break(line: Line) -> Bool {
-  line.text.is_empty() or line.text.starts_with("<") or find_header(line.text) is not none
+  line.text.is_empty()
+    or line.text.starts_with("<")
+    or find_header(line.text) is not none
+    or config.is_command(line.text)
 }
 
-// The lines that are still to be read, with the next one last.
-type Lines { unread: List<Line> }
+// `unread` has the lines that are still to be read, with the next one last. `taken` has those of
+// the header or the command that's being read.
+type Lines { unread: List<Line>, taken: List<Text> = [] }
 
 fn Lines.new(text: Str) -> Lines { Lines { unread: headers.read_lines(text).reversed() } }
+
+fn Lines.begin(edit self) -> Line? {
+  @taken.clear()
+  @next()
+}
+
+fn Lines.pop(edit self) -> Line? {
+  line = try @unread.pop()
+  if not line.text.is_empty() { @taken.push(line.text) }
+  line
+}
 
 fn Lines.next(edit self) -> Line? { @next_if(_ => true) }
 
 // Takes the next line that isn't a comment, if it's wanted.
 fn Lines.next_if(edit self, is_wanted: fn(Line) -> Bool) -> Line? {
   while (try @unread.last()).is_comment() { _ = @unread.pop() }
-  if is_wanted(try @unread.last()) { @unread.pop() } else { none }
+  if is_wanted(try @unread.last()) { @pop() } else { none }
 }
 
 // Joins lines on to `start` until `closer` turns up.
@@ -158,18 +188,13 @@ fn tag_end(line: Str, is_comment: Bool, edit is_in_quotes: Bool) -> Int? {
 }
 
 // Takes all of a header's lines, so that its value is never read as anything else.
-fn Lines.take_other_header(edit self, first: Line) -> List<Text> {
-  var taken: List<Text> = [first.text]
-  if first.is_name_alone() and @is_at_value() and @unread.pop() is some(value) {
-    taken.push(value.text)
-  }
+fn Lines.take_other_header(edit self, first: Line) {
+  if first.is_name_alone() and @is_at_value() { _ = @pop() }
+  while @next_if(is_wrapped_value) is not none {}
+}
 
-  while @next_if(line => line.header is none and not line.is_status() and not is_break(line))
-      is some(wrapped) {
-    taken.push(wrapped.text)
-  }
-
-  taken
+fn is_wrapped_value(line: Line) -> Bool {
+  line.header is none and not line.is_status() and not is_break(line)
 }
 
 // The line below a name is its value, unless the name was a heading or had an empty value. A wrong
@@ -190,22 +215,41 @@ fn Lines.is_at_name(self) -> Bool {
   ((@unread.size - end) % 2 == 0) == ends_with_value
 }
 
+// A variable's value may begin on the line below, and any value may run on in quotes.
+fn Lines.take_command(edit self, first: Str) {
+  is_value_below = config.sets_variable(first) and first.words_n(3).size < 3
+  text: Text = if is_value_below {
+    @next_if(line => not is_break(line))?.text else ""
+  } else {
+    first
+  }
+
+  start = text.bytes.find_in(quotes) else return
+  if not text[..start].has('#') { _ = @take_through(text[start + 1..], text[start..start + 1]) }
+}
+
 // `start` is what follows the header's name on the `first` line.
 fn Lines.take_header_value(edit self, first: Line, start: Str) -> Text {
   value: Text = if start.is_empty() {
-    @next_if(line => line.looks_like_policy())?.text else ""
+    @next_if(line => line.looks_like_policy() or config.is_variable(line.text))?.text else ""
   } else {
     start
   }
 
   // A browser's tools copy names and values on alternate lines, with no colons.
   if names.leading_name(first.text) == first.text { return value }
+
+  // Nothing is wrapped after a config's variable, unless a quote is open.
+  if first.header is none and not value.starts_with("\"") and config.is_variable(value) {
+    return value
+  }
+
   quoted =
     value.strip_prefix("\"") else return @take_paragraph(first, value, stops_at_headers: true)
 
   // A quote that's left open in a response mustn't take in the headers below it.
-  is_in_response = first.header is not none and not quoted.has('"')
-  text = if is_in_response {
+  is_open_in_header = first.header is not none and not quoted.has('"')
+  text = if is_open_in_header {
     @take_paragraph(first, quoted, stops_at_headers: true)
   } else {
     @take_through(quoted, "\"")

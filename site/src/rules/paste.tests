@@ -318,7 +318,7 @@ const other_config_lines: List<Text> = [
 ]
 
 const variable_lines: List<Text> = [
-  "add_header Content-Security-Policy $csp;",
+  "add_header Content-Security-Policy $csp; # See img-src above.",
   "add_header Content-Security-Policy-Report-Only $csp always;",
   `add_header Content-Security-Policy "$default_src" always;`,
   "add_header 'Content-Security-Policy' '$csp';",
@@ -347,6 +347,7 @@ test "a config gives just the policies that it writes out, and the rest is skipp
     written = some_policies[policy_pick % some_policies.size]
     text = choices[line_pick % choices.size].replace("POLICY", written)
     lines.push(text)
+    if statement == :sends_variable { expected.has_variable = true }
     if statement == :sends {
       expected.policies.push(policy.read_policy(written))
     } else {
@@ -355,4 +356,16 @@ test "a config gives just the policies that it writes out, and the rest is skipp
   }
 
   expect read_paste(lines.join("\n")) == expected
+}
+
+test "what a response sent is its policy, even if that's a variable's name" {
+  expect found("HTTP/2 200\ncontent-security-policy: $csp") == ["$csp"]
+}
+
+test "a command and the policy beside it are kept apart" {
+  expect found("add_header Content-Security-Policy $csp;\nimg-src a") == ["img-src a"]
+  expect found("add_header Content-Security-Policy sandbox;\nset $a b;") == ["sandbox"]
+  expect found("img-src\nheader.example") == ["img-src header.example"]
+  expect found("set $a b; # Don't.\nimg-src 'self'") == ["img-src 'self'"]
+  expect found(`set $a b; add_header Content-Security-Policy "img-src a";`) == ["img-src a"]
 }
