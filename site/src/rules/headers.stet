@@ -30,8 +30,8 @@ const well_known_prefixes: List<Text> = ["x-", "access-control-", "cross-origin-
 
 // A policy's line may begin with one of these, and then looks like a header.
 const common_schemes: List<Text> = [
-  "http", "https", "ws", "wss", "data", "blob", "filesystem", "mediastream", "about",
-  "chrome-extension", "moz-extension", "ms-browser-extension", "safari-extension",
+  "http", "https", "ws", "wss", "data", "blob", "filesystem", "mediastream", "about", "mailto",
+  "tel", "chrome-extension", "moz-extension", "ms-browser-extension", "safari-extension",
   "safari-web-extension",
 ]
 
@@ -152,7 +152,8 @@ pub fn Line.is_next_header(self, first: Line, above: Str) -> Bool {
   if not header.has_colon { return false }
 
   is_indented = @indent > first.indent
-  if common_schemes.has(header.name) {
+  is_host_and_port = source.read_source(@text.cut_in(entry_ends).0) is :location(_)
+  if common_schemes.has(header.name) or is_host_and_port {
     not (is_indented or awaits_sources(above) or can_follow_scheme(header.value))
   } else {
     not (is_indented and names.starts_with_directive(header.name))

@@ -190,6 +190,9 @@ fn tag_end(line: Str, is_comment: Bool, edit is_in_quotes: Bool) -> Int? {
 // Takes all of a header's lines, so that its value is never read as anything else.
 fn Lines.take_other_header(edit self, first: Line) {
   if first.is_name_alone() and @is_at_value() { _ = @pop() }
+
+  // These open a block of YAML, where a config may keep its policy.
+  if first.header is some(header) and header.value is ">" | ">-" | "|" | "|-" { return }
   while @next_if(is_wrapped_value) is not none {}
 }
 

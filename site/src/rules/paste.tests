@@ -144,6 +144,7 @@ test "a policy's own lines may look like headers" {
 test "a line that begins with a scheme stays in its policy if it reads as sources" {
   for line in [
     "data:", "data:;", "data: 'self'", "ws: localhost", "https://b", "b.example:443", "  data: b",
+    "  mailto: tel:", "  my-host:8080",
   ] {
     expect found("Content-Security-Policy: img-src a\n{line}\nserver: c")
       == ["img-src a {line.trim().trim_suffix(";")}"]
@@ -162,6 +163,11 @@ test "with no status line or well-known header, a paragraph is a bare policy" {
 
   expect found("img-src a\nset-cookie: session=SECRET") == ["img-src a"]
   expect found("note: see Content-Security-Policy below") == []
+}
+
+test "a block of YAML gives up its policy, but another header's wrapped value doesn't" {
+  expect found("X-Robots-Tag: none\ncontentSecurityPolicy: >-\n  img-src a") == ["img-src a"]
+  expect found("X-WebKit-CSP: font-src b;\n  img-src a") == []
 }
 
 test "a heading, an empty value or an open quote hides no policy and adds none" {
