@@ -264,12 +264,11 @@ fn Lines.take_header_value(edit self, first: Line, start: Str) -> Text {
 // People wrap long policies, so one goes on until a blank line or the start of something else.
 fn Lines.take_paragraph(edit self, first: Line, start: Str, stops_at_headers: Bool) -> Text {
   var text = Text(start), above = Text(start)
-  while @next() is some(line) {
-    if is_break(line) or (stops_at_headers and line.is_next_header(first, above)) {
-      @unread.push(line)
-      break
-    }
-
+  loop {
+    next = @next_if(
+      line => not (is_break(line) or (stops_at_headers and line.is_next_header(first, above)))
+    )
+    line = next else break
     text += " {line.text}"
     above = line.text
   }

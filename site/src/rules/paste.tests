@@ -368,6 +368,11 @@ test "what a response sent is its policy, even if that's a variable's name" {
   expect found("HTTP/2 200\ncontent-security-policy: $csp") == ["$csp"]
 }
 
+test "the header below a variable is listed once" {
+  lines: List<Text> = ["Content-Security-Policy: $csp", "X-Frame-Options: DENY"]
+  expect read_paste(lines.join("\n")) == Paste { skipped: lines, has_variable: true }
+}
+
 test "a command and the policy beside it are kept apart" {
   expect found("add_header Content-Security-Policy $csp;\nimg-src a") == ["img-src a"]
   expect found("add_header Content-Security-Policy sandbox;\nset $a b;") == ["sandbox"]
