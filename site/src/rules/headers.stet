@@ -16,7 +16,7 @@ pub data Line { text: Text, indent: Int = 0, header: Header? = none, layout: Lay
 pub const policy_header = "content-security-policy"
 
 const letters = ascii_set_where(c => c is 'a'..='z' | 'A'..='Z')
-const token_bytes = ascii_set_where(c => letters.has(c) or c.is_digit() or "-_.!#$%&*+^|~".has(c))
+const token_bytes = ascii_set_where(c => letters.has(c) or c.is_digit() or "-_.!#$%&'*+^`|~".has(c))
 const entry_ends = ascii_set(" \t;,")
 
 const well_known_headers: List<Text> = [
@@ -92,7 +92,7 @@ fn read_header(line: Str, below: Str) -> Header? {
 fn is_header_name(name: Str) -> Bool {
   first = name.get(0) else return false
   is_label = first is 'A'..='Z' and name.bytes.all(c => letters.has(c) or c == ' ')
-  is_label or name.bytes.all(c => token_bytes.has(c))
+  is_label or (first != '\'' and name.bytes.all(c => token_bytes.has(c)))
 }
 
 // Whether a colon is that of an entry such as "https://a.example", "a.example:443" or "data:;".

@@ -193,7 +193,7 @@ const other_names: List<Text> = [
   "set-cookie", "report-to", "Report-To", "Referrer Policy", "date", "via", "link", "sandbox",
   "referrer", "img-src", "upgrade-insecure-requests", "x-image-src", "data", "https",
   "file-extension", "x-content-security-policy", "content-security-policy-id", "trace.id",
-  ":status",
+  ":status", "it's",
 ]
 
 // And these for a policy, a tag, a status line, a comment or a line of config.
