@@ -1,5 +1,6 @@
-# What Chromium does. verdict.tests holds the rules to this list, and slow/chromium.mjs holds
-# Chromium to it. A line is: outcome | kind | policy | address | how the request is made.
+# What Chromium does. trial.tests holds the rules to this list, and slow/chromium.mjs holds
+# Chromium to it. A line is: outcome | kind | policies | address | how the request is made.
+# A "+" separates policies. Each is an enforced header, unless it begins "meta" or "report-only".
 
 site https://shop.example
 allowed | image | default-src 'self' | https://shop.example/a
@@ -108,3 +109,82 @@ blocked | image | img-src 'self' | http://shop.example/a
 allowed | image | img-src 'self' | https://shop.example:3000/a
 blocked | image | img-src shop.example | http://shop.example:3000/a
 allowed | connection | connect-src 'self' | ws://shop.example:3000/a
+
+# Manifests and mixed content.
+site https://shop.example
+blocked | manifest | default-src 'self' | https://a.example/a
+allowed | manifest | default-src 'none'; manifest-src a.example | https://a.example/a
+mixed | script | script-src * | http://a.example/a
+mixed | frame | frame-src * | http://a.example/a
+mixed | image | img-src * | http://192.0.2.1/a
+allowed | image | img-src *; block-all-mixed-content | http://a.example/a
+
+# Sandboxes.
+sandboxed | script | sandbox | https://a.example/a
+sandboxed | script | script-src 'nonce-abc'; sandbox allow-forms allow-same-origin | https://a.example/a | nonce abc
+sandboxed | script | sandbox 'allow-scripts' | https://a.example/a
+sandboxed | script | sandbox; sandbox allow-scripts | https://a.example/a
+sandboxed | script | sandbox allow-scripts + sandbox allow-forms | https://a.example/a
+allowed | script | sandbox ALLOW-SCRIPTS | https://a.example/a
+allowed | script | sandbox allow-typo allow-scripts; sandbox | https://a.example/a
+allowed | script | sandbox ‘allow-forms’ | https://a.example/a
+allowed | script | script-src 'self'; sandbox allow-scripts | https://shop.example/a
+blocked | script | script-src 'self'; sandbox allow-scripts | https://a.example/a
+sandboxed | form | sandbox allow-scripts | https://a.example/a
+allowed | form | sandbox allow-forms | https://a.example/a
+sandboxed | object | sandbox | https://a.example/a.pdf
+allowed | image | img-src 'self'; sandbox | https://shop.example/a
+allowed | style | sandbox | https://a.example/a
+allowed | frame | sandbox | https://a.example/a
+allowed | media | sandbox | https://a.example/a
+allowed | font | sandbox | https://a.example/a
+allowed | manifest | sandbox allow-same-origin | https://a.example/a
+allowed | connection | connect-src 'self'; sandbox allow-scripts | https://shop.example/a
+allowed | worker | sandbox allow-scripts allow-same-origin | https://shop.example/a
+allowed | ancestor | frame-ancestors 'self'; sandbox | https://shop.example/a
+
+# Meta tags.
+blocked | image | meta default-src 'self' | https://a.example/a
+allowed | image | meta default-src &#39;self&#39; | https://shop.example/a
+blocked | image | meta img-src a.example, img-src b.example | https://a.example/a
+blocked | image | img-src 'self' + meta img-src * | https://a.example/a
+blocked | image | img-src * + meta img-src 'self' | https://a.example/a
+blocked | image | meta img-src * + meta img-src 'self' | https://a.example/a
+allowed | image | meta img-src ‘self’ | https://a.example/a
+allowed | image | meta img-src ‘self’; img-src 'none' | https://a.example/a
+allowed | image | meta img-src a.example; IMG-SRC 'none' | https://a.example/a
+blocked | image | meta img-src *.a.example | https://a.example/a
+allowed | image | meta img-src: 'none' | https://a.example/a
+allowed | image | meta report-only img-src 'none' | https://a.example/a
+allowed | script | meta sandbox | https://a.example/a
+allowed | script | meta script-src https:; upgrade-insecure-requests | http://a.example/a
+blocked | frame | meta child-src 'self' | https://a.example/a
+blocked | form | meta form-action 'self' | https://a.example/a
+blocked | base | meta base-uri 'self' | https://a.example/a
+allowed | ancestor | meta frame-ancestors 'none' | https://a.example/a
+
+# Report-only policies.
+reported | image | report-only default-src 'self' | https://a.example/a
+allowed | image | report-only img-src a.example | https://a.example/a
+reported | image | img-src * + report-only img-src 'none' | https://a.example/a
+blocked | image | img-src 'none' + report-only img-src * | https://a.example/a
+reported | image | report-only img-src *, img-src 'none' | https://a.example/a
+reported | image | report-only img-src https: | http://a.example/a
+reported | script | report-only script-src 'strict-dynamic' a.example | https://a.example/a
+allowed | script | report-only script-src 'nonce-abc' | https://a.example/a | nonce abc
+allowed | script | report-only sandbox | https://a.example/a
+mixed | script | report-only upgrade-insecure-requests | http://a.example/a
+reported | script | upgrade-insecure-requests + report-only script-src https: | http://a.example/a
+reported | frame | upgrade-insecure-requests + report-only frame-src https: | http://a.example/a
+reported | connection | upgrade-insecure-requests + report-only connect-src https: | http://a.example/a
+reported | style | upgrade-insecure-requests + report-only style-src https: | http://a.example/a
+reported | font | upgrade-insecure-requests + report-only font-src https: | http://a.example/a
+reported | media | upgrade-insecure-requests + report-only media-src https: | http://a.example/a
+allowed | connection | upgrade-insecure-requests; connect-src wss: | ws://a.example/a
+allowed | font | upgrade-insecure-requests; font-src https: | http://a.example/a
+allowed | style | upgrade-insecure-requests; style-src https: | http://a.example/a
+allowed | manifest | upgrade-insecure-requests; manifest-src https: | http://a.example/a
+reported | frame | report-only frame-src 'none' | https://a.example/a
+reported | form | report-only form-action 'none' | https://a.example/a
+reported | base | report-only base-uri 'none' | https://a.example/a
+reported | ancestor | report-only frame-ancestors 'none' | https://a.example/a

@@ -1,5 +1,6 @@
 import ./address { Address }
 import ./kinds { Kind }
+import ./paste
 import ./policy { Policy, read_policy }
 import ./verdict { Request }
 
@@ -48,4 +49,20 @@ pub fn sample_requests() -> List<Request> {
     Request { ..script, is_added_by_script: true },
     Request { ..request(:image, "a.example/b"), is_redirected: true },
   ]
+}
+
+// Pastes the headers and tags that Chromium is sent for a recorded case.
+pub fn policies_in_case(field: Str) -> List<Policy> {
+  lines = field.split_text(" + ").map(written => {
+    rest = written.trim_prefix("meta ")
+    suffix = if rest.starts_with("report-only ") { "-Report-Only" } else { "" }
+    text = rest.trim_prefix("report-only ")
+    if written.starts_with("meta ") {
+      "<meta http-equiv=\"Content-Security-Policy{suffix}\" content=\"{text}\">"
+    } else {
+      "Content-Security-Policy{suffix}: {text}"
+    }
+  })
+
+  paste.read_paste(lines.join("\n")).policies
 }

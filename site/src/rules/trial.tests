@@ -1,5 +1,9 @@
+import ./address
 import ./helpers { request }
+import ./kinds { Kind }
 import ./paste
+
+const browser_cases: Str = embed "browser_cases.txt"
 
 fn script_trial(text: Str, typed: Str) -> Trial {
   hold_trial(paste.read_paste(text).policies, request(:script, typed))
@@ -39,4 +43,42 @@ test "a report-only policy sees an address before it's upgraded" {
 test "an entry that can't be compared is a clue" {
   expect clues("script-src 'a.example'", "a.example")
     == [:unreadable("'a.example'", :needless_quotes)]
+}
+
+fn made_by(how: Str, take plain: Request) -> Request {
+  match how.words().list() {
+    [] => plain
+    ["redirected"] => Request { ..plain, is_redirected: true }
+    ["added"] => Request { ..plain, is_added_by_script: true }
+    ["nonce", nonce] => Request { ..plain, nonce }
+    ["integrity", hash] => Request { ..plain, hashes: [hash].filter_map(source.read_hash) }
+    else => panic("a case is made in a way that isn't known")
+  }
+}
+
+fn outcome(held: Trial) -> Text {
+  if held.blockers.any(index => held.hearings[index].ruling == :sandboxed) { return "sandboxed" }
+  if not held.blockers.is_empty() { return "blocked" }
+  if held.transport == :mixed_content { return "mixed" }
+  if held.hearings.all(hearing => hearing.ruling.allows) { "allowed" } else { "reported" }
+}
+
+test "the rules agree with Chromium" {
+  var site = helpers.shop, tried = 0
+  for line in browser_cases.lines() {
+    if line.is_empty() or line.starts_with("#") { continue }
+    if line.strip_prefix("site ") is some(typed) {
+      site = address.read_site(typed)
+      continue
+    }
+
+    fields = line.split_text(" | ")
+    kind = Kind.from_name(fields[1]) else panic("a case has an unknown kind")
+    plain = Request { kind, site, target: address.read_resource(fields[3], site) }
+    held = hold_trial(helpers.policies_in_case(fields[2]), made_by(fields.get(4) else "", plain))
+    expect (line, outcome(held)) == (line, fields[0])
+    tried += 1
+  }
+
+  expect tried > 170
 }

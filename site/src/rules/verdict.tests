@@ -1,9 +1,5 @@
 import ./helpers { request }
 import ./policy { Delivery, read_policy }
-import ./source
-import ./upgrade
-
-const browser_cases: Str = embed "browser_cases.txt"
 
 test "a specific directive replaces the default completely" {
   parsed = read_policy("default-src 'self'; img-src cdn.example")
@@ -68,36 +64,4 @@ test "a sandbox stops what it doesn't permit" {
   expect ruling(parsed, request(:object, "/a.pdf")) == :sandboxed
   expect ruling(parsed, request(:form, "/send")) == :unrestricted
   expect ruling(parsed, request(:image, "/a.png")) == :listed
-}
-
-fn made_by(how: Str, take plain: Request) -> Request {
-  match how.words().list() {
-    [] => plain
-    ["redirected"] => Request { ..plain, is_redirected: true }
-    ["added"] => Request { ..plain, is_added_by_script: true }
-    ["nonce", nonce] => Request { ..plain, nonce }
-    ["integrity", hash] => Request { ..plain, hashes: [hash].filter_map(source.read_hash) }
-    else => panic("a case is made in a way that isn't known")
-  }
-}
-
-test "the rules agree with Chromium" {
-  var site = helpers.shop, tried = 0
-  for line in browser_cases.lines() {
-    if line.is_empty() or line.starts_with("#") { continue }
-    if line.strip_prefix("site ") is some(typed) {
-      site = address.read_site(typed)
-      continue
-    }
-
-    fields = line.split_text(" | ")
-    kind = Kind.from_name(fields[1]) else panic("a case has an unknown kind")
-    policies = fields[2].split_text(",").map(text => read_policy(text))
-    plain = Request { kind, site, target: address.read_resource(fields[3], site) }
-    sent = upgrade.as_sent(policies, made_by(fields.get(4) else "", plain))
-    expect (line, is_allowed(policies, sent)) == (line, fields[0] == "allowed")
-    tried += 1
-  }
-
-  expect tried > 100
 }
