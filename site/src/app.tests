@@ -183,3 +183,15 @@ test "answers about a written policy say that one in a variable is left out" {
   tab.type("Policy", written)
   expect tab.count(css("main .alert")) == 0
 }
+
+test "a sandbox blocks a plugin, but not an object that holds a page" {
+  remark = "The sandbox directive blocks any object that needs a plugin, such as a PDF."
+  tab = open_with("sandbox")
+  expect in_row(tab, "object", ".reach") == ["Any host"]
+  expect in_row(tab, "object", ".remark") == [remark]
+  tab.click("Test an address for objects")
+  tab.type("Resource address", "a.example/b.html")
+  expect tab.texts(css(".verdict h2")) == ["This object is allowed"]
+  tab.type("Resource address", "a.example/b.pdf")
+  expect tab.texts(css(".reason")) == [remark]
+}

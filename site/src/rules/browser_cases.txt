@@ -133,6 +133,10 @@ blocked | script | script-src 'self'; sandbox allow-scripts | https://a.example/
 sandboxed | form | sandbox allow-scripts | https://a.example/a
 allowed | form | sandbox allow-forms | https://a.example/a
 sandboxed | object | sandbox | https://a.example/a.pdf
+sandboxed | object | object-src *; sandbox allow-scripts allow-same-origin | https://a.example/A.PDF?b
+allowed | object | sandbox | https://a.example/a
+allowed | object | sandbox | https://a.example/a.svg
+blocked | object | object-src 'self'; sandbox | https://a.example/a
 allowed | image | img-src 'self'; sandbox | https://shop.example/a
 allowed | style | sandbox | https://a.example/a
 allowed | frame | sandbox | https://a.example/a

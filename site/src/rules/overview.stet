@@ -57,14 +57,18 @@ fn treatment(kind: Kind, policy: Policy, reviews: [Review]) -> Treatment {
     ignored: reviews.filter(
       each => each.standing != :in_force and consulted.has(each.directive.name)
     ),
-    is_sandboxed: verdict.is_sandboxed(policy, kind),
+    is_sandboxed: verdict.is_sandboxed(policy, kind) or verdict.forbids_plugins(policy, kind),
     is_report_only: policy.delivery.is_report_only,
   }
 }
 
 pub fn reach(policy: Policy, kind: Kind, site: Address) -> Reach {
   if verdict.is_sandboxed(policy, kind) { return :blocked }
-  directive = policy.directives[kinds.governor(policy, kind) else return :unrestricted]
+  index = kinds.governor(policy, kind) else {
+    return if verdict.forbids_plugins(policy, kind) { :any_host } else { :unrestricted }
+  }
+
+  directive = policy.directives[index]
   reading = Reading(directive, kind)
   allowing = directive.entries.filter(entry => reading.is_allowed_by(entry.source))
   allowing.map(entry => reach_of(entry.source, site)).min_by(each => Int(each)) else :blocked

@@ -53,7 +53,7 @@ fn blocks(policy: Policy, request: Request) -> Bool {
 }
 
 pub fn ruling(policy: Policy, request: Request) -> Ruling {
-  if is_sandboxed(policy, request.kind) { return :sandboxed }
+  if sandbox_stops(policy, request) { return :sandboxed }
   index = kinds.governor(policy, request.kind) else return :unrestricted
   judge(policy.directives[index], request)
 }
@@ -108,10 +108,21 @@ pub table sandbox_permit(kind: Kind) -> Text? {
   else  => none
 }
 
+// Whether a sandbox blocks everything of this kind.
 pub fn is_sandboxed(policy: Policy, kind: Kind) -> Bool {
   index = policy.find(:sandbox) else return false
-  permit = sandbox_permit(kind) else return kind == :object
+  permit = sandbox_permit(kind) else return false
   not policy.directives[index].entries.any(entry => entry.text.equals_no_case_ascii(permit))
+}
+
+// No sandbox allows a plugin, but an object that holds a page or a picture doesn't need one.
+pub fn forbids_plugins(policy: Policy, kind: Kind) -> Bool {
+  kind == :object and policy.find(:sandbox) is not none
+}
+
+pub fn sandbox_stops(policy: Policy, request: Request) -> Bool {
+  needs_plugin = request.target.path.lower_ascii().ends_with(".pdf")
+  is_sandboxed(policy, request.kind) or (needs_plugin and forbids_plugins(policy, request.kind))
 }
 
 // Once a kind's own directive is in force, the ruling comes from that directive alone. Nothing in
@@ -122,7 +133,7 @@ pub proof fn specific_replaces_default(policy: Policy, request: Request, step: S
   require step < chain.size and policy.find(chain[step]) == index
   require every earlier in 0..step { policy.find(chain[earlier]) is none }
 
-  claim is_sandboxed(policy, request.kind)
+  claim sandbox_stops(policy, request)
     or ruling(policy, request) == judge(policy.directives[index], request)
 }
 

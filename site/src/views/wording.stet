@@ -68,7 +68,8 @@ table setting(name: Name) -> Text? {
 }
 
 pub fn sandbox(kind: Kind) -> Text {
-  permit = verdict.sandbox_permit(kind) else return "The `sandbox` directive blocks all of these."
+  permit = verdict.sandbox_permit(kind)
+    else return "The `sandbox` directive blocks any object that needs a plugin, such as a PDF."
   "The `sandbox` directive blocks all of these, since it doesn't say `{permit}`."
 }
 
