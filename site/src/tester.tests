@@ -136,3 +136,14 @@ test "a port is compared by its number, and the verdict's color follows" {
   tab.type("Resource address", "a.example:8443")
   expect tab.count(css(".verdict.blocked, .verdict.doubtful")) == 0
 }
+
+test "a video is blocked before it can be upgraded, and the page says so" {
+  tab = ask_about("media-src https:", "http://a.example/b.mp4")
+  tab.type("Kind", "Audio and video")
+  expect headline(tab) == "This media file is blocked"
+  expect tab.texts(css(".verdict dd")) == ["http", "a.example", "80", "/b.mp4"]
+  expect tab.has_text(css(".verdict"), "before it would upgrade it to https")
+  tab.click(css(".suggestion button"))
+  tab.type("Policy", tab.copied() else "")
+  expect headline(tab) == "This media file is allowed"
+}

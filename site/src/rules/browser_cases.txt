@@ -192,3 +192,20 @@ reported | frame | report-only frame-src 'none' | https://a.example/a
 reported | form | report-only form-action 'none' | https://a.example/a
 reported | base | report-only base-uri 'none' | https://a.example/a
 reported | ancestor | report-only frame-ancestors 'none' | https://a.example/a
+
+# Some requests are tested before they're upgraded as well, and some only afterward.
+blocked | media | media-src https: | http://a.example/a
+allowed | media | media-src http: | http://a.example/a
+blocked | media | upgrade-insecure-requests; media-src https: | http://a.example/a
+blocked | media | upgrade-insecure-requests; media-src http://a.example:8080 | http://a.example:8080/a
+blocked | connection | upgrade-insecure-requests; connect-src https: | http://a.example/a
+allowed | connection | upgrade-insecure-requests; connect-src http: | http://a.example/a
+blocked | connection | upgrade-insecure-requests; connect-src http://a.example:8080 | http://a.example:8080/a
+blocked | object | upgrade-insecure-requests; object-src https: | http://a.example/a
+mixed | object | upgrade-insecure-requests; object-src http: | http://a.example/a
+allowed | form | upgrade-insecure-requests + report-only form-action https: | http://a.example/a
+allowed | connection | upgrade-insecure-requests + report-only connect-src wss: | ws://a.example/a
+
+site http://shop.example
+blocked | object | upgrade-insecure-requests; object-src https: | http://a.example/a
+allowed | object | upgrade-insecure-requests; object-src http: | http://a.example/a

@@ -41,7 +41,7 @@ pub fn hold_trial(policies: [Policy], request: Request) -> Trial {
   claim result.blockers.is_empty() == verdict.is_allowed(policies, result.sent)
 
   sent = upgrade.as_sent(policies, request)
-  reported = upgrade.as_reported(request)
+  reported = upgrade.as_reported(policies, request)
   Trial {
     sent,
     transport: upgrade.transport(policies, request),

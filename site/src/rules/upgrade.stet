@@ -5,13 +5,35 @@ import ./verdict { Request }
 
 // `mixed_content` is an insecure request from a secure page, which stays insecure. A browser
 // refuses one whatever the policy says.
-pub type Transport = as_typed | upgraded_by_policy | upgraded_by_browser | mixed_content
+pub type Transport =
+  | as_typed
+  | upgraded_by_policy
+  | upgraded_by_browser
+  | blocked_before_upgrade
+  | mixed_content
+
+pub fn Transport.is_upgraded(self) -> Bool { self is :upgraded_by_policy | :upgraded_by_browser }
 
 pub fn transport(policies: [Policy], request: Request) -> Transport {
+  planned = planned_transport(policies, request)
+  is_stopped =
+    planned.is_upgraded() and is_tested_first(request) and not verdict.is_allowed(policies, request)
+  if is_stopped { :blocked_before_upgrade } else { planned }
+}
+
+// Chromium enforces the policies on these before it upgrades them, and again afterward.
+fn is_tested_first(request: Request) -> Bool {
+  request.kind is :media | :object or (request.kind == :connection and not is_socket(request))
+}
+
+fn is_socket(request: Request) -> Bool { request.target.scheme is "ws" | "wss" }
+
+fn planned_transport(policies: [Policy], request: Request) -> Transport {
   target = request.target
   is_insecure =
     address.secure_twin(target.scheme) is not none and not address.is_loopback(target.host)
   if not is_insecure or request.kind is :base | :ancestor { return :as_typed }
+  if request.kind == :object and request.site.scheme == "https" { return :mixed_content }
   if policies.any(policy => policy.find(:upgrade_insecure_requests) is not none) {
     return :upgraded_by_policy
   }
@@ -24,21 +46,29 @@ pub fn transport(policies: [Policy], request: Request) -> Transport {
   }
 }
 
-// The request that a report-only policy sees, which is before any upgrade.
-pub fn as_reported(take request: Request) -> Request {
-  // A framed page is only told the origin of the page round it.
-  if request.kind == :ancestor and not request.target.host.is_empty() { request.target.path = "/" }
-  request
+// The request that a report-only policy sees. That's before any upgrade, except for a form or a
+// WebSocket.
+pub fn as_reported(policies: [Policy], request: Request) -> Request {
+  if request.kind == :form or is_socket(request) {
+    as_sent(policies, request)
+  } else {
+    before_upgrade(request)
+  }
 }
 
 // The request that the policies are enforced on.
 pub fn as_sent(policies: [Policy], request: Request) -> Request {
-  is_upgraded = transport(policies, request) is :upgraded_by_policy | :upgraded_by_browser
-  if is_upgraded {
+  if transport(policies, request).is_upgraded() {
     Request { ..request, target: secured(request.target) }
   } else {
-    as_reported(request)
+    before_upgrade(request)
   }
+}
+
+fn before_upgrade(take request: Request) -> Request {
+  // A framed page is only told the origin of the page round it.
+  if request.kind == :ancestor and not request.target.host.is_empty() { request.target.path = "/" }
+  request
 }
 
 fn secured(target: Address) -> Address {

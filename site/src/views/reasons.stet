@@ -22,10 +22,11 @@ pub fn headline(held: Trial) -> Text {
 }
 
 pub table transport(way: Transport) -> Text? {
-  :as_typed            => none
-  :upgraded_by_policy  => "`upgrade-insecure-requests` makes the address secure before it's tested."
-  :upgraded_by_browser => "On an https page, a browser upgrades this to https before it's tested."
-  :mixed_content       => "A browser won't load an insecure address into an https page, whatever the policy says."
+  :as_typed               => none
+  :upgraded_by_policy     => "`upgrade-insecure-requests` makes the address secure before it's tested."
+  :upgraded_by_browser    => "On an https page, a browser upgrades this to https before it's tested."
+  :blocked_before_upgrade => "Chromium tests this before it would upgrade it to https, so the address has to be allowed as it's written."
+  :mixed_content          => "A browser won't load an insecure address into an https page, whatever the policy says."
 }
 
 pub fn ruling(hearing: Hearing) -> Text {
