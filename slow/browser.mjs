@@ -65,3 +65,18 @@ export async function quit() {
   await once(child, "exit");
   rmSync(profile, { recursive: true, force: true, maxRetries: 5 });
 }
+
+export const html = "Content-Type: text/html";
+
+// The response for a page that has a case's policies, each in its header or its tag.
+export function protectedPage(policies, markup) {
+  const headers = [html];
+  let tags = "";
+  for (const written of policies.split(" + ")) {
+    const [, meta, reportOnly, policy] = written.match(/^(meta )?(report-only )?(.*)/);
+    const name = `Content-Security-Policy${reportOnly ? "-Report-Only" : ""}`;
+    if (meta) tags += `<meta http-equiv="${name}" content="${policy}">`;
+    else headers.push(`${name}: ${policy}`);
+  }
+  return [200, headers, `<meta charset="utf-8">${tags}${markup}`];
+}

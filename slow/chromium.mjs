@@ -3,12 +3,10 @@
 // cases that have that text.
 import { readFileSync } from "node:fs";
 import { setTimeout as sleep } from "node:timers/promises";
-import { openTab, quit } from "./browser.mjs";
+import { html, openTab, protectedPage, quit } from "./browser.mjs";
 
 // Chromium reports a violation, but says nothing when there's none, so each case gets this long.
 const patienceMs = 700;
-
-const html = "Content-Type: text/html";
 
 function readCases() {
   const text = readFileSync(new URL("../site/src/rules/browser_cases.txt", import.meta.url), "utf8");
@@ -22,19 +20,6 @@ function readCases() {
     }
   }
   return cases;
-}
-
-// The response for a page that has a case's policies, each in its header or its tag.
-function protectedPage(policies, markup) {
-  const headers = [html];
-  let tags = "";
-  for (const written of policies.split(" + ")) {
-    const [, meta, reportOnly, policy] = written.match(/^(meta )?(report-only )?(.*)/);
-    const name = `Content-Security-Policy${reportOnly ? "-Report-Only" : ""}`;
-    if (meta) tags += `<meta http-equiv="${name}" content="${policy}">`;
-    else headers.push(`${name}: ${policy}`);
-  }
-  return [200, headers, `<meta charset="utf-8">${tags}${markup}`];
 }
 
 // How a page makes the case's request: by its markup, or by a script that's run in it.

@@ -1,8 +1,11 @@
 import ./helpers { shop }
 import ./paste
 
-fn row_for(text: Str, kind: Kind) -> Row {
-  policies = paste.read_paste(text).policies
+const inline_cases: Str = embed "inline_cases.txt"
+
+fn row_for(text: Str, kind: Kind) -> Row { row_of(paste.read_paste(text).policies, kind) }
+
+fn row_of(policies: [Policy], kind: Kind) -> Row {
   row(kind, policies, policies.map(each => review.review_policy(each, shop)), shop)
 }
 
@@ -38,4 +41,23 @@ test "a row lists an ignored directive only if the fallbacks get that far" {
   expect row_for(text, :image).treatments[0].ignored.map(it => it.directive.text()) == ["img-src d"]
   expect row_for(text, :font).treatments[0].ignored.map(it => it.directive.text())
     == ["default-src b"]
+}
+
+table outcome(summary: Reach) -> Text {
+  :unrestricted or :all_allowed => "all"
+  :blocked                      => "none"
+  else                          => summary.name
+}
+
+test "the rows for inline code agree with Chromium" {
+  cases = inline_cases.lines().filter(line => not line.is_empty() and not line.starts_with("#"))
+  inline_kinds = Kind.all.filter(kind => not kind.has_address)
+  for line in cases {
+    written = line.split_text(" | ")[1]
+    policies = helpers.policies_in_case(written)
+    outcomes = inline_kinds.map(kind => outcome(row_of(policies, kind).reach))
+    expect "{outcomes.join(" ")} | {written}" == line
+  }
+
+  expect cases.size > 50
 }

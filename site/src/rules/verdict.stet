@@ -82,8 +82,11 @@ fn lists_all(directive: Directive, hashes: [Text]) -> Bool {
 
 // With 'strict-dynamic', a script is trusted for how it was added and not for its address.
 pub fn is_strict_dynamic(directive: Directive, kind: Kind) -> Bool {
-  kind is :script | :worker | :inline_script | :event_handler
-    and directive.has(:keyword(:strict_dynamic))
+  is_script = kind is :script | :worker | :inline_script | :event_handler
+
+  // In default-src, Chromium lets it turn 'unsafe-inline' off for styles too.
+  is_style_by_default = kind is :inline_style | :style_attribute and directive.name == :default_src
+  (is_script or is_style_by_default) and directive.has(:keyword(:strict_dynamic))
 }
 
 pub fn admits(entry: Entry, request: Request) -> Bool {
