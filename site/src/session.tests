@@ -79,6 +79,15 @@ test "a damaged link is refused, and the work stays" {
   expect tab.value("Policy") == "img-src mine.example"
 }
 
+test "a link can't ask about inline code, which has no address" {
+  tab = open_with("img-src mine.example")
+  shared = `{"pasted":"img-src *","question":{"kind":"eval"}}`
+  tab.visit("/#{shared.percent_encode()}")
+  expect tab.value("Policy") == "img-src mine.example"
+  tab.visit("/#{shared.replace("eval", "image").percent_encode()}")
+  expect tab.value("Policy") == "img-src *"
+}
+
 test "a late Undo doesn't lose what was typed since" {
   tab = open_with("img-src old.example")
   tab.click("Clear")

@@ -1,5 +1,6 @@
 // Tests one request against the policies, and keeps the working so that it can be shown.
 import ./kinds
+import ./meaning
 import ./names { Name }
 import ./pattern { Part, Pattern }
 import ./policy { Directive, Entry, Policy, Standing }
@@ -40,6 +41,26 @@ pub data Trial {
 pub fn hold_trial(policies: [Policy], request: Request) -> Trial {
   claim result.blockers.is_empty() == verdict.is_allowed(policies, result.sent)
 
+  // The verdict is on the request that was typed, and the page says if that was upgraded.
+  claim meaning.is_sent_for(result.sent, request, result.transport.is_upgraded())
+  claim result.transport == upgrade.transport(policies, request)
+  claim if result.transport == :blocked_before_upgrade { not result.blockers.is_empty() }
+
+  // Each policy is heard in turn, on that same request if it's enforced.
+  claim result.hearings.size == policies.size
+  claim every index, hearing in result.hearings {
+    is_hearing_of(hearing, policies[index])
+      and if hearing.request != result.sent {
+        hearing.is_report_only and meaning.is_sent_for(hearing.request, request, false)
+      }
+  }
+
+  // The policies that the verdict names are just those whose hearings say that they block it.
+  claim every index in result.blockers { index < policies.size }
+  claim every index, hearing in result.hearings {
+    result.blockers.has(index) == (not hearing.is_report_only and not hearing.ruling.allows)
+  }
+
   sent = upgrade.as_sent(policies, request)
   reported = upgrade.as_reported(policies, request)
   Trial {
@@ -52,7 +73,26 @@ pub fn hold_trial(policies: [Policy], request: Request) -> Trial {
   }
 }
 
+// A hearing shows its policy's own ruling and governing directive. One of its comparisons passes
+// exactly when an entry of that directive matches.
+pub spec fn is_hearing_of(hearing: Hearing, policy: Policy) -> Bool {
+  request = hearing.request
+  has_passed = any comparison in hearing.comparisons { comparison.failed.is_empty() }
+  shows_governor = match kinds.governor(policy, request.kind) {
+    none => hearing.governor is none and hearing.comparisons.is_empty()
+    some(index) => hearing.governor == policy.directives[index]
+      and has_passed
+        == any entry in policy.directives[index].entries { meaning.matches(entry.source, request) }
+  }
+
+  shows_governor
+    and hearing.ruling == verdict.ruling(policy, request)
+    and hearing.is_report_only == policy.delivery.is_report_only
+}
+
 fn hear(policy: Policy, request: Request) -> Hearing {
+  claim result.request == request and is_hearing_of(result, policy)
+
   ruling = verdict.ruling(policy, request)
   governor = kinds.governor(policy, request.kind).map(index => policy.directives[index])
   entries = governor?.entries else []
@@ -77,6 +117,7 @@ fn hear(policy: Policy, request: Request) -> Hearing {
 fn compare(entry: Entry, request: Request) -> Comparison? {
   // The four marks that are shown for an entry agree with the verdict.
   claim (result is some(found) and found.failed.is_empty()) == verdict.admits(entry, request)
+  claim if result is some(found) { found.entry == entry.text }
 
   pattern = try verdict.pattern_for(entry, request)
   failed = Part.all.filter(part => not pattern.passes(part, request.target))

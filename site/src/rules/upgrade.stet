@@ -15,6 +15,17 @@ pub type Transport =
 pub fn Transport.is_upgraded(self) -> Bool { self is :upgraded_by_policy | :upgraded_by_browser }
 
 pub fn transport(policies: [Policy], request: Request) -> Transport {
+  // Nothing is upgraded unless a policy asks for it, or it's a secure page's image or media.
+  claim if result == :upgraded_by_policy {
+    any policy in policies {
+      policy.find(:upgrade_insecure_requests) is not none and not policy.delivery.is_report_only
+    }
+  }
+
+  claim if result == :upgraded_by_browser {
+    request.site.scheme == "https" and request.kind is :image | :media
+  }
+
   planned = planned_transport(policies, request)
   is_stopped =
     planned.is_upgraded() and is_tested_first(request) and not verdict.is_allowed(policies, request)

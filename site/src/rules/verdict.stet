@@ -1,8 +1,10 @@
 // Whether policies allow a request, and why.
 import ./address { Address }
 import ./kinds { Kind }
+import ./meaning
 import ./pattern { Pattern }
 import ./policy { Directive, Entry, Policy }
+import ./source { Location }
 
 pub data Request {
   kind: Kind,
@@ -12,7 +14,7 @@ pub data Request {
   hashes: List<Text> = [],  // These come from the tag's integrity attribute.
   is_added_by_script: Bool = false,
   is_redirected: Bool = false,
-}
+} where kind.has_address
 
 // What one policy says about a request.
 pub table Ruling | allows: Bool {
@@ -53,6 +55,11 @@ fn blocks(policy: Policy, request: Request) -> Bool {
 }
 
 pub fn ruling(policy: Policy, request: Request) -> Ruling {
+  // A policy only stands aside when none of the kind's directives is in force.
+  claim (result == :sandboxed) == sandbox_stops(policy, request)
+  claim (result == :unrestricted)
+    == (result != :sandboxed and kinds.governor(policy, request.kind) is none)
+
   if sandbox_stops(policy, request) { return :sandboxed }
   index = kinds.governor(policy, request.kind) else return :unrestricted
   judge(policy.directives[index], request)
@@ -61,6 +68,20 @@ pub fn ruling(policy: Policy, request: Request) -> Ruling {
 pub fn judge(directive: Directive, request: Request) -> Ruling {
   // An empty list, or one that only says 'none', lets nothing through.
   claim if every entry in directive.entries { entry.source == :nothing } { not result.allows }
+
+  // A matching entry allows a request. Nothing else does, but a nonce, a hash or 'strict-dynamic'.
+  spec has_nonce = meaning.has_listed_nonce(directive, request)
+  spec is_marked = has_nonce or meaning.has_listed_hashes(directive, request)
+  spec goes_by_trust = meaning.goes_by_trust(directive, request)
+  spec is_trusted = request.is_added_by_script or request.kind == :worker
+  spec is_listed = any entry in directive.entries { meaning.matches(entry.source, request) }
+  claim result.allows == (is_marked or if goes_by_trust { is_trusted } else { is_listed })
+
+  // The reason that's given is the true one.
+  claim (result == :by_nonce) == has_nonce
+  claim (result == :by_hash) == (is_marked and not has_nonce)
+  claim (result is :by_trust | :needs_trust) == (goes_by_trust and not is_marked)
+  claim (result is :listed | :not_listed) == not (goes_by_trust or is_marked)
 
   if request.kind is :script | :style and directive.has(:nonce(request.nonce)) { return :by_nonce }
   if request.kind == :script and lists_all(directive, request.hashes) { return :by_hash }
@@ -90,6 +111,8 @@ pub fn is_strict_dynamic(directive: Directive, kind: Kind) -> Bool {
 }
 
 pub fn admits(entry: Entry, request: Request) -> Bool {
+  claim result == meaning.matches(entry.source, request)
+
   // Not even a redirect lets a wildcard match the bare domain.
   claim if entry.source is :location(place) and place.host == :subdomains_of(request.target.host) {
     not result
@@ -138,6 +161,20 @@ pub proof fn specific_replaces_default(policy: Policy, request: Request, step: S
 
   claim sandbox_stops(policy, request)
     or ruling(policy, request) == judge(policy.directives[index], request)
+}
+
+// *.example.com allows every subdomain of example.com, at any depth and with any path.
+pub proof fn wildcard_allows_subdomains(
+  directive: Directive,
+  request: Request,
+  labels: Text,
+  domain: Text,
+) {
+  require meaning.lists(directive, :location(Location { host: :subdomains_of(domain) }))
+  require request.target.host == "{labels}.{domain}"
+  require request.target.scheme == request.site.scheme and request.target.port is none
+
+  claim judge(directive, request).allows or meaning.goes_by_trust(directive, request)
 }
 
 // However lax another policy is, it can't let through a request that these block.
