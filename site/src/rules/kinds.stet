@@ -59,7 +59,9 @@ pub fn governor(policy: Policy, kind: Kind) -> Size? {
 
   // An ignored directive, such as a repeated one, never governs anything.
   claim if result is some(index) {
-    index < policy.directives.size and policy.standing(index) == :in_force
+    index < policy.directives.size
+      and policy.standing(index) == :in_force
+      and chain.has(policy.directives[index].name)
   }
 
   for name in fallbacks(kind) {

@@ -1,7 +1,8 @@
 // What each entry of a policy does: whether it has an effect, is redundant, or is ignored.
 import ./address { Address }
 import ./kinds { Kind }
-import ./pattern
+import ./marks
+import ./pattern { Pattern }
 import ./policy { Directive, Entry, Policy, Standing }
 import ./redundancy
 import ./slips { Slip }
@@ -22,7 +23,7 @@ pub type Status =
 pub fn Status.is_redundant(self) -> Bool { self is :duplicate | :covered_by(_) }
 pub fn Status.is_ignored(self) -> Bool { self != :in_effect and not @is_redundant() }
 
-pub data Finding { text: Text, status: Status = :in_effect, slip: Slip? = none }
+pub data Finding { text: Text, source: Source, status: Status = :in_effect, slip: Slip? = none }
 
 pub fn Finding.is_notable(self) -> Bool { @status != :in_effect or @slip is not none }
 
@@ -37,68 +38,160 @@ pub data Review {
 
 // Gives a review for each directive.
 pub fn review_policy(policy: Policy, site: Address) -> List<Review> {
+  claim marks.are_reviews_of(result, policy, site)
+
   List.filled_by(policy.directives.size, index => review_directive(policy, index, site))
 }
 
 fn review_directive(policy: Policy, index: Size, site: Address) -> Review {
+  require index < policy.directives.size
+  claim marks.is_review_of(result, policy, index, site)
+
   directive = policy.directives[index]
   standing = policy.standing(index)
   if standing != :in_force or directive.name.role != :sources {
-    return Review {
-      directive,
-      standing,
-      findings: directive.entries.map(entry => Finding { text: entry.text }),
+    findings = directive.entries.map(entry => Finding { text: entry.text, source: entry.source })
+    return Review { directive, standing, findings }
+  }
+
+  readings = readings_of(directive)
+  governed = readings.filter(reading => kinds.governor(policy, reading.kind) == index)
+  prove every kind: Kind {
+    if kinds.governor(policy, kind) == index { governed.has(Reading(directive, kind)) }
+  }
+
+  listed = meaningful_findings(directive.entries, readings, site)
+  findings = listed.map(finding => overall(finding, governed))
+  prove marks.leaves_none_covered(findings, site)
+  prove every reading in governed {
+    marks.leaves_enough(findings, directive.entries, reading, site)
+  } by {
+    prove marks.leaves_enough(listed, directive.entries, reading, site)
+  }
+
+  by_kind = findings_by_kind(listed, governed)
+  prove every kind, in_row in by_kind {
+    marks.leaves_enough(in_row, directive.entries, Reading(directive, kind), site)
+  } by {
+    prove governed.has(Reading(directive, kind))
+    prove marks.is_row_of(in_row, listed, Reading(directive, kind))
+    prove marks.leaves_enough(listed, directive.entries, Reading(directive, kind), site)
+  }
+
+  Review { directive, standing, findings, by_kind }
+}
+
+fn findings_by_kind(listed: [Finding], governed: [Reading]) -> Map<Kind, List<Finding>> {
+  claim every reading in governed { result.has(reading.kind) }
+  claim every kind, in_row in result {
+    any reading in governed {
+      reading.kind == kind and marks.is_row_of(in_row, listed, reading)
     }
   }
 
-  readings = Kind.all
-    .filter(kind => kinds.fallbacks(kind).has(directive.name))
-    .map(kind => Reading(directive, kind))
-  governed = readings.filter(reading => kinds.governor(policy, reading.kind) == index)
-  var review = Review { directive, standing, findings: [] }
-  for reading in governed { review.by_kind[reading.kind] = [] }
+  var by_kind = Map<Kind, List<Finding>>()
+  for at, reading in governed {
+    invariant every done in governed[..at] { by_kind.has(done.kind) }
+    invariant every kind, in_row in by_kind {
+      any done in governed { done.kind == kind and marks.is_row_of(in_row, listed, done) }
+    }
 
-  for position, status in statuses_in_list(directive.entries, site) {
-    entry = directive.entries[position]
-    has_meaning = status is :invalid(_) or readings.any(reading => reading.uses(entry.source))
-    review.add(entry, if has_meaning { status } else { :meaningless_here }, governed)
+    by_kind[reading.kind] = reading.in_row(listed)
   }
 
-  review
+  by_kind
 }
 
-fn Review.add(edit self, entry: Entry, status: Status, governed: [Reading]) {
-  finding = Finding { text: entry.text, status, slip: slips.likely_slip(entry) }
-  var outcomes = List<Status>()
-  for reading in governed {
-    if status != :meaningless_here and not reading.uses(entry.source) { continue }
-    outcome = reading.sets_aside(entry.source) else status
-    @by_kind.get_or_insert(reading.kind, []).push(Finding { ..finding, status: outcome })
-    outcomes.push(outcome)
+// A reading for each kind that could fall back to this directive.
+fn readings_of(directive: Directive) -> List<Reading> {
+  claim every reading in result { reading == Reading(directive, reading.kind) }
+  claim every kind: Kind {
+    if kinds.fallbacks(kind).has(directive.name) { result.has(Reading(directive, kind)) }
   }
 
-  // Over the whole directive, an entry is only set aside if every kind sets it aside.
-  keeps_status = status is :invalid(_) | :meaningless_here or outcomes.has(status)
-  @findings.push(Finding {
-    ..finding,
-    status: if keeps_status { status } else { outcomes.first() else :superseded },
-  })
+  concerned = Kind.all.filter(kind => kinds.fallbacks(kind).has(directive.name))
+  prove every kind: Kind {
+    if kinds.fallbacks(kind).has(directive.name) { concerned.has(kind) }
+  }
+
+  concerned.map(kind => Reading(directive, kind))
+}
+
+fn meaningful_findings(entries: [Entry], readings: [Reading], site: Address) -> List<Finding> {
+  claim marks.is_one_for_each(result, entries) and marks.leaves_none_covered(result, site)
+  claim every reading in readings { marks.leaves_enough(result, entries, reading, site) }
+
+  findings_in_list(entries, site).map(finding => with_meaning(finding, readings))
 }
 
 // What can be told from the list alone, whichever kind of resource it's read for.
-fn statuses_in_list(entries: [Entry], site: Address) -> List<Status> {
-  patterns = entries.map(entry => pattern.pattern_of(entry.source, site))
-  List.filled_by(entries.size, index => {
-    entry = entries[index]
-    if entry.source is :invalid(flaw) { return Status.invalid(flaw) }
-    if entries[..index].any(earlier => earlier.source == entry.source) { return :duplicate }
-    if entry.source == :nothing and entries.any(other => other.source != :nothing) {
-      return :none_among_others
+fn findings_in_list(entries: [Entry], site: Address) -> List<Finding> {
+  claim marks.is_one_for_each(result, entries)
+  claim marks.leaves_none_covered(result, site)
+  claim every entry in entries {
+    entry.source is :invalid(_) | :nothing or any finding in result {
+      finding.status == :in_effect and marks.stands_in_for(finding.source, entry.source, site)
     }
+  }
 
-    keeper = redundancy.keeper(patterns, index)
-    if keeper == index { :in_effect } else { :covered_by(entries[keeper].text) }
+  patterns = entries.map(entry => pattern.pattern_of(entry.source, site))
+  List.filled_by(entries.size, index => Finding {
+    text: entries[index].text,
+    source: entries[index].source,
+    status: status_in_list(entries, patterns, index),
+    slip: slips.likely_slip(entries[index]),
   })
+}
+
+fn status_in_list(entries: [Entry], patterns: [Pattern?], index: Size) -> Status {
+  require index < entries.size and patterns.size == entries.size
+
+  entry = entries[index]
+  if entry.source is :invalid(flaw) { return :invalid(flaw) }
+  if entries[..index].any(earlier => earlier.source == entry.source) { return :duplicate }
+  if entry.source == :nothing and entries.any(other => other.source != :nothing) {
+    return :none_among_others
+  }
+
+  keeper = redundancy.keeper(patterns, index)
+  if keeper == index { :in_effect } else { :covered_by(entries[keeper].text) }
+}
+
+fn with_meaning(finding: Finding, readings: [Reading]) -> Finding {
+  claim result.text == finding.text and result.source == finding.source
+  claim (result.status == :in_effect)
+    == (finding.status == :in_effect and any reading in readings { reading.uses(finding.source) })
+
+  has_meaning =
+    finding.status is :invalid(_) or readings.any(reading => reading.uses(finding.source))
+  if has_meaning { finding } else { Finding { ..finding, status: :meaningless_here } }
+}
+
+// Returns none for an entry that only concerns other kinds.
+fn Reading.status_of(self, finding: Finding) -> Status? {
+  if finding.status != :meaningless_here and not @uses(finding.source) { return none }
+  @sets_aside(finding.source) else finding.status
+}
+
+fn Reading.in_row(self, listed: [Finding]) -> List<Finding> {
+  claim marks.is_row_of(result, listed, self)
+
+  listed.filter_map(finding => Finding { ..finding, status: try @status_of(finding) })
+}
+
+// Over the whole directive, an entry is only set aside if every kind sets it aside.
+fn overall(finding: Finding, governed: [Reading]) -> Finding {
+  claim result.text == finding.text and result.source == finding.source
+  claim (result.status == :in_effect)
+    == (finding.status == :in_effect and any reading in governed { reading.heeds(finding.source) })
+
+  outcomes = governed.filter_map(reading => reading.status_of(finding))
+  keeps_status = finding.status is :invalid(_) | :meaningless_here or outcomes.has(finding.status)
+  if keeps_status {
+    finding
+  } else {
+    Finding { ..finding, status: outcomes.first() else :superseded }
+  }
 }
 
 // How a browser reads one directive for one kind of resource.
@@ -118,6 +211,12 @@ pub fn Reading.new(directive: Directive, kind: Kind) -> Reading {
     has_unsafe_inline: directive.has(:keyword(:unsafe_inline)),
     has_unsafe_hashes: directive.has(:keyword(:unsafe_hashes)),
   }
+}
+
+pub spec fn Reading.heeds(self, entry: Source) -> Bool {
+  opaque
+
+  @uses(entry) and @sets_aside(entry) is none
 }
 
 // Whether the entry lets something of this kind through.
