@@ -45,6 +45,7 @@ pub fn sample_requests() -> List<Request> {
   script = request(:script, "c.example")
   plain + [
     Request { ..script, nonce: "abc" },
+    Request { ..request(:style, "c.example"), nonce: "abc" },
     Request { ..script, hashes: ["sha256-abc"] },
     Request { ..script, is_added_by_script: true },
     Request { ..request(:image, "a.example/b"), is_redirected: true },

@@ -1,12 +1,14 @@
 // A row for each kind of resource, saying what each policy does about it.
 import ./address { Address }
 import ./kinds { Kind }
+import ./marks
+import ./meaning
 import ./names { Name }
 import ./pattern
-import ./policy { Policy }
+import ./policy { Directive, Policy }
 import ./review { Finding, Reading, Review }
 import ./source { Source }
-import ./verdict
+import ./verdict { Request, Ruling }
 
 // How much is let through, from the most to the least.
 pub table Reach | label: Str {
@@ -34,6 +36,12 @@ pub data Row { kind: Kind, reach: Reach, treatments: List<Treatment> }
 
 // `reviews` has the review of each policy.
 pub fn row(kind: Kind, policies: [Policy], reviews: [List<Review>], site: Address) -> Row {
+  claim is_strictest(result.reach, policies, kind, site)
+  claim result.kind == kind and result.treatments.size == policies.size
+  claim every index, shown in result.treatments {
+    is_treatment_of(shown, kind, policies[index], reviews[index])
+  }
+
   reaches = policies
     .filter(policy => not policy.delivery.is_report_only)
     .map(policy => reach(policy, kind, site))
@@ -47,13 +55,45 @@ pub fn row(kind: Kind, policies: [Policy], reviews: [List<Review>], site: Addres
   }
 }
 
+pub spec fn is_strictest(summary: Reach, policies: [Policy], kind: Kind, site: Address) -> Bool {
+  is_strict_enough = every policy in policies {
+    policy.delivery.is_report_only or Int(reach(policy, kind, site)) <= Int(summary)
+  }
+
+  is_strict_enough
+    and (summary == :unrestricted or any policy in policies {
+      not policy.delivery.is_report_only and reach(policy, kind, site) == summary
+    })
+}
+
+// A row shows the directive that the verdict comes from, with its marks.
+pub spec fn is_treatment_of(
+  shown: Treatment,
+  kind: Kind,
+  policy: Policy,
+  reviews: [Review],
+) -> Bool {
+  shows_governor = match kinds.governor(policy, kind) {
+    none => shown.governor is none and shown.findings.is_empty()
+    some(index) => shown.governor == policy.directives[index].name
+      and index < reviews.size
+      and shown.findings == (reviews[index].by_kind.get(kind) else [])
+  }
+
+  shows_governor
+    and shown.is_report_only == policy.delivery.is_report_only
+    and every ignored in shown.ignored { ignored.standing != :in_force }
+}
+
 fn treatment(kind: Kind, policy: Policy, reviews: [Review]) -> Treatment {
-  governing: read Review? = reviews.first_where(each => each.by_kind.has(kind))
-  governor = governing?.directive.name
+  claim is_treatment_of(result, kind, policy, reviews)
+
+  position = kinds.governor(policy, kind)
+  governor = position.map(index => policy.directives[index].name)
   consulted = kinds.consulted(kind, governor)
   Treatment {
     governor,
-    findings: governing?.by_kind.get(kind) else [],
+    findings: if position is some(index) { reviews[index].by_kind.get(kind) else [] } else { [] },
     ignored: reviews.filter(
       each => each.standing != :in_force and consulted.has(each.directive.name)
     ),
@@ -62,13 +102,49 @@ fn treatment(kind: Kind, policy: Policy, reviews: [Review]) -> Treatment {
   }
 }
 
+// Whether a test can give this ruling when the policy has this reach.
+pub table can_follow(ruling: Ruling, summary: Reach) -> Bool {
+  :unrestricted                             | :unrestricted or :any_host      => true
+  _                                         | :unrestricted or :all_allowed   => false
+  :listed                                   | :any_host or :listed            => true
+  :by_nonce or :by_hash                     | :any_host or :listed or :marked => true
+  :by_trust                                 | :marked or :trusted             => true
+  :not_listed or :needs_trust or :sandboxed | _                               => true
+  _                                         | _                               => false
+}
+
 pub fn reach(policy: Policy, kind: Kind, site: Address) -> Reach {
+  claim every request: Request {
+    if request.kind == kind and request.site == site {
+      can_follow(verdict.ruling(policy, request), result)
+    }
+  }
+
+  claim (result == :unrestricted)
+    == (kinds.governor(policy, kind) is none
+      and not verdict.is_sandboxed(policy, kind)
+      and not verdict.forbids_plugins(policy, kind))
+
   if verdict.is_sandboxed(policy, kind) { return :blocked }
   index = kinds.governor(policy, kind) else {
     return if verdict.forbids_plugins(policy, kind) { :any_host } else { :unrestricted }
   }
 
-  directive = policy.directives[index]
+  directive_reach(policy.directives[index], kind, site)
+}
+
+// A directive reaches as far as its widest entry that counts.
+pub fn directive_reach(directive: Directive, kind: Kind, site: Address) -> Reach {
+  claim every entry in directive.entries {
+    if Reading(directive, kind).is_allowed_by(entry.source) {
+      Int(result) <= Int(reach_of(entry.source, site))
+    }
+  }
+
+  claim result == :blocked or any entry in directive.entries {
+    Reading(directive, kind).is_allowed_by(entry.source) and result == reach_of(entry.source, site)
+  }
+
   reading = Reading(directive, kind)
   allowing = directive.entries.filter(entry => reading.is_allowed_by(entry.source))
   allowing.map(entry => reach_of(entry.source, site)).min_by(each => Int(each)) else :blocked
@@ -87,5 +163,65 @@ fn reach_of(entry: Source, site: Address) -> Reach {
     :keyword(:unsafe_inline | :unsafe_eval) => :all_allowed
     :nonce(_) | :hash(_) => :marked
     else => :trusted
+  }
+}
+
+// Whatever address is then tested, the verdict bears out "All blocked" or "Not restricted".
+pub proof fn verdict_agrees_with_row(policies: [Policy], request: Request, summary: Reach) {
+  require is_strictest(summary, policies, request.kind, request.site)
+
+  claim if verdict.is_allowed(policies, request) {
+    summary != :blocked
+  } else {
+    summary != :unrestricted
+  }
+
+  prove every policy in policies {
+    policy.delivery.is_report_only
+      or can_follow(verdict.ruling(policy, request), reach(policy, request.kind, request.site))
+  }
+}
+
+// Deleting marked entries changes no row's summary, and so nothing for inline code either.
+pub proof fn marked_entries_reach_nothing(
+  shorter: Directive,
+  directive: Directive,
+  findings: [Finding],
+  kind: Kind,
+  site: Address,
+) {
+  spec before = Reading(directive, kind)
+  spec after = Reading(shorter, kind)
+
+  require marks.leaves_enough(findings, directive.entries, before, site)
+  require marks.drops_only_marked(shorter, directive, findings)
+
+  claim directive_reach(shorter, kind, site) == directive_reach(directive, kind, site)
+
+  prove every entry in directive.entries {
+    if before.heeds(entry.source) and entry.source is :keyword(_) | :nonce(_) | :hash(_) {
+      meaning.lists(shorter, entry.source)
+    }
+  }
+
+  prove every entry in shorter.entries {
+    after.is_allowed_by(entry.source) == before.is_allowed_by(entry.source)
+  }
+
+  prove every entry in directive.entries {
+    if before.is_allowed_by(entry.source) {
+      any kept in shorter.entries {
+        before.is_allowed_by(kept.source)
+          and Int(reach_of(kept.source, site)) <= Int(reach_of(entry.source, site))
+      }
+    }
+  } by {
+    prove before.heeds(entry.source)
+    prove every finding in findings {
+      if marks.stands_in_for(finding.source, entry.source, site) {
+        before.is_allowed_by(finding.source)
+          and Int(reach_of(finding.source, site)) <= Int(reach_of(entry.source, site))
+      }
+    }
   }
 }

@@ -61,3 +61,15 @@ test "the rows for inline code agree with Chromium" {
 
   expect cases.size > 50
 }
+
+test "a policy's row says that all is blocked unless something does get through" (
+  picks: List<(u8, List<u8>)>,
+) {
+  policies = [helpers.policy_from(picks)]
+  requests = helpers.sample_requests()
+  for kind in [Kind.script, :style, :image, :frame, :worker] {
+    lets_one_through =
+      requests.any(request => request.kind == kind and verdict.is_allowed(policies, request))
+    expect (row_of(policies, kind).reach == :blocked) == not lets_one_through
+  }
+}

@@ -77,7 +77,7 @@ pub fn Pattern.matches(self, target: Address) -> Bool {
 fn host_matches(rule: HostRule, host: Str) -> Bool {
   match rule {
     :any_host => true
-    :subdomains_of(domain) => host.ends_with(".{domain}")
+    :subdomains_of(domain) => host.strip_suffix(domain) is some(labels) and labels.ends_with(".")
     :exactly(name) => host == name
   }
 }
