@@ -13,14 +13,14 @@ pub fn request(kind: Kind, typed: Str) -> Request {
 // These are few and alike, so that generated directives and entries often overlap.
 const some_names: List<Text> = [
   "default-src", "script-src", "script-src-elem", "script-src-attr", "style-src", "img-src",
-  "child-src", "worker-src",
+  "child-src", "worker-src", "style-src-attr", "IMG-SRC", "scirpt-src",
 ]
 
 const some_entries: List<Text> = [
   "'self'", "'none'", "*", "https:", "http:", "data:", "shop.example", "a.example", "*.a.example",
   "b.a.example", "http://a.example", "a.example:*", "a.example:8443", "a.example/js/",
   "a.example/js/a.js", "'unsafe-inline'", "'unsafe-eval'", "'unsafe-hashes'", "'strict-dynamic'",
-  "'nonce-abc'", "'sha256-abc'", "'typo'",
+  "'nonce-abc'", "'sha256-abc'", "'typo'", "‘self’",
 ]
 
 const some_addresses: List<Text> = [

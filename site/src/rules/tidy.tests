@@ -5,7 +5,7 @@ import ./paste
 import ./policy { Policy, read_policy }
 import ./verdict
 
-fn tidied(untidy: Policy) -> Text { tidy_text(review.review_policy(untidy, shop)) }
+fn tidied(untidy: Policy) -> Text { tidy_copy(untidy, review.review_policy(untidy, shop)).text() }
 
 test "what's redundant, repeated or meaningless goes" {
   untidy =
@@ -27,6 +27,9 @@ test "mistakes stay, and so does what older browsers need" {
 test "a tidied policy decides everything as it did before" (picks: List<(u8, List<u8>)>) {
   before = helpers.policy_from(picks)
   after = read_policy(tidied(before))
+
+  // The proofs stop at the copy's directives, so its text has to read back as just those.
+  expect after == tidy_copy(before, review.review_policy(before, shop))
   for request in helpers.sample_requests() {
     expect verdict.ruling(after, request) == verdict.ruling(before, request)
   }

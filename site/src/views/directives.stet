@@ -35,7 +35,7 @@ view Directive(review: Review) {
 }
 
 view TidyCopy(policy: Policy, reviews: [Review]) {
-  live text = tidy.tidy_text(reviews)
+  live text = tidy.tidy_copy(policy, reviews).text()
 
   <div class="tidy">
     if reader.site_error is not none {
