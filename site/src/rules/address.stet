@@ -41,6 +41,15 @@ pub fn canonical_path(path: Str) -> Text {
   path.percent_decode_lenient().percent_encode(keep: plain_path_bytes)
 }
 
+// Matching compares these parts as they're spelled, so each has to have just one spelling.
+pub spec fn Address.is_normal(self) -> Bool {
+  is_lowercase(@scheme) and is_lowercase(@host) and (@port is none or @port != usual_port(@scheme))
+}
+
+pub spec fn is_lowercase(text: [u8]) -> Bool {
+  every byte in text { byte is not 'A'..='Z' }
+}
+
 pub fn Address.port_in_use(self) -> Int? {
   if @port is none { usual_port(@scheme) } else { @port }
 }
@@ -63,6 +72,8 @@ pub fn is_ip(host: Str) -> Bool { Url.host_kind(host) is some(:v4(_) | :v6(_, _)
 
 // Reads the address of the page that the policy protects.
 pub fn read_site(typed: Str) -> Address {
+  claim if succeeds { result.is_normal() and result.scheme is "http" | "https" }
+
   text = typed.trim()
   if text.is_empty() { fail AddressError.blank }
   site = read_absolute(if has_scheme(text) { text } else { with_likely_scheme(text) })
@@ -72,11 +83,14 @@ pub fn read_site(typed: Str) -> Address {
 
 // Reads the address of something that `site` loads, which may be relative to it.
 pub fn read_resource(typed: Str, site: Address) -> Address {
+  claim if succeeds { result.is_normal() }
+
   text = typed.trim()
   if text.is_empty() { fail AddressError.blank }
   if has_scheme(text) { return read_absolute(text) }
   if text.starts_with("//") { return read_absolute("{site.scheme}:{text}") }
   if text.starts_with("/") { return read_absolute(site.origin() + text) }
+  if text[0] is '?' | '#' { return read_absolute(site.text()) }
   if starts_with_host(text) { return read_absolute(with_likely_scheme(text)) }
   read_absolute("{site.origin()}{site.path.cut_last('/').0}/{text}")
 }
@@ -101,6 +115,8 @@ fn with_likely_scheme(text: Str) -> Text {
 }
 
 fn read_absolute(text: Str) -> Address {
+  claim if succeeds { result.is_normal() }
+
   (written_scheme, some(rest)) = text.cut(':') else fail AddressError.malformed
   scheme = written_scheme.lower_ascii()
   if usual_port(scheme) is none and not rest.starts_with("//") { return Address { scheme } }

@@ -1,3 +1,5 @@
+import ./helpers { Scheme, Segment }
+
 fn resource(typed: Str) -> Text {
   read_resource(typed, read_site("https://shop.example/a/b.html")).text()
 }
@@ -30,6 +32,8 @@ test "a resource may be relative to the site" {
   expect resource("logo.png") == "https://shop.example/a/logo.png"
   expect resource("img/logo.png") == "https://shop.example/a/img/logo.png"
   expect resource("../app.js") == "https://shop.example/app.js"
+  expect resource("?page=2") == "https://shop.example/a/b.html"
+  expect resource("#top") == "https://shop.example/a/b.html"
   expect resource("//cdn.example/app.js") == "https://cdn.example/app.js"
   expect resource("cdn.example/app.js") == "https://cdn.example/app.js"
 }
@@ -50,4 +54,47 @@ test "a path has one spelling" {
 test "data: and blob: addresses have only a scheme" {
   expect resource("data:image/svg+xml,<svg a='b c'/>") == "data:"
   expect resource("blob:https://shop.example/1234") == "blob:"
+}
+
+// What can stand round a host and its path without changing them.
+table Disguise | before: Str        | after: Str {
+  bare         | ""                 | ""
+  user         | "good.example@"    | ""
+  password     | "good.example:81@" | ""
+  query        | ""                 | "?@good.example:81/../*"
+  fragment     | ""                 | "#.good.example/é"
+}
+
+test "an address gives back the parts that it was written from" (
+  scheme: Scheme,
+  labels: List<u8>,
+  number: u16,
+  segments: List<Segment>,
+  disguise: Disguise,
+  capitals: u16,
+) {
+  host = helpers.host_from(labels)
+  path = segments.map(segment => "/x/../{segment.written}").join("")
+  ports: List<Int?> = [none, 80, 443, Int(number)]
+  for port in ports {
+    written_port = port.map(digits => ":{digits}") else ""
+    origin =
+      helpers.in_mixed_case("{scheme.name}://{disguise.before}{host}{written_port}", capitals)
+    typed = " {origin}{path}{disguise.after} "
+    expected = Address {
+      scheme: scheme.name,
+      host,
+      port: if port == scheme.usual_port { none } else { port },
+      path: "/{segments.map(segment => segment.canonical).join("/")}",
+    }
+
+    expect read_resource(typed, helpers.shop) == expected
+    expect read_resource(expected.text(), helpers.shop) == expected
+    if scheme is :http | :https {
+      expect read_site(typed) == expected
+      expect read_resource("/b", expected) == Address { ..expected, path: "/b" }
+    } else {
+      expect read_site(typed) fails :not_a_site
+    }
+  }
 }

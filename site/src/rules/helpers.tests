@@ -67,3 +67,39 @@ pub fn policies_in_case(field: Str) -> List<Policy> {
 
   paste.read_paste(lines.join("\n")).policies
 }
+
+// Puts a letter in uppercase wherever `bits` has a one.
+pub fn in_mixed_case(text: Str, bits: u16) -> Text {
+  List
+    .filled_by(text.size, at => {
+      letter = text[at..at + 1]
+      if ((bits >> (at % 16)) & 1) == 1 { letter.upper_ascii() } else { Text(letter) }
+    })
+    .join("")
+}
+
+const some_labels: List<Text> = ["a", "www", "cdn-2", "9", "xn--caf-dma", "self", "https"]
+
+pub fn host_from(picks: [u8]) -> Text {
+  labels = picks[..min(picks.size, 10)].map(pick => "{some_labels[pick % some_labels.size]}.")
+  "{labels.join("")}example"
+}
+
+// How a part of a path may be written, and its one canonical spelling.
+pub table Segment | written: Str     | canonical: Str {
+  plain           | "js"             | "js"
+  capital         | "App.JS"         | "App.JS"
+  escaped         | "%61%2db"        | "a-b"
+  accented        | "%c3%a9"         | "%C3%A9"
+  twice_escaped   | "%252e"          | "%252e"
+  starred         | "*.a"            | "*.a"
+  with_host       | "b@c.example:81" | "b@c.example:81"
+  with_address    | "http://b"       | "http://b"
+}
+
+pub table Scheme | usual_port: Int {
+  http           | 80
+  https          | 443
+  ws             | 80
+  wss            | 443
+}

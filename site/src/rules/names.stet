@@ -49,6 +49,12 @@ pub fn read_name(word: Str) -> Name {
   Name.from_name(word.lower_ascii().replace("-", "_")) else :unknown
 }
 
+// So IMG-SRC repeats img-src.
+pub proof fn names_ignore_case(first: Text, second: Text) {
+  require first.lower_ascii() == second.lower_ascii()
+  claim read_name(first) == read_name(second)
+}
+
 pub fn leading_name(text: Str) -> Str { text[..text.bytes.skip(0, name_bytes)] }
 
 // A misspelled directive counts too, so that it can be explained.

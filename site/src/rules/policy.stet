@@ -21,12 +21,23 @@ pub type Standing =
   | not_for_report_only
 
 pub fn read_policy(text: Str, delivery: Delivery = Delivery {}) -> Policy {
+  // Each part between semicolons that isn't blank is a directive, in order and with any repeats.
+  spec written = text.parts(';').filter(part => part.word_list().size > 0)
+  claim result.directives.size == written.size and result.delivery == delivery
+  claim every index, directive in result.directives { directive.is_read_from(written[index]) }
+
   Policy { directives: text.split(';').list().filter_map(read_directive), delivery }
 }
 
 pub fn read_entry(text: Str) -> Entry { Entry { text, source: source.read_source(text) } }
 
 fn read_directive(text: Str) -> Directive? {
+  claim if result is some(directive) {
+    directive.is_read_from(text)
+  } else {
+    text.word_list().size == 0
+  }
+
   words = text.words().list()
   spelling = try words.first()
   Directive {
@@ -35,6 +46,17 @@ fn read_directive(text: Str) -> Directive? {
     entries: words[1..].map(read_entry),
     is_garbled: words.any(word => word.bytes.any(c => c is not '!'..='~')),
   }
+}
+
+// The first word is the name, and each of the others is an entry.
+pub spec fn Directive.is_read_from(self, text: [u8]) -> Bool {
+  words = text.word_list()
+  words.size == @entries.size + 1
+    and @spelling == words[0]
+    and @name == names.read_name(@spelling)
+    and every index, entry in @entries {
+      entry.text == words[index + 1] and entry.source == source.read_source(entry.text)
+    }
 }
 
 pub fn Directive.text(self) -> Text { ([@spelling] + @entries.map(entry => entry.text)).join(" ") }

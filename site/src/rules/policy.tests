@@ -1,3 +1,5 @@
+import ./helpers
+
 fn standings(text: Str, delivery: Delivery = Delivery {}) -> List<Standing> {
   policy = read_policy(text, delivery: delivery)
   List.filled_by(policy.directives.size, index => policy.standing(index))
@@ -28,4 +30,34 @@ test "some directives depend on how the policy is delivered" {
     == [:in_force, :not_for_report_only, :not_for_report_only]
   expect standings("img-src a", delivery: Delivery { is_meta_tag: true, is_report_only: true })
     == [:not_for_meta_tags]
+}
+
+table Gap   | text: Str {
+  space     | " "
+  tab       | "\t"
+  new_line  | "\r\n  "
+  form_feed | "\u{c}"
+}
+
+test "however a policy is spaced or capitalized, just its repeats are marked" (
+  written: List<(Name, Gap, u16, List<u8>)>,
+) {
+  var text = "", expected = List<(Name, List<Text>, Bool)>()
+  for (name, gap, capitals, numbers) in written {
+    hosts = numbers.map(number => "host-{number}.example")
+    words = [helpers.in_mixed_case(name.text(), capitals)] + hosts
+    text += "{gap.text}{words.join(gap.text)};{gap.text};"
+    is_repeat = name != :unknown and expected.any(earlier => earlier.0 == name)
+    expected.push((name, hosts, is_repeat))
+  }
+
+  policy = read_policy(text)
+  expect policy.directives.size == expected.size
+  for index, directive in policy.directives {
+    entries = directive.entries.map(entry => entry.text)
+    expect (directive.name, entries, policy.standing(index) == :repeated) == expected[index]
+    expect not directive.is_garbled
+  }
+
+  expect read_policy(policy.text()) == policy
 }

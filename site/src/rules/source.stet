@@ -48,6 +48,17 @@ const base64_bytes = ascii_set_where(c => host_bytes.has(c) or c is '+' | '/' | 
 const path_ends = ascii_set("?#")
 
 pub fn read_source(text: Str) -> Source {
+  // Nothing is read as a wildcard unless it has a star.
+  claim (result == :star) == (text == "*")
+  claim if result is :location(place) and not text.has('*') {
+    place.host is :exactly(_) and place.port != :any_port
+  }
+
+  // And an entry that begins "*." never stands for one host, or for all of them.
+  claim if text.starts_with("*.") {
+    result is :invalid(_) or (result is :location(place) and place.host is :subdomains_of(_))
+  }
+
   if text == "*" { return :star }
   if text.strip_prefix("'")?.strip_suffix("'") is some(word) { return read_quoted(word) }
   if text.starts_with("'") or text.ends_with("'") or text.has('"') {
@@ -111,6 +122,14 @@ fn read_location(text: Str) -> Location {
 }
 
 fn read_host(text: Str) -> HostRule {
+  claim if succeeds {
+    match result {
+      :any_host => text == "*"
+      :subdomains_of(domain) => text == "*.{domain}"
+      :exactly(name) => text == name and not name.has('*')
+    }
+  }
+
   if text == "*" { return :any_host }
   name = text.trim_prefix("*.")
   if name.has('*') { fail Flaw.misplaced_wildcard }
@@ -126,4 +145,14 @@ fn is_host_name(text: Str) -> Bool {
 fn read_port(text: Str) -> PortRule {
   if text == "*" { return :any_port }
   :number(text.parse_digits(10) else fail Flaw.bad_port)
+}
+
+pub proof fn wildcard_is_read_with_its_domain(text: Text) {
+  require text.starts_with("*.") and not text.has(':') and not text.has('/')
+
+  claim if read_source(text) is :location(place) {
+    place.host is :subdomains_of(domain)
+      and "*.{domain}" == text.lower_ascii()
+      and place == Location { host: place.host }
+  }
 }

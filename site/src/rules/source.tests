@@ -1,3 +1,5 @@
+import ./helpers { Scheme, Segment }
+
 test "keywords and schemes may be in any case, but a nonce keeps its own" {
   expect read_source("'SELF'") == :own_origin
   expect read_source("'none'") == :nothing
@@ -44,3 +46,41 @@ test "an entry that a browser can't read says what's wrong with it" {
 }
 
 test "any text can be read" (text: Text) { _ = read_source(text) }
+
+test "a location gives back the parts that it was written from" (
+  scheme: Scheme?,
+  labels: List<u8>,
+  number: u16,
+  segments: List<Segment>,
+  is_folder: Bool,
+  capitals: u16,
+) {
+  name = helpers.host_from(labels)
+  hosts: List<(Text, HostRule)> = [
+    (name, :exactly(name)),
+    ("*.{name}", :subdomains_of(name)),
+    ("*", :any_host),
+  ]
+  ports: List<(Text, PortRule)> = [("", :usual), (":{number}", :number(number)), (":*", :any_port)]
+  start = scheme.map(known => "{known.name}://") else ""
+  end = if is_folder { "/" } else { "" }
+  written_path = segments.map(segment => "/{segment.written}").join("") + end
+  path = segments.map(segment => "/{segment.canonical}").join("") + end
+  for (written_host, host) in hosts {
+    for (written_port, port) in ports {
+      text = helpers.in_mixed_case("{start}{written_host}{written_port}", capitals) + written_path
+      expected = Location { scheme: scheme.map(known => Text(known.name)), host, port, path }
+      expect read_source(text) == if text == "*" { Source.star } else { :location(expected) }
+    }
+  }
+}
+
+test "every keyword is read in any case, and only in its quotes" (capitals: u16) {
+  for keyword in Keyword.all {
+    word = helpers.in_mixed_case(keyword.name.replace("_", "-"), capitals)
+    expect read_source("'{word}'") == :keyword(keyword)
+    expect read_source(word) is :location(_)
+    expect read_source("'{word}") == :invalid(:wrong_quotes)
+    expect read_source("'{word}s'") == :invalid(:unknown_keyword)
+  }
+}

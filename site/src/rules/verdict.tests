@@ -65,3 +65,25 @@ test "a sandbox stops what it doesn't permit" {
   expect ruling(parsed, request(:form, "/send")) == :unrestricted
   expect ruling(parsed, request(:image, "/a.png")) == :listed
 }
+
+test "from text to verdict, a wildcard allows subdomains and never the bare domain" (
+  labels: List<u8>,
+  entry_capitals: u16,
+  typed_capitals: u16,
+) {
+  domain = helpers.host_from(labels)
+  parsed = read_policy(helpers.in_mixed_case("img-src *.{domain}", entry_capitals))
+  for (typed, expected) in [
+    ("https://a.DOMAIN/b", true),
+    ("https://a.b.DOMAIN:443", true),
+    ("https://DOMAIN", false),
+    ("https://badDOMAIN", false),
+    ("https://a.DOMAIN.evil", false),
+    ("https://a.DOMAIN@DOMAIN", false),
+    ("https://DOMAIN/a.DOMAIN", false),
+    ("https://DOMAIN#a.DOMAIN", false),
+  ] {
+    text = helpers.in_mixed_case(typed.replace("DOMAIN", domain), typed_capitals)
+    expect (text, is_allowed([parsed], request(:image, text))) == (text, expected)
+  }
+}
