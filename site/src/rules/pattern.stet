@@ -99,8 +99,16 @@ fn path_matches(rule: Str, path: Str) -> Bool {
 pub fn Pattern.covers(self, other: Pattern) -> Bool {
   host_covers(@host, other.host)
     and other.schemes.all(scheme => @schemes.has(scheme))
-    and (@port == :any_port or @port == other.port)
+    and port_covers(@port, other)
     and path_matches(@path, other.path)
+}
+
+fn port_covers(wide: PortRule, narrow: Pattern) -> Bool {
+  if wide is :number(port) and narrow.port == :usual {
+    return narrow.schemes.all(scheme => address.usual_port(scheme) == port)
+  }
+
+  wide == :any_port or wide == narrow.port
 }
 
 fn host_covers(wide: HostRule, narrow: HostRule) -> Bool {

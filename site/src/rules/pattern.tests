@@ -50,6 +50,7 @@ test "a wider entry covers a narrower one, and not the reverse" {
     ("*.cdn.example", "*.a.cdn.example"),
     ("cdn.example/js/", "cdn.example/js/app.js"),
     ("http://cdn.example", "cdn.example"),
+    ("http://cdn.example:443", "cdn.example"),
   ] {
     expect pattern(wide).covers(pattern(narrow))
     expect not pattern(narrow).covers(pattern(wide))
@@ -57,4 +58,41 @@ test "a wider entry covers a narrower one, and not the reverse" {
 
   expect not pattern("*.cdn.example").covers(pattern("cdn.example"))
   expect not pattern("cdn.example").covers(pattern("*.cdn.example"))
+}
+
+test "an entry covers another exactly when it matches all of that one's addresses" {
+  set_time_limit(120s)
+  site = address.read_site(each("https://a.test", "http://a.test", "http://a.test:81"))
+  entries = ["*", "'self'", "http:", "https:", "ws:", "wss:"].map(entry => Text(entry))
+    + joined([
+      ["", "http://", "https://", "ws://"],
+      ["*", "*.a.test", "a.test"],
+      ["", ":80", ":443", ":81", ":*"],
+    ])
+    + joined([["*.test", "*.b.a.test", "b.a.test", "ba.test"], ["", "/", "/b", "/b/", "/b/c"]])
+  targets = joined([
+    ["http://", "https://", "ws://", "wss://"],
+    ["a.test", "b.a.test", "c.b.a.test", "d.b.a.test", "ba.test", "other.example"],
+    [":80", ":443", ":81", ":82"],
+    ["/", "/b", "/b/", "/b/c"],
+  ]).map(typed => address.read_resource(typed, site))
+
+  patterns =
+    entries.map(entry => pattern_of(source.read_source(entry), site) else panic("it has none"))
+  matched = patterns.map(each_pattern => targets.map(target => each_pattern.matches(target)))
+  var wrong = List<Text>()
+  for a, wide in patterns {
+    for b, narrow in patterns {
+      is_wider = every at in 0..targets.size { matched[a][at] or not matched[b][at] }
+      if wide.covers(narrow) != is_wider { wrong.push("{entries[a]} over {entries[b]}") }
+    }
+  }
+
+  expect wrong == []
+}
+
+// Every text that takes one choice from each list.
+fn joined(lists: [List<Text>]) -> List<Text> {
+  choices = lists.first() else return [""]
+  joined(lists[1..]).flat_map(rest => choices.map(choice => choice + rest))
 }

@@ -50,3 +50,29 @@ test "an entry is superseded once other directives govern all that it applies to
 test "a setting's words aren't judged as sources" {
   expect statuses("report-uri /reports") == [:in_effect]
 }
+
+test "each mark gives a true reason" (picks: List<(u8, List<u8>)>) {
+  for review in review_policy(helpers.policy_from(picks), helpers.shop) {
+    sources = review.directive.entries.map(entry => entry.source)
+    for finding in review.findings + review.by_kind.values().flatten() {
+      expect review.directive.entries.has(Entry { text: finding.text, source: finding.source })
+      match finding.status {
+        :duplicate => expect sources.count(other => other == finding.source) > 1
+        :covered_by(text) => {
+          wider = policy.read_entry(text)
+          expect review.directive.entries.has(wider) and text != finding.text
+          wide = pattern.pattern_of(wider.source, helpers.shop) else panic("it covers nothing")
+          expect pattern.pattern_of(finding.source, helpers.shop) is some(narrow)
+            and wide.covers(narrow)
+        }
+        :invalid(flaw) => expect finding.source == :invalid(flaw)
+        :none_among_others =>
+          expect finding.source == :nothing and sources.any(other => other != :nothing)
+        :set_aside_by_nonce_or_hash => expect sources.any(other => other is :nonce(_) | :hash(_))
+        :set_aside_by_strict_dynamic => expect sources.has(:keyword(:strict_dynamic))
+        :in_effect | :meaningless_here | :superseded =>
+          expect review.standing != :in_force or finding.source is not :invalid(_)
+      }
+    }
+  }
+}
