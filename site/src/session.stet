@@ -5,6 +5,7 @@ import router
 import widgets/toasts
 import ./examples { Example }
 import ./reader
+import ./rules/paste
 import ./rules/tidy
 import ./tester { Question }
 
@@ -58,12 +59,16 @@ task keep_work {
   if @has_restored { _ = Storage.set(:session, storage_key, json.encode(@work)) }
 }
 
-// A link has the work in its fragment, which a browser never sends to the server. It has only
-// the policies from the paste, since the headers round them may hold cookies.
+// A link has only the policies from the paste, since the headers round them may hold cookies.
+fn fragment_for(typed: Work) -> Text {
+  policies = paste.read_paste(typed.pasted).policies
+  lines = policies.map(policy => tidy.delivered(policy.text(), policy.delivery))
+  json.encode(Work { ..typed, pasted: lines.join("\n") }).percent_encode()
+}
+
+// A link has the work in its fragment, which a browser never sends to the server.
 pub fn copy_link() {
-  policies = reader.policies.map(policy => tidy.delivered(policy.text(), policy.delivery))
-  shared = Work { ..@work, pasted: policies.join("\n") }
-  link = "{window.origin}/#{json.encode(shared).percent_encode()}"
+  link = "{window.origin}/#{fragment_for(@work)}"
   if await Clipboard.write(link) {
     toasts.show("Copied a link to this policy and test.", kind: :success)
   } else {

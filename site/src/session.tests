@@ -1,5 +1,6 @@
 import test_tabs { css, open_tab }
 import ./helpers { open_with }
+import ./rules/responses { Form, Sent, other_names, other_values, some_policies }
 
 with test_tabs
 
@@ -111,5 +112,47 @@ test "a link has nothing of a Report-To header, or of the cookie after it" {
     expect not link.contains("SECRET") and not link.contains("max_age")
     tab.visit("/#{link.cut('#').1 else ""}")
     expect tab.value("Policy") == "Content-Security-Policy: default-src 'self'"
+  }
+}
+
+fn response(headers: [Sent], form: Form) -> Text {
+  lines = headers.map(header => match header {
+    :other(name, value) =>
+      other_names[name % other_names.size] + form.between + other_values[value % other_values.size]
+    :policy(pick, is_report_only) => {
+      suffix = if is_report_only { "-Report-Only" } else { "" }
+      "Content-Security-Policy{suffix}{form.between}{some_policies[pick % some_policies.size]}"
+    }
+  })
+
+  // Each of these is also just what a wrapped policy has for one entry.
+  clear_lines = lines.filter(line => line.trim() is not "data:" | "https:" | "trace.id:86400")
+  (["HTTP/2 200"] + clear_lines).map(line => form.before + line).join("\r\n")
+}
+
+test "a response's link is the same as if it had no other headers" (headers: List<Sent>) {
+  expected =
+    fragment_for(Work { pasted: response(headers.filter(it => it is :policy(_, _)), :curl) })
+  for form in Form.all {
+    expect fragment_for(Work { pasted: response(headers, form) }) == expected
+  }
+}
+
+test "the copied link has just the policies, among every sort of other header" {
+  set_time_limit(120s)
+  others = List.filled_by(other_names.size, at => Sent.other(u8(at), u8(at)))
+  headers = others + [Sent.policy(0, false)] + others + [Sent.policy(2, true)] + others.reversed()
+  tab = open_with("""
+    Content-Security-Policy: default-src 'self'; object-src 'none'
+    Content-Security-Policy-Report-Only: upgrade-insecure-requests
+    """)
+  tab.click("Copy link")
+  expected = tab.copied() else panic("nothing was copied")
+  expect expected.contains("object-src") and expected.contains("Report-Only")
+  for form in Form.all {
+    tab.type("Policy", "")
+    tab.paste("Policy", response(headers, form))
+    tab.click("Copy link")
+    expect tab.copied() == expected
   }
 }

@@ -1,3 +1,5 @@
+import ./responses { Form, Sent, other_names, other_values, report, some_policies }
+
 fn found(text: Str) -> List<Text> {
   read_paste(text).policies.map(each => each.directives.map(it => it.text()).join("; "))
 }
@@ -92,8 +94,6 @@ test "a policy is found among thousands of tags on one line" {
   expect found("<p>Hello</p>".repeat(5000) + tag) == ["img-src a"]
 }
 
-const report = `{"group":"csp","max_age":86400}`
-
 test "a Report-To header doesn't begin a policy" {
   others = ["HTTP/2 200", "report-to: {report}", "set-cookie: session=SECRET; Path=/"]
   text = "{others.join("\n")}\ncontent-security-policy: default-src 'self'"
@@ -176,54 +176,6 @@ test "a heading, an empty value or an open quote hides no policy and adds none" 
   expect found("content-security-policy:\nreport-to: {report}") == []
   expect found("content-security-policy: \"img-src a\nset-cookie: SECRET") == ["img-src a"]
 }
-
-// The ways that tools print a header.
-table Form              | before: Str | between: Str {
-  curl                  | ""          | ": "
-  verbose_curl          | "< "        | ": "
-  indented              | "  "        | ": "
-  unspaced              | ""          | ":"
-  alternate             | ""          | "\n"
-  alternate_with_colons | ""          | ":\n"
-  alternate_with_tabs   | ""          | "\n\t"
-}
-
-// Most of these could pass for a directive, a scheme or the policy's own header.
-const other_names: List<Text> = [
-  "set-cookie", "report-to", "Report-To", "Referrer Policy", "date", "via", "link", "sandbox",
-  "referrer", "img-src", "upgrade-insecure-requests", "x-image-src", "data", "https",
-  "file-extension", "x-content-security-policy", "content-security-policy-id", "trace.id",
-  ":status", "it's",
-]
-
-// And these for a policy, a tag, a status line, a comment or a line of config.
-const other_values: List<Text> = [
-  "session=SECRET; Path=/",
-  report,
-  "SECRET",
-  "",
-  "a=b; sandbox",
-  "sandbox",
-  "script-src 'none'",
-  "Content-Security-Policy",
-  "ETag, Content-Security-Policy, Location",
-  "</a.css>; rel=preload",
-  `<meta http-equiv="Content-Security-Policy" content="font-src a">`,
-  "<!--",
-  `"SECRET`,
-  "HTTP/1.1 proxy",
-  "#fff",
-  "86400",
-  "see Content-Security-Policy below",
-  `set $csp "`,
-]
-
-const some_policies: List<Text> = [
-  "default-src 'self'; object-src 'none'", "img-src https: data:;", "upgrade-insecure-requests",
-  "report-to csp; font-src a", "scirpt-src a", "default-src: 'self'; img-src *",
-]
-
-type Sent = other(name: u8, value: u8) | policy(pick: u8, is_report_only: Bool)
 
 test "a response gives just the policies that it sent, and the rest is skipped" (
   headers: List<Sent>,
