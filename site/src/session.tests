@@ -133,8 +133,16 @@ fn response(headers: [Sent], form: Form) -> Text {
 test "a response's link is the same as if it had no other headers" (headers: List<Sent>) {
   expected =
     fragment_for(Work { pasted: response(headers.filter(it => it is :policy(_, _)), :curl) })
+  has_name_as_value = headers.any(
+    header => header is :other(_, value)
+      and other_values[value % other_values.size] == "Content-Security-Policy"
+  )
   for form in Form.all {
-    expect fragment_for(Work { pasted: response(headers, form) }) == expected
+    pasted = response(headers, form)
+
+    // An empty value can't be seen on the last line, so there'd be two ways to pair those above.
+    if has_name_as_value and pasted.trim_suffix("\t").ends_with("\n") { continue }
+    expect fragment_for(Work { pasted }) == expected
   }
 }
 

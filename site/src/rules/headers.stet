@@ -8,7 +8,7 @@ import ./source
 pub data Header { name: Text, value: Text, has_colon: Bool, is_name_alone: Bool }
 
 // What a paragraph holds. A browser's tools copy names and values on alternate lines.
-pub type Layout = no_headers | one_line_each | alternate_lines
+pub type Layout = no_headers | one_line_each | alternate_lines | columns
 
 // `header` is what the line would say as a header, if it has the shape of one.
 pub data Line { text: Text, indent: Int = 0, header: Header? = none, layout: Layout = :no_headers }
@@ -53,8 +53,7 @@ pub fn read_lines(text: Str) -> List<Line> {
   var start = 0
   for end in 0..=lines.size {
     if end < lines.size and not ends_paragraph(lines, end) { continue }
-    layout = layout_of(lines[start..end])
-    for at in start..end { lines[at].layout = layout }
+    lay_out(edit lines[start..end])
     start = end + 1
   }
 
@@ -68,8 +67,56 @@ fn ends_paragraph(lines: [Line], at: Size) -> Bool {
   lines[at].text.is_empty() and not is_value
 }
 
+fn lay_out(edit paragraph: [Line]) {
+  margin = column_margin(paragraph)
+  layout = if margin is none { layout_of(paragraph) } else { Layout.columns }
+  for edit line in paragraph {
+    line.layout = layout
+    if margin == line.indent { line.header = read_columns(line.text) else continue }
+  }
+}
+
+// Where the names begin, if these are headers in columns with no colons.
+fn column_margin(paragraph: [Line]) -> Int? {
+  known = well_known_in(paragraph)
+  if known.any(header => header.has_colon) { return none }
+  has_status = paragraph.any(line => line.is_status())
+  for at, line in paragraph {
+    header = read_across_gap(line.text) else continue
+
+    // A config may line its values up too, but puts them in quotes.
+    if header.is_well_known() and not header.value.starts_with("\"") { return line.indent }
+    could_be_value = at > 0 and paragraph[at - 1].is_name_alone()
+    if has_status and not could_be_value { return line.indent }
+  }
+
+  none
+}
+
+fn read_across_gap(line: Str) -> Header? {
+  text = line.replace("\t", "  ")
+  (name, value) = text.cut_text("  ")
+  in_columns(name, try value)
+}
+
+// The longest name may have only one space after it, and a value may be empty.
+fn read_columns(line: Str) -> Header? {
+  if read_across_gap(line) is some(header) { return header }
+  (name, value) = line.cut(' ')
+  in_columns(name, value else "")
+}
+
+fn in_columns(name: Str, value: Str) -> Header? {
+  if not is_header_name(name.trim_prefix(":")) { return none }
+  Header { name: name.lower_ascii(), value: value.trim(), has_colon: false, is_name_alone: false }
+}
+
+fn well_known_in(paragraph: [Line]) -> List<Header> {
+  paragraph.filter_map(line => line.header).filter(header => header.is_well_known())
+}
+
 fn layout_of(paragraph: [Line]) -> Layout {
-  known = paragraph.filter_map(line => line.header).filter(header => header.is_well_known())
+  known = well_known_in(paragraph)
   if known.any(header => header.shows_alternate_lines()) { return :alternate_lines }
   has_headers = not known.is_empty() or paragraph.any(line => line.is_status())
   if has_headers { :one_line_each } else { :no_headers }
@@ -148,7 +195,7 @@ pub fn Line.looks_like_policy(self) -> Bool {
 // Whether this is the header after a policy, which begins at `first` and has run as far as `above`.
 pub fn Line.is_next_header(self, first: Line, above: Str) -> Bool {
   header = @header else return @is_status()
-  if header.is_well_known() { return true }
+  if header.is_well_known() or (@layout == :columns and @indent <= first.indent) { return true }
   if not header.has_colon { return false }
 
   is_indented = @indent > first.indent

@@ -332,3 +332,27 @@ test "a command and the policy beside it are kept apart" {
   expect found("set $a b; # Don't.\nimg-src 'self'") == ["img-src 'self'"]
   expect found(`set $a b; add_header Content-Security-Policy "img-src a";`) == ["img-src a"]
 }
+
+test "headers in columns don't run into the policy, which may be wrapped in its own column" {
+  text = """
+    Key                      Value
+    Content-Security-Policy  default-src 'self';
+                             img-src data:
+    Authorization            Bearer SECRET
+    Set-Cookie               session=SECRET; sandbox
+    """
+  expect found(text) == ["default-src 'self'; img-src data:"]
+  expect found("HTTP/2 200\ndata\tsee Content-Security-Policy below") == []
+  expect found("HTTP/2 200\nreport-to\tSECRET\nset-cookie\t") == []
+  expect found("content-security-policy\timg-src a\nset-cookie\tsession=SECRET") == ["img-src a"]
+  expect found("Content-Security-Policy img-src a\nSet-Cookie              SECRET") == ["img-src a"]
+}
+
+test "a policy or a config that's lined up in columns isn't taken for headers" {
+  expect found("default-src  'self';\nreport-to    csp;\nimg-src\ta")
+    == ["default-src 'self'; report-to csp; img-src a"]
+  expect found("Content-Security-Policy  \"img-src a;\nfont-src b\"") == ["img-src a; font-src b"]
+  expect found(
+    "header \{\n X-Frame-Options          DENY\n Content-Security-Policy  \"img-src a\"\n}"
+  ) == ["img-src a"]
+}

@@ -10,6 +10,8 @@ pub table Form          | before: Str | between: Str {
   alternate             | ""          | "\n"
   alternate_with_colons | ""          | ":\n"
   alternate_with_tabs   | ""          | "\n\t"
+  tabbed_columns        | ""          | "\t"
+  spaced_columns        | "  "        | "   "
 }
 
 // Most of these could pass for a directive, a scheme or the policy's own header.
@@ -38,6 +40,7 @@ pub const other_values: List<Text> = [
   "HTTP/1.1 proxy",
   "#fff",
   "86400",
+  "SECRET  sandbox",
   "see Content-Security-Policy below",
   `set $csp "`,
 ]
