@@ -164,3 +164,33 @@ test "the copied link has just the policies, among every sort of other header" {
     expect tab.copied() == expected
   }
 }
+
+fn survives_link(pasted: Str) -> Bool {
+  fragment = fragment_for(Work { pasted }).percent_decode() else return false
+  opened = read_work(fragment) else return false
+  paste.read_paste(opened.pasted).policies == paste.read_paste(pasted).policies
+}
+
+test "a link keeps a policy's stray quotes, variables and backslashes" {
+  for text in [`img-src a, "b"; font-src c`, "$csp", `img-src \;`] {
+    expect survives_link("HTTP/2 200\ncontent-security-policy: {text}")
+  }
+
+  expect survives_link(`<meta http-equiv="Content-Security-Policy" content='img-src "self" a'>`)
+}
+
+// Most of these mean something in a paste.
+const odd_words: List<Text> = [
+  "img-src", "'self'", ";", ",", `"self"`, `"`, "&amp;", "&quot;", "$csp", "<%=n%>", "=", ":", "\\",
+  "#", "é", "content=a", "Content-Security-Policy",
+]
+
+test "a link gives back just the policies that it was made from" (written: List<(Bool, List<u8>)>) {
+  lines = written.map(((is_meta_tag, picks)) => {
+    text = picks.map(pick => odd_words[pick % odd_words.size]).join(" ")
+    if not is_meta_tag { return "content-security-policy: {text}" }
+    "<meta http-equiv=content-security-policy content=\"{text.replace("\"", "&quot;")}\">"
+  })
+
+  expect survives_link("HTTP/2 200\n{lines.join("\n")}")
+}

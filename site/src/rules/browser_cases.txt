@@ -159,6 +159,8 @@ allowed | image | meta img-src ‘self’; img-src 'none' | https://a.example/a
 allowed | image | meta img-src a.example; IMG-SRC 'none' | https://a.example/a
 blocked | image | meta img-src *.a.example | https://a.example/a
 allowed | image | meta img-src: 'none' | https://a.example/a
+allowed | image | meta img-src &quot;self&quot; a.example | https://a.example/a
+allowed | image | meta img-src a.example = | https://a.example/a
 allowed | image | meta report-only img-src 'none' | https://a.example/a
 allowed | script | meta sandbox | https://a.example/a
 allowed | script | meta script-src https:; upgrade-insecure-requests | http://a.example/a

@@ -75,9 +75,9 @@ fn Paste.read_markup(edit self, tag: Str) {
 }
 
 fn attribute(tag: Str, name: Str) -> Text? {
-  tight = tag.replace(" =", "=")
-  start = (try tight.lower_ascii().bytes.find_bytes(" {name}=")) + name.size + 2
-  rest = tight[start..].trim_start()
+  lower = tag.lower_ascii()
+  start = try [" {name}=", " {name} ="].filter_map(lead => lower.bytes.find_bytes(lead)).min()
+  rest = (try tag[start..].cut('=').1).trim_start()
   first = try rest.get(0)
   value = if quotes.has(first) {
     rest[1..].cut_text(rest[..1]).0
@@ -90,6 +90,7 @@ fn attribute(tag: Str, name: Str) -> Text? {
     .replace("&#039;", "'")
     .replace("&#x27;", "'")
     .replace("&apos;", "'")
+    .replace("&quot;", "\"")
     .replace("&amp;", "&")
 }
 

@@ -43,9 +43,17 @@ fn can_go(finding: Finding) -> Bool {
 // Wraps a policy's text in the header or the tag that delivers it.
 pub fn delivered(text: Str, delivery: Delivery) -> Text {
   name = "Content-Security-Policy{if delivery.is_report_only { "-Report-Only" } else { "" }}"
-  if not delivery.is_meta_tag { return "{name}: {text}" }
+  if not delivery.is_meta_tag { return "{name}: {fenced(text)}" }
   content = text.replace("&", "&amp;").replace("\"", "&quot;")
   "<meta http-equiv=\"{name}\" content=\"{content}\">"
+}
+
+// A spare semicolon changes no policy. It stops a stray quote, variable or backslash from being
+// taken for a config's, when the header is pasted back.
+fn fenced(text: Str) -> Text {
+  start = if text.get(0) is some('a'..='z' | 'A'..='Z') { "" } else { "; " }
+  end = if text.ends_with("\\") { ";" } else { "" }
+  "{start}{text}{end}"
 }
 
 // The copy has a tidy form of each directive that isn't repeated, and nothing else.
