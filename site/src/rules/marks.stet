@@ -1,12 +1,12 @@
 // What the marks of a review promise. None of this runs.
 import ./address { Address }
 import ./kinds { Kind }
+import ./meaning
 import ./pattern
 import ./policy { Directive, Entry, Policy }
 import ./review { Finding, Reading, Review }
 import ./source { Source }
 import ./verdict { Request }
-import ./meaning
 
 pub spec fn are_reviews_of(reviews: [Review], policy: Policy, site: Address) -> Bool {
   reviews.size == policy.directives.size
@@ -129,6 +129,7 @@ pub proof fn marked_entries_do_nothing(
 
   claim verdict.judge(shorter, request) == verdict.judge(directive, request)
 
+  // Both sets of marks leave enough, so the same argument serves for each.
   if drops_only_marked(shorter, directive, in_row) {
     is_judged_alike(shorter, directive, in_row, request)
   } else {
@@ -136,7 +137,7 @@ pub proof fn marked_entries_do_nothing(
   }
 }
 
-pub proof fn is_judged_alike(
+proof fn is_judged_alike(
   shorter: Directive,
   directive: Directive,
   findings: [Finding],
@@ -146,6 +147,7 @@ pub proof fn is_judged_alike(
   require drops_only_marked(shorter, directive, findings)
   claim verdict.judge(shorter, request) == verdict.judge(directive, request)
 
+  // Each way of allowing a request is kept: a nonce, hashes, trust and a matching entry.
   prove meaning.has_listed_nonce(shorter, request) == meaning.has_listed_nonce(directive, request)
   prove meaning.has_listed_hashes(shorter, request) == meaning.has_listed_hashes(directive, request)
   prove meaning.goes_by_trust(shorter, request) == meaning.goes_by_trust(directive, request)
@@ -169,6 +171,7 @@ proof fn stand_in_matches(kept: Source, other: Source, request: Request) {
   require stands_in_for(kept, other, request.site) and meaning.matches(other, request)
   claim meaning.matches(kept, request)
 
+  // Covering is about patterns, and `admits` ties those to what an entry means.
   prove verdict.admits(Entry { text: "", source: other }, request)
   prove verdict.admits(Entry { text: "", source: kept }, request)
 }

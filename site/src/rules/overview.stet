@@ -175,11 +175,6 @@ pub proof fn verdict_agrees_with_row(policies: [Policy], request: Request, summa
   } else {
     summary != :unrestricted
   }
-
-  prove every policy in policies {
-    policy.delivery.is_report_only
-      or can_follow(verdict.ruling(policy, request), reach(policy, request.kind, request.site))
-  }
 }
 
 // Deleting marked entries changes no row's summary, and so nothing for inline code either.

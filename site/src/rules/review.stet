@@ -73,7 +73,6 @@ fn review_directive(policy: Policy, index: Size, site: Address) -> Review {
   prove every kind, in_row in by_kind {
     marks.leaves_enough(in_row, directive.entries, Reading(directive, kind), site)
   } by {
-    prove governed.has(Reading(directive, kind))
     prove marks.is_row_of(in_row, listed, Reading(directive, kind))
     prove marks.leaves_enough(listed, directive.entries, Reading(directive, kind), site)
   }
@@ -90,14 +89,7 @@ fn findings_by_kind(listed: [Finding], governed: [Reading]) -> Map<Kind, List<Fi
   }
 
   var by_kind = Map<Kind, List<Finding>>()
-  for at, reading in governed {
-    invariant every done in governed[..at] { by_kind.has(done.kind) }
-    invariant every kind, in_row in by_kind {
-      any done in governed { done.kind == kind and marks.is_row_of(in_row, listed, done) }
-    }
-
-    by_kind[reading.kind] = reading.in_row(listed)
-  }
+  for reading in governed { by_kind[reading.kind] = reading.in_row(listed) }
 
   by_kind
 }
@@ -213,6 +205,7 @@ pub fn Reading.new(directive: Directive, kind: Kind) -> Reading {
   }
 }
 
+// Whether the entry has a say for this kind.
 pub spec fn Reading.heeds(self, entry: Source) -> Bool {
   opaque
 

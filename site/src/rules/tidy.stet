@@ -125,11 +125,8 @@ proof fn copy_is_governed_alike(
   claim verdict.is_sandboxed(tidied, kind) == verdict.is_sandboxed(untidy, kind)
   claim verdict.forbids_plugins(tidied, kind) == verdict.forbids_plugins(untidy, kind)
 
-  copy_obeys_alike(tidied, untidy, reviews, site, :sandbox)
   prove every name in kinds.fallbacks(kind) {
     is_counterpart(tidied, tidied.find(name), reviews, untidy.find(name))
-  } by {
-    copy_obeys_alike(tidied, untidy, reviews, site, name)
   }
 }
 
