@@ -356,3 +356,13 @@ test "a policy or a config that's lined up in columns isn't taken for headers" {
     "header \{\n X-Frame-Options          DENY\n Content-Security-Policy  \"img-src a\"\n}"
   ) == ["img-src a"]
 }
+
+test "what curl -v says about a cookie doesn't join the policy above it" {
+  text = """
+    < HTTP/1.0 200 OK
+    < Content-Security-Policy: default-src 'self'
+    * Added cookie session="SECRET" for domain shop.example, path /, expire 0
+    < Set-Cookie: session=SECRET
+    """
+  expect found(text) == ["default-src 'self'"]
+}
