@@ -366,3 +366,31 @@ test "what curl -v says about a cookie doesn't join the policy above it" {
     """
   expect found(text) == ["default-src 'self'"]
 }
+
+const curl_notes: List<Text> = [
+  `* Added cookie session="SECRET" for domain shop.example, path /, expire 0`,
+  "* TLSv1.2 (IN), TLS header, Supplemental data (23):",
+  "*   Trying 192.0.2.1:443...",
+  `{ [5 bytes data]`,
+  `} [5 bytes data]`,
+  "> GET / HTTP/2",
+  "> cookie: session=SECRET; referrer=mail",
+  "> Content-Security-Policy: font-src a",
+]
+
+test "curl's notes and requests change no policy, wherever they fall" (notes: List<(u8, u8)>) {
+  // A terminal may drop the space from the blank line that ends a response.
+  for blank in ["< ", "<"] {
+    var lines: List<Text> = [
+      "< HTTP/2 301", "< content-security-policy: img-src old", blank, "< HTTP/2 200",
+      "< content-security-policy: img-src a", "< content-security-policy:", "< x-empty:",
+      "< content-security-policy: font-src", blank,
+    ]
+    for (place, pick) in notes {
+      lines.insert(place % (lines.size + 1), curl_notes[pick % curl_notes.size])
+    }
+
+    expect found(lines.join("\r\n")) == ["img-src a", "font-src"]
+    expect not read_paste(lines.join("\r\n")).has_variable
+  }
+}
