@@ -11,7 +11,13 @@ pub data Header { name: Text, value: Text, has_colon: Bool, is_name_alone: Bool 
 pub type Layout = no_headers | one_line_each | alternate_lines | columns
 
 // `header` is what the line would say as a header, if it has the shape of one.
-pub data Line { text: Text, indent: Int = 0, header: Header? = none, layout: Layout = :no_headers }
+pub data Line {
+  text: Text,
+  indent: Int = 0,
+  header: Header? = none,
+  layout: Layout = :no_headers,
+  is_curl_note: Bool = false,
+}
 
 pub const policy_header = "content-security-policy"
 
@@ -35,19 +41,25 @@ const common_schemes: List<Text> = [
   "safari-web-extension",
 ]
 
+// Among a response's headers, curl -v prints notes of its own, and the request that it sent.
+const curl_marks: List<Text> = ["* ", "> ", `{ [`, `} [`]
+
 // This drops the "< " that curl puts before a header, and the backslash that continues a line of a
 // config.
 pub fn read_lines(text: Str) -> List<Line> {
+  is_from_curl = text.lines().any(printed => printed.starts_with("< "))
   var lines = text.lines().map(printed => {
-    written = printed.trim_prefix("< ")
+    written = if printed == "<" { "" } else { printed.trim_prefix("< ") }
     Line {
       text: written.trim().trim_suffix("\\"),
       indent: written.size - written.trim_start().size,
+      is_curl_note: is_from_curl and curl_marks.any(mark => printed.starts_with(mark)),
     }
   })
 
   for at in 0..lines.size {
-    lines[at].header = read_header(lines[at].text, below: lines.get(at + 1)?.text else "")
+    below = if lines.get(at + 1) is some(next) and not next.is_curl_note { next.text } else { "" }
+    lines[at].header = read_header(lines[at].text, below)
   }
 
   var start = 0
@@ -168,7 +180,7 @@ pub fn Header.is_well_known(self) -> Bool {
 
 // Any other name with a colon after it may just have an empty value.
 fn Header.shows_alternate_lines(self) -> Bool {
-  not @has_colon or (@is_name_alone and delivery_by(@name) is not none)
+  not @has_colon or (@is_name_alone and delivery_by(@name) is not none and names.has_directive(@value))
 }
 
 pub fn Line.is_comment(self) -> Bool { @text.starts_with("#") or @text.starts_with("// ") }

@@ -16,7 +16,9 @@ pub fn read_paste(text: Str) -> Paste {
   var paste = Paste {}
   var lines = Lines(text), is_in_response = false
   while lines.begin() is some(line) {
-    if line.text.starts_with("<") {
+    if line.is_curl_note {
+      paste.skipped.push(line.text)
+    } else if line.text.starts_with("<") {
       paste.read_markup(lines.take_tag(line.text))
     } else if line.is_status() {
       paste.begin_response(line.text)
@@ -115,6 +117,7 @@ fn find_header(line: Str) -> (Delivery, Text)? {
 // Whether this line ends any header or policy that's above it.
 fn is_break(line: Line) -> Bool {
   line.text.is_empty()
+    or line.is_curl_note
     or line.text.starts_with("<")
     or find_header(line.text) is not none
     or config.is_command(line.text)
@@ -232,13 +235,13 @@ fn Lines.take_command(edit self, first: Str) {
   if not text[..start].has('#') { _ = @take_through(text[start + 1..], text[start..start + 1]) }
 }
 
+fn could_be_policy_value(line: Line) -> Bool {
+  not line.is_curl_note and (line.looks_like_policy() or config.is_variable(line.text))
+}
+
 // `start` is what follows the header's name on the `first` line.
 fn Lines.take_header_value(edit self, first: Line, start: Str) -> Text {
-  value: Text = if start.is_empty() {
-    @next_if(line => line.looks_like_policy() or config.is_variable(line.text))?.text else ""
-  } else {
-    start
-  }
+  value: Text = if start.is_empty() { @next_if(could_be_policy_value)?.text else "" } else { start }
 
   // A browser's tools copy names and values on alternate lines, with no colons.
   if names.leading_name(first.text) == first.text { return value }
