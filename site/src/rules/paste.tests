@@ -394,3 +394,21 @@ test "curl's notes and requests change no policy, wherever they fall" (notes: Li
     expect not read_paste(lines.join("\r\n")).has_variable
   }
 }
+
+test "headers with one space and no colon don't run into the policy" {
+  other = each("set-cookie session=SECRET; sandbox", "authorization Bearer SECRET")
+  header = "content-security-policy default-src 'self'"
+  expect found(each("{header}\n{other}", "{other}\n{header}")) == ["default-src 'self'"]
+}
+
+test "a policy may still be wrapped after its name and one space" {
+  for line in [
+    "a.example b.example",
+    "* data:",
+    "localhost a",
+    "'self'; font-src a",
+    "font-src a",
+  ] {
+    expect found("Content-Security-Policy img-src\n{line}") == ["img-src {line}"]
+  }
+}
