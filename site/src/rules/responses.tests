@@ -12,6 +12,7 @@ pub table Form          | before: Str | between: Str {
   alternate_with_tabs   | ""          | "\n\t"
   tabbed_columns        | ""          | "\t"
   spaced_columns        | "  "        | "   "
+  one_space             | ""          | " "
 }
 
 // Most of these could pass for a directive, a scheme or the policy's own header.
