@@ -102,7 +102,37 @@ fn column_margin(paragraph: [Line]) -> Int? {
     if has_status and not could_be_value { return line.indent }
   }
 
+  spaced_margin(paragraph)
+}
+
+// A policy's own words have one space between them too, so such headers need better evidence.
+fn spaced_margin(paragraph: [Line]) -> Int? {
+  has_others = paragraph.any(line => line.is_status() or starts_with_other_name(line.text))
+  status_at = paragraph.find_where(line => line.is_status()) else paragraph.size
+  for at, line in paragraph {
+    if line.header is not none { continue }
+    header = read_columns(line.text) else continue
+    could_be_value = at > 0 and paragraph[at - 1].is_name_alone()
+    is_header = if delivery_by(header.name) is not none {
+      has_others
+    } else {
+      // Names without a dash, such as "server" and "location", are also nginx's commands.
+      not could_be_value and (at > status_at or (header.is_well_known() and header.name.has('-')))
+    }
+
+    if is_header { return line.indent }
+  }
+
   none
+}
+
+// Whether the first word is a name, and is unlikely to be a directive or a host.
+fn starts_with_other_name(line: Str) -> Bool {
+  name = read_columns(line)?.name else return false
+  not name.bytes.any(c => c is '.' | '*' | '$')
+    and name != "localhost"
+    and delivery_by(name) is none
+    and not names.starts_with_directive(name)
 }
 
 fn read_across_gap(line: Str) -> Header? {
@@ -114,6 +144,7 @@ fn read_across_gap(line: Str) -> Header? {
 // The longest name may have only one space after it, and a value may be empty.
 fn read_columns(line: Str) -> Header? {
   if read_across_gap(line) is some(header) { return header }
+  if line.strip_prefix("Referrer Policy ") is some(rest) { return in_columns("Referrer-Policy", rest) }
   (name, value) = line.cut(' ')
   in_columns(name, value else "")
 }

@@ -177,6 +177,12 @@ test "a heading, an empty value or an open quote hides no policy and adds none" 
   expect found("content-security-policy: \"img-src a\nset-cookie: SECRET") == ["img-src a"]
 }
 
+fn is_named_like_policy(header: Sent) -> Bool {
+  :other(pick, _) = header else return true
+  name = other_names[pick % other_names.size]
+  names.starts_with_directive(name) or name.has('.')
+}
+
 test "a response gives just the policies that it sent, and the rest is skipped" (
   headers: List<Sent>,
   has_status: Bool,
@@ -184,8 +190,11 @@ test "a response gives just the policies that it sent, and the rest is skipped" 
   for form in Form.all {
     var lines = List<Text>(), expected = Paste {}
 
-    // Without either of these, a header such as "sandbox: a" is a bare policy with a slip.
-    if has_status or headers.all(header => header is :other(_, _)) {
+    // With nothing to show that these are headers, "sandbox a" is a line of a wrapped policy.
+    could_be_wrapped = form == :one_space and headers.all(is_named_like_policy)
+
+    // With no status line or policy beside it, "sandbox: a" is a bare policy with a slip.
+    if could_be_wrapped or has_status or headers.all(header => header is :other(_, _)) {
       lines.push("{form.before}HTTP/2 200")
       expected.skipped.push("HTTP/2 200")
     }
