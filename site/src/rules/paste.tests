@@ -421,3 +421,8 @@ test "a policy may still be wrapped after its name and one space" {
     expect found("Content-Security-Policy img-src\n{line}") == ["img-src {line}"]
   }
 }
+
+test "an nginx config that's lined up gives its policy" {
+  expect found("expires     30d;\nadd_header  Content-Security-Policy \"img-src a\";")
+    == ["img-src a"]
+}
