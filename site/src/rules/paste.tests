@@ -269,6 +269,11 @@ const other_config_lines: List<Text> = [
   `header_remove("Content-Security-Policy");`,
   "http-response del-header Content-Security-Policy",
   "RewriteEngine On",
+  "expires     30d;",
+  "etag\toff;",
+  `location  / {`,
+  `server {`,
+  "X-Frame-Options DENY",
   "}",
   `set $csp "POLICY";`,
   `set $csp "${csp}; POLICY"; # Don't reorder these.`,
