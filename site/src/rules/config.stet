@@ -7,11 +7,22 @@ const word_ends = ascii_set(" \t(;")
 // nginx writes $name, Apache ${name} or %{name}e, and Caddy {$name}.
 const variable_marks: List<Text> = ["$", `%{`, `{`]
 
-pub fn unsets_header(line: Str) -> Bool {
+// The words of a command, as far as where it names the policy's header.
+fn command_words(line: Str) -> List<Text> {
   lower = line.lower_ascii()
-  (before, some(_)) = lower.cut_text(headers.policy_header) else return false
+  (before, some(_)) = lower.cut_text(headers.policy_header) else return []
   command = before.cut_last(';').1 else before
-  command.split_in(word_ends).any(word => {
+  command.split_in(word_ends).map(word => Text(word))
+}
+
+// Whether a command such as add_header or Header names the policy's header. A word with a dash is
+// likelier to be another header's name, as Access-Control-Expose-Headers is.
+pub fn acts_on_header(line: Str) -> Bool {
+  command_words(line).any(word => word.contains("header") and not word.has('-'))
+}
+
+pub fn unsets_header(line: Str) -> Bool {
+  command_words(line).any(word => {
     word is "unset" | "more_clear_headers" | "header_remove" | "del-header"
       or word.ends_with("_hide_header")
   })

@@ -1,5 +1,6 @@
 // Tells a response's headers from the lines of a policy. One line often can't settle that, since
 // Report-To is both a header and a directive, so each paragraph is judged as a whole.
+import ./config
 import ./names
 import ./policy { Delivery }
 import ./source
@@ -93,6 +94,7 @@ fn column_margin(paragraph: [Line]) -> Int? {
   known = well_known_in(paragraph)
   if known.any(header => header.has_colon) { return none }
   has_status = paragraph.any(line => line.is_status())
+  if not has_status and paragraph.any(line => config.acts_on_header(line.text)) { return none }
   for at, line in paragraph {
     header = read_across_gap(line.text) else continue
 

@@ -356,6 +356,7 @@ test "headers in columns don't run into the policy, which may be wrapped in its 
     Set-Cookie               session=SECRET; sandbox
     """
   expect found(text) == ["default-src 'self'; img-src data:"]
+  expect found(text.replace("Key   ", "Header")) == found(text)
   expect found("HTTP/2 200\ndata\tsee Content-Security-Policy below") == []
   expect found("HTTP/2 200\nreport-to\tSECRET\nset-cookie\t") == []
   expect found("content-security-policy\timg-src a\nset-cookie\tsession=SECRET") == ["img-src a"]
