@@ -432,3 +432,11 @@ test "an nginx config that's lined up gives its policy" {
   expect found("expires     30d;\nadd_header  Content-Security-Policy \"img-src a\";")
     == ["img-src a"]
 }
+
+test "a config's value may be in single quotes, or in none" {
+  below = "\nproxy_set_header Authorization \"Basic SECRET\";"
+  expect found("add_header Content-Security-Policy 'default-src https:' always;{below}")
+    == ["default-src https:"]
+  expect found("add_header Content-Security-Policy upgrade-insecure-requests;{below}")
+    == ["upgrade-insecure-requests"]
+}
