@@ -257,6 +257,16 @@ const sending_lines: List<Text> = [
   "add_header Content-Security-Policy\n  \"POLICY\";",
   `proxy_hide_header X-Powered-By; add_header Content-Security-Policy "POLICY";`,
   `header("Content-Security-Policy: POLICY");`,
+  "add_header Content-Security-Policy 'ESCAPED' always; # Don't edit.",
+  "add_header 'Content-Security-Policy'\n  'ESCAPED';",
+  "Header set Content-Security-Policy '\\\n  ESCAPED'",
+  "more_set_headers 'Content-Security-Policy: ESCAPED' 'X-Key: SECRET';",
+  "more_set_headers 'Content-Security-Policy: POLICY';",
+  "add_header Content-Security-Policy POLICY always;",
+  "add_header Content-Security-Policy POLICY; # SECRET",
+  "Header set Content-Security-Policy POLICY env=page",
+  "Header always set Content-Security-Policy POLICY",
+  "'Content-Security-Policy': 'ESCAPED', 'X-Key': 'SECRET',",
 ]
 
 const other_config_lines: List<Text> = [
@@ -317,7 +327,8 @@ test "a config gives just the policies that it writes out, and the rest is skipp
     }
 
     written = some_policies[policy_pick % some_policies.size]
-    text = choices[line_pick % choices.size].replace("POLICY", written)
+    escaped = written.replace("'", `\'`)
+    text = choices[line_pick % choices.size].replace("POLICY", written).replace("ESCAPED", escaped)
     lines.push(text)
     if statement == :sends_variable { expected.has_variable = true }
     if statement == :sends {
