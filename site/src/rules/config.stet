@@ -52,3 +52,24 @@ pub fn is_command(line: Str) -> Bool {
     and not names.has_directive(before)
     and names.has_directive(quoted.cut('"').0)
 }
+
+// Where a value in single quotes ends. People often forget to escape the quotes of a keyword.
+pub fn closing_quote(line: Str) -> Int? {
+  var is_in_keyword = false, before: u8 = ' '
+  for at, byte in line.bytes {
+    if byte == '\'' and before != '\\' {
+      begins_keyword = before == ' ' and line.get(at + 1) is some('a'..='z' | 'A'..='Z')
+      if not is_in_keyword and not begins_keyword { return at }
+      is_in_keyword = not is_in_keyword
+    }
+
+    before = byte
+  }
+
+  none
+}
+
+// What's left of a value with no quotes, without the options or the comment that follow it.
+pub fn without_options(value: Str) -> Str {
+  value.cut_text(" #").0.cut_text(" always;").0.cut_text(" env=").0
+}

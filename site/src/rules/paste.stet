@@ -109,9 +109,9 @@ fn find_header(line: Str) -> (Delivery, Text)? {
   if config.sets_variable(line) and not line[..start].has(';') { return none }
 
   // The whole header may be in quotes, as in PHP's header("Content-Security-Policy: …").
-  is_all_quoted = line[..start].ends_with("\"") and line[end..].starts_with(":")
+  is_all_quoted = start > 0 and quotes.has(line[start - 1]) and line[end..].starts_with(":")
   value = line[end..].trim_start_chars(quotes).trim_start_chars(after_header_name)
-  (delivery, if is_all_quoted { "\"{value}" } else { value })
+  (delivery, if is_all_quoted { "{Char(line[start - 1])}{value}" } else { value })
 }
 
 // Whether this line ends any header or policy that's above it.
@@ -236,6 +236,7 @@ fn Lines.take_command(edit self, first: Str) {
 }
 
 fn could_be_policy_value(line: Line) -> Bool {
+  if line.text.strip_prefix("'") is some(quoted) and names.has_directive(quoted) { return true }
   not line.is_curl_note and (line.looks_like_policy() or config.is_variable(line.text))
 }
 
@@ -246,9 +247,11 @@ fn Lines.take_header_value(edit self, first: Line, start: Str) -> Text {
   // A browser's tools copy names and values on alternate lines, with no colons.
   if names.leading_name(first.text) == first.text { return value }
 
-  // Nothing is wrapped after a config's variable, unless a quote is open.
-  if first.header is none and not value.starts_with("\"") and config.is_variable(value) {
-    return value
+  // Nothing is wrapped in a config, unless a quote is open.
+  if first.header is none and not value.starts_with("\"") {
+    if value.strip_prefix("'") is some(rest) { return @take_single_quoted(rest) }
+    if config.is_variable(value) { return value }
+    if config.acts_on_header(first.text) { return config.without_options(value) }
   }
 
   quoted =
@@ -263,6 +266,16 @@ fn Lines.take_header_value(edit self, first: Line, start: Str) -> Text {
   }
 
   text.cut('"').0
+}
+
+fn Lines.take_single_quoted(edit self, start: Str) -> Text {
+  var text = "", line = Text(start)
+  while config.closing_quote(line) is none and @next() is some(next) {
+    text += "{line} "
+    line = next.text
+  }
+
+  (text + line[..config.closing_quote(line) else line.size]).replace(`\'`, "'")
 }
 
 // People wrap long policies, so one goes on until a blank line or the start of something else.
