@@ -451,3 +451,7 @@ test "a config's value may be in single quotes, or in none" {
   expect found("add_header Content-Security-Policy upgrade-insecure-requests;{below}")
     == ["upgrade-insecure-requests"]
 }
+
+test "a header that goes to the server behind a proxy is no policy" {
+  expect found(`proxy_set_header Content-Security-Policy "default-src 'self'";`) == []
+}
