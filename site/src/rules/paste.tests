@@ -256,6 +256,9 @@ const sending_lines: List<Text> = [
   `add_header Content-Security-Policy "POLICY" always;`,
   "add_header Content-Security-Policy\n  \"POLICY\";",
   `proxy_hide_header X-Powered-By; add_header Content-Security-Policy "POLICY";`,
+  `proxy_hide_header Content-Security-Policy; add_header Content-Security-Policy "POLICY";`,
+  `add_header Content-Security-Policy ""; add_header Content-Security-Policy "POLICY";`,
+  `add_header Content-Security-Policy "POLICY"; # add_header Content-Security-Policy "sandbox";`,
   `header("Content-Security-Policy: POLICY");`,
   "add_header Content-Security-Policy 'ESCAPED' always; # Don't edit.",
   "add_header 'Content-Security-Policy'\n  'ESCAPED';",
@@ -278,6 +281,13 @@ const other_config_lines: List<Text> = [
   "header -Content-Security-Policy",
   `header_remove("Content-Security-Policy");`,
   "http-response del-header Content-Security-Policy",
+  `proxy_set_header Content-Security-Policy "POLICY";`,
+  "proxy_set_header Content-Security-Policy \"\n  POLICY\";",
+  "proxy_pass_header Content-Security-Policy;",
+  `RequestHeader set Content-Security-Policy "POLICY"`,
+  `Header edit Content-Security-Policy "img-src" "img-src a"`,
+  `Header always edit* Content-Security-Policy "http:" "https:"`,
+  `add_header X-Frame-Options DENY; # add_header Content-Security-Policy "POLICY";`,
   "RewriteEngine On",
   "expires     30d;",
   "etag\toff;",
@@ -333,6 +343,8 @@ test "a config gives just the policies that it writes out, and the rest is skipp
     if statement == :sends_variable { expected.has_variable = true }
     if statement == :sends {
       expected.policies.push(policy.read_policy(written))
+      unset = "proxy_hide_header Content-Security-Policy;"
+      if text.starts_with(unset) { expected.skipped.push(unset) }
     } else {
       for line in text.lines() { expected.skipped.push(line.trim()) }
     }
