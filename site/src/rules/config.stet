@@ -21,11 +21,24 @@ pub fn acts_on_header(line: Str) -> Bool {
   command_words(line).any(word => word.contains("header") and not word.has('-'))
 }
 
-pub fn unsets_header(line: Str) -> Bool {
+// Whether a command names the header, and gives a browser no policy of its own. It may unset the
+// header, edit it, pass it on, add it to a request, or be in a comment.
+pub fn only_names_header(line: Str) -> Bool {
   command_words(line).any(word => {
     word is "unset" | "more_clear_headers" | "header_remove" | "del-header"
+      or word is "edit" | "edit*" | "proxy_set_header" | "requestheader"
       or word.ends_with("_hide_header")
+      or word.ends_with("_pass_header")
+      or word.starts_with("#")
   })
+}
+
+// Where an add_header names the policy's header again, after another command on the same line.
+pub fn later_command(line: Str) -> Int? {
+  if not acts_on_header(line) { return none }
+  first = try line.lower_ascii().bytes.find_bytes(headers.policy_header)
+  start = first + (try line[first..].bytes.find_bytes("add_header "))
+  if line[..start].contains(" #") or not acts_on_header(line[start..]) { none } else { start }
 }
 
 pub fn sets_variable(line: Str) -> Bool {

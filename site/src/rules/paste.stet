@@ -26,8 +26,9 @@ pub fn read_paste(text: Str) -> Paste {
     } else if line.is_other_header() {
       lines.take_other_header(line)
       paste.skipped.extend(lines.taken)
-    } else if config.unsets_header(line.text) {
-      paste.skipped.push(line.text)
+    } else if config.only_names_header(line.text) {
+      lines.take_command(line.text)
+      paste.skipped.extend(lines.taken)
     } else if find_header(line.text) is some((delivery, value)) {
       written = lines.take_header_value(line, value)
       was_sent = is_in_response and line.header is not none
@@ -131,7 +132,16 @@ fn Lines.new(text: Str) -> Lines { Lines { unread: headers.read_lines(text).reve
 
 fn Lines.begin(edit self) -> Line? {
   @taken.clear()
-  @next()
+  var line = try @next()
+
+  // A second command becomes a line of its own.
+  if line.header is none and config.later_command(line.text) is some(start) {
+    @unread.push(Line { text: line.text[start..] })
+    line.text.truncate(start)
+    @taken = [line.text.trim()]
+  }
+
+  line
 }
 
 fn Lines.pop(edit self) -> Line? {
