@@ -467,3 +467,7 @@ test "a config's value may be in single quotes, or in none" {
 test "a header that goes to the server behind a proxy is no policy" {
   expect found(`proxy_set_header Content-Security-Policy "default-src 'self'";`) == []
 }
+
+test "quotes that a server sent are part of its policy" {
+  expect found("HTTP/2 200\ncontent-security-policy: \"img-src 'none'\"") == [`"img-src 'none'"`]
+}
