@@ -471,3 +471,11 @@ test "a header that goes to the server behind a proxy is no policy" {
 test "quotes that a server sent are part of its policy" {
   expect found("HTTP/2 200\ncontent-security-policy: \"img-src 'none'\"") == [`"img-src 'none'"`]
 }
+
+test "a response's policy is read as it was sent, whatever is round it" (form: Form, pick: u8) {
+  for (before, after) in [(`"`, `"`), (`"`, `" always;`), (`"`, ""), ("'", "'"), ("=;", "")] {
+    value = "{before}{some_policies[pick % some_policies.size]}{after}"
+    text = "{form.before}HTTP/2 200\n{form.before}content-security-policy{form.between}{value}"
+    expect read_paste(text).policies == [policy.read_policy(value)]
+  }
+}
