@@ -1,7 +1,7 @@
 // Finds the policies in whatever was pasted: a bare policy, a response's headers, HTML with a meta
 // tag, or lines of an nginx, Apache or Caddy config.
 import ./config
-import ./headers { Line }
+import ./headers { Header, Line }
 import ./names
 import ./policy { Delivery, Policy }
 
@@ -30,9 +30,13 @@ pub fn read_paste(text: Str) -> Paste {
       lines.take_command(line.text)
       paste.skipped.extend(lines.taken)
     } else if find_header(line.text) is some((delivery, value)) {
+      if is_in_response and line.header is some(sent) {
+        paste.add(lines.take_sent_value(line, sent), delivery)
+        continue
+      }
+
       written = lines.take_header_value(line, value)
-      was_sent = is_in_response and line.header is not none
-      if config.is_variable(written) and not was_sent {
+      if config.is_variable(written) {
         paste.has_variable = true
         paste.skipped.extend(lines.taken)
       } else {
@@ -43,7 +47,7 @@ pub fn read_paste(text: Str) -> Paste {
       paste.skipped.extend(lines.taken)
     } else if line.looks_like_policy() {
       stops_at_headers = line.layout != :no_headers
-      paste.add(lines.take_paragraph(line, line.text, stops_at_headers), Delivery {})
+      paste.add(unquoted(lines.take_paragraph(line, line.text, stops_at_headers)), Delivery {})
     } else if not line.text.is_empty() {
       paste.skipped.push(line.text)
     }
@@ -250,9 +254,18 @@ fn could_be_policy_value(line: Line) -> Bool {
   not line.is_curl_note and (line.looks_like_policy() or config.is_variable(line.text))
 }
 
+// A browser takes a header's value as it comes, even with a config's quotes or variables in it.
+fn Lines.take_sent_value(edit self, first: Line, sent: Header) -> Text {
+  value = if sent.is_name_alone { @take_value_below() } else { sent.value }
+  if sent.is_name_alone and not sent.has_colon { return value }
+  @take_paragraph(first, value, stops_at_headers: true)
+}
+
+fn Lines.take_value_below(edit self) -> Text { @next_if(could_be_policy_value)?.text else "" }
+
 // `start` is what follows the header's name on the `first` line.
 fn Lines.take_header_value(edit self, first: Line, start: Str) -> Text {
-  value: Text = if start.is_empty() { @next_if(could_be_policy_value)?.text else "" } else { start }
+  value: Text = if start.is_empty() { @take_value_below() } else { start }
 
   // A browser's tools copy names and values on alternate lines, with no colons.
   if names.leading_name(first.text) == first.text { return value }
@@ -300,6 +313,10 @@ fn Lines.take_paragraph(edit self, first: Line, start: Str, stops_at_headers: Bo
     above = line.text
   }
 
+  text
+}
+
+fn unquoted(text: Str) -> Text {
   is_one_string = text.starts_with("\"") and text.count("\"") == 2
   if is_one_string { text[1..].cut('"').0 } else { text }
 }
