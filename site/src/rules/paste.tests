@@ -479,3 +479,8 @@ test "a response's policy is read as it was sent, whatever is round it" (form: F
     expect read_paste(text).policies == [policy.read_policy(value)]
   }
 }
+
+test "a policy that's wrapped below its header's name stays one policy" {
+  expect found("Content-Security-Policy\ndefault-src 'self';\nimg-src *")
+    == ["default-src 'self'; img-src *"]
+}
