@@ -484,3 +484,17 @@ test "a policy that's wrapped below its header's name stays one policy" {
   expect found("Content-Security-Policy\ndefault-src 'self';\nimg-src *")
     == ["default-src 'self'; img-src *"]
 }
+
+test "wrapping a header's value between its directives changes nothing" (
+  form: Form,
+  picks: List<u8>,
+  has_status: Bool,
+) {
+  choices = ["img-src *", "report-to csp", "font-src https: data:", "scirpt-src a.example:81"]
+  directives = ([u8(0)] + picks).map(pick => choices[pick % choices.size])
+  status = if has_status { "{form.before}HTTP/2 200\n" } else { "" }
+  header = "{form.before}Content-Security-Policy-Report-Only{form.between}"
+  cookie = "{form.before}set-cookie{form.between}session=SECRET"
+  expect read_paste("{status}{header}{directives.join(";\n    ")}\n{cookie}").policies
+    == [policy.read_policy(directives.join(";"), delivery: Delivery { is_report_only: true })]
+}
