@@ -104,7 +104,7 @@ fn column_margin(paragraph: [Line]) -> Int? {
     if has_status and not could_be_value { return line.indent }
   }
 
-  spaced_margin(paragraph)
+  if known.any(header => header.has_policy_below()) { none } else { spaced_margin(paragraph) }
 }
 
 // A policy's own words have one space between them too, so such headers need better evidence.
@@ -212,8 +212,10 @@ pub fn Header.is_well_known(self) -> Bool {
 }
 
 // Any other name with a colon after it may just have an empty value.
-fn Header.shows_alternate_lines(self) -> Bool {
-  not @has_colon or (@is_name_alone and delivery_by(@name) is not none and names.has_directive(@value))
+fn Header.shows_alternate_lines(self) -> Bool { not @has_colon or @has_policy_below() }
+
+fn Header.has_policy_below(self) -> Bool {
+  @is_name_alone and delivery_by(@name) is not none and names.has_directive(@value)
 }
 
 pub fn Line.is_comment(self) -> Bool { @text.starts_with("#") or @text.starts_with("// ") }
@@ -241,6 +243,9 @@ pub fn Line.looks_like_policy(self) -> Bool {
 pub fn Line.is_next_header(self, first: Line, above: Str) -> Bool {
   header = @header else return @is_status()
   if header.is_well_known() or (@layout == :columns and @indent <= first.indent) { return true }
+
+  // A word by itself is an entry, unless the policy's own name stood by itself too.
+  if first.header is some(own) and own.is_name_alone and not own.has_colon { return true }
   if not header.has_colon { return false }
 
   is_indented = @indent > first.indent

@@ -257,7 +257,6 @@ fn could_be_policy_value(line: Line) -> Bool {
 // A browser takes a header's value as it comes, even with a config's quotes or variables in it.
 fn Lines.take_sent_value(edit self, first: Line, sent: Header) -> Text {
   value = if sent.is_name_alone { @take_value_below() } else { sent.value }
-  if sent.is_name_alone and not sent.has_colon { return value }
   @take_paragraph(first, value, stops_at_headers: true)
 }
 
@@ -266,9 +265,6 @@ fn Lines.take_value_below(edit self) -> Text { @next_if(could_be_policy_value)?.
 // `start` is what follows the header's name on the `first` line.
 fn Lines.take_header_value(edit self, first: Line, start: Str) -> Text {
   value: Text = if start.is_empty() { @take_value_below() } else { start }
-
-  // A browser's tools copy names and values on alternate lines, with no colons.
-  if names.leading_name(first.text) == first.text { return value }
 
   // Nothing is wrapped in a config, unless a quote is open.
   if first.header is none and not value.starts_with("\"") {
