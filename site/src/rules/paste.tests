@@ -498,3 +498,10 @@ test "wrapping a header's value between its directives changes nothing" (
   expect read_paste("{status}{header}{directives.join(";\n    ")}\n{cookie}").policies
     == [policy.read_policy(directives.join(";"), delivery: Delivery { is_report_only: true })]
 }
+
+const meta_tag = `<meta http-equiv="Content-Security-Policy" content="img-src 'none'">`
+
+test "a meta tag above a response still counts" {
+  expect found("{meta_tag}\n\nHTTP/2 200\ncontent-security-policy: img-src *")
+    == ["img-src 'none'", "img-src *"]
+}
