@@ -505,3 +505,14 @@ test "a meta tag above a response still counts" {
   expect found("{meta_tag}\n\nHTTP/2 200\ncontent-security-policy: img-src *")
     == ["img-src 'none'", "img-src *"]
 }
+
+test "every sort of paste keeps its policy, in any order" (places: (u8, u8, u8, u8)) {
+  pieces: List<(u8, Text, Text)> = [
+    (places.0, "HTTP/2 200\ncontent-security-policy: font-src a", "font-src a"),
+    (places.1, meta_tag, "img-src 'none'"),
+    (places.2, `add_header Content-Security-Policy "media-src a";`, "media-src a"),
+    (places.3, "frame-src a", "frame-src a"),
+  ]
+  shuffled = pieces.sorted_by(piece => piece.0)
+  expect found(shuffled.map(piece => piece.1).join("\n\n")) == shuffled.map(piece => piece.2)
+}
