@@ -15,13 +15,16 @@ const after_header_name = ascii_set(":=>, \t")
 pub fn read_paste(text: Str) -> Paste {
   var paste = Paste {}
   var lines = Lines(text), is_in_response = false
+  var first_sent: Size? = none  // Where the policies from responses begin.
   while lines.begin() is some(line) {
     if line.is_curl_note {
       paste.skipped.push(line.text)
     } else if line.text.starts_with("<") {
       paste.read_markup(lines.take_tag(line.text))
     } else if line.is_status() {
-      paste.begin_response(line.text)
+      start = first_sent else paste.policies.size
+      paste.begin_response(line.text, start)
+      first_sent = start
       is_in_response = true
     } else if line.is_other_header() {
       lines.take_other_header(line)
@@ -30,6 +33,7 @@ pub fn read_paste(text: Str) -> Paste {
       lines.take_command(line.text)
       paste.skipped.extend(lines.taken)
     } else if find_header(line.text) is some((delivery, value)) {
+      if first_sent is none and line.header is not none { first_sent = paste.policies.size }
       if is_in_response and line.header is some(sent) {
         paste.add(lines.take_sent_value(line, sent), delivery)
         continue
@@ -65,10 +69,10 @@ fn Paste.add(edit self, value: Str, delivery: Delivery) {
 }
 
 // curl -L prints each redirect's headers too, but only the last response's policies apply.
-fn Paste.begin_response(edit self, status_line: Str) {
-  @skipped.append(@policies.map(earlier => earlier.text()))
+fn Paste.begin_response(edit self, status_line: Str, first_sent: Size) {
+  @skipped.append(@policies[first_sent..].map(earlier => earlier.text()))
   @skipped.push(status_line)
-  @policies.clear()
+  @policies.truncate(first_sent)
   @has_variable = false
 }
 

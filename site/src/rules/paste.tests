@@ -78,6 +78,7 @@ test "a redirect's policy doesn't apply to the page that it leads to" {
   text = "HTTP/2 301\ncontent-security-policy: img-src a\n\nHTTP/2 200\ncontent-security-policy: img-src b"
   expect found(text) == ["img-src b"]
   expect read_paste(text).skipped == ["HTTP/2 301", "img-src a", "HTTP/2 200"]
+  expect found(text.trim_prefix("HTTP/2 301")) == ["img-src b"]
 }
 
 test "an extension's scheme at the start of a line isn't a header" {
