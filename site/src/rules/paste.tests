@@ -517,3 +517,13 @@ test "every sort of paste keeps its policy, in any order" (places: (u8, u8, u8, 
   shuffled = pieces.sorted_by(piece => piece.0)
   expect found(shuffled.map(piece => piece.1).join("\n\n")) == shuffled.map(piece => piece.2)
 }
+
+test "a meta tag is read as a browser reads it" {
+  for attributes in [
+    `content="img-src https:&#x2F;&#x2F;a &#X27;self&#39;" http-equiv="Content-Security-Policy"`,
+    `http-equiv="Content-Security-Policy"content="img-src https://a 'self'"`,
+    `id="a content=b" content  = "img-src https://a 'self'" http-equiv=content-security-policy`,
+  ] {
+    expect found("<meta {attributes}>") == ["img-src https://a 'self'"]
+  }
+}
