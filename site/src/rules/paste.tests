@@ -527,3 +527,26 @@ test "a meta tag is read as a browser reads it" {
     expect found("<meta {attributes}>") == ["img-src https://a 'self'"]
   }
 }
+
+const other_markup: List<Text> = [
+  "<!doctype html>",
+  "<title>\nReferrer; sandbox</title>",
+  `<meta name="token" content="SECRET">`,
+  "<script><!--\nrun()\n// --></script>",
+  `<script>if (a<b) { quote = '"' }</script>`,
+  "<script>\ntrack(\{\nreferrer: document.referrer,\ntoken: 'SECRET' })\n</script>",
+  "<style>\n#a \{ color: red }</style>",
+  "<!--\n\nContent-Security-Policy: font-src a\n-->",
+  "<BODY>\nSandbox keys: SECRET\n<meta http-equiv=content-security-policy content=sandbox></BODY>",
+  `{% block head %}`,
+  "\n",
+]
+
+test "the rest of a page neither hides its meta tag nor adds a policy" (
+  before: List<u8>,
+  after: List<u8>,
+) {
+  parts =
+    [before, after].map(picks => picks.map(pick => other_markup[pick % other_markup.size]).join(""))
+  expect found(parts.join(meta_tag)) == ["img-src 'none'"]
+}
