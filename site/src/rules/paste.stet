@@ -2,6 +2,7 @@
 // tag, or lines of an nginx, Apache or Caddy config.
 import ./config
 import ./headers { Header, Line }
+import ./markup { Piece }
 import ./names
 import ./policy { Delivery, Policy }
 
@@ -19,8 +20,8 @@ pub fn read_paste(text: Str) -> Paste {
   while lines.begin() is some(line) {
     if line.is_curl_note {
       paste.skipped.push(line.text)
-    } else if line.text.starts_with("<") {
-      paste.read_markup(lines.take_tag(line.text))
+    } else if markup.begins_on(line) {
+      for piece in lines.take_markup(line) { paste.add_piece(piece) }
     } else if line.is_status() {
       start = first_sent else paste.policies.size
       paste.begin_response(line.text, start)
@@ -76,33 +77,12 @@ fn Paste.begin_response(edit self, status_line: Str, first_sent: Size) {
   @has_variable = false
 }
 
-fn Paste.read_markup(edit self, tag: Str) {
-  equivalent = attribute(tag, "http-equiv") else ""
-  if tag.lower_ascii().starts_with("<meta") and headers.delivery_by(equivalent) is some(delivery) {
-    @add(attribute(tag, "content") else "", Delivery { ..delivery, is_meta_tag: true })
+fn Paste.add_piece(edit self, piece: Piece) {
+  if piece.policy is some((delivery, value)) {
+    @add(value, delivery)
   } else {
-    @skipped.push(tag)
+    @skipped.push(piece.text)
   }
-}
-
-fn attribute(tag: Str, name: Str) -> Text? {
-  lower = tag.lower_ascii()
-  start = try [" {name}=", " {name} ="].filter_map(lead => lower.bytes.find_bytes(lead)).min()
-  rest = (try tag[start..].cut('=').1).trim_start()
-  first = try rest.get(0)
-  value = if quotes.has(first) {
-    rest[1..].cut_text(rest[..1]).0
-  } else {
-    rest.cut(' ').0.cut('>').0
-  }
-
-  value
-    .replace("&#39;", "'")
-    .replace("&#039;", "'")
-    .replace("&#x27;", "'")
-    .replace("&apos;", "'")
-    .replace("&quot;", "\"")
-    .replace("&amp;", "&")
 }
 
 // Finds the header's name as a word of its own, and gives what follows it.
@@ -127,16 +107,28 @@ fn find_header(line: Str) -> (Delivery, Text)? {
 fn is_break(line: Line) -> Bool {
   line.text.is_empty()
     or line.is_curl_note
-    or line.text.starts_with("<")
+    or markup.begins_on(line)
     or find_header(line.text) is not none
     or config.is_command(line.text)
 }
 
 // `unread` has the lines that are still to be read, with the next one last. `taken` has those of
-// the header or the command that's being read.
-type Lines { unread: List<Line>, taken: List<Text> = [] }
+// the header or the command that's being read. Markup is read from `source`, where `starts` has the
+// place of each line.
+type Lines { source: Text, starts: List<Size>, unread: List<Line>, taken: List<Text> = [] }
 
-fn Lines.new(text: Str) -> Lines { Lines { unread: headers.read_lines(text).reversed() } }
+fn Lines.new(text: Str) -> Lines {
+  lines = headers.read_lines(text)
+  var source = "", starts = List<Size>()
+  for line in lines {
+    if not starts.is_empty() { source += "\n" }
+    starts.push(source.size)
+    source += line.text
+  }
+
+  // A paste often misses the end of its last tag.
+  Lines { source: "{source}>", starts, unread: lines.reversed() }
+}
 
 fn Lines.begin(edit self) -> Line? {
   @taken.clear()
@@ -177,36 +169,11 @@ fn Lines.take_through(edit self, start: Str, closer: Str) -> Text {
   text
 }
 
-fn Lines.take_tag(edit self, start: Str) -> Text {
-  is_comment = start.starts_with("<!--")
-  var tag = "", line = Text(start), is_in_quotes = false
-  loop {
-    if tag_end(line, is_comment, edit is_in_quotes) is some(end) {
-      // Each tag that follows on this line becomes a line of its own.
-      for later in line[end..].split_text("<")[1..].reversed() {
-        @unread.push(Line { text: "<{later}" })
-      }
-
-      return (tag + line[..end]).replace("\t", " ")
-    }
-
-    tag += "{line} "
-    line = @next()?.text else return tag
-  }
-}
-
-// A ">" in quotes, as in a template's placeholder for a nonce, doesn't end its tag.
-fn tag_end(line: Str, is_comment: Bool, edit is_in_quotes: Bool) -> Int? {
-  if is_comment {
-    return line.bytes.find_bytes("-->").map(at => at + "-->".size)
-  }
-
-  for at, byte in line.bytes {
-    if byte == '"' { is_in_quotes = not is_in_quotes }
-    if byte == '>' and not is_in_quotes { return at + 1 }
-  }
-
-  none
+// Takes the markup that begins on the line that was just read.
+fn Lines.take_markup(edit self, first: Line) -> List<Piece> {
+  (pieces, later_lines) = markup.read_pieces(@source[@starts[@starts.size - @unread.size - 1]..])
+  @unread.truncate(@unread.size - later_lines)
+  if pieces.is_empty() { [Piece { text: first.text }] } else { pieces }
 }
 
 // Takes all of a header's lines, so that its value is never read as anything else.

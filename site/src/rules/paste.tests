@@ -59,6 +59,14 @@ test "a meta tag gives up its policy, unless that's commented out" {
   expect read_paste(text).policies[0].delivery == Delivery { is_meta_tag: true }
 }
 
+test "markup may be cut short, or have a config or headers round it" {
+  expect found(meta_tag.trim_suffix(">")) == ["img-src 'none'"]
+  expect found("<body>\n<script>\n\nContent-Security-Policy: img-src a") == ["img-src a"]
+  section = `<If "%{HTTP_HOST} == 'a' && %{TIME_HOUR} > 1">`
+  expect found("{section}\nHeader set Content-Security-Policy \"img-src a\"\n</If>")
+    == ["img-src a"]
+}
+
 test "other text has no policy" {
   expect found("") == []
   expect read_paste("hello there\n\nContent-Security-Policy:") == Paste { skipped: ["hello there"] }
@@ -88,6 +96,8 @@ test "an extension's scheme at the start of a line isn't a header" {
 test "a template's placeholder doesn't cut a meta tag short" {
   tag = `<meta http-equiv="Content-Security-Policy" content="script-src 'nonce-<%=n%>'; img-src a">`
   expect found(tag) == ["script-src 'nonce-<%=n%>'; img-src a"]
+  expect found("<head>{tag}") == found(tag)
+  expect found("script-src 'nonce-<script-nonce>'") == ["script-src 'nonce-<script-nonce>'"]
 }
 
 test "a policy is found among thousands of tags on one line" {
