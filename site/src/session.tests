@@ -194,3 +194,12 @@ test "a link gives back just the policies that it was made from" (written: List<
 
   expect survives_link("HTTP/2 200\n{lines.join("\n")}")
 }
+
+test "a link warns that a policy in a variable is left out" {
+  tab = open_with("add_header Content-Security-Policy $SECRET;\n\nimg-src *")
+  tab.click("Copy link")
+  link = tab.copied() else panic("nothing was copied")
+  expect not link.contains("SECRET")
+  friend = open_tab("/#{link.cut('#').1 else ""}", browser: "friend")
+  expect friend.has_text(css("main"), "Another policy is in a variable")
+}
