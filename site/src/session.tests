@@ -168,7 +168,8 @@ test "the copied link has just the policies, among every sort of other header" {
 fn survives_link(pasted: Str) -> Bool {
   fragment = fragment_for(Work { pasted }).percent_decode() else return false
   opened = read_work(fragment) else return false
-  paste.read_paste(opened.pasted).policies == paste.read_paste(pasted).policies
+  (before, after) = (paste.read_paste(pasted), paste.read_paste(opened.pasted))
+  after == paste.Paste { ..before, skipped: after.skipped }
 }
 
 test "a link keeps a policy's stray quotes, variables and backslashes" {
@@ -193,6 +194,7 @@ test "a link gives back just the policies that it was made from" (written: List<
   })
 
   expect survives_link("HTTP/2 200\n{lines.join("\n")}")
+  expect survives_link(lines.join("\n"))
 }
 
 test "a link warns that a policy in a variable is left out" {
