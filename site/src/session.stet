@@ -61,8 +61,9 @@ task keep_work {
 
 // A link has only the policies from the paste, since the headers round them may hold cookies.
 fn fragment_for(typed: Work) -> Text {
-  policies = paste.read_paste(typed.pasted).policies
-  lines = policies.map(policy => tidy.delivered(policy.text(), policy.delivery))
+  found = paste.read_paste(typed.pasted)
+  var lines = found.policies.map(policy => tidy.delivered(policy.text(), policy.delivery))
+  if found.has_variable { lines.push("Content-Security-Policy: $variable") }
   json.encode(Work { ..typed, pasted: lines.join("\n") }).percent_encode()
 }
 
