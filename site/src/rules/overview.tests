@@ -73,3 +73,8 @@ test "a policy's row says that all is blocked unless something does get through"
     expect (row_of(policies, kind).reach == :blocked) == not lets_one_through
   }
 }
+
+test "allowing WebSockets anywhere doesn't allow scripts from any host" {
+  expect row_for("default-src 'self' wss:", :connection).reach == :any_host
+  expect row_for("default-src 'self' wss:", :script).reach == :listed
+}
