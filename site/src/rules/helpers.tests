@@ -20,12 +20,12 @@ const some_entries: List<Text> = [
   "'self'", "'none'", "*", "https:", "http:", "data:", "shop.example", "a.example", "*.a.example",
   "b.a.example", "http://a.example", "a.example:*", "a.example:8443", "a.example/js/",
   "a.example/js/a.js", "'unsafe-inline'", "'unsafe-eval'", "'unsafe-hashes'", "'strict-dynamic'",
-  "'nonce-abc'", "'sha256-abc'", "'typo'", "‘self’",
+  "'nonce-abc'", "'sha256-abc'", "'typo'", "‘self’", "wss:", "ws://*",
 ]
 
 const some_addresses: List<Text> = [
   "/a", "a.example/js/a.js", "a.example/b", "b.a.example", "a.example:8443", "http://a.example",
-  "data:,",
+  "data:,", "wss://a.example",
 ]
 
 // Each pick is a directive's name and its entries.

@@ -78,3 +78,15 @@ test "allowing WebSockets anywhere doesn't allow scripts from any host" {
   expect row_for("default-src 'self' wss:", :connection).reach == :any_host
   expect row_for("default-src 'self' wss:", :script).reach == :listed
 }
+
+test "a row says any host exactly when a stranger's is allowed" (picks: List<(u8, List<u8>)>) {
+  generated = helpers.policy_from(picks)
+  for kind in Kind.all.filter(it => it.has_address) {
+    schemes: List<Text> = if kind == :connection { ["https", "wss"] } else { ["https"] }
+    allows_stranger = schemes.any(
+      scheme => verdict.ruling(generated, helpers.request(kind, "{scheme}://stranger.test"))
+        == :listed
+    )
+    expect (row_of([generated], kind).reach == :any_host) == allows_stranger
+  }
+}
