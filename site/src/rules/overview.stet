@@ -137,26 +137,25 @@ pub fn reach(policy: Policy, kind: Kind, site: Address) -> Reach {
 pub fn directive_reach(directive: Directive, kind: Kind, site: Address) -> Reach {
   claim every entry in directive.entries {
     if Reading(directive, kind).is_allowed_by(entry.source) {
-      Int(result) <= Int(reach_of(entry.source, site))
+      Int(result) <= Int(reach_of(entry.source, kind, site))
     }
   }
 
   claim result == :blocked or any entry in directive.entries {
-    Reading(directive, kind).is_allowed_by(entry.source) and result == reach_of(entry.source, site)
+    Reading(directive, kind).is_allowed_by(entry.source)
+      and result == reach_of(entry.source, kind, site)
   }
 
   reading = Reading(directive, kind)
   allowing = directive.entries.filter(entry => reading.is_allowed_by(entry.source))
-  allowing.map(entry => reach_of(entry.source, site)).min_by(each => Int(each)) else :blocked
+  allowing.map(entry => reach_of(entry.source, kind, site)).min_by(each => Int(each)) else :blocked
 }
 
-fn reach_of(entry: Source, site: Address) -> Reach {
+fn reach_of(entry: Source, kind: Kind, site: Address) -> Reach {
   if pattern.pattern_of(entry, site) is some(found) {
-    return if found.host == :any_host and found.schemes.any(scheme => scheme is "https" | "wss") {
-      :any_host
-    } else {
-      :listed
-    }
+    // Only a connection can be a WebSocket.
+    is_for_web = found.schemes.has("https") or (kind == :connection and found.schemes.has("wss"))
+    return if found.host == :any_host and is_for_web { :any_host } else { :listed }
   }
 
   match entry {
@@ -207,7 +206,7 @@ pub proof fn marked_entries_reach_nothing(
     if before.is_allowed_by(entry.source) {
       any kept in shorter.entries {
         before.is_allowed_by(kept.source)
-          and Int(reach_of(kept.source, site)) <= Int(reach_of(entry.source, site))
+          and Int(reach_of(kept.source, kind, site)) <= Int(reach_of(entry.source, kind, site))
       }
     }
   } by {
@@ -215,7 +214,7 @@ pub proof fn marked_entries_reach_nothing(
     prove every finding in findings {
       if marks.stands_in_for(finding.source, entry.source, site) {
         before.is_allowed_by(finding.source)
-          and Int(reach_of(finding.source, site)) <= Int(reach_of(entry.source, site))
+          and Int(reach_of(finding.source, kind, site)) <= Int(reach_of(entry.source, kind, site))
       }
     }
   }
