@@ -42,3 +42,8 @@ test "a remedy allows its request, and blocks nothing that was allowed" (
     if verdict.is_allowed([before], other) { expect verdict.is_allowed([after], other) }
   }
 }
+
+test "allowing a stylesheet doesn't turn inline styles on" {
+  expect suggested("default-src 'self' 'strict-dynamic' 'unsafe-inline'", :style, "a.example")
+    == "style-src 'self' https://a.example"
+}
