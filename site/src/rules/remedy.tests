@@ -1,4 +1,5 @@
 import ./helpers { request }
+import ./overview
 
 fn suggested(text: Str, kind: Kind, typed: Str) -> Text? {
   suggest(policy.read_policy(text).directives[0], request(kind, typed))?.directive.text()
@@ -46,4 +47,26 @@ test "a remedy allows its request, and blocks nothing that was allowed" (
 test "allowing a stylesheet doesn't turn inline styles on" {
   expect suggested("default-src 'self' 'strict-dynamic' 'unsafe-inline'", :style, "a.example")
     == "style-src 'self' https://a.example"
+}
+
+test "a remedy changes nothing for inline code, and lets no stranger in" (
+  picks: List<(u8, List<u8>)>,
+) {
+  before = helpers.policy_from(picks)
+  for blocked_kind in [Kind.script, :style, :image, :frame, :worker] {
+    wanted = request(blocked_kind, "c.example/a")
+    if verdict.ruling(before, wanted) != :not_listed { continue }
+    index = kinds.governor(before, blocked_kind) else panic("nothing blocked it")
+    found = suggest(before.directives[index], wanted) else panic("any plain host can be listed")
+    after = policy.read_policy("{found.directive.text()}; {before.text()}")
+    for kind in Kind.all {
+      if kind.has_address {
+        stranger = request(kind, "stranger.test")
+        expect verdict.ruling(after, stranger) == verdict.ruling(before, stranger)
+      } else {
+        expect overview.reach(after, kind, helpers.shop)
+          == overview.reach(before, kind, helpers.shop)
+      }
+    }
+  }
 }
