@@ -24,6 +24,11 @@ pub fn suggest(governor: Directive, request: Request) -> Remedy? {
     verdict.pattern_for(entry, request) is not none
   })
 
+  // 'strict-dynamic' keeps 'unsafe-inline' off in default-src, but wouldn't in style-src.
+  if request.kind == :style and verdict.is_strict_dynamic(governor, :inline_style) {
+    entries.retain(entry => entry.source is not :keyword(:strict_dynamic | :unsafe_inline))
+  }
+
   entries.push(policy.read_entry(added))
 
   directive = Directive { name, spelling: name.text(), entries }
