@@ -24,3 +24,8 @@ test "an embedding page has no path, and isn't upgraded" {
     as_sent([read_policy("upgrade-insecure-requests")], request(:ancestor, "http://a.example/b"))
   expect sent.target.text() == "http://a.example/"
 }
+
+test "a video that's reached by a redirect is upgraded before it's tested" {
+  video = Request { ..request(:media, "http://a.example/b.mp4"), is_redirected: true }
+  expect transport([read_policy("media-src https:")], video) == :upgraded_by_browser
+}
