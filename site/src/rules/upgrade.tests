@@ -1,5 +1,6 @@
 import ./helpers { request }
 import ./policy { read_policy }
+import ./kinds
 
 test "a secure page's images are upgraded, and its insecure scripts are mixed content" {
   expect transport([], request(:image, "http://a.example")) == :upgraded_by_browser
@@ -28,4 +29,15 @@ test "an embedding page has no path, and isn't upgraded" {
 test "a video that's reached by a redirect is upgraded before it's tested" {
   video = Request { ..request(:media, "http://a.example/b.mp4"), is_redirected: true }
   expect transport([read_policy("media-src https:")], video) == :upgraded_by_browser
+}
+
+test "with upgrade-insecure-requests, a redirect to http is the same as one to https" (
+  picks: List<(u8, List<u8>)>,
+) {
+  policies = [helpers.policy_from(picks), read_policy("upgrade-insecure-requests")]
+  for kind in kinds.Kind.all.filter(it => it.has_address and it is not :base | :ancestor) {
+    plain = Request { ..request(kind, "http://a.example/b"), is_redirected: true }
+    secure = Request { ..request(kind, "https://a.example/b"), is_redirected: true }
+    expect as_sent(policies, plain) == secure
+  }
 }
