@@ -1,6 +1,7 @@
 # What Chromium does. trial.tests holds the rules to this list, and slow/chromium.mjs holds
 # Chromium to it. A line is: outcome | kind | policies | address | how the request is made.
 # A "+" separates policies. Each is an enforced header, unless it begins "meta" or "report-only".
+# Don't record a redirect to http: the script's redirects aren't upgraded, as a real server's are.
 
 site https://shop.example
 allowed | image | default-src 'self' | https://shop.example/a

@@ -32,8 +32,10 @@ pub fn transport(policies: [Policy], request: Request) -> Transport {
   if is_stopped { :blocked_before_upgrade } else { planned }
 }
 
-// Chromium enforces the policies on these before it upgrades them, and again afterward.
+// Chromium enforces the policies on these before it upgrades them, and again afterward. A redirect
+// has already been upgraded by the time that it's tested.
 fn is_tested_first(request: Request) -> Bool {
+  if request.is_redirected { return false }
   request.kind is :media | :object or (request.kind == :connection and not is_socket(request))
 }
 
@@ -44,7 +46,7 @@ fn planned_transport(policies: [Policy], request: Request) -> Transport {
   is_insecure =
     address.secure_twin(target.scheme) is not none and not address.is_loopback(target.host)
   if not is_insecure or request.kind is :base | :ancestor { return :as_typed }
-  if request.kind == :object and request.site.scheme == "https" { return :mixed_content }
+  if request.kind == :object and is_tested_first(request) and request.site.scheme == "https" { return :mixed_content }
   if policies.any(policy => policy.find(:upgrade_insecure_requests) is not none) {
     return :upgraded_by_policy
   }
