@@ -147,3 +147,10 @@ test "a video is blocked before it can be upgraded, and the page says so" {
   tab.type("Policy", tab.copied() else "")
   expect headline(tab) == "This media file is allowed"
 }
+
+test "the suggestion for a stream on its own port still allows it once it's upgraded" {
+  tab = ask_about("media-src 'self'", "http://radio.example:8000/live")
+  tab.type("Kind", "Audio and video")
+  tab.click(css(".suggestion button"))
+  expect tab.copied() == "media-src 'self' http://radio.example:8000 https://radio.example:8000"
+}
