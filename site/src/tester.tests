@@ -154,3 +154,25 @@ test "the suggestion for a stream on its own port still allows it once it's upgr
   tab.click(css(".suggestion button"))
   expect tab.copied() == "media-src 'self' http://radio.example:8000 https://radio.example:8000"
 }
+
+test "whatever the kind and port, following the suggestion is enough" {
+  set_time_limit(120s)
+  written = "default-src 'none'; form-action; base-uri; frame-ancestors; upgrade-insecure-requests"
+  tab = ask_about(written, "")
+  tab.type("Your site's address", "http://shop.example")
+  for typed in ["http://a.example", "http://a.example:81"] {
+    tab.type("Resource address", typed)
+    for kind in Kind.all.filter(it => it.has_address) {
+      tab.type("Kind", kind.plural)
+      tab.click(css(".suggestion button"))
+      replace_policy(tab, "{tab.copied() else ""}; {written}")
+      expect (typed, headline(tab)) == (typed, "This {kind.singular} is allowed")
+      replace_policy(tab, written)
+    }
+  }
+}
+
+fn replace_policy(tab: BrowserTab, text: Str) {
+  tab.type("Policy", "")
+  tab.paste("Policy", text)
+}
