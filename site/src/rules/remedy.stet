@@ -2,13 +2,28 @@
 import ./kinds { Kind }
 import ./names { Name }
 import ./policy { Directive }
+import ./trial { Hearing }
+import ./upgrade { Transport }
 import ./verdict { Request }
 
 // `directive` takes the place of any that has its name.
 pub data Remedy { added: Text, directive: Directive, copied_from: Name? }
 
+// Returns none unless listing the address would get it past this policy and the browser.
+pub fn for_hearing(hearing: Hearing, transport: Transport) -> Remedy? {
+  if hearing.ruling != :not_listed or transport == :mixed_content { return none }
+  first = try suggest(try hearing.governor, hearing.request)
+  if hearing.is_report_only or transport != :blocked_before_upgrade { return first }
+
+  // Once it's allowed as it's written, it will be upgraded and tested again.
+  upgraded = upgrade.after_upgrade(hearing.request)
+  if verdict.judge(first.directive, upgraded).allows { return first }
+  second = try suggest(first.directive, upgraded)
+  Remedy { ..first, added: "{first.added} {second.added}", directive: second.directive }
+}
+
 // Returns none if no entry could allow the request, or if none should.
-pub fn suggest(governor: Directive, request: Request) -> Remedy? {
+fn suggest(governor: Directive, request: Request) -> Remedy? {
   claim if result is some(remedy) { verdict.judge(remedy.directive, request).allows }
 
   added = try entry_for(request)

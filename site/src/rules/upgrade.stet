@@ -72,7 +72,7 @@ pub fn as_reported(policies: [Policy], request: Request) -> Request {
 // The request that the policies are enforced on.
 pub fn as_sent(policies: [Policy], request: Request) -> Request {
   if transport(policies, request).is_upgraded() {
-    Request { ..request, target: secured(request.target) }
+    after_upgrade(request)
   } else {
     before_upgrade(request)
   }
@@ -82,6 +82,10 @@ fn before_upgrade(take request: Request) -> Request {
   // A framed page is only told the origin of the page round it.
   if request.kind == :ancestor and not request.target.host.is_empty() { request.target.path = "/" }
   request
+}
+
+pub fn after_upgrade(request: Request) -> Request {
+  Request { ..request, target: secured(request.target) }
 }
 
 fn secured(target: Address) -> Address {

@@ -5,6 +5,7 @@ import extra/data_table
 import ../rules/kinds
 import ../rules/pattern { Part }
 import ../rules/trial { Comparison, Hearing, Trial }
+import ../rules/upgrade { Transport }
 import ../tester
 import ./parts { PolicyName, Prose }
 import ./reasons
@@ -28,7 +29,7 @@ pub view Answer() {
   </div>
   if tester.answer is :tried(held) {
     for index, hearing in held.hearings key index {
-      <Working index={index} hearing={hearing} is_mixed_content={held.transport == :mixed_content}/>
+      <Working index={index} hearing={hearing} transport={held.transport}/>
     }
   }
 }
@@ -62,7 +63,7 @@ view Verdict(held: Trial) {
   </div>
 }
 
-view Working(index: Int, hearing: Hearing, is_mixed_content: Bool) {
+view Working(index: Int, hearing: Hearing, transport: Transport) {
   <section class="working">
     <header>
       <h3>
@@ -87,7 +88,7 @@ view Working(index: Int, hearing: Hearing, is_mixed_content: Bool) {
     if hearing.ruling is :listed | :not_listed and not hearing.comparisons.is_empty() {
       <Comparisons comparisons={hearing.comparisons} label="Entries of policy {index + 1}"/>
     }
-    if not is_mixed_content { <Suggestion hearing={hearing}/> }
+    <Suggestion hearing={hearing} transport={transport}/>
   </section>
 }
 

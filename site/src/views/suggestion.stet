@@ -2,13 +2,11 @@
 import extra/code_view
 import ../rules/remedy { Remedy }
 import ../rules/trial { Hearing }
+import ../rules/upgrade { Transport }
 import ./parts { Prose }
 
-pub view Suggestion(hearing: Hearing) {
-  if hearing.ruling != :not_listed { return }
-
-  governor = hearing.governor else return
-  found = remedy.suggest(governor, hearing.request) else return
+pub view Suggestion(hearing: Hearing, transport: Transport) {
+  found = remedy.for_hearing(hearing, transport) else return
 
   <div class="suggestion">
     <p><Prose text={advice(found)}/></p>
