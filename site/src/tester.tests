@@ -176,3 +176,11 @@ fn replace_policy(tab: BrowserTab, text: Str) {
   tab.type("Policy", "")
   tab.paste("Policy", text)
 }
+
+test "a frame that fetches nothing gets no verdict from frame-src" {
+  tab = ask_about("default-src 'self'; frame-src javascript:", "about:blank")
+  tab.type("Kind", "Frames")
+  expect headline(tab) == "" and tab.has_text(css("main"), "no policy blocks it")
+  tab.type("Resource address", "javascript:void(0)")
+  expect headline(tab) == "" and tab.has_text(css("main"), "counts as an inline script")
+}
