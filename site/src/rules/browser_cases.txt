@@ -212,3 +212,21 @@ allowed | connection | upgrade-insecure-requests + report-only connect-src wss: 
 site http://shop.example
 blocked | object | upgrade-insecure-requests; object-src https: | http://a.example/a
 allowed | object | upgrade-insecure-requests; object-src http: | http://a.example/a
+
+# Addresses that fetch nothing. The page gives no verdict where their kind's directive has no say.
+site https://shop.example
+allowed | frame | default-src 'none' | about:blank
+allowed | frame | frame-src 'none' | about:srcdoc
+allowed | object | default-src 'none' | about:blank
+allowed | frame | frame-src 'none' | javascript:void(0)
+allowed | frame | default-src 'unsafe-inline' | javascript:void(0)
+blocked | frame | default-src 'self'; frame-src javascript: | javascript:void(0)
+blocked | frame | default-src * | data:text/plain,a
+blocked | form | form-action * | javascript:void(0)
+blocked | base | base-uri 'none' | about:blank
+blocked | script | default-src 'none' | about:blank
+blocked | style | default-src 'none' | about:blank
+blocked | image | default-src 'none' | about:blank
+blocked | font | default-src 'none' | about:blank
+blocked | media | default-src 'none' | about:blank
+blocked | connection | default-src 'none' | about:blank
