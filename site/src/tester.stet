@@ -2,7 +2,7 @@
 import ./examples
 import ./reader
 import ./rules/address { AddressError }
-import ./rules/kinds { Kind }
+import ./rules/kinds { Exemption, Kind }
 import ./rules/source
 import ./rules/trial { Trial }
 import ./rules/verdict { Request }
@@ -17,7 +17,7 @@ pub data Question {
   is_redirected: Bool = false,
 }
 
-pub type Answer = needs_site | needs_address(AddressError) | tried(Trial)
+pub type Answer = needs_site | needs_address(AddressError) | exempt(Exemption) | tried(Trial)
 
 pub var question = Question { address: examples.inherited.address }
 
@@ -37,6 +37,8 @@ fn ask(asked: Question) -> Answer {
   target = address.read_resource(asked.address, reader.site) catch error {
     return :needs_address(error)
   }
+
+  if kinds.exemption(asked.kind, target.scheme) is some(reason) { return :exempt(reason) }
 
   request = Request {
     kind: asked.kind,

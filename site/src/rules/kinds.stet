@@ -83,3 +83,12 @@ claim every kind: Kind {
     if name == :default_src { 0 < step and step == fallbacks(kind).size - 1 }
   }
 }
+
+// Why a browser doesn't compare an address with its kind's directive at all.
+pub type Exemption = blank_page | inline_code
+
+pub table exemption(kind: Kind, scheme: Str) -> Exemption? {
+  :frame or :object | "about"      => :blank_page
+  :frame            | "javascript" => :inline_code
+  _                 | _            => none
+}

@@ -1,6 +1,7 @@
 import ./address
 import ./helpers { request }
 import ./kinds { Kind }
+import ./overview
 import ./paste
 
 const browser_cases: Str = embed "browser_cases.txt"
@@ -75,8 +76,17 @@ test "the rules agree with Chromium" {
     fields = line.split_text(" | ")
     kind = Kind.from_name(fields[1]) else panic("a case has an unknown kind")
     plain = Request { kind, site, target: address.read_resource(fields[3], site) }
-    held = hold_trial(helpers.policies_in_case(fields[2]), made_by(fields.get(4) else "", plain))
-    expect (line, outcome(held)) == (line, fields[0])
+    policies = helpers.policies_in_case(fields[2])
+    answer: Text = match kinds.exemption(kind, plain.target.scheme) {
+      none => outcome(hold_trial(policies, made_by(fields.get(4) else "", plain)))
+      some(:blank_page) => "allowed"
+      some(:inline_code) => {
+        is_blocked = policies.any(it => overview.reach(it, :inline_script, site) == :blocked)
+        if is_blocked { "blocked" } else { "allowed" }
+      }
+    }
+
+    expect (line, answer) == (line, fields[0])
     tried += 1
   }
 

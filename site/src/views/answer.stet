@@ -24,6 +24,9 @@ pub view Answer() {
       :needs_address(error) => <p class="alert warning">
         <span><Prose text={wording.address_error(error)}/></span>
       </p>
+      :exempt(reason) => <p class="alert">
+        <span><Prose text={reasons.exemption(reason)}/></span>
+      </p>
       :tried(held) => <Verdict held={held}/>
     }
   </div>

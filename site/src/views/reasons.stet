@@ -1,5 +1,6 @@
 // The page's sentences about a test. `Prose` draws whatever is between backticks as code.
 import ../rules/address { Address }
+import ../rules/kinds { Exemption }
 import ../rules/pattern { Part, Pattern }
 import ../rules/trial { Clue, Hearing, Trial }
 import ../rules/upgrade { Transport }
@@ -27,6 +28,11 @@ pub table transport(way: Transport) -> Text? {
   :upgraded_by_browser    => "On an https page, a browser upgrades this to https before it's tested."
   :blocked_before_upgrade => "Chromium tests this before it would upgrade it to https, so the address has to be allowed as it's written."
   :mixed_content          => "A browser won't load an insecure address into an https page, whatever the policy says."
+}
+
+pub table exemption(reason: Exemption) -> Str {
+  :blank_page  => "Nothing is fetched for an `about:` page, so no policy blocks it."
+  :inline_code => "A `javascript:` address counts as an inline script, so see that row under By resource."
 }
 
 pub fn ruling(hearing: Hearing) -> Text {
