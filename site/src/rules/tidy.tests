@@ -44,3 +44,8 @@ test "a delivered policy can be pasted back" (delivery: Delivery) {
   expect paste.read_paste(delivered(text, delivery)).policies
     == [read_policy(text, delivery: delivery)]
 }
+
+test "a hash isn't dropped for one with too much padding" {
+  text = "script-src 'sha256-abc==' 'sha256-abc='"
+  expect tidied(read_policy(text)) == text
+}
