@@ -48,6 +48,7 @@ none none none none none | default-src unsafe-inline unsafe-eval
 all all none all all | default-src 'none' 'unsafe-inline'
 all all none all all | default-src 'unsafe-inline' 'nonce-{id}' 'sha1-abc'
 all all none all all | default-src 'unsafe-inline' 'nonce-abc==='
+all all none all all | default-src 'unsafe-inline' 'sha256-a' 'sha384-abc==' 'sha512-abcd='
 trusted none none all all | script-src 'unsafe-inline' 'strict-dynamic'; style-src 'unsafe-inline' 'strict-dynamic'
 all none all all none | script-src-attr 'unsafe-inline' 'strict-dynamic'; style-src-attr 'unsafe-inline' 'nonce-abc'
 trusted all all marked all | script-src-elem 'unsafe-inline' 'strict-dynamic'; style-src-elem 'sha256-HASH'
