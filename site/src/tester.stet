@@ -45,7 +45,7 @@ fn ask(asked: Question) -> Answer {
     site: reader.site,
     target,
     nonce: asked.nonce.trim(),
-    hashes: asked.integrity.words().list().filter_map(source.read_hash),
+    hashes: source.read_integrity(asked.integrity),
     is_added_by_script: asked.is_added_by_script,
     is_redirected: asked.is_redirected and @can_redirect,
   }

@@ -26,8 +26,8 @@ test "inline code needs a keyword, a nonce or a hash" {
   expect row_for("default-src 'unsafe-eval'", :eval).reach == :all_allowed
   expect row_for("default-src 'unsafe-inline' 'nonce-a'", :inline_style).reach == :marked
   expect row_for("default-src 'unsafe-inline' 'nonce-a'", :style_attribute).reach == :blocked
-  expect row_for("default-src 'sha256-a'", :event_handler).reach == :blocked
-  expect row_for("default-src 'sha256-a' 'unsafe-hashes'", :event_handler).reach == :marked
+  expect row_for("default-src 'sha256-abc'", :event_handler).reach == :blocked
+  expect row_for("default-src 'sha256-abc' 'unsafe-hashes'", :event_handler).reach == :marked
 }
 
 test "a row has the reach of the strictest policy that's enforced" {

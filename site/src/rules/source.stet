@@ -91,11 +91,22 @@ fn read_quoted(word: Str) -> Source {
 }
 
 // Reads a hash such as sha256-…, and gives it one spelling, since base64 has two alphabets.
-pub fn read_hash(text: Str) -> Text? {
-  (written_algorithm, some(digest)) = text.cut('-') else return none
-  algorithm = written_algorithm.lower_ascii()
-  if algorithm is not "sha256" | "sha384" | "sha512" or not is_base64(digest) { return none }
-  "{algorithm}-{digest.cut('=').0.replace("-", "+").replace("_", "/")}"
+fn read_hash(text: Str) -> Text? {
+  if not text.lower_ascii().starts_with("sha") { return none }
+  (bits, some(digest)) = text["sha".size..].trim_prefix("-").cut('-') else return none
+  if bits is not "256" | "384" | "512" or not is_base64(digest) { return none }
+
+  // Unlike a nonce, a hash is decoded. It may have too little padding, but not too much.
+  digits = digest.cut('=').0
+  if digits.size % 4 == 1 or digest.size > digits.size.ceil_div(4) * 4 { return none }
+  "sha{bits}-{digits.replace("-", "+").replace("_", "/")}"
+}
+
+// In a tag's integrity attribute, a hash's name is in lowercase, and its padding and options don't
+// matter.
+pub fn read_integrity(attribute: Str) -> List<Text> {
+  words = attribute.words().list().filter(word => word.starts_with("sha"))
+  words.filter_map(word => read_hash(word.cut('?').0.trim_suffix("=").trim_suffix("=")))
 }
 
 fn is_base64(text: Str) -> Bool {

@@ -9,8 +9,8 @@ test "keywords and schemes may be in any case, but a nonce keeps its own" {
 }
 
 test "a hash is the same in both alphabets of base64" {
-  expect read_source("'SHA256-a-b_c='") == :hash("sha256-a+b/c")
-  expect read_source("'sha256-a+b/c'") == :hash("sha256-a+b/c")
+  expect read_source("'SHA256-a-b_cd='") == :hash("sha256-a+b/cd")
+  expect read_source("'sha256-a+b/cd'") == :hash("sha256-a+b/cd")
 }
 
 test "a location has up to four parts" {

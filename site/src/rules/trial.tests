@@ -52,7 +52,7 @@ fn made_by(how: Str, take plain: Request) -> Request {
     ["redirected"] => Request { ..plain, is_redirected: true }
     ["added"] => Request { ..plain, is_added_by_script: true }
     ["nonce", nonce] => Request { ..plain, nonce }
-    ["integrity", hash] => Request { ..plain, hashes: [hash].filter_map(source.read_hash) }
+    ["integrity", hash] => Request { ..plain, hashes: source.read_integrity(hash) }
     else => panic("a case is made in a way that isn't known")
   }
 }
