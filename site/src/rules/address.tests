@@ -98,3 +98,7 @@ test "an address gives back the parts that it was written from" (
     }
   }
 }
+
+test "report.pdf is a file on the site, and not a host" {
+  expect resource("report.pdf") == "https://shop.example/a/report.pdf"
+}
