@@ -102,3 +102,13 @@ test "an address gives back the parts that it was written from" (
 test "report.pdf is a file on the site, and not a host" {
   expect resource("report.pdf") == "https://shop.example/a/report.pdf"
 }
+
+test "the usual files of each kind are on the site, but a real domain is a host" {
+  for ending in "cjs bmp otf eot m4a m3u8 mpd ogg wav vtt swf htm xhtml aspx jsp xml txt csv".words() {
+    expect resource("b.{ending}") == resource("./b.{ending}")
+  }
+
+  for ending in "com io app dev zip mov map".words() {
+    expect resource("b.{ending}") == "https://b.{ending}/"
+  }
+}
