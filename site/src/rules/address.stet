@@ -14,8 +14,10 @@ const plain_path_bytes = ascii_set_where(c => scheme_bytes.has(c) or "/_~!$&()*=
 
 // None of these is a top-level domain, so "logo.png" can only be a file.
 const file_extensions: List<Text> = [
-  "avif", "css", "gif", "html", "ico", "jpeg", "jpg", "js", "json", "mjs", "mp3", "mp4", "php",
-  "png", "svg", "ttf", "wasm", "webm", "webmanifest", "webp", "woff", "woff2",
+  "aspx", "avif", "bmp", "cjs", "css", "csv", "eot", "gif", "htm", "html", "ico", "jpeg", "jpg",
+  "js", "json", "jsp", "m3u8", "m4a", "mjs", "mp3", "mp4", "mpd", "ogg", "otf", "pdf", "php", "png",
+  "svg", "swf", "ttf", "txt", "vtt", "wasm", "wav", "webm", "webmanifest", "webp", "woff", "woff2",
+  "xhtml", "xml",
 ]
 
 pub table usual_port(scheme: Str) -> Int? {
