@@ -76,3 +76,8 @@ test "each mark gives a true reason" (picks: List<(u8, List<u8>)>) {
     }
   }
 }
+
+test "an entry that can't work in its directive gets a note" {
+  text = each("frame-ancestors https://a.example/embed", "default-src 'inline-speculation-rules'")
+  expect first_review(text).findings[0].is_notable()
+}
