@@ -3,6 +3,7 @@ import ./helpers { request }
 import ./kinds { Kind }
 import ./overview
 import ./paste
+import ./review
 
 const browser_cases: Str = embed "browser_cases.txt"
 
@@ -91,4 +92,16 @@ test "the rules agree with Chromium" {
   }
 
   expect tried > 170
+}
+
+test "a lone entry has no note exactly when it allows the address that it names" {
+  for kind in Kind.all.filter(it => it.has_address) {
+    for path in ["", "/", "/b", "/b/"] {
+      typed = "https://a.example{path}"
+      parsed = policy.read_policy("{kinds.fallbacks(kind)[0].text()} {typed}")
+      has_note = review.review_policy(parsed, helpers.shop)[0].findings[0].is_notable()
+      is_allowed = hold_trial([parsed], request(kind, typed)).blockers.is_empty()
+      expect (parsed.text(), has_note) == (parsed.text(), not is_allowed)
+    }
+  }
 }
