@@ -2,6 +2,7 @@
 import ./address { Address }
 import ./kinds { Kind }
 import ./marks
+import ./names { Name }
 import ./pattern { Pattern }
 import ./policy { Directive, Entry, Policy, Standing }
 import ./redundancy
@@ -60,7 +61,7 @@ fn review_directive(policy: Policy, index: Size, site: Address) -> Review {
     if kinds.governor(policy, kind) == index { governed.has(Reading(directive, kind)) }
   }
 
-  listed = meaningful_findings(directive.entries, readings, site)
+  listed = meaningful_findings(directive.entries, directive.name, readings, site)
   findings = listed.map(finding => overall(finding, governed))
   prove marks.leaves_none_covered(findings, site)
   prove every reading in governed {
@@ -109,15 +110,15 @@ fn readings_of(directive: Directive) -> List<Reading> {
   concerned.map(kind => Reading(directive, kind))
 }
 
-fn meaningful_findings(entries: [Entry], readings: [Reading], site: Address) -> List<Finding> {
+fn meaningful_findings(entries: [Entry], name: Name, readings: [Reading], site: Address) -> List<Finding> {
   claim marks.is_one_for_each(result, entries) and marks.leaves_none_covered(result, site)
   claim every reading in readings { marks.leaves_enough(result, entries, reading, site) }
 
-  findings_in_list(entries, site).map(finding => with_meaning(finding, readings))
+  findings_in_list(entries, name, site).map(finding => with_meaning(finding, readings))
 }
 
 // What can be told from the list alone, whichever kind of resource it's read for.
-fn findings_in_list(entries: [Entry], site: Address) -> List<Finding> {
+fn findings_in_list(entries: [Entry], name: Name, site: Address) -> List<Finding> {
   claim marks.is_one_for_each(result, entries)
   claim marks.leaves_none_covered(result, site)
   claim every entry in entries {
@@ -131,7 +132,7 @@ fn findings_in_list(entries: [Entry], site: Address) -> List<Finding> {
     text: entries[index].text,
     source: entries[index].source,
     status: status_in_list(entries, patterns, index),
-    slip: slips.likely_slip(entries[index]),
+    slip: slips.likely_slip(entries[index], name),
   })
 }
 

@@ -106,6 +106,8 @@ table slip(likely: Slip, entry: Str) -> Text {
   :missing_quotes    | _ => "is read as the name of a host. You probably meant `'{entry}'`, in quotes."
   :missing_semicolon | _ => "is read as the name of a host. A semicolon is probably missing before it."
   :missing_colon     | _ => "is read as the name of a host. You probably meant `{entry}:`, with a colon."
+  :path_for_ancestor | _ => "matches nothing, since an embedding page is known only by its origin. Remove the path."
+  :needs_script_src  | _ => "isn't read from `default-src` by Chromium. Put it in `script-src`."
   :wildcard_in_path  | _ => "has a `*` in its path, which is no wildcard there. End a folder with `/`."
   :has_query         | _ => "is read without its query or fragment, so it allows any."
 }
