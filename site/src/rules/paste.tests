@@ -560,3 +560,23 @@ test "the rest of a page neither hides its meta tag nor adds a policy" (
     [before, after].map(picks => picks.map(pick => other_markup[pick % other_markup.size]).join(""))
   expect found(parts.join(meta_tag)) == ["img-src 'none'"]
 }
+
+test "a block of Caddy's isn't taken for headers with one space" {
+  text = "header \{\n X-Frame-Options DENY\n Content-Security-Policy \"img-src a;\n font-src b\"\n}"
+  expect found(text) == ["img-src a; font-src b"]
+}
+
+test "a tag after a directive doesn't make its line markup" {
+  text = "default-src 'self'; {each("<!-- note -->", "<script>", "<meta>")}"
+  expect found(text) == [text]
+}
+
+test "YAML's doubled quotes don't end a value" {
+  expect found("'Content-Security-Policy': 'img-src ''self''; font-src ''none'''")
+    == ["img-src 'self'; font-src 'none'"]
+}
+
+test "the command above a response is no policy" {
+  command = "curl -I -b 'session=SECRET; referrer=mail' https://shop.example"
+  expect found("{command}\nHTTP/2 200\ncontent-security-policy: img-src a") == ["img-src a"]
+}
