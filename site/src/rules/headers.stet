@@ -111,6 +111,9 @@ fn column_margin(paragraph: [Line]) -> Int? {
 fn spaced_margin(paragraph: [Line]) -> Int? {
   has_others = paragraph.any(line => line.is_status() or starts_with_other_name(line.text))
   status_at = paragraph.find_where(line => line.is_status()) else paragraph.size
+  is_config = paragraph.any(line => line.text.lower_ascii().starts_with("{policy_header} \""))
+  if is_config and status_at == paragraph.size { return none }
+
   for at, line in paragraph {
     if line.header is not none { continue }
     header = read_columns(line.text) else continue
@@ -146,7 +149,10 @@ fn read_across_gap(line: Str) -> Header? {
 // The longest name may have only one space after it, and a value may be empty.
 fn read_columns(line: Str) -> Header? {
   if read_across_gap(line) is some(header) { return header }
-  if line.strip_prefix("Referrer Policy ") is some(rest) { return in_columns("Referrer-Policy", rest) }
+  if line.strip_prefix("Referrer Policy ") is some(rest) {
+    return in_columns("Referrer-Policy", rest)
+  }
+
   (name, value) = line.cut(' ')
   in_columns(name, value else "")
 }

@@ -1,6 +1,7 @@
 // Finds the meta tags in pasted HTML, which may have headers or a config below it.
 import html { Tag }
 import ./headers { Line }
+import ./names
 import ./policy { Delivery }
 
 // A tag, a comment or a whole closed element, with any policy that it delivers.
@@ -14,7 +15,10 @@ pub fn begins_on(line: Line) -> Bool {
   (before, some(_)) = lower.cut('<') else return false
   if before.is_empty() { return true }
   if line.is_other_header() or before.contains(headers.policy_header) { return false }
-  lower.contains("<meta") or lower.contains("<!--") or closed_elements.any(name => lower.contains("<{name}>") or lower.contains("<{name} "))
+  if names.has_directive(before) { return false }
+  lower.contains("<meta")
+    or lower.contains("<!--")
+    or closed_elements.any(name => lower.contains("<{name}>") or lower.contains("<{name} "))
 }
 
 // Reads as far as the first line that ends outside any piece, and counts the line breaks before it.

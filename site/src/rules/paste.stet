@@ -52,6 +52,7 @@ pub fn read_paste(text: Str) -> Paste {
       paste.skipped.extend(lines.taken)
     } else if line.looks_like_policy() {
       stops_at_headers = line.layout != :no_headers
+      if first_sent is none and stops_at_headers { first_sent = paste.policies.size }
       paste.add(unquoted(lines.take_paragraph(line, line.text, stops_at_headers)), Delivery {})
     } else if not line.text.is_empty() {
       paste.skipped.push(line.text)
@@ -259,7 +260,8 @@ fn Lines.take_header_value(edit self, first: Line, start: Str) -> Text {
 }
 
 fn Lines.take_single_quoted(edit self, start: Str) -> Text {
-  var text = "", line = Text(start)
+  // YAML escapes a quote by doubling it.
+  var text = "", line = if start.contains(" ''") { start.replace("''", `\'`) } else { Text(start) }
   while config.closing_quote(line) is none and @next() is some(next) {
     text += "{line} "
     line = next.text

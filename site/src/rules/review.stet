@@ -110,7 +110,12 @@ fn readings_of(directive: Directive) -> List<Reading> {
   concerned.map(kind => Reading(directive, kind))
 }
 
-fn meaningful_findings(entries: [Entry], name: Name, readings: [Reading], site: Address) -> List<Finding> {
+fn meaningful_findings(
+  entries: [Entry],
+  name: Name,
+  readings: [Reading],
+  site: Address,
+) -> List<Finding> {
   claim marks.is_one_for_each(result, entries) and marks.leaves_none_covered(result, site)
   claim every reading in readings { marks.leaves_enough(result, entries, reading, site) }
 

@@ -46,7 +46,10 @@ fn planned_transport(policies: [Policy], request: Request) -> Transport {
   is_insecure =
     address.secure_twin(target.scheme) is not none and not address.is_loopback(target.host)
   if not is_insecure or request.kind is :base | :ancestor { return :as_typed }
-  if request.kind == :object and is_tested_first(request) and request.site.scheme == "https" { return :mixed_content }
+  if request.kind == :object and is_tested_first(request) and request.site.scheme == "https" {
+    return :mixed_content
+  }
+
   if policies.any(policy => policy.find(:upgrade_insecure_requests) is not none) {
     return :upgraded_by_policy
   }
