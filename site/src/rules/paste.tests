@@ -580,3 +580,8 @@ test "the command above a response is no policy" {
   command = "curl -I -b 'session=SECRET; referrer=mail' https://shop.example"
   expect found("{command}\nHTTP/2 200\ncontent-security-policy: img-src a") == ["img-src a"]
 }
+
+test "two empty headers don't hide that the next has one space" {
+  expect found("HTTP/2 200\ndate\nvia\nset-cookie {meta_tag}") == []
+  expect found("HTTP/2 200\n{"Referrer Policy sandbox\n".repeat(2)}set-cookie {meta_tag}") == []
+}
