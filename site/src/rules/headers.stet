@@ -114,10 +114,12 @@ fn spaced_margin(paragraph: [Line]) -> Int? {
   is_config = paragraph.any(line => line.text.lower_ascii().starts_with("{policy_header} \""))
   if is_config and status_at == paragraph.size { return none }
 
+  var awaits_value = false
   for at, line in paragraph {
+    could_be_value = awaits_value
+    awaits_value = line.is_name_alone() and not could_be_value
     if line.header is not none { continue }
     header = read_columns(line.text) else continue
-    could_be_value = at > 0 and paragraph[at - 1].is_name_alone()
     is_header = if delivery_by(header.name) is not none {
       has_others
     } else {
