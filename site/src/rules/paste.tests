@@ -74,7 +74,8 @@ test "other text has no policy" {
 
 const scraps: List<Text> = [
   "Content-Security-Policy", "-Report-Only", ":", " ", "\n", "\"", "'", "<", ">", "<meta", "<!--",
-  " content=", " http-equiv=", "img-src", ";", ",", "é", "\\",
+  " content=", " http-equiv=", "img-src", ";", ",", "é", "\\", "add_header ", "<body>", "</body>",
+  "<script>", "HTTP/2 200", "&#", "\r", "\u{feff}",
 ]
 
 test "no jumble gives an empty policy or a panic" (picks: List<u8>) {
@@ -584,4 +585,9 @@ test "the command above a response is no policy" {
 test "two empty headers don't hide that the next has one space" {
   expect found("HTTP/2 200\ndate\nvia\nset-cookie {meta_tag}") == []
   expect found("HTTP/2 200\n{"Referrer Policy sandbox\n".repeat(2)}set-cookie {meta_tag}") == []
+}
+
+test "a line of markup isn't split into commands" {
+  expect found("add_header <metaContent-Security-Policyadd_header Content-Security-Policy") == []
+  expect found("<!-- {`add_header Content-Security-Policy "img-src a"; `.repeat(2)}-->") == []
 }
