@@ -135,8 +135,10 @@ fn Lines.begin(edit self) -> Line? {
   @taken.clear()
   var line = try @next()
 
-  // A second command becomes a line of its own.
-  if line.header is none and config.later_command(line.text) is some(start) {
+  // A second command becomes a line of its own. Markup has to keep the lines of `source`.
+  if line.header is none
+      and config.later_command(line.text) is some(start)
+      and not markup.begins_on(line) {
     @unread.push(Line { text: line.text[start..] })
     line.text.truncate(start)
     @taken = [line.text.trim()]
