@@ -130,7 +130,32 @@ pub fn reach(policy: Policy, kind: Kind, site: Address) -> Reach {
     return if verdict.forbids_plugins(policy, kind) { :any_host } else { :unrestricted }
   }
 
+  prove every request: Request {
+    if request.kind == kind and request.site == site {
+      can_follow(
+        verdict.judge(policy.directives[index], request),
+        directive_reach(policy.directives[index], kind, site),
+      )
+    }
+  } by {
+    ruling_follows_reach(policy.directives[index], request)
+  }
+
   directive_reach(policy.directives[index], kind, site)
+}
+
+proof fn ruling_follows_reach(directive: Directive, request: Request) {
+  claim can_follow(
+    verdict.judge(directive, request),
+    directive_reach(directive, request.kind, request.site),
+  )
+
+  // An entry that matches an address is one of those that list sources.
+  prove every entry in directive.entries {
+    if meaning.matches(entry.source, request) {
+      reach_of(entry.source, request.kind, request.site) is :any_host | :listed
+    }
+  }
 }
 
 // A directive reaches as far as its widest entry that counts.
