@@ -591,3 +591,13 @@ test "a line of markup isn't split into commands" {
   expect found("add_header <metaContent-Security-Policyadd_header Content-Security-Policy") == []
   expect found("<!-- {`add_header Content-Security-Policy "img-src a"; `.repeat(2)}-->") == []
 }
+
+test "a shell's prompt ends the policy above it" {
+  prompt = each(
+    "$ curl -H 'Authorization: Bearer SECRET' https://api.example/",
+    "ann@laptop:~/shop$ export TOKEN=SECRET",
+    "ann@laptop shop % curl -u ann:SECRET https://api.example/",
+  )
+  expect read_paste("content-security-policy: default-src 'self'\n{prompt}")
+    == Paste { policies: [policy.read_policy("default-src 'self'")], skipped: [prompt] }
+}
