@@ -205,3 +205,14 @@ test "a link warns that a policy in a variable is left out" {
   friend = open_tab("/#{link.cut('#').1 else ""}", browser: "friend")
   expect friend.has_text(css("main"), "Another policy is in a variable")
 }
+
+test "a command below the policy changes no verdict, and stays out of the link" {
+  command = "$ curl -H 'Authorization: Bearer SECRET' https://api.example/"
+  tab = open_with("content-security-policy: default-src 'self'\n{command}")
+  expect tab.is_visible("Skipped 1 line of the paste")
+  tab.click("Test an address")
+  tab.type("Resource address", "https://api.example/a.js")
+  expect tab.texts(css(".verdict h2")) == ["This script is blocked"]
+  tab.click("Copy link")
+  expect tab.copied() is some(link) and not link.contains("SECRET")
+}

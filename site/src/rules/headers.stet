@@ -11,13 +11,14 @@ pub data Header { name: Text, value: Text, has_colon: Bool, is_name_alone: Bool 
 // What a paragraph holds. A browser's tools copy names and values on alternate lines.
 pub type Layout = no_headers | one_line_each | alternate_lines | columns
 
-// `header` is what the line would say as a header, if it has the shape of one.
+// `header` is what the line would say as a header, if it has the shape of one. An aside is a
+// shell's prompt or one of curl's notes, and is never part of a policy.
 pub data Line {
   text: Text,
   indent: Int = 0,
   header: Header? = none,
   layout: Layout = :no_headers,
-  is_curl_note: Bool = false,
+  is_aside: Bool = false,
 }
 
 pub const policy_header = "content-security-policy"
@@ -25,6 +26,7 @@ pub const policy_header = "content-security-policy"
 const letters = ascii_set_where(c => c is 'a'..='z' | 'A'..='Z')
 const token_bytes = ascii_set_where(c => letters.has(c) or c.is_digit() or "-_.!#$%&'*+^`|~".has(c))
 const entry_ends = ascii_set(" \t;,")
+const user_ends = ascii_set("@ \t/:;'\"<\{")
 
 const well_known_headers: List<Text> = [
   "age", "cache-control", "content-encoding", "content-length", "content-type", "cookie", "date",
@@ -54,12 +56,21 @@ pub fn read_lines(text: Str) -> List<Line> {
     Line {
       text: written.trim().trim_suffix("\\"),
       indent: written.size - written.trim_start().size,
-      is_curl_note: is_from_curl and curl_marks.any(mark => printed.starts_with(mark)),
+      is_aside: is_from_curl and curl_marks.any(mark => printed.starts_with(mark)),
     }
   })
 
+  // A backslash carries a command on to the next line.
+  var is_in_command = false
+  for at, printed in text.lines() {
+    is_typed = is_in_command or is_prompt(printed.trim())
+    if is_typed { lines[at].is_aside = true }
+    is_in_command = is_typed and printed.ends_with("\\")
+  }
+
   for at in 0..lines.size {
-    below = if lines.get(at + 1) is some(next) and not next.is_curl_note { next.text } else { "" }
+    if lines[at].is_aside { continue }
+    below = if lines.get(at + 1) is some(next) and not next.is_aside { next.text } else { "" }
     lines[at].header = read_header(lines[at].text, below)
   }
 
@@ -73,6 +84,12 @@ pub fn read_lines(text: Str) -> List<Line> {
   lines
 }
 
+// An entry can only have an @ after a colon, a slash or a quote, so user@host is never one.
+fn is_prompt(line: Str) -> Bool {
+  user = line.cut_in(user_ends).0
+  line == "$" or line.starts_with("$ ") or (not user.is_empty() and line.get(user.size) == '@')
+}
+
 // A blank line between two names is the first one's empty value.
 fn ends_paragraph(lines: [Line], at: Size) -> Bool {
   is_value =
@@ -81,7 +98,7 @@ fn ends_paragraph(lines: [Line], at: Size) -> Bool {
 }
 
 fn lay_out(edit paragraph: [Line]) {
-  margin = column_margin(paragraph)
+  margin = column_margin(paragraph.map(line => if line.is_aside { Line { text: "" } } else { line }))
   layout = if margin is none { layout_of(paragraph) } else { Layout.columns }
   for edit line in paragraph {
     line.layout = layout

@@ -18,7 +18,7 @@ pub fn read_paste(text: Str) -> Paste {
   var lines = Lines(text), is_in_response = false
   var first_sent: Size? = none  // Where the policies from responses begin.
   while lines.begin() is some(line) {
-    if line.is_curl_note {
+    if line.is_aside {
       paste.skipped.push(line.text)
     } else if markup.begins_on(line) {
       for piece in lines.take_markup(line) { paste.add_piece(piece) }
@@ -107,7 +107,7 @@ fn find_header(line: Str) -> (Delivery, Text)? {
 // Whether this line ends any header or policy that's above it.
 fn is_break(line: Line) -> Bool {
   line.text.is_empty()
-    or line.is_curl_note
+    or line.is_aside
     or markup.begins_on(line)
     or find_header(line.text) is not none
     or config.is_command(line.text)
@@ -137,6 +137,7 @@ fn Lines.begin(edit self) -> Line? {
 
   // A second command becomes a line of its own. Markup has to keep the lines of `source`.
   if line.header is none
+      and not line.is_aside
       and config.later_command(line.text) is some(start)
       and not markup.begins_on(line) {
     @unread.push(Line { text: line.text[start..] })
@@ -161,10 +162,13 @@ fn Lines.next_if(edit self, is_wanted: fn(Line) -> Bool) -> Line? {
   if is_wanted(try @unread.last()) { @pop() } else { none }
 }
 
+// A quote that's left open takes in any line, as far as the next aside.
+fn Lines.next_in_quotes(edit self) -> Line? { @next_if(line => not line.is_aside) }
+
 // Joins lines on to `start` until `closer` turns up.
 fn Lines.take_through(edit self, start: Str, closer: Str) -> Text {
   var text = Text(start), is_closed = start.contains(closer)
-  while not is_closed and @next() is some(line) {
+  while not is_closed and @next_in_quotes() is some(line) {
     text += " {line.text}"
     is_closed = line.text.contains(closer)
   }
@@ -224,8 +228,9 @@ fn Lines.take_command(edit self, first: Str) {
 }
 
 fn could_be_policy_value(line: Line) -> Bool {
+  if line.is_aside { return false }
   if line.text.strip_prefix("'") is some(quoted) and names.has_directive(quoted) { return true }
-  not line.is_curl_note and (line.looks_like_policy() or config.is_variable(line.text))
+  line.looks_like_policy() or config.is_variable(line.text)
 }
 
 // A browser takes a header's value as it comes, even with a config's quotes or variables in it.
@@ -264,7 +269,7 @@ fn Lines.take_header_value(edit self, first: Line, start: Str) -> Text {
 fn Lines.take_single_quoted(edit self, start: Str) -> Text {
   // YAML escapes a quote by doubling it.
   var text = "", line = if start.contains(" ''") { start.replace("''", `\'`) } else { Text(start) }
-  while config.closing_quote(line) is none and @next() is some(next) {
+  while config.closing_quote(line) is none and @next_in_quotes() is some(next) {
     text += "{line} "
     line = next.text
   }
