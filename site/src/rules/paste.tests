@@ -664,3 +664,9 @@ test "an entry with an @ in it is no prompt" {
       == Paste { policies: [policy.read_policy("script-src {entry}")] }
   }
 }
+
+test "a wrapped policy under a plain heading is read whole" {
+  written = "default-src 'self';\nscript-src https://cdn.example;\nimg-src *"
+  expect read_paste("Our policy\nContent-Security-Policy {written}")
+    == Paste { policies: [policy.read_policy(written)], skipped: ["Our policy"] }
+}
