@@ -670,3 +670,28 @@ test "a wrapped policy under a plain heading is read whole" {
   expect read_paste("Our policy\nContent-Security-Policy {written}")
     == Paste { policies: [policy.read_policy(written)], skipped: ["Our policy"] }
 }
+
+const headings: List<Text> = [
+  "Our policy", "our policy", "Policy", "Production:", "Server config", "From the wiki (2026)",
+  "  Shop, since May", "Here is what we send:",
+]
+
+test "a heading changes no policy, however that's wrapped" (
+  heading_picks: List<u8>,
+  breaks: List<Bool>,
+) {
+  words = "default-src 'self' a.example; img-src * data:; report-to csp; sandbox".words().list()
+  var written = ""
+  for at, word in words {
+    written += if at == 0 { "" } else if breaks.get(at) == true { "\n" } else { " " }
+    written += word
+  }
+
+  above = heading_picks.map(pick => headings[pick % headings.size])
+  for name in ["", "Content-Security-Policy: ", "content-security-policy-report-only "] {
+    alone = read_paste(name + written)
+    expect alone.policies.map(it => it.text()) == [words.join(" ")]
+    expect read_paste((above + [name + written]).join("\n"))
+      == Paste { ..alone, skipped: above.map(line => Text(line.trim())) }
+  }
+}
