@@ -100,10 +100,28 @@ fn ends_paragraph(lines: [Line], at: Size) -> Bool {
 fn lay_out(edit paragraph: [Line]) {
   margin = column_margin(paragraph.map(line => if line.is_aside { Line { text: "" } } else { line }))
   layout = if margin is none { layout_of(paragraph) } else { Layout.columns }
-  for edit line in paragraph {
+  end = if margin is none { paragraph.size } else { end_of_headings(paragraph) else paragraph.size }
+  for edit line in paragraph[..end] {
     line.layout = layout
     if margin == line.indent { line.header = read_columns(line.text) else continue }
   }
+
+  if end < paragraph.size { lay_out(edit paragraph[end..]) }
+}
+
+// A heading reads as a header with one space. It's skipped as one, but shows nothing about the
+// lines from the policy's header on.
+fn end_of_headings(paragraph: [Line]) -> Size? {
+  end = try paragraph.find_where(line => not could_be_heading(line))
+  if end > 0 and delivery_by(paragraph[end].text.cut(' ').0) is not none { end } else { none }
+}
+
+fn could_be_heading(line: Line) -> Bool {
+  header = read_columns(line.text) else return not line.is_status()
+
+  // Such as "Server config".
+  is_label = line.header is not none and not header.name.has('-')
+  is_label or not (header.is_well_known() or header.name.starts_with(":"))
 }
 
 // Where the names begin, if these are headers in columns with no colons.

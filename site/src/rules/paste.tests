@@ -195,6 +195,11 @@ fn is_named_like_policy(header: Sent) -> Bool {
   names.starts_with_directive(name) or name.has('.')
 }
 
+fn is_named_like_heading(header: Sent) -> Bool {
+  header is :other(pick, _)
+    and other_names[pick % other_names.size] is "data" | "https" | "file-extension" | "it's"
+}
+
 test "a response gives just the policies that it sent, and the rest is skipped" (
   headers: List<Sent>,
   has_status: Bool,
@@ -202,8 +207,12 @@ test "a response gives just the policies that it sent, and the rest is skipped" 
   for form in Form.all {
     var lines = List<Text>(), expected = Paste {}
 
-    // With nothing to show that these are headers, "sandbox a" is a line of a wrapped policy.
-    could_be_wrapped = form == :one_space and headers.all(is_named_like_policy)
+    // With nothing to show that these are headers, "sandbox a" is a line of a wrapped policy. A
+    // plain word above the policy doesn't show it, since that may be a heading.
+    first = headers.find_where(header => header is :policy(_, _)) else 0
+    could_be_wrapped = form == :one_space
+      and headers[..first].all(it => is_named_like_policy(it) or is_named_like_heading(it))
+      and headers[first..].all(is_named_like_policy)
 
     // With no status line or policy beside it, "sandbox: a" is a bare policy with a slip.
     if could_be_wrapped or has_status or headers.all(header => header is :other(_, _)) {
