@@ -1,0 +1,1 @@
+// Finds the policies in headers that are written as JSON.
