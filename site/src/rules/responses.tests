@@ -1,4 +1,6 @@
 // The parts that tests build a response's headers from.
+import json
+
 pub const report = `{"group":"csp","max_age":86400}`
 
 // The ways that tools print a header.
@@ -52,3 +54,47 @@ pub const some_policies: List<Text> = [
 ]
 
 pub type Sent = other(name: u8, value: u8) | policy(pick: u8, is_report_only: Bool)
+
+// The ways that tools write headers as JSON. A part has no brackets round it.
+pub table JsonForm | is_part: Bool | whole: Str | header: Str {
+  pairs | false | "[HEADERS]" | `{"name": NAME, "value": VALUE}`
+  values_first | false | "[HEADERS]" | `{"value": VALUE, "comment": "", "Key": NAME}`
+  vercel | false | `{"headers": [{"source": "/(.*)", "headers": [HEADERS]}]}` | `{"key": NAME, "value": VALUE}`
+  har | false | `{"response": {"status": 200, "headers": [HEADERS]}}` | `{"name": NAME, "value": VALUE}`
+  curl_lists | false | `{HEADERS}` | "NAME: [VALUE]"
+  members | false | `{HEADERS}` | "NAME: VALUE"
+  tuples | false | "[HEADERS]" | "[NAME, VALUE]"
+  one_member | true | `"headers": [HEADERS],` | `{"name": NAME, "value": VALUE}`
+  some_pairs | true | "HEADERS," | `{"name": NAME, "value": VALUE}`
+  some_lists | true | "HEADERS" | "NAME: [VALUE]"
+  some_members | true | "HEADERS," | "NAME: VALUE"
+}
+
+pub type Spread = one_line | line_for_each_header | line_for_each_value
+
+pub fn in_json(headers: [Sent], form: JsonForm, spread: Spread) -> Text {
+  template = spread_out(form.header, spread)
+  written = headers.map(header => {
+    (name, value) = match header {
+      :other(name_pick, value_pick) => (
+        other_names[name_pick % other_names.size],
+        other_values[value_pick % other_values.size],
+      )
+      :policy(pick, is_report_only) => (
+        "Content-Security-Policy{if is_report_only { "-Report-Only" } else { "" }}",
+        some_policies[pick % some_policies.size],
+      )
+    }
+
+    template.replace("NAME", json.quote(name)).replace("VALUE", json.quote(value))
+  })
+
+  between = if spread == :one_line { ", " } else { ",\n" }
+  spread_out(form.whole, spread).replace("HEADERS", written.join(between))
+}
+
+fn spread_out(template: Str, spread: Spread) -> Text {
+  if spread != :line_for_each_value { return template }
+  template.replace("\{", "\{\n  ").replace("[", "[\n  ").replace(", ", ",\n  ")
+    .replace("}", "\n}").replace("]", "\n]")
+}
