@@ -1,6 +1,8 @@
 import test_tabs { css, open_tab }
 import ./helpers { open_with }
-import ./rules/responses { Form, Sent, other_names, other_values, some_policies }
+import ./rules/responses {
+  Form, JsonForm, Sent, Spread, in_json, other_names, other_values, some_policies,
+}
 
 with test_tabs
 
@@ -146,6 +148,14 @@ test "a response's link is the same as if it had no other headers" (headers: Lis
   }
 }
 
+test "so is a link from JSON" (headers: List<Sent>, spread: Spread) {
+  expected =
+    fragment_for(Work { pasted: response(headers.filter(it => it is :policy(_, _)), :curl) })
+  for form in JsonForm.all {
+    expect fragment_for(Work { pasted: in_json(headers, form, spread) }) == expected
+  }
+}
+
 test "the copied link has just the policies, among every sort of other header" {
   set_time_limit(120s)
   others = List.filled_by(other_names.size, at => Sent.other(u8(at), u8(at)))
@@ -182,8 +192,27 @@ test "a link keeps a policy's stray quotes, variables and backslashes" {
 
 // Most of these mean something in a paste.
 const odd_words: List<Text> = [
-  "img-src", "'self'", ";", ",", `"self"`, `"`, "&amp;", "&quot;", "$csp", "<%=n%>", "=", ":", "\\",
-  "#", "é", "content=a", "Content-Security-Policy",
+  "img-src",
+  "'self'",
+  ";",
+  ",",
+  `"self"`,
+  `"`,
+  "&amp;",
+  "&quot;",
+  "$csp",
+  "<%=n%>",
+  "=",
+  ":",
+  "\\",
+  "#",
+  "é",
+  "content=a",
+  "Content-Security-Policy",
+  `{"a":`,
+  `"Content-Security-Policy": [`,
+  "$",
+  "a@b",
 ]
 
 test "a link gives back just the policies that it was made from" (written: List<(Bool, List<u8>)>) {
@@ -195,6 +224,10 @@ test "a link gives back just the policies that it was made from" (written: List<
 
   expect survives_link("HTTP/2 200\n{lines.join("\n")}")
   expect survives_link(lines.join("\n"))
+}
+
+test "so does a link from JSON, whose strings can hold anything" (values: List<Text>) {
+  expect survives_link("\{\"content-security-policy\": {json.encode(values)}}")
 }
 
 test "a link warns that a policy in a variable is left out" {

@@ -184,3 +184,13 @@ test "a frame that fetches nothing gets no verdict from frame-src" {
   tab.type("Resource address", "javascript:void(0)")
   expect headline(tab) == "" and tab.has_text(css("main"), "counts as an inline script")
 }
+
+test "each policy in curl's JSON has its own say" {
+  tab = ask_about(
+    `{"content-security-policy":["default-src 'self'; img-src *","img-src https://a.example"]}`,
+    "https://b.example/a.png",
+  )
+  expect tab.count(css(".found li")) == 2 and tab.count(css(".tally")) == 0
+  tab.type("Kind", "Images")
+  expect headline(tab) == "This image is blocked by policy 2"
+}

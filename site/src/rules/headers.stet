@@ -19,6 +19,7 @@ pub data Line {
   header: Header? = none,
   layout: Layout = :no_headers,
   is_aside: Bool = false,
+  begins_json: Bool = false,
 }
 
 pub const policy_header = "content-security-policy"
@@ -279,7 +280,7 @@ pub fn Line.looks_like_policy(self) -> Bool {
     if header.is_well_known() or not could_be_policy { return false }
   }
 
-  names.has_directive(@text)
+  names.has_directive(@text.cut_text("\{\"").0)
 }
 
 // Whether this is the header after a policy, which begins at `first` and has run as far as `above`.

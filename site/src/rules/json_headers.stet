@@ -1,1 +1,204 @@
-// Finds the policies in headers that are written as JSON.
+// Finds the policies in headers that are written as JSON, whole or as some of its members or items.
+import json { Member, Node }
+import ./headers { Line }
+import ./markup { Piece }
+import ./policy { Delivery }
+
+const openers = ascii_set("\{[")
+const closers = ascii_set("}], \t")
+const punctuation = ascii_set("\{}[], \t")
+const quotes = ascii_set("\"'")
+const joiners = ascii_set(":=> \t")
+
+// A bracket by itself only begins JSON if a string comes next, since a config has brackets too.
+pub fn mark_beginnings(edit lines: [Line]) {
+  var is_string_next = false
+  for at in reverse 0..lines.size {
+    text = lines[at].text
+    inner = text.trim_start_chars(punctuation)
+    if not inner.is_empty() and not lines[at].is_comment() {
+      is_string_next = inner.starts_with("\"")
+    }
+
+    has_opener = text[..text.size - inner.size].bytes.any(c => openers.has(c))
+    begins = if has_opener { is_string_next } else { begins_with_member(text) }
+    lines[at].begins_json = begins and not lines[at].is_aside
+  }
+}
+
+// YAML and code also put the header's name in quotes, and their values aren't always JSON.
+fn begins_with_member(line: Str) -> Bool {
+  if member_name(line) is none { return false }
+  is_like_config = round_header_name(line) is some((_, after)) and after.starts_with(":")
+  not is_like_config or is_named_within(line) or Reader(line).pieces() is not none
+}
+
+fn member_name(line: Str) -> Text? {
+  (name, some(rest)) = (try line.strip_prefix("\"")).cut('"') else return none
+  if rest.trim_start().starts_with(":") { name.lower_ascii() } else { none }
+}
+
+// The text on each side of the header's name, if that's in quotes of its own.
+fn round_header_name(line: Str) -> (Text, Text)? {
+  lower = line.lower_ascii()
+  (before, some(rest)) = lower.cut_text(headers.policy_header) else return none
+  after = rest.trim_prefix("-report-only")
+  if not (quotes.has(try before.bytes.last()) and quotes.has(try after.get(0))) { return none }
+  (before[..before.size - 1].trim_end(), after[1..].trim_start())
+}
+
+// Whether the header's name is a member's value, or has a list after it. No config sends it so.
+pub fn is_named_within(line: Str) -> Bool {
+  (before, after) = round_header_name(line) else return false
+  before.trim_suffix("[").trim_end().ends_with(":")
+    or after.trim_start_chars(joiners).starts_with("[")
+}
+
+// Gathers JSON a line at a time. Once it has ended, `rest` is what's left of its last line.
+pub type Reader {
+  text: Text = "",
+  rest: Text? = none,
+  depth: Int = 0,
+  is_in_string: Bool = false,
+  first_name: Text?,
+}
+
+pub fn Reader.new(line: Str) -> Reader {
+  var reader = Reader { first_name: member_name(line) }
+  start = if reader.first_name is none { line.bytes.find_in(openers) else line.size } else { 0 }
+  reader.add(line[start..])
+  reader
+}
+
+pub fn Reader.add(edit self, line: Str) {
+  // A string that's wrapped is still one string.
+  @text += if @is_in_string { " " } else { "\n" }
+  end = @scan(line)
+  @text += line[..end else line.size]
+  if end is some(at) { @rest = line[at..] }
+}
+
+// Gives the place where the JSON ends, if a bracket on this line ends it.
+fn Reader.scan(edit self, line: Str) -> Size? {
+  var is_escaped = false
+  for at, byte in line.bytes {
+    if is_escaped {
+      is_escaped = false
+    } else if byte == '"' {
+      @is_in_string = not @is_in_string
+    } else if @is_in_string {
+      is_escaped = byte == '\\'
+    } else if openers.has(byte) {
+      @depth += 1
+    } else if byte is '}' | ']' {
+      if @depth == 0 { return at }
+      @depth -= 1
+      if @depth == 0 and not line[at + 1..].trim_start().starts_with(",") { return at + 1 }
+    }
+  }
+
+  none
+}
+
+// JSON that's left open ends where something else plainly begins.
+pub fn Reader.goes_on_to(self, line: Line) -> Bool {
+  is_header = line.is_status() or (line.header is some(header) and header.is_well_known())
+  if @rest is not none or line.is_aside or is_header { return false }
+  if @depth == 0 and not @is_in_string and not @text.ends_with(":") {
+    // A pair's two members may have been copied without their brackets.
+    return @first_name is some("name" | "key" | "value")
+      and member_name(line.text) is some("name" | "key" | "value")
+  }
+
+  is_after_blank = @text.ends_with("\n") or @text.ends_with(" ")
+  not is_after_blank or line.text.is_empty() or line.text[0] is '"' | '{' | '}' | '[' | ']'
+}
+
+// Returns none if it can't be read.
+pub fn Reader.pieces(self) -> List<Piece>? {
+  rest = (@rest else "").trim_start_chars(closers)
+
+  // A script may join a list of directives into one policy.
+  if rest.starts_with(".") { return none }
+
+  whole = if @first_name is none { "[{@text}\n]" } else { "\{{@text}\n}" }
+  options = json.Options { allow_duplicates: true, allow_comments: true }
+  document = json.parse_with(whole, options) catch _ { return none }
+  var finder = Finder {}
+  finder.visit(document.root())
+  if not rest.is_empty() { finder.pieces.push(Piece { text: rest }) }
+  finder.pieces
+}
+
+// `response` is where the pieces of a HAR file's latest response begin and end.
+type Finder { pieces: List<Piece> = [], response: (Size, Size) = (0, 0) }
+
+// Whatever has no policy in it becomes one piece.
+fn Finder.visit(edit self, node: Node, name: Str? = none) {
+  start = @pieces.size
+  key = (name else "headers").lower_ascii()
+  match node.value() {
+    :object(members) if key != "request" => @visit_members(members.list())
+    :list(items) if key is "headers" | "rawheaders" => @visit_headers(items.list())
+    :list(items) => for item in items { @visit(item) }
+    else => {}
+  }
+
+  if @pieces[start..].all(piece => piece.policy is none) {
+    @pieces.truncate(start)
+    label = if name is some(written) { "{json.quote(written)}: " } else { "" }
+    @pieces.push(Piece { text: label + node.json() })
+  }
+
+  if key == "response" and node.get("status") is not none {
+    for edit earlier in @pieces[@response.0..@response.1] { earlier.policy = none }
+    @response = (start, @pieces.size)
+  }
+}
+
+fn Finder.visit_members(edit self, members: [Member]) {
+  // Where pairs have run together, there's no telling which value is whose.
+  keys = members.map(member => member.name.lower_ascii())
+  is_one_pair = ["name", "key", "value"].all(part => keys.count(key => key == part) <= 1)
+  named = if is_one_pair { members.filter_map(named_by).first() } else { none }
+  for member in members {
+    is_value = member.name.equals_no_case_ascii("value")
+    if (if is_value { named } else { headers.delivery_by(member.name) }) is some(delivery) {
+      @add_values(member.value, delivery)
+    } else if named_by(member) is none {
+      @visit(member.value, name: member.name)
+    }
+  }
+}
+
+fn named_by(member: Member) -> Delivery? {
+  if member.name.lower_ascii() is not "name" | "key" { return none }
+  headers.delivery_by(try member.value.as_text())
+}
+
+// Strings in a list of headers are whole lines, or else names and values in turn.
+fn Finder.visit_headers(edit self, items: [Node]) {
+  has_lines = items.first()?.as_text() is some(first) and first.has(' ') and first.has(':')
+  var named: Delivery? = none
+  for at, item in items {
+    text = item.as_text() else ""
+    if named.take() is some(delivery) {
+      @add_values(item, delivery)
+    } else if has_lines
+        and text.cut(':') is (name, some(value))
+        and headers.delivery_by(name) is some(delivery) {
+      @pieces.push(Piece { text, policy: (delivery, value) })
+    } else {
+      if at % 2 == 0 { named = headers.delivery_by(text) }
+      if named is none { @visit(item) }
+    }
+  }
+}
+
+fn Finder.add_values(edit self, node: Node, delivery: Delivery) {
+  match node.value() {
+    :text(value) => @pieces.push(Piece { text: value, policy: (delivery, value) })
+    :list(items) => for item in items { @add_values(item, delivery) }
+    else => @visit(node)
+  }
+}

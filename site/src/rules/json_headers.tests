@@ -81,3 +81,67 @@ test "JSON takes nothing from the text round it, and adds nothing to it" (
   expect found("Content-Security-Policy\n{text}") == own
   expect found("$ cat headers.json\n{text}\n$ export TOKEN=SECRET") == own
 }
+
+test "the rest of the JSON is listed as skipped, and so is what follows it on its line" {
+  text = `{"vary": ["a"], "content-security-policy": ["img-src a"]}ann@laptop:~$ echo '["SECRET"]'`
+  expect found(text) == ["img-src a"]
+  expect read_paste(text).skipped == [`"vary": ["a"]`, `ann@laptop:~$ echo '["SECRET"]'`]
+}
+
+test "JSON may have escapes, comments, spare commas, blank lines and wrapped strings" {
+  text = "\{\n// Ours.\n\n\"Content-Security-Policy\": \"img-src\n  \\u0027self\\u0027 a\\/b\",\n}"
+  expect found(text) == ["img-src 'self' a/b"]
+}
+
+test "these other ways to write the header give its policy too" {
+  for text in [
+    `Headers: [{"name": "content-security-policy", "value": "img-src a"}]`,
+    `}, {"name": "content-security-policy", "value": "img-src a"}]}`,
+    "\"name\": \"content-security-policy\",\n\"value\": \"img-src a\"",
+    `{"content-security-policy": [{"key": "Content-Security-Policy", "value": "img-src a"}]}`,
+    `{"rawHeaders": ["Vary", "Content-Security-Policy", "Content-Security-Policy", "img-src a"]}`,
+    `["Set-Cookie: a=SECRET", "Content-Security-Policy: img-src a"]`,
+    `res.writeHead(200, {"Content-Type": type, "Content-Security-Policy": "img-src a"});`,
+    `"Content-Type": type, "Content-Security-Policy": "img-src a" });`,
+    "headers: \{\n\"Content-Type\": type,\n\"Content-Security-Policy\":\n\"img-src a\",\n}",
+    `add_header Report-To '{"group":"a"}'; add_header Content-Security-Policy "img-src a";`,
+    "location /\n\{\nadd_header Content-Security-Policy \"img-src a\";\n}",
+    "[\{\"name\": \"cut\n\nimg-src a",
+    "[\{\"name\": \"cut\ncontent-security-policy: img-src a",
+  ] {
+    expect (text, found(text)) == (text, ["img-src a"])
+  }
+}
+
+test "what only looks like the header in JSON gives no policy, and is skipped" {
+  for text in [
+    `{"vary": ["Content-Security-Policy", "sandbox"], "csp": "img-src a; font-src a"}`,
+    `{"name": "content-security-policy", "value": null, "comment": "img-src a; font-src a"}`,
+    `[{"name": "content-security-policy" "value": "img-src a; font-src a"}]`,
+    `{ key: "Content-Security-Policy", value: "img-src a; font-src a" },`,
+    `[{'name': 'content-security-policy', 'value': "img-src a; font-src a"}]`,
+    `"Content-Security-Policy": ["img-src a", "font-src a"].join("; "),`,
+    `"name": "content-security-policy", "value": "sandbox", "name": "a", "value": "SECRET"`,
+    `sent = {"set-cookie": ["a=SECRET; sandbox"],`,
+  ] {
+    expect read_paste(text) == paste.Paste { skipped: [text] }
+  }
+}
+
+test "of a HAR file, only the last response counts, and no request does" {
+  entries = ["old", "new"].map(host => {
+    sent = `{"headers": [{"name": "content-security-policy", "value": "img-src HOST"}]`
+    "\{\"request\": {sent}}, \"response\": {sent.replace("HOST", host)}, \"status\": 200}}"
+  })
+
+  text = "\{\"log\": \{\"entries\": [{entries.join(", ")}]}}"
+  expect found(text) == ["img-src new"]
+  expect read_paste(text).skipped.has("img-src old")
+}
+
+test "a variable in JSON is no policy, and nor is JSON that's another header's value" {
+  expect read_paste(`{"key": "Content-Security-Policy", "value": "${CSP}"}`)
+    == paste.Paste { skipped: [`${CSP}`], has_variable: true }
+  value = `{"content-security-policy": ["img-src a"]}`
+  expect found("HTTP/2 200\nx-debug{each(": ", "\n", "\t")}{value}") == []
+}

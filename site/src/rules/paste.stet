@@ -1,7 +1,8 @@
 // Finds the policies in whatever was pasted: a bare policy, a response's headers, HTML with a meta
-// tag, or lines of an nginx, Apache or Caddy config.
+// tag, JSON, or lines of an nginx, Apache or Caddy config.
 import ./config
 import ./headers { Header, Line }
+import ./json_headers
 import ./markup { Piece }
 import ./names
 import ./policy { Delivery, Policy }
@@ -20,6 +21,9 @@ pub fn read_paste(text: Str) -> Paste {
   while lines.begin() is some(line) {
     if line.is_aside {
       paste.skipped.push(line.text)
+    } else if has_json(line) {
+      pieces = lines.take_json(line)
+      paste.add_json(pieces, lines.taken)
     } else if markup.begins_on(line) {
       for piece in lines.take_markup(line) { paste.add_piece(piece) }
     } else if line.is_status() {
@@ -86,6 +90,23 @@ fn Paste.add_piece(edit self, piece: Piece) {
   }
 }
 
+fn Paste.add_json(edit self, pieces: [Piece], lines: [Text]) {
+  if pieces.all(piece => piece.policy is none) { return @skipped.extend(lines) }
+  for piece in pieces {
+    if piece.policy is some((_, value)) and config.is_variable(value) {
+      @has_variable = true
+      @skipped.push(piece.text)
+    } else {
+      @add_piece(piece)
+    }
+  }
+}
+
+fn has_json(line: Line) -> Bool {
+  line.begins_json
+    or (json_headers.is_named_within(line.text) and not line.is_other_header() and not markup.begins_on(line))
+}
+
 // Finds the header's name as a word of its own, and gives what follows it.
 fn find_header(line: Str) -> (Delivery, Text)? {
   start = try line.lower_ascii().bytes.find_bytes(headers.policy_header)
@@ -108,6 +129,7 @@ fn find_header(line: Str) -> (Delivery, Text)? {
 fn is_break(line: Line) -> Bool {
   line.text.is_empty()
     or line.is_aside
+    or has_json(line)
     or markup.begins_on(line)
     or find_header(line.text) is not none
     or config.is_command(line.text)
@@ -119,7 +141,8 @@ fn is_break(line: Line) -> Bool {
 type Lines { source: Text, starts: List<Size>, unread: List<Line>, taken: List<Text> = [] }
 
 fn Lines.new(text: Str) -> Lines {
-  lines = headers.read_lines(text)
+  var lines = headers.read_lines(text)
+  json_headers.mark_beginnings(edit lines)
   var source = "", starts = List<Size>()
   for line in lines {
     if not starts.is_empty() { source += "\n" }
@@ -139,6 +162,7 @@ fn Lines.begin(edit self) -> Line? {
   if line.header is none
       and not line.is_aside
       and config.later_command(line.text) is some(start)
+      and not has_json(line)
       and not markup.begins_on(line) {
     @unread.push(Line { text: line.text[start..] })
     line.text.truncate(start)
@@ -181,6 +205,16 @@ fn Lines.take_markup(edit self, first: Line) -> List<Piece> {
   (pieces, later_lines) = markup.read_pieces(@source[@starts[@starts.size - @unread.size - 1]..])
   @unread.truncate(@unread.size - later_lines)
   if pieces.is_empty() { [Piece { text: first.text }] } else { pieces }
+}
+
+// JSON that begins partway through a line may be code, so it isn't followed past that line.
+fn Lines.take_json(edit self, first: Line) -> List<Piece> {
+  var reader = json_headers.Reader(first.text)
+  while first.begins_json and @next_if(line => reader.goes_on_to(line)) is some(line) {
+    reader.add(line.text)
+  }
+
+  reader.pieces() else []
 }
 
 // Takes all of a header's lines, so that its value is never read as anything else.
@@ -228,7 +262,7 @@ fn Lines.take_command(edit self, first: Str) {
 }
 
 fn could_be_policy_value(line: Line) -> Bool {
-  if line.is_aside { return false }
+  if line.is_aside or has_json(line) { return false }
   if line.text.strip_prefix("'") is some(quoted) and names.has_directive(quoted) { return true }
   line.looks_like_policy() or config.is_variable(line.text)
 }

@@ -75,7 +75,7 @@ test "other text has no policy" {
 const scraps: List<Text> = [
   "Content-Security-Policy", "-Report-Only", ":", " ", "\n", "\"", "'", "<", ">", "<meta", "<!--",
   " content=", " http-equiv=", "img-src", ";", ",", "é", "\\", "add_header ", "<body>", "</body>",
-  "<script>", "HTTP/2 200", "&#", "\r", "\u{feff}",
+  "<script>", "HTTP/2 200", "&#", "\r", "\u{feff}", `{`, "}", "[", "]", `"name":`, `"value":`, "$ ",
 ]
 
 test "no jumble gives an empty policy or a panic" (picks: List<u8>) {

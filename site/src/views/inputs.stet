@@ -60,7 +60,7 @@ view PolicyField() {
       on.input={reader.set_pasted(value)}
     ></textarea>
     <small id="policy-hint">
-      "Paste a bare policy, response headers, a <meta> tag or a line of server config. A comma or a blank line begins another policy. Nothing leaves your browser."
+      "Paste a bare policy, response headers as text or JSON, a <meta> tag or a line of server config. A comma or a blank line begins another policy. Nothing leaves your browser."
     </small>
   </label>
 }
