@@ -90,3 +90,7 @@ test "a row says any host exactly when a stranger's is allowed" (picks: List<(u8
     expect (row_of([generated], kind).reach == :any_host) == allows_stranger
   }
 }
+
+test "'trusted-types-eval' alone lets no eval through" {
+  expect row_for("script-src 'self' 'trusted-types-eval'", :eval).reach == :blocked
+}
