@@ -99,7 +99,8 @@ fn ends_paragraph(lines: [Line], at: Size) -> Bool {
 }
 
 fn lay_out(edit paragraph: [Line]) {
-  margin = column_margin(paragraph.map(line => if line.is_aside { Line { text: "" } } else { line }))
+  margin =
+    column_margin(paragraph.map(line => if line.is_aside { Line { text: "" } } else { line }))
   layout = if margin is none { layout_of(paragraph) } else { Layout.columns }
   end = if margin is none { paragraph.size } else { end_of_headings(paragraph) else paragraph.size }
   for edit line in paragraph[..end] {

@@ -104,7 +104,9 @@ fn Paste.add_json(edit self, pieces: [Piece], lines: [Text]) {
 
 fn has_json(line: Line) -> Bool {
   line.begins_json
-    or (json_headers.is_named_within(line.text) and not line.is_other_header() and not markup.begins_on(line))
+    or (json_headers.is_named_within(line.text)
+      and not line.is_other_header()
+      and not markup.begins_on(line))
 }
 
 // Finds the header's name as a word of its own, and gives what follows it.

@@ -56,18 +56,18 @@ pub const some_policies: List<Text> = [
 pub type Sent = other(name: u8, value: u8) | policy(pick: u8, is_report_only: Bool)
 
 // The ways that tools write headers as JSON. A part has no brackets round it.
-pub table JsonForm | is_part: Bool | whole: Str | header: Str {
-  pairs | false | "[HEADERS]" | `{"name": NAME, "value": VALUE}`
-  values_first | false | "[HEADERS]" | `{"value": VALUE, "comment": "", "Key": NAME}`
-  vercel | false | `{"headers": [{"source": "/(.*)", "headers": [HEADERS]}]}` | `{"key": NAME, "value": VALUE}`
-  har | false | `{"response": {"status": 200, "headers": [HEADERS]}}` | `{"name": NAME, "value": VALUE}`
-  curl_lists | false | `{HEADERS}` | "NAME: [VALUE]"
-  members | false | `{HEADERS}` | "NAME: VALUE"
-  tuples | false | "[HEADERS]" | "[NAME, VALUE]"
-  one_member | true | `"headers": [HEADERS],` | `{"name": NAME, "value": VALUE}`
-  some_pairs | true | "HEADERS," | `{"name": NAME, "value": VALUE}`
-  some_lists | true | "HEADERS" | "NAME: [VALUE]"
-  some_members | true | "HEADERS," | "NAME: VALUE"
+pub table JsonForm | is_part: Bool | whole: Str              | header: Str {
+  pairs            | false         | "[HEADERS]"             | `{"name": NAME, "value": VALUE}`
+  values_first     | false         | "[HEADERS]"             | `{"value": VALUE, "comment": "", "Key": NAME}`
+  vercel           | false         | `{"headers": [{"source": "/(.*)", "headers": [HEADERS]}]}` | `{"key": NAME, "value": VALUE}`
+  har              | false         | `{"response": {"status": 200, "headers": [HEADERS]}}` | `{"name": NAME, "value": VALUE}`
+  curl_lists       | false         | `{HEADERS}`             | "NAME: [VALUE]"
+  members          | false         | `{HEADERS}`             | "NAME: VALUE"
+  tuples           | false         | "[HEADERS]"             | "[NAME, VALUE]"
+  one_member       | true          | `"headers": [HEADERS],` | `{"name": NAME, "value": VALUE}`
+  some_pairs       | true          | "HEADERS,"              | `{"name": NAME, "value": VALUE}`
+  some_lists       | true          | "HEADERS"               | "NAME: [VALUE]"
+  some_members     | true          | "HEADERS,"              | "NAME: VALUE"
 }
 
 pub type Spread = one_line | line_for_each_header | line_for_each_value
@@ -76,10 +76,8 @@ pub fn in_json(headers: [Sent], form: JsonForm, spread: Spread) -> Text {
   template = spread_out(form.header, spread)
   written = headers.map(header => {
     (name, value) = match header {
-      :other(name_pick, value_pick) => (
-        other_names[name_pick % other_names.size],
-        other_values[value_pick % other_values.size],
-      )
+      :other(name_pick, value_pick) =>
+        (other_names[name_pick % other_names.size], other_values[value_pick % other_values.size])
       :policy(pick, is_report_only) => (
         "Content-Security-Policy{if is_report_only { "-Report-Only" } else { "" }}",
         some_policies[pick % some_policies.size],
@@ -95,6 +93,10 @@ pub fn in_json(headers: [Sent], form: JsonForm, spread: Spread) -> Text {
 
 fn spread_out(template: Str, spread: Spread) -> Text {
   if spread != :line_for_each_value { return template }
-  template.replace("\{", "\{\n  ").replace("[", "[\n  ").replace(", ", ",\n  ")
-    .replace("}", "\n}").replace("]", "\n]")
+  template
+    .replace("\{", "\{\n  ")
+    .replace("[", "[\n  ")
+    .replace(", ", ",\n  ")
+    .replace("}", "\n}")
+    .replace("]", "\n]")
 }
