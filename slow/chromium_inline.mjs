@@ -41,7 +41,10 @@ async function outcomesOf(policies) {
 
   // A timer stands for a running script, since a sandbox stops one, and doesn't stop DevTools.
   const added = `Object.assign(document.createElement("script"), { text: "${codeFor("script", "added")}" })`;
-  await run(tab, `setTimeout(() => { document.head.append(${added}); eval("${codeFor("eval", "plain")}") })`);
+  const trust = `trustedTypes.createPolicy("default", { createScript: (code) => code })`;
+  await run(tab, `setTimeout(() => document.head.append(${added}))`);
+  await run(tab, `setTimeout(() => eval("${codeFor("eval", "plain")}"))`);
+  await run(tab, `setTimeout(() => { ${trust}; eval("${codeFor("eval", "added")}") })`);
   await sleep(200);
 
   const hidden = await run(tab, `[...document.querySelectorAll("p")].filter((p) => !p.checkVisibility()).map((p) => p.id)`);

@@ -1,8 +1,8 @@
 # What inline code Chromium lets through. overview.tests holds the rows to this list, and
 # slow/chromium_inline.mjs holds Chromium to it. A line has the outcomes for an inline script, an
 # event handler, eval(), an inline style and a style attribute, and then policies as in
-# browser_cases.txt. "marked" needs a nonce or a hash, and "trusted" has to be added by a script.
-# 'sha256-HASH' stands for the hashes of the page's code.
+# browser_cases.txt. "marked" needs a nonce or a hash, and "trusted" has to be added by a script,
+# or for eval() pass a Trusted Types policy. 'sha256-HASH' stands for the hashes of the page's code.
 
 # Every mix of the five entries that affect each other.
 none none none none none | default-src
@@ -69,3 +69,15 @@ all all all all all | meta report-only default-src 'none'
 all all all all all | report-only default-src 'none'; sandbox
 marked none none marked none | default-src 'nonce-abc' + report-only default-src 'unsafe-inline'
 marked none none all all | default-src 'unsafe-inline' 'unsafe-eval' + meta script-src 'nonce-abc'
+
+# 'trusted-types-eval', and each way to fail to require Trusted Types. Once they are required,
+# Chromium runs more than the row says, so README.md has those cases.
+none none none all all | script-src 'self' 'trusted-types-eval'
+none none all all all | script-src 'unsafe-eval' 'trusted-types-eval'
+none none none all all | script-src 'self'; require-trusted-types-for 'script'
+none none none all all | script-src 'trusted-types-eval' + report-only require-trusted-types-for 'script'
+none none none all all | script-src 'trusted-types-eval'; require-trusted-types-for
+none none none all all | script-src 'trusted-types-eval'; require-trusted-types-for script
+none none none all all | script-src 'trusted-types-eval'; require-trusted-types-for 'SCRIPT'
+none none none all all | script-src 'trusted-types-eval'; require-trusted-types-for; require-trusted-types-for 'script'
+none none none all all | script-src 'trusted-types-eval'; trusted-types default

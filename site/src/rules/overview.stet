@@ -42,6 +42,15 @@ pub fn row(kind: Kind, policies: [Policy], reviews: [List<Review>], site: Addres
     is_treatment_of(shown, kind, policies[index], reviews[index])
   }
 
+  // No eval is said to get through by trust unless Trusted Types are enforced.
+  claim if kind == :eval and result.reach == :trusted {
+    any policy in policies {
+      not policy.delivery.is_report_only
+        and policy.find(:require_trusted_types_for) is some(index)
+        and any entry in policy.directives[index].entries { entry.text == "'script'" }
+    }
+  }
+
   reaches = policies
     .filter(policy => not policy.delivery.is_report_only)
     .map(policy => reach(policy, kind, site))
