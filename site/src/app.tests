@@ -195,3 +195,22 @@ test "a sandbox blocks a plugin, but not an object that holds a page" {
   tab.type("Resource address", "a.example/b.pdf")
   expect tab.texts(css(".reason")) == [remark]
 }
+
+test "'trusted-types-eval' counts once an enforced policy requires Trusted Types" {
+  written = "script-src 'self' 'trusted-types-eval'"
+  required = "require-trusted-types-for 'script'"
+  missing = "'trusted-types-eval' counts only if an enforced policy has {required}, and none does."
+  cases: List<(Text, Text, List<Text>)> = [
+    (written, "All blocked", [missing]),
+    ("{written}; {required}", "By trusted code", []),
+    ("{written}, {required}", "By trusted code", []),
+    ("{written}, {required}; script-src 'unsafe-inline'", "All blocked", []),
+    ("{written}\n\nContent-Security-Policy-Report-Only: {required}", "All blocked", [missing]),
+    ("script-src 'self'", "All blocked", []),
+  ]
+  for (text, summary, remarks) in cases {
+    tab = open_with(text)
+    expect in_row(tab, "eval", ".reach") == [summary]
+    expect in_row(tab, "eval", ".missing") == remarks and tab.count(css(".missing")) == remarks.size
+  }
+}

@@ -20,7 +20,7 @@ const some_entries: List<Text> = [
   "'self'", "'none'", "*", "https:", "http:", "data:", "shop.example", "a.example", "*.a.example",
   "b.a.example", "http://a.example", "a.example:*", "a.example:8443", "a.example/js/",
   "a.example/js/a.js", "'unsafe-inline'", "'unsafe-eval'", "'unsafe-hashes'", "'strict-dynamic'",
-  "'nonce-abc'", "'sha256-abc'", "'typo'", "‘self’", "wss:", "ws://*",
+  "'nonce-abc'", "'sha256-abc'", "'typo'", "‘self’", "wss:", "ws://*", "'trusted-types-eval'",
 ]
 
 const some_addresses: List<Text> = [

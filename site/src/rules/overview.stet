@@ -31,8 +31,9 @@ pub data Treatment {
   is_report_only: Bool,
 }
 
-// `reach` is that of the strictest policy that's enforced.
-pub data Row { kind: Kind, reach: Reach, treatments: List<Treatment> }
+// `reach` is that of the strictest policy that's enforced. With `lacks_trusted_types`, the row has
+// a 'trusted-types-eval' that doesn't count.
+pub data Row { kind: Kind, reach: Reach, treatments: List<Treatment>, lacks_trusted_types: Bool }
 
 // `reviews` has the review of each policy.
 pub fn row(kind: Kind, policies: [Policy], reviews: [List<Review>], site: Address) -> Row {
@@ -51,27 +52,40 @@ pub fn row(kind: Kind, policies: [Policy], reviews: [List<Review>], site: Addres
     }
   }
 
+  has_trusted_types = policies.any(requires_trusted_types)
   reaches = policies
     .filter(policy => not policy.delivery.is_report_only)
-    .map(policy => reach(policy, kind, site))
+    .map(policy => reach(policy, kind, site, has_trusted_types))
+  treatments =
+    List.filled_by(policies.size, index => treatment(kind, policies[index], reviews[index]))
+  has_keyword = treatments.any(
+    shown => shown.findings.any(finding => finding.source == :keyword(:trusted_types_eval))
+  )
   Row {
     kind,
     reach: reaches.max_by(each => Int(each)) else :unrestricted,
-    treatments: List.filled_by(
-      policies.size,
-      index => treatment(kind, policies[index], reviews[index]),
-    ),
+    treatments,
+    lacks_trusted_types: kind == :eval and has_keyword and not has_trusted_types,
   }
 }
 
+// Unlike other keywords, this one has to be in lowercase.
+pub fn requires_trusted_types(policy: Policy) -> Bool {
+  index = policy.find(:require_trusted_types_for) else return false
+  not policy.delivery.is_report_only
+    and policy.directives[index].entries.any(entry => entry.text == "'script'")
+}
+
 pub spec fn is_strictest(summary: Reach, policies: [Policy], kind: Kind, site: Address) -> Bool {
+  has_trusted_types = any policy in policies { requires_trusted_types(policy) }
   is_strict_enough = every policy in policies {
-    policy.delivery.is_report_only or Int(reach(policy, kind, site)) <= Int(summary)
+    policy.delivery.is_report_only
+      or Int(reach(policy, kind, site, has_trusted_types)) <= Int(summary)
   }
 
   is_strict_enough
     and (summary == :unrestricted or any policy in policies {
-      not policy.delivery.is_report_only and reach(policy, kind, site) == summary
+      not policy.delivery.is_report_only and reach(policy, kind, site, has_trusted_types) == summary
     })
 }
 
@@ -122,7 +136,8 @@ pub table can_follow(ruling: Ruling, summary: Reach) -> Bool {
   _                                         | _                               => false
 }
 
-pub fn reach(policy: Policy, kind: Kind, site: Address) -> Reach {
+// `has_trusted_types` is whether any of the page's policies requires them.
+pub fn reach(policy: Policy, kind: Kind, site: Address, has_trusted_types: Bool) -> Reach {
   claim every request: Request {
     if request.kind == kind and request.site == site {
       can_follow(verdict.ruling(policy, request), result)
@@ -150,7 +165,9 @@ pub fn reach(policy: Policy, kind: Kind, site: Address) -> Reach {
     ruling_follows_reach(policy.directives[index], request)
   }
 
-  directive_reach(policy.directives[index], kind, site)
+  // For eval, only 'trusted-types-eval' goes by trust.
+  widest = directive_reach(policy.directives[index], kind, site)
+  if kind == :eval and widest == :trusted and not has_trusted_types { :blocked } else { widest }
 }
 
 proof fn ruling_follows_reach(directive: Directive, request: Request) {

@@ -51,6 +51,7 @@ test "allowing a stylesheet doesn't turn inline styles on" {
 
 test "a remedy changes nothing for inline code, and lets no stranger in" (
   picks: List<(u8, List<u8>)>,
+  has_trusted_types: Bool,
 ) {
   before = helpers.policy_from(picks)
   for blocked_kind in [Kind.script, :style, :image, :frame, :worker] {
@@ -64,8 +65,8 @@ test "a remedy changes nothing for inline code, and lets no stranger in" (
         stranger = request(kind, "stranger.test")
         expect verdict.ruling(after, stranger) == verdict.ruling(before, stranger)
       } else {
-        expect overview.reach(after, kind, helpers.shop)
-          == overview.reach(before, kind, helpers.shop)
+        expect overview.reach(after, kind, helpers.shop, has_trusted_types)
+          == overview.reach(before, kind, helpers.shop, has_trusted_types)
       }
     }
   }

@@ -97,10 +97,14 @@ pub proof fn copy_reaches_alike(
   reviews: [Review],
   site: Address,
   kind: Kind,
+  has_trusted_types: Bool,
 ) {
   require marks.are_reviews_of(reviews, untidy, site) and is_tidy_copy(tidied, untidy, reviews)
-  claim overview.reach(tidied, kind, site) == overview.reach(untidy, kind, site)
+  claim overview.reach(tidied, kind, site, has_trusted_types)
+    == overview.reach(untidy, kind, site, has_trusted_types)
+  claim overview.requires_trusted_types(tidied) == overview.requires_trusted_types(untidy)
 
+  copy_obeys_alike(tidied, untidy, reviews, site, :require_trusted_types_for)
   copy_is_governed_alike(tidied, untidy, reviews, site, kind)
   if kinds.governor(untidy, kind) is some(index) and kinds.governor(tidied, kind) is some(at) {
     overview.marked_entries_reach_nothing(

@@ -24,7 +24,10 @@ test "mistakes stay, and so does what older browsers need" {
   }
 }
 
-test "a tidied policy decides everything as it did before" (picks: List<(u8, List<u8>)>) {
+test "a tidied policy decides everything as it did before" (
+  picks: List<(u8, List<u8>)>,
+  has_trusted_types: Bool,
+) {
   before = helpers.policy_from(picks)
   after = read_policy(tidied(before))
 
@@ -35,7 +38,8 @@ test "a tidied policy decides everything as it did before" (picks: List<(u8, Lis
   }
 
   for kind in Kind.all {
-    expect overview.reach(after, kind, shop) == overview.reach(before, kind, shop)
+    expect overview.reach(after, kind, shop, has_trusted_types)
+      == overview.reach(before, kind, shop, has_trusted_types)
   }
 }
 
@@ -48,4 +52,9 @@ test "a delivered policy can be pasted back" (delivery: Delivery) {
 test "a hash isn't dropped for one with too much padding" {
   text = "script-src 'sha256-abc==' 'sha256-abc='"
   expect tidied(read_policy(text)) == text
+}
+
+test "'trusted-types-eval' stays, since another policy may require Trusted Types" {
+  expect tidied(read_policy("script-src 'self' 'self' 'trusted-types-eval'"))
+    == "script-src 'self' 'trusted-types-eval'"
 }

@@ -82,7 +82,7 @@ test "the rules agree with Chromium" {
       none => outcome(hold_trial(policies, made_by(fields.get(4) else "", plain)))
       some(:blank_page) => "allowed"
       some(:inline_code) => {
-        is_blocked = policies.any(it => overview.reach(it, :inline_script, site) == :blocked)
+        is_blocked = policies.any(it => overview.reach(it, :inline_script, site, false) == :blocked)
         if is_blocked { "blocked" } else { "allowed" }
       }
     }

@@ -73,6 +73,9 @@ view Cell(row: Row, field: Str, on.test) {
         for index, treatment in row.treatments key index {
           <PolicyRules index={index} kind={row.kind} treatment={treatment}/>
         }
+        if row.lacks_trusted_types {
+          <p class="remark missing"><Prose text={wording.trusted_types_missing}/></p>
+        }
       }
     }
   </div>

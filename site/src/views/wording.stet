@@ -73,6 +73,8 @@ pub fn sandbox(kind: Kind) -> Text {
   "The `sandbox` directive blocks all of these, since it doesn't say `{permit}`."
 }
 
+pub const trusted_types_missing = "`'trusted-types-eval'` counts only if an enforced policy has `require-trusted-types-for 'script'`, and none does."
+
 // A slip comes first, since it's what its author would most want to know.
 pub fn finding(found: Finding) -> Text {
   if found.slip is some(likely) { return "`{found.text}` {slip(likely, found.text)}" }
