@@ -7,6 +7,7 @@ import ./tester { Question }
 import ./views/answer { Answer }
 import ./views/directives { Directives }
 import ./views/inputs { Inputs }
+import ./views/parts { Prose }
 import ./views/question { QuestionForm }
 import ./views/resources { Resources }
 
@@ -18,6 +19,10 @@ table Panel  | label: Str {
 
 const variable_advice =
   "This page doesn't follow variables. Paste its value, or the response's headers."
+
+const override_warning = "A later `Header set`, `edit` or `unset` in the config may replace or change a policy, so the server may send something else. Paste the response's headers to be sure."
+
+const nonce_warning = "A nonce looks like a placeholder, so the server may send something else. A real nonce would turn `'unsafe-inline'` off, and one that's sent like this doesn't work. Paste the response's headers to be sure."
 
 var panel = Panel.resources
 
@@ -45,10 +50,10 @@ view Page() {
 
 view Panels() {
   if reader.has_variable {
-    <p class="alert warning" role="status">
-      "Another policy is in a variable, and these answers leave it out. {variable_advice}"
-    </p>
+    <Warning text="Another policy is in a variable, and these answers leave it out. {variable_advice}"/>
   }
+  if reader.has_override { <Warning text={override_warning}/> }
+  if reader.has_nonce_placeholder { <Warning text={nonce_warning}/> }
   <tabs.Tabs
     id="panels"
     aria-label="Views"
@@ -68,6 +73,10 @@ view Panels() {
       }
     }
   </tabs.Panel>
+}
+
+view Warning(text: Str) {
+  <p class="alert warning" role="status"><span><Prose text={text}/></span></p>
 }
 
 view OnlyVariable() {

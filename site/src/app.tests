@@ -214,3 +214,41 @@ test "'trusted-types-eval' counts once an enforced policy requires Trusted Types
     expect in_row(tab, "eval", ".missing") == remarks and tab.count(css(".missing")) == remarks.size
   }
 }
+
+fn warnings_on_every_tab(tab: BrowserTab) -> List<Text> {
+  first = tab.texts(css("main > .alert"))
+  for panel in ["Test an address", "By directive", "By resource"] {
+    tab.click(panel)
+    expect tab.texts(css("main > .alert")) == first
+  }
+
+  first
+}
+
+test "a second Header set still counts, under a warning" {
+  set_time_limit(120s)
+  first = `Header set Content-Security-Policy "default-src 'none'"`
+  second = `Header set Content-Security-Policy "default-src 'self'"`
+  tab = open_with("{first}\n{second}")
+  expect tab.count(css(".found li")) == 2
+  expect warnings_on_every_tab(tab) == [
+    "A later Header set, edit or unset in the config may replace or change a policy, so the server may send something else. Paste the response's headers to be sure.",
+  ]
+  for text in [
+    "Header unset Content-Security-Policy\n{second}",
+    "{first}\n{second.replace("Policy", "Policy-Report-Only")}",
+  ] {
+    expect open_with(text).count(css("main > .alert")) == 0
+  }
+}
+
+test "a nonce's placeholder is read as it's written, under a warning" {
+  set_time_limit(120s)
+  for placeholder in [`${nonce}`, `{{ nonce }}`] {
+    tab = open_with("script-src 'self' 'nonce-{placeholder}' 'unsafe-inline'")
+    expect in_row(tab, "inline_script", ".reach") == ["All allowed"]
+    expect warnings_on_every_tab(tab) == [
+      "A nonce looks like a placeholder, so the server may send something else. A real nonce would turn 'unsafe-inline' off, and one that's sent like this doesn't work. Paste the response's headers to be sure.",
+    ]
+  }
+}

@@ -64,6 +64,7 @@ fn fragment_for(typed: Work) -> Text {
   found = paste.read_paste(typed.pasted)
   var lines = found.policies.map(policy => tidy.delivered(policy.text(), policy.delivery))
   if found.has_variable { lines.push("Content-Security-Policy: $variable") }
+  if found.has_override { lines.push(paste.override_note) }
   json.encode(Work { ..typed, pasted: lines.join("\n") }).percent_encode()
 }
 

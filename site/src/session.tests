@@ -249,3 +249,18 @@ test "a command below the policy changes no verdict, and stays out of the link" 
   tab.click("Copy link")
   expect tab.copied() is some(link) and not link.contains("SECRET")
 }
+
+test "a link opens with the same answers and warnings, and without the config's other lines" {
+  tab = open_with("""
+    Header set Content-Security-Policy "script-src 'nonce-$id' 'unsafe-inline'"
+    Header edit Content-Security-Policy a SECRET
+    Header set Content-Security-Policy-Report-Only $csp
+    """)
+  expect tab.count(css("main > .alert")) == 3
+  tab.click("Copy link")
+  link = tab.copied() else panic("nothing was copied")
+  expect not link.contains("SECRET")
+  friend = open_tab("/#{link.cut('#').1 else ""}", browser: "friend")
+  expect friend.texts(css("main > .alert, .reach")) == tab.texts(css("main > .alert, .reach"))
+  expect survives_link(friend.value("Policy"))
+}

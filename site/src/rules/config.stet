@@ -1,11 +1,47 @@
 // Knows the lines of a server's config that look as if they gave a policy, and don't.
 import ./headers
 import ./names
+import ./policy { Delivery }
 
 const word_ends = ascii_set(" \t(;")
 
 // nginx writes $name, Apache ${name} or %{name}e, and Caddy {$name}.
 const variable_marks: List<Text> = ["$", `%{`, `{`]
+
+const name_wrappers = ascii_set("\"':")
+
+// One of Apache's Header lines, for a policy's header. If it `overrides`, it may replace, change or
+// remove what an earlier one gave.
+pub data HeaderCommand { delivery: Delivery, overrides: Bool }
+
+// Joins the next line on to a Header line that breaks off before the header's name.
+pub fn with_commands_joined(lines: [Str]) -> List<Text> {
+  var joined = List<Text>()
+  for line in lines {
+    if edit joined.last() is some(above) and breaks_off(above) {
+      above = "{above.trim_suffix("\\")} {line.trim()}"
+    } else {
+      joined.push(line)
+    }
+  }
+
+  joined
+}
+
+fn breaks_off(line: Str) -> Bool {
+  words = (line.strip_suffix("\\") else return false).words_n(4)
+  words.size < 4 and words.first()?.lower_ascii() == "header" and not line.has('-')
+}
+
+pub fn read_header_command(line: Str) -> HeaderCommand? {
+  words = line.words_n(5).map(word => word.lower_ascii())
+  ["header", verb, name, ..] =
+    words.filter(word => word is not "always" | "onsuccess") else return none
+  HeaderCommand {
+    delivery: try headers.delivery_by(name.trim_chars(name_wrappers)),
+    overrides: verb is "set" | "edit" | "edit*" | "unset",
+  }
+}
 
 // The words of a command, as far as where it names the policy's header.
 fn command_words(line: Str) -> List<Text> {

@@ -51,8 +51,9 @@ const curl_marks: List<Text> = ["* ", "> ", `{ [`, `} [`]
 // This drops the "< " that curl puts before a header, and the backslash that continues a line of a
 // config.
 pub fn read_lines(text: Str) -> List<Line> {
-  is_from_curl = text.lines().any(printed => printed.starts_with("< "))
-  var lines = text.lines().map(printed => {
+  printout = config.with_commands_joined(text.lines())
+  is_from_curl = printout.any(printed => printed.starts_with("< "))
+  var lines = printout.map(printed => {
     written = if printed == "<" { "" } else { printed.trim_prefix("< ") }
     Line {
       text: written.trim().trim_suffix("\\"),
@@ -63,7 +64,7 @@ pub fn read_lines(text: Str) -> List<Line> {
 
   // A backslash carries a command on to the next line.
   var is_in_command = false
-  for at, printed in text.lines() {
+  for at, printed in printout {
     is_typed = is_in_command or is_prompt(printed.trim())
     if is_typed { lines[at].is_aside = true }
     is_in_command = is_typed and printed.ends_with("\\")

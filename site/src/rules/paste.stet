@@ -8,17 +8,31 @@ import ./names
 import ./policy { Delivery, Policy }
 
 // `skipped` has the lines that belong to no policy. With `has_variable`, one of them sends a
-// policy that's in a variable.
-pub data Paste { policies: List<Policy> = [], skipped: List<Text> = [], has_variable: Bool = false }
+// policy that's in a variable. With `has_override`, a later line of Apache's may undo a policy.
+pub data Paste {
+  policies: List<Policy> = [],
+  skipped: List<Text> = [],
+  has_variable: Bool = false,
+  has_override: Bool = false,
+}
+
+// A link has none of the config's lines, so it says this in their place.
+pub const override_note = "# A later Header line of the config may replace or change a policy."
 
 const quotes = ascii_set("\"'")
 const after_header_name = ascii_set(":=>, \t")
 
 pub fn read_paste(text: Str) -> Paste {
-  var paste = Paste {}
+  var paste = Paste { has_override: text.lines().has(override_note) }
   var lines = Lines(text), is_in_response = false
-  var first_sent: Size? = none  // Where the policies from responses begin.
+  var first_sent: Size? = none      // Where the policies from responses begin.
+  var configured = Set<Delivery>()  // The headers that Apache's lines have given a policy.
   while lines.begin() is some(line) {
+    command = config.read_header_command(line.text)
+    if command is some(later) and later.overrides and configured.has(later.delivery) {
+      paste.has_override = true
+    }
+
     if line.is_aside {
       paste.skipped.push(line.text)
     } else if has_json(line) {
@@ -49,7 +63,9 @@ pub fn read_paste(text: Str) -> Paste {
         paste.has_variable = true
         paste.skipped.extend(lines.taken)
       } else {
+        count = paste.policies.size
         paste.add(written, delivery)
+        if command is not none and paste.policies.size > count { configured.add(delivery) }
       }
     } else if config.is_command(line.text) {
       lines.take_command(line.text)

@@ -349,7 +349,7 @@ type Statement = sends | sends_variable | other
 test "a config gives just the policies that it writes out, and the rest is skipped" (
   statements: List<(Statement, u8, u8)>,
 ) {
-  var lines = List<Text>(), expected = Paste {}
+  var lines = List<Text>(), expected = Paste {}, has_apache_policy = false
   for (statement, line_pick, policy_pick) in statements {
     choices = match statement {
       :sends => sending_lines
@@ -361,6 +361,9 @@ test "a config gives just the policies that it writes out, and the rest is skipp
     escaped = written.replace("'", `\'`)
     text = choices[line_pick % choices.size].replace("POLICY", written).replace("ESCAPED", escaped)
     lines.push(text)
+    is_apache = text.starts_with("Header ") and not text.contains("Set-Cookie")
+    if is_apache and has_apache_policy { expected.has_override = true }
+    if is_apache and statement == :sends { has_apache_policy = true }
     if statement == :sends_variable { expected.has_variable = true }
     if statement == :sends {
       expected.policies.push(policy.read_policy(written))
@@ -703,4 +706,57 @@ test "a heading changes no policy, however that's wrapped" (
     expect read_paste((above + [name + written]).join("\n"))
       == Paste { ..alone, skipped: above.map(line => Text(line.trim())) }
   }
+}
+
+type Verb = set | edit_first | edit_all | unset | add | append | merge | setifempty
+
+data ApacheLine {
+  verb: Verb,
+  is_report_only: Bool,
+  is_always: Bool,
+  is_wrapped: Bool,
+  is_quoted: Bool,
+}
+
+test "Apache's set, edit or unset is noticed just when that header already has a policy" (
+  written: List<ApacheLine>,
+) {
+  lines = written.map(line => {
+    name = if line.is_report_only {
+      "content-security-policy-report-only"
+    } else {
+      "Content-Security-Policy"
+    }
+
+    (verb, value) = match line.verb {
+      :edit_first => ("edit", " a b")
+      :edit_all => ("EDIT*", " a b")
+      :unset => ("unset", "")
+      else => (line.verb.name, ` "img-src a"`)
+    }
+
+    condition = if line.is_always { " always" } else { "" }
+    gap = if line.is_wrapped { " \\\n  " } else { "\t" }
+    quote = if line.is_quoted { "\"" } else { "" }
+    "  Header{condition} {verb}{gap}{quote}{name}{quote}{value}"
+  })
+
+  gives_policy = written.map(line => line.verb is not :edit_first | :edit_all | :unset)
+  var expected = false
+  for later, line in written {
+    if line.verb is not :set | :edit_first | :edit_all | :unset { continue }
+    for earlier in 0..later {
+      if gives_policy[earlier] and written[earlier].is_report_only == line.is_report_only {
+        expected = true
+      }
+    }
+  }
+
+  pasted = read_paste("<IfModule mod_headers.c>\n{lines.join("\n")}\n</IfModule>")
+  expect pasted.has_override == expected
+  expect pasted.policies.size == gives_policy.count(it => it)
+}
+
+test "an edit that breaks off before the header's name gives no policy" {
+  expect found("Header always edit \\\n  Content-Security-Policy img-src font-src") == []
 }

@@ -65,6 +65,14 @@ pub fn Directive.has(self, wanted: Source) -> Bool { @entries.any(entry => entry
 
 pub fn Policy.text(self) -> Text { @directives.map(directive => directive.text()).join("; ") }
 
+// Whether a nonce has a mark of a template or a variable, as 'nonce-$id' and 'nonce-{{ id }}' do.
+pub fn Policy.has_nonce_placeholder(self) -> Bool {
+  @directives.any(directive => directive.entries.any(entry => {
+    lower = entry.text.lower_ascii()
+    lower.cut_text("'nonce-").1 is some(nonce) and nonce.bytes.any(c => c is '$' | '{' | '%' | '<')
+  }))
+}
+
 pub fn Policy.standing(self, index: Size) -> Standing {
   require index < @directives.size
 

@@ -61,3 +61,18 @@ test "however a policy is spaced or capitalized, just its repeats are marked" (
 
   expect read_policy(policy.text()) == policy
 }
+
+test "a nonce is a placeholder if it has a template's mark, and nothing else is one" {
+  for nonce in ["$id", `${id}`, `{{ id }}`, `{id}`, "%id%", "<?= id ?>", "a$"] {
+    expect read_policy("img-src *; style-src 'self' 'NONCE-{nonce}'").has_nonce_placeholder()
+  }
+
+  for entries in [
+    "'nonce-abc' a.example/%20 $hosts",
+    "'nonce-a.b'",
+    "'sha256-$id'",
+    "a/nonce-%20",
+  ] {
+    expect not read_policy("script-src {entries}").has_nonce_placeholder()
+  }
+}
