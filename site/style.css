@@ -50,3 +50,19 @@ code {
 .panel { padding-top: 1.25rem }
 .lead { color: var(--muted-foreground) }
 .empty code { display: inline-block }
+
+/* The question before a link is copied shows all the text that the link would hold. */
+dialog.confirm { width: min(44rem, 100vw - 2rem) }
+
+dialog.confirm p {
+  max-height: 50dvh;
+  overflow-y: auto;
+  padding: 0.75rem;
+  border: 1px solid var(--border);
+  border-radius: var(--radius);
+  color: var(--foreground);
+  font-family: var(--font-code);
+  font-size: 0.8125rem;
+  white-space: pre-wrap;
+  overflow-wrap: anywhere;
+}

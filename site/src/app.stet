@@ -1,8 +1,12 @@
 import icons { Icon }
+import extra/code_view
+import widgets/dialog
 import widgets/tabs
 import widgets/toasts
 import ./reader
 import ./rules/kinds { Kind }
+import ./rules/link
+import ./session
 import ./tester { Question }
 import ./views/answer { Answer }
 import ./views/directives { Directives }
@@ -10,6 +14,14 @@ import ./views/inputs { Inputs }
 import ./views/parts { Prose }
 import ./views/question { QuestionForm }
 import ./views/resources { Resources }
+
+// No link that needs a check is copied until that very text has been shown and agreed to.
+claim before session.write_link(shared) {
+  not link.needs_check(shared.pasted) or dialog.confirm(detail: shared.pasted) returned true
+}
+
+// Nothing else copies anything, but the button on a piece of code that's on the page.
+claim never uses Clipboard.write except [session.write_link, code_view.Code]
 
 table Panel  | label: Str {
   resources  | "By resource"
@@ -45,6 +57,7 @@ view Page() {
       }
     </main>
     <toasts.ToastList/>
+    <dialog.ConfirmDialog/>
   </div>
 }
 

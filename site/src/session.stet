@@ -2,11 +2,11 @@
 import browser
 import json { Json }
 import router
+import widgets/dialog
 import widgets/toasts
 import ./examples { Example }
 import ./reader
-import ./rules/paste
-import ./rules/tidy
+import ./rules/link
 import ./tester { Question }
 
 const storage_key = "work"
@@ -59,24 +59,35 @@ task keep_work {
   if @has_restored { _ = Storage.set(:session, storage_key, json.encode(@work)) }
 }
 
-// A link has only the policies from the paste, since the headers round them may hold cookies.
-fn fragment_for(typed: Work) -> Text {
-  found = paste.read_paste(typed.pasted)
-  var lines = found.policies.map(policy => tidy.delivered(policy.text(), policy.delivery))
-  if found.has_variable { lines.push("Content-Security-Policy: $variable") }
-  if found.has_override { lines.push(paste.override_note) }
-  json.encode(Work { ..typed, pasted: lines.join("\n") }).percent_encode()
+// What's copied is what was shown, even if the work changes while the question is open.
+pub fn copy_link() {
+  shared = for_link(@work)
+  if link.needs_check(shared.pasted) {
+    has_agreed = await dialog.confirm(
+      "Check this text for secrets. Some of it can't be read as a policy, and the link will hold it all.",
+      detail: shared.pasted,
+      accept: "Copy anyway",
+      decline: "Cancel",
+      is_destructive: true,
+    )
+    if not has_agreed { return }
+  }
+
+  await write_link(shared)
 }
 
+fn for_link(typed: Work) -> Work { Work { ..typed, pasted: link.policy_text(typed.pasted) } }
+
 // A link has the work in its fragment, which a browser never sends to the server.
-pub fn copy_link() {
-  link = "{window.origin}/#{fragment_for(@work)}"
-  if await Clipboard.write(link) {
+fn write_link(shared: Work) {
+  if await Clipboard.write("{window.origin}/#{fragment_for(shared)}") {
     toasts.show("Copied a link to this policy and test.", kind: :success)
   } else {
     toasts.show("This browser wouldn't copy the link.", kind: :error)
   }
 }
+
+fn fragment_for(shared: Work) -> Text { json.encode(shared).percent_encode() }
 
 task restore_or_open_link {
   restart on router.fragment()

@@ -1,5 +1,6 @@
 import test_tabs { css, open_tab }
 import ./helpers { open_with }
+import ./rules/paste
 import ./rules/responses {
   Form, JsonForm, Sent, Spread, in_json, other_names, other_values, some_policies,
 }
@@ -61,10 +62,10 @@ test "a link carries the policy and the test, but no other header" {
   tab.type("Your site's address", "mine.example")
   tab.click("Test an address for images")
   tab.click("Copy link")
-  link = tab.copied() else panic("nothing was copied")
-  expect not link.contains("secret")
+  copied = tab.copied() else panic("nothing was copied")
+  expect not copied.contains("secret")
 
-  friend = open_tab("/#{link.cut('#').1 else ""}", browser: "friend")
+  friend = open_tab("/#{copied.cut('#').1 else ""}", browser: "friend")
   expect friend.value("Policy") == "Content-Security-Policy: img-src a.example/%41+b"
   expect friend.value("Your site's address") == "mine.example"
   friend.click("Test an address")
@@ -110,12 +111,14 @@ test "a link has nothing of a Report-To header, or of the cookie after it" {
       content-security-policy{between}default-src 'self'
       """)
     tab.click("Copy link")
-    link = tab.copied() else panic("nothing was copied")
-    expect not link.contains("SECRET") and not link.contains("max_age")
-    tab.visit("/#{link.cut('#').1 else ""}")
+    copied = tab.copied() else panic("nothing was copied")
+    expect not copied.contains("SECRET") and not copied.contains("max_age")
+    tab.visit("/#{copied.cut('#').1 else ""}")
     expect tab.value("Policy") == "Content-Security-Policy: default-src 'self'"
   }
 }
+
+fn fragment_from(typed: Work) -> Text { fragment_for(for_link(typed)) }
 
 fn response(headers: [Sent], form: Form) -> Text {
   lines = headers.map(header => match header {
@@ -134,7 +137,7 @@ fn response(headers: [Sent], form: Form) -> Text {
 
 test "a response's link is the same as if it had no other headers" (headers: List<Sent>) {
   expected =
-    fragment_for(Work { pasted: response(headers.filter(it => it is :policy(_, _)), :curl) })
+    fragment_from(Work { pasted: response(headers.filter(it => it is :policy(_, _)), :curl) })
   has_name_as_value = headers.any(
     header => header is :other(_, value)
       and other_values[value % other_values.size] == "Content-Security-Policy"
@@ -144,15 +147,15 @@ test "a response's link is the same as if it had no other headers" (headers: Lis
 
     // An empty value can't be seen on the last line, so there'd be two ways to pair those above.
     if has_name_as_value and pasted.trim_suffix("\t").ends_with("\n") { continue }
-    expect fragment_for(Work { pasted }) == expected
+    expect fragment_from(Work { pasted }) == expected
   }
 }
 
 test "so is a link from JSON" (headers: List<Sent>, spread: Spread) {
   expected =
-    fragment_for(Work { pasted: response(headers.filter(it => it is :policy(_, _)), :curl) })
+    fragment_from(Work { pasted: response(headers.filter(it => it is :policy(_, _)), :curl) })
   for form in JsonForm.all {
-    expect fragment_for(Work { pasted: in_json(headers, form, spread) }) == expected
+    expect fragment_from(Work { pasted: in_json(headers, form, spread) }) == expected
   }
 }
 
@@ -176,7 +179,7 @@ test "the copied link has just the policies, among every sort of other header" {
 }
 
 fn survives_link(pasted: Str) -> Bool {
-  fragment = fragment_for(Work { pasted }).percent_decode() else return false
+  fragment = fragment_from(Work { pasted }).percent_decode() else return false
   opened = read_work(fragment) else return false
   (before, after) = (paste.read_paste(pasted), paste.read_paste(opened.pasted))
   after == paste.Paste { ..before, skipped: after.skipped }
@@ -233,9 +236,9 @@ test "so does a link from JSON, whose strings can hold anything" (values: List<T
 test "a link warns that a policy in a variable is left out" {
   tab = open_with("add_header Content-Security-Policy $SECRET;\n\nimg-src *")
   tab.click("Copy link")
-  link = tab.copied() else panic("nothing was copied")
-  expect not link.contains("SECRET")
-  friend = open_tab("/#{link.cut('#').1 else ""}", browser: "friend")
+  copied = tab.copied() else panic("nothing was copied")
+  expect not copied.contains("SECRET")
+  friend = open_tab("/#{copied.cut('#').1 else ""}", browser: "friend")
   expect friend.has_text(css("main"), "Another policy is in a variable")
 }
 
@@ -247,7 +250,7 @@ test "a command below the policy changes no verdict, and stays out of the link" 
   tab.type("Resource address", "https://api.example/a.js")
   expect tab.texts(css(".verdict h2")) == ["This script is blocked"]
   tab.click("Copy link")
-  expect tab.copied() is some(link) and not link.contains("SECRET")
+  expect tab.copied() is some(copied) and not copied.contains("SECRET")
 }
 
 test "a link opens with the same answers and warnings, and without the config's other lines" {
@@ -258,9 +261,50 @@ test "a link opens with the same answers and warnings, and without the config's 
     """)
   expect tab.count(css("main > .alert")) == 3
   tab.click("Copy link")
-  link = tab.copied() else panic("nothing was copied")
-  expect not link.contains("SECRET")
-  friend = open_tab("/#{link.cut('#').1 else ""}", browser: "friend")
+  tab.click("Copy anyway")
+  copied = tab.copied() else panic("nothing was copied")
+  expect not copied.contains("SECRET")
+  friend = open_tab("/#{copied.cut('#').1 else ""}", browser: "friend")
   expect friend.texts(css("main > .alert, .reach")) == tab.texts(css("main > .alert, .reach"))
   expect survives_link(friend.value("Policy"))
+}
+
+test "a link with mistakes is shown first, and only copied if that's agreed" {
+  set_time_limit(120s)
+  shown = "Content-Security-Policy: defualt-src 'self'; img-src 'slef'"
+  tab = open_with("defualt-src 'self'; img-src 'slef'")
+  tab.click("Copy link")
+  expect tab.has_text(css("dialog"), "Check this text for secrets")
+  expect tab.texts(css("dialog p")) == [shown] and tab.copied() is none
+  expect tab.is_focused("Cancel")
+  tab.click("Cancel")
+  expect tab.count(css("dialog")) == 0 and tab.copied() is none
+  tab.click("Copy link")
+  tab.press("escape")
+  expect tab.count(css("dialog")) == 0 and tab.copied() is none
+
+  tab.click("Copy link")
+  tab.click("Copy anyway")
+  copied = tab.copied() else panic("nothing was copied")
+  friend = open_tab("/#{copied.cut('#').1 else ""}", browser: "friend")
+  expect friend.value("Policy") == shown and friend.texts(css(".tally")) == ["Ignored: 2"]
+
+  // One yes doesn't cover the next link.
+  tab.type("Policy", "img-src TOKEN=SECRET")
+  tab.click("Copy link")
+  expect tab.is_visible("Copy anyway") and tab.copied() == copied
+}
+
+test "a link with only a redundant entry and a repeat is copied at once" {
+  tab = open_with("img-src * a.example; img-src b.example")
+  tab.click("Copy link")
+  expect tab.count(css("dialog")) == 0 and tab.copied() is not none
+}
+
+test "opening other work withdraws the question, and copies nothing" {
+  tab = open_with("img-src 'slef'")
+  tab.click("Copy link")
+  tab.visit("/#{`{"pasted":"img-src TOKEN=SECRET"}`.percent_encode()}")
+  expect tab.value("Policy") == "img-src TOKEN=SECRET"
+  expect tab.count(css("dialog")) == 0 and tab.copied() is none
 }
