@@ -194,3 +194,35 @@ test "each policy in curl's JSON has its own say" {
   tab.type("Kind", "Images")
   expect headline(tab) == "This image is blocked by policy 2"
 }
+
+fn cautions(tab: BrowserTab) -> List<Text> { tab.texts(css(".suggestion .alert")) }
+
+test "a suggestion for a script says what else it allows" {
+  set_time_limit(120s)
+  tab = ask_about("script-src 'nonce-abc'", "/a.js")
+  expect cautions(tab) == ["This allows every script on the site, and workers too."]
+  tab.click(css(".suggestion button"))
+  expect tab.copied() == "script-src 'nonce-abc' 'self'"
+  tab.type("Resource address", "https://cdn.example/js/a.js")
+  expect cautions(tab) == ["This allows workers from that file too."]
+
+  replace_policy(tab, "script-src 'nonce-abc'; worker-src 'none'")
+  expect cautions(tab) == [] and tab.count(css(".suggestion")) == 1
+  for (typed, place) in [
+    ("/a.js", "on the site"),
+    ("cdn.example", "on the host https://cdn.example"),
+    ("cdn.example/js/", "in the folder https://cdn.example/js/"),
+    ("blob:https://shop.example/1", "with the scheme blob:"),
+  ] {
+    tab.type("Resource address", typed)
+    expect cautions(tab) == ["This allows every script {place}."]
+  }
+}
+
+test "so does one for a worker, but not one for an image" {
+  tab = ask_about("default-src 'none'", "cdn.example/a.js")
+  tab.type("Kind", "Workers")
+  expect cautions(tab) == ["This allows every worker on the host https://cdn.example."]
+  tab.type("Kind", "Images")
+  expect cautions(tab) == [] and tab.count(css(".suggestion")) == 1
+}

@@ -1,13 +1,20 @@
 // Suggests a change to a policy that lets a blocked request through.
 import ./kinds { Kind }
 import ./names { Name }
-import ./policy { Directive }
+import ./policy { Directive, Policy }
+import ./source { Source }
 import ./trial { Hearing }
 import ./upgrade { Transport }
 import ./verdict { Request }
 
 // `directive` takes the place of any that has its name.
 pub data Remedy { added: Text, directive: Directive, copied_from: Name? }
+
+// How much an entry allows.
+pub type Breadth = file | folder(address: Text) | host(origin: Text) | site | scheme(name: Text)
+
+// What a remedy for a script or a worker allows, and the other kinds that it opens in its policy.
+pub data Effect { breadth: Breadth, opened: List<Kind> }
 
 // Returns none unless listing the address would get it past this policy and the browser.
 pub fn for_hearing(hearing: Hearing, transport: Transport) -> Remedy? {
@@ -49,6 +56,40 @@ fn suggest(governor: Directive, request: Request) -> Remedy? {
   directive = Directive { name, spelling: name.text(), entries }
   if not verdict.judge(directive, request).allows { return none }
   Remedy { added, directive, copied_from: if is_borrowed { governor.name } else { none } }
+}
+
+// Returns none for a kind that isn't code.
+pub fn effect_of(remedy: Remedy, before: Policy, request: Request) -> Effect? {
+  if request.kind is not :script | :worker { return none }
+  after = Policy { ..before, directives: [remedy.directive] + before.directives }
+  opened = Kind.all.filter(kind => {
+    if kind == request.kind or not kind.has_address { return false }
+
+    // A nonce or a hash is the script's own.
+    other = Request {
+      kind,
+      site: request.site,
+      target: request.target,
+      is_redirected: request.is_redirected,
+    }
+
+    verdict.ruling(after, other).allows and not verdict.ruling(before, other).allows
+  })
+
+  Effect { breadth: breadth_of(source.read_source(remedy.added), request), opened }
+}
+
+fn breadth_of(added: Source, request: Request) -> Breadth {
+  match added {
+    :own_origin => :site
+    :location(place) if place.path is "" | "/" => :host(request.target.origin())
+    :location(place) => if place.path.ends_with("/") {
+      :folder(request.target.text())
+    } else {
+      :file
+    }
+    else => :scheme(request.target.scheme)
+  }
 }
 
 fn entry_for(request: Request) -> Text? {

@@ -71,3 +71,54 @@ test "a remedy changes nothing for inline code, and lets no stranger in" (
     }
   }
 }
+
+// Each address is beside another in its folder, one elsewhere on its host, and one on another host.
+const neighbors: List<(Text, Text, Text, Text)> = [
+  ("c.example/js/a.js", "c.example/js/b.js", "c.example/b.js", "d.example/js/a.js"),
+  ("c.example/js/", "c.example/js/b.js", "c.example/b.js", "d.example/js/"),
+  ("c.example/js%2F", "c.example/js/b.js", "c.example/b.js", "d.example/js/"),
+  ("c.example:81", "c.example:81/b.js", "c.example:81/js/b.js", "d.example:81"),
+  ("/js/a.js", "/js/b.js", "/b.js", "d.example/js/a.js"),
+  (
+    "blob:https://shop.example/a",
+    "blob:https://shop.example/b",
+    "blob:null/b",
+    "blob:https://d.example/a",
+  ),
+]
+
+test "a remedy for code says how far it goes, and names just the other kinds that it opens" (
+  picks: List<(u8, List<u8>)>,
+  is_worker: Bool,
+  is_redirected: Bool,
+) {
+  before = helpers.policy_from(picks)
+  kind = if is_worker { Kind.worker } else { :script }
+  for (typed, in_folder, on_host, elsewhere) in neighbors {
+    wanted = Request { ..request(kind, typed), is_redirected }
+    if verdict.ruling(before, wanted) != :not_listed { continue }
+    index = kinds.governor(before, kind) else panic("nothing blocked it")
+    found = suggest(before.directives[index], wanted) else panic("each of these can be listed")
+    effect = effect_of(found, before, wanted) else panic("this is code")
+
+    added = policy.read_entry(found.added)
+    let_in =
+      [in_folder, on_host, elsewhere].count(other => verdict.admits(added, request(kind, other)))
+    expect let_in == match effect.breadth {
+      :file => 0
+      :folder(_) => 1
+      :host(_) | :site => 2
+      :scheme(_) => 3
+    }
+
+    after = policy.read_policy("{found.directive.text()}; {before.text()}")
+    for other_kind in Kind.all.filter(it => it.has_address and it != kind) {
+      is_opened = [typed, in_folder, on_host, elsewhere].any(address => {
+        other = Request { ..request(other_kind, address), is_redirected }
+        verdict.is_allowed([after], other) and not verdict.is_allowed([before], other)
+      })
+
+      expect effect.opened.has(other_kind) == is_opened
+    }
+  }
+}

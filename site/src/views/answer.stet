@@ -2,6 +2,7 @@
 import fields
 import icons { Icon }
 import extra/data_table
+import ../reader
 import ../rules/kinds
 import ../rules/pattern { Part }
 import ../rules/trial { Comparison, Hearing, Trial }
@@ -91,7 +92,9 @@ view Working(index: Int, hearing: Hearing, transport: Transport) {
     if hearing.ruling is :listed | :not_listed and not hearing.comparisons.is_empty() {
       <Comparisons comparisons={hearing.comparisons} label="Entries of policy {index + 1}"/>
     }
-    <Suggestion hearing={hearing} transport={transport}/>
+    if reader.policies.get(index) is some(policy) {
+      <Suggestion policy={policy} hearing={hearing} transport={transport}/>
+    }
   </section>
 }
 
