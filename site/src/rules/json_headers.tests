@@ -102,6 +102,9 @@ test "these other ways to write the header give its policy too" {
     `{"rawHeaders": ["Vary", "Content-Security-Policy", "Content-Security-Policy", "img-src a"]}`,
     `["Set-Cookie: a=SECRET", "Content-Security-Policy: img-src a"]`,
     `res.writeHead(200, {"Content-Type": type, "Content-Security-Policy": "img-src a"});`,
+    `{"Content-Security-Policy", "img-src a"},`,
+    `{"Vary" => "a", "Content-Security-Policy" => "img-src a"}`,
+    "\{\n\"Content-Security-Policy\" = \"img-src a\"\n}",
     `"Content-Type": type, "Content-Security-Policy": "img-src a" });`,
     "headers: \{\n\"Content-Type\": type,\n\"Content-Security-Policy\":\n\"img-src a\",\n}",
     `add_header Report-To '{"group":"a"}'; add_header Content-Security-Policy "img-src a";`,
@@ -144,4 +147,8 @@ test "a variable in JSON is no policy, and nor is JSON that's another header's v
     == paste.Paste { skipped: [`${CSP}`], has_variable: true }
   value = `{"content-security-policy": ["img-src a"]}`
   expect found("HTTP/2 200\nx-debug{each(": ", "\n", "\t")}{value}") == []
+}
+
+test "a template's braces don't end a wrapped policy" {
+  expect found("img-src\n\{\{ \"a\" }}; font-src b") == [`img-src {{ "a" }}; font-src b`]
 }
