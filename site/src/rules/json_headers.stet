@@ -10,19 +10,22 @@ const punctuation = ascii_set("\{}[], \t")
 const quotes = ascii_set("\"'")
 const joiners = ascii_set(":=> \t")
 
-// A bracket by itself only begins JSON if a string comes next, since a config has brackets too.
+// What follows a bracket may be on a later line, so this goes from the last line to the first.
 pub fn mark_beginnings(edit lines: [Line]) {
-  var is_string_next = false
-  for at in reverse 0..lines.size {
-    text = lines[at].text
-    inner = text.trim_start_chars(punctuation)
-    if not inner.is_empty() and not lines[at].is_comment() {
+  var is_string_next = false, is_code_next = false
+  for edit line in reverse lines {
+    inner = line.text.trim_start_chars(punctuation)
+    if not inner.is_empty() and not line.is_comment() {
       is_string_next = inner.starts_with("\"")
+      is_code_next = leading_string(inner) is some((_, rest)) and rest.get(0) is some('=' | ',')
     }
 
-    has_opener = text[..text.size - inner.size].bytes.any(c => openers.has(c))
-    begins = if has_opener { is_string_next } else { begins_with_member(text) }
-    lines[at].begins_json = begins and not lines[at].is_aside
+    // A config, a script and a template have braces too.
+    brackets = line.text[..line.text.size - inner.size]
+    opens_list = brackets.has('[') and is_string_next
+    opens_object = brackets.count("\{") == 1 and is_string_next and not is_code_next
+    begins = opens_list or opens_object or begins_with_member(line.text)
+    line.begins_json = begins and not line.is_aside
   }
 }
 
@@ -33,9 +36,15 @@ fn begins_with_member(line: Str) -> Bool {
   not is_like_config or is_named_within(line) or Reader(line).pieces() is not none
 }
 
+// The string that a text begins with, and what follows it.
+fn leading_string(text: Str) -> (Str, Str)? {
+  (string, rest) = (try text.strip_prefix("\"")).cut('"')
+  (string, (try rest).trim_start())
+}
+
 fn member_name(line: Str) -> Text? {
-  (name, some(rest)) = (try line.strip_prefix("\"")).cut('"') else return none
-  if rest.trim_start().starts_with(":") { name.lower_ascii() } else { none }
+  (name, rest) = try leading_string(line)
+  if rest.starts_with(":") { name.lower_ascii() } else { none }
 }
 
 // The text on each side of the header's name, if that's in quotes of its own.
