@@ -34,9 +34,9 @@ fn breaks_off(line: Str) -> Bool {
 }
 
 pub fn read_header_command(line: Str) -> HeaderCommand? {
+  if not line.cut_in(word_ends).0.equals_no_case_ascii("header") { return none }
   words = line.words_n(5).map(word => word.lower_ascii())
-  ["header", verb, name, ..] =
-    words.filter(word => word is not "always" | "onsuccess") else return none
+  [_, verb, name, ..] = words.filter(word => word is not "always" | "onsuccess") else return none
   HeaderCommand {
     delivery: try headers.delivery_by(name.trim_chars(name_wrappers)),
     overrides: verb is "set" | "edit" | "edit*" | "unset",

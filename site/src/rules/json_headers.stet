@@ -49,6 +49,7 @@ fn member_name(line: Str) -> Text? {
 
 // The text on each side of the header's name, if that's in quotes of its own.
 fn round_header_name(line: Str) -> (Text, Text)? {
+  if line.bytes.find_in(quotes) is none { return none }
   lower = line.lower_ascii()
   (before, some(rest)) = lower.cut_text(headers.policy_header) else return none
   after = rest.trim_prefix("-report-only")
