@@ -215,6 +215,17 @@ test "'trusted-types-eval' counts once an enforced policy requires Trusted Types
   }
 }
 
+test "only the row where eval goes by trust adds that Chromium may run any string" {
+  written = "script-src 'strict-dynamic' 'trusted-types-eval'"
+  tab = open_with("{written}; require-trusted-types-for 'script'")
+  expect in_row(tab, "eval", ".reach") == ["By trusted code"]
+  expect in_row(tab, "eval", ".caveat")
+    == ["Once 'trusted-types-eval' counts, Chromium may run any string, and not only trusted code."]
+  expect in_row(tab, "worker", ".reach") == ["By trusted code"] and tab.count(css(".caveat")) == 1
+  tab.type("Policy", written)
+  expect tab.count(css(".caveat")) == 0
+}
+
 fn warnings_on_every_tab(tab: BrowserTab) -> List<Text> {
   first = tab.texts(css("main > .alert"))
   for panel in ["Test an address", "By directive", "By resource"] {

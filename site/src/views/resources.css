@@ -2,7 +2,7 @@
 strong { font-weight: 600 }
 .example { display: block; color: var(--muted-foreground); font-size: 0.75rem; font-weight: 400 }
 .remark { margin: 0.1rem 0; color: var(--muted-foreground); font-size: 0.8125rem }
-.remark.missing { margin-top: 0.5rem }
+.remark.missing, .remark.caveat { margin-top: 0.5rem }
 
 .treatment { display: grid; grid-template-columns: minmax(0, 1fr); gap: 0.35rem 0.75rem }
 .treatment + .treatment { margin-top: 0.75rem }

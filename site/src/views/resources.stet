@@ -76,6 +76,9 @@ view Cell(row: Row, field: Str, on.test) {
         if row.lacks_trusted_types {
           <p class="remark missing"><Prose text={wording.trusted_types_missing}/></p>
         }
+        if row.kind == :eval and row.reach == :trusted {
+          <p class="remark caveat"><Prose text={wording.trusted_eval_caveat}/></p>
+        }
       }
     }
   </div>
