@@ -1,3 +1,4 @@
+import json
 import ./address { Address }
 import ./kinds { Kind }
 import ./paste
@@ -102,4 +103,13 @@ pub table Scheme | usual_port: Int {
   https          | 443
   ws             | 80
   wss            | 443
+}
+
+// The ticket's R(D, B).
+pub fn report(directive: Str, blocked: Str) -> Text {
+  json.fill(
+    `{"csp-report":{"document-uri":"https://shop.example/cart","effective-directive":?,"blocked-uri":?}}`,
+    Text(directive),
+    Text(blocked),
+  )
 }

@@ -75,7 +75,8 @@ pub fn sandbox(kind: Kind) -> Text {
 
 pub const trusted_types_missing = "`'trusted-types-eval'` counts only if an enforced policy has `require-trusted-types-for 'script'`, and none does."
 
-pub const trusted_eval_caveat = "Once `'trusted-types-eval'` counts, Chromium may run any string, and not only trusted code."
+pub const trusted_eval_caveat =
+  "Once `'trusted-types-eval'` counts, Chromium may run any string, and not only trusted code."
 
 // A slip comes first, since it's what its author would most want to know.
 pub fn finding(found: Finding) -> Text {
