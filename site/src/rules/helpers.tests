@@ -113,3 +113,12 @@ pub fn report(directive: Str, blocked: Str) -> Text {
     Text(blocked),
   )
 }
+
+pub const some_hash = "'sha256-bhHHL3z2vDgxUt0W3dWQOrprscmda2Y5pLsLg4GF+pI='"
+
+pub const attribute_note = "Note that hashes do not apply to event handlers, style attributes and javascript: navigations unless the 'unsafe-hashes' keyword is present."
+
+// Chromium's message for inline code, where `action` is such as "Executing inline script".
+pub fn inline_message(action: Str, hash: Str = some_hash, note: Str = "") -> Text {
+  "{action} violates the following Content Security Policy directive 'default-src 'self''. Either the 'unsafe-inline' keyword, a hash ({hash}), or a nonce ('nonce-...') is required to enable inline execution. {note} The action has been blocked."
+}

@@ -1,6 +1,7 @@
 // Finds the violations in whatever was pasted, and counts those that are alike.
 import json { Node }
 import ./address { Address }
+import ./messages
 import ./reports
 import ./violation { Skip, Violation }
 
@@ -85,7 +86,16 @@ fn Tally.add_node(edit self, node: Node) {
 }
 
 fn Tally.add_line(edit self, line: Str) {
-  @skipped.push(Skipped { text: line, reason: :unreadable })
+  // A report that's cut short may quote a message, in its sample or its address.
+  if line.starts_with("\{\"") {
+    return @skipped.push(Skipped { text: line, reason: :unreadable })
+  }
+
+  found = messages.read_message(line, @site) catch reason {
+    return @skipped.push(Skipped { text: line, reason })
+  }
+
+  @count(found)
 }
 
 fn Tally.count(edit self, violation: Violation) {
