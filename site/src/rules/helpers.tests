@@ -2,8 +2,10 @@ import json
 import ./address { Address }
 import ./kinds { Kind }
 import ./paste
+import ./pile
 import ./policy { Policy, read_policy }
 import ./verdict { Request }
+import ./violation { Violation }
 
 pub const shop = Address { scheme: "https", host: "shop.example", path: "/" }
 
@@ -122,3 +124,5 @@ pub const attribute_note = "Note that hashes do not apply to event handlers, sty
 pub fn inline_message(action: Str, hash: Str = some_hash, note: Str = "") -> Text {
   "{action} violates the following Content Security Policy directive 'default-src 'self''. Either the 'unsafe-inline' keyword, a hash ({hash}), or a nonce ('nonce-...') is required to enable inline execution. {note} The action has been blocked."
 }
+
+pub fn violation_in(text: Str) -> Violation { pile.read_pile(text, shop).rows[0].violation }
