@@ -1,9 +1,11 @@
 import json
 import ./address { Address }
 import ./kinds { Kind }
+import ./mend { Mended }
 import ./paste
 import ./pile
 import ./policy { Policy, read_policy }
+import ./triage
 import ./verdict { Request }
 import ./violation { Violation }
 
@@ -126,3 +128,10 @@ pub fn inline_message(action: Str, hash: Str = some_hash, note: Str = "") -> Tex
 }
 
 pub fn violation_in(text: Str) -> Violation { pile.read_pile(text, shop).rows[0].violation }
+
+// What Tick all makes of these policies.
+pub fn mended_by(pasted: Str, violations: [Text]) -> List<Mended> {
+  policies = paste.read_paste(pasted).policies
+  rows = pile.read_pile(violations.join("\n"), shop).rows
+  mend.mend_all(policies, rows.map(row => triage.judge(row.violation, policies, shop)), shop)
+}

@@ -1,6 +1,8 @@
 // Suggests a change to a policy that lets a blocked request through.
+import ./address { Address }
 import ./kinds { Kind }
 import ./names { Name }
+import ./pattern
 import ./policy { Directive, Policy }
 import ./source { Source }
 import ./trial { Hearing }
@@ -34,28 +36,33 @@ fn suggest(governor: Directive, request: Request) -> Remedy? {
   claim if result is some(remedy) { verdict.judge(remedy.directive, request).allows }
 
   added = try entry_for(request)
-  is_borrowed = is_fallback(governor.name, request.kind)
-  name = if is_borrowed { own_directive(request.kind) } else { governor.name }
+  var directive = starting_point(governor, request.kind, request.site)
+  directive.entries.push(policy.read_entry(added))
+  if not verdict.judge(directive, request).allows { return none }
+  is_borrowed = directive.name != governor.name
+  Remedy { added, directive, copied_from: if is_borrowed { governor.name } else { none } }
+}
+
+// The directive that an entry for `kind` is added to. A fallback is copied and not widened.
+pub fn starting_point(governor: Directive, kind: Kind, site: Address) -> Directive {
+  is_borrowed = is_fallback(governor.name, kind)
+  name = if is_borrowed { own_directive(kind) } else { governor.name }
 
   // A new directive replaces the fallback, so it has to repeat what that allowed. A new script-src
   // or style-src takes over inline code too, and so needs the keywords as well.
-  keeps_all = not is_borrowed or request.kind is :script | :style
+  keeps_all = not is_borrowed or kind is :script | :style
   var entries = governor.entries.filter(entry => if keeps_all {
     entry.source != :nothing
   } else {
-    verdict.pattern_for(entry, request) is not none
+    pattern.pattern_of(entry.source, site) is not none
   })
 
   // 'strict-dynamic' keeps 'unsafe-inline' off in default-src, but wouldn't in style-src.
-  if request.kind == :style and verdict.is_strict_dynamic(governor, :inline_style) {
+  if kind == :style and verdict.is_strict_dynamic(governor, :inline_style) {
     entries.retain(entry => entry.source is not :keyword(:strict_dynamic | :unsafe_inline))
   }
 
-  entries.push(policy.read_entry(added))
-
-  directive = Directive { name, spelling: name.text(), entries }
-  if not verdict.judge(directive, request).allows { return none }
-  Remedy { added, directive, copied_from: if is_borrowed { governor.name } else { none } }
+  Directive { name, spelling: name.text(), entries }
 }
 
 // Returns none for a kind that isn't code.

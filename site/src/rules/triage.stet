@@ -1,7 +1,7 @@
 // Judges a violation by the pasted policies, and finds what each of them would need to allow it.
 import ./address { Address }
 import ./kinds { Kind }
-import ./policy { Entry, Policy }
+import ./policy { Policy }
 import ./remedy
 import ./review { Reading }
 import ./source { Source }
@@ -22,7 +22,7 @@ pub type Obstacle =
   | no_hash
 
 // An entry for the directive that `kind` would get. Inline code goes with scripts or stylesheets.
-pub data Addition { kind: Kind, entry: Entry } where kind.has_address
+pub data Addition { kind: Kind, entry: Text } where kind.has_address
 
 // Each number is a policy's position.
 pub data Judgment {
@@ -38,7 +38,7 @@ pub fn judge(violation: Violation, policies: [Policy], site: Address) -> Judgmen
   if violation.target is some(target) {
     judge_address(Request { kind: violation.kind, site, target }, policies)
   } else {
-    judge_code(violation.kind, violation.hash.map(policy.read_entry), policies)
+    judge_code(violation.kind, violation.hash, policies)
   }
 }
 
@@ -63,9 +63,7 @@ fn judge_address(request: Request, policies: [Policy]) -> Judgment {
     judgment.add_refusal(index, hearing.is_report_only)
     if remedy.for_hearing(hearing, held.transport) is some(found) {
       for text in found.added.split(' ') {
-        judgment.additions.push(
-          (index, Addition { kind: request.kind, entry: policy.read_entry(text) })
-        )
+        judgment.additions.push((index, Addition { kind: request.kind, entry: text }))
       }
     } else {
       judgment.obstacles.push((index, lack_of_remedy(hearing, held.transport)))
@@ -85,10 +83,10 @@ fn lack_of_remedy(hearing: Hearing, transport: Transport) -> Obstacle {
   }
 }
 
-fn judge_code(kind: Kind, hash: Entry?, policies: [Policy]) -> Judgment {
+fn judge_code(kind: Kind, hash: Text?, policies: [Policy]) -> Judgment {
   var judgment = Judgment {}
   for index, policy in policies {
-    if allows_code(policy, kind, hash?.source) { continue }
+    if allows_code(policy, kind, hash.map(source.read_source)) { continue }
     judgment.add_refusal(index, policy.delivery.is_report_only)
     if verdict.is_sandboxed(policy, kind) {
       judgment.obstacles.push((index, :sandboxed))

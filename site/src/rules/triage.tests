@@ -8,7 +8,7 @@ fn judged(policies: Str, text: Str) -> Judgment {
 }
 
 fn added(judgment: Judgment) -> List<Text> {
-  judgment.additions.map(((index, it)) => "{index} {it.kind.name} {it.entry.text}")
+  judgment.additions.map(((index, it)) => "{index} {it.kind.name} {it.entry}")
 }
 
 test "a row names the policies that block it and those that report it, and mends both" {

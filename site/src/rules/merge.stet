@@ -1,0 +1,41 @@
+// Merges the entries that are to be added to one directive.
+import ./address { Address }
+import ./pattern { Pattern }
+import ./policy { Entry }
+import ./source { HostRule, Source }
+
+// Sorts them as plain text, and leaves out any that another covers. Of the entries that a
+// suggestion can have, one that covers another always sorts before it.
+pub fn merged(texts: [Text], site: Address) -> List<Entry> {
+  var kept = List<Entry>(), seen = Set<Source>()
+
+  // Thousands of entries are too many to compare in pairs, so those kept are filed by their place.
+  var by_place = Map<(HostRule, Text), List<Size>>()
+  for text in Set.of(texts).keys().sorted() {
+    entry = policy.read_entry(text)
+    if not seen.add(entry.source) { continue }
+    if pattern.pattern_of(entry.source, site) is some(narrow) {
+      rivals = paths_round(narrow.path).flat_map(path => by_place.get((narrow.host, path)) else [])
+      if rivals.any(at => covers(kept[at], narrow, site)) { continue }
+      by_place.get_or_insert((narrow.host, narrow.path), []).push(kept.size)
+    }
+
+    kept.push(entry)
+  }
+
+  kept
+}
+
+fn covers(entry: Entry, narrow: Pattern, site: Address) -> Bool {
+  pattern.pattern_of(entry.source, site) is some(wide) and wide.covers(narrow)
+}
+
+// The paths that an entry could have if it's to cover this one.
+fn paths_round(path: Str) -> List<Text> {
+  var paths: List<Text> = [path]
+  for at, byte in path.bytes {
+    if byte == '/' { paths.push(path[..at + 1]) }
+  }
+
+  paths + [""]
+}
