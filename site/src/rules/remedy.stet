@@ -3,8 +3,7 @@ import ./address { Address }
 import ./kinds { Kind }
 import ./names { Name }
 import ./pattern
-import ./policy { Directive, Policy }
-import ./source { Source }
+import ./policy { Directive, Entry, Policy }
 import ./trial { Hearing }
 import ./upgrade { Transport }
 import ./verdict { Request }
@@ -83,19 +82,16 @@ pub fn effect_of(remedy: Remedy, before: Policy, request: Request) -> Effect? {
     verdict.ruling(after, other).allows and not verdict.ruling(before, other).allows
   })
 
-  Effect { breadth: breadth_of(source.read_source(remedy.added), request), opened }
+  Effect { breadth: breadth_of(policy.read_entry(remedy.added)), opened }
 }
 
-fn breadth_of(added: Source, request: Request) -> Breadth {
-  match added {
+// This is for an entry that was made from an address.
+pub fn breadth_of(added: Entry) -> Breadth {
+  match added.source {
     :own_origin => :site
-    :location(place) if place.path is "" | "/" => :host(request.target.origin())
-    :location(place) => if place.path.ends_with("/") {
-      :folder(request.target.text())
-    } else {
-      :file
-    }
-    else => :scheme(request.target.scheme)
+    :location(place) if place.path is "" | "/" => :host(added.text.trim_suffix("/"))
+    :location(place) => if place.path.ends_with("/") { :folder(added.text) } else { :file }
+    else => :scheme(added.text.trim_suffix(":"))
   }
 }
 

@@ -1,0 +1,63 @@
+// What a mended policy allows beyond the rows that were ticked.
+import ./kinds { Kind }
+import ./mend { Change, Mended }
+import ./policy { Policy }
+import ./remedy { Effect }
+import ./review { Reading }
+import ./source { Source }
+import ./verdict
+
+// `opened` has the kinds that these entries allow too, besides the one that they were added for.
+pub type Note =
+  | wide(kind: Kind, effect: Effect)
+  | files(entries: List<Text>, opened: List<Kind>)
+  | hashes(count: Int, opened: List<Kind>)
+  | speculation_rules
+
+pub fn notes_on(mended: Mended) -> List<Note> {
+  mended.changes.flat_map(change => notes_on_change(change, mended.policy))
+}
+
+fn notes_on_change(change: Change, mended: Policy) -> List<Note> {
+  var notes = List<Note>()
+  if change.kind is :script | :worker {
+    // Every address counts for the same kinds that a star would.
+    opened = kinds_served(:star, change, mended).filter(kind => kind != change.kind)
+    var files = List<Text>()
+    for entry in change.added {
+      if entry.source is :hash(_) { continue }
+      match remedy.breadth_of(entry) {
+        :file => files.push(entry.text)
+        breadth => notes.push(:wide(change.kind, Effect { breadth, opened }))
+      }
+    }
+
+    if not files.is_empty() and not opened.is_empty() { notes.push(:files(files, opened)) }
+  }
+
+  hashes = change.added.filter(entry => entry.source is :hash(_))
+  if hashes.first() is some(hash) {
+    opened = kinds_served(hash.source, change, mended)
+      .filter(kind => kind is not :inline_script | :inline_style)
+    if not opened.is_empty() { notes.push(:hashes(hashes.size, opened)) }
+  }
+
+  // Chromium doesn't read this keyword from default-src, so the copy turns it on.
+  if change.kind == :script
+      and change.copied_from is not none
+      and change.kept.has(:keyword(:inline_speculation_rules)) {
+    notes.push(:speculation_rules)
+  }
+
+  notes
+}
+
+// The kinds that an added entry lets through. Another change may have taken one over.
+fn kinds_served(entry: Source, change: Change, mended: Policy) -> List<Kind> {
+  Kind.all.filter(kind => {
+    index = kinds.governor(mended, kind) else return false
+    mended.directives[index].name == change.kept.name
+      and not verdict.is_sandboxed(mended, kind)
+      and Reading(mended.directives[index], kind).is_allowed_by(entry)
+  })
+}

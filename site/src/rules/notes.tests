@@ -1,0 +1,49 @@
+import ./helpers { inline_message, mended_by, report }
+
+fn notes_for(pasted: Str, violations: [Text]) -> List<Note> {
+  notes_on(mended_by(pasted, violations)[0])
+}
+
+fn script(address: Str) -> Text { report("script-src-elem", address) }
+
+test "a script opens workers unless they get a directive of their own" {
+  file = script("https://cdn.example/js/a.js")
+  expect notes_for("default-src 'self'", [
+    file,
+    report("worker-src", "blob"),
+    report("img-src", "data"),
+  ]) == [Note.wide(:worker, Effect { breadth: :scheme("blob"), opened: [] })]
+  expect notes_for("default-src 'self'", [file, script("https://cdn.example/b.js")])
+    == [Note.files(["https://cdn.example/b.js", "https://cdn.example/js/a.js"], [:worker])]
+  for pasted in ["script-src-elem 'self'", "default-src 'self'; child-src 'none'"] {
+    expect notes_for(pasted, [file]) == []
+  }
+}
+
+test "a wide entry has a note, and one that's left out has none" {
+  addresses = [
+    "https://a.example/js/a/", "https://a.example/js/", "https://b.example",
+    "https://shop.example/a.js",
+  ]
+  breadths: List<remedy.Breadth> = [
+    :site, :folder("https://a.example/js/"), :host("https://b.example"),
+  ]
+  expect notes_for("script-src 'none'", addresses.map(script))
+    == breadths.map(breadth => Note.wide(:script, Effect { breadth, opened: [:worker] }))
+}
+
+test "a hash names the other kinds that it counts for" {
+  (code, style) =
+    (inline_message("Executing inline script"), inline_message("Applying inline style"))
+  expect notes_for("default-src 'self'", [code, style]) == [Note.hashes(1, [:script])]
+  expect notes_for("default-src 'unsafe-hashes'", [code, style])
+    == [Note.hashes(1, [:script, :event_handler]), Note.hashes(1, [:style_attribute])]
+  expect notes_for("default-src 'unsafe-hashes'; style-src-attr 'none'", [style]) == []
+}
+
+test "a copy of default-src says if it turns speculation rules on" {
+  rest = "'inline-speculation-rules'; worker-src 'none'"
+  expect notes_for("default-src {rest}", [script("https://a.example/a")])
+    == [Note.speculation_rules]
+  expect notes_for("script-src {rest}", [script("https://a.example/a")]) == []
+}
