@@ -5,6 +5,7 @@ import ./merge
 import ./names { Name }
 import ./policy { Directive, Entry, Policy }
 import ./remedy
+import ./tidy
 import ./triage { Addition, Judgment }
 
 // The directive that `kind` gets: what's `kept` of its governor, and then what's `added`.
@@ -62,3 +63,35 @@ fn with_directives(pasted: Policy, changed: [Directive]) -> Policy {
 
   Policy { ..pasted, directives: new + rest }
 }
+
+// The name of a new directive is marked, and so are the added entries. What it repeats isn't.
+pub type Mark = plain | new_name | added
+pub data Piece { text: Text, mark: Mark = :plain }
+
+// The policy in its header or its tag, in pieces.
+pub fn Mended.marked(self) -> List<Piece> {
+  var pieces = List<Piece>()
+  for index, directive in @policy.directives {
+    if index > 0 { pieces.push(Piece { text: "; " }) }
+    if @changes.first_where(each => @policy.find(each.kept.name) == index) is some(change) {
+      pieces.append(change.marked())
+    } else {
+      pieces.push(Piece { text: directive.text() })
+    }
+  }
+
+  for edit piece in pieces { piece.text = tidy.escaped(piece.text, @policy.delivery) }
+
+  (before, after) = tidy.wrapping(@policy.text(), @policy.delivery)
+  [Piece { text: before }] + pieces + [Piece { text: after }]
+}
+
+fn Change.marked(self) -> List<Piece> {
+  [
+    Piece { text: @kept.spelling, mark: if @copied_from is none { :plain } else { :new_name } },
+    Piece { text: " " + @kept.entries.map(entry => "{entry.text} ").join("") },
+    Piece { text: @added.map(entry => entry.text).join(" "), mark: :added },
+  ]
+}
+
+pub fn Mended.text_to_copy(self) -> Text { tidy.delivered(@policy.text(), @policy.delivery) }

@@ -1,4 +1,12 @@
+import random
 import ./helpers { inline_message, mended_by, report, shop, some_hash }
+import ./notes { Note }
+import ./overview
+import ./paste
+import ./pile
+import ./source
+import ./verdict { Request }
+import ./violation { Violation }
 
 fn texts(pasted: Str, violations: [Text]) -> List<Text> {
   mended_by(pasted, violations)
@@ -77,4 +85,182 @@ test "a folder leaves out its files, in either order" {
     expect texts("script-src 'self'; worker-src 'none'", violations)
       == ["script-src 'self' https://cdn.example/js/; worker-src 'none'"]
   }
+}
+
+test "the additions are marked in the policy's own header or tag" {
+  tag = `<meta http-equiv="Content-Security-Policy" content="default-src a/&amp;; font-src b">`
+  violations = [
+    script("https://c.example/a&b"), report("font-src", "data"), report("font-src", "blob"),
+  ]
+  pieces = mended_by(tag, violations)[0].marked()
+  expect pieces.map(it => if it.mark == :plain { it.text } else { "[{it.text}]" }).join("")
+    == `<meta http-equiv="Content-Security-Policy" content="[script-src] a/&amp; [https://c.example/a&amp;b]; default-src a/&amp;; font-src b [blob: data:]">`
+}
+
+// The rest tries the rules that must always hold, on the text that's copied.
+
+const some_directives: List<Text> = [
+  "script-src-elem", "style-src-elem", "img-src", "frame-src", "worker-src", "media-src",
+  "connect-src",
+]
+
+const some_addresses: List<Text> = [
+  "https://c.example/js/a.js",
+  "https://c.example/js/",
+  "https://c.example",
+  "https://shop.example/a",
+  "http://c.example:8080/a",
+  "http://c.example/a",
+  "wss://shop.example/",
+  "ws://c.example/",
+  "data",
+  "blob",
+  "https://a.example/b",
+  "https://d.example/a;img-src *",
+  "https://d.example/,default-src *",
+  "https://d.example/\"><meta>&amp;",
+  "https://d;e.example/",
+  "https://d.example/%2A/$a/\\",
+  "inline",
+  "eval",
+]
+
+const some_hashes: List<Text> = ["'sha256-abc'", "'sha256-abd='", "'sha256-abd'", "'unsafe-inline'"]
+
+type Sent = load(u8, u8) | inline_script(u8) | inline_style(u8)
+type FewSent = List<Sent> where it.size <= 8
+
+table Ending | text: Str {
+  plain      | ""
+  default    | "; default-src 'self'"
+  strict     | "; default-src 'unsafe-inline' 'strict-dynamic' 'unsafe-hashes'"
+  lax        | "; default-src 'unsafe-inline' 'unsafe-eval' http://c.example:8080"
+  upgrading  | "; default-src 'none'; upgrade-insecure-requests"
+  sandboxed  | "; default-src 'self'; sandbox"
+}
+
+data Written {
+  picks: List<(u8, List<u8>)>,
+  ending: Ending,
+  is_report_only: Bool,
+  is_meta_tag: Bool,
+}
+
+type FewWritten = List<Written> where 1 <= it.size <= 3
+
+fn paste_of(written: [Written]) -> Text {
+  written
+    .map(
+      it => tidy.delivered(helpers.policy_from(it.picks).text() + it.ending.text, policy.Delivery {
+        is_report_only: it.is_report_only,
+        is_meta_tag: it.is_meta_tag,
+      })
+    )
+    .join("\n")
+}
+
+fn line_for(sent: Sent) -> Text {
+  match sent {
+    :load(directive, address) => report(
+      some_directives[directive % some_directives.size],
+      some_addresses[address % some_addresses.size],
+    )
+    :inline_script(hash) =>
+      inline_message("Executing inline script", hash: some_hashes[hash % some_hashes.size])
+    :inline_style(hash) =>
+      inline_message("Applying inline style", hash: some_hashes[hash % some_hashes.size])
+  }
+}
+
+fn as_copied(mended: Mended) -> Policy {
+  expect mended.marked().map(piece => piece.text).join("") == mended.text_to_copy()
+  [copied] = paste.read_paste(mended.text_to_copy()).policies else panic("it's one policy")
+  copied
+}
+
+fn ticked_rows(pasted: Str, lines: [Text]) -> List<Violation> {
+  policies = paste.read_paste(pasted).policies
+  rows = pile.read_pile(lines.join("\n"), shop).rows.map(row => row.violation)
+  rows.filter(row => triage.judge(row, policies, shop).can_tick())
+}
+
+test "the mended policies allow every ticked row, and need no more mending" (
+  written: FewWritten,
+  sent: FewSent,
+) {
+  (pasted, lines) = (paste_of(written), sent.map(line_for))
+  copied = mended_by(pasted, lines).map(as_copied)
+  for row in ticked_rows(pasted, lines) { expect triage.judge(row, copied, shop) == Judgment {} }
+}
+
+fn probes() -> List<Request> {
+  targets = some_addresses.filter_map(it => violation.web_address(it, shop))
+    + ["data:", "blob:", "stranger.test", "c.example/js/b.js", "c.example/b", "d.example/a"].map(
+      it => address.read_resource(it, shop)
+    )
+  plain = [Kind.script, :style, :image, :frame, :worker, :media, :connection, :font].flat_map(
+    kind => targets.map(target => Request { kind, site: shop, target })
+  )
+  by_hash = Request { ..helpers.request(:script, "stranger.test"), hashes: ["sha256-abd"] }
+  plain + helpers.sample_requests() + [by_hash]
+}
+
+fn opened_by(note: Note) -> List<Kind> {
+  match note {
+    :wide(_, effect) => effect.opened
+    :files(_, opened) | :hashes(_, opened) => opened
+    :speculation_rules => []
+  }
+}
+
+test "a mended policy allows all that it did, and nothing new but what's marked and named" (
+  written: Written,
+  sent: FewSent,
+) {
+  set_time_limit(120s)
+  (pasted, lines) = (paste_of([written]), sent.map(line_for))
+  before = paste.read_paste(pasted).policies.first() else return
+  mended = mended_by(pasted, lines)[0]
+  after = as_copied(mended)
+  marked = mended.marked()
+    .filter(it => it.mark == :added)
+    .flat_map(it => it.text.words().list().map(policy.read_entry))
+  named =
+    ticked_rows(pasted, lines).map(row => row.kind) + notes.notes_on(mended).flat_map(opened_by)
+  expect marked.all(
+    entry => entry.source is :own_origin | :scheme("data" | "blob") | :location(_) | :hash(_)
+  )
+
+  for request in probes() {
+    (was, now) = (verdict.ruling(before, request).allows, verdict.ruling(after, request).allows)
+    if was == now { continue }
+    expect now and named.has(request.kind)
+    expect marked.any(
+      entry => verdict.admits(entry, request)
+        or (entry.source is :hash(hash) and request.hashes == [hash])
+    )
+  }
+
+  for kind in Kind.all.filter(it => not it.has_address) {
+    for hash in ["sha256-abc", "sha256-abd", "sha256-xyz"].map(it => source.Source.hash(it)) {
+      (was, now) = (triage.allows_code(before, kind, hash), triage.allows_code(after, kind, hash))
+      if was != now {
+        expect now and named.has(kind) and marked.any(entry => entry.source == hash)
+      }
+    }
+
+    (was, now) = (overview.reach(before, kind, shop, true), overview.reach(after, kind, shop, true))
+    expect now == was or (now == :marked and was is :trusted | :blocked and named.has(kind))
+  }
+}
+
+test "the order of the violations changes nothing, and nor do repeats" (
+  written: FewWritten,
+  sent: FewSent,
+  seed: u8,
+) {
+  (pasted, lines) = (paste_of(written), sent.map(line_for))
+  var shuffled = lines + lines[..lines.size / 2], rng = random.new(seed)
+  rng.shuffle(edit shuffled)
+  expect mended_by(pasted, shuffled) == mended_by(pasted, lines)
 }

@@ -42,18 +42,23 @@ fn can_go(finding: Finding) -> Bool {
 
 // Wraps a policy's text in the header or the tag that delivers it.
 pub fn delivered(text: Str, delivery: Delivery) -> Text {
-  name = "Content-Security-Policy{if delivery.is_report_only { "-Report-Only" } else { "" }}"
-  if not delivery.is_meta_tag { return "{name}: {fenced(text)}" }
-  content = text.replace("&", "&amp;").replace("\"", "&quot;")
-  "<meta http-equiv=\"{name}\" content=\"{content}\">"
+  (before, after) = wrapping(text, delivery)
+  before + escaped(text, delivery) + after
 }
 
-// A spare semicolon changes no policy. It stops a stray quote, variable or backslash from being
-// taken for a config's, when the header is pasted back.
-fn fenced(text: Str) -> Text {
+// What goes before a policy's text, and what goes after it.
+pub fn wrapping(text: Str, delivery: Delivery) -> (Text, Text) {
+  name = "Content-Security-Policy{if delivery.is_report_only { "-Report-Only" } else { "" }}"
+  if delivery.is_meta_tag { return ("<meta http-equiv=\"{name}\" content=\"", "\">") }
+
+  // A spare semicolon changes no policy. It stops a stray quote, variable or backslash from being
+  // taken for a config's, when the header is pasted back.
   start = if text.get(0) is some('a'..='z' | 'A'..='Z') { "" } else { "; " }
-  end = if text.ends_with("\\") { ";" } else { "" }
-  "{start}{text}{end}"
+  ("{name}: {start}", if text.ends_with("\\") { ";" } else { "" })
+}
+
+pub fn escaped(text: Str, delivery: Delivery) -> Text {
+  if delivery.is_meta_tag { text.replace("&", "&amp;").replace("\"", "&quot;") } else { text }
 }
 
 // The copy has a tidy form of each directive that isn't repeated, and nothing else.
