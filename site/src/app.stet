@@ -4,7 +4,6 @@ import widgets/dialog
 import widgets/tabs
 import widgets/toasts
 import ./reader
-import ./rules/kinds { Kind }
 import ./rules/link
 import ./session
 import ./tester { Question }
@@ -14,6 +13,7 @@ import ./views/inputs { Inputs }
 import ./views/parts { Prose }
 import ./views/question { QuestionForm }
 import ./views/resources { Resources }
+import ./views/violations { Violations }
 
 // No link that needs a check is copied until that very text has been shown and agreed to.
 claim before session.write_link(shared) {
@@ -27,6 +27,7 @@ table Panel  | label: Str {
   resources  | "By resource"
   tester     | "Test an address"
   directives | "By directive"
+  violations | "Violations"
 }
 
 const variable_advice =
@@ -38,8 +39,8 @@ const nonce_warning = "A nonce looks like a placeholder, so the server may send 
 
 var panel = Panel.resources
 
-fn open_tester(kind: Kind) {
-  tester.set_question(Question { ..tester.question, kind })
+fn open_tester(question: Question) {
+  tester.set_question(question)
   @panel = :tester
   Window.focus("resource")
 }
@@ -78,8 +79,9 @@ view Panels() {
   </tabs.Tabs>
   <tabs.Panel id="panels" class="stack panel">
     match @panel {
-      :resources => <Resources on.test={open_tester(value)}/>
+      :resources => <Resources on.test={open_tester(Question { ..tester.question, kind: value })}/>
       :directives => <Directives/>
+      :violations => <Violations on.test={open_tester(value)}/>
       :tester => {
         <QuestionForm/>
         <Answer/>

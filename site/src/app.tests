@@ -228,7 +228,7 @@ test "only the row where eval goes by trust adds that Chromium may run any strin
 
 fn warnings_on_every_tab(tab: BrowserTab) -> List<Text> {
   first = tab.texts(css("main > .alert"))
-  for panel in ["Test an address", "By directive", "By resource"] {
+  for panel in ["Test an address", "By directive", "Violations", "By resource"] {
     tab.click(panel)
     expect tab.texts(css("main > .alert")) == first
   }

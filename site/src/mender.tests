@@ -1,0 +1,148 @@
+import test_tabs { BrowserTab, css }
+import ./helpers { open_with }
+import ./rules/helpers as samples { attribute_note, inline_message, report }
+
+with test_tabs
+
+const box = "Reports and console messages"
+
+fn open_violations(policy: Str, lines: [Text]) -> BrowserTab {
+  tab = open_with(policy)
+  tab.click("Violations")
+  tab.paste(box, lines.join("\n"))
+  tab
+}
+
+fn first_case() -> BrowserTab {
+  open_violations("default-src 'self'; report-uri /r", [
+    report("script-src-elem", "https://cdn.example/js/a.js?v=1"),
+    report("img-src", "https://img.example/1.png?t=SECRET"),
+    report("img-src", "https://img.example/1.png"),
+    report("img-src", "data"),
+    report("img-src", "https://img.example/2.png"),
+    report("worker-src", "blob"),
+  ])
+}
+
+fn total(tab: BrowserTab) -> Text { tab.texts(css(".total")).join("") }
+fn image() -> Text { report("img-src", "https://b.example/a.png") }
+const allow_image = "Allow image https://b.example/a.png"
+
+test "the rows are counted and judged, and none starts ticked" {
+  set_time_limit(120s)
+  tab = first_case()
+  expect tab.texts(css(".resource")) == [
+    "Images https://img.example/1.png", "Scripts https://cdn.example/js/a.js", "Images data:",
+    "Images https://img.example/2.png", "Workers blob:",
+  ]
+  expect tab.texts(css(".count")) == ["2", "1", "1", "1", "1"]
+  expect tab.texts(css(".outcome")) == List.filled(5, Text("Blocked by policy 1"))
+  expect total(tab) == "6 violations in 5 rows, 0 ticked"
+    and tab.count(css(".resource :checked")) == 0
+  tab.click("Tick all")
+  expect total(tab) == "6 violations in 5 rows, 5 ticked"
+    and tab.count(css(".resource :checked")) == 5
+  tab.click("Untick all")
+  expect tab.count(css(".resource :checked")) == 0
+}
+
+fn second_case() -> BrowserTab {
+  open_violations("Content-Security-Policy-Report-Only: default-src 'self'", [
+    `cart:12 Loading the stylesheet 'https://fonts.example/css?family=A' violates the following Content Security Policy directive: "default-src 'self'". Note that 'style-src-elem' was not explicitly set, so 'default-src' is used as a fallback. The action has been blocked.`,
+    `[Report Only] Refused to connect to 'wss://live.example/s' because it violates the following Content Security Policy directive: "connect-src 'none'".`,
+    "GET https://shop.example/favicon.ico 404 (Not Found)",
+    `[{"type":"csp-violation","body":{"documentURL":"https://shop.example/","effectiveDirective":"frame-src","blockedURL":"https://video.example"}}]`,
+  ])
+}
+
+test "messages and reports are judged by my policies, and the rest is listed" {
+  set_time_limit(120s)
+  tab = second_case()
+  expect tab.texts(css(".outcome")) == List.filled(3, Text("Only reported, by policy 1"))
+  tab.click("Skipped 1 line of the violations")
+  expect tab.texts(css(".skipped h3, .skipped pre")) == [
+    "Not a whole report or a message about a policy",
+    "GET https://shop.example/favicon.ico 404 (Not Found)",
+  ]
+}
+
+test "a row names each policy that refuses it" {
+  set_time_limit(120s)
+  tab = open_violations(
+    "img-src 'none', img-src *, img-src a, img-src b\n\nContent-Security-Policy-Report-Only: img-src c",
+    [image()],
+  )
+  expect tab.texts(css(".outcome")) == ["Blocked by policies 1, 3 and 4, and reported by policy 5"]
+}
+
+test "a row that can't be ticked says why" {
+  set_time_limit(120s)
+  tab = open_violations("default-src 'self'", [
+    report("script-src", "eval"),
+    report("script-src-elem", "inline"),
+    report("script-src-attr", "inline"),
+    report("style-src-attr", "inline"),
+    report("script-src-elem", "data"),
+    report("script-src-elem", "http://cdn.example/a.js"),
+    report("img-src", "https://shop.example/go"),
+  ])
+  tab.resize(1280, 1400)
+  tab.click("Tick all")
+  expect tab.texts(css(".outcome"))
+    == List.filled(6, Text("Blocked by policy 1")) + ["Already allowed"]
+  expect tab.count(css(".resource :disabled")) == 7 and tab.count(css(".resource :checked")) == 0
+  reasons = tab.texts(css(".why"))
+  for at, part in [
+    "unsafe keyword", "no hash", "unsafe keyword", "unsafe keyword", "data:", "mixed content",
+  ] {
+    expect reasons[at].starts_with("Can't be ticked, because of policy 1.")
+      and reasons[at].contains(part)
+  }
+
+  expect reasons[6..] == ["A redirect or another policy may have caused it."]
+
+  tab.type("Policy", "default-src 'self', script-src 'nonce-abc' 'strict-dynamic'")
+  tab.type(box, report("script-src-elem", "https://cdn.example/a.js"))
+  expect tab.has_text(css(".why"), "because of policy 2. 'strict-dynamic' turns off every address")
+  tab.type(box, inline_message("Applying inline style", note: attribute_note))
+  expect tab.is_disabled("Allow style attribute {samples.some_hash}")
+}
+
+test "a row opens in Test an address, without the last test's circumstances" {
+  set_time_limit(120s)
+  tab = open_violations("img-src b.example/c/", [image(), report("img-src", "data")])
+  tab.click("Test an address")
+  tab.click("Reached by a redirect")
+  for address in ["https://b.example/a.png", "data:"] {
+    tab.click("Violations")
+    tab.click("Test image {address}")
+    expect tab.value("Resource address") == address
+    expect tab.texts(css(".verdict h2")) == ["This image is blocked"]
+  }
+}
+
+test "a tick stays with its row as either box is edited" {
+  set_time_limit(120s)
+  font = report("font-src", "data")
+  tab = open_violations("default-src 'self'", [image(), font])
+  tab.click(allow_image)
+  tab.type(box, "{font}{font}\n{image().trim_suffix("}")}")
+  expect total(tab) == "2 violations in 1 row, 0 ticked"
+  tab.type(box, "{font}{font}\n{image()}")
+  expect tab.is_checked(allow_image) and not tab.is_checked("Allow font data:")
+  tab.type("Policy", "default-src *")
+  expect not tab.is_checked(allow_image) and total(tab) == "3 violations in 2 rows, 0 ticked"
+  tab.type("Policy", "font-src *, img-src 'none'")
+  expect tab.is_checked(allow_image)
+}
+
+test "there are no rows until the site is known, and then only its own" {
+  set_time_limit(120s)
+  tab = open_violations("default-src 'self'", [image()])
+  tab.type("Your site's address", "")
+  expect tab.is_visible("Give your site's address first, since the answers depend on it.")
+  tab.type("Your site's address", "other.example")
+  expect tab.is_visible("There's no violation in that text.")
+  tab.click("Skipped 1 line of the violations")
+  expect tab.texts(css(".skipped h3")) == ["Not from your site's origin"]
+}

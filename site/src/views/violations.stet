@@ -1,0 +1,179 @@
+// The box for violations, and a row to tick for each.
+import fields
+import extra/data_table
+import ../mender
+import ../reader
+import ../rules/pile { Row }
+import ../rules/triage { Judgment, Obstacle }
+import ../rules/violation { Skip, Violation }
+import ../tester { Question }
+import ./parts { Prose }
+import ./wording
+
+pub view Violations(on.test: Question) {
+  <label>
+    "Reports and console messages"
+    <textarea
+      aria-label="Reports and console messages"
+      aria-describedby="violations-hint"
+      class="code"
+      wrap="off"
+      spellcheck="false"
+      autocapitalize="off"
+      value={mender.pasted}
+      on.input={mender.set_pasted(value)}
+    ></textarea>
+    <small id="violations-hint">
+      "Paste JSON reports, or lines from Chromium's console. They stay in this tab, and out of any link."
+    </small>
+  </label>
+  if reader.site_error is not none {
+    <p class="empty">"Give your site's address first, since the answers depend on it."</p>
+  } else {
+    <SkippedLines/>
+    if not mender.rows.is_empty() {
+      <Ticking/>
+      <Rows on.test={on.test(value)}/>
+    } else if not mender.pasted.is_blank() {
+      <p class="empty">"There's no violation in that text."</p>
+    }
+  }
+}
+
+table skip_reason(reason: Skip) -> Str {
+  :unreadable      => "Not a whole report or a message about a policy"
+  :other_site      => "Not from your site's origin"
+  :extension       => "A browser extension's address"
+  :ancestor        => "About another page that frames yours"
+  :unclear_kind    => "The kind of resource is unclear"
+  :unclear_address => "The address is missing or can't be used"
+}
+
+view SkippedLines() {
+  if mender.skipped.is_empty() { return }
+
+  <details class="skipped">
+    <summary>"Skipped {mender.skipped.size.with_noun("line", "lines")} of the violations"</summary>
+    for reason in Skip.all {
+      lines = mender.skipped.filter(each => each.reason == reason).map(each => each.text)
+      if lines.is_empty() { continue }
+      <h3>{skip_reason(reason)}</h3>
+      <pre class="code" tabindex="0">{lines.join("\n")}</pre>
+    }
+  </details>
+}
+
+view Ticking() {
+  live total = mender.rows.sum(row => row.count).with_noun("violation", "violations")
+
+  <div class="row">
+    <p class="total" role="status">
+      "{@total} in {mender.rows.size.with_noun("row", "rows")}, {mender.ticked.size.with_commas()} ticked"
+    </p>
+    <button class="small end" on.click={mender.tick_all()}>"Tick all"</button>
+    <button class="small" on.click={mender.set_ticks(Set())}>"Untick all"</button>
+  </div>
+  <p class="lead">"Anyone can forge a report, so tick only what you know that your site needs."</p>
+}
+
+data Line { position: Int }
+Line is fields.Fields
+
+view Rows(on.test: Question) {
+  live columns = [
+    data_table.column("resource", "Resource", cell_class: "wrap", has_data: false),
+    data_table.column(
+      "count",
+      "Count",
+      width: 76,
+      numeric: true,
+      cell_class: "card-top",
+      has_data: false,
+    ),
+    data_table.column("verdict", "By your policies", cell_class: "wrap", has_data: false),
+  ]
+  live lines = List.filled_by(mender.rows.size, position => Line { position })
+  live table = data_table.table(@lines, line => "{line.position}", @columns, is_paged: false)
+
+  <data_table.Table table={@table} label="Violations found" class="violations in-pane">
+    view cell(line, field) {
+      row = mender.rows.get(line.position) else return
+      judgment = mender.judgments.get(line.position) else return
+      match field {
+        "resource" => <Resource row={row} can_tick={judgment.can_tick()}/>
+        "count" => <span class="count">{row.count.with_commas()}</span>
+        else => <Outcome row={row} judgment={judgment} on.test={on.test(value)}/>
+      }
+    }
+  </data_table.Table>
+}
+
+fn detail_of(violation: Violation) -> Text { violation.target?.text() else violation.hash else "" }
+
+fn name_of(violation: Violation) -> Text {
+  "{violation.kind.singular} {detail_of(violation)}".trim()
+}
+
+view Resource(row: Row, can_tick: Bool) {
+  <label class="resource">
+    <input
+      type="checkbox"
+      aria-label="Allow {name_of(row.violation)}"
+      disabled={not can_tick}
+      checked={can_tick and mender.ticks.has(row.id)}
+      on.change={mender.set_tick(row.id, checked)}
+    />
+    <span>
+      <strong>{row.violation.kind.plural}</strong> " " <code>{detail_of(row.violation)}</code>
+    </span>
+  </label>
+}
+
+view Outcome(row: Row, judgment: Judgment, on.test: Question) {
+  <div class="outcome">
+    if not judgment.blockers.is_empty() {
+      <b class="danger">"Blocked by {listed(judgment.blockers)}"</b>
+      if not judgment.reporters.is_empty() { ", and reported by {listed(judgment.reporters)}" }
+    } else if not judgment.reporters.is_empty() {
+      <b class="warning">"Only reported, by {listed(judgment.reporters)}"</b>
+    } else {
+      <b class="success">"Already allowed"</b>
+    }
+  </div>
+  if judgment.blockers.is_empty() and judgment.reporters.is_empty() {
+    <p class="why">"A redirect or another policy may have caused it."</p>
+  }
+  for reason in Obstacle.all {
+    policies = judgment.obstacles.filter(each => each.1 == reason).map(each => each.0)
+    if policies.is_empty() { continue }
+    <p class="why">
+      <Prose text="Can't be ticked, because of {listed(policies)}. {obstacle(reason, row.violation)}"/>
+    </p>
+  }
+  if row.violation.target is some(target) {
+    <button
+      class="link"
+      aria-label="Test {name_of(row.violation)}"
+      on.click={on.test(Question { kind: row.violation.kind, address: target.text() })}
+    >
+      "Test this address"
+    </button>
+  }
+}
+
+fn listed(policies: [Size]) -> Text {
+  numbers = policies.map(index => "{index + 1}")
+  if numbers.size == 1 { return "policy {numbers[0]}" }
+  "policies {numbers[..numbers.size - 1].join(", ")} and {numbers[numbers.size - 1]}"
+}
+
+table obstacle(reason: Obstacle, violation: Violation) -> Text {
+  :sandboxed             | _ => wording.sandbox(violation.kind)
+  :needs_trust           | _ => "`'strict-dynamic'` turns off every address, so the script needs a nonce or a hash."
+  :mixed_content         | _ => "It's mixed content, which a browser won't load into an https page, whatever the policy says."
+  :data_as_code          | _ => "Allowing `data:` would let anyone who can inject a tag run any code."
+  :unlistable            | _ => "No entry can name that host."
+  :refused_once_upgraded | _ => "It would be refused there once it's upgraded to https. Load it by https instead."
+  :needs_unsafe_keyword  | _ => "No hash or address is enough for this, and the page never offers an unsafe keyword."
+  :no_hash               | _ => "The violation has no hash. Chromium's console message usually has one, so paste that."
+}
