@@ -10,6 +10,7 @@ import ./tester { Question }
 import ./views/answer { Answer }
 import ./views/directives { Directives }
 import ./views/inputs { Inputs }
+import ./views/mends
 import ./views/parts { Prose }
 import ./views/question { QuestionForm }
 import ./views/resources { Resources }
@@ -21,7 +22,7 @@ claim before session.write_link(shared) {
 }
 
 // Nothing else copies anything, but the button on a piece of code that's on the page.
-claim never uses Clipboard.write except [session.write_link, code_view.Code]
+claim never uses Clipboard.write except [session.write_link, code_view.Code, mends.Mend]
 
 table Panel  | label: Str {
   resources  | "By resource"

@@ -1,5 +1,6 @@
 // The state of the violations that were pasted, and of the mends for those that are ticked.
 import ./reader
+import ./rules/mend
 import ./rules/pile
 import ./rules/triage
 
@@ -16,6 +17,8 @@ pub live judgments = @rows.map(row => triage.judge(row.violation, reader.policie
 // These have the positions of rows.
 pub live tickable = List.filled_by(@rows.size, at => at).filter(at => @judgments[at].can_tick())
 pub live ticked = @tickable.filter(at => @ticks.has(@rows[at].id))
+
+pub live mended = mend.mend_all(reader.policies, @ticked.map(at => @judgments[at]), reader.site)
 
 pub fn set_pasted(text: Str) { @pasted = text }
 pub fn set_ticks(take next: Set<Text>) { @ticks = next }

@@ -146,3 +146,93 @@ test "there are no rows until the site is known, and then only its own" {
   tab.click("Skipped 1 line of the violations")
   expect tab.texts(css(".skipped h3")) == ["Not from your site's origin"]
 }
+
+fn shown(tab: BrowserTab) -> List<Text> { tab.texts(css(".mend pre")) }
+fn notes_in(tab: BrowserTab) -> List<Text> { tab.texts(css(".mend .alert")) }
+
+test "the mended policy is marked and copied, and its notes follow the ticks" {
+  set_time_limit(120s)
+  tab = first_case()
+  expect tab.texts(css(".mend h3")) == ["Policy 1 is unchanged"]
+    and tab.is_disabled("Use these policies")
+  tab.click("Tick all")
+  whole = "Content-Security-Policy: img-src 'self' data: https://img.example; script-src 'self' https://cdn.example/js/a.js; worker-src 'self' blob:; default-src 'self'; report-uri /r"
+  expect shown(tab) == [whole]
+  expect tab.texts(css(".mend ins"))
+    == ["data: https://img.example", "https://cdn.example/js/a.js", "blob:"]
+  expect tab.texts(css(".mend b")) == ["img-src", "script-src", "worker-src"]
+  expect notes_in(tab) == ["This allows every worker with the scheme blob:."]
+  tab.click("Copy policy 1")
+  expect tab.copied() == whole
+
+  tab.click("Allow worker blob:")
+  expect shown(tab) == [whole.replace("worker-src 'self' blob:; ", "")]
+  expect notes_in(tab) == ["This allows workers from https://cdn.example/js/a.js too."]
+  tab.click("Copy policy 1")
+  expect tab.copied() == shown(tab)[0]
+}
+
+test "a report-only policy is mended in its own header" {
+  set_time_limit(120s)
+  tab = second_case()
+  tab.click("Tick all")
+  expect shown(tab) == [
+    "Content-Security-Policy-Report-Only: connect-src 'self' wss://live.example; frame-src 'self' https://video.example; style-src 'self' https://fonts.example; default-src 'self'",
+  ]
+}
+
+test "each sort of note is put in words" {
+  set_time_limit(120s)
+  addresses = ["https://cdn.example/js/", "https://cdn.example/a.js", "https://cdn.example/b.js"]
+  tab = open_violations(
+    "default-src 'unsafe-hashes' 'inline-speculation-rules'",
+    addresses.map(it => report("script-src-elem", it))
+      + [inline_message("Executing inline script")],
+  )
+  tab.click("Tick all")
+  expect notes_in(tab) == [
+    "This allows every script in the folder https://cdn.example/js/, and workers too.",
+    "This allows workers from the 2 added script files too.",
+    "This allows scripts and event handlers with the added hash too.",
+    "This allows inline speculation rules too, since Chromium reads 'inline-speculation-rules' from the new script-src and not from default-src.",
+  ]
+}
+
+test "the mended policies can be used, and that can be undone" {
+  set_time_limit(120s)
+  typed = "img-src 'none'; img-src c.example, default-src *, default-src 'self' 'unsafe-inline'"
+  tab = open_violations(typed, [image()])
+  expect tab.texts(css(".outcome")) == ["Blocked by policies 1 and 3"]
+  tab.click(allow_image)
+  expected = [
+    "img-src https://b.example; img-src c.example",
+    "default-src *",
+    "img-src 'self' https://b.example; default-src 'self' 'unsafe-inline'",
+  ].map(text => "Content-Security-Policy: {text}")
+  expect shown(tab) == expected and tab.texts(css(".mend h3"))[1] == "Policy 2 is unchanged"
+
+  tab.click("Use these policies")
+  expect tab.value("Policy") == expected.join("\n") and tab.count(css(".found li")) == 3
+  expect tab.texts(css(".outcome")) == ["Already allowed"] and not tab.is_checked(allow_image)
+  tab.click("Undo")
+  expect tab.value("Policy") == typed and tab.is_checked(allow_image)
+}
+
+test "using them keeps the warnings, and each policy's delivery" {
+  set_time_limit(120s)
+  config = """
+    <meta http-equiv="Content-Security-Policy" content="img-src 'none'">
+    Header set Content-Security-Policy "default-src 'nonce-$id'"
+    Header edit Content-Security-Policy a b
+    Header set Content-Security-Policy-Report-Only $csp
+    """
+  tab = open_violations(config, [image()])
+  warnings = tab.texts(css("main > .alert"))
+  tab.click("Tick all")
+  tab.click("Use these policies")
+  expect tab.texts(css("main > .alert")) == warnings and warnings.size == 3
+  expect shown(tab) == [
+    `<meta http-equiv="Content-Security-Policy" content="img-src https://b.example">`,
+    "Content-Security-Policy: img-src https://b.example; default-src 'nonce-$id'",
+  ]
+}

@@ -15,7 +15,7 @@ pub var pasted = examples.inherited.pasted
 pub live site = address.read_site(@site_text) catch _ { unknown_site }
 pub live site_error = error_in_site(@site_text)
 
-live found = paste.read_paste(@pasted)
+pub live found = paste.read_paste(@pasted)
 pub live policies = @found.policies
 pub live skipped = @found.skipped
 pub live has_variable = @found.has_variable

@@ -5,8 +5,10 @@ import router
 import widgets/dialog
 import widgets/toasts
 import ./examples { Example }
+import ./mender
 import ./reader
 import ./rules/link
+import ./rules/paste { Paste }
 import ./tester { Question }
 
 const storage_key = "work"
@@ -45,6 +47,12 @@ pub fn open_example(example: Example) {
     Work { site: example.site, pasted: example.pasted, question },
     "Opened “{example.title}”.",
   )
+}
+
+pub fn use_mended() {
+  pasted =
+    link.written_out(Paste { ..reader.found, policies: mender.mended.map(each => each.policy) })
+  replace_work(Work { ..@work, pasted }, "Put the mended policies in the policy box.")
 }
 
 fn read_work(text: Str) -> Work? {

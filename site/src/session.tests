@@ -1,6 +1,5 @@
 import test_tabs { css, open_tab }
 import ./helpers { open_with }
-import ./rules/paste
 import ./rules/responses {
   Form, JsonForm, Sent, Spread, in_json, other_names, other_values, some_policies,
 }

@@ -1,13 +1,15 @@
 // What a link holds of a paste, and whether that could have stray text in it.
 import ./names { Name }
-import ./paste
+import ./paste { Paste }
 import ./policy { Directive }
 import ./source { Source }
 import ./tidy
 
 // A link has only the policies from the paste, since the headers round them may hold cookies.
-pub fn policy_text(pasted: Str) -> Text {
-  found = paste.read_paste(pasted)
+pub fn policy_text(pasted: Str) -> Text { written_out(paste.read_paste(pasted)) }
+
+// A paste that gives these policies and warnings again, and has nothing else.
+pub fn written_out(found: Paste) -> Text {
   var lines = found.policies.map(policy => tidy.delivered(policy.text(), policy.delivery))
   if found.has_variable { lines.push("Content-Security-Policy: $variable") }
   if found.has_override { lines.push(paste.override_note) }

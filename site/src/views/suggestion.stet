@@ -32,8 +32,8 @@ fn advice(found: Remedy) -> Text {
 }
 
 // Returns none if the suggestion allows just what was asked about.
-fn caution(effect: Effect, kind: Kind) -> Text? {
-  others = effect.opened.map(other => other.plural.lower_ascii()).join(" and ")
+pub fn caution(effect: Effect, kind: Kind) -> Text? {
+  others = plurals(effect.opened)
   place = match effect.breadth {
     :file => return if others.is_empty() {
       none
@@ -48,3 +48,5 @@ fn caution(effect: Effect, kind: Kind) -> Text? {
 
   "This allows every {kind.singular} {place}{if others.is_empty() { "" } else { ", and {others} too" }}."
 }
+
+pub fn plurals(kinds: [Kind]) -> Text { kinds.map(kind => kind.plural.lower_ascii()).join(" and ") }

@@ -7,6 +7,7 @@ import ../rules/pile { Row }
 import ../rules/triage { Judgment, Obstacle }
 import ../rules/violation { Skip, Violation }
 import ../tester { Question }
+import ./mends { Mends }
 import ./parts { Prose }
 import ./wording
 
@@ -34,6 +35,7 @@ pub view Violations(on.test: Question) {
     if not mender.rows.is_empty() {
       <Ticking/>
       <Rows on.test={on.test(value)}/>
+      <Mends/>
     } else if not mender.pasted.is_blank() {
       <p class="empty">"There's no violation in that text."</p>
     }

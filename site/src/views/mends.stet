@@ -1,0 +1,67 @@
+// Each policy as it's mended for the ticked violations.
+import extra/viewer_parts
+import ../mender
+import ../rules/mend { Mended }
+import ../rules/notes { Note }
+import ../session
+import ./parts { PolicyName, Prose }
+import ./suggestion
+
+pub view Mends() {
+  <section class="mends" aria-labelledby="mends">
+    <header class="row">
+      <h2 id="mends">"Mended policies"</h2>
+      <button
+        class="primary end"
+        disabled={mender.ticked.is_empty()}
+        on.click={session.use_mended()}
+      >
+        "Use these policies"
+      </button>
+    </header>
+    for index, mended in mender.mended key index { <Mend index={index} mended={mended}/> }
+  </section>
+}
+
+view Mend(index: Int, mended: Mended) {
+  <div class="mend">
+    <viewer_parts.Frame>
+      <viewer_parts.Bar>
+        <h3>
+          <PolicyName index={index} is_report_only={mended.policy.delivery.is_report_only}/>
+          if mended.changes.is_empty() { " is unchanged" } else { " with its additions marked" }
+        </h3>
+        <viewer_parts.CopyButton
+          text={() => mended.text_to_copy()}
+          label="Copy policy {index + 1}"
+          is_short={true}
+        />
+      </viewer_parts.Bar>
+      <pre class="code" tabindex="0">
+        for position, piece in mended.marked() key position {
+          match piece.mark {
+            :plain => "{piece.text}"
+            :new_name => <b>{piece.text}</b>
+            :added => <ins>{piece.text}</ins>
+          }
+        }
+      </pre>
+    </viewer_parts.Frame>
+    if mended.changes.any(change => change.copied_from is not none) {
+      <p class="copied">"A directive in bold is new, and repeats what its fallback allowed."</p>
+    }
+    for position, note in notes.notes_on(mended) key position {
+      <p class="alert warning"><span><Prose text={sentence(note)}/></span></p>
+    }
+  </div>
+}
+
+fn sentence(note: Note) -> Text {
+  match note {
+    :wide(kind, effect) => suggestion.caution(effect, kind) else panic("it's wider than a file")
+    :files([file], opened) => "This allows {suggestion.plurals(opened)} from `{file}` too."
+    :files(files, opened) => "This allows {suggestion.plurals(opened)} from the {files.size.with_commas()} added script files too."
+    :hashes(count, opened) => "This allows {suggestion.plurals(opened)} with {if count == 1 { "the added hash" } else { "an added hash" }} too."
+    :speculation_rules => "This allows inline speculation rules too, since Chromium reads `'inline-speculation-rules'` from the new `script-src` and not from `default-src`."
+  }
+}
