@@ -1,4 +1,4 @@
-import test_tabs { BrowserTab, css }
+import test_tabs { BrowserTab, becomes_true, css, open_tab, wait }
 import ./helpers { open_with }
 import ./rules/helpers as samples { attribute_note, inline_message, report }
 
@@ -235,4 +235,74 @@ test "using them keeps the warnings, and each policy's delivery" {
     `<meta http-equiv="Content-Security-Policy" content="img-src https://b.example">`,
     "Content-Security-Policy: img-src https://b.example; default-src 'nonce-$id'",
   ]
+}
+
+test "a link has nothing of the violations or the ticks" {
+  set_time_limit(120s)
+  plain = open_with("default-src 'self'; report-uri /r")
+  plain.click("Copy link")
+  expected = plain.copied() else panic("nothing was copied")
+  tab = first_case()
+  tab.click("Tick all")
+  tab.click("Copy link")
+  expect tab.copied() == expected and not expected.contains("img.example")
+}
+
+test "a link can't bring violations or ticks, and Undo brings back those that it replaced" {
+  set_time_limit(120s)
+  tab = open_violations("img-src 'none'", [image()])
+  tab.click("Tick all")
+  forged = `{"site":"shop.example","pasted":"img-src a","violations":"a","ticks":["image data:"]}`
+  tab.visit("/#{forged.percent_encode()}")
+  expect tab.value("Policy") == "img-src a" and tab.value(box) == ""
+  tab.click("Undo")
+  expect tab.value(box) == image() and tab.is_checked(allow_image)
+}
+
+fn many_images(padding: Str) -> List<Text> {
+  List.filled_by(5000, at => report("img-src", "https://h{at % 500 + 1}.example/a.png{padding}"))
+}
+
+test "5,000 reports outlast a reload with their ticks, and Clear can be undone" {
+  set_time_limit(120s)
+  tab = open_violations("default-src 'self'", ["[", many_images("").join(",\n"), "]"])
+  expect total(tab) == "5,000 violations in 500 rows, 0 ticked"
+    and tab.texts(css(".count"))[0] == "10"
+  tab.click("Tick all")
+  expect shown(tab)[0].cut_text("img-src").1?.cut(';').0.words().list().size == 501
+  tab.click("Allow image https://h1.example/a.png")
+  expect not shown(tab)[0].contains("//h1.example")
+
+  tab.reload()
+  tab.click("Violations")
+  expect total(tab) == "5,000 violations in 500 rows, 499 ticked"
+  tab.click("Clear")
+  expect tab.is_disabled("Clear") and tab.stored_keys(:session).has("work")
+  expect not tab.stored_keys(:session).any(key => key is "violations" | "ticks")
+  tab.click("Undo")
+  expect total(tab) == "5,000 violations in 500 rows, 499 ticked"
+}
+
+test "more reports than the browser's storage could hold outlast a reload too" {
+  set_time_limit(120s)
+  tab = open_violations("default-src 'self'", many_images("?é{"a".repeat(1100)}"))
+  tab.click("Tick all")
+  expect becomes_true(30s, () => tab.stored(:session, "violations.gz") is not none)
+  tab.reload()
+  expect becomes_true(30s, () => tab.value("Policy") == "default-src 'self'")
+  tab.click("Violations")
+  expect total(tab) == "5,000 violations in 500 rows, 500 ticked"
+}
+
+test "the page says if the violations can't be kept, and a reload shows no older ones" {
+  set_time_limit(120s)
+  warning = "This browser has no room to keep these over a reload."
+  tab = open_violations("default-src 'self'", [image()])
+  expect not tab.is_visible(warning)
+  tab.set_storage_full(true)
+  tab.type(box, report("font-src", "data"))
+  expect tab.is_visible(warning)
+  tab.reload()
+  tab.click("Violations")
+  expect tab.value(box) == "" and tab.value("Policy") == "default-src 'self'"
 }

@@ -6,25 +6,38 @@ import widgets/dialog
 import widgets/toasts
 import ./examples { Example }
 import ./mender
+import ./packing
 import ./reader
 import ./rules/link
 import ./rules/paste { Paste }
 import ./tester { Question }
 
 const storage_key = "work"
+const violations_key = "violations"
+const ticks_key = "ticks"
 
-data Work { site: Text = "", pasted: Text = "", question: Question = Question {} }
-Work is Json
+// A link holds this part. It has no place for violations, which have visitors' tokens in them, or
+// for ticks, which nobody else may make for you.
+data Shared { site: Text = "", pasted: Text = "", question: Question = Question {} }
+Shared is Json
+
+data Work { shared: Shared = Shared {}, violations: Text = "", ticks: Set<Text> = Set() }
 
 var has_restored = false
+var are_violations_kept = true
+var are_ticks_kept = true
 
-live work = Work { site: reader.site_text, pasted: reader.pasted, question: tester.question }
+live shareable = Shared { site: reader.site_text, pasted: reader.pasted, question: tester.question }
+live work = Work { shared: @shareable, violations: mender.pasted, ticks: mender.ticks }
 pub live is_clear = @work == Work {}
+pub live would_lose_violations = not (@are_violations_kept and @are_ticks_kept)
 
 fn show(next: Work) {
-  reader.set_site(next.site)
-  reader.set_pasted(next.pasted)
-  tester.set_question(next.question)
+  reader.set_site(next.shared.site)
+  reader.set_pasted(next.shared.pasted)
+  tester.set_question(next.shared.question)
+  mender.set_pasted(next.violations)
+  mender.set_ticks(copy next.ticks)
 }
 
 action replace_work(next: Work, notice: Text) {
@@ -44,7 +57,7 @@ pub fn clear() { replace_work(Work {}, "Cleared.") }
 pub fn open_example(example: Example) {
   question = Question { kind: example.kind, address: example.address }
   replace_work(
-    Work { site: example.site, pasted: example.pasted, question },
+    Work { shared: Shared { site: example.site, pasted: example.pasted, question } },
     "Opened “{example.title}”.",
   )
 }
@@ -52,24 +65,51 @@ pub fn open_example(example: Example) {
 pub fn use_mended() {
   pasted =
     link.written_out(Paste { ..reader.found, policies: mender.mended.map(each => each.policy) })
-  replace_work(Work { ..@work, pasted }, "Put the mended policies in the policy box.")
+  replace_work(
+    Work { ..@work, shared: Shared { ..@shareable, pasted } },
+    "Put the mended policies in the policy box.",
+  )
 }
 
-fn read_work(text: Str) -> Work? {
-  found = try json.try_decode<Work>(text)
+fn read_shared(text: Str) -> Shared? {
+  found = try json.try_decode<Shared>(text)
   if found.question.kind.has_address { found } else { none }
 }
 
 // Each tab keeps its own work over a reload, so that two policies can be read side by side.
 task keep_work {
-  restart on @work
+  restart on @shareable, @has_restored
 
-  if @has_restored { _ = Storage.set(:session, storage_key, json.encode(@work)) }
+  if @has_restored {
+    _ = Storage.set(:session, storage_key, json.encode(@shareable))
+  }
+}
+
+// The violations may be megabytes, so they aren't written again when something else changes.
+task keep_violations {
+  run while @has_restored
+  restart on mender.pasted
+
+  @are_violations_kept = await packing.keep(violations_key, mender.pasted)
+}
+
+task keep_ticks {
+  run while @has_restored
+  restart on mender.ticks
+
+  @are_ticks_kept = await packing.keep(ticks_key, mender.ticks.keys().join("\n"))
+}
+
+fn restore() {
+  shared = read_shared(Storage.get(:session, storage_key) else "") else return
+  violations = await packing.kept(violations_key) else ""
+  ticks = await packing.kept(ticks_key) else ""
+  show(Work { shared, violations, ticks: Set.of(ticks.lines().map(id => Text(id))) })
 }
 
 // What's copied is what was shown, even if the work changes while the question is open.
 pub fn copy_link() {
-  shared = for_link(@work)
+  shared = for_link(@shareable)
   if link.needs_check(shared.pasted) {
     has_agreed = await dialog.confirm(
       "Check this text for secrets. Some of it can't be read as a policy, and the link will hold it all.",
@@ -84,10 +124,10 @@ pub fn copy_link() {
   await write_link(shared)
 }
 
-fn for_link(typed: Work) -> Work { Work { ..typed, pasted: link.policy_text(typed.pasted) } }
+fn for_link(typed: Shared) -> Shared { Shared { ..typed, pasted: link.policy_text(typed.pasted) } }
 
 // A link has the work in its fragment, which a browser never sends to the server.
-fn write_link(shared: Work) {
+fn write_link(shared: Shared) {
   if await Clipboard.write("{window.origin}/#{fragment_for(shared)}") {
     toasts.show("Copied a link to this policy and test.", kind: :success)
   } else {
@@ -95,20 +135,18 @@ fn write_link(shared: Work) {
   }
 }
 
-fn fragment_for(shared: Work) -> Text { json.encode(shared).percent_encode() }
+fn fragment_for(shared: Shared) -> Text { json.encode(shared).percent_encode() }
 
 task restore_or_open_link {
   restart on router.fragment()
 
-  if not @has_restored and read_work(Storage.get(:session, storage_key) else "") is some(kept) {
-    show(kept)
-  }
+  if not @has_restored { await restore() }
 
   @has_restored = true
   if router.fragment().is_empty() { return }
 
-  if read_work(router.fragment()) is some(shared) {
-    replace_work(shared, "Opened a shared policy.")
+  if read_shared(router.fragment()) is some(shared) {
+    replace_work(Work { shared }, "Opened a shared policy.")
   } else {
     toasts.show("That link is damaged, so its policy wasn't opened.", kind: :error, duration: 0s)
   }

@@ -117,7 +117,7 @@ test "a link has nothing of a Report-To header, or of the cookie after it" {
   }
 }
 
-fn fragment_from(typed: Work) -> Text { fragment_for(for_link(typed)) }
+fn fragment_from(typed: Shared) -> Text { fragment_for(for_link(typed)) }
 
 fn response(headers: [Sent], form: Form) -> Text {
   lines = headers.map(header => match header {
@@ -136,7 +136,7 @@ fn response(headers: [Sent], form: Form) -> Text {
 
 test "a response's link is the same as if it had no other headers" (headers: List<Sent>) {
   expected =
-    fragment_from(Work { pasted: response(headers.filter(it => it is :policy(_, _)), :curl) })
+    fragment_from(Shared { pasted: response(headers.filter(it => it is :policy(_, _)), :curl) })
   has_name_as_value = headers.any(
     header => header is :other(_, value)
       and other_values[value % other_values.size] == "Content-Security-Policy"
@@ -146,15 +146,15 @@ test "a response's link is the same as if it had no other headers" (headers: Lis
 
     // An empty value can't be seen on the last line, so there'd be two ways to pair those above.
     if has_name_as_value and pasted.trim_suffix("\t").ends_with("\n") { continue }
-    expect fragment_from(Work { pasted }) == expected
+    expect fragment_from(Shared { pasted }) == expected
   }
 }
 
 test "so is a link from JSON" (headers: List<Sent>, spread: Spread) {
   expected =
-    fragment_from(Work { pasted: response(headers.filter(it => it is :policy(_, _)), :curl) })
+    fragment_from(Shared { pasted: response(headers.filter(it => it is :policy(_, _)), :curl) })
   for form in JsonForm.all {
-    expect fragment_from(Work { pasted: in_json(headers, form, spread) }) == expected
+    expect fragment_from(Shared { pasted: in_json(headers, form, spread) }) == expected
   }
 }
 
@@ -178,8 +178,8 @@ test "the copied link has just the policies, among every sort of other header" {
 }
 
 fn survives_link(pasted: Str) -> Bool {
-  fragment = fragment_from(Work { pasted }).percent_decode() else return false
-  opened = read_work(fragment) else return false
+  fragment = fragment_from(Shared { pasted }).percent_decode() else return false
+  opened = read_shared(fragment) else return false
   (before, after) = (paste.read_paste(pasted), paste.read_paste(opened.pasted))
   after == paste.Paste { ..before, skipped: after.skipped }
 }

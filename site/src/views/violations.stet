@@ -6,6 +6,7 @@ import ../reader
 import ../rules/pile { Row }
 import ../rules/triage { Judgment, Obstacle }
 import ../rules/violation { Skip, Violation }
+import ../session
 import ../tester { Question }
 import ./mends { Mends }
 import ./parts { Prose }
@@ -28,6 +29,11 @@ pub view Violations(on.test: Question) {
       "Paste JSON reports, or lines from Chromium's console. They stay in this tab, and out of any link."
     </small>
   </label>
+  if session.would_lose_violations {
+    <p class="alert warning" role="status">
+      "This browser has no room to keep these over a reload."
+    </p>
+  }
   if reader.site_error is not none {
     <p class="empty">"Give your site's address first, since the answers depend on it."</p>
   } else {
