@@ -9,6 +9,7 @@ pub data Row { id: Text, violation: Violation, count: Int }
 pub data Skipped { text: Text, reason: Skip }
 pub data Pile { rows: List<Row>, skipped: List<Skipped> }
 
+const deepest = json.Options {}.max_depth
 const separators = ascii_set(" \t\r\n,]")
 
 pub fn read_pile(text: Str, site: Address) -> Pile {
@@ -36,7 +37,7 @@ pub fn read_pile(text: Str, site: Address) -> Pile {
 // Where each bracket is closed, by the place where it's opened. A string ends with its line, so
 // that one which is cut short doesn't take in the next.
 fn ends_of_values(text: Str) -> Map<Int, Int> {
-  var ends = Map<Int, Int>(), open = List<Int>(), is_in_string = false, is_escaped = false
+  var ends = Map<Int, Int>(), open = Deque<Int>(), is_in_string = false, is_escaped = false
   for at, byte in text.bytes {
     if byte == '\n' {
       (is_in_string, is_escaped) = (false, false)
@@ -47,8 +48,11 @@ fn ends_of_values(text: Str) -> Map<Int, Int> {
     } else if is_in_string {
       is_escaped = byte == '\\'
     } else if byte is '{' | '[' {
-      open.push(at)
-    } else if byte is '}' | ']' and open.pop() is some(start) {
+      open.push_back(at)
+
+      // What's too deep for the parser isn't worth trying, which would take a pass for each level.
+      if open.size > deepest { _ = open.pop_front() }
+    } else if byte is '}' | ']' and open.pop_back() is some(start) {
       ends[start] = at + 1
     }
   }

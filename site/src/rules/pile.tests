@@ -126,6 +126,11 @@ test "a list's other items are skipped one by one" {
   expect read_pile("[null, [{image()}], \"a\"]", shop).skipped.map(it => it.text) == ["null", `"a"`]
 }
 
+test "brackets that nest for thousands of lines don't stall the reading" {
+  text = "\{\"a\":\n".repeat(50_000) + "{image()}\n" + "x}\n".repeat(50_000)
+  expect rows_in(text) == [image_row]
+}
+
 type Shape = one_line | indented | alone_in_list | newer
 
 table Gap | text: Str {

@@ -47,6 +47,16 @@ fn Judgment.add_refusal(edit self, index: Size, is_report_only: Bool) {
 }
 
 fn judge_address(request: Request, policies: [Policy]) -> Judgment {
+  // A trial keeps its working for every entry, and a mended policy may have thousands.
+  (sent, reported) = (upgrade.as_sent(policies, request), upgrade.as_reported(policies, request))
+  is_allowed = policies.all(
+    policy => verdict.ruling(
+      policy,
+      if policy.delivery.is_report_only { reported } else { sent },
+    ).allows
+  )
+  if is_allowed { return Judgment {} }
+
   held = trial.hold_trial(policies, request)
   var judgment = Judgment {}
   for index, hearing in held.hearings {
