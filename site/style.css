@@ -47,6 +47,12 @@ code {
   .page > main { padding: 1rem 1rem 3rem }
 }
 
+/* All four tabs have to show on a phone. */
+@media (max-width: 26rem) {
+  [role=tablist] { flex-wrap: wrap; justify-content: space-between; gap: 0 0.25rem }
+  [role=tab] { padding-inline: 0; font-size: 0.8125rem }
+}
+
 .panel { padding-top: 1.25rem }
 .lead { color: var(--muted-foreground) }
 .empty code { display: inline-block }

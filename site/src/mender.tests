@@ -306,3 +306,22 @@ test "the page says if the violations can't be kept, and a reload shows no older
   tab.click("Violations")
   expect tab.value(box) == "" and tab.value("Policy") == "default-src 'self'"
 }
+
+test "the tab fits a phone, even with long addresses" {
+  set_time_limit(120s)
+  long = "https://{"a".repeat(60)}.example/{"b".repeat(300)}/"
+  tab = open_violations("default-src 'self'", [report("script-src-elem", long), long])
+  tab.resize(360, 800)
+  tab.click("Skipped 1 line of the violations")
+  tab.click("Allow script {long}")
+  expect notes_in(tab).size == 1 and not tab.overflows_horizontally(css("html"))
+  expect not tab.overflows_horizontally(css("[role=tablist]"))
+  expect not tab.overflows_horizontally(css(".violations"))
+}
+
+test "random use doesn't break the tab" {
+  set_time_limit(120s)
+  tab = first_case()
+  tab.click("Tick all")
+  tab.run_random_steps(40)
+}

@@ -18,4 +18,4 @@ pre {
 }
 
 b { color: var(--primary-text) }
-ins { background: var(--success-soft); color: var(--success); font-weight: 600 }
+ins { background: var(--success-soft); color: var(--success) }

@@ -1,5 +1,5 @@
 /* A box that grew with its text would lay out thousands of lines at every key. */
-textarea { field-sizing: fixed; height: 9rem; line-height: 1.6; white-space: pre }
+textarea { field-sizing: fixed; height: 9rem; line-height: 1.6; word-break: break-all }
 p { margin: 0 }
 .total { font-weight: 600 }
 

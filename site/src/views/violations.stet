@@ -19,7 +19,6 @@ pub view Violations(on.test: Question) {
       aria-label="Reports and console messages"
       aria-describedby="violations-hint"
       class="code"
-      wrap="off"
       spellcheck="false"
       autocapitalize="off"
       value={mender.pasted}
@@ -78,8 +77,10 @@ view Ticking() {
     <p class="total" role="status">
       "{@total} in {mender.rows.size.with_noun("row", "rows")}, {mender.ticked.size.with_commas()} ticked"
     </p>
-    <button class="small end" on.click={mender.tick_all()}>"Tick all"</button>
-    <button class="small" on.click={mender.set_ticks(Set())}>"Untick all"</button>
+    <div class="row end">
+      <button class="small" on.click={mender.tick_all()}>"Tick all"</button>
+      <button class="small" on.click={mender.set_ticks(Set())}>"Untick all"</button>
+    </div>
   </div>
   <p class="lead">"Anyone can forge a report, so tick only what you know that your site needs."</p>
 }
