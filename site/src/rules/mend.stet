@@ -1,6 +1,7 @@
 // Makes the additions for the ticked violations, all at once and each to its policy as pasted.
 import ./address { Address }
 import ./kinds { Kind }
+import ./mending
 import ./merge
 import ./names { Name }
 import ./policy { Directive, Entry, Policy }
@@ -8,15 +9,11 @@ import ./remedy
 import ./tidy
 import ./triage { Addition, Judgment }
 
-// The directive that `kind` gets: what's `kept` of its governor, and then what's `added`.
-pub data Change { kind: Kind, kept: Directive, added: List<Entry>, copied_from: Name? }
+// The directive that `kind` gets, which ends with the `added` entries.
+pub data Change { kind: Kind, directive: Directive, added: List<Entry>, copied_from: Name? }
 
 // With no changes, `policy` is the one that was pasted.
 pub data Mended { policy: Policy, changes: List<Change> }
-
-pub fn Change.directive(self) -> Directive {
-  Directive { ..@kept, entries: @kept.entries + @added }
-}
 
 pub fn mend_all(policies: [Policy], ticked: [Judgment], site: Address) -> List<Mended> {
   var wanted = List.filled(policies.size, List<Addition>())
@@ -29,39 +26,87 @@ pub fn mend_all(policies: [Policy], ticked: [Judgment], site: Address) -> List<M
 }
 
 pub fn mend(pasted: Policy, additions: [Addition], site: Address) -> Mended {
-  changes = Kind.all.filter_map(kind => {
-    texts = additions.filter(addition => addition.kind == kind).map(addition => addition.entry)
-    change_for(pasted, kind, merge.merged(texts, site), site)
-  })
-
-  Mended { policy: with_directives(pasted, changes.map(change => change.directive())), changes }
-}
-
-fn change_for(pasted: Policy, kind: Kind, added: [Entry], site: Address) -> Change? {
-  if added.is_empty() { return none }
-  governor = pasted.directives[try kinds.governor(pasted, kind)]
-  start = remedy.starting_point(governor, kind, site)
-  if start.name == governor.name {
-    Change {
-      kind,
-      kept: Directive { ..governor, entries: start.entries },
-      added,
-      copied_from: none,
+  claim mending.is_mend_of(result, pasted)
+  claim every change in result.changes {
+    every entry in change.added {
+      entry == policy.read_entry(entry.text) and any addition in additions {
+        addition.kind == change.kind and addition.entry == entry.text
+      }
     }
-  } else {
-    Change { kind, kept: start, added, copied_from: governor.name }
   }
+
+  changes = Kind.all.filter_map(kind => change_for(pasted, kind, additions, site))
+  Mended { policy: with_changes(pasted, changes), changes }
 }
 
-// Each of these replaces the one by its name that's in force, or else comes first. There it's
-// ahead of any ignored one, which would make it a repeat.
-fn with_directives(pasted: Policy, changed: [Directive]) -> Policy {
-  new = changed.filter(each => pasted.find(each.name) is none).sorted_by(each => each.spelling)
-  rest = List.filled_by(pasted.directives.size, index => {
-    changed.first_where(each => pasted.find(each.name) == index) else pasted.directives[index]
-  })
+fn change_for(pasted: Policy, kind: Kind, additions: [Addition], site: Address) -> Change? {
+  claim if result is some(change) {
+    change.kind == kind and mending.is_change_to(change, pasted) and every entry in change.added {
+      entry == policy.read_entry(entry.text)
+        and any addition in additions { addition.kind == kind and addition.entry == entry.text }
+    }
+  }
 
-  Policy { ..pasted, directives: new + rest }
+  texts = additions.filter(addition => addition.kind == kind).map(addition => addition.entry)
+  if texts.is_empty() { return none }
+  added = merge.merged(texts, site)
+  governor = pasted.directives[try kinds.governor(pasted, kind)]
+  var directive = remedy.starting_point(governor, kind, site)
+  directive.entries.extend(added)
+  is_new = directive.name != governor.name
+  if not is_new { directive.spelling = governor.spelling }
+  Change { kind, directive, added, copied_from: if is_new { governor.name } else { none } }
+}
+
+fn with_changes(pasted: Policy, changes: [Change]) -> Policy {
+  proved require every change in changes { mending.is_change_to(change, pasted) }
+  proved require every a in changes {
+    every b in changes { a.kind != b.kind or a == b }
+  }
+
+  claim mending.has_just_changes(result, changes, pasted)
+
+  // A new directive goes to the front, so the last of them has to go there first.
+  in_order = changes.sorted_by(change => change.directive.spelling).reversed()
+  prove every a in changes {
+    every b in changes { a == b or a.directive.name != b.directive.name }
+  }
+
+  prove every change in in_order { changes.has(change) }
+  prove every change in changes { in_order.has(change) }
+
+  var mended = pasted
+  for at, change in in_order {
+    invariant mending.has_just_changes(mended, in_order[..at], pasted)
+
+    prove every earlier in in_order[..at] {
+      earlier == change or earlier.directive.name != change.directive.name
+    }
+
+    put_in_force(edit mended, change.directive)
+  }
+
+  mended
+}
+
+// It replaces the one by its name that's in force, or else comes first. There it's ahead of any
+// ignored one, which would make it a repeat.
+fn put_in_force(edit mended: Policy, directive: Directive) {
+  proved require directive.name.role == :sources
+    and directive.name != :frame_ancestors
+    and not directive.is_garbled
+  proved require not (mended.delivery.is_meta_tag and mended.delivery.is_report_only)
+  claim mended.delivery == old mended.delivery
+  claim mending.in_force(mended, directive.name) == directive
+  claim every name: Name {
+    name == directive.name or mending.in_force(mended, name) == mending.in_force(old mended, name)
+  }
+
+  if mended.find(directive.name) is some(index) {
+    mended.directives[index] = directive
+  } else {
+    mended.directives.insert(0, directive)
+  }
 }
 
 // The name of a new directive is marked, and so are the added entries. What it repeats isn't.
@@ -73,7 +118,7 @@ pub fn Mended.marked(self) -> List<Piece> {
   var pieces = List<Piece>()
   for index, directive in @policy.directives {
     if index > 0 { pieces.push(Piece { text: "; " }) }
-    if @changes.first_where(each => @policy.find(each.kept.name) == index) is some(change) {
+    if @changes.first_where(each => @policy.find(each.directive.name) == index) is some(change) {
       pieces.append(change.marked())
     } else {
       pieces.push(Piece { text: directive.text() })
@@ -87,9 +132,13 @@ pub fn Mended.marked(self) -> List<Piece> {
 }
 
 fn Change.marked(self) -> List<Piece> {
+  kept = @directive.entries[..@directive.entries.size - @added.size]
   [
-    Piece { text: @kept.spelling, mark: if @copied_from is none { :plain } else { :new_name } },
-    Piece { text: " " + @kept.entries.map(entry => "{entry.text} ").join("") },
+    Piece {
+      text: @directive.spelling,
+      mark: if @copied_from is none { :plain } else { :new_name },
+    },
+    Piece { text: " " + kept.map(entry => "{entry.text} ").join("") },
     Piece { text: @added.map(entry => entry.text).join(" "), mark: :added },
   ]
 }

@@ -1,5 +1,6 @@
 // Merges the entries that are to be added to one directive.
 import ./address { Address }
+import ./marks
 import ./pattern { Pattern }
 import ./policy { Entry }
 import ./source { HostRule, Source }
@@ -7,11 +8,28 @@ import ./source { HostRule, Source }
 // Sorts them as plain text, and leaves out any that another covers. Of the entries that a
 // suggestion can have, one that covers another always sorts before it.
 pub fn merged(texts: [Text], site: Address) -> List<Entry> {
+  claim every entry in result {
+    texts.has(entry.text) and entry == policy.read_entry(entry.text)
+  }
+
+  claim every text in texts {
+    any entry in result {
+      marks.stands_in_for(entry.source, source.read_source(text), site)
+    }
+  }
+
   var kept = List<Entry>(), seen = Set<Source>()
 
   // Thousands of entries are too many to compare in pairs, so those kept are filed by their place.
   var by_place = Map<(HostRule, Text), List<Size>>()
-  for text in Set.of(texts).keys().sorted() {
+  sorted = Set.of(texts).keys().sorted()
+  for done, text in sorted {
+    invariant every each in seen {
+      any entry in kept { marks.stands_in_for(entry.source, each, site) }
+    }
+
+    invariant every earlier in sorted[..done] { seen.has(source.read_source(earlier)) }
+
     entry = policy.read_entry(text)
     if not seen.add(entry.source) { continue }
     if pattern.pattern_of(entry.source, site) is some(narrow) {

@@ -45,7 +45,7 @@ fn notes_on_change(change: Change, mended: Policy) -> List<Note> {
   // Chromium doesn't read this keyword from default-src, so the copy turns it on.
   if change.kind == :script
       and change.copied_from is not none
-      and change.kept.has(:keyword(:inline_speculation_rules)) {
+      and change.directive.has(:keyword(:inline_speculation_rules)) {
     notes.push(:speculation_rules)
   }
 
@@ -56,7 +56,7 @@ fn notes_on_change(change: Change, mended: Policy) -> List<Note> {
 fn kinds_served(entry: Source, change: Change, mended: Policy) -> List<Kind> {
   Kind.all.filter(kind => {
     index = kinds.governor(mended, kind) else return false
-    mended.directives[index].name == change.kept.name
+    mended.directives[index].name == change.directive.name
       and not verdict.is_sandboxed(mended, kind)
       and Reading(mended.directives[index], kind).is_allowed_by(entry)
   })

@@ -1,9 +1,12 @@
 // Suggests a change to a policy that lets a blocked request through.
 import ./address { Address }
 import ./kinds { Kind }
+import ./meaning
+import ./mending
 import ./names { Name }
 import ./pattern
 import ./policy { Directive, Entry, Policy }
+import ./source { Source }
 import ./trial { Hearing }
 import ./upgrade { Transport }
 import ./verdict { Request }
@@ -44,6 +47,14 @@ fn suggest(governor: Directive, request: Request) -> Remedy? {
 
 // The directive that an entry for `kind` is added to. A fallback is copied and not widened.
 pub fn starting_point(governor: Directive, kind: Kind, site: Address) -> Directive {
+  claim if kind.has_address and kinds.fallbacks(kind).has(governor.name) {
+    result.name == mending.name_for(kind, governor.name)
+      and not result.is_garbled
+      and every entry: Source {
+        meaning.lists(result, entry) == mending.inherits(kind, governor, entry)
+      }
+  }
+
   is_borrowed = is_fallback(governor.name, kind)
   name = if is_borrowed { own_directive(kind) } else { governor.name }
 

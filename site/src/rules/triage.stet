@@ -22,7 +22,7 @@ pub type Obstacle =
   | no_hash
 
 // An entry for the directive that `kind` would get. Inline code goes with scripts or stylesheets.
-pub data Addition { kind: Kind, entry: Text } where kind.has_address
+pub data Addition { kind: Kind, entry: Text } where kind.has_address and kind != :ancestor
 
 // Each number is a policy's position.
 pub data Judgment {

@@ -48,7 +48,9 @@ view Mend(index: Int, mended: Mended) {
       </pre>
     </viewer_parts.Frame>
     if mended.changes.any(change => change.copied_from is not none) {
-      <p class="copied">"A directive whose name is in bold is new, and repeats what its fallback allowed."</p>
+      <p class="copied">
+        "A directive whose name is in bold is new, and repeats what its fallback allowed."
+      </p>
     }
     for position, note in notes.notes_on(mended) key position {
       <p class="alert warning"><span><Prose text={sentence(note)}/></span></p>

@@ -1,0 +1,247 @@
+// What a mended policy promises. None of this runs.
+import ./kinds { Kind }
+import ./meaning
+import ./mend { Change, Mended }
+import ./names { Name }
+import ./policy { Directive, Policy }
+import ./review { Reading }
+import ./source { Source }
+import ./verdict { Request }
+
+pub spec fn in_force(policy: Policy, name: Name) -> Directive? {
+  policy.find(name).map(index => policy.directives[index])
+}
+
+pub spec fn governing(policy: Policy, kind: Kind) -> Directive? {
+  kinds.governor(policy, kind).map(index => policy.directives[index])
+}
+
+// The kinds that an entry added for `added_for` can ever count for.
+pub spec fn can_reach(added_for: Kind, kind: Kind) -> Bool {
+  kind == added_for
+    or (added_for == :script and kind is :worker | :inline_script | :event_handler | :eval)
+    or (added_for == :style and kind is :inline_style | :style_attribute)
+}
+
+// An entry is an address or a hash, and is only added where something is refused. Otherwise a hash
+// could turn 'unsafe-inline' off, and a new worker-src could lose 'strict-dynamic'.
+pub spec fn is_called_for(entry: Source, kind: Kind, pasted: Policy) -> Bool {
+  governor = governing(pasted, kind) else return false
+  match entry {
+    :own_origin | :scheme(_) | :location(_) => not verdict.is_strict_dynamic(governor, kind)
+    :hash(_) => (kind == :script
+        and not lets_in(governor, :inline_script, :keyword(:unsafe_inline)))
+      or (kind == :style and not lets_in(governor, :inline_style, :keyword(:unsafe_inline)))
+    else => false
+  }
+}
+
+// Whether the directive has this entry, and it lets something of this kind through.
+pub spec fn lets_in(directive: Directive, kind: Kind, entry: Source) -> Bool {
+  meaning.lists(directive, entry) and Reading(directive, kind).is_allowed_by(entry)
+}
+
+// The directive that a kind's entries are added to.
+pub spec fn name_for(kind: Kind, governor: Name) -> Name {
+  match kind {
+    :script => if governor == :script_src_elem { :script_src_elem } else { :script_src }
+    :style => if governor == :style_src_elem { :style_src_elem } else { :style_src }
+    else => kinds.fallbacks(kind)[0]
+  }
+}
+
+// Whether that directive has this entry from the kind's governor.
+pub spec fn inherits(kind: Kind, governor: Directive, entry: Source) -> Bool {
+  drops_keywords = kind == :style
+    and governor.name == :default_src
+    and meaning.lists(governor, :keyword(:strict_dynamic))
+  meaning.lists(governor, entry) and match entry {
+    :star | :own_origin | :scheme(_) | :location(_) => true
+    :nothing => false
+    :keyword(:strict_dynamic | :unsafe_inline) if drops_keywords => false
+    else => kind is :script | :style or name_for(kind, governor.name) == governor.name
+  }
+}
+
+pub spec fn is_change_to(change: Change, pasted: Policy) -> Bool {
+  governor = governing(pasted, change.kind) else return false
+  change.kind.has_address
+    and change.kind != :ancestor
+    and change.directive.name == name_for(change.kind, governor.name)
+    and not change.directive.is_garbled
+    and change.added.size > 0
+    and every entry: Source {
+      meaning.lists(change.directive, entry)
+        == (inherits(change.kind, governor, entry)
+          or any added in change.added { added.source == entry })
+    }
+}
+
+// Each change's directive is in force, and so is every other that was.
+pub spec fn has_just_changes(mended: Policy, changes: [Change], pasted: Policy) -> Bool {
+  has_each = every change in changes { in_force(mended, change.directive.name) == change.directive }
+  has_each and mended.delivery == pasted.delivery and every name: Name {
+    in_force(mended, name) == in_force(pasted, name)
+      or any change in changes { change.directive.name == name }
+  }
+}
+
+pub spec fn is_mend_of(mended: Mended, pasted: Policy) -> Bool {
+  has_just_changes(mended.policy, mended.changes, pasted)
+    and every change in mended.changes { is_change_to(change, pasted) }
+}
+
+pub spec fn adds_only_what_is_called_for(mended: Mended, pasted: Policy) -> Bool {
+  every change in mended.changes {
+    every entry in change.added { is_called_for(entry.source, change.kind, pasted) }
+  }
+}
+
+spec fn fallback(policy: Policy, kind: Kind, step: Size) -> Directive? {
+  in_force(policy, try kinds.fallbacks(kind).get(step))
+}
+
+// A kind's governor is the first of its fallbacks that's in force, and none has more than four.
+proof fn governed_by_first(policy: Policy, kind: Kind) {
+  claim governing(policy, kind)
+      == if fallback(policy, kind, 0) is not none {
+        fallback(policy, kind, 0)
+      } else if fallback(policy, kind, 1) is not none {
+        fallback(policy, kind, 1)
+      } else if fallback(policy, kind, 2) is not none {
+        fallback(policy, kind, 2)
+      } else {
+        fallback(policy, kind, 3)
+      } by {
+    cases kind
+  }
+}
+
+// A kind keeps its directive, or else gets a change that was made from that very directive.
+proof fn governed_alike(mended: Mended, pasted: Policy, kind: Kind) {
+  require is_mend_of(mended, pasted)
+
+  claim governing(mended.policy, kind) == governing(pasted, kind) or any change in mended.changes {
+    can_reach(change.kind, kind)
+      and governing(mended.policy, kind) == change.directive
+      and governing(pasted, kind) == governing(pasted, change.kind)
+  }
+
+  claim every change in mended.changes {
+    if change.kind == kind { governing(mended.policy, kind) == change.directive }
+  }
+
+  governed_by_first(pasted, kind)
+  governed_by_first(mended.policy, kind)
+  prove every change in mended.changes {
+    if change.kind == kind { governing(mended.policy, kind) == change.directive }
+  } by {
+    cases kind
+  }
+
+  prove every change in mended.changes {
+    if governing(mended.policy, kind) == change.directive {
+      can_reach(change.kind, kind) and governing(pasted, kind) == governing(pasted, change.kind)
+    }
+  } by {
+    governed_by_first(pasted, change.kind)
+    cases kind
+  }
+
+  prove governing(mended.policy, kind) == governing(pasted, kind)
+      or any change in mended.changes { governing(mended.policy, kind) == change.directive } by {
+    cases kind
+  }
+}
+
+pub spec fn is_allowed_by_addition(change: Change, request: Request) -> Bool {
+  can_reach(change.kind, request.kind) and any entry in change.added {
+    meaning.matches(entry.source, request)
+      or (request.kind == :script and entry.source is :hash(hash) and request.hashes.has(hash))
+  }
+}
+
+proof fn change_rules_alike(change: Change, pasted: Policy, governor: Directive, request: Request) {
+  require is_change_to(change, pasted) and governing(pasted, change.kind) == governor
+  require every entry in change.added { is_called_for(entry.source, change.kind, pasted) }
+  require can_reach(change.kind, request.kind)
+
+  spec (before, after) =
+    (verdict.judge(governor, request), verdict.judge(change.directive, request))
+  claim if before.allows { after.allows }
+  claim if after.allows { before.allows or is_allowed_by_addition(change, request) }
+  claim if any entry in change.added { meaning.matches(entry.source, request) } { after.allows }
+
+  prove every entry in governor.entries {
+    if meaning.matches(entry.source, request) { meaning.lists(change.directive, entry.source) }
+  }
+
+  prove meaning.goes_by_trust(change.directive, request) == meaning.goes_by_trust(governor, request)
+}
+
+// A mended policy allows every request that it did, and no other unless an addition matches it.
+pub proof fn requests_are_kept(mended: Mended, pasted: Policy, request: Request) {
+  require is_mend_of(mended, pasted) and adds_only_what_is_called_for(mended, pasted)
+
+  spec (before, after) = (verdict.ruling(pasted, request), verdict.ruling(mended.policy, request))
+  claim if before.allows { after.allows }
+  claim if after.allows and not before.allows {
+    any change in mended.changes { is_allowed_by_addition(change, request) }
+  }
+
+  governed_alike(mended, pasted, request.kind)
+  prove in_force(mended.policy, :sandbox) == in_force(pasted, :sandbox)
+  if governing(pasted, request.kind) is some(governor)
+      and mended.changes.first_where(
+        change => can_reach(change.kind, request.kind)
+          and governing(mended.policy, request.kind) == change.directive
+          and governing(pasted, change.kind) == governor
+      ) is some(change) {
+    change_rules_alike(change, pasted, governor, request)
+  }
+}
+
+proof fn change_lets_in_alike(
+  change: Change,
+  pasted: Policy,
+  governor: Directive,
+  kind: Kind,
+  entry: Source,
+) {
+  require is_change_to(change, pasted) and governing(pasted, change.kind) == governor
+  require every added in change.added { is_called_for(added.source, change.kind, pasted) }
+  require can_reach(change.kind, kind) and not kind.has_address
+
+  claim if lets_in(governor, kind, entry) { lets_in(change.directive, kind, entry) }
+  claim if lets_in(change.directive, kind, entry) and not lets_in(governor, kind, entry) {
+    entry is :hash(_) and any added in change.added { added.source == entry }
+  }
+}
+
+// The same keywords, nonces and hashes let inline code through, and no other but an added hash.
+pub proof fn code_is_kept(mended: Mended, pasted: Policy, kind: Kind, entry: Source) {
+  require is_mend_of(mended, pasted) and adds_only_what_is_called_for(mended, pasted)
+  require not kind.has_address
+
+  spec before = governing(pasted, kind) is some(directive) and lets_in(directive, kind, entry)
+  spec after = governing(mended.policy, kind) is some(directive) and lets_in(directive, kind, entry)
+  claim (governing(mended.policy, kind) is none) == (governing(pasted, kind) is none)
+  claim verdict.is_sandboxed(mended.policy, kind) == verdict.is_sandboxed(pasted, kind)
+  claim if before { after }
+  claim if after and not before {
+    entry is :hash(_) and any change in mended.changes {
+      can_reach(change.kind, kind) and any added in change.added { added.source == entry }
+    }
+  }
+
+  governed_alike(mended, pasted, kind)
+  prove in_force(mended.policy, :sandbox) == in_force(pasted, :sandbox)
+  if governing(pasted, kind) is some(governor)
+      and mended.changes.first_where(
+        change => can_reach(change.kind, kind)
+          and governing(mended.policy, kind) == change.directive
+          and governing(pasted, change.kind) == governor
+      ) is some(change) {
+    change_lets_in_alike(change, pasted, governor, kind, entry)
+  }
+}
