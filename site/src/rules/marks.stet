@@ -167,7 +167,7 @@ proof fn is_judged_alike(
   }
 }
 
-proof fn stand_in_matches(kept: Source, other: Source, request: Request) {
+pub proof fn stand_in_matches(kept: Source, other: Source, request: Request) {
   require stands_in_for(kept, other, request.site) and meaning.matches(other, request)
   claim meaning.matches(kept, request)
 

@@ -1,11 +1,13 @@
 // Makes the additions for the ticked violations, all at once and each to its policy as pasted.
 import ./address { Address }
 import ./kinds { Kind }
+import ./marks
 import ./mending
 import ./merge
 import ./names { Name }
 import ./policy { Directive, Entry, Policy }
 import ./remedy
+import ./source
 import ./tidy
 import ./triage { Addition, Judgment }
 
@@ -16,13 +18,37 @@ pub data Change { kind: Kind, directive: Directive, added: List<Entry>, copied_f
 pub data Mended { policy: Policy, changes: List<Change> }
 
 pub fn mend_all(policies: [Policy], ticked: [Judgment], site: Address) -> List<Mended> {
-  var wanted = List.filled(policies.size, List<Addition>())
-  for judgment in ticked {
-    if not judgment.can_tick() { continue }
-    for (index, addition) in judgment.additions { wanted[index].push(addition) }
+  claim result.size == policies.size
+  claim every index, mended in result { mending.is_mend_of(mended, policies[index]) }
+  claim if every judgment in ticked { mending.asks_only_what_is_called_for(judgment, policies) } {
+    every index, mended in result {
+      mending.adds_only_what_is_called_for(mended, policies[index]) and every judgment in ticked {
+        every pair in judgment.additions {
+          if judgment.can_tick() and pair.0 == index { mending.has_made(mended, pair.1, site) }
+        }
+      }
+    }
   }
 
-  List.filled_by(policies.size, index => mend(policies[index], wanted[index], site))
+  List.filled_by(policies.size, index => mend(policies[index], additions_to(index, ticked), site))
+}
+
+fn additions_to(index: Size, ticked: [Judgment]) -> List<Addition> {
+  claim every addition: Addition {
+    result.has(addition) == any judgment in ticked {
+      judgment.can_tick() and judgment.additions.has((index, addition))
+    }
+  }
+
+  var found = List<Addition>()
+  for judgment in ticked {
+    if not judgment.can_tick() { continue }
+    for (position, addition) in judgment.additions {
+      if position == index { found.push(addition) }
+    }
+  }
+
+  found
 }
 
 pub fn mend(pasted: Policy, additions: [Addition], site: Address) -> Mended {
@@ -35,8 +61,17 @@ pub fn mend(pasted: Policy, additions: [Addition], site: Address) -> Mended {
     }
   }
 
-  changes = Kind.all.filter_map(kind => change_for(pasted, kind, additions, site))
+  claim every addition in additions {
+    kinds.governor(pasted, addition.kind) is none or mending.has_made(result, addition, site)
+  }
+
+  changes = each_change(pasted, additions, site).filter_map(change => change)
   Mended { policy: with_changes(pasted, changes), changes }
+}
+
+// There's none for a kind that has no additions.
+fn each_change(pasted: Policy, additions: [Addition], site: Address) -> List<Change?> {
+  Kind.all.map(kind => change_for(pasted, kind, additions, site))
 }
 
 fn change_for(pasted: Policy, kind: Kind, additions: [Addition], site: Address) -> Change? {
@@ -47,15 +82,31 @@ fn change_for(pasted: Policy, kind: Kind, additions: [Addition], site: Address) 
     }
   }
 
-  texts = additions.filter(addition => addition.kind == kind).map(addition => addition.entry)
-  if texts.is_empty() { return none }
-  added = merge.merged(texts, site)
+  claim every addition in additions {
+    if addition.kind == kind and kinds.governor(pasted, kind) is not none {
+      result is some(change) and any entry in change.added {
+        marks.stands_in_for(entry.source, source.read_source(addition.entry), site)
+      }
+    }
+  }
+
+  added = merge.merged(entries_for(kind, additions), site)
+  if added.is_empty() { return none }
   governor = pasted.directives[try kinds.governor(pasted, kind)]
   var directive = remedy.starting_point(governor, kind, site)
   directive.entries.extend(added)
   is_new = directive.name != governor.name
   if not is_new { directive.spelling = governor.spelling }
   Change { kind, directive, added, copied_from: if is_new { governor.name } else { none } }
+}
+
+fn entries_for(kind: Kind, additions: [Addition]) -> List<Text> {
+  claim every text: Text {
+    result.has(text)
+      == any addition in additions { addition.kind == kind and addition.entry == text }
+  }
+
+  additions.filter(addition => addition.kind == kind).map(addition => addition.entry)
 }
 
 fn with_changes(pasted: Policy, changes: [Change]) -> Policy {
@@ -106,6 +157,35 @@ fn put_in_force(edit mended: Policy, directive: Directive) {
     mended.directives[index] = directive
   } else {
     mended.directives.insert(0, directive)
+  }
+}
+
+// The same additions give the same mended policy, in any order and with any repeats.
+pub proof fn order_does_not_matter(
+  pasted: Policy,
+  first: [Addition],
+  second: [Addition],
+  site: Address,
+) {
+  require every addition: Addition { first.has(addition) == second.has(addition) }
+  claim if mend(pasted, first, site) returns one and mend(pasted, second, site) returns other {
+    one == other
+  }
+
+  prove every kind: Kind {
+    if change_for(pasted, kind, first, site) returns one
+        and change_for(pasted, kind, second, site) returns other {
+      identical(one, other)
+    }
+  } by {
+    if entries_for(kind, first) returns one and entries_for(kind, second) returns other {
+      merge.order_does_not_matter(one, other, site)
+    }
+  }
+
+  prove if each_change(pasted, first, site) returns one
+      and each_change(pasted, second, site) returns other {
+    identical(one, other)
   }
 }
 

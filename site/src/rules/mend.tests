@@ -4,7 +4,6 @@ import ./notes { Note }
 import ./overview
 import ./paste
 import ./pile
-import ./source
 import ./verdict { Request }
 import ./violation { Violation }
 

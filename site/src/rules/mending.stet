@@ -1,11 +1,14 @@
 // What a mended policy promises. None of this runs.
+import ./address { Address }
 import ./kinds { Kind }
+import ./marks
 import ./meaning
 import ./mend { Change, Mended }
 import ./names { Name }
 import ./policy { Directive, Policy }
 import ./review { Reading }
 import ./source { Source }
+import ./triage { Addition, Judgment }
 import ./verdict { Request }
 
 pub spec fn in_force(policy: Policy, name: Name) -> Directive? {
@@ -33,6 +36,13 @@ pub spec fn is_called_for(entry: Source, kind: Kind, pasted: Policy) -> Bool {
         and not lets_in(governor, :inline_script, :keyword(:unsafe_inline)))
       or (kind == :style and not lets_in(governor, :inline_style, :keyword(:unsafe_inline)))
     else => false
+  }
+}
+
+pub spec fn asks_only_what_is_called_for(judgment: Judgment, policies: [Policy]) -> Bool {
+  every pair in judgment.additions {
+    pair.0 < policies.size
+      and is_called_for(source.read_source(pair.1.entry), pair.1.kind, policies[pair.0])
   }
 }
 
@@ -94,6 +104,15 @@ pub spec fn is_mend_of(mended: Mended, pasted: Policy) -> Bool {
 pub spec fn adds_only_what_is_called_for(mended: Mended, pasted: Policy) -> Bool {
   every change in mended.changes {
     every entry in change.added { is_called_for(entry.source, change.kind, pasted) }
+  }
+}
+
+// The addition was made, or else one that covers it was.
+pub spec fn has_made(mended: Mended, addition: Addition, site: Address) -> Bool {
+  any change in mended.changes {
+    change.kind == addition.kind and any entry in change.added {
+      marks.stands_in_for(entry.source, source.read_source(addition.entry), site)
+    }
   }
 }
 
@@ -244,4 +263,57 @@ pub proof fn code_is_kept(mended: Mended, pasted: Policy, kind: Kind, entry: Sou
       ) is some(change) {
     change_lets_in_alike(change, pasted, governor, kind, entry)
   }
+}
+
+// Whatever an addition matches is then allowed, even if it was left out as covered.
+pub proof fn addition_allows_its_requests(
+  mended: Mended,
+  pasted: Policy,
+  addition: Addition,
+  request: Request,
+) {
+  require is_mend_of(mended, pasted) and adds_only_what_is_called_for(mended, pasted)
+  require has_made(mended, addition, request.site) and request.kind == addition.kind
+  require meaning.matches(source.read_source(addition.entry), request)
+
+  claim verdict.ruling(mended.policy, request).allows or verdict.sandbox_stops(pasted, request)
+
+  governed_alike(mended, pasted, request.kind)
+  prove in_force(mended.policy, :sandbox) == in_force(pasted, :sandbox)
+  if governing(pasted, request.kind) is some(governor)
+      and mended.changes.first_where(
+        change => change.kind == request.kind and any entry in change.added {
+          marks.stands_in_for(entry.source, source.read_source(addition.entry), request.site)
+        }
+      ) is some(change) {
+    prove every entry in change.added {
+      if marks.stands_in_for(entry.source, source.read_source(addition.entry), request.site) {
+        meaning.matches(entry.source, request)
+      }
+    } by {
+      marks.stand_in_matches(entry.source, source.read_source(addition.entry), request)
+    }
+
+    change_rules_alike(change, pasted, governor, request)
+  }
+}
+
+// And an added hash lets its inline script or its style element through.
+pub proof fn hash_allows_its_code(
+  mended: Mended,
+  pasted: Policy,
+  addition: Addition,
+  site: Address,
+  kind: Kind,
+) {
+  spec hash = source.read_source(addition.entry)
+
+  require is_mend_of(mended, pasted) and has_made(mended, addition, site) and hash is :hash(_)
+  require (addition.kind, kind) is (:script, :inline_script) | (:style, :inline_style)
+
+  claim governing(mended.policy, kind) is some(directive) and lets_in(directive, kind, hash)
+
+  governed_alike(mended, pasted, addition.kind)
+  governed_by_first(mended.policy, kind)
+  governed_by_first(mended.policy, addition.kind)
 }

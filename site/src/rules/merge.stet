@@ -18,11 +18,31 @@ pub fn merged(texts: [Text], site: Address) -> List<Entry> {
     }
   }
 
+  without_covered(in_order(texts), site)
+}
+
+fn in_order(texts: [Text]) -> List<Text> {
+  claim every text: Text { result.has(text) == texts.has(text) }
+  claim result.strictly_sorted((a, b) => a < b)
+
+  Set.of(texts).keys().sorted()
+}
+
+fn without_covered(sorted: [Text], site: Address) -> List<Entry> {
+  claim every entry in result {
+    sorted.has(entry.text) and entry == policy.read_entry(entry.text)
+  }
+
+  claim every text in sorted {
+    any entry in result {
+      marks.stands_in_for(entry.source, source.read_source(text), site)
+    }
+  }
+
   var kept = List<Entry>(), seen = Set<Source>()
 
   // Thousands of entries are too many to compare in pairs, so those kept are filed by their place.
   var by_place = Map<(HostRule, Text), List<Size>>()
-  sorted = Set.of(texts).keys().sorted()
   for done, text in sorted {
     invariant every each in seen {
       any entry in kept { marks.stands_in_for(entry.source, each, site) }
@@ -56,4 +76,15 @@ fn paths_round(path: Str) -> List<Text> {
   }
 
   paths + [""]
+}
+
+pub proof fn order_does_not_matter(first: [Text], second: [Text], site: Address) {
+  require every text: Text { first.has(text) == second.has(text) }
+  claim if merged(first, site) returns one and merged(second, site) returns other {
+    identical(one, other)
+  }
+
+  if in_order(first) returns one and in_order(second) returns other {
+    same_members_sorted(one, other, (a, b) => a < b)
+  }
 }

@@ -1,6 +1,7 @@
 // Judges a violation by the pasted policies, and finds what each of them would need to allow it.
 import ./address { Address }
 import ./kinds { Kind }
+import ./mending
 import ./policy { Policy }
 import ./remedy
 import ./review { Reading }
@@ -35,6 +36,8 @@ pub data Judgment {
 pub fn Judgment.can_tick(self) -> Bool { @obstacles.is_empty() and not @additions.is_empty() }
 
 pub fn judge(violation: Violation, policies: [Policy], site: Address) -> Judgment {
+  claim mending.asks_only_what_is_called_for(result, policies)
+
   if violation.target is some(target) {
     judge_address(Request { kind: violation.kind, site, target }, policies)
   } else {
@@ -47,6 +50,8 @@ fn Judgment.add_refusal(edit self, index: Size, is_report_only: Bool) {
 }
 
 fn judge_address(request: Request, policies: [Policy]) -> Judgment {
+  claim mending.asks_only_what_is_called_for(result, policies)
+
   // A trial keeps its working for every entry, and a mended policy may have thousands.
   (sent, reported) = (upgrade.as_sent(policies, request), upgrade.as_reported(policies, request))
   is_allowed = policies.all(
@@ -60,6 +65,8 @@ fn judge_address(request: Request, policies: [Policy]) -> Judgment {
   held = trial.hold_trial(policies, request)
   var judgment = Judgment {}
   for index, hearing in held.hearings {
+    invariant mending.asks_only_what_is_called_for(judgment, policies)
+
     if hearing.ruling.allows {
       // Once the others let it through as it's written, it will be upgraded and tested again.
       if held.transport == :blocked_before_upgrade
@@ -72,15 +79,22 @@ fn judge_address(request: Request, policies: [Policy]) -> Judgment {
 
     judgment.add_refusal(index, hearing.is_report_only)
     if remedy.for_hearing(hearing, held.transport) is some(found) {
-      for text in found.added.split(' ') {
-        judgment.additions.push((index, Addition { kind: request.kind, entry: text }))
-      }
+      additions =
+        found.added.split(' ').list().map(entry => (Size(index), for_address(request.kind, entry)))
+      judgment.additions.append(additions)
     } else {
       judgment.obstacles.push((index, lack_of_remedy(hearing, held.transport)))
     }
   }
 
   judgment
+}
+
+// Whatever a violation's address holds, its entry can't be a keyword, a nonce or a lone star.
+fn for_address(kind: Kind, entry: Str) -> Addition {
+  require source.read_source(entry) is :own_origin | :scheme(_) | :location(_)
+
+  Addition { kind, entry }
 }
 
 fn lack_of_remedy(hearing: Hearing, transport: Transport) -> Obstacle {
@@ -94,8 +108,13 @@ fn lack_of_remedy(hearing: Hearing, transport: Transport) -> Obstacle {
 }
 
 fn judge_code(kind: Kind, hash: Text?, policies: [Policy]) -> Judgment {
+  proved require if hash is some(entry) { source.read_source(entry) is :hash(_) }
+  claim mending.asks_only_what_is_called_for(result, policies)
+
   var judgment = Judgment {}
   for index, policy in policies {
+    invariant mending.asks_only_what_is_called_for(judgment, policies)
+
     if allows_code(policy, kind, hash.map(source.read_source)) { continue }
     judgment.add_refusal(index, policy.delivery.is_report_only)
     if verdict.is_sandboxed(policy, kind) {

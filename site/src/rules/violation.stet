@@ -2,10 +2,12 @@
 // kept but an address or a hash that has been read.
 import ./address { Address }
 import ./kinds { Kind }
+import ./source
 
 // Code has no `target`, and may have a `hash`, which is written as an entry.
 pub data Violation { kind: Kind, target: Address? = none, hash: Text? = none }
   where kind.has_address == (target is not none)
+    and (hash is none or (hash is some(entry) and source.read_source(entry) is :hash(_)))
 
 // Why some of a paste is no violation that a row can show.
 pub type Skip = unreadable | other_site | extension | ancestor | unclear_kind | unclear_address
