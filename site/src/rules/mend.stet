@@ -19,18 +19,16 @@ pub data Mended { policy: Policy, changes: List<Change> }
 
 pub fn mend_all(policies: [Policy], ticked: [Judgment], site: Address) -> List<Mended> {
   claim result.size == policies.size
-  claim every index, mended in result { mending.is_mend_of(mended, policies[index]) }
-  claim if every judgment in ticked { mending.asks_only_what_is_called_for(judgment, policies) } {
-    every index, mended in result {
-      mending.adds_only_what_is_called_for(mended, policies[index]) and every judgment in ticked {
-        every pair in judgment.additions {
-          if judgment.can_tick() and pair.0 == index { mending.has_made(mended, pair.1, site) }
-        }
-      }
-    }
-  }
+  claim every index, mended in result { mending.is_mend_for(mended, policies, index, ticked, site) }
 
-  List.filled_by(policies.size, index => mend(policies[index], additions_to(index, ticked), site))
+  List.filled_by(policies.size, index => mend_one(policies, index, ticked, site))
+}
+
+fn mend_one(policies: [Policy], index: Size, ticked: [Judgment], site: Address) -> Mended {
+  require index < policies.size
+  claim mending.is_mend_for(result, policies, index, ticked, site)
+
+  mend(policies[index], additions_to(index, ticked), site)
 }
 
 fn additions_to(index: Size, ticked: [Judgment]) -> List<Addition> {
@@ -59,6 +57,12 @@ pub fn mend(pasted: Policy, additions: [Addition], site: Address) -> Mended {
         addition.kind == change.kind and addition.entry == entry.text
       }
     }
+  }
+
+  claim if every addition in additions {
+    mending.is_called_for(source.read_source(addition.entry), addition.kind, pasted)
+  } {
+    mending.adds_only_what_is_called_for(result, pasted)
   }
 
   claim every addition in additions {
@@ -181,11 +185,6 @@ pub proof fn order_does_not_matter(
     if entries_for(kind, first) returns one and entries_for(kind, second) returns other {
       merge.order_does_not_matter(one, other, site)
     }
-  }
-
-  prove if each_change(pasted, first, site) returns one
-      and each_change(pasted, second, site) returns other {
-    identical(one, other)
   }
 }
 

@@ -116,6 +116,27 @@ pub spec fn has_made(mended: Mended, addition: Addition, site: Address) -> Bool 
   }
 }
 
+// `mended` is the policy at `index`, with all that the ticked rows ask of it.
+pub spec fn is_mend_for(
+  mended: Mended,
+  policies: [Policy],
+  index: Int,
+  ticked: [Judgment],
+  site: Address,
+) -> Bool {
+  pasted = policies.get(index) else return false
+  has_made_all = every judgment in ticked {
+    every pair in judgment.additions {
+      if judgment.can_tick() and pair.0 == index { has_made(mended, pair.1, site) }
+    }
+  }
+
+  is_mend_of(mended, pasted)
+    and if every judgment in ticked { asks_only_what_is_called_for(judgment, policies) } {
+      has_made_all and adds_only_what_is_called_for(mended, pasted)
+    }
+}
+
 spec fn fallback(policy: Policy, kind: Kind, step: Size) -> Directive? {
   in_force(policy, try kinds.fallbacks(kind).get(step))
 }
@@ -123,17 +144,15 @@ spec fn fallback(policy: Policy, kind: Kind, step: Size) -> Directive? {
 // A kind's governor is the first of its fallbacks that's in force, and none has more than four.
 proof fn governed_by_first(policy: Policy, kind: Kind) {
   claim governing(policy, kind)
-      == if fallback(policy, kind, 0) is not none {
-        fallback(policy, kind, 0)
-      } else if fallback(policy, kind, 1) is not none {
-        fallback(policy, kind, 1)
-      } else if fallback(policy, kind, 2) is not none {
-        fallback(policy, kind, 2)
-      } else {
-        fallback(policy, kind, 3)
-      } by {
-    cases kind
-  }
+    == if fallback(policy, kind, 0) is not none {
+      fallback(policy, kind, 0)
+    } else if fallback(policy, kind, 1) is not none {
+      fallback(policy, kind, 1)
+    } else if fallback(policy, kind, 2) is not none {
+      fallback(policy, kind, 2)
+    } else {
+      fallback(policy, kind, 3)
+    }
 }
 
 // A kind keeps its directive, or else gets a change that was made from that very directive.
@@ -190,12 +209,6 @@ proof fn change_rules_alike(change: Change, pasted: Policy, governor: Directive,
   claim if before.allows { after.allows }
   claim if after.allows { before.allows or is_allowed_by_addition(change, request) }
   claim if any entry in change.added { meaning.matches(entry.source, request) } { after.allows }
-
-  prove every entry in governor.entries {
-    if meaning.matches(entry.source, request) { meaning.lists(change.directive, entry.source) }
-  }
-
-  prove meaning.goes_by_trust(change.directive, request) == meaning.goes_by_trust(governor, request)
 }
 
 // A mended policy allows every request that it did, and no other unless an addition matches it.
