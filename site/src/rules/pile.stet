@@ -21,6 +21,10 @@ pub fn read_pile(text: Str, site: Address) -> Pile {
     } else if opens_list(text[at..]) {
       // A list that's damaged or cut short may still have whole reports in it.
       at += 1
+    } else if is_object(text[at..]) and ends.get(at) is some(end) and not text[at..end].has('\n') {
+      // The rest of its line may have thousands more.
+      tally.add_line(text[at..end])
+      at = end
     } else {
       line = text[at..].cut('\n').0
       tally.add_line(line.trim_end())
@@ -60,6 +64,8 @@ fn ends_of_values(text: Str) -> Map<Int, Int> {
   ends
 }
 
+fn is_object(text: Str) -> Bool { text.starts_with("\{\"") }
+
 // A line of a log may begin with a bracket too, as in "[Report Only]".
 fn opens_list(text: Str) -> Bool {
   rest = text.strip_prefix("[") else return false
@@ -91,7 +97,7 @@ fn Tally.add_node(edit self, node: Node) {
 
 fn Tally.add_line(edit self, line: Str) {
   // A report that's cut short may quote a message, in its sample or its address.
-  if line.starts_with("\{\"") {
+  if is_object(line) {
     return @skipped.push(Skipped { text: line, reason: :unreadable })
   }
 

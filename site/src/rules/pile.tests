@@ -126,6 +126,13 @@ test "a list's other items are skipped one by one" {
   expect read_pile("[null, [{image()}], \"a\"]", shop).skipped.map(it => it.text) == ["null", `"a"`]
 }
 
+test "a damaged report costs a list on one line nothing else" {
+  damaged = image().replace(`"blocked-uri"`, `"blocked-uri":1,"blocked-uri"`)
+  text = "[{damaged},{image()},\{\"a\"},{image()}]"
+  expect rows_in(text) == ["image https://b.example/a.png ×2"]
+  expect read_pile(text, shop).skipped.map(it => it.text) == [damaged, `{"a"}`]
+}
+
 test "brackets that nest for thousands of lines don't stall the reading" {
   text = "\{\"a\":\n".repeat(50_000) + "{image()}\n" + "x}\n".repeat(50_000)
   expect rows_in(text) == [image_row]
