@@ -1,0 +1,46 @@
+#!/usr/bin/env node
+// Runs 5,000 reports through the built page, and prints how long each step takes. The limit is
+// wide, since the machine may be busy, so it only catches a stall.
+import assert from "node:assert/strict";
+import { quit } from "../slow/browser.mjs";
+import { openReader } from "../slow/page.mjs";
+
+const limitMs = 30_000;
+
+async function timed(name, step) {
+  const start = performance.now();
+  await step();
+  const ms = Math.round(performance.now() - start);
+  console.log(`  ${name}: ${ms} ms`);
+  assert.ok(ms < limitMs, `${name} stalled`);
+}
+
+async function tryReports(directive, kind, rows, addressOf) {
+  console.log(`5,000 reports of ${rows} ${kind}s`);
+  const reports = Array.from({ length: 5000 }, (_, at) => JSON.stringify({
+    "csp-report": {
+      "document-uri": "https://shop.example/cart",
+      "effective-directive": directive,
+      "blocked-uri": addressOf(at % rows + 1),
+    },
+  }));
+  const page = await openReader("default-src 'self'");
+  const added = async () => (await page.texts(".mend ins"))[0].split(" ").length;
+
+  await timed("paste", () => page.type("main textarea", `[\n${reports.join(",\n")}\n]`));
+  assert.deepEqual(await page.texts(".total"), [`5,000 violations in ${rows.toLocaleString("en")} rows, 0 ticked`]);
+  await timed("tick all", () => page.click("Tick all"));
+  assert.equal(await added(), rows);
+  await timed("untick one", () => page.click(`Allow ${kind} ${addressOf(1)}`));
+  assert.equal(await added(), rows - 1);
+  await timed("use", () => page.click("Use these policies"));
+  assert.deepEqual((await page.texts(".outcome")).slice(0, 2), ["Blocked by policy 1", "Already allowed"]);
+  await page.close();
+}
+
+try {
+  await tryReports("img-src", "image", 500, (number) => `https://h${number}.example/a.png`);
+  await tryReports("script-src-elem", "script", 5000, (number) => `https://cdn.example/js/${number}.js`);
+} finally {
+  await quit();
+}
