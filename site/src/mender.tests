@@ -193,7 +193,7 @@ test "each sort of note is put in words" {
   expect notes_in(tab) == [
     "This allows every script in the folder https://cdn.example/js/, and workers too.",
     "This allows workers from the 2 added script files too.",
-    "This allows scripts and event handlers with the added hash too.",
+    "This allows script files and event handlers with the added hash too.",
     "This allows inline speculation rules too, since Chromium reads 'inline-speculation-rules' from the new script-src and not from default-src.",
   ]
 }

@@ -63,7 +63,10 @@ fn sentence(note: Note) -> Text {
     :wide(kind, effect) => suggestion.caution(effect, kind) else panic("it's wider than a file")
     :files([file], opened) => "This allows {suggestion.plurals(opened)} from `{file}` too."
     :files(files, opened) => "This allows {suggestion.plurals(opened)} from the {files.size.with_commas()} added script files too."
-    :hashes(count, opened) => "This allows {suggestion.plurals(opened)} with {if count == 1 { "the added hash" } else { "an added hash" }} too."
+    :hashes(count, opened) => {
+      others = suggestion.plurals(opened).replace("scripts", "script files")
+      "This allows {others} with {if count == 1 { "the" } else { "an" }} added hash too."
+    }
     :speculation_rules => "This allows inline speculation rules too, since Chromium reads `'inline-speculation-rules'` from the new `script-src` and not from `default-src`."
   }
 }
