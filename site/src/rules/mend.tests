@@ -223,7 +223,8 @@ test "a mended policy allows all that it did, and nothing new but what's marked 
   after = as_copied(mended)
   marked = mended.marked()
     .filter(it => it.mark == :added)
-    .flat_map(it => it.text.words().list().map(policy.read_entry))
+    .map(it => if written.is_meta_tag { it.text.replace("&amp;", "&") } else { it.text })
+    .flat_map(text => text.words().list().map(policy.read_entry))
   named =
     ticked_rows(pasted, lines).map(row => row.kind) + notes.notes_on(mended).flat_map(opened_by)
   expect marked.all(
