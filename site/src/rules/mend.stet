@@ -19,6 +19,7 @@ pub data Mended { policy: Policy, changes: List<Change> }
 
 pub fn mend_all(policies: [Policy], ticked: [Judgment], site: Address) -> List<Mended> {
   claim result.size == policies.size
+  claim every index, mended in result { mending.adds_only_what_is_ticked(mended, index, ticked) }
   claim every index, mended in result { mending.is_mend_for(mended, policies, index, ticked, site) }
 
   List.filled_by(policies.size, index => mend_one(policies, index, ticked, site))
@@ -27,6 +28,7 @@ pub fn mend_all(policies: [Policy], ticked: [Judgment], site: Address) -> List<M
 fn mend_one(policies: [Policy], index: Size, ticked: [Judgment], site: Address) -> Mended {
   require index < policies.size
   claim mending.is_mend_for(result, policies, index, ticked, site)
+  claim mending.adds_only_what_is_ticked(result, index, ticked)
 
   mend(policies[index], additions_to(index, ticked), site)
 }

@@ -137,6 +137,18 @@ pub spec fn is_mend_for(
     }
 }
 
+pub spec fn adds_only_what_is_ticked(mended: Mended, index: Int, ticked: [Judgment]) -> Bool {
+  every change in mended.changes {
+    every entry in change.added {
+      any judgment in ticked {
+        judgment.can_tick() and any pair in judgment.additions {
+          pair.0 == index and pair.1.kind == change.kind and pair.1.entry == entry.text
+        }
+      }
+    }
+  }
+}
+
 spec fn fallback(policy: Policy, kind: Kind, step: Size) -> Directive? {
   in_force(policy, try kinds.fallbacks(kind).get(step))
 }
