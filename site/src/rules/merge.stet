@@ -4,9 +4,10 @@ import ./marks
 import ./pattern { Pattern }
 import ./policy { Entry }
 import ./source { HostRule, Source }
+import ./wildcards
 
 // Sorts them as plain text, and leaves out any that another covers. Of the entries that a
-// suggestion can have, one that covers another always sorts before it.
+// suggestion can have and their wildcards, one that covers another always sorts before it.
 pub fn merged(texts: [Text], site: Address) -> List<Entry> {
   claim every entry in result {
     texts.has(entry.text) and entry == policy.read_entry(entry.text)
@@ -53,9 +54,9 @@ fn without_covered(sorted: [Text], site: Address) -> List<Entry> {
     entry = policy.read_entry(text)
     if not seen.add(entry.source) { continue }
     if pattern.pattern_of(entry.source, site) is some(narrow) {
-      rivals = paths_round(narrow.path).flat_map(path => by_place.get((narrow.host, path)) else [])
+      rivals = places_round(narrow).flat_map(place => by_place.get(place) else [])
       if rivals.any(at => covers(kept[at], narrow, site)) { continue }
-      by_place.get_or_insert((narrow.host, narrow.path), []).push(kept.size)
+      by_place.get_or_insert(place_of(narrow), []).push(kept.size)
     }
 
     kept.push(entry)
@@ -66,6 +67,25 @@ fn without_covered(sorted: [Text], site: Address) -> List<Entry> {
 
 fn covers(entry: Entry, narrow: Pattern, site: Address) -> Bool {
   pattern.pattern_of(entry.source, site) is some(wide) and wide.covers(narrow)
+}
+
+fn place_of(entry: Pattern) -> (HostRule, Text) {
+  if entry.host is :subdomains_of(ending) {
+    place_of_wildcards(ending)
+  } else {
+    (entry.host, entry.path)
+  }
+}
+
+// A domain's wildcards are all filed together.
+fn place_of_wildcards(host: Str) -> (HostRule, Text) {
+  (:subdomains_of(wildcards.domain_of(host) else host), "")
+}
+
+// The places that an entry could have if it's to cover this one.
+fn places_round(narrow: Pattern) -> List<(HostRule, Text)> {
+  :exactly(host) = narrow.host else return [place_of(narrow)]
+  paths_round(narrow.path).map(path => (narrow.host, path)) + [place_of_wildcards(host)]
 }
 
 // The paths that an entry could have if it's to cover this one.

@@ -54,6 +54,24 @@ test "and so it is of many" (picks: List<u8>, is_script: Bool, is_secure: Bool) 
   expect merged(texts, site).map(it => it.text) == slowly_merged(texts, site)
 }
 
+test "a wildcard leaves out the hosts and the wildcards that it covers" {
+  set_time_limit(120s)
+  names = [
+    "*.m.example", "*.t.m.example", "m.example", "a.m.example", "a.t.m.example", "*.t.co.uk",
+    "0.t.co.uk",
+  ]
+  texts = schemes.flat_map(
+    scheme => names.flat_map(name => ["", ":81"].map(port => "{scheme}://{name}{port}"))
+  ) + ["'self'", "http://*.m.example:443", "https://*.m.example:80"]
+  site = each(shop, Address { ..plain_shop, host: "a.m.example" })
+  for first in texts {
+    for second in texts {
+      expect merged([first, second], site).map(it => it.text)
+        == slowly_merged([first, second], site)
+    }
+  }
+}
+
 test "a hash is added once, however it's spelled" {
   expect merged(["'sha256-a_c='", "'sha256-a/c'"], shop).map(it => it.text) == ["'sha256-a/c'"]
 }
