@@ -18,7 +18,7 @@ pub live judgments = @rows.map(row => triage.judge(row.violation, reader.policie
 pub live tickable = List.filled_by(@rows.size, at => at).filter(at => @judgments[at].can_tick())
 pub live ticked = @tickable.filter(at => @ticks.has(@rows[at].id))
 
-pub live mended = mend.mend_all(reader.policies, @ticked.map(at => @judgments[at]), reader.site)
+pub live mended = mend.mend_all(reader.policies, @ticked.map(at => @judgments[at]), reader.site, false)
 
 pub fn set_pasted(text: Str) { @pasted = text }
 pub fn set_ticks(take next: Set<Text>) { @ticks = next }

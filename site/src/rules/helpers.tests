@@ -118,6 +118,14 @@ pub fn report(directive: Str, blocked: Str) -> Text {
   )
 }
 
+pub fn reports(directive: Str, addresses: [Str]) -> List<Text> {
+  addresses.map(blocked => report(directive, blocked))
+}
+
+pub fn tiles() -> List<Text> {
+  ["a", "b", "c"].map(label => report("img-src", "https://{label}.tile.maps.example/1.png"))
+}
+
 pub const some_hash = "'sha256-bhHHL3z2vDgxUt0W3dWQOrprscmda2Y5pLsLg4GF+pI='"
 
 pub const attribute_note = "Note that hashes do not apply to event handlers, style attributes and javascript: navigations unless the 'unsafe-hashes' keyword is present."
@@ -130,8 +138,9 @@ pub fn inline_message(action: Str, hash: Str = some_hash, note: Str = "") -> Tex
 pub fn violation_in(text: Str) -> Violation { pile.read_pile(text, shop).rows[0].violation }
 
 // What Tick all makes of these policies.
-pub fn mended_by(pasted: Str, violations: [Text]) -> List<Mended> {
+pub fn mended_by(pasted: Str, violations: [Text], uses_wildcards: Bool = false) -> List<Mended> {
   policies = paste.read_paste(pasted).policies
   rows = pile.read_pile(violations.join("\n"), shop).rows
-  mend.mend_all(policies, rows.map(row => triage.judge(row.violation, policies, shop)), shop)
+  judgments = rows.map(row => triage.judge(row.violation, policies, shop))
+  mend.mend_all(policies, judgments, shop, uses_wildcards)
 }

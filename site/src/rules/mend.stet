@@ -10,6 +10,7 @@ import ./remedy
 import ./source
 import ./tidy
 import ./triage { Addition, Judgment }
+import ./wildcards
 
 // The directive that `kind` gets, which ends with the `added` entries.
 pub data Change { kind: Kind, directive: Directive, added: List<Entry>, copied_from: Name? }
@@ -17,20 +18,31 @@ pub data Change { kind: Kind, directive: Directive, added: List<Entry>, copied_f
 // With no changes, `policy` is the one that was pasted.
 pub data Mended { policy: Policy, changes: List<Change> }
 
-pub fn mend_all(policies: [Policy], ticked: [Judgment], site: Address) -> List<Mended> {
+pub fn mend_all(
+  policies: [Policy],
+  ticked: [Judgment],
+  site: Address,
+  uses_wildcards: Bool,
+) -> List<Mended> {
   claim result.size == policies.size
   claim every index, mended in result { mending.adds_only_what_is_ticked(mended, index, ticked) }
   claim every index, mended in result { mending.is_mend_for(mended, policies, index, ticked, site) }
 
-  List.filled_by(policies.size, index => mend_one(policies, index, ticked, site))
+  List.filled_by(policies.size, index => mend_one(policies, index, ticked, site, uses_wildcards))
 }
 
-fn mend_one(policies: [Policy], index: Size, ticked: [Judgment], site: Address) -> Mended {
+fn mend_one(
+  policies: [Policy],
+  index: Size,
+  ticked: [Judgment],
+  site: Address,
+  uses_wildcards: Bool,
+) -> Mended {
   require index < policies.size
   claim mending.is_mend_for(result, policies, index, ticked, site)
   claim mending.adds_only_what_is_ticked(result, index, ticked)
 
-  mend(policies[index], additions_to(index, ticked), site)
+  mend(policies[index], additions_to(index, ticked), site, uses_wildcards)
 }
 
 fn additions_to(index: Size, ticked: [Judgment]) -> List<Addition> {
@@ -51,7 +63,7 @@ fn additions_to(index: Size, ticked: [Judgment]) -> List<Addition> {
   found
 }
 
-pub fn mend(pasted: Policy, additions: [Addition], site: Address) -> Mended {
+pub fn mend(pasted: Policy, additions: [Addition], site: Address, uses_wildcards: Bool) -> Mended {
   claim mending.is_mend_of(result, pasted)
   claim every change in result.changes {
     every entry in change.added {
@@ -71,16 +83,27 @@ pub fn mend(pasted: Policy, additions: [Addition], site: Address) -> Mended {
     kinds.governor(pasted, addition.kind) is none or mending.has_made(result, addition, site)
   }
 
-  changes = each_change(pasted, additions, site).filter_map(change => change)
+  changes = each_change(pasted, additions, site, uses_wildcards).filter_map(change => change)
   Mended { policy: with_changes(pasted, changes), changes }
 }
 
 // There's none for a kind that has no additions.
-fn each_change(pasted: Policy, additions: [Addition], site: Address) -> List<Change?> {
-  Kind.all.map(kind => change_for(pasted, kind, additions, site))
+fn each_change(
+  pasted: Policy,
+  additions: [Addition],
+  site: Address,
+  uses_wildcards: Bool,
+) -> List<Change?> {
+  Kind.all.map(kind => change_for(pasted, kind, additions, site, uses_wildcards))
 }
 
-fn change_for(pasted: Policy, kind: Kind, additions: [Addition], site: Address) -> Change? {
+fn change_for(
+  pasted: Policy,
+  kind: Kind,
+  additions: [Addition],
+  site: Address,
+  uses_wildcards: Bool,
+) -> Change? {
   claim if result is some(change) {
     change.kind == kind and mending.is_change_to(change, pasted) and every entry in change.added {
       entry == policy.read_entry(entry.text)
@@ -96,7 +119,7 @@ fn change_for(pasted: Policy, kind: Kind, additions: [Addition], site: Address) 
     }
   }
 
-  added = merge.merged(entries_for(kind, additions), site)
+  added = to_add(entries_for(kind, additions), site, uses_wildcards and wildcards.suits(kind))
   if added.is_empty() { return none }
   governor = pasted.directives[try kinds.governor(pasted, kind)]
   var directive = remedy.starting_point(governor, kind, site)
@@ -104,6 +127,12 @@ fn change_for(pasted: Policy, kind: Kind, additions: [Addition], site: Address) 
   is_new = directive.name != governor.name
   if not is_new { directive.spelling = governor.spelling }
   Change { kind, directive, added, copied_from: if is_new { governor.name } else { none } }
+}
+
+// Hosts are counted once they're merged, so one that was left out as covered doesn't count.
+fn to_add(texts: [Text], site: Address, is_shortened: Bool) -> List<Entry> {
+  exact = merge.merged(texts, site)
+  if is_shortened { merge.merged(wildcards.shortened(exact), site) } else { exact }
 }
 
 fn entries_for(kind: Kind, additions: [Addition]) -> List<Text> {
@@ -172,15 +201,17 @@ pub proof fn order_does_not_matter(
   first: [Addition],
   second: [Addition],
   site: Address,
+  uses_wildcards: Bool,
 ) {
   require every addition: Addition { first.has(addition) == second.has(addition) }
-  claim if mend(pasted, first, site) returns one and mend(pasted, second, site) returns other {
+  claim if mend(pasted, first, site, uses_wildcards) returns one
+      and mend(pasted, second, site, uses_wildcards) returns other {
     one == other
   }
 
   prove every kind: Kind {
-    if change_for(pasted, kind, first, site) returns one
-        and change_for(pasted, kind, second, site) returns other {
+    if change_for(pasted, kind, first, site, uses_wildcards) returns one
+        and change_for(pasted, kind, second, site, uses_wildcards) returns other {
       identical(one, other)
     }
   } by {

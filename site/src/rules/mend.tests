@@ -1,5 +1,5 @@
 import random
-import ./helpers { inline_message, mended_by, report, shop, some_hash }
+import ./helpers { inline_message, mended_by, report, reports, shop, some_hash, tiles }
 import ./notes { Note }
 import ./overview
 import ./paste
@@ -7,8 +7,8 @@ import ./pile
 import ./verdict { Request }
 import ./violation { Violation }
 
-fn texts(pasted: Str, violations: [Text]) -> List<Text> {
-  mended_by(pasted, violations)
+fn texts(pasted: Str, violations: [Text], uses_wildcards: Bool = false) -> List<Text> {
+  mended_by(pasted, violations, uses_wildcards: uses_wildcards)
     .map(it => if it.changes.is_empty() { "unchanged" } else { it.policy.text() })
 }
 
@@ -96,6 +96,93 @@ test "the additions are marked in the policy's own header or tag" {
     == `<meta http-equiv="Content-Security-Policy" content="[script-src] a/&amp; [https://c.example/a&amp;b]; default-src a/&amp;; font-src b [blob: data:]">`
 }
 
+fn shortened(violations: [Text], pasted: Str = "default-src 'self'") -> Text {
+  texts(pasted, violations, uses_wildcards: true).join(", ")
+}
+
+test "three hosts on one domain become a wildcard, if that's asked for" {
+  expect texts("default-src 'self'", tiles()) == [
+    "img-src 'self' https://a.tile.maps.example https://b.tile.maps.example https://c.tile.maps.example; default-src 'self'",
+  ]
+  expect shortened(tiles()) == "img-src 'self' https://*.tile.maps.example; default-src 'self'"
+  others = reports("img-src", [
+    "https://www.maps.example/logo.png", "https://img.other.example/1.png", "data",
+  ])
+  expect shortened(tiles() + others)
+    == "img-src 'self' data: https://*.maps.example https://img.other.example; default-src 'self'"
+  expect shortened(["a", "b", "c"].map(it => report("img-src", "https://{it}.pics.co.uk/1.png")))
+    == "img-src 'self' https://*.pics.co.uk; default-src 'self'"
+}
+
+test "hosts are counted by directive, by scheme and by policy" {
+  images = reports("img-src", [
+    "https://a.maps.example/1.png", "https://a.maps.example/2.png", "https://b.maps.example/1.png",
+  ])
+  expect shortened(images + [report("font-src", "https://c.maps.example/a.woff2")])
+    == "font-src 'self' https://c.maps.example; img-src 'self' https://a.maps.example https://b.maps.example; default-src 'self'"
+  expect shortened(reports("connect-src", [
+    "wss://eu1.live.example/s", "wss://eu2.live.example/s", "wss://us1.live.example/s",
+    "https://api.live.example/v1",
+  ])) == "connect-src 'self' https://api.live.example wss://*.live.example; default-src 'self'"
+  expect shortened(tiles(), pasted: "default-src 'self', img-src https://a.tile.maps.example")
+    == "img-src 'self' https://*.tile.maps.example; default-src 'self', img-src https://a.tile.maps.example https://b.tile.maps.example https://c.tile.maps.example"
+}
+
+test "separate domains, IP addresses and scripts keep their entries" {
+  violations = each(
+    reports("img-src", [
+      "https://www.one.co.uk", "https://www.two.co.uk", "https://www.three.co.uk",
+    ]),
+    reports("img-src", ["https://10.0.0.1", "https://11.0.0.1", "https://12.0.0.1"]),
+    reports("img-src", ["https://a.com.", "https://b.com.", "https://c.com."]),
+    ["a", "b", "c"].map(it => script("https://{it}.cdn.example/a.js")),
+  )
+  expect [shortened(violations)] == texts("default-src 'self'", violations)
+  expect shortened(violations).count("https://") == 3
+}
+
+test "only six kinds get a wildcard" {
+  shortening = ["img-src", "font-src", "media-src", "style-src-elem", "frame-src", "connect-src"]
+  exact = ["script-src-elem", "worker-src", "manifest-src", "object-src", "form-action", "base-uri"]
+  for directive in shortening[..] + exact {
+    text = shortened(
+      ["a", "b", "c"].map(it => report(directive, "https://{it}.cdn.example")),
+      pasted: "default-src 'none'; form-action 'none'; base-uri 'none'",
+    )
+    expect (text.count("*"), text.count("https://"))
+      == if shortening.has(directive) { (1, 1) } else { (0, 3) }
+  }
+}
+
+test "'self' isn't a host, and nor is one that it covers" {
+  addresses = [
+    "https://shop.example/", "wss://shop.example/", "https://a.shop.example",
+    "https://b.shop.example", "wss://a.shop.example", "wss://b.shop.example",
+  ]
+  expect shortened(reports("connect-src", addresses), pasted: "connect-src 'none'")
+    == "connect-src 'self' https://a.shop.example https://b.shop.example wss://a.shop.example wss://b.shop.example"
+}
+
+test "a pasted entry stays beside a wildcard that covers it, and an added one doesn't" {
+  expect shortened(tiles(), pasted: "IMG-SRC z.tile.maps.example")
+    == "IMG-SRC z.tile.maps.example https://*.tile.maps.example"
+  addresses = [
+    "http://a.m.example", "http://b.m.example", "http://c.m.example", "https://d.m.example",
+  ]
+  expect shortened(
+    reports("img-src", addresses),
+    pasted: "Content-Security-Policy-Report-Only: img-src 'none'",
+  ) == "img-src http://*.m.example"
+}
+
+test "a host that the wildcard wouldn't match keeps its entry" {
+  others = reports("img-src", [
+    "https://tile.maps.example/1.png", "https://d.tile.maps.example:8443/1.png",
+  ])
+  expect shortened(tiles() + others, pasted: "img-src 'none'")
+    == "img-src https://*.tile.maps.example https://d.tile.maps.example:8443 https://tile.maps.example"
+}
+
 // The rest tries the rules that must always hold, on the text that's copied.
 
 const some_directives: List<Text> = [
@@ -171,6 +258,28 @@ fn line_for(sent: Sent) -> Text {
   }
 }
 
+const related_addresses: List<Text> = [
+  "https://a.t.m.example", "https://b.t.m.example", "https://c.t.m.example", "https://t.m.example",
+  "https://b.t.m.example:81", "https://c.t.m.example:81", "https://m.example",
+  "https://d.m.example", "http://a.t.m.example", "http://e.t.m.example", "http://f.t.m.example",
+  "https://a.t.m.example.", "https://a.co.uk", "https://b.co.uk", "https://c.co.uk",
+  "wss://a.t.m.example",
+]
+
+// Violations of one kind, from hosts that are alike enough for a wildcard.
+data Fleet { directive: u8, members: [Bool; 16] }
+
+fn lines_for(sent: [Sent], fleet: Fleet) -> List<Text> {
+  var lines = sent.map(line_for)
+  for at, blocked in related_addresses {
+    if fleet.members[at] {
+      lines.push(report(some_directives[fleet.directive % some_directives.size], blocked))
+    }
+  }
+
+  lines
+}
+
 fn as_copied(mended: Mended) -> Policy {
   expect mended.marked().map(piece => piece.text).join("") == mended.text_to_copy()
   [copied] = paste.read_paste(mended.text_to_copy()).policies else panic("it's one policy")
@@ -186,15 +295,19 @@ fn ticked_rows(pasted: Str, lines: [Text]) -> List<Violation> {
 test "the mended policies allow every ticked row, and need no more mending" (
   written: FewWritten,
   sent: FewSent,
+  fleet: Fleet,
 ) {
-  (pasted, lines) = (paste_of(written), sent.map(line_for))
-  copied = mended_by(pasted, lines).map(as_copied)
+  (pasted, lines) = (paste_of(written), lines_for(sent, fleet))
+  copied = mended_by(pasted, lines, uses_wildcards: each(false, true)).map(as_copied)
   for row in ticked_rows(pasted, lines) { expect triage.judge(row, copied, shop) == Judgment {} }
 }
 
 fn probes() -> List<Request> {
   targets = some_addresses.filter_map(it => violation.web_address(it, shop))
     + ["data:", "blob:", "stranger.test", "c.example/js/b.js", "c.example/b", "d.example/a"].map(
+      it => address.read_resource(it, shop)
+    )
+    + ["z.t.m.example", "z.m.example", "z.m.example:81", "zm.example", "z.co.uk", "z.example."].map(
       it => address.read_resource(it, shop)
     )
   plain = [Kind.script, :style, :image, :frame, :worker, :media, :connection, :font].flat_map(
@@ -215,11 +328,12 @@ fn opened_by(note: Note) -> List<Kind> {
 test "a mended policy allows all that it did, and nothing new but what's marked and named" (
   written: Written,
   sent: FewSent,
+  fleet: Fleet,
 ) {
   set_time_limit(120s)
-  (pasted, lines) = (paste_of([written]), sent.map(line_for))
+  (pasted, lines) = (paste_of([written]), lines_for(sent, fleet))
   before = paste.read_paste(pasted).policies.first() else return
-  mended = mended_by(pasted, lines)[0]
+  mended = mended_by(pasted, lines, uses_wildcards: each(false, true))[0]
   after = as_copied(mended)
   marked = mended.marked()
     .filter(it => it.mark == :added)
@@ -257,10 +371,32 @@ test "a mended policy allows all that it did, and nothing new but what's marked 
 test "the order of the violations changes nothing, and nor do repeats" (
   written: FewWritten,
   sent: FewSent,
+  fleet: Fleet,
   seed: u8,
 ) {
-  (pasted, lines) = (paste_of(written), sent.map(line_for))
+  (pasted, lines) = (paste_of(written), lines_for(sent, fleet))
   var shuffled = lines + lines[..lines.size / 2], rng = random.new(seed)
   rng.shuffle(edit shuffled)
-  expect mended_by(pasted, shuffled) == mended_by(pasted, lines)
+  uses_wildcards = each(false, true)
+  expect mended_by(pasted, shuffled, uses_wildcards: uses_wildcards)
+    == mended_by(pasted, lines, uses_wildcards: uses_wildcards)
+}
+
+test "wildcards let in no script or worker, and nothing from another domain" (
+  written: Written,
+  sent: FewSent,
+  fleet: Fleet,
+) {
+  set_time_limit(120s)
+  (pasted, lines) = (paste_of([written]), lines_for(sent, fleet))
+  exact = mended_by(pasted, lines).first() else return
+  expect exact.changes.all(change => change.added.all(entry => not entry.text.contains("//*")))
+
+  (before, after) = (as_copied(exact), as_copied(mended_by(pasted, lines, uses_wildcards: true)[0]))
+  for request in probes() {
+    (was, now) = (verdict.ruling(before, request).allows, verdict.ruling(after, request).allows)
+    if was == now { continue }
+    expect now and request.kind is not :script | :worker
+    expect request.target.host.ends_with(".m.example")
+  }
 }

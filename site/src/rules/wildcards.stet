@@ -1,7 +1,10 @@
 // Shortens the many hosts of one domain to a wildcard.
+import ./kinds { Kind }
 import ./policy { Entry }
 
 const fewest_hosts = 3
+
+pub fn suits(kind: Kind) -> Bool { kind is :image | :font | :media | :style | :frame | :connection }
 
 // An entry that names one host.
 data Named { text: Text, host: Text }
