@@ -321,7 +321,7 @@ fn opened_by(note: Note) -> List<Kind> {
   match note {
     :wide(_, effect) => effect.opened
     :files(_, opened) | :hashes(_, opened) => opened
-    :speculation_rules => []
+    :speculation_rules | :wildcard(_, _) => []
   }
 }
 

@@ -6,6 +6,7 @@ import ./remedy { Effect }
 import ./review { Reading }
 import ./source { Source }
 import ./verdict
+import ./wildcards
 
 // `opened` has the kinds that these entries allow too, besides the one that they were added for.
 pub type Note =
@@ -13,6 +14,7 @@ pub type Note =
   | files(entries: List<Text>, opened: List<Kind>)
   | hashes(count: Int, opened: List<Kind>)
   | speculation_rules
+  | wildcard(kind: Kind, entry: Text)
 
 pub fn notes_on(mended: Mended) -> List<Note> {
   mended.changes.flat_map(change => notes_on_change(change, mended.policy))
@@ -33,6 +35,10 @@ fn notes_on_change(change: Change, mended: Policy) -> List<Note> {
     }
 
     if not files.is_empty() and not opened.is_empty() { notes.push(:files(files, opened)) }
+  }
+
+  for entry in change.added {
+    if wildcards.is_wildcard(entry.source) { notes.push(:wildcard(change.kind, entry.text)) }
   }
 
   hashes = change.added.filter(entry => entry.source is :hash(_))

@@ -1,4 +1,4 @@
-import ./helpers { inline_message, mended_by, report }
+import ./helpers { inline_message, mended_by, report, tiles }
 
 fn notes_for(pasted: Str, violations: [Text]) -> List<Note> {
   notes_on(mended_by(pasted, violations)[0])
@@ -46,4 +46,16 @@ test "a copy of default-src says if it turns speculation rules on" {
   expect notes_for("default-src {rest}", [script("https://a.example/a")])
     == [Note.speculation_rules]
   expect notes_for("script-src {rest}", [script("https://a.example/a")]) == []
+}
+
+test "each added wildcard has a note, and a pasted one has none" {
+  sockets = ["a", "b", "c"].map(it => report("connect-src", "wss://{it}.live.example:81"))
+  fonts = tiles().map(it => it.replace("img-src", "font-src"))
+  pasted = "default-src *.cdn.example"
+  expect notes_on(mended_by(pasted, tiles() + sockets + fonts, uses_wildcards: true)[0]) == [
+    Note.wildcard(:image, "https://*.tile.maps.example"),
+    Note.wildcard(:connection, "wss://*.live.example:81"),
+    Note.wildcard(:font, "https://*.tile.maps.example"),
+  ]
+  expect notes_for(pasted, tiles()) == []
 }

@@ -1,10 +1,13 @@
 // Shortens the many hosts of one domain to a wildcard.
 import ./kinds { Kind }
 import ./policy { Entry }
+import ./source { Source }
 
 const fewest_hosts = 3
 
 pub fn suits(kind: Kind) -> Bool { kind is :image | :font | :media | :style | :frame | :connection }
+
+pub fn is_wildcard(entry: Source) -> Bool { entry is :location(place) and place.host is not :exactly(_) }
 
 // An entry that names one host.
 data Named { text: Text, host: Text }

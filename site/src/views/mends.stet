@@ -68,5 +68,6 @@ fn sentence(note: Note) -> Text {
       "This allows {others} with {if count == 1 { "the" } else { "an" }} added hash too."
     }
     :speculation_rules => "This allows inline speculation rules too, since Chromium reads `'inline-speculation-rules'` from the new `script-src` and not from `default-src`."
+    :wildcard(kind, entry) => "`{entry}` also allows {suggestion.plurals([kind])} from hosts that you didn't tick. On a shared domain, those may be strangers'."
   }
 }
