@@ -9,6 +9,8 @@ pub var pasted = ""
 // These are rows' ids. A tick outlasts its row, so that a slip while editing doesn't lose it.
 pub var ticks = Set<Text>()
 
+pub var uses_wildcards = false
+
 live found = pile.read_pile(@pasted, reader.site)
 pub live rows = @found.rows
 pub live skipped = @found.skipped
@@ -18,10 +20,12 @@ pub live judgments = @rows.map(row => triage.judge(row.violation, reader.policie
 pub live tickable = List.filled_by(@rows.size, at => at).filter(at => @judgments[at].can_tick())
 pub live ticked = @tickable.filter(at => @ticks.has(@rows[at].id))
 
-pub live mended = mend.mend_all(reader.policies, @ticked.map(at => @judgments[at]), reader.site, false)
+pub live mended =
+  mend.mend_all(reader.policies, @ticked.map(at => @judgments[at]), reader.site, @uses_wildcards)
 
 pub fn set_pasted(text: Str) { @pasted = text }
 pub fn set_ticks(take next: Set<Text>) { @ticks = next }
+pub fn set_uses_wildcards(is_on: Bool) { @uses_wildcards = is_on }
 
 pub fn set_tick(id: Str, is_ticked: Bool) {
   if is_ticked { @ticks.add(id) } else { @ticks.swap_remove(id) }

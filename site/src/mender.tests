@@ -1,6 +1,6 @@
 import test_tabs { BrowserTab, becomes_true, css, open_tab, wait }
 import ./helpers { open_with }
-import ./rules/helpers as samples { attribute_note, inline_message, report }
+import ./rules/helpers as samples { attribute_note, inline_message, report, tiles }
 
 with test_tabs
 
@@ -257,6 +257,102 @@ test "a link can't bring violations or ticks, and Undo brings back those that it
   expect tab.value("Policy") == "img-src a" and tab.value(box) == ""
   tab.click("Undo")
   expect tab.value(box) == image() and tab.is_checked(allow_image)
+}
+
+const wildcards = "Use wildcards"
+
+const with_wildcard =
+  "Content-Security-Policy: img-src 'self' https://*.tile.maps.example; default-src 'self'"
+
+fn open_tiles(policy: Str = "default-src 'self'") -> BrowserTab {
+  tab = open_violations(policy, tiles())
+  tab.click("Tick all")
+  tab
+}
+
+test "wildcards start off, and one is marked, noted and copied while it has three hosts" {
+  set_time_limit(120s)
+  tab = open_tiles()
+  exact = "Content-Security-Policy: img-src 'self' https://a.tile.maps.example https://b.tile.maps.example https://c.tile.maps.example; default-src 'self'"
+  expect not tab.is_checked(wildcards) and shown(tab) == [exact] and notes_in(tab) == []
+  listed = tab.texts(css(".resource, .outcome, .total"))
+
+  tab.click(wildcards)
+  expect shown(tab) == [with_wildcard]
+  expect tab.texts(css(".mend ins")) == ["https://*.tile.maps.example"]
+  expect notes_in(tab) == [
+    "https://*.tile.maps.example also allows images from hosts that you didn't tick. On a shared domain, those may be strangers'.",
+  ]
+  expect tab.texts(css(".resource, .outcome, .total")) == listed
+  tab.click("Copy policy 1")
+  expect tab.copied() == with_wildcard
+
+  tab.click("Allow image https://c.tile.maps.example/1.png")
+  expect shown(tab) == [exact.replace(" https://c.tile.maps.example", "")] and notes_in(tab) == []
+
+  tab.click("Tick all")
+  tab.click("Test image https://a.tile.maps.example/1.png")
+  expect tab.has_text(css(".suggestion"), "img-src 'self' https://a.tile.maps.example")
+  tab.click("Violations")
+  tab.click(wildcards)
+  expect shown(tab) == [exact]
+}
+
+test "the policies are used as they're shown, wildcards and all" {
+  set_time_limit(120s)
+  tab = open_tiles(policy: "default-src 'self', img-src https://a.tile.maps.example")
+  tab.click(wildcards)
+  expected: List<Text> = [
+    with_wildcard,
+    "Content-Security-Policy: img-src https://a.tile.maps.example https://b.tile.maps.example https://c.tile.maps.example",
+  ]
+  expect shown(tab) == expected
+  tab.click("Use these policies")
+  expect tab.value("Policy") == expected.join("\n") and tab.is_checked(wildcards)
+  expect tab.texts(css(".outcome")) == List.filled(3, Text("Already allowed"))
+}
+
+test "wildcards are part of the work for a reload, Clear and Undo" {
+  set_time_limit(120s)
+  tab = open_tiles()
+  tab.click(wildcards)
+  tab.reload()
+  tab.click("Violations")
+  expect tab.is_checked(wildcards) and shown(tab) == [with_wildcard]
+
+  tab.click("Clear")
+  expect tab.is_disabled("Clear") and tab.stored(:session, "wildcards") is none
+  tab.click("Undo")
+  expect tab.is_checked(wildcards) and shown(tab) == [with_wildcard]
+
+  tab.click("Clear")
+  tab.type("Your site's address", "https://shop.example")
+  tab.type("Policy", "default-src 'self'")
+  tab.paste(box, image())
+  expect not tab.is_checked(wildcards)
+  tab.reload()
+  tab.click("Violations")
+  expect not tab.is_checked(wildcards)
+
+  tab.set_storage_full(true)
+  tab.click(wildcards)
+  expect tab.is_visible("This browser has no room to keep these over a reload.")
+}
+
+test "a link leaves wildcards out, and can't turn them on" {
+  set_time_limit(120s)
+  tab = open_tiles()
+  tab.click("Copy link")
+  expected = tab.copied() else panic("nothing was copied")
+  tab.click(wildcards)
+  tab.click("Copy policy 1")
+  tab.click("Copy link")
+  expect tab.copied() == expected
+
+  forged = `{"site":"shop.example","pasted":"img-src a","uses_wildcards":true}`
+  tab.visit("/#{forged.percent_encode()}")
+  tab.paste(box, image())
+  expect tab.value("Policy") == "img-src a" and not tab.is_checked(wildcards)
 }
 
 fn many_images(padding: Str) -> List<Text> {

@@ -15,22 +15,24 @@ import ./tester { Question }
 const storage_key = "work"
 const violations_key = "violations"
 const ticks_key = "ticks"
+const wildcards_key = "wildcards"
 
 // A link holds this part. It has no place for violations, which have visitors' tokens in them, or
-// for ticks, which nobody else may make for you.
+// for ticks and wildcards, which nobody else may choose for you.
 data Shared { site: Text = "", pasted: Text = "", question: Question = Question {} }
 Shared is Json
 
-data Work { shared: Shared = Shared {}, violations: Text = "", ticks: Set<Text> = Set() }
+data Work { shared: Shared = Shared {}, violations: Text = "", ticks: Set<Text> = Set(), uses_wildcards: Bool = false }
 
 var has_restored = false
 var are_violations_kept = true
 var are_ticks_kept = true
+var are_wildcards_kept = true
 
 live shareable = Shared { site: reader.site_text, pasted: reader.pasted, question: tester.question }
-live work = Work { shared: @shareable, violations: mender.pasted, ticks: mender.ticks }
+live work = Work { shared: @shareable, violations: mender.pasted, ticks: mender.ticks, uses_wildcards: mender.uses_wildcards }
 pub live is_clear = @work == Work {}
-pub live would_lose_violations = not (@are_violations_kept and @are_ticks_kept)
+pub live would_lose_violations = not (@are_violations_kept and @are_ticks_kept and @are_wildcards_kept)
 
 fn show(next: Work) {
   reader.set_site(next.shared.site)
@@ -38,6 +40,7 @@ fn show(next: Work) {
   tester.set_question(next.shared.question)
   mender.set_pasted(next.violations)
   mender.set_ticks(copy next.ticks)
+  mender.set_uses_wildcards(next.uses_wildcards)
 }
 
 action replace_work(next: Work, notice: Text) {
@@ -100,11 +103,19 @@ task keep_ticks {
   @are_ticks_kept = await packing.keep(ticks_key, mender.ticks.keys().join("\n"))
 }
 
+task keep_wildcards {
+  run while @has_restored
+  restart on mender.uses_wildcards
+
+  @are_wildcards_kept = await packing.keep(wildcards_key, if mender.uses_wildcards { "on" } else { "" })
+}
+
 fn restore() {
   shared = read_shared(Storage.get(:session, storage_key) else "") else return
   violations = await packing.kept(violations_key) else ""
   ticks = await packing.kept(ticks_key) else ""
-  show(Work { shared, violations, ticks: Set.of(ticks.lines().map(id => Text(id))) })
+  uses_wildcards = await packing.kept(wildcards_key) is not none
+  show(Work { shared, violations, ticks: Set.of(ticks.lines().map(id => Text(id))), uses_wildcards })
 }
 
 // What's copied is what was shown, even if the work changes while the question is open.

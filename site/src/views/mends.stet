@@ -19,6 +19,14 @@ pub view Mends() {
         "Use these policies"
       </button>
     </header>
+    <label>
+      <input
+        type="checkbox"
+        checked={mender.uses_wildcards}
+        on.change={mender.set_uses_wildcards(checked)}
+      />
+      "Use wildcards"
+    </label>
     for index, mended in mender.mended key index { <Mend index={index} mended={mended}/> }
   </section>
 }
