@@ -1,7 +1,7 @@
 #!/usr/bin/env node
 // Has Chromium refuse one of each kind, and pastes what it says into the built page. Then it serves
-// the mended policy, and checks that only what can't be ticked is still refused. Run `stet build`
-// first.
+// the mended policy, and checks that only what can't be ticked is still refused. It does the
+// same for a mend with wildcards. Run `stet build` first.
 import assert from "node:assert/strict";
 import { setTimeout as sleep } from "node:timers/promises";
 import { html, openTab, protectedPage, quit } from "./browser.mjs";
@@ -23,8 +23,8 @@ const steps = [
   "document.forms[0].submit()",
 ];
 
-async function violationsOf(policy) {
-  const page = protectedPage(policy, markup);
+async function violationsOf(policy, body = markup, actions = steps) {
+  const page = protectedPage(policy, body);
   const tab = await openTab("https://shop.example/page", (url) => url.endsWith("/page") ? page : [204, [html], ""]);
   const run = async (expression) => {
     const options = { expression, returnByValue: true, allowUnsafeEvalBlockedByCSP: false };
@@ -34,21 +34,36 @@ async function violationsOf(policy) {
   await sleep(700);
   await run("seen = []; new ReportingObserver((more) => seen.push(...more), { buffered: true }).observe()");
   await tab.send("Page.getAppManifest");
-  for (const step of steps) await run(step);
+  for (const step of actions) await run(step);
   await sleep(700);
   const reports = await run("JSON.stringify(seen, null, 2)");
   await tab.close();
   return { messages: tab.log.join("\n"), reports };
 }
 
-async function read(policy, violations) {
+async function read(policy, violations, usesWildcards = false) {
   const page = await openReader(policy);
   await page.type("main textarea", violations);
   await page.click("Tick all");
+  if (usesWildcards) await page.click("Use wildcards");
   const kinds = [...new Set(await page.texts(".resource strong"))].sort();
   const [header] = await page.texts(".mend pre");
   await page.close();
   return { kinds, mended: header.replace("Content-Security-Policy: ", "") };
+}
+
+async function tryWildcards() {
+  const images = (hosts) => hosts.map((host) => `<img src="https://${host}/a.png">`).join("");
+  const ticked = ["m.example", "a.m.example", "b.m.example", "a.m.example:8443", "b.m.example:8443",
+    "c.m.example:8444", "a.n.example.", "b.n.example.", "c.n.example."];
+  const policy = "img-src 'self'";
+  const { mended } = await read(policy, (await violationsOf(policy, images(ticked), [])).reports, true);
+  assert.equal(mended, `${policy} https://*.m.example https://*.m.example:8443 https://*.n.example. https://c.m.example:8444 https://m.example`);
+
+  const strangers = ["z.m.example:8444", "z.other.example.", "zm.example"];
+  const after = await violationsOf(mended, images([...ticked, "z.m.example", ...strangers]), []);
+  assert.deepEqual(JSON.parse(after.reports).map((report) => new URL(report.body.blockedURL).host).sort(), strangers);
+  console.log(`And with wildcards: ${mended}`);
 }
 
 try {
@@ -63,6 +78,7 @@ try {
     assert.deepEqual((await read(mended, violations)).kinds, ["Event handlers", "Style attributes", "eval()"]);
   }
   console.log(`Read ${kinds.length} kinds, and Chromium obeyed: ${mended}`);
+  await tryWildcards();
 } finally {
   await quit();
 }

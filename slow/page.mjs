@@ -35,7 +35,7 @@ export async function openReader(policy) {
       Object.assign(document.querySelector(selector), { value }).dispatchEvent(new Event("input", { bubbles: true }));
     }, selector, text),
     click: (name) => run((name) => {
-      [...document.querySelectorAll("button, input")].find((each) => (each.ariaLabel ?? each.textContent) === name).click();
+      [...document.querySelectorAll("button, input")].find((each) => (each.ariaLabel ?? (each.labels[0] ?? each).textContent) === name).click();
     }, name),
   };
 
