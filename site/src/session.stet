@@ -22,7 +22,12 @@ const wildcards_key = "wildcards"
 data Shared { site: Text = "", pasted: Text = "", question: Question = Question {} }
 Shared is Json
 
-data Work { shared: Shared = Shared {}, violations: Text = "", ticks: Set<Text> = Set(), uses_wildcards: Bool = false }
+data Work {
+  shared: Shared = Shared {},
+  violations: Text = "",
+  ticks: Set<Text> = Set(),
+  uses_wildcards: Bool = false,
+}
 
 var has_restored = false
 var are_violations_kept = true
@@ -30,9 +35,18 @@ var are_ticks_kept = true
 var are_wildcards_kept = true
 
 live shareable = Shared { site: reader.site_text, pasted: reader.pasted, question: tester.question }
-live work = Work { shared: @shareable, violations: mender.pasted, ticks: mender.ticks, uses_wildcards: mender.uses_wildcards }
+
+live work = Work {
+  shared: @shareable,
+  violations: mender.pasted,
+  ticks: mender.ticks,
+  uses_wildcards: mender.uses_wildcards,
+}
+
 pub live is_clear = @work == Work {}
-pub live would_lose_violations = not (@are_violations_kept and @are_ticks_kept and @are_wildcards_kept)
+
+pub live would_lose_violations =
+  not (@are_violations_kept and @are_ticks_kept and @are_wildcards_kept)
 
 fn show(next: Work) {
   reader.set_site(next.shared.site)
@@ -107,7 +121,8 @@ task keep_wildcards {
   run while @has_restored
   restart on mender.uses_wildcards
 
-  @are_wildcards_kept = await packing.keep(wildcards_key, if mender.uses_wildcards { "on" } else { "" })
+  @are_wildcards_kept =
+    await packing.keep(wildcards_key, if mender.uses_wildcards { "on" } else { "" })
 }
 
 fn restore() {
@@ -115,7 +130,12 @@ fn restore() {
   violations = await packing.kept(violations_key) else ""
   ticks = await packing.kept(ticks_key) else ""
   uses_wildcards = await packing.kept(wildcards_key) is not none
-  show(Work { shared, violations, ticks: Set.of(ticks.lines().map(id => Text(id))), uses_wildcards })
+  show(Work {
+    shared,
+    violations,
+    ticks: Set.of(ticks.lines().map(id => Text(id))),
+    uses_wildcards,
+  })
 }
 
 // What's copied is what was shown, even if the work changes while the question is open.
