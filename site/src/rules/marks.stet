@@ -167,6 +167,32 @@ proof fn is_judged_alike(
   }
 }
 
+proof fn standing_in_carries_over(first: Source, second: Source, third: Source, site: Address) {
+  require stands_in_for(first, second, site) and stands_in_for(second, third, site)
+  claim stands_in_for(first, third, site)
+}
+
+pub proof fn all_stand_in(kept: [Entry], between: [Entry], given: [Entry], site: Address) {
+  require between.size == given.size
+  require every at, entry in given { stands_in_for(between[at].source, entry.source, site) }
+  require every other in between {
+    any entry in kept { stands_in_for(entry.source, other.source, site) }
+  }
+
+  claim every other in given {
+    any entry in kept { stands_in_for(entry.source, other.source, site) }
+  }
+
+  prove every at, other in given {
+    any entry in kept { stands_in_for(entry.source, other.source, site) }
+  } by {
+    if kept.first_where(each => stands_in_for(each.source, between[at].source, site))
+        is some(entry) {
+      standing_in_carries_over(entry.source, between[at].source, other.source, site)
+    }
+  }
+}
+
 pub proof fn stand_in_matches(kept: Source, other: Source, request: Request) {
   require stands_in_for(kept, other, request.site) and meaning.matches(other, request)
   claim meaning.matches(kept, request)

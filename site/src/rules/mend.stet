@@ -25,7 +25,10 @@ pub fn mend_all(
   uses_wildcards: Bool,
 ) -> List<Mended> {
   claim result.size == policies.size
-  claim every index, mended in result { mending.adds_only_what_is_ticked(mended, index, ticked) }
+  claim every index, mended in result {
+    mending.adds_only_what_is_ticked(mended, index, ticked, site, uses_wildcards)
+  }
+
   claim every index, mended in result { mending.is_mend_for(mended, policies, index, ticked, site) }
 
   List.filled_by(policies.size, index => mend_one(policies, index, ticked, site, uses_wildcards))
@@ -40,7 +43,7 @@ fn mend_one(
 ) -> Mended {
   require index < policies.size
   claim mending.is_mend_for(result, policies, index, ticked, site)
-  claim mending.adds_only_what_is_ticked(result, index, ticked)
+  claim mending.adds_only_what_is_ticked(result, index, ticked, site, uses_wildcards)
 
   mend(policies[index], additions_to(index, ticked), site, uses_wildcards)
 }
@@ -68,7 +71,13 @@ pub fn mend(pasted: Policy, additions: [Addition], site: Address, uses_wildcards
   claim every change in result.changes {
     every entry in change.added {
       entry == policy.read_entry(entry.text) and any addition in additions {
-        addition.kind == change.kind and addition.entry == entry.text
+        addition.kind == change.kind
+          and mending.is_added_for(
+            entry,
+            policy.read_entry(addition.entry),
+            site,
+            mending.may_shorten(change.kind, uses_wildcards),
+          )
       }
     }
   }
@@ -106,8 +115,15 @@ fn change_for(
 ) -> Change? {
   claim if result is some(change) {
     change.kind == kind and mending.is_change_to(change, pasted) and every entry in change.added {
-      entry == policy.read_entry(entry.text)
-        and any addition in additions { addition.kind == kind and addition.entry == entry.text }
+      entry == policy.read_entry(entry.text) and any addition in additions {
+        addition.kind == kind
+          and mending.is_added_for(
+            entry,
+            policy.read_entry(addition.entry),
+            site,
+            mending.may_shorten(kind, uses_wildcards),
+          )
+      }
     }
   }
 
@@ -131,8 +147,26 @@ fn change_for(
 
 // Hosts are counted once they're merged, so one that was left out as covered doesn't count.
 fn to_add(texts: [Text], site: Address, is_shortened: Bool) -> List<Entry> {
+  claim every entry in result { entry == policy.read_entry(entry.text) }
+  claim every entry in result {
+    any text in texts {
+      mending.is_added_for(entry, policy.read_entry(text), site, is_shortened)
+    }
+  }
+
+  claim every text in texts {
+    any entry in result {
+      marks.stands_in_for(entry.source, source.read_source(text), site)
+    }
+  }
+
   exact = merge.merged(texts, site)
-  if is_shortened { merge.merged(wildcards.shortened(exact), site) } else { exact }
+  if not is_shortened { return exact }
+  wider = wildcards.shortened(exact, site)
+  spec unsorted = wider
+  added = merge.without_covered(wider.sorted_by(entry => entry.text), site)
+  proof marks.all_stand_in(added, unsorted, exact, site)
+  added
 }
 
 fn entries_for(kind: Kind, additions: [Addition]) -> List<Text> {
@@ -195,6 +229,16 @@ fn put_in_force(edit mended: Policy, directive: Directive) {
   }
 }
 
+proof fn order_adds_alike(first: [Text], second: [Text], site: Address, is_shortened: Bool) {
+  require every text: Text { first.has(text) == second.has(text) }
+  claim if to_add(first, site, is_shortened) returns one
+      and to_add(second, site, is_shortened) returns other {
+    identical(one, other)
+  }
+
+  merge.order_does_not_matter(first, second, site)
+}
+
 // The same additions give the same mended policy, in any order and with any repeats.
 pub proof fn order_does_not_matter(
   pasted: Policy,
@@ -216,7 +260,7 @@ pub proof fn order_does_not_matter(
     }
   } by {
     if entries_for(kind, first) returns one and entries_for(kind, second) returns other {
-      merge.order_does_not_matter(one, other, site)
+      order_adds_alike(one, other, site, uses_wildcards and wildcards.suits(kind))
     }
   }
 }

@@ -5,11 +5,12 @@ import ./marks
 import ./meaning
 import ./mend { Change, Mended }
 import ./names { Name }
-import ./policy { Directive, Policy }
+import ./policy { Directive, Entry, Policy }
 import ./review { Reading }
 import ./source { Source }
 import ./triage { Addition, Judgment }
 import ./verdict { Request }
+import ./wildcards
 
 pub spec fn in_force(policy: Policy, name: Name) -> Directive? {
   policy.find(name).map(index => policy.directives[index])
@@ -39,10 +40,15 @@ pub spec fn is_called_for(entry: Source, kind: Kind, pasted: Policy) -> Bool {
   }
 }
 
+pub spec fn is_wild(entry: Source) -> Bool {
+  entry == :star or (entry is :location(place) and place.host is :any_host | :subdomains_of(_))
+}
+
 pub spec fn asks_only_what_is_called_for(judgment: Judgment, policies: [Policy]) -> Bool {
   every pair in judgment.additions {
     pair.0 < policies.size
       and is_called_for(source.read_source(pair.1.entry), pair.1.kind, policies[pair.0])
+      and not is_wild(source.read_source(pair.1.entry))
   }
 }
 
@@ -137,12 +143,46 @@ pub spec fn is_mend_for(
     }
 }
 
-pub spec fn adds_only_what_is_ticked(mended: Mended, index: Int, ticked: [Judgment]) -> Bool {
+// A wildcard on a domain or on part of one, which covers an entry for one host.
+pub spec fn is_wildcard_for(wildcard: Source, entry: Source, site: Address) -> Bool {
+  wildcard is :location(place)
+    and place.host is :subdomains_of(ending)
+    and wildcards.domain_of(ending) is not none
+    and entry is :location(named)
+    and named.host is :exactly(_)
+    and marks.stands_in_for(wildcard, entry, site)
+}
+
+pub spec fn may_shorten(kind: Kind, uses_wildcards: Bool) -> Bool {
+  uses_wildcards and kind is :image | :font | :media | :style | :frame | :connection
+}
+
+// The entry is the one that was asked for, or else a wildcard in its place.
+pub spec fn is_added_for(entry: Entry, asked: Entry, site: Address, is_shortened: Bool) -> Bool {
+  opaque
+
+  entry == asked or (is_shortened and is_wildcard_for(entry.source, asked.source, site))
+}
+
+pub spec fn adds_only_what_is_ticked(
+  mended: Mended,
+  index: Int,
+  ticked: [Judgment],
+  site: Address,
+  uses_wildcards: Bool,
+) -> Bool {
   every change in mended.changes {
     every entry in change.added {
       any judgment in ticked {
         judgment.can_tick() and any pair in judgment.additions {
-          pair.0 == index and pair.1.kind == change.kind and pair.1.entry == entry.text
+          pair.0 == index
+            and pair.1.kind == change.kind
+            and is_added_for(
+              entry,
+              policy.read_entry(pair.1.entry),
+              site,
+              may_shorten(change.kind, uses_wildcards),
+            )
         }
       }
     }
@@ -341,4 +381,40 @@ pub proof fn hash_allows_its_code(
   governed_alike(mended, pasted, addition.kind)
   governed_by_first(mended.policy, kind)
   governed_by_first(mended.policy, addition.kind)
+}
+
+// No wildcard is added unless they're turned on, and never for scripts or workers. Any two hosts
+// that one matches are on the same domain.
+pub proof fn wildcards_are_confined(
+  mended: Mended,
+  policies: [Policy],
+  index: Int,
+  ticked: [Judgment],
+  uses_wildcards: Bool,
+  change: Change,
+  entry: Entry,
+  first: Request,
+  second: Request,
+) {
+  require adds_only_what_is_ticked(mended, index, ticked, first.site, uses_wildcards)
+  require every judgment in ticked { asks_only_what_is_called_for(judgment, policies) }
+  require mended.changes.has(change) and change.added.has(entry) and is_wild(entry.source)
+
+  claim uses_wildcards
+    and not can_reach(change.kind, :script)
+    and not can_reach(change.kind, :worker)
+  claim if meaning.matches(entry.source, first) and meaning.matches(entry.source, second) {
+    wildcards.domain_of(first.target.host) is not none
+      and wildcards.domain_of(first.target.host) == wildcards.domain_of(second.target.host)
+  }
+
+  if entry.source is :location(place) and place.host is :subdomains_of(ending) {
+    if meaning.matches(entry.source, first) {
+      wildcards.subdomains_share_the_domain(ending, first.target.host)
+    }
+
+    if meaning.matches(entry.source, second) {
+      wildcards.subdomains_share_the_domain(ending, second.target.host)
+    }
+  }
 }

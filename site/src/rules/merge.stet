@@ -6,8 +6,7 @@ import ./policy { Entry }
 import ./source { HostRule, Source }
 import ./wildcards
 
-// Sorts them as plain text, and leaves out any that another covers. Of the entries that a
-// suggestion can have and their wildcards, one that covers another always sorts before it.
+// Sorts them as plain text, and leaves out any that another covers.
 pub fn merged(texts: [Text], site: Address) -> List<Entry> {
   claim every entry in result {
     texts.has(entry.text) and entry == policy.read_entry(entry.text)
@@ -19,7 +18,7 @@ pub fn merged(texts: [Text], site: Address) -> List<Entry> {
     }
   }
 
-  without_covered(in_order(texts), site)
+  without_covered(in_order(texts).map(policy.read_entry), site)
 }
 
 fn in_order(texts: [Text]) -> List<Text> {
@@ -29,29 +28,25 @@ fn in_order(texts: [Text]) -> List<Text> {
   Set.of(texts).keys().sorted()
 }
 
-fn without_covered(sorted: [Text], site: Address) -> List<Entry> {
-  claim every entry in result {
-    sorted.has(entry.text) and entry == policy.read_entry(entry.text)
-  }
-
-  claim every text in sorted {
-    any entry in result {
-      marks.stands_in_for(entry.source, source.read_source(text), site)
-    }
+// Of the entries that a suggestion can have and their wildcards, one that covers another always
+// sorts before it.
+pub fn without_covered(sorted: [Entry], site: Address) -> List<Entry> {
+  claim every entry in result { sorted.has(entry) }
+  claim every given in sorted {
+    any entry in result { marks.stands_in_for(entry.source, given.source, site) }
   }
 
   var kept = List<Entry>(), seen = Set<Source>()
 
   // Thousands of entries are too many to compare in pairs, so those kept are filed by their place.
   var by_place = Map<(HostRule, Text), List<Size>>()
-  for done, text in sorted {
+  for done, entry in sorted {
     invariant every each in seen {
-      any entry in kept { marks.stands_in_for(entry.source, each, site) }
+      any other in kept { marks.stands_in_for(other.source, each, site) }
     }
 
-    invariant every earlier in sorted[..done] { seen.has(source.read_source(earlier)) }
+    invariant every earlier in sorted[..done] { seen.has(earlier.source) }
 
-    entry = policy.read_entry(text)
     if not seen.add(entry.source) { continue }
     if pattern.pattern_of(entry.source, site) is some(narrow) {
       rivals = places_round(narrow).flat_map(place => by_place.get(place) else [])

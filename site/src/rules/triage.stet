@@ -5,7 +5,7 @@ import ./mending
 import ./policy { Policy }
 import ./remedy
 import ./review { Reading }
-import ./source { Source }
+import ./source { Location, Source }
 import ./trial { Hearing }
 import ./upgrade { Transport }
 import ./verdict { Request }
@@ -79,6 +79,9 @@ fn judge_address(request: Request, policies: [Policy]) -> Judgment {
 
     judgment.add_refusal(index, hearing.is_report_only)
     if remedy.for_hearing(hearing, held.transport) is some(found) {
+      prove mending.governing(policies[index], request.kind) is some(governor)
+        and not verdict.is_strict_dynamic(governor, request.kind)
+
       additions =
         found.added.split(' ').list().map(entry => (Size(index), for_address(request.kind, entry)))
       judgment.additions.append(additions)
@@ -90,9 +93,11 @@ fn judge_address(request: Request, policies: [Policy]) -> Judgment {
   judgment
 }
 
-// Whatever a violation's address holds, its entry can't be a keyword, a nonce or a lone star.
+// Whatever a violation's address holds, its entry can't be a keyword, a nonce or a wildcard.
 fn for_address(kind: Kind, entry: Str) -> Addition {
-  require source.read_source(entry) is :own_origin | :scheme(_) | :location(_)
+  require source.read_source(entry) is :own_origin
+    | :scheme(_)
+    | :location(Location { host: :exactly(_), .. })
 
   Addition { kind, entry }
 }

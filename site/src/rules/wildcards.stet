@@ -1,21 +1,59 @@
 // Shortens the many hosts of one domain to a wildcard.
+import ./address { Address }
 import ./kinds { Kind }
+import ./mending
+import ./pattern
 import ./policy { Entry }
 import ./source { Source }
 
 const fewest_hosts = 3
 
-pub fn suits(kind: Kind) -> Bool { kind is :image | :font | :media | :style | :frame | :connection }
+pub fn suits(kind: Kind) -> Bool {
+  kind is :image | :font | :media | :style | :frame | :connection
+}
 
-pub fn is_wildcard(entry: Source) -> Bool { entry is :location(place) and place.host is not :exactly(_) }
+pub fn is_wildcard(entry: Source) -> Bool {
+  entry is :location(place) and place.host is not :exactly(_)
+}
 
 // An entry that names one host.
 data Named { text: Text, host: Text }
 
-// The text of each entry, or of the wildcard that takes its place.
-pub fn shortened(entries: [Entry]) -> List<Text> {
+// Each entry, or the wildcard that takes its place.
+pub fn shortened(entries: [Entry], site: Address) -> List<Entry> {
+  claim result.size == entries.size
+  claim every at, entry in result {
+    entry == entries[at]
+      or (entry == policy.read_entry(entry.text)
+        and mending.is_wildcard_for(entry.source, entries[at].source, site))
+  }
+
   wildcards = Map.of(by_domain(entries).flat_map(replacements), pair => pair)
-  entries.map(entry => wildcards.get(entry.text) else entry.text)
+  entries.map(entry => if wildcards.get(entry.text) is some(text) {
+    checked(policy.read_entry(text), entry, site)
+  } else {
+    entry
+  })
+}
+
+// The rules that must hold rest on this check, and not on how the wildcard was found.
+fn checked(wildcard: Entry, entry: Entry, site: Address) -> Entry {
+  require can_replace(wildcard.source, entry.source, site)
+
+  wildcard
+}
+
+fn can_replace(wildcard: Source, entry: Source, site: Address) -> Bool {
+  claim if result { mending.is_wildcard_for(wildcard, entry, site) }
+
+  wildcard is :location(place)
+    and place.host is :subdomains_of(ending)
+    and domain_of(ending) is not none
+    and entry is :location(named)
+    and named.host is :exactly(_)
+    and pattern.pattern_of(wildcard, site) is some(wide)
+    and pattern.pattern_of(entry, site) is some(narrow)
+    and wide.covers(narrow)
 }
 
 // Each group has one scheme and one domain.
@@ -75,3 +113,12 @@ pub fn domain_of(host: Str) -> Str? {
 
 // Where the last label begins.
 fn label_start(name: Str) -> Size { name.bytes.find_last('.').map(dot => dot + 1) else 0 }
+
+// Whatever is below a name that has a domain is on that domain.
+pub proof fn subdomains_share_the_domain(ending: Text, host: Text) {
+  require domain_of(ending) is not none
+  require host.size > ending.size
+    and host.ends_with(ending)
+    and host[host.size - ending.size - 1] == '.'
+  claim domain_of(host) == domain_of(ending)
+}

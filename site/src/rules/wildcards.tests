@@ -24,7 +24,9 @@ test "a domain is two labels, or three under a country's short one" {
 }
 
 fn short(entries: Str) -> Text {
-  Set.of(shortened(entries.words().list().map(policy.read_entry))).keys().join(" ")
+  Set.of(shortened(entries.words().list().map(policy.read_entry), shop).map(it => it.text))
+    .keys()
+    .join(" ")
 }
 
 test "three hosts give the longest ending in whole labels, and two don't" {
@@ -98,6 +100,6 @@ test "each entry is shortened as the model says" (picks: List<(u8, u8, u8)>, fir
     }
   })).keys()
 
-  expect shortened(origins.map(it => policy.read_entry(it.text())))
+  expect shortened(origins.map(it => policy.read_entry(it.text())), shop).map(it => it.text)
     == origins.map(it => slowly_shortened(it, origins))
 }
