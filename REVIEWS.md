@@ -6,7 +6,7 @@ All of this was tried on the built page, in Chromium. The site is `https://shop.
 
 - About 80 pastes of headers, JSON, HTML and configs, and pastes of up to 7 MB.
 - 416 verdicts beside Chromium's own, on odd addresses and on generated schemes, ports and
-  redirects. The few real differences need input that nobody would write, such as port 65979.
+  redirects. The few differences were on odd input, such as port 65979, or on mixed content.
 - Chromium's own console messages, mended and then served to it again.
 - Wildcards at their edges, and 120 generated mends with them on, each pasted back and also made in
   the reverse order. 46 tidy copies were pasted back too. No bug was found in any of these.
