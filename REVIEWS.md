@@ -97,3 +97,110 @@ Each of these was seen and could hurt a user, though README.md names it or it lo
 - **A wildcard can be wider than the service.** Three `github.io` hosts give `https://*.github.io`,
   with the usual note. And `admin.m.example:8443` keeps its own entry, yet widens
   `*.tile.m.example` to `*.m.example`.
+
+## 2027-01-08, a second look, at 7243b52
+
+The code is as it was above, so those bugs still stand. All of this was tried on the built page, in
+Chromium 156. The site is `https://shop.example`. Neither nginx nor Apache was here, so what they'd
+send is from my knowledge of them.
+
+- About 45 ways to load something, such as embeds, modules, worklets and redirects. Chromium's own
+  messages and reports were mended, and each mend was served to it again.
+- 90 generated policies, each served to Chromium as written, as its tidy copy and as mended. No tidy
+  copy changed what was blocked, and no mend blocked anything new.
+- About 85 odd entries against 16 addresses, and 21 keywords and hashes, beside Chromium. Apart from
+  bug 3, they differed only on Latin-1 escapes, a quote in an entry's query, and `data://*/`.
+- About 110 more pastes, mostly configs, and about 50 typed addresses.
+- Several Undos at once, damaged links, Back and Forward, the copy button for a mend, a phone's
+  width, and 16 shapes of large paste, which each took under two seconds. No bug was found in these.
+
+### Bugs, worst first
+
+1. **An embedded PDF is said to be allowed, and Chromium blocks it. Its mend doesn't allow it either.**
+   - Input: the policy `default-src 'self'; object-src https://docs.example`, and the object
+     `https://docs.example/a.pdf`.
+   - Right: blocked, or at least a warning. Chromium also holds an `<object>` or an `<embed>` to
+     `frame-src` and its fallbacks, if it shows a PDF, an SVG or a page. It says "Framing
+     'https://docs.example/' violates…", and only fetches the file once `frame-src` has the host too.
+     A PNG needs only `object-src`.
+   - Seen: "This object is allowed", with no word of frames there or in the row for Objects.
+   - Under `default-src 'self'`, ticking Chromium's message for that `<embed>` gives
+     `object-src 'self' https://docs.example; default-src 'self'`, with no note. Chromium still blocks
+     the PDF, though README.md says that a mended policy allows every ticked row.
+
+2. **A line's second policy header is lost, and isn't listed as skipped.**
+   - Input: this line of a log, and the script `https://evil.example/a.js`:
+
+         response {"content-security-policy-report-only":"img-src 'none'","content-security-policy":"default-src 'self'"}
+
+   - Right: two policies, and the script is blocked, as it is without the first word. README.md says
+     that JSON may begin partway through a line.
+   - Seen: only the report-only policy, "This script is allowed", and no warning or skipped line.
+     The same goes for nginx's `more_set_headers` with both headers, and for a Python dict of them.
+   - Behind such a word, a policy in a `"request"` is also taken in place of the response's, and
+     `\u0027self\u0027` isn't read as `'self'`.
+
+3. **A signing key is called unreadable, so the rows for scripts are wrong both ways.**
+   - Input: `script-src 'unsafe-inline' 'ed25519-JrQLj5P/89iXES9+vFgrIy29clF9CC/oPPsw3c5D0bs='`.
+   - Right: inline scripts are blocked. Chromium takes the key for a hash, so it turns
+     `'unsafe-inline'` off. With a key as the only entry, it ran a script that I had signed.
+     README.md says that only two differences from Chromium remain, and this isn't one of them.
+   - Seen: Inline scripts are "All allowed". With the key alone, Scripts are "All blocked", and the
+     key "can't be read, so it allows nothing. There's no such keyword."
+
+4. **nginx's line for adding nonces hides the policy below it.**
+   - Input:
+
+         sub_filter '<script' '<script nonce="$request_id"';
+         add_header Content-Security-Policy "default-src 'self'";
+
+   - Right: one policy. The first line only has part of a tag in quotes.
+   - Seen: "There's no policy in that text", and both are listed as one skipped line. With a
+     report-only header above them, `https://evil.example/a.js` is said to be allowed.
+
+5. **Config lines that send nothing become an enforced policy.** Each was tried with the script `/a.js`.
+   - Input: a `map` entry whose key is in quotes.
+
+         map $uri $csp {
+             "/admin" "default-src 'none'; script-src 'none'";
+         }
+         add_header Content-Security-Policy $csp;
+
+   - Right: "The policy is in a variable", as with a bare `/admin`. README.md says that a `map` entry
+     is skipped.
+   - Seen: a policy with the directives `"/admin"`, `script-src` and `}`, and "This script is blocked".
+   - Input: a wrapped Apache line that's commented out.
+
+         #Header set Content-Security-Policy "default-src 'none'; \
+             script-src 'none'; \
+             img-src 'none'"
+         Header set Content-Security-Policy "default-src 'self'"
+
+   - Right: one policy, which allows the script. Apache joins the lines before it looks for a `#`.
+   - Seen: two policies, and "This script is blocked by policy 1", with no warning.
+
+6. **An escaped quote isn't read inside nginx's double quotes.**
+   - Input: `add_header Content-Security-Policy "default-src \'self\'";`, and the script `/a.js`.
+   - Right: allowed. nginx drops the backslash in either kind of quotes, as the page does in single ones.
+   - Seen: `\'self\'` is marked as ignored, and "This script is blocked".
+
+7. **An http address on a local network gets the wrong verdict.**
+   - Input: `default-src https:`, and the image `http://printer.local/a`.
+   - Right: blocked. Chromium doesn't upgrade a local address, and then the policy refuses it.
+   - Seen: "This image is allowed". And under `default-src *`, a script or a connection at
+     `http://192.168.1.10/a` is said to be mixed content that a browser won't load, though Chromium
+     made the request.
+
+### For the owner to decide
+
+Each of these was seen and could hurt a user, though README.md names it or it looks deliberate.
+
+- **A mend drops a config's variable from a new directive.** `default-src 'self' $cdn` gets
+  `img-src 'self' https://c.example`, which is said to repeat what its fallback allowed. Put back in
+  the config, that would block the images from `$cdn`.
+- **`X-Frame-Options: DENY` in the same paste gets no mention.** With no `frame-ancestors`, the page
+  says "This embedding page is allowed", and Chromium refuses to show it.
+- **"Added by a running script" takes in `document.write`,** in the page's words. Chromium blocks such
+  a script under `'strict-dynamic'`.
+- **A form that's sent into a frame needs `frame-src` too.** Under `default-src 'self'`, no directive
+  is said to limit form targets, and Chromium blocks one that's sent to another site, into a frame.
