@@ -8,6 +8,9 @@ import { html, openTab, protectedPage, quit } from "./browser.mjs";
 // Chromium reports a violation, but says nothing when there's none, so each case gets this long.
 const patienceMs = 700;
 
+// An object whose picture doesn't load is tried again as a frame, so it gets a real one.
+const picture = Buffer.from("R0lGODlhAQABAAAAACH5BAEKAAEALAAAAAABAAEAAAICTAEAOw==", "base64");
+
 function readCases() {
   const text = readFileSync(new URL("../site/src/rules/browser_cases.txt", import.meta.url), "utf8");
   const cases = [];
@@ -51,6 +54,9 @@ function responseFor(url, testCase) {
   if (url === `${site}/redirect`) return [302, [`Location: ${address}`], ""];
   if (url === `${site}/page`) return protectedPage(policy, pageFor(testCase).markup ?? "");
   if (kind === "ancestor") return [200, [html], `<iframe src="${site}/page"></iframe>`];
+  if (kind === "object" && /\.(png|jpe?g|gif|webp)$/i.test(new URL(url).pathname)) {
+    return [200, ["Content-Type: image/gif"], picture];
+  }
   return [204, ["Access-Control-Allow-Origin: *"], ""];
 }
 

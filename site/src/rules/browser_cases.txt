@@ -213,6 +213,33 @@ site http://shop.example
 blocked | object | upgrade-insecure-requests; object-src https: | http://a.example/a
 allowed | object | upgrade-insecure-requests; object-src http: | http://a.example/a
 
+# An object is tested as a frame too, unless it's a picture. That test comes after any upgrade.
+site https://shop.example
+blocked | object | default-src 'self'; object-src https://docs.example | https://docs.example/a.pdf
+blocked | object | default-src 'self'; object-src https://docs.example | https://docs.example/a.svg
+blocked | object | default-src 'self'; object-src https://docs.example | https://docs.example/get
+allowed | object | default-src 'self'; object-src https://docs.example | https://docs.example/a.PNG
+allowed | object | default-src 'self'; object-src https://docs.example | https://docs.example/a.jpg?v=1
+allowed | object | default-src 'self'; object-src https://docs.example; child-src https://docs.example | https://docs.example/a.pdf
+allowed | object | default-src 'self'; object-src https://docs.example; child-src https://docs.example | https://docs.example/a.svg
+allowed | object | default-src 'self'; object-src https://docs.example; child-src https://docs.example | https://docs.example/get
+allowed | object | default-src 'self'; object-src https://docs.example; child-src https://docs.example | https://docs.example/a.PNG
+allowed | object | default-src 'self'; object-src https://docs.example; child-src https://docs.example | https://docs.example/a.jpg?v=1
+allowed | object | object-src https://docs.example | https://docs.example/a.pdf
+blocked | object | frame-src 'none' | https://docs.example/a.pdf
+blocked | object | frame-src 'none' | https://docs.example/get?a.png
+allowed | object | frame-src 'none' | https://docs.example/a.png
+allowed | object | frame-src 'none' | https://docs.example/a.jpeg
+allowed | object | frame-src 'none' | https://docs.example/a.gif
+allowed | object | frame-src 'none' | https://docs.example/a.webp
+blocked | object | object-src 'none'; frame-src * | https://docs.example/a.pdf
+blocked | object | object-src * + child-src 'self' | https://docs.example/a.pdf
+reported | object | report-only frame-src 'none' | https://docs.example/a.pdf
+site http://shop.example
+allowed | object | upgrade-insecure-requests; object-src http:; frame-src https: | http://a.example/a
+blocked | object | upgrade-insecure-requests; object-src http:; frame-src http://a.example:8080 | http://a.example:8080/a
+reported | object | upgrade-insecure-requests + report-only frame-src https: | http://a.example/a
+
 # Addresses that fetch nothing. The page gives no verdict where their kind's directive has no say.
 site https://shop.example
 allowed | frame | default-src 'none' | about:blank

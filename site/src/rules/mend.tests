@@ -96,6 +96,20 @@ test "the additions are marked in the policy's own header or tag" {
     == `<meta http-equiv="Content-Security-Policy" content="[script-src] a/&amp; [https://c.example/a&amp;b]; default-src a/&amp;; font-src b [blob: data:]">`
 }
 
+test "an object is mended as an object and as a frame, whichever it needs" {
+  embedded = report("object-src", each("https://docs.example/a.pdf", "https://docs.example"))
+  expect texts("default-src 'self'", [embedded]) == [
+    "frame-src 'self' https://docs.example; object-src 'self' https://docs.example; default-src 'self'",
+  ]
+  expect texts("default-src 'self'; object-src https://docs.example", [embedded]) == [
+    "frame-src 'self' https://docs.example; default-src 'self'; object-src https://docs.example",
+  ]
+  expect texts("object-src 'none'; child-src *", [embedded])
+    == ["object-src https://docs.example; child-src *"]
+  expect texts("default-src 'self'", [report("object-src", "https://docs.example/a.png")])
+    == ["object-src 'self' https://docs.example; default-src 'self'"]
+}
+
 fn shortened(violations: [Text], pasted: Str = "default-src 'self'") -> Text {
   texts(pasted, violations, uses_wildcards: true).join(", ")
 }
