@@ -201,7 +201,7 @@ test "a host that the wildcard wouldn't match keeps its entry" {
 
 const some_directives: List<Text> = [
   "script-src-elem", "style-src-elem", "img-src", "frame-src", "worker-src", "media-src",
-  "connect-src",
+  "connect-src", "object-src",
 ]
 
 const some_addresses: List<Text> = [
@@ -216,6 +216,7 @@ const some_addresses: List<Text> = [
   "data",
   "blob",
   "https://a.example/b",
+  "https://a.example/b.png",
   "https://d.example/a;img-src *",
   "https://d.example/,default-src *",
   "https://d.example/\"><meta>&amp;",
@@ -313,7 +314,12 @@ test "the mended policies allow every ticked row, and need no more mending" (
 ) {
   (pasted, lines) = (paste_of(written), lines_for(sent, fleet))
   copied = mended_by(pasted, lines, uses_wildcards: each(false, true)).map(as_copied)
-  for row in ticked_rows(pasted, lines) { expect triage.judge(row, copied, shop) == Judgment {} }
+  for row in ticked_rows(pasted, lines) {
+    expect triage.judge(row, copied, shop) == Judgment {}
+    if row.kind == :object and row.target is some(target) and not target.path.ends_with(".png") {
+      expect triage.judge(Violation { kind: :frame, target }, copied, shop) == Judgment {}
+    }
+  }
 }
 
 fn probes() -> List<Request> {
@@ -324,9 +330,8 @@ fn probes() -> List<Request> {
     + ["z.t.m.example", "z.m.example", "z.m.example:81", "zm.example", "z.co.uk", "z.example."].map(
       it => address.read_resource(it, shop)
     )
-  plain = [Kind.script, :style, :image, :frame, :worker, :media, :connection, :font].flat_map(
-    kind => targets.map(target => Request { kind, site: shop, target })
-  )
+  probed = [Kind.script, :style, :image, :frame, :worker, :media, :connection, :font, :object]
+  plain = probed.flat_map(kind => targets.map(target => Request { kind, site: shop, target }))
   by_hash = Request { ..helpers.request(:script, "stranger.test"), hashes: ["sha256-abd"] }
   plain + helpers.sample_requests() + [by_hash]
 }

@@ -41,6 +41,11 @@ pub data Trial {
 pub fn hold_trial(policies: [Policy], request: Request) -> Trial {
   claim result.blockers.is_empty() == verdict.is_allowed(policies, result.sent)
 
+  // No such object is allowed unless a frame at its address would be.
+  claim if meaning.is_framed(request) and result.blockers.is_empty() {
+    verdict.is_allowed(policies, upgrade.as_sent(policies, Request { ..request, kind: :frame }))
+  }
+
   // The verdict is on the request that was typed, and the page says if that was upgraded.
   claim meaning.is_sent_for(result.sent, request, result.transport.is_upgraded())
   claim result.transport == upgrade.transport(policies, request)
