@@ -172,6 +172,17 @@ test "the mended policy is marked and copied, and its notes follow the ticks" {
   expect tab.copied() == shown(tab)[0]
 }
 
+test "an object that's only refused as a frame is blocked, and its mend says what it opens" {
+  set_time_limit(120s)
+  written = "default-src 'self'; object-src https://docs.example"
+  tab = open_violations(written, [report("object-src", "https://docs.example/a.pdf")])
+  expect tab.texts(css(".outcome")) == ["Blocked by policy 1"]
+  tab.click("Tick all")
+  expect shown(tab) == ["Content-Security-Policy: frame-src 'self' https://docs.example; {written}"]
+  expect notes_in(tab)
+    == ["This opens frames too, since an object that isn't a picture is also tested as a frame."]
+}
+
 test "a report-only policy is mended in its own header" {
   set_time_limit(120s)
   tab = second_case()

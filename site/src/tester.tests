@@ -226,3 +226,39 @@ test "so does one for a worker, but not one for an image" {
   tab.type("Kind", "Images")
   expect cautions(tab) == [] and tab.count(css(".suggestion")) == 1
 }
+
+test "an object's verdict says which test failed, and its suggestion opens whichever is needed" {
+  set_time_limit(120s)
+  written = "default-src 'self'; object-src https://docs.example"
+  rule = "An object that isn't a picture has to be allowed both as an object and as a frame."
+  note = "This opens frames too, since an object that isn't a picture is also tested as a frame."
+  tab = ask_about(written, "https://docs.example/a.pdf")
+  tab.type("Kind", "Objects")
+  expect tab.texts(css(".verdict h2, .verdict p"))
+    == ["This object is blocked", "It's blocked as a frame. {rule}"]
+  expect tab.texts(css(".working h3, .reason")) == [
+    "Policy 1 allows it as an object",
+    "It matches https://docs.example in object-src.",
+    "Policy 1 blocks it as a frame",
+    "No entry of default-src matches it.",
+  ]
+  expect cautions(tab) == [note]
+  tab.click(css(".suggestion button"))
+  expect tab.copied() == "frame-src 'self' https://docs.example"
+
+  tab.type("Resource address", "https://docs.example/a.PNG")
+  expect tab.texts(css(".verdict h2, .verdict p, .working h3"))
+    == ["This object is allowed", "Policy 1 allows it"]
+
+  tab.type("Resource address", "https://b.example/a.svg")
+  expect tab.texts(css(".verdict p")) == ["It's blocked as an object and as a frame. {rule}"]
+  tab.click(css(".suggestion button"))
+  expect tab.copied()
+    == "frame-src 'self' https://b.example; object-src https://docs.example https://b.example"
+
+  replace_policy(tab, "object-src 'none'")
+  expect tab.texts(css(".verdict p")) == ["It's blocked as an object. {rule}"]
+  expect cautions(tab) == [] and tab.count(css(".suggestion")) == 1
+  replace_policy(tab, "Content-Security-Policy-Report-Only: frame-src 'none'")
+  expect headline(tab) == "This object is allowed, but reported"
+}

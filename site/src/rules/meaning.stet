@@ -60,11 +60,12 @@ pub spec fn is_sent_for(sent: Request, typed: Request, is_upgraded: Bool) -> Boo
 // A browser shows any object but a picture in a frame of its own.
 pub spec fn is_framed(request: Request) -> Bool {
   path = request.target.path.lower_ascii()
-  request.kind == :object and not (path.ends_with(".png")
-    or path.ends_with(".jpg")
-    or path.ends_with(".jpeg")
-    or path.ends_with(".gif")
-    or path.ends_with(".webp"))
+  request.kind == :object
+    and not (path.ends_with(".png")
+      or path.ends_with(".jpg")
+      or path.ends_with(".jpeg")
+      or path.ends_with(".gif")
+      or path.ends_with(".webp"))
 }
 
 spec fn is_secure_form(secure: Str, plain: Str) -> Bool {

@@ -15,8 +15,9 @@ import ./wildcards
 // The directive that `kind` gets, which ends with the `added` entries.
 pub data Change { kind: Kind, directive: Directive, added: List<Entry>, copied_from: Name? }
 
-// With no changes, `policy` is the one that was pasted.
-pub data Mended { policy: Policy, changes: List<Change> }
+// With no changes, `policy` is the one that was pasted. With `opens_frames`, frames gain an entry
+// for an object's sake.
+pub data Mended { policy: Policy, changes: List<Change>, opens_frames: Bool }
 
 pub fn mend_all(
   policies: [Policy],
@@ -93,7 +94,8 @@ pub fn mend(pasted: Policy, additions: [Addition], site: Address, uses_wildcards
   }
 
   changes = each_change(pasted, additions, site, uses_wildcards).filter_map(change => change)
-  Mended { policy: with_changes(pasted, changes), changes }
+  opens_frames = additions.any(addition => addition.kind == :frame and addition.is_for_object)
+  Mended { policy: with_changes(pasted, changes), changes, opens_frames }
 }
 
 // There's none for a kind that has no additions.

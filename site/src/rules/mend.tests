@@ -160,12 +160,18 @@ test "only six kinds get a wildcard" {
   exact = ["script-src-elem", "worker-src", "manifest-src", "object-src", "form-action", "base-uri"]
   for directive in shortening[..] + exact {
     text = shortened(
-      ["a", "b", "c"].map(it => report(directive, "https://{it}.cdn.example")),
+      ["a", "b", "c"].map(it => report(directive, "https://{it}.cdn.example/1.png")),
       pasted: "default-src 'none'; form-action 'none'; base-uri 'none'",
     )
     expect (text.count("*"), text.count("https://"))
       == if shortening.has(directive) { (1, 1) } else { (0, 3) }
   }
+}
+
+test "what objects add for frames counts toward the frames' wildcard" {
+  embedded = reports("object-src", ["https://a.docs.example/a.pdf", "https://b.docs.example"])
+  expect shortened(embedded + [report("frame-src", "https://c.docs.example")])
+    == "frame-src 'self' https://*.docs.example; object-src 'self' https://a.docs.example https://b.docs.example; default-src 'self'"
 }
 
 test "'self' isn't a host, and nor is one that it covers" {
@@ -340,6 +346,7 @@ fn opened_by(note: Note) -> List<Kind> {
   match note {
     :wide(_, effect) => effect.opened
     :files(_, opened) | :hashes(_, opened) => opened
+    :frames => [:frame]
     :speculation_rules | :wildcard(_, _) => []
   }
 }

@@ -14,10 +14,12 @@ pub type Note =
   | files(entries: List<Text>, opened: List<Kind>)
   | hashes(count: Int, opened: List<Kind>)
   | speculation_rules
+  | frames
   | wildcard(kind: Kind, entry: Text)
 
 pub fn notes_on(mended: Mended) -> List<Note> {
-  mended.changes.flat_map(change => notes_on_change(change, mended.policy))
+  notes = mended.changes.flat_map(change => notes_on_change(change, mended.policy))
+  if mended.opens_frames { [Note.frames] + notes } else { notes }
 }
 
 fn notes_on_change(change: Change, mended: Policy) -> List<Note> {

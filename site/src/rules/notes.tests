@@ -59,3 +59,11 @@ test "each added wildcard has a note, and a pasted one has none" {
   ]
   expect notes_for(pasted, tiles()) == []
 }
+
+test "an object has a note just when it opens frames" {
+  pdf = report("object-src", "https://docs.example/a.pdf")
+  frame = report("frame-src", "https://video.example")
+  expect notes_for("default-src 'self'", [pdf]) == [Note.frames]
+  expect notes_for("default-src 'self'; frame-src docs.example", [pdf, frame]) == []
+  expect notes_for("default-src 'self'", [pdf.replace(".pdf", ".png"), frame]) == []
+}

@@ -20,6 +20,17 @@ pub type Breadth = file | folder(address: Text) | host(origin: Text) | site | sc
 // What a remedy for a script or a worker allows, and the other kinds that it opens in its policy.
 pub data Effect { breadth: Breadth, opened: List<Kind> }
 
+// `hearings` are one policy's. This gives a remedy for each that refuses, or else none at all.
+pub fn for_policy(hearings: [Hearing], transport: Transport) -> List<Remedy> {
+  var remedies = List<Remedy>()
+  for hearing in hearings {
+    if hearing.ruling.allows { continue }
+    remedies.push(for_hearing(hearing, transport) else return [])
+  }
+
+  remedies.sorted_by(remedy => remedy.directive.spelling)
+}
+
 // Returns none unless listing the address would get it past this policy and the browser.
 pub fn for_hearing(hearing: Hearing, transport: Transport) -> Remedy? {
   if hearing.ruling != :not_listed or transport == :mixed_content { return none }

@@ -122,3 +122,28 @@ test "a remedy for code says how far it goes, and names just the other kinds tha
     }
   }
 }
+
+test "an object's suggestion allows it both as an object and as a frame" (
+  picks: List<(u8, List<u8>)>,
+  is_upgraded: Bool,
+) {
+  ending = each("", "; object-src 'none'", "; object-src *", "; frame-src 'self'; object-src data:")
+  upgrading = if is_upgraded { "; upgrade-insecure-requests" } else { "" }
+  written = helpers.policy_from(picks).text() + ending + upgrading
+  site = Address { ..helpers.shop, scheme: "http" }
+  for typed in ["/a.pdf", "c.example/a.svg", "http://c.example:81/a", "data:,", "blob:null/a"] {
+    wanted = Request { kind: :object, site, target: address.read_resource(typed, site) }
+    before = trial.hold_trial([policy.read_policy(written)], wanted)
+    remedies = for_policy(before.hearings_of(0), before.transport)
+    if typed == "data:," and before.hearings[0].blocks() {
+      expect remedies == []
+      continue
+    }
+
+    expect remedies.is_empty() == before.blockers.is_empty()
+    after = [policy.read_policy((remedies.map(it => it.directive.text()) + [written]).join("; "))]
+    for kind in [Kind.object, :frame] {
+      expect verdict.is_allowed(after, upgrade.as_sent(after, Request { ..wanted, kind }))
+    }
+  }
+}

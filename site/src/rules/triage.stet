@@ -22,8 +22,10 @@ pub type Obstacle =
   | needs_unsafe_keyword
   | no_hash
 
-// An entry for the directive that `kind` would get. Inline code goes with scripts or stylesheets.
-pub data Addition { kind: Kind, entry: Text } where kind.has_address and kind != :ancestor
+// An entry for the directive that `kind` would get. Inline code goes with scripts or stylesheets,
+// and an object may need an entry for frames.
+pub data Addition { kind: Kind, entry: Text, is_for_object: Bool = false }
+  where kind.has_address and kind != :ancestor
 
 // Each number is a policy's position.
 pub data Judgment {
@@ -53,53 +55,62 @@ fn judge_address(request: Request, policies: [Policy]) -> Judgment {
   claim mending.asks_only_what_is_called_for(result, policies)
 
   // A trial keeps its working for every entry, and a mended policy may have thousands.
-  (sent, reported) = (upgrade.as_sent(policies, request), upgrade.as_reported(policies, request))
-  is_allowed = policies.all(
-    policy => verdict.ruling(
-      policy,
-      if policy.delivery.is_report_only { reported } else { sent },
-    ).allows
-  )
-  if is_allowed { return Judgment {} }
+  passes_as_frame = verdict.as_frame(request).map(frame => passes_all(frame, policies)) else true
+  if passes_as_frame and passes_all(request, policies) { return Judgment {} }
 
   held = trial.hold_trial(policies, request)
   var judgment = Judgment {}
-  for index, hearing in held.hearings {
+  for index, policy in policies {
     invariant mending.asks_only_what_is_called_for(judgment, policies)
 
-    if hearing.ruling.allows {
-      // Once the others let it through as it's written, it will be upgraded and tested again.
-      if held.transport == :blocked_before_upgrade
-          and not verdict.is_allowed([policies[index]], upgrade.after_upgrade(request)) {
-        judgment.obstacles.push((index, :refused_once_upgraded))
-      }
-
-      continue
+    // Once the others let it through as it's written, it will be upgraded and tested again.
+    if held.hearings[index].ruling.allows
+        and held.transport == :blocked_before_upgrade
+        and not verdict.is_allowed([policy], upgrade.after_upgrade(request)) {
+      judgment.obstacles.push((index, :refused_once_upgraded))
     }
 
-    judgment.add_refusal(index, hearing.is_report_only)
-    if remedy.for_hearing(hearing, held.transport) is some(found) {
-      prove mending.governing(policies[index], request.kind) is some(governor)
-        and not verdict.is_strict_dynamic(governor, request.kind)
+    refusals = held.hearings_of(index).filter(hearing => not hearing.ruling.allows)
+    if not refusals.is_empty() { judgment.add_refusal(index, policy.delivery.is_report_only) }
+    for hearing in refusals {
+      invariant mending.asks_only_what_is_called_for(judgment, policies)
 
-      additions =
-        found.added.split(' ').list().map(entry => (Size(index), for_address(request.kind, entry)))
-      judgment.additions.append(additions)
-    } else {
-      judgment.obstacles.push((index, lack_of_remedy(hearing, held.transport)))
+      found = remedy.for_hearing(hearing, held.transport) else {
+        judgment.obstacles.push((index, lack_of_remedy(hearing, held.transport)))
+        break
+      }
+
+      kind = hearing.request.kind
+      prove mending.governing(policy, kind) is some(governor)
+        and not verdict.is_strict_dynamic(governor, kind)
+
+      entries = found.added.split(' ').list()
+      judgment.additions.append(
+        entries.map(entry => (Size(index), for_address(kind, entry, request.kind == :object)))
+      )
     }
   }
 
   judgment
 }
 
+fn passes_all(request: Request, policies: [Policy]) -> Bool {
+  (sent, reported) = (upgrade.as_sent(policies, request), upgrade.as_reported(policies, request))
+  policies.all(
+    policy => verdict.ruling(
+      policy,
+      if policy.delivery.is_report_only { reported } else { sent },
+    ).allows
+  )
+}
+
 // Whatever a violation's address holds, its entry can't be a keyword, a nonce or a wildcard.
-fn for_address(kind: Kind, entry: Str) -> Addition {
+fn for_address(kind: Kind, entry: Str, is_for_object: Bool) -> Addition {
   require source.read_source(entry) is :own_origin
     | :scheme(_)
     | :location(Location { host: :exactly(_), .. })
 
-  Addition { kind, entry }
+  Addition { kind, entry, is_for_object }
 }
 
 fn lack_of_remedy(hearing: Hearing, transport: Transport) -> Obstacle {

@@ -53,6 +53,14 @@ test "a row that can't be mended says why, and of which policy" {
     ("script-src 'nonce-abc' 'strict-dynamic'", script, :needs_trust),
     ("report-only script-src 'strict-dynamic'", script, :needs_trust),
     ("sandbox", script, :sandboxed),
+    ("frame-src 'self'; sandbox", report("object-src", "https://a.example/a.pdf"), :sandboxed),
+    ("default-src 'self'", report("object-src", "data"), :data_as_code),
+    ("default-src 'self'", report("object-src", "http://a.example/a.pdf"), :mixed_content),
+    (
+      "frame-src 'self'; upgrade-insecure-requests",
+      report("object-src", "http://a.example/a.pdf"),
+      :mixed_content,
+    ),
     ("sandbox", inline_message("Executing inline script"), :sandboxed),
   ]
   for (policy, text, obstacle) in cases {

@@ -31,51 +31,90 @@ pub data Hearing {
   clues: List<Clue>,
 }
 
+// Each policy has one of the `hearings`. For an object that's also tested as a frame, it has one of
+// the `frame_hearings` too.
 pub data Trial {
   sent: Request,
   transport: Transport,
   blockers: List<Size>,
   hearings: List<Hearing>,
+  frame_hearings: List<Hearing>,
 }
 
-pub fn hold_trial(policies: [Policy], request: Request) -> Trial {
-  claim result.blockers.is_empty() == verdict.is_allowed(policies, result.sent)
+pub fn Trial.hearings_of(self, index: Size) -> List<Hearing> {
+  if @frame_hearings.is_empty() { return [@hearings[index]] }
+  [@hearings[index], @frame_hearings[index]]
+}
 
-  // No such object is allowed unless a frame at its address would be.
-  claim if meaning.is_framed(request) and result.blockers.is_empty() {
-    verdict.is_allowed(policies, upgrade.as_sent(policies, Request { ..request, kind: :frame }))
-  }
+pub fn Trial.has_refusal(self) -> Bool {
+  @hearings.any(hearing => not hearing.ruling.allows)
+    or @frame_hearings.any(hearing => not hearing.ruling.allows)
+}
+
+pub fn Hearing.blocks(self) -> Bool { not @is_report_only and not @ruling.allows }
+
+pub fn hold_trial(policies: [Policy], request: Request) -> Trial {
+  // Any object but a picture is allowed only if a frame at its address would be.
+  spec frame = Request { ..request, kind: :frame }
+  spec sent_frame = upgrade.as_sent(policies, frame)
+  claim result.blockers.is_empty()
+    == (verdict.is_allowed(policies, result.sent)
+      and if meaning.is_framed(request) { verdict.is_allowed(policies, sent_frame) })
 
   // The verdict is on the request that was typed, and the page says if that was upgraded.
   claim meaning.is_sent_for(result.sent, request, result.transport.is_upgraded())
   claim result.transport == upgrade.transport(policies, request)
   claim if result.transport == :blocked_before_upgrade { not result.blockers.is_empty() }
 
-  // Each policy is heard in turn, on that same request if it's enforced.
-  claim result.hearings.size == policies.size
-  claim every index, hearing in result.hearings {
-    is_hearing_of(hearing, policies[index])
-      and if hearing.request != result.sent {
-        hearing.is_report_only and meaning.is_sent_for(hearing.request, request, false)
-      }
+  claim are_hearings_of(result.hearings, policies, request, result.sent)
+  claim if meaning.is_framed(request) {
+    are_hearings_of(result.frame_hearings, policies, frame, sent_frame)
+  } else {
+    result.frame_hearings.is_empty()
   }
 
   // The policies that the verdict names are just those whose hearings say that they block it.
   claim every index in result.blockers { index < policies.size }
-  claim every index, hearing in result.hearings {
-    result.blockers.has(index) == (not hearing.is_report_only and not hearing.ruling.allows)
+  claim every index in 0..policies.size {
+    result.blockers.has(index) == any hearing in result.hearings_of(index) {
+      not hearing.is_report_only and not hearing.ruling.allows
+    }
   }
 
-  sent = upgrade.as_sent(policies, request)
-  reported = upgrade.as_reported(policies, request)
+  hearings = hear_each(policies, request)
+  frame_hearings = verdict.as_frame(request).map(framed => hear_each(policies, framed)) else []
+  blockers = List
+    .filled_by(policies.size, index => Size(index))
+    .filter(index => hearings[index].blocks() or frame_hearings.get(index)?.blocks() == true)
   Trial {
-    sent,
+    sent: upgrade.as_sent(policies, request),
     transport: upgrade.transport(policies, request),
-    blockers: verdict.blockers(policies, sent),
-    hearings: policies.map(
-      policy => hear(policy, if policy.delivery.is_report_only { reported } else { sent })
-    ),
+    blockers,
+    hearings,
+    frame_hearings,
   }
+}
+
+// Each policy is heard in turn, on the request that was sent if it's enforced.
+pub spec fn are_hearings_of(
+  hearings: [Hearing],
+  policies: [Policy],
+  typed: Request,
+  sent: Request,
+) -> Bool {
+  hearings.size == policies.size and every index, hearing in hearings {
+    is_hearing_of(hearing, policies[index])
+      and if hearing.request != sent {
+        hearing.is_report_only and meaning.is_sent_for(hearing.request, typed, false)
+      }
+  }
+}
+
+fn hear_each(policies: [Policy], request: Request) -> List<Hearing> {
+  claim are_hearings_of(result, policies, request, upgrade.as_sent(policies, request))
+
+  (sent, reported) = (upgrade.as_sent(policies, request), upgrade.as_reported(policies, request))
+  policies.map(policy => hear(policy, if policy.delivery.is_report_only { reported } else { sent }))
 }
 
 // A hearing shows its policy's own ruling and governing directive. One of its comparisons passes

@@ -62,7 +62,7 @@ fn outcome(held: Trial) -> Text {
   if held.blockers.any(index => held.hearings[index].ruling == :sandboxed) { return "sandboxed" }
   if not held.blockers.is_empty() { return "blocked" }
   if held.transport == :mixed_content { return "mixed" }
-  if held.hearings.all(hearing => hearing.ruling.allows) { "allowed" } else { "reported" }
+  if held.has_refusal() { "reported" } else { "allowed" }
 }
 
 test "the rules agree with Chromium" {

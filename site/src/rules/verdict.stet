@@ -28,6 +28,19 @@ pub table Ruling | allows: Bool {
   sandboxed      | false
 }
 
+const picture_endings: List<Text> = [".png", ".jpg", ".jpeg", ".gif", ".webp"]
+
+// An object has to be allowed as this frame too, unless it's a picture.
+pub fn as_frame(request: Request) -> Request? {
+  claim (result is not none) == meaning.is_framed(request)
+  claim if result is some(frame) { frame == Request { ..request, kind: :frame } }
+
+  if request.kind != :object { return none }
+  path = request.target.path.lower_ascii()
+  if picture_endings.any(ending => path.ends_with(ending)) { return none }
+  Request { ..request, kind: :frame }
+}
+
 // A report-only policy never blocks anything, so it has no say here.
 pub fn is_allowed(policies: [Policy], request: Request) -> Bool {
   claim result == every policy in policies {

@@ -32,15 +32,14 @@ pub view Answer() {
     }
   </div>
   if tester.answer is :tried(held) {
-    for index, hearing in held.hearings key index {
-      <Working index={index} hearing={hearing} transport={held.transport}/>
+    for index in 0..held.hearings.size {
+      <Working index={index} hearings={held.hearings_of(index)} transport={held.transport}/>
     }
   }
 }
 
 view Verdict(held: Trial) {
-  live has_objection =
-    held.transport == :mixed_content or held.hearings.any(hearing => not hearing.ruling.allows)
+  live has_objection = held.transport == :mixed_content or held.has_refusal()
 
   <div class="verdict" class.doubtful={@has_objection} class.blocked={not held.blockers.is_empty()}>
     <h2>
@@ -58,6 +57,7 @@ view Verdict(held: Trial) {
         </div>
       }
     </dl>
+    if reasons.both_ways(held) is some(remark) { <p>{remark}</p> }
     if reasons.transport(held.transport) is some(remark) { <p><Prose text={remark}/></p> }
     if held.sent.is_redirected {
       <p>
@@ -67,33 +67,36 @@ view Verdict(held: Trial) {
   </div>
 }
 
-view Working(index: Int, hearing: Hearing, transport: Transport) {
+view Working(index: Int, hearings: [Hearing], transport: Transport) {
   <section class="working">
-    <header>
-      <h3>
-        <PolicyName index={index} is_report_only={hearing.is_report_only}/>
-        if hearing.ruling.allows {
-          " allows it"
-        } else if hearing.is_report_only {
-          " reports it"
-        } else {
-          " blocks it"
-        }
-      </h3>
-      <Chain hearing={hearing}/>
-    </header>
-    <p class="reason"><Prose text={reasons.ruling(hearing)}/></p>
-    for position, clue in hearing.clues key position {
-      <p class="clue">
-        <Icon name={icons.lightbulb}/>
-        <span><Prose text={reasons.clue(clue, hearing.request)}/></span>
-      </p>
-    }
-    if hearing.ruling is :listed | :not_listed and not hearing.comparisons.is_empty() {
-      <Comparisons comparisons={hearing.comparisons} label="Entries of policy {index + 1}"/>
+    for hearing in hearings key hearing.request.kind {
+      way: Text = if hearings.size > 1 { " {reasons.tested_as(hearing)}" } else { "" }
+      <header>
+        <h3>
+          <PolicyName index={index} is_report_only={hearing.is_report_only}/>
+          if hearing.ruling.allows {
+            " allows it{way}"
+          } else if hearing.is_report_only {
+            " reports it{way}"
+          } else {
+            " blocks it{way}"
+          }
+        </h3>
+        <Chain hearing={hearing}/>
+      </header>
+      <p class="reason"><Prose text={reasons.ruling(hearing)}/></p>
+      for position, clue in hearing.clues key position {
+        <p class="clue">
+          <Icon name={icons.lightbulb}/>
+          <span><Prose text={reasons.clue(clue, hearing.request)}/></span>
+        </p>
+      }
+      if hearing.ruling is :listed | :not_listed and not hearing.comparisons.is_empty() {
+        <Comparisons comparisons={hearing.comparisons} label="Entries of policy {index + 1}{way}"/>
+      }
     }
     if reader.policies.get(index) is some(policy) {
-      <Suggestion policy={policy} hearing={hearing} transport={transport}/>
+      <Suggestion policy={policy} hearings={hearings} transport={transport}/>
     }
   </section>
 }

@@ -75,6 +75,7 @@ fn sentence(note: Note) -> Text {
       others = suggestion.plurals(opened).replace("scripts", "script files")
       "This allows {others} with {if count == 1 { "the" } else { "an" }} added hash too."
     }
+    :frames => suggestion.frames_note
     :speculation_rules => "This allows inline speculation rules too, since Chromium reads `'inline-speculation-rules'` from the new `script-src` and not from `default-src`."
     :wildcard(kind, entry) => "`{entry}` also allows {suggestion.plurals([kind])} from hosts that you didn't tick. On a shared domain, those may be strangers'."
   }

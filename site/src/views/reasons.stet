@@ -14,12 +14,33 @@ pub fn headline(held: Trial) -> Text {
       return "{subject} passes the policy, but is mixed content"
     }
 
-    is_reported = held.hearings.any(hearing => not hearing.ruling.allows)
-    return if is_reported { "{subject} is allowed, but reported" } else { "{subject} is allowed" }
+    return if held.has_refusal() {
+      "{subject} is allowed, but reported"
+    } else {
+      "{subject} is allowed"
+    }
   }
 
   if held.hearings.size == 1 { return "{subject} is blocked" }
   "{subject} is blocked by {held.blockers.map(index => "policy {index + 1}").join(" and ")}"
+}
+
+// Returns none unless the request is tested in two ways.
+pub fn both_ways(held: Trial) -> Text? {
+  if held.frame_hearings.is_empty() { return none }
+  rule = "An object that isn't a picture has to be allowed both as an object and as a frame."
+  failed = [held.hearings, held.frame_hearings].filter_map(
+    hearings => hearings.first_where(hearing => hearing.blocks())
+  )
+  if failed.is_empty() {
+    rule
+  } else {
+    "It's blocked {failed.map(tested_as).join(" and ")}. {rule}"
+  }
+}
+
+pub fn tested_as(hearing: Hearing) -> Text {
+  if hearing.request.kind == :frame { "as a frame" } else { "as an object" }
 }
 
 pub table transport(way: Transport) -> Text? {

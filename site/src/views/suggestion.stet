@@ -7,18 +7,27 @@ import ../rules/trial { Hearing }
 import ../rules/upgrade { Transport }
 import ./parts { Prose }
 
-pub view Suggestion(policy: Policy, hearing: Hearing, transport: Transport) {
-  found = remedy.for_hearing(hearing, transport) else return
+pub const frames_note =
+  "This opens frames too, since an object that isn't a picture is also tested as a frame."
+
+// `hearings` are the policy's own.
+pub view Suggestion(policy: Policy, hearings: [Hearing], transport: Transport) {
+  request = hearings.first()?.request else return
+  remedies = remedy.for_policy(hearings, transport)
+  first = remedies.first() else return
 
   <div class="suggestion">
-    <p><Prose text={advice(found)}/></p>
-    if remedy.effect_of(found, policy, hearing.request) is some(effect)
-        and caution(effect, hearing.request.kind) is some(text) {
+    <p><Prose text="If you trust it, {remedies.map(advice).join(" Also ")}"/></p>
+    if remedy.effect_of(first, policy, request) is some(effect)
+        and caution(effect, request.kind) is some(text) {
       <p class="alert warning"><span><Prose text={text}/></span></p>
     }
+    if request.kind == :object and remedies.any(found => found.directive.name == :frame_src) {
+      <p class="alert warning">{frames_note}</p>
+    }
     <code_view.Code
-      text={found.directive.text()}
-      title="Suggested directive"
+      text={remedies.map(found => found.directive.text()).join("; ")}
+      title={if remedies.size == 1 { "Suggested directive" } else { "Suggested directives" }}
       line_numbers={false}
       wrap={true}
     />
@@ -27,8 +36,8 @@ pub view Suggestion(policy: Policy, hearing: Hearing, transport: Transport) {
 
 fn advice(found: Remedy) -> Text {
   name = found.directive.name.text()
-  fallback = found.copied_from else return "If you trust it, add `{found.added}` to `{name}`."
-  "If you trust it, begin the policy with this `{name}`. It repeats what `{fallback.text()}` allowed, since it takes over from that completely."
+  fallback = found.copied_from else return "add `{found.added}` to `{name}`."
+  "begin the policy with this `{name}`. It repeats what `{fallback.text()}` allowed, since it takes over from that completely."
 }
 
 // Returns none if the suggestion allows just what was asked about.
