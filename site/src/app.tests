@@ -193,7 +193,20 @@ test "a sandbox blocks a plugin, but not an object that holds a page" {
   tab.type("Resource address", "a.example/b.html")
   expect tab.texts(css(".verdict h2")) == ["This object is allowed"]
   tab.type("Resource address", "a.example/b.pdf")
-  expect tab.texts(css(".reason")) == [remark]
+  expect tab.texts(css(".reason")) == [remark, "No directive limits frames."]
+}
+
+test "the row for objects names the directive for frames, which restricts them too" {
+  remark = "Unless it's a picture, an object also has to get past NAME, as a frame."
+  tab = open_with("frame-src 'none'")
+  expect in_row(tab, "object", ".reach") == ["Any host"]
+  expect in_row(tab, "object", ".remark")
+    == ["No directive limits these as objects.", remark.replace("NAME", "frame-src")]
+  tab.type("Policy", "default-src 'self'; object-src https://docs.example")
+  expect in_row(tab, "object", ".governor") == ["object-src"]
+  expect in_row(tab, "object", ".remark") == [remark.replace("NAME", "default-src")]
+  tab.type("Policy", "Content-Security-Policy-Report-Only: child-src 'none'")
+  expect in_row(tab, "object", ".reach") == ["Not restricted"]
 }
 
 test "'trusted-types-eval' counts once an enforced policy requires Trusted Types" {

@@ -3,6 +3,7 @@ import ./address { Address }
 import ./kinds { Kind }
 import ./marks
 import ./meaning
+import ./mending
 import ./names { Name }
 import ./pattern
 import ./policy { Directive, Policy }
@@ -22,9 +23,10 @@ pub table Reach | label: Str {
 }
 
 // What one policy does about one kind. `ignored` has the directives that would have had a say, if a
-// browser didn't ignore them.
+// browser didn't ignore them. Only objects can have a `frame_governor`.
 pub data Treatment {
   governor: Name?,
+  frame_governor: Name?,
   findings: List<Finding>,
   ignored: List<Review>,
   is_sandboxed: Bool,
@@ -104,6 +106,8 @@ pub spec fn is_treatment_of(
   }
 
   shows_governor
+    and shown.frame_governor
+      == if kind == :object { mending.governing(policy, :frame)?.name } else { none }
     and shown.is_report_only == policy.delivery.is_report_only
     and every ignored in shown.ignored { ignored.standing != :in_force }
 }
@@ -116,6 +120,7 @@ fn treatment(kind: Kind, policy: Policy, reviews: [Review]) -> Treatment {
   consulted = kinds.consulted(kind, governor)
   Treatment {
     governor,
+    frame_governor: frame_governor(policy, kind).map(index => policy.directives[index].name),
     findings: if position is some(index) { reviews[index].by_kind.get(kind) else [] } else { [] },
     ignored: reviews.filter(
       each => each.standing != :in_force and consulted.has(each.directive.name)
@@ -123,6 +128,11 @@ fn treatment(kind: Kind, policy: Policy, reviews: [Review]) -> Treatment {
     is_sandboxed: verdict.is_sandboxed(policy, kind) or verdict.forbids_plugins(policy, kind),
     is_report_only: policy.delivery.is_report_only,
   }
+}
+
+// The position of the directive that tests this kind as a frame.
+pub fn frame_governor(policy: Policy, kind: Kind) -> Size? {
+  if kind == :object { kinds.governor(policy, :frame) } else { none }
 }
 
 // Whether a test can give this ruling when the policy has this reach.
@@ -147,11 +157,14 @@ pub fn reach(policy: Policy, kind: Kind, site: Address, has_trusted_types: Bool)
   claim (result == :unrestricted)
     == (kinds.governor(policy, kind) is none
       and not verdict.is_sandboxed(policy, kind)
-      and not verdict.forbids_plugins(policy, kind))
+      and not verdict.forbids_plugins(policy, kind)
+      and (kind != :object or kinds.governor(policy, :frame) is none))
 
   if verdict.is_sandboxed(policy, kind) { return :blocked }
   index = kinds.governor(policy, kind) else {
-    return if verdict.forbids_plugins(policy, kind) { :any_host } else { :unrestricted }
+    // Neither of these stops a picture.
+    stops_some = verdict.forbids_plugins(policy, kind) or frame_governor(policy, kind) is not none
+    return if stops_some { :any_host } else { :unrestricted }
   }
 
   prove every request: Request {
@@ -224,6 +237,11 @@ pub proof fn verdict_agrees_with_row(policies: [Policy], request: Request, summa
     summary != :blocked
   } else {
     summary != :unrestricted
+  }
+
+  // Nor is an object that's "Not restricted" blocked as a frame.
+  claim if request.kind == :object and summary == :unrestricted {
+    every frame: Request { frame.kind != :frame or verdict.is_allowed(policies, frame) }
   }
 }
 

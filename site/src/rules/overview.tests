@@ -87,7 +87,12 @@ test "a row says any host exactly when a stranger's is allowed" (picks: List<(u8
       scheme => verdict.ruling(generated, helpers.request(kind, "{scheme}://stranger.test"))
         == :listed
     )
-    expect (row_of([generated], kind).reach == :any_host) == allows_stranger
+
+    // Where only their test as a frame limits objects, a stranger's picture is allowed.
+    is_only_framed = kind == :object
+      and kinds.governor(generated, :object) is none
+      and kinds.governor(generated, :frame) is not none
+    expect (row_of([generated], kind).reach == :any_host) == (allows_stranger or is_only_framed)
   }
 }
 

@@ -111,6 +111,7 @@ pub proof fn copy_reaches_alike(
 
   copy_obeys_alike(tidied, untidy, reviews, site, :require_trusted_types_for)
   copy_is_governed_alike(tidied, untidy, reviews, site, kind)
+  copy_is_governed_alike(tidied, untidy, reviews, site, :frame)
   if kinds.governor(untidy, kind) is some(index) and kinds.governor(tidied, kind) is some(at) {
     overview.marked_entries_reach_nothing(
       tidied.directives[at],

@@ -3,7 +3,6 @@ import fields
 import extra/data_table
 import ../reader
 import ../rules/kinds { Kind }
-import ../rules/names { Name }
 import ../rules/overview { Reach, Row, Treatment }
 import ../rules/review { Review }
 import ./parts { Entries, IgnoredDirective, PolicyName, Prose }
@@ -99,15 +98,21 @@ view PolicyRules(index: Int, kind: Kind, treatment: Treatment) {
       if not treatment.findings.is_empty() {
         <Entries findings={treatment.findings}/>
       } else if not treatment.is_sandboxed {
-        <p class="remark"><Prose text={lack_of_entries(kind, treatment.governor)}/></p>
+        <p class="remark"><Prose text={lack_of_entries(kind, treatment)}/></p>
+      }
+      if treatment.frame_governor is some(name) {
+        <p class="remark">
+          <Prose text="Unless it's a picture, an object also has to get past `{name.text()}`, as a frame."/>
+        </p>
       }
       for position, review in treatment.ignored key position { <IgnoredDirective review={review}/> }
     </div>
   </div>
 }
 
-fn lack_of_entries(kind: Kind, governor: Name?) -> Text {
-  if governor is not none { return "No entry allows these." }
+fn lack_of_entries(kind: Kind, treatment: Treatment) -> Text {
+  if treatment.governor is not none { return "No entry allows these." }
+  if treatment.frame_governor is not none { return "No directive limits these as objects." }
   if kinds.fallbacks(kind).has(:default_src) {
     "No directive limits these."
   } else {
