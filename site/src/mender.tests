@@ -181,6 +181,10 @@ test "an object that's only refused as a frame is blocked, and its mend says wha
   expect shown(tab) == ["Content-Security-Policy: frame-src 'self' https://docs.example; {written}"]
   expect notes_in(tab)
     == ["This opens frames too, since an object that isn't a picture is also tested as a frame."]
+
+  tab.type(box, report("frame-src", "https://docs.example"))
+  tab.click("Tick all")
+  expect notes_in(tab) == ["This may allow objects too, if they were only refused as frames."]
 }
 
 test "a report-only policy is mended in its own header" {

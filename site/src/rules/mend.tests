@@ -244,6 +244,7 @@ table Ending | text: Str {
   lax        | "; default-src 'unsafe-inline' 'unsafe-eval' http://c.example:8080"
   upgrading  | "; default-src 'none'; upgrade-insecure-requests"
   sandboxed  | "; default-src 'self'; sandbox"
+  embedding  | "; default-src 'self'; object-src c.example/js/ *.m.example data:"
 }
 
 data Written {
@@ -347,8 +348,14 @@ fn opened_by(note: Note) -> List<Kind> {
     :wide(_, effect) => effect.opened
     :files(_, opened) | :hashes(_, opened) => opened
     :frames => [:frame]
+    :objects => [:object]
     :speculation_rules | :wildcard(_, _) => []
   }
+}
+
+fn passes(policy: Policy, request: Request) -> Bool {
+  verdict.ruling(policy, request).allows
+    and (verdict.as_frame(request).map(frame => verdict.ruling(policy, frame).allows) else true)
 }
 
 test "a mended policy allows all that it did, and nothing new but what's marked and named" (
@@ -365,14 +372,14 @@ test "a mended policy allows all that it did, and nothing new but what's marked 
     .filter(it => it.mark == :added)
     .map(it => if written.is_meta_tag { it.text.replace("&amp;", "&") } else { it.text })
     .flat_map(text => text.words().list().map(policy.read_entry))
-  named =
-    ticked_rows(pasted, lines).map(row => row.kind) + notes.notes_on(mended).flat_map(opened_by)
+  named = ticked_rows(pasted, lines).map(row => row.kind)
+    + notes.notes_on(mended, shop).flat_map(opened_by)
   expect marked.all(
     entry => entry.source is :own_origin | :scheme("data" | "blob") | :location(_) | :hash(_)
   )
 
   for request in probes() {
-    (was, now) = (verdict.ruling(before, request).allows, verdict.ruling(after, request).allows)
+    (was, now) = (passes(before, request), passes(after, request))
     if was == now { continue }
     expect now and named.has(request.kind)
     expect marked.any(

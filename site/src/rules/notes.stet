@@ -1,6 +1,8 @@
 // What a mended policy allows beyond the rows that were ticked.
+import ./address { Address }
 import ./kinds { Kind }
 import ./mend { Change, Mended }
+import ./pattern
 import ./policy { Policy }
 import ./remedy { Effect }
 import ./review { Reading }
@@ -15,11 +17,26 @@ pub type Note =
   | hashes(count: Int, opened: List<Kind>)
   | speculation_rules
   | frames
+  | objects
   | wildcard(kind: Kind, entry: Text)
 
-pub fn notes_on(mended: Mended) -> List<Note> {
+pub fn notes_on(mended: Mended, site: Address) -> List<Note> {
   notes = mended.changes.flat_map(change => notes_on_change(change, mended.policy))
-  if mended.opens_frames { [Note.frames] + notes } else { notes }
+  if mended.opens_frames { return [Note.frames] + notes }
+  if may_open_objects(mended, site) { [Note.objects] + notes } else { notes }
+}
+
+// An entry for frames also lets in any object that was only refused as a frame.
+fn may_open_objects(mended: Mended, site: Address) -> Bool {
+  frames = mended.changes.first_where(change => change.kind == :frame) else return false
+  index = kinds.governor(mended.policy, :object) else return true
+  governor = mended.policy.directives[index]
+  if governor.name == frames.copied_from { return false }
+
+  listed = governor.entries.filter_map(entry => pattern.pattern_of(entry.source, site))
+  frames.added
+    .filter_map(entry => pattern.pattern_of(entry.source, site))
+    .any(added => listed.any(other => added.may_overlap(other)))
 }
 
 fn notes_on_change(change: Change, mended: Policy) -> List<Note> {

@@ -1,7 +1,7 @@
-import ./helpers { inline_message, mended_by, report, tiles }
+import ./helpers { inline_message, mended_by, report, shop, tiles }
 
 fn notes_for(pasted: Str, violations: [Text]) -> List<Note> {
-  notes_on(mended_by(pasted, violations)[0])
+  notes_on(mended_by(pasted, violations)[0], shop)
 }
 
 fn script(address: Str) -> Text { report("script-src-elem", address) }
@@ -52,7 +52,7 @@ test "each added wildcard has a note, and a pasted one has none" {
   sockets = ["a", "b", "c"].map(it => report("connect-src", "wss://{it}.live.example:81"))
   fonts = tiles().map(it => it.replace("img-src", "font-src"))
   pasted = "default-src *.cdn.example"
-  expect notes_on(mended_by(pasted, tiles() + sockets + fonts, uses_wildcards: true)[0]) == [
+  expect notes_on(mended_by(pasted, tiles() + sockets + fonts, uses_wildcards: true)[0], shop) == [
     Note.wildcard(:image, "https://*.tile.maps.example"),
     Note.wildcard(:connection, "wss://*.live.example:81"),
     Note.wildcard(:font, "https://*.tile.maps.example"),
@@ -66,4 +66,15 @@ test "an object has a note just when it opens frames" {
   expect notes_for("default-src 'self'", [pdf]) == [Note.frames]
   expect notes_for("default-src 'self'; frame-src docs.example", [pdf, frame]) == []
   expect notes_for("default-src 'self'", [pdf.replace(".pdf", ".png"), frame]) == []
+}
+
+test "a frame has a note if it may let in an object that was only refused as one" {
+  frame = report("frame-src", "https://a.docs.example")
+  for pasted in ["frame-src 'self'", "default-src 'self'; object-src *.docs.example/pdf/"] {
+    expect notes_for(pasted, [frame]) == [Note.objects]
+  }
+
+  for objects in ["", "object-src 'none'", "object-src 'self' docs.example data:"] {
+    expect notes_for("default-src 'self'; {objects}", [frame]) == []
+  }
 }

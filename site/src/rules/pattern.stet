@@ -103,6 +103,12 @@ pub fn Pattern.covers(self, other: Pattern) -> Bool {
     and path_matches(@path, other.path)
 }
 
+// Whether some scheme and host pass both. Ports and paths aren't compared.
+pub fn Pattern.may_overlap(self, other: Pattern) -> Bool {
+  (host_covers(@host, other.host) or host_covers(other.host, @host))
+    and @schemes.any(scheme => other.schemes.has(scheme))
+}
+
 fn port_covers(wide: PortRule, narrow: Pattern) -> Bool {
   if wide is :number(port) and narrow.port == :usual {
     return narrow.schemes.all(scheme => address.usual_port(scheme) == port)

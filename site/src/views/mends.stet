@@ -1,6 +1,7 @@
 // Each policy as it's mended for the ticked violations.
 import extra/viewer_parts
 import ../mender
+import ../reader
 import ../rules/mend { Mended }
 import ../rules/notes { Note }
 import ../session
@@ -60,7 +61,7 @@ view Mend(index: Int, mended: Mended) {
         "A directive whose name is in bold is new, and repeats what its fallback allowed."
       </p>
     }
-    for position, note in notes.notes_on(mended) key position {
+    for position, note in notes.notes_on(mended, reader.site) key position {
       <p class="alert warning"><span><Prose text={sentence(note)}/></span></p>
     }
   </div>
@@ -76,6 +77,7 @@ fn sentence(note: Note) -> Text {
       "This allows {others} with {if count == 1 { "the" } else { "an" }} added hash too."
     }
     :frames => suggestion.frames_note
+    :objects => "This may allow objects too, if they were only refused as frames."
     :speculation_rules => "This allows inline speculation rules too, since Chromium reads `'inline-speculation-rules'` from the new `script-src` and not from `default-src`."
     :wildcard(kind, entry) => "`{entry}` also allows {suggestion.plurals([kind])} from hosts that you didn't tick. On a shared domain, those may be strangers'."
   }
