@@ -93,9 +93,18 @@ pub fn mend(pasted: Policy, additions: [Addition], site: Address, uses_wildcards
     kinds.governor(pasted, addition.kind) is none or mending.has_made(result, addition, site)
   }
 
-  changes = each_change(pasted, additions, site, uses_wildcards).filter_map(change => change)
-  opens_frames = additions.any(addition => addition.kind == :frame and addition.is_for_object)
-  Mended { policy: with_changes(pasted, changes), changes, opens_frames }
+  by_kind = each_change(pasted, additions, site, uses_wildcards)
+  changes = by_kind.filter_map(change => change)
+  prove every addition in additions {
+    kinds.governor(pasted, addition.kind) is none
+      or (by_kind[Int(addition.kind)] is some(change) and changes.has(change))
+  }
+
+  Mended { policy: with_changes(pasted, changes), changes, opens_frames: opens_frames(additions) }
+}
+
+fn opens_frames(additions: [Addition]) -> Bool {
+  additions.any(addition => addition.kind == :frame and addition.is_for_object)
 }
 
 // There's none for a kind that has no additions.
@@ -127,6 +136,12 @@ fn change_for(
           )
       }
     }
+  }
+
+  claim if result is some(change) and every addition in additions {
+    mending.is_called_for(source.read_source(addition.entry), addition.kind, pasted)
+  } {
+    every entry in change.added { mending.is_called_for(entry.source, kind, pasted) }
   }
 
   claim every addition in additions {
@@ -255,6 +270,7 @@ pub proof fn order_does_not_matter(
     one == other
   }
 
+  prove opens_frames(first) == opens_frames(second)
   prove every kind: Kind {
     if change_for(pasted, kind, first, site, uses_wildcards) returns one
         and change_for(pasted, kind, second, site, uses_wildcards) returns other {
