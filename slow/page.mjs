@@ -1,10 +1,21 @@
-// Opens the built page in Chromium, at its Violations tab. SITE is where it was built.
+// Opens the built page in Chromium, and times its steps. SITE is where it was built.
+import assert from "node:assert/strict";
 import { existsSync, readFileSync } from "node:fs";
 import { setTimeout as sleep } from "node:timers/promises";
 import { fileURLToPath } from "node:url";
 import { html, openTab } from "./browser.mjs";
 
 const site = process.env.SITE ?? fileURLToPath(new URL("../site/tmp/site", import.meta.url));
+
+const limitMs = 30_000;
+
+export async function timed(name, step) {
+  const start = performance.now();
+  await step();
+  const ms = Math.round(performance.now() - start);
+  console.log(`  ${name}: ${ms} ms`);
+  assert.ok(ms < limitMs, `${name} stalled`);
+}
 
 function respond(url) {
   const path = new URL(url).pathname.replace(/^\/$/, "/index.html");
@@ -13,6 +24,7 @@ function respond(url) {
   return [200, [`Content-Type: ${type}`], readFileSync(site + path, "utf8")];
 }
 
+// With a policy, this goes on to the Violations tab.
 export async function openReader(policy) {
   const tab = await openTab("https://reader.example/", respond);
 
@@ -34,6 +46,11 @@ export async function openReader(policy) {
     type: (selector, text) => run((selector, value) => {
       Object.assign(document.querySelector(selector), { value }).dispatchEvent(new Event("input", { bubbles: true }));
     }, selector, text),
+    reload: async () => {
+      await run(() => { window.isOld = true; });
+      await tab.send("Page.reload");
+      while (!(await run(() => !window.isOld && document.querySelector(".found li") !== null))) await sleep(50);
+    },
     click: (name) => run((name) => {
       [...document.querySelectorAll("button, input")].find((each) => (each.ariaLabel ?? (each.labels[0] ?? each).textContent) === name).click();
     }, name),
@@ -44,6 +61,6 @@ export async function openReader(policy) {
   await tab.send("Page.bringToFront");
   while (!(await page.texts("#policy"))?.length) await sleep(50);
   await page.type("#policy", policy);
-  await page.click("Violations");
+  if (policy) await page.click("Violations");
   return page;
 }

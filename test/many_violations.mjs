@@ -3,17 +3,7 @@
 // wide, since the machine may be busy, so it only catches a stall.
 import assert from "node:assert/strict";
 import { quit } from "../slow/browser.mjs";
-import { openReader } from "../slow/page.mjs";
-
-const limitMs = 30_000;
-
-async function timed(name, step) {
-  const start = performance.now();
-  await step();
-  const ms = Math.round(performance.now() - start);
-  console.log(`  ${name}: ${ms} ms`);
-  assert.ok(ms < limitMs, `${name} stalled`);
-}
+import { openReader, timed } from "../slow/page.mjs";
 
 // `shortened` is how many entries are left with Use wildcards on.
 async function tryReports(directive, kind, rows, shortened, addressOf) {
