@@ -64,9 +64,10 @@ pub fn is_named_within(line: Str) -> Bool {
     or after.trim_start_chars(joiners).starts_with("[")
 }
 
-// Gathers JSON a line at a time. Once it has ended, `rest` is what's left of its last line.
+// Gathers JSON a line at a time. Once it has ended, `rest` is what's left of its last line. The
+// lines are only joined at the end, since a browser copies a growing text whenever it's looked at.
 pub type Reader {
-  text: Text = "",
+  lines: List<Text> = [],
   rest: Text? = none,
   depth: Int = 0,
   is_in_string: Bool = false,
@@ -82,9 +83,9 @@ pub fn Reader.new(line: Str) -> Reader {
 
 pub fn Reader.add(edit self, line: Str) {
   // A string that's wrapped is still one string.
-  @text += if @is_in_string { " " } else { "\n" }
+  gap = if @is_in_string { " " } else { "\n" }
   end = @scan(line)
-  @text += line[..end else line.size]
+  @lines.push(gap + line[..end else line.size])
   if end is some(at) { @rest = line[at..] }
 }
 
@@ -114,13 +115,14 @@ fn Reader.scan(edit self, line: Str) -> Size? {
 pub fn Reader.goes_on_to(self, line: Line) -> Bool {
   is_header = line.is_status() or (line.header is some(header) and header.is_well_known())
   if @rest is not none or line.is_aside or is_header { return false }
-  if @depth == 0 and not @is_in_string and not @text.ends_with(":") {
+  above = @lines[@lines.size - 1]
+  if @depth == 0 and not @is_in_string and not above.ends_with(":") {
     // A pair's two members may have been copied without their brackets.
     return @first_name is some("name" | "key" | "value")
       and member_name(line.text) is some("name" | "key" | "value")
   }
 
-  is_after_blank = @text.ends_with("\n") or @text.ends_with(" ")
+  is_after_blank = above.ends_with("\n") or above.ends_with(" ")
   not is_after_blank or line.text.is_empty() or line.text[0] is '"' | '{' | '}' | '[' | ']'
 }
 
@@ -131,7 +133,8 @@ pub fn Reader.pieces(self) -> List<Piece>? {
   // A script may join a list of directives into one policy.
   if rest.starts_with(".") { return none }
 
-  whole = if @first_name is none { "[{@text}\n]" } else { "\{{@text}\n}" }
+  text = @lines.join("")
+  whole = if @first_name is none { "[{text}\n]" } else { "\{{text}\n}" }
   options = json.Options { allow_duplicates: true, allow_comments: true }
   document = json.parse_with(whole, options) catch _ { return none }
   var finder = Finder {}
