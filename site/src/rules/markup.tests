@@ -27,3 +27,63 @@ test "text, a later element and what's inside the head's own elements don't end 
   )
   expect found(with_head(head)) == ["default-src 'none'"]
 }
+
+// A template may leave any of these between two elements.
+const gaps: List<Text> = ["", "\n", "\n\n  ", `{% if a %}`, "\n\{\{ a }} ", "\na < b\n"]
+
+table Part | written: Str                                      | ends_head: Bool {
+  base     | `<BASE href="/">`                                 | false
+  link     | `<link rel="icon" href="a.png"/>`                 | false
+  meta     | `<meta charset="utf-8">`                          | false
+  script   | "<script>\nwrite('<div><noscript>')\n</script>"   | false
+  style    | "<style>/* <p> */</style>"                        | false
+  title    | "<title>a <b>c</b></title>"                       | false
+  comment  | "<!--\n<div>\n-->"                                | false
+  noscript | "<NOSCRIPT>\n<img src=a><template>\na</noscript>" | false
+  template | "<template id=a><template></template>\n<div>\na </template>" | false
+  end_tag  | "</head>"                                         | false
+  image    | "<IMG\n src=a>"                                   | true
+  block    | "<div>a</div>"                                    | true
+  custom   | "<x-seo/>"                                        | true
+  header   | "<header></header>"                               | true
+  body     | "<body class=a></body>"                           | true
+}
+
+table Place | around: Str                      | is_inert: Bool {
+  plain     | "TAG"                            | false
+  noscript  | "<noscript>GAPTAGGAP</noscript>" | true
+  template  | "<template><template></template>GAPTAG</template>" | true
+}
+
+type Step = other(Part) | policy(Place)
+
+test "a tag gives its policy just where a browser obeys it, and is skipped elsewhere" (
+  steps: List<(u8, Step)>,
+  has_head: Bool,
+  first_gap: u8,
+) {
+  var text = if has_head { "<html>{gaps[first_gap % gaps.size]}<head lang=en>" } else { Text("") }
+  var has_ended = false, obeyed = List<Text>(), ignored = List<Text>()
+  for at, (pick, step) in steps {
+    gap = gaps[pick % gaps.size]
+    match step {
+      :other(part) => {
+        text += gap + part.written
+        if has_head and part.ends_head { has_ended = true }
+      }
+      :policy(place) => {
+        own = tag.replace("'none'", "host-{at}")
+        text += gap + place.around.replace("GAP", gap).replace("TAG", own)
+        if has_ended or place.is_inert {
+          ignored.push(own)
+        } else {
+          obeyed.push("default-src host-{at}")
+        }
+      }
+    }
+  }
+
+  pasted = read_paste(text)
+  expect (text, found(text)) == (text, obeyed)
+  expect ignored.all(own => pasted.skipped.has(own))
+}
