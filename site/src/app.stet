@@ -38,6 +38,8 @@ const override_warning = "A later `Header set`, `edit` or `unset` in the config 
 
 const nonce_warning = "A nonce looks like a placeholder, so the server may send something else. A real nonce would turn `'unsafe-inline'` off, and one that's sent like this doesn't work. Paste the response's headers to be sure."
 
+const ignored_tag_warning = "A browser ignores a policy's `<meta>` tag in this page, so it was skipped. It has to be in the `<head>`, above any element such as `<img>` or `<div>`, and outside `<noscript>` and `<template>`."
+
 var panel = Panel.resources
 
 fn open_tester(question: Question) {
@@ -50,6 +52,7 @@ view Page() {
   <div class="page">
     <aside aria-label="Your policy"><Inputs/></aside>
     <main>
+      if reader.has_ignored_tag { <Warning text={ignored_tag_warning}/> }
       if not reader.policies.is_empty() {
         <Panels/>
       } else if reader.has_variable {

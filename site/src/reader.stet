@@ -20,6 +20,7 @@ pub live policies = @found.policies
 pub live skipped = @found.skipped
 pub live has_variable = @found.has_variable
 pub live has_override = @found.has_override
+pub live has_ignored_tag = @found.has_ignored_tag
 pub live has_nonce_placeholder = @policies.any(policy => policy.has_nonce_placeholder())
 pub live reviews = @policies.map(policy => review.review_policy(policy, @site))
 pub live rows = Kind.all.map(kind => overview.row(kind, @policies, @reviews, @site))

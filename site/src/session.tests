@@ -268,6 +268,20 @@ test "a link opens with the same answers and warnings, and without the config's 
   expect survives_link(friend.value("Policy"))
 }
 
+test "a tag that a browser ignores is warned of, with or without a policy, and in a link" {
+  page = `<head><img src="/p.gif"><meta http-equiv="Content-Security-Policy" content="img-src a">`
+  warning = "A browser ignores a policy's <meta> tag"
+  tab = open_with(page)
+  expect tab.is_visible("There's no policy in that text") and tab.has_text(css("main"), warning)
+  tab.type("Policy", "font-src b\n{page}")
+  expect tab.texts(css(".found li")) == ["Policy 1 1 directive"]
+  expect tab.has_text(css("main"), warning)
+  tab.click("Copy link")
+  copied = tab.copied() else panic("nothing was copied")
+  friend = open_tab("/#{copied.cut('#').1 else ""}", browser: "friend")
+  expect friend.has_text(css("main"), warning) and not friend.value("Policy").contains("img-src")
+}
+
 test "a link with mistakes is shown first, and only copied if that's agreed" {
   set_time_limit(120s)
   shown = "Content-Security-Policy: defualt-src 'self'; img-src 'slef'"

@@ -13,6 +13,7 @@ pub fn written_out(found: Paste) -> Text {
   var lines = found.policies.map(policy => tidy.delivered(policy.text(), policy.delivery))
   if found.has_variable { lines.push("Content-Security-Policy: $variable") }
   if found.has_override { lines.push(paste.override_note) }
+  if found.has_ignored_tag { lines.push(paste.ignored_tag_note) }
   lines.join("\n")
 }
 

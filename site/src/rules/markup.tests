@@ -17,6 +17,7 @@ test "a tag that a browser ignores gives no policy, and is skipped" {
   )
   expect found(with_head(head)) == []
   expect read_paste(with_head(head)).skipped.has(tag)
+  expect read_paste(with_head(head)).has_ignored_tag
 }
 
 test "text, a later element and what's inside the head's own elements don't end the head" {
@@ -26,6 +27,25 @@ test "text, a later element and what's inside the head's own elements don't end 
     `TAG<img src="/p.gif">`,
   )
   expect found(with_head(head)) == ["default-src 'none'"]
+  expect not read_paste(with_head(head)).has_ignored_tag
+}
+
+test "a tag in the body is only warned of if the paste has a head" {
+  body = "<body>{tag}</body>"
+  expect read_paste(body) == paste.Paste { skipped: [body] }
+  expect read_paste("<head></head>{body}")
+    == paste.Paste { skipped: ["<head>", "</head>", body], has_ignored_tag: true }
+}
+
+test "each response's page has a head of its own" {
+  moved = "HTTP/1.1 301\n\n{with_head("<title>Moved</title>")}"
+  expect found("{moved}\nHTTP/2 200\n\n{with_head("TAG")}") == ["default-src 'none'"]
+}
+
+test "a header or a config below an open head still counts" {
+  below = each("Content-Security-Policy: ", "\n")
+  written = "script-src 'nonce-<%=n%>'"
+  expect found("<head>\n{below}{written}") == [written]
 }
 
 // A template may leave any of these between two elements.
@@ -86,4 +106,5 @@ test "a tag gives its policy just where a browser obeys it, and is skipped elsew
   pasted = read_paste(text)
   expect (text, found(text)) == (text, obeyed)
   expect ignored.all(own => pasted.skipped.has(own))
+  expect pasted.has_ignored_tag == not ignored.is_empty()
 }

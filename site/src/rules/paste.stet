@@ -3,28 +3,31 @@
 import ./config
 import ./headers { Header, Line }
 import ./json_headers
-import ./markup { Piece }
+import ./markup { Page, Piece }
 import ./names
 import ./policy { Delivery, Policy }
 
 // `skipped` has the lines that belong to no policy. With `has_variable`, one of them sends a
 // policy that's in a variable. With `has_override`, a later line of Apache's may undo a policy.
+// With `has_ignored_tag`, a policy's tag is where a browser doesn't obey it.
 pub data Paste {
   policies: List<Policy> = [],
   skipped: List<Text> = [],
   has_variable: Bool = false,
   has_override: Bool = false,
+  has_ignored_tag: Bool = false,
 }
 
-// A link has none of the config's lines, so it says this in their place.
+// A link has none of the skipped lines, so it says these in their place.
 pub const override_note = "# A later Header line of the config may replace or change a policy."
+pub const ignored_tag_note = "# The page also has a policy in a tag that a browser ignores."
 
 const quotes = ascii_set("\"'")
 const after_header_name = ascii_set(":=>, \t")
 
 pub fn read_paste(text: Str) -> Paste {
-  var paste = Paste { has_override: text.lines().has(override_note) }
-  var lines = Lines(text), is_in_response = false
+  var paste = noted_in(text.lines())
+  var lines = Lines(text), page = Page(), is_in_response = false
   var first_sent: Size? = none      // Where the policies from responses begin.
   var configured = Set<Delivery>()  // The headers that Apache's lines have given a policy.
   while lines.begin() is some(line) {
@@ -38,11 +41,13 @@ pub fn read_paste(text: Str) -> Paste {
     } else if has_json(line) {
       pieces = lines.take_json(line)
       paste.add_json(pieces, lines.taken)
-    } else if markup.begins_on(line) {
-      for piece in lines.take_markup(line) { paste.add_piece(piece) }
+    } else if markup.begins_on(line) or page.goes_on_to(line) {
+      for piece in lines.take_markup(line, edit page) { paste.add_piece(piece) }
+      if page.has_ignored_tag { paste.has_ignored_tag = true }
     } else if line.is_status() {
       start = first_sent else paste.policies.size
       paste.begin_response(line.text, start)
+      page = Page()
       first_sent = start
       is_in_response = true
     } else if line.is_other_header() {
@@ -80,6 +85,10 @@ pub fn read_paste(text: Str) -> Paste {
   }
 
   paste
+}
+
+fn noted_in(lines: [Str]) -> Paste {
+  Paste { has_override: lines.has(override_note), has_ignored_tag: lines.has(ignored_tag_note) }
 }
 
 // A comma separates two policies, since that's how HTTP joins headers that share a name.
@@ -219,8 +228,8 @@ fn Lines.take_through(edit self, start: Str, closer: Str) -> Text {
 }
 
 // Takes the markup that begins on the line that was just read.
-fn Lines.take_markup(edit self, first: Line) -> List<Piece> {
-  (pieces, later_lines) = markup.read_pieces(@source[@starts[@starts.size - @unread.size - 1]..])
+fn Lines.take_markup(edit self, first: Line, edit page: Page) -> List<Piece> {
+  (pieces, later_lines) = page.read_pieces(@source[@starts[@starts.size - @unread.size - 1]..])
   @unread.truncate(@unread.size - later_lines)
   if pieces.is_empty() { [Piece { text: first.text }] } else { pieces }
 }
