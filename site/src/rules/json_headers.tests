@@ -152,3 +152,8 @@ test "a variable in JSON is no policy, and nor is JSON that's another header's v
 test "a template's braces don't end a wrapped policy" {
   expect found("img-src\n\{\{ \"a\" }}; font-src b") == [`img-src {{ "a" }}; font-src b`]
 }
+
+test "behind a log's prefix, a request's policy doesn't count, and escapes are read" {
+  line = `log {"request":{"headers":{"content-security-policy":"default-src *"}},"response":{"headers":{"content-security-policy":"default-src \u0027self\u0027"}}}`
+  expect found(line) == ["default-src 'self'"]
+}

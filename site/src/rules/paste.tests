@@ -1,3 +1,4 @@
+import ./link
 import ./responses { Form, Sent, other_names, other_values, report, some_policies }
 
 fn found(text: Str) -> List<Text> {
@@ -759,4 +760,17 @@ test "Apache's set, edit or unset is noticed just when that header already has a
 
 test "an edit that breaks off before the header's name gives no policy" {
   expect found("Header always edit \\\n  Content-Security-Policy img-src font-src") == []
+}
+
+test "each header on a line gives its policy" {
+  line = each(
+    `response {"content-security-policy-report-only":"img-src 'none'","content-security-policy":"default-src 'self'"}`,
+    `{'Content-Security-Policy-Report-Only': "img-src 'none'", 'Content-Security-Policy': "default-src 'self'", 'Set-Cookie': 'sid=SECRET'}`,
+    `more_set_headers "Content-Security-Policy-Report-Only: img-src 'none'" "Content-Security-Policy: default-src 'self'";`,
+  )
+  expect read_paste(line).policies == [
+    policy.read_policy("img-src 'none'", delivery: Delivery { is_report_only: true }),
+    policy.read_policy("default-src 'self'"),
+  ]
+  expect not link.policy_text(line).contains("SECRET")
 }
