@@ -774,3 +774,54 @@ test "each header on a line gives its policy" {
   ]
   expect not link.policy_text(line).contains("SECRET")
 }
+
+// The ways to write several headers on one line.
+table Row | start: Str               | header: Str                       | between: Str | end: Str {
+  python  | `{`                      | `'NAME': "VALUE"`                 | ", "         | "}"
+  escaped | `INFO: {'Server': 'a', ` | "'NAME': 'ESCAPED'"               | ", "         | "}"
+  ruby    | `{`                      | `"NAME" => "VALUE"`               | ", "         | "}"
+  code    | `send({"a": b, `         | `"NAME": "VALUE"`                 | ", "         | "});"
+  calls   | ""                       | `res.setHeader("NAME", "VALUE");` | " "          | ""
+  php     | ""                       | `header("NAME: VALUE");`          | ""           | ""
+  lua     | "more_set_headers "      | `"NAME: VALUE"`                   | " "          | ";"
+  quoted  | "more_set_headers "      | "'NAME: ESCAPED'"                 | " "          | ";"
+  nginx   | `location / { `          | `add_header NAME "VALUE" always;` | " "          | " }"
+  wrapped | ""                       | "add_header NAME \"\nVALUE\";"    | " "          | ""
+  logfmt  | "12:00:01 status=200 "   | `NAME="VALUE"`                    | " "          | ""
+  json    | ""                       | `{"NAME": "VALUE"}`               | ""           | ""
+  logged  | "12:00:01 "              | `got={"NAME": ["VALUE"]}`         | ", "         | ""
+}
+
+table Neighbor | header: Str                           | value: Str {
+  enforced     | "Content-Security-Policy"             | "img-src 'self' HOST; font-src b"
+  report_only  | "content-security-policy-report-only" | "report-uri /content-security-policy/HOST"
+  older        | "X-Content-Security-Policy"           | "img-src SECRET; font-src b"
+  cookie       | "Set-Cookie"                          | "sid=SECRET; sandbox"
+  exposed      | "Access-Control-Expose-Headers"       | "ETag, Content-Security-Policy, SECRET"
+}
+
+test "a line gives the policy of each of its headers, in order, and no other" (
+  neighbors: List<Neighbor>,
+) {
+  all = neighbors + [Neighbor.enforced]
+  values = List.filled_by(all.size, at => all[at].value.replace("HOST", "host-{at}"))
+  var expected = List<Policy>()
+  for at, neighbor in all {
+    if headers.delivery_by(neighbor.header) is some(delivery) {
+      expected.push(policy.read_policy(values[at], delivery: delivery))
+    }
+  }
+
+  for row in Row.all {
+    if row == :wrapped and all.size > expected.size { continue }
+    written = List.filled_by(
+      all.size,
+      at => row.header
+        .replace("NAME", all[at].header)
+        .replace("VALUE", values[at])
+        .replace("ESCAPED", values[at].replace("'", `\'`)),
+    )
+    line = row.start + written.join(row.between) + row.end
+    expect (line, read_paste(line).policies) == (line, expected)
+  }
+}
