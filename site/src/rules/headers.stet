@@ -12,7 +12,8 @@ pub data Header { name: Text, value: Text, has_colon: Bool, is_name_alone: Bool 
 pub type Layout = no_headers | one_line_each | alternate_lines | columns
 
 // `header` is what the line would say as a header, if it has the shape of one. An aside is a
-// shell's prompt or one of curl's notes, and is never part of a policy.
+// shell's prompt or one of curl's notes, and is never part of a policy. A part was cut from a longer
+// line.
 pub data Line {
   text: Text,
   indent: Int = 0,
@@ -20,6 +21,7 @@ pub data Line {
   layout: Layout = :no_headers,
   is_aside: Bool = false,
   begins_json: Bool = false,
+  is_part: Bool = false,
 }
 
 pub const policy_header = "content-security-policy"
@@ -87,7 +89,7 @@ pub fn read_lines(text: Str) -> List<Line> {
 }
 
 // An entry can only have an @ after a colon, a slash or a quote, so user@host is never one.
-fn is_prompt(line: Str) -> Bool {
+pub fn is_prompt(line: Str) -> Bool {
   user = line.cut_in(user_ends).0
   line == "$" or line.starts_with("$ ") or (not user.is_empty() and line.get(user.size) == '@')
 }
@@ -239,6 +241,8 @@ fn is_address(before: Str, after: Str) -> Bool {
   is_host = before.has('.') or before is "localhost" | "*"
   after.starts_with("//") or next is ';' | ',' or (is_host and next is '0'..='9' | '*')
 }
+
+pub fn is_named_in(text: Str) -> Bool { text.lower_ascii().contains(policy_header) }
 
 // How the header by this name delivers its policy, if it has one.
 pub fn delivery_by(name: Str) -> Delivery? {

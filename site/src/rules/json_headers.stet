@@ -5,6 +5,8 @@ import ./markup { Piece }
 import ./policy { Delivery }
 
 const openers = ascii_set("\{[")
+const openers_and_blanks = ascii_set("\{[ \t")
+const beginnings = ascii_set("\{[\"")
 const closers = ascii_set("}], \t")
 const punctuation = ascii_set("\{}[], \t")
 const quotes = ascii_set("\"'")
@@ -64,6 +66,40 @@ pub fn is_named_within(line: Str) -> Bool {
     or after.trim_start_chars(joiners).starts_with("[")
 }
 
+// JSON partway through a line. It has no `end` if it may go on below.
+pub data Span { start: Size, end: Size? }
+
+// Finds the JSON that has the line's first mention of the header, or that's left open before any.
+pub fn find_span(line: Str) -> Span? {
+  var at = 0
+  while next_beginning(line, at) is some(start) {
+    if headers.is_named_in(line[at..start]) { return none }
+    var reader = Reader { first_name: none }
+    at = start + (reader.scan(line[start..]) else return Span { start, end: none })
+    if headers.is_named_in(line[start..at]) { return Span { start, end: at } }
+  }
+
+  none
+}
+
+fn next_beginning(line: Str, from: Size) -> Size? {
+  var at = from
+  while line[at..].bytes.find_in(beginnings) is some(offset) {
+    start = at + offset
+    at = line.bytes.skip(start + 1, openers_and_blanks)
+    begins = if openers.has(line[start]) {
+      line.get(at) is none | some('"')
+    } else {
+      member_name(line[start..]) is not none
+    }
+
+    if begins { return start }
+    if line[start] == '"' { at = start + 1 }
+  }
+
+  none
+}
+
 // Gathers JSON a line at a time. Once it has ended, `rest` is what's left of its last line. The
 // lines are only joined at the end, since a browser copies a growing text whenever it's looked at.
 pub type Reader {
@@ -104,12 +140,25 @@ fn Reader.scan(edit self, line: Str) -> Size? {
     } else if byte is '}' | ']' {
       if @depth == 0 { return at }
       @depth -= 1
-      if @depth == 0 and not line[at + 1..].trim_start().starts_with(",") { return at + 1 }
+      if @depth == 0 and not has_more_items(line[at + 1..]) { return at + 1 }
     }
   }
 
   none
 }
+
+// A log may have a comma of its own after the JSON.
+fn has_more_items(rest: Str) -> Bool {
+  next = rest.trim_start().strip_prefix(",") else return false
+  next.trim_start().get(0) is none | some('"' | '{' | '[' | '}' | ']')
+}
+
+pub fn Reader.is_open(self) -> Bool { @rest is none and (@depth > 0 or @is_in_string) }
+
+pub fn Reader.names_header(self) -> Bool { @lines.any(line => headers.is_named_in(line)) }
+
+// What follows the JSON on its last line.
+pub fn Reader.rest_of_line(self) -> Str { (@rest else "").trim_start_chars(closers) }
 
 // JSON that's left open ends where something else plainly begins.
 pub fn Reader.goes_on_to(self, line: Line) -> Bool {
@@ -128,10 +177,8 @@ pub fn Reader.goes_on_to(self, line: Line) -> Bool {
 
 // Returns none if it can't be read.
 pub fn Reader.pieces(self) -> List<Piece>? {
-  rest = (@rest else "").trim_start_chars(closers)
-
   // A script may join a list of directives into one policy.
-  if rest.starts_with(".") { return none }
+  if @rest_of_line().starts_with(".") { return none }
 
   text = @lines.join("")
   whole = if @first_name is none { "[{text}\n]" } else { "\{{text}\n}" }
@@ -139,7 +186,6 @@ pub fn Reader.pieces(self) -> List<Piece>? {
   document = json.parse_with(whole, options) catch _ { return none }
   var finder = Finder {}
   finder.visit(document.root())
-  if not rest.is_empty() { finder.pieces.push(Piece { text: rest }) }
   finder.pieces
 }
 

@@ -58,7 +58,7 @@ pub fn Page.goes_on_to(self, line: Line) -> Bool {
   (@head == :open or @is_inert())
     and line.text.has('<')
     and not line.is_other_header()
-    and not line.text.lower_ascii().contains(headers.policy_header)
+    and not headers.is_named_in(line.text)
     and not line.looks_like_policy()
 }
 

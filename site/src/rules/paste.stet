@@ -23,6 +23,7 @@ pub const override_note = "# A later Header line of the config may replace or ch
 pub const ignored_tag_note = "# The page also has a policy in a tag that a browser ignores."
 
 const quotes = ascii_set("\"'")
+const separators = ascii_set(",; \t")
 const after_header_name = ascii_set(":=>, \t")
 
 pub fn read_paste(text: Str) -> Paste {
@@ -41,7 +42,7 @@ pub fn read_paste(text: Str) -> Paste {
     } else if has_json(line) {
       pieces = lines.take_json(line)
       paste.add_json(pieces, lines.taken)
-    } else if markup.begins_on(line) or page.goes_on_to(line) {
+    } else if markup.begins_on(line) or (page.goes_on_to(line) and not line.is_part) {
       for piece in lines.take_markup(line, edit page) { paste.add_piece(piece) }
       if page.has_ignored_tag { paste.has_ignored_tag = true }
     } else if line.is_status() {
@@ -156,7 +157,9 @@ fn find_header(line: Str) -> (Delivery, Text)? {
 fn is_break(line: Line) -> Bool {
   line.text.is_empty()
     or line.is_aside
+    or line.is_part
     or has_json(line)
+    or (headers.is_named_in(line.text) and json_headers.find_span(line.text) is not none)
     or markup.begins_on(line)
     or find_header(line.text) is not none
     or config.is_command(line.text)
@@ -164,8 +167,14 @@ fn is_break(line: Line) -> Bool {
 
 // `unread` has the lines that are still to be read, with the next one last. `taken` has those of
 // the header or the command that's being read. Markup is read from `source`, where `starts` has the
-// place of each line.
-type Lines { source: Text, starts: List<Size>, unread: List<Line>, taken: List<Text> = [] }
+// place of each line. Looking for the end of JSON has already failed on all but `unsearched` lines.
+type Lines {
+  source: Text,
+  starts: List<Size>,
+  unread: List<Line>,
+  unsearched: Size,
+  taken: List<Text> = [],
+}
 
 fn Lines.new(text: Str) -> Lines {
   var lines = headers.read_lines(text)
@@ -178,16 +187,17 @@ fn Lines.new(text: Str) -> Lines {
   }
 
   // A paste often misses the end of its last tag.
-  Lines { source: "{source}>", starts, unread: lines.reversed() }
+  Lines { source: "{source}>", starts, unread: lines.reversed(), unsearched: lines.size }
 }
 
 fn Lines.begin(edit self) -> Line? {
   @taken.clear()
   var line = try @next()
+  if line.is_aside or line.begins_json or line.is_other_header() { return line }
+  if @behind_prefix(line) is some(found) { return found }
 
   // A second command becomes a line of its own. Markup has to keep the lines of `source`.
   if line.header is none
-      and not line.is_aside
       and config.later_command(line.text) is some(start)
       and not has_json(line)
       and not markup.begins_on(line) {
@@ -196,7 +206,66 @@ fn Lines.begin(edit self) -> Line? {
     @taken = [line.text.trim()]
   }
 
+  if line.is_part and not begins_header(line) { line.is_aside = true }
+
   line
+}
+
+// A part is never a bare policy, or markup.
+fn begins_header(part: Line) -> Bool {
+  find_header(part.text) is not none and not markup.begins_on(part)
+}
+
+// Gives the JSON that's behind a log's prefix, or an aside if that's cut short. What's closed and
+// can't be read is likely to be code.
+fn Lines.behind_prefix(edit self, line: Line) -> Line? {
+  start = (try json_headers.find_span(line.text)).start
+  if not could_be_prefix(line.text[..start]) { return none }
+  text = line.text[start..]
+
+  // A block of code or config opens with a brace too.
+  if not text.has('"') and @unread.last()?.text.get(0) is not some('"' | '{' | '[' | '/') {
+    return none
+  }
+
+  var reader = json_headers.Reader(text), left = @unread.size
+  while 0 < left <= @unsearched and reader.goes_on_to(@unread[left - 1]) {
+    left -= 1
+    if not @unread[left].is_comment() { reader.add(@unread[left].text) }
+  }
+
+  if reader.is_open() {
+    @unsearched = min(@unsearched, left)
+    return if headers.is_named_in(text) { Line { ..line, is_aside: true } } else { none }
+  }
+
+  if not reader.names_header() or reader.pieces() is none { return none }
+  Line { text, begins_json: true }
+}
+
+// A syslog's line begins as <134> does, and Ruby's has a process such as #1234.
+fn could_be_prefix(text: Str) -> Bool {
+  var plain = Text(text)
+  for digit in 0..10 {
+    plain = plain.replace("<{digit}", "").replace("#{digit}", "")
+  }
+
+  not markup.begins_on(Line { text: plain })
+    and not config.sets_variable(plain)
+    and not config.only_names_header(plain + headers.policy_header)
+}
+
+// Leaves the rest of a line to be read next, with each JSON in it as a part of its own.
+fn Lines.put_back(edit self, text: Str) {
+  var parts = List<Line>(), start = 0
+  while json_headers.find_span(text[start..]) is some(span) and span.end is some(size) {
+    parts.push(Line { text: text[start..start + size].trim_start_chars(separators), is_part: true })
+    start += size
+  }
+
+  last = text[start..].trim_start_chars(separators)
+  if not last.is_empty() { parts.push(Line { text: last, is_part: true }) }
+  @unread.append(parts.reversed())
 }
 
 fn Lines.pop(edit self) -> Line? {
@@ -234,14 +303,22 @@ fn Lines.take_markup(edit self, first: Line, edit page: Page) -> List<Piece> {
   if pieces.is_empty() { [Piece { text: first.text }] } else { pieces }
 }
 
-// JSON that begins partway through a line may be code, so it isn't followed past that line.
+// Unless it's been found to be JSON, what begins partway through a line isn't followed past it.
 fn Lines.take_json(edit self, first: Line) -> List<Piece> {
   var reader = json_headers.Reader(first.text)
   while first.begins_json and @next_if(line => reader.goes_on_to(line)) is some(line) {
     reader.add(line.text)
   }
 
-  reader.pieces() else []
+  pieces = reader.pieces() else return []
+  rest = reader.rest_of_line()
+  if rest.is_empty() { return pieces }
+  has_more = headers.is_named_in(rest) or json_headers.find_span(rest) is not none
+  if not has_more or headers.is_prompt(rest) { return pieces + [Piece { text: rest }] }
+
+  @put_back(rest)
+  if edit @taken.last() is some(last) { last.truncate(last.size - rest.size) }
+  pieces
 }
 
 // Takes all of a header's lines, so that its value is never read as anything else.
