@@ -211,6 +211,7 @@ const odd_words: List<Text> = [
   "é",
   "content=a",
   "Content-Security-Policy",
+  "Content-Security-Policy: img-src",
   `{"a":`,
   `"Content-Security-Policy": [`,
   "$",

@@ -69,14 +69,6 @@ pub fn only_names_header(line: Str) -> Bool {
   })
 }
 
-// Where an add_header names the policy's header again, after another command on the same line.
-pub fn later_command(line: Str) -> Int? {
-  if not acts_on_header(line) { return none }
-  first = try line.lower_ascii().bytes.find_bytes(headers.policy_header)
-  start = first + (try line[first..].bytes.find_bytes("add_header "))
-  if line[..start].contains(" #") or not acts_on_header(line[start..]) { none } else { start }
-}
-
 pub fn sets_variable(line: Str) -> Bool {
   [command, name, ..] = line.lower_ascii().words_n(3) else return false
   command is "define" | "setenv" or (command == "set" and name.starts_with("$"))
@@ -100,6 +92,11 @@ pub fn is_command(line: Str) -> Bool {
   not before.is_empty()
     and not names.has_directive(before)
     and names.has_directive(quoted.cut('"').0)
+}
+
+// YAML escapes a quote by doubling it.
+pub fn with_escapes(quoted: Str) -> Text {
+  if quoted.contains(" ''") { quoted.replace("''", `\'`) } else { quoted }
 }
 
 // Where a value in single quotes ends. People often forget to escape the quotes of a keyword.

@@ -4,6 +4,7 @@ import ./config
 import ./headers { Header, Line }
 import ./json_headers
 import ./markup { Page, Piece }
+import ./mentions { find_header }
 import ./names
 import ./policy { Delivery, Policy }
 
@@ -23,15 +24,13 @@ pub const override_note = "# A later Header line of the config may replace or ch
 pub const ignored_tag_note = "# The page also has a policy in a tag that a browser ignores."
 
 const quotes = ascii_set("\"'")
-const separators = ascii_set(",; \t")
-const after_header_name = ascii_set(":=>, \t")
 
 pub fn read_paste(text: Str) -> Paste {
   var paste = noted_in(text.lines())
   var lines = Lines(text), page = Page(), is_in_response = false
   var first_sent: Size? = none      // Where the policies from responses begin.
   var configured = Set<Delivery>()  // The headers that Apache's lines have given a policy.
-  while lines.begin() is some(line) {
+  while lines.begin(is_in_response) is some(line) {
     command = config.read_header_command(line.text)
     if command is some(later) and later.overrides and configured.has(later.delivery) {
       paste.has_override = true
@@ -135,24 +134,6 @@ fn has_json(line: Line) -> Bool {
       and not markup.begins_on(line))
 }
 
-// Finds the header's name as a word of its own, and gives what follows it.
-fn find_header(line: Str) -> (Delivery, Text)? {
-  start = try line.lower_ascii().bytes.find_bytes(headers.policy_header)
-  if start > 0 and line[start - 1] is not ' ' | '\t' | '"' | '\'' { return none }
-  end = start + names.leading_name(line[start..]).size
-  delivery = try headers.delivery_by(line[start..end])
-
-  // Another header may mention it, as Access-Control-Expose-Headers does in a list of names.
-  is_in_list = line[..start].ends_with(", ") or line[end..].starts_with(",")
-  if is_in_list or (line[..start].has(':') and not line.has('"')) { return none }
-  if config.sets_variable(line) and not line[..start].has(';') { return none }
-
-  // The whole header may be in quotes, as in PHP's header("Content-Security-Policy: …").
-  is_all_quoted = start > 0 and quotes.has(line[start - 1]) and line[end..].starts_with(":")
-  value = line[end..].trim_start_chars(quotes).trim_start_chars(after_header_name)
-  (delivery, if is_all_quoted { "{Char(line[start - 1])}{value}" } else { value })
-}
-
 // Whether this line ends any header or policy that's above it.
 fn is_break(line: Line) -> Bool {
   line.text.is_empty()
@@ -190,30 +171,40 @@ fn Lines.new(text: Str) -> Lines {
   Lines { source: "{source}>", starts, unread: lines.reversed(), unsearched: lines.size }
 }
 
-fn Lines.begin(edit self) -> Line? {
+fn Lines.begin(edit self, is_in_response: Bool) -> Line? {
   @taken.clear()
   var line = try @next()
   if line.is_aside or line.begins_json or line.is_other_header() { return line }
   if @behind_prefix(line) is some(found) { return found }
-
-  // A second command becomes a line of its own. Markup has to keep the lines of `source`.
-  if line.header is none
-      and config.later_command(line.text) is some(start)
-      and not has_json(line)
-      and not markup.begins_on(line) {
-    @unread.push(Line { text: line.text[start..] })
-    line.text.truncate(start)
-    @taken = [line.text.trim()]
+  if not headers.is_named_in(line.text) or markup.begins_on(line) {
+    return Line { ..line, is_aside: line.is_part }
   }
 
-  if line.is_part and not begins_header(line) { line.is_aside = true }
+  // What a server sent is never cut, and nor is a value that doesn't begin with a directive.
+  if line.layout != :no_headers
+      and line.header is some(own)
+      and (is_in_response or not names.starts_with_directive(own.value)) {
+    return line
+  }
 
-  line
+  parts = mentions.parts_of(line.text)
+  if parts.size > 1 {
+    @unread.append(parts[1..].reversed())
+    line = Line { ..line, text: parts[0].text, is_part: true }
+    @taken = [line.text]
+  }
+
+  // A log's prefix may have the shape of a header.
+  if line.layout == :no_headers and find_header(line.text) is not none { line.header = none }
+
+  // A part is never a bare policy, since the other headers on its line may have cookies.
+  Line { ..line, is_aside: line.is_part and not begins_policy_header(line.text) }
 }
 
-// A part is never a bare policy, or markup.
-fn begins_header(part: Line) -> Bool {
-  find_header(part.text) is not none and not markup.begins_on(part)
+fn begins_policy_header(part: Str) -> Bool {
+  (_, written) = find_header(part) else return false
+  value = written.trim_start_chars(quotes)
+  value.is_empty() or names.has_directive(value) or config.is_variable(value)
 }
 
 // Gives the JSON that's behind a log's prefix, or an aside if that's cut short. What's closed and
@@ -251,20 +242,23 @@ fn could_be_prefix(text: Str) -> Bool {
   }
 
   not markup.begins_on(Line { text: plain })
+    and not mentions.has_comment(" {plain}")
     and not config.sets_variable(plain)
     and not config.only_names_header(plain + headers.policy_header)
 }
 
 // Leaves the rest of a line to be read next, with each JSON in it as a part of its own.
 fn Lines.put_back(edit self, text: Str) {
+  if edit @taken.last() is some(last) { last = Text(last.trim_suffix(text)) }
+
   var parts = List<Line>(), start = 0
   while json_headers.find_span(text[start..]) is some(span) and span.end is some(size) {
-    parts.push(Line { text: text[start..start + size].trim_start_chars(separators), is_part: true })
+    parts.push(mentions.part(text[start..start + size]))
     start += size
   }
 
-  last = text[start..].trim_start_chars(separators)
-  if not last.is_empty() { parts.push(Line { text: last, is_part: true }) }
+  last = mentions.part(text[start..])
+  if not last.text.is_empty() { parts.push(last) }
   @unread.append(parts.reversed())
 }
 
@@ -317,7 +311,6 @@ fn Lines.take_json(edit self, first: Line) -> List<Piece> {
   if not has_more or headers.is_prompt(rest) { return pieces + [Piece { text: rest }] }
 
   @put_back(rest)
-  if edit @taken.last() is some(last) { last.truncate(last.size - rest.size) }
   pieces
 }
 
@@ -383,11 +376,12 @@ fn Lines.take_value_below(edit self) -> Text { @next_if(could_be_policy_value)?.
 fn Lines.take_header_value(edit self, first: Line, start: Str) -> Text {
   value: Text = if start.is_empty() { @take_value_below() } else { start }
 
-  // Nothing is wrapped in a config, unless a quote is open.
+  // Nothing is wrapped in a config or a log, unless a quote is open.
   if first.header is none and not value.starts_with("\"") {
     if value.strip_prefix("'") is some(rest) { return @take_single_quoted(rest) }
     if config.is_variable(value) { return value }
     if config.acts_on_header(first.text) { return config.without_options(value) }
+    if first.is_part or mentions.is_logged(first.text) { return value }
   }
 
   quoted =
@@ -401,18 +395,24 @@ fn Lines.take_header_value(edit self, first: Line, start: Str) -> Text {
     @take_through(quoted, "\"")
   }
 
-  text.cut('"').0
+  @through_quote(text, text.bytes.find('"'))
+}
+
+// Gives the value that's closed at `end`. Another header may follow it, if it was wrapped.
+fn Lines.through_quote(edit self, text: Str, end: Size?) -> Text {
+  at = end else return text
+  if headers.is_named_in(text[at + 1..]) { @put_back(text[at + 1..]) }
+  text[..at]
 }
 
 fn Lines.take_single_quoted(edit self, start: Str) -> Text {
-  // YAML escapes a quote by doubling it.
-  var text = "", line = if start.contains(" ''") { start.replace("''", `\'`) } else { Text(start) }
+  var text = "", line = config.with_escapes(start)
   while config.closing_quote(line) is none and @next_in_quotes() is some(next) {
     text += "{line} "
     line = next.text
   }
 
-  (text + line[..config.closing_quote(line) else line.size]).replace(`\'`, "'")
+  (text + @through_quote(line, config.closing_quote(line))).replace(`\'`, "'")
 }
 
 // People wrap long policies, so one goes on until a blank line or the start of something else.

@@ -825,3 +825,50 @@ test "a line gives the policy of each of its headers, in order, and no other" (
     expect (line, read_paste(line).policies) == (line, expected)
   }
 }
+
+test "headers with no quotes may share a line of a log, which ends their policies" {
+  prefix = each("", "got ", "12:00:01 INFO ")
+  between = each(" ", ", ", "; ", "\t")
+  line = "{prefix}Content-Security-Policy-Report-Only: img-src a; font-src b{between}Content-Security-Policy: default-src 'self'"
+  expect found("{line}\n12:00:02 GET https://evil.example/a.js")
+    == ["img-src a; font-src b", "default-src 'self'"]
+}
+
+test "the header's name in a value, a comment or another command begins no policy" {
+  for (text, expected) in [
+    (
+      "Content-Security-Policy: Content-Security-Policy: img-src a",
+      "Content-Security-Policy: img-src a",
+    ),
+    (
+      `add_header Content-Security-Policy "Content-Security-Policy: img-src a";`,
+      "Content-Security-Policy: img-src a",
+    ),
+    (
+      "HTTP/2 200\ncontent-security-policy: img-src a Content-Security-Policy: sandbox",
+      "img-src a Content-Security-Policy: sandbox",
+    ),
+    (
+      `set("Content-Security-Policy", "img-src a"); // set("Content-Security-Policy", "sandbox");`,
+      "img-src a",
+    ),
+    (
+      `add_header Content-Security-Policy sandbox; # a; add_header Content-Security-Policy "img-src a";`,
+      "sandbox",
+    ),
+    (
+      `add_header Content-Security-Policy "img-src a"; proxy_set_header Content-Security-Policy "sandbox";`,
+      "img-src a",
+    ),
+    (
+      `add_header Content-Security-Policy "img-src a"; set $a "Content-Security-Policy: sandbox";`,
+      "img-src a",
+    ),
+    (
+      "more_clear_headers 'Content-Security-Policy' 'A' 'Content-Security-Policy';\nimg-src a",
+      "img-src a",
+    ),
+  ] {
+    expect (text, found(text)) == (text, [expected])
+  }
+}

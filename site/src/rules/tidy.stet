@@ -2,6 +2,7 @@
 import ./address { Address }
 import ./kinds { Kind }
 import ./marks
+import ./mentions
 import ./names { Name }
 import ./overview
 import ./policy { Delivery, Directive, Entry, Policy }
@@ -52,8 +53,10 @@ pub fn wrapping(text: Str, delivery: Delivery) -> (Text, Text) {
   if delivery.is_meta_tag { return ("<meta http-equiv=\"{name}\" content=\"", "\">") }
 
   // A spare semicolon changes no policy. It stops a stray quote, variable or backslash from being
-  // taken for a config's, when the header is pasted back.
-  start = if text.get(0) is some('a'..='z' | 'A'..='Z') { "" } else { "; " }
+  // taken for a config's, or the header's name for a second header, when it's pasted back.
+  is_plain =
+    text.get(0) is some('a'..='z' | 'A'..='Z') and mentions.parts_of("{name}: {text}").size == 1
+  start = if is_plain { "" } else { "; " }
   ("{name}: {start}", if text.ends_with("\\") { ";" } else { "" })
 }
 
