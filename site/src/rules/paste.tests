@@ -872,3 +872,16 @@ test "the header's name in a value, a comment or another command begins no polic
     expect (text, found(text)) == (text, [expected])
   }
 }
+
+test "a header in a comment or beside a tag, and a tag with no content, are listed as skipped" {
+  header = "Content-Security-Policy: font-src a"
+  for text in [
+    "# {header}",
+    "{meta_tag} {header}",
+    "<p>{header}</p>",
+    `<meta http-equiv="Content-Security-Policy" value="font-src a">`,
+    `{"content-security-policy": "img-src a" /* "content-security-policy": "font-src a" */}`,
+  ] {
+    expect (text, read_paste(text).skipped.any(line => line.contains("font-src a"))) == (text, true)
+  }
+}
