@@ -107,12 +107,16 @@ pub type Reader {
   rest: Text? = none,
   depth: Int = 0,
   is_in_string: Bool = false,
+  is_in_comment: Bool = false,
+  comments: List<Text> = [],
   first_name: Text?,
+  pub readonly start: Size = 0,  // Where it begins on its first line.
 }
 
 pub fn Reader.new(line: Str) -> Reader {
-  var reader = Reader { first_name: member_name(line) }
-  start = if reader.first_name is none { line.bytes.find_in(openers) else line.size } else { 0 }
+  first_name = member_name(line)
+  start = if first_name is none { line.bytes.find_in(openers) else line.size } else { 0 }
+  var reader = Reader { first_name, start }
   reader.add(line[start..])
   reader
 }
@@ -127,14 +131,17 @@ pub fn Reader.add(edit self, line: Str) {
 
 // Gives the place where the JSON ends, if a bracket on this line ends it.
 fn Reader.scan(edit self, line: Str) -> Size? {
-  var is_escaped = false
+  var is_escaped = false, comment_end = if @is_in_comment { @pass_comment(line) } else { 0 }
   for at, byte in line.bytes {
+    if at < comment_end { continue }
     if is_escaped {
       is_escaped = false
     } else if byte == '"' {
       @is_in_string = not @is_in_string
     } else if @is_in_string {
       is_escaped = byte == '\\'
+    } else if byte == '/' and line.get(at + 1) is some('/' | '*') {
+      comment_end = at + @pass_comment(line[at..])
     } else if openers.has(byte) {
       @depth += 1
     } else if byte is '}' | ']' {
@@ -145,6 +152,21 @@ fn Reader.scan(edit self, line: Str) -> Size? {
   }
 
   none
+}
+
+// Gives the size of the comment that `text` begins with or begins in.
+fn Reader.pass_comment(edit self, text: Str) -> Size {
+  is_block = @is_in_comment or text.starts_with("/*")
+  end = if is_block { text.bytes.find_bytes("*/").map(at => at + 2) } else { none }
+  comment = text[..end else text.size]
+  if @is_in_comment {
+    @comments[@comments.size - 1] += "\n{comment}"
+  } else {
+    @comments.push(comment)
+  }
+
+  @is_in_comment = is_block and end is none
+  comment.size
 }
 
 // A log may have a comma of its own after the JSON.
@@ -186,7 +208,7 @@ pub fn Reader.pieces(self) -> List<Piece>? {
   document = json.parse_with(whole, options) catch _ { return none }
   var finder = Finder {}
   finder.visit(document.root())
-  finder.pieces
+  finder.pieces + @comments.filter(headers.is_named_in).map(comment => Piece { text: comment })
 }
 
 // `response` is where the pieces of a HAR file's latest response begin and end.

@@ -161,7 +161,7 @@ test "behind a log's prefix, a request's policy doesn't count, and escapes are r
 const prefixes: List<Text> = [
   "log ", "response: ", "headers=", "2027-01-08T12:00:01Z [INFO] ", "[12:00:01] ", `["web"] `,
   "web-1  | ", "<134>Jan  8 12:00:01 web app[12]: ", "I, [12:00:01 #1234]  INFO -- : ",
-  `10.0.0.1 "GET /a" 200 `, `{main} got {"id": 1} and `,
+  `10.0.0.1 "GET /a" 200 `, `{main} got {"id": 1} and `, "after an edit ",
 ]
 
 test "JSON gives the same policies behind a log's prefix" (

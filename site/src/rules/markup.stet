@@ -80,7 +80,9 @@ pub fn Page.read_pieces(edit self, source: Str) -> (List<Piece>, Int) {
   var tokens = html.tokenizer(source), pieces = List<Piece>(), start = 0
   while tokens.next() is some(token) {
     if token is :text(_) {
-      if source[start..tokens.position].has('\n') { break }
+      (text, below) = source[start..tokens.position].cut('\n')
+      if headers.is_named_in(text) { pieces.push(Piece { text: text.trim() }) }
+      if below is not none { break }
     } else {
       policy = @read(token)
 
@@ -107,5 +109,5 @@ fn has_end_tag(source: Str, name: Str) -> Bool {
 fn policy_in(tag: Tag) -> (Delivery, Text)? {
   if tag.name != "meta" { return none }
   delivery = try headers.delivery_by(try tag.get("http-equiv"))
-  (Delivery { ..delivery, is_meta_tag: true }, tag.get("content") else "")
+  (Delivery { ..delivery, is_meta_tag: true }, try tag.get("content"))
 }

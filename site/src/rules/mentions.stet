@@ -54,9 +54,9 @@ pub fn find_header(line: Str) -> (Delivery, Text)? {
   (delivery, if found.quote is some(quote) { "{Char(quote)}{value}" } else { value })
 }
 
-// Whether a log's prefix, such as a time, comes before the header.
-pub fn is_logged(line: Str) -> Bool {
-  line.lower_ascii().cut_text(headers.policy_header).0.has(':')
+// What comes before the header's name, such as a log's prefix.
+pub fn before_header(line: Str) -> Str {
+  line[..mention_in(line.lower_ascii(), 0)?.start else line.size]
 }
 
 // Gives a part for each header, or just one part if there's nothing to cut.

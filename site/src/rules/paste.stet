@@ -41,7 +41,7 @@ pub fn read_paste(text: Str) -> Paste {
     } else if has_json(line) {
       pieces = lines.take_json(line)
       paste.add_json(pieces, lines.taken)
-    } else if markup.begins_on(line) or (page.goes_on_to(line) and not line.is_part) {
+    } else if not line.is_part and (markup.begins_on(line) or page.goes_on_to(line)) {
       for piece in lines.take_markup(line, edit page) { paste.add_piece(piece) }
       if page.has_ignored_tag { paste.has_ignored_tag = true }
     } else if line.is_status() {
@@ -68,6 +68,7 @@ pub fn read_paste(text: Str) -> Paste {
         paste.has_variable = true
         paste.skipped.extend(lines.taken)
       } else {
+        lines.pass_over(mentions.before_header(line.text))
         count = paste.policies.size
         paste.add(written, delivery)
         if command is not none and paste.policies.size > count { configured.add(delivery) }
@@ -84,6 +85,7 @@ pub fn read_paste(text: Str) -> Paste {
     }
   }
 
+  paste.skipped.extend(lines.passed_over)
   paste
 }
 
@@ -155,6 +157,7 @@ type Lines {
   unread: List<Line>,
   unsearched: Size,
   taken: List<Text> = [],
+  passed_over: List<Text> = [],
 }
 
 fn Lines.new(text: Str) -> Lines {
@@ -231,6 +234,7 @@ fn Lines.behind_prefix(edit self, line: Line) -> Line? {
   }
 
   if not reader.names_header() or reader.pieces() is none { return none }
+  @pass_over(line.text[..start])
   Line { text, begins_json: true }
 }
 
@@ -241,10 +245,11 @@ fn could_be_prefix(text: Str) -> Bool {
     plain = plain.replace("<{digit}", "").replace("#{digit}", "")
   }
 
+  command = plain + headers.policy_header
   not markup.begins_on(Line { text: plain })
     and not mentions.has_comment(" {plain}")
     and not config.sets_variable(plain)
-    and not config.only_names_header(plain + headers.policy_header)
+    and not (config.acts_on_header(command) and config.only_names_header(command))
 }
 
 // Leaves the rest of a line to be read next, with each JSON in it as a part of its own.
@@ -268,11 +273,20 @@ fn Lines.pop(edit self) -> Line? {
   line
 }
 
+// What comes before a header is only worth listing if it may be part of another policy.
+fn Lines.pass_over(edit self, prefix: Str) {
+  if prefix.split_in(quotes).any(names.has_directive) { @passed_over.push(prefix.trim()) }
+}
+
 fn Lines.next(edit self) -> Line? { @next_if(_ => true) }
 
 // Takes the next line that isn't a comment, if it's wanted.
 fn Lines.next_if(edit self, is_wanted: fn(Line) -> Bool) -> Line? {
-  while (try @unread.last()).is_comment() { _ = @unread.pop() }
+  while (try @unread.last()).is_comment() {
+    comment = (try @unread.pop()).text
+    if headers.is_named_in(comment) { @passed_over.push(comment) }
+  }
+
   if is_wanted(try @unread.last()) { @pop() } else { none }
 }
 
@@ -305,6 +319,7 @@ fn Lines.take_json(edit self, first: Line) -> List<Piece> {
   }
 
   pieces = reader.pieces() else return []
+  @pass_over(first.text[..reader.start])
   rest = reader.rest_of_line()
   if rest.is_empty() { return pieces }
   has_more = headers.is_named_in(rest) or json_headers.find_span(rest) is not none
@@ -380,8 +395,11 @@ fn Lines.take_header_value(edit self, first: Line, start: Str) -> Text {
   if first.header is none and not value.starts_with("\"") {
     if value.strip_prefix("'") is some(rest) { return @take_single_quoted(rest) }
     if config.is_variable(value) { return value }
-    if config.acts_on_header(first.text) { return config.without_options(value) }
-    if first.is_part or mentions.is_logged(first.text) { return value }
+    if config.acts_on_header(first.text) {
+      return @up_to(value, config.without_options(value).size)
+    }
+
+    if first.is_part or mentions.before_header(first.text).has(':') { return value }
   }
 
   quoted =
@@ -395,13 +413,13 @@ fn Lines.take_header_value(edit self, first: Line, start: Str) -> Text {
     @take_through(quoted, "\"")
   }
 
-  @through_quote(text, text.bytes.find('"'))
+  @up_to(text, text.bytes.find('"'))
 }
 
-// Gives the value that's closed at `end`. Another header may follow it, if it was wrapped.
-fn Lines.through_quote(edit self, text: Str, end: Size?) -> Text {
+// Gives the value that a quote or a space ends at `end`. Another header may follow it.
+fn Lines.up_to(edit self, text: Str, end: Size?) -> Text {
   at = end else return text
-  if headers.is_named_in(text[at + 1..]) { @put_back(text[at + 1..]) }
+  if headers.is_named_in(text[at..]) { @put_back(text[at + 1..]) }
   text[..at]
 }
 
@@ -412,7 +430,7 @@ fn Lines.take_single_quoted(edit self, start: Str) -> Text {
     line = next.text
   }
 
-  (text + @through_quote(line, config.closing_quote(line))).replace(`\'`, "'")
+  (text + @up_to(line, config.closing_quote(line))).replace(`\'`, "'")
 }
 
 // People wrap long policies, so one goes on until a blank line or the start of something else.

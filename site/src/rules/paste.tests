@@ -351,6 +351,7 @@ test "a config gives just the policies that it writes out, and the rest is skipp
   statements: List<(Statement, u8, u8)>,
 ) {
   var lines = List<Text>(), expected = Paste {}, has_apache_policy = false
+  var comments = List<Text>()
   for (statement, line_pick, policy_pick) in statements {
     choices = match statement {
       :sends => sending_lines
@@ -370,11 +371,13 @@ test "a config gives just the policies that it writes out, and the rest is skipp
       expected.policies.push(policy.read_policy(written))
       unset = "proxy_hide_header Content-Security-Policy;"
       if text.starts_with(unset) { expected.skipped.push(unset) }
+      if text.cut_text("; # add_header").1 is some(rest) { comments.push("# add_header{rest}") }
     } else {
       for line in text.lines() { expected.skipped.push(line.trim()) }
     }
   }
 
+  expected.skipped.append(comments)
   expect read_paste(lines.join("\n")) == expected
 }
 
@@ -602,6 +605,8 @@ test "two empty headers don't hide that the next has one space" {
 
 test "a line of markup isn't split into commands" {
   expect found("add_header <metaContent-Security-Policyadd_header Content-Security-Policy") == []
+  expect found(", <p> Content-Security-Policy: img-src a Content-Security-Policy: img-src b")
+    == ["img-src a", "img-src b"]
   expect found("<!-- {`add_header Content-Security-Policy "img-src a"; `.repeat(2)}-->") == []
 }
 
@@ -916,7 +921,6 @@ test "every header or tag is either read or listed as skipped" (picks: List<(Lis
 
   pasted = read_paste(text)
   shown = (pasted.policies.map(it => it.text()) + pasted.skipped).join("\n")
-  for at in 0..picks.size {
-    expect (text, at, shown.contains("h{at}.a")) == (text, at, true)
-  }
+  lost = List.filled_by(picks.size, at => "h{at}.a").filter(host => not shown.contains(host))
+  expect (text, lost) == (text, [])
 }
