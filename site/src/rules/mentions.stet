@@ -102,11 +102,7 @@ fn end_of_header(line: Str, earlier: Mention, gap_start: Size, later: Mention) -
   }
 
   if not later.is_plain(line) { return none }
-  match line[later.start - 1] {
-    '"' | '\'' => later.start - 1
-    ' ' | '\t' | ',' | ';' => later.start
-    else => none
-  }
+  if quotes.has(line[later.start - 1]) { later.start - 1 } else { later.start }
 }
 
 pub fn has_comment(text: Str) -> Bool {

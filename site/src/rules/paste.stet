@@ -177,7 +177,7 @@ fn Lines.new(text: Str) -> Lines {
 fn Lines.begin(edit self, is_in_response: Bool) -> Line? {
   @taken.clear()
   var line = try @next()
-  if line.is_aside or line.begins_json or line.is_other_header() { return line }
+  if line.is_aside or line.begins_json or line.is_status() or line.is_other_header() { return line }
   if @behind_prefix(line) is some(found) { return found }
   if not headers.is_named_in(line.text) or markup.begins_on(line) {
     return Line { ..line, is_aside: line.is_part }

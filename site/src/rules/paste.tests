@@ -884,6 +884,8 @@ test "a header in a comment or beside a tag, and a tag with no content, are list
     "# {header}",
     "{meta_tag} {header}",
     "<p>{header}</p>",
+    "HTTP/2 200 Content-Security-Policy: img-src a {header}",
+    "Content-Security-Policy: img-src a\\r\\n{header}",
     `<meta http-equiv="Content-Security-Policy" value="font-src a">`,
     `{"content-security-policy": "img-src a" /* "content-security-policy": "font-src a" */}`,
   ] {
