@@ -100,6 +100,17 @@ test "there's no verdict without both addresses" {
   expect headline(tab) == ""
 }
 
+test "both addresses may be in quotes, but one quote alone gets no verdict" {
+  tab = ask_about("default-src 'self' https://cdn.example", "'https://cdn.example/a.js'")
+  expect headline(tab) == "This script is allowed"
+  expect tab.texts(css(".verdict dd")) == ["https", "cdn.example", "443", "/a.js"]
+  tab.type("Resource address", "'https://cdn.example/a.js")
+  expect headline(tab) == "" and tab.has_text(css("main"), "That isn't a web address.")
+  tab.type("Your site's address", "'https://shop.example'")
+  tab.type("Resource address", "https://shop.example/a.js")
+  expect headline(tab) == "This script is allowed"
+}
+
 test "the suggested directive can be copied, and then lets the resource through" {
   tab = ask_about("default-src 'self'", "a.example/b.js")
   expect tab.has_text(css(".suggestion"), "It repeats what default-src allowed")

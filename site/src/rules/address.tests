@@ -112,3 +112,21 @@ test "the usual files of each kind are on the site, but a real domain is a host"
     expect resource("b.{ending}") == "https://b.{ending}/"
   }
 }
+
+test "an address may be copied with its quotes" {
+  expect resource(each("'https://cdn.example/a.js'", `"https://cdn.example/a.js"`))
+    == "https://cdn.example/a.js"
+  expect read_site("'https://shop.example'") == helpers.shop
+  expect resource("https://cdn.example/it's.js") == "https://cdn.example/it%27s.js"
+}
+
+test "a host with a quote in it is no web address" {
+  typed = each(
+    "'https://cdn.example/a.js",
+    "https://cdn.example'",
+    `'https://cdn.example/a.js"`,
+    "''https://cdn.example/a.js''",
+  )
+  expect resource(typed) fails :malformed
+  expect read_site(typed) fails :malformed
+}
