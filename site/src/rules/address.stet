@@ -43,9 +43,13 @@ pub fn canonical_path(path: Str) -> Text {
   path.percent_decode_lenient().percent_encode(keep: plain_path_bytes)
 }
 
-// Matching compares these parts as they're spelled, so each has to have just one spelling.
+// Matching compares these parts as they're spelled, so each has to have just one spelling. A host
+// with a quote in it is a slip, and no real one.
 pub spec fn Address.is_normal(self) -> Bool {
-  is_lowercase(@scheme) and is_lowercase(@host) and (@port is none or @port != usual_port(@scheme))
+  is_lowercase(@scheme)
+    and is_lowercase(@host)
+    and (@port is none or @port != usual_port(@scheme))
+    and every byte in @host.bytes { byte is not '\'' | '"' }
 }
 
 pub spec fn is_lowercase(text: [u8]) -> Bool {

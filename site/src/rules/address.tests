@@ -73,6 +73,7 @@ test "an address gives back the parts that it was written from" (
   disguise: Disguise,
   capitals: u16,
 ) {
+  quote = each("", "'", "\"")
   host = helpers.host_from(labels)
   path = segments.map(segment => "/x/../{segment.written}").join("")
   ports: List<Int?> = [none, 80, 443, Int(number)]
@@ -80,7 +81,7 @@ test "an address gives back the parts that it was written from" (
     written_port = port.map(digits => ":{digits}") else ""
     origin =
       helpers.in_mixed_case("{scheme.name}://{disguise.before}{host}{written_port}", capitals)
-    typed = " {origin}{path}{disguise.after} "
+    typed = " {quote}{origin}{path}{disguise.after}{quote} "
     expected = Address {
       scheme: scheme.name,
       host,
