@@ -9,6 +9,7 @@ pub type AddressError = blank | malformed | non_ascii_host | wildcard_host | not
 
 const letters = ascii_set_where(c => c is 'a'..='z' | 'A'..='Z')
 const scheme_bytes = ascii_set_where(c => c is 'a'..='z' | 'A'..='Z' | '0'..='9' | '+' | '-' | '.')
+const quotes = ascii_set("\"'")
 const host_ends = ascii_set("/?#")
 const plain_path_bytes = ascii_set_where(c => scheme_bytes.has(c) or "/_~!$&()*=:@".has(c))
 
@@ -80,7 +81,7 @@ pub fn is_ip(host: Str) -> Bool { Url.host_kind(host) is some(:v4(_) | :v6(_, _)
 pub fn read_site(typed: Str) -> Address {
   claim if succeeds { result.is_normal() and result.scheme is "http" | "https" }
 
-  text = typed.trim()
+  text = unquoted(typed)
   if text.is_empty() { fail AddressError.blank }
   site = read_absolute(if has_scheme(text) { text } else { with_likely_scheme(text) })
   if site.scheme is not "http" | "https" { fail AddressError.not_a_site }
@@ -91,7 +92,7 @@ pub fn read_site(typed: Str) -> Address {
 pub fn read_resource(typed: Str, site: Address) -> Address {
   claim if succeeds { result.is_normal() }
 
-  text = typed.trim()
+  text = unquoted(typed)
   if text.is_empty() { fail AddressError.blank }
   if has_scheme(text) { return read_absolute(text) }
   if text.starts_with("//") { return read_absolute("{site.scheme}:{text}") }
@@ -99,6 +100,13 @@ pub fn read_resource(typed: Str, site: Address) -> Address {
   if text[0] is '?' | '#' { return read_absolute(site.text()) }
   if starts_with_host(text) { return read_absolute(with_likely_scheme(text)) }
   read_absolute("{site.origin()}{site.path.cut_last('/').0}/{text}")
+}
+
+// The console prints an address in quotes.
+pub fn unquoted(typed: Str) -> Str {
+  text = typed.trim()
+  is_quoted = text.size > 1 and quotes.has(text[0]) and text[text.size - 1] == text[0]
+  if is_quoted { text[1..text.size - 1].trim() } else { text }
 }
 
 // In "localhost:3000", what comes before the colon is a host and not a scheme.
@@ -133,10 +141,12 @@ fn read_absolute(text: Str) -> Address {
 
   repaired = url.repair(text) else fail AddressError.malformed
   parts = url.parse(repaired) else fail AddressError.malformed
+  host = (parts.raw_host else "").lower_ascii()
+  if host.bytes.any(c => quotes.has(c)) { fail AddressError.malformed }
   port = parts.port.map(number => Int(number))
   Address {
     scheme,
-    host: (parts.raw_host else "").lower_ascii(),
+    host,
     port: if port == usual_port(scheme) { none } else { port },
     path: if parts.path.is_empty() {
       "/"
