@@ -75,6 +75,38 @@ test "a link carries the policy and the test, but no other header" {
   expect friend.value("Policy") == "img-src *"
 }
 
+test "a link leaves out both addresses' secrets, and my own boxes keep them" {
+  set_time_limit(120s)
+  site = "https://ann:hunter2@shop.example/cart?session=S1"
+  image = "https://bob:pw@cdn.example/p/1.png?token=S2#S3"
+  tab = open_with("img-src https://cdn.example/p/")
+  tab.type("Your site's address", site)
+  tab.click("Test an address for images")
+  tab.type("Resource address", image)
+  tab.click("Copy link")
+  copied = tab.copied() else panic("nothing was copied")
+  friend = open_tab("/#{copied.cut('#').1 else ""}", browser: "friend")
+  friend.click("Test an address")
+  expect friend.value("Your site's address") == "https://shop.example/cart"
+  expect friend.value("Resource address") == "https://cdn.example/p/1.png"
+  expect friend.texts(css(".verdict h2")) == ["This image is allowed"]
+
+  tab.reload()
+  tab.click("Test an address")
+  expect tab.value("Your site's address") == site and tab.value("Resource address") == image
+
+  tab.type("Resource address", "https://bob:pw@cdn.example:port/1.png?token=S2")
+  tab.click("Copy link")
+  friend.visit("/#{tab.copied()?.cut('#').1 else ""}")
+  expect friend.value("Resource address") == ""
+}
+
+test "an older link opens with its addresses whole" {
+  site = "https://ann:hunter2@shop.example/cart?session=S1"
+  tab = open_tab("/#{fragment_for(Shared { site, pasted: "img-src *" })}")
+  expect tab.value("Your site's address") == site
+}
+
 test "a damaged link is refused, and the work stays" {
   tab = open_with("img-src mine.example")
   tab.visit("/#%7B%22site")
