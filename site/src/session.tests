@@ -1,5 +1,6 @@
 import test_tabs { css, open_tab }
 import ./helpers { open_with }
+import ./rules/address { Address }
 import ./rules/responses {
   Form, JsonForm, Sent, Spread, in_json, other_names, other_values, some_policies,
 }
@@ -206,6 +207,46 @@ test "the copied link has just the policies, among every sort of other header" {
     tab.paste("Policy", response(headers, form))
     tab.click("Copy link")
     expect tab.copied() == expected
+  }
+}
+
+// The parts of an address, as a person might type it.
+const starts: List<Text> = ["https://", "HTTP://", "wss://", "//", "", "blob:https://", "file://"]
+const users: List<Text> = ["", "SECRET@", "SECRET:SECRET@", ":SECRET@", "SECRET:a@SECRET@"]
+const hosts: List<Text> = ["cdn.example", "localhost:3000", "[::1]", "cdn.example:port", ""]
+const paths: List<Text> = ["/p", "/1.png", "/vue@3", "/a%2F..%2Fb", "/..", "/a b ", "/it's", "//a"]
+const tails: List<Text> = ["", "?SECRET", "#SECRET", "?a=SECRET@b/c#SECRET?", "?"]
+
+data Typed { start: u8, user: u8, host: u8, path: List<u8>, tail: u8, is_quoted: Bool }
+
+fn Typed.text(self) -> Text {
+  path = @path.map(pick => paths[pick % paths.size]).join("")
+  text = starts[@start % starts.size]
+    + users[@user % users.size]
+    + hosts[@host % hosts.size]
+    + path
+    + tails[@tail % tails.size]
+  if @is_quoted { " '{text}' " } else { text }
+}
+
+fn addresses_in(shared: Shared) -> (Address?, Address?) {
+  site = address.read_site(shared.site) catch _ { return (none, none) }
+  (site, address.read_resource(shared.question.address, site) catch _ { return (site, none) })
+}
+
+test "a link has no secret of either address, and asks about the same two" (
+  site: Typed,
+  resource: Typed,
+) {
+  for site_text in [site.text(), "https://shop.example/a/b?SECRET"] {
+    typed = Shared { site: site_text, question: Question { address: resource.text() } }
+    shared = for_link(typed)
+    expect not fragment_for(shared).upper_ascii().contains("SECRET")
+
+    // With no scheme before it, a user's name reads as one, which no policy here lists.
+    (own, target) = addresses_in(typed)
+    asked = if target?.scheme == "secret" { some(Address { scheme: "user" }) } else { target }
+    expect (typed, addresses_in(shared)) == (typed, (own, asked))
   }
 }
 
