@@ -155,7 +155,15 @@ pub fn copy_link() {
   await write_link(shared)
 }
 
-fn for_link(typed: Shared) -> Shared { Shared { ..typed, pasted: link.policy_text(typed.pasted) } }
+fn for_link(typed: Shared) -> Shared {
+  pasted = link.policy_text(typed.pasted)
+  address = link.resource_text(typed.question.address, typed.site, pasted)
+  Shared {
+    site: link.site_text(typed.site),
+    pasted,
+    question: Question { ..typed.question, address },
+  }
+}
 
 // A link has the work in its fragment, which a browser never sends to the server.
 fn write_link(shared: Shared) {

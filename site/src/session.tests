@@ -221,11 +221,11 @@ data Typed { start: u8, user: u8, host: u8, path: List<u8>, tail: u8, is_quoted:
 
 fn Typed.text(self) -> Text {
   path = @path.map(pick => paths[pick % paths.size]).join("")
-  text = starts[@start % starts.size]
-    + users[@user % users.size]
-    + hosts[@host % hosts.size]
-    + path
-    + tails[@tail % tails.size]
+  (start, host) = (starts[@start % starts.size], hosts[@host % hosts.size])
+
+  // An address that's only a path has no place for a user.
+  user: Text = if start.is_empty() and host.is_empty() { "" } else { users[@user % users.size] }
+  text = start + user + host + path + tails[@tail % tails.size]
   if @is_quoted { " '{text}' " } else { text }
 }
 
@@ -245,7 +245,8 @@ test "a link has no secret of either address, and asks about the same two" (
 
     // With no scheme before it, a user's name reads as one, which no policy here lists.
     (own, target) = addresses_in(typed)
-    asked = if target?.scheme == "secret" { some(Address { scheme: "user" }) } else { target }
+    could_be_user = target?.scheme is some("secret" | "cdn.example") and resource.text().has('@')
+    asked = if could_be_user { some(Address { scheme: "user" }) } else { target }
     expect (typed, addresses_in(shared)) == (typed, (own, asked))
   }
 }

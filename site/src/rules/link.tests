@@ -30,3 +30,27 @@ test "other mistakes need none, and nor do a directive's own words or what's ski
     expect (text, asks(text)) == (text, false)
   }
 }
+
+test "an address keeps the rest as it was typed, wherever that reads the same" {
+  for (typed, expected) in [
+    ("/a.js?v=1", "/a.js"),
+    ("cdn.example/vue@3/it's%2F.js#a", "cdn.example/vue@3/it's%2F.js"),
+    ("'//bob:pw@cdn.example'", "//cdn.example"),
+    ("data:image/png;base64,AA==", "data:image/png;base64,AA=="),
+    ("?page=2", "https://shop.example/cart"),
+    ("bob@localhost:3000/a", "https://localhost:3000/a"),
+    ("mailto:bob@b.example?subject=a", "mailto:"),
+    ("bob:pw@cdn.example/a", "user:"),
+    ("bob:p/w#@cdn.example/a", "user:"),
+    ("app:pw@cdn.example/a", "app:"),
+    ("*.cdn.example?a", ""),
+  ] {
+    expect resource_text(typed, "shop.example/cart?a", "img-src app:") == expected
+  }
+}
+
+test "a site that can't be read is left out, and a path on it isn't" {
+  expect site_text("https://ann:pw@shop.example:port") == ""
+  expect resource_text("/a.js?v=1", "my shop", "") == "/a.js"
+  expect resource_text("?v=1", "my shop", "") == ""
+}
