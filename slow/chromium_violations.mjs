@@ -1,7 +1,7 @@
 #!/usr/bin/env node
 // Has Chromium refuse one of each kind, and pastes what it says into the built page. Then it serves
 // the mended policy, and checks that only what can't be ticked is still refused. It does the
-// same for a mend with wildcards. Run `stet build` first.
+// same for a mend with wildcards, and for a PDF. Run `stet build` first.
 import assert from "node:assert/strict";
 import { setTimeout as sleep } from "node:timers/promises";
 import { html, openTab, protectedPage, quit } from "./browser.mjs";
@@ -66,6 +66,14 @@ async function tryWildcards() {
   console.log(`And with wildcards: ${mended}`);
 }
 
+// Chromium stops at the first test that an object fails, so one message has to mend both.
+async function tryObject() {
+  const [policy, embed] = ["default-src 'self'", `<embed src="https://docs.example/a.pdf">`];
+  const { mended } = await read(policy, (await violationsOf(policy, embed, [])).messages);
+  assert.equal((await violationsOf(mended, embed, [])).reports, "[]");
+  console.log(`And for a PDF: ${mended}`);
+}
+
 try {
   const policy = "default-src 'none'; base-uri 'none'; form-action 'none'";
   const before = await violationsOf(policy);
@@ -79,6 +87,7 @@ try {
   }
   console.log(`Read ${kinds.length} kinds, and Chromium obeyed: ${mended}`);
   await tryWildcards();
+  await tryObject();
 } finally {
   await quit();
 }
