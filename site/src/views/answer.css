@@ -17,6 +17,7 @@
 
 .working { display: grid; grid-template-columns: minmax(0, 1fr); gap: 0.6rem; margin-top: 0.75rem }
 .working header { display: flex; flex-wrap: wrap; align-items: baseline; gap: 0.25rem 1.5rem }
+.working header:not(:first-child) { margin-top: 0.75rem }
 h2, h3, p { margin: 0 }
 .chain { color: var(--muted-foreground) }
 .governor { color: var(--primary-text); font-weight: 700 }
