@@ -12,8 +12,8 @@ pub data Header { name: Text, value: Text, has_colon: Bool, is_name_alone: Bool 
 pub type Layout = no_headers | one_line_each | alternate_lines | columns
 
 // `header` is what the line would say as a header, if it has the shape of one. An aside is a
-// shell's prompt or one of curl's notes, and is never part of a policy. A part was cut from a longer
-// line.
+// shell's prompt or one of curl's notes, and is never part of a policy. A part was cut from a
+// longer line.
 pub data Line {
   text: Text,
   indent: Int = 0,

@@ -84,13 +84,18 @@ pub fn part(text: Str) -> Line {
   Line { text: text.trim_start_chars(separators).trim_end(), is_part: true }
 }
 
-// Returns none if the `later` mention is in the value of the `earlier` one. There's no other between
-// it and `gap_start`.
+// Returns none if the `later` mention is in the value of the `earlier` one. There's no other
+// between it and `gap_start`.
 fn end_of_header(line: Str, earlier: Mention, gap_start: Size, later: Mention) -> Size? {
   if later.start <= earlier.value_start { return none }
   value = line[earlier.value_start..later.start]
   if earlier.quote is some(quote) {
-    size = if quote == '"' { value.bytes.find('"') } else { config.closing_quote(config.with_escapes(value)) }
+    size = if quote == '"' {
+      value.bytes.find('"')
+    } else {
+      config.closing_quote(config.with_escapes(value))
+    }
+
     return earlier.value_start + (try size) + 1
   }
 

@@ -151,6 +151,7 @@ fn is_break(line: Line) -> Bool {
 // `unread` has the lines that are still to be read, with the next one last. `taken` has those of
 // the header or the command that's being read. Markup is read from `source`, where `starts` has the
 // place of each line. Looking for the end of JSON has already failed on all but `unsearched` lines.
+// `passed_over` has the comments and prefixes that are to be listed as skipped.
 type Lines {
   source: Text,
   starts: List<Size>,
