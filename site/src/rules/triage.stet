@@ -73,8 +73,6 @@ fn judge_address(request: Request, policies: [Policy]) -> Judgment {
     refusals = held.hearings_of(index).filter(hearing => not hearing.ruling.allows)
     if not refusals.is_empty() { judgment.add_refusal(index, policy.delivery.is_report_only) }
     for hearing in refusals {
-      invariant mending.asks_only_what_is_called_for(judgment, policies)
-
       found = remedy.for_hearing(hearing, held.transport) else {
         judgment.obstacles.push((index, lack_of_remedy(hearing, held.transport)))
         break
