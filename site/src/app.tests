@@ -1,5 +1,5 @@
 import test_tabs { BrowserTab, css, open_tab }
-import ./helpers { open_with }
+import ./helpers { doubtful_paste, open_with }
 
 with test_tabs
 
@@ -275,4 +275,26 @@ test "a nonce's placeholder is read as it's written, under a warning" {
       "A nonce looks like a placeholder, so the server may send something else. A real nonce would turn 'unsafe-inline' off, and one that's sent like this doesn't work. Paste the response's headers to be sure.",
     ]
   }
+}
+
+fn warned_of(tab: BrowserTab) -> List<Text> {
+  tab.texts(css("main > .alert")).map(text => text.words_n(4)[..3].join(" "))
+}
+
+test "the warnings keep their order, and a later response settles only the variable's" {
+  var tab = open_with(doubtful_paste)
+  expect tab.count(css(".found li")) == 1
+  expect warned_of(tab)
+    == ["A browser ignores", "Another policy is", "A later Header", "A nonce looks"]
+
+  tab = open_with("{doubtful_paste}\n\nHTTP/2 200\ncontent-security-policy: img-src *")
+  expect tab.count(css(".found li")) == 2
+  expect warned_of(tab) == ["A browser ignores", "A later Header", "A nonce looks"]
+}
+
+test "with no policy, an ignored tag is warned of above the variable" {
+  lines = doubtful_paste.lines()
+  tab = open_with("{lines[0]}\n{lines[3]}")
+  expect tab.count(css(".found li")) == 0 and warned_of(tab) == ["A browser ignores"]
+  expect tab.texts(css("main > .alert + .empty h2")) == ["The policy is in a variable"]
 }

@@ -1,5 +1,5 @@
 import test_tabs { BrowserTab, becomes_true, css, open_tab, wait }
-import ./helpers { open_with }
+import ./helpers { doubtful_paste, frames_note, object_policies, open_with }
 import ./rules/helpers as samples { attribute_note, inline_message, report, tiles }
 
 with test_tabs
@@ -179,12 +179,49 @@ test "an object that's only refused as a frame is blocked, and its mend says wha
   expect tab.texts(css(".outcome")) == ["Blocked by policy 1"]
   tab.click("Tick all")
   expect shown(tab) == ["Content-Security-Policy: frame-src 'self' https://docs.example; {written}"]
-  expect notes_in(tab)
-    == ["This opens frames too, since an object that isn't a picture is also tested as a frame."]
+  expect notes_in(tab) == [frames_note]
 
   tab.type(box, report("frame-src", "https://docs.example"))
   tab.click("Tick all")
   expect notes_in(tab) == ["This may allow objects too, if they were only refused as frames."]
+}
+
+test "each policy is mended for an object in the ways that it refuses it" {
+  set_time_limit(120s)
+  tab = open_violations(object_policies, [report("object-src", "https://docs.example/a.pdf")])
+  expect tab.texts(css(".outcome")) == ["Blocked by policies 1 and 2, and reported by policy 3"]
+  tab.click("Tick all")
+  expect shown(tab) == [
+    "Content-Security-Policy: object-src https://docs.example",
+    "Content-Security-Policy: frame-src 'self' https://docs.example",
+    "Content-Security-Policy-Report-Only: frame-src 'self' https://docs.example; object-src 'self' https://docs.example; default-src 'self'",
+  ]
+  expect notes_in(tab) == [frames_note, frames_note]
+  expect tab.count(css(".mend:first-of-type .alert")) == 0
+}
+
+test "an object is mended before and after its upgrade, and its frame only after" {
+  set_time_limit(120s)
+  written = "default-src 'self'; upgrade-insecure-requests"
+  embedded = report("object-src", "http://docs.example:8080/a.pdf")
+  tab = open_violations(written, [embedded.replace("https://shop", "http://shop")])
+  tab.type("Your site's address", "http://shop.example")
+  tab.click("Tick all")
+  expect shown(tab) == [
+    "Content-Security-Policy: frame-src 'self' https://docs.example:8080; object-src 'self' http://docs.example:8080 https://docs.example:8080; {written}",
+  ]
+}
+
+test "an object at data: can be let in as a frame, but not as an object" {
+  set_time_limit(120s)
+  tab = open_violations("default-src 'self'; object-src data:", [report("object-src", "data")])
+  tab.click("Allow object data:")
+  expect shown(tab)
+    == ["Content-Security-Policy: frame-src 'self' data:; default-src 'self'; object-src data:"]
+  expect notes_in(tab) == [frames_note]
+
+  tab.type("Policy", "default-src 'self'; frame-src data:")
+  expect tab.is_disabled("Allow object data:") and tab.has_text(css(".why"), "run any code")
 }
 
 test "a report-only policy is mended in its own header" {
@@ -250,6 +287,21 @@ test "using them keeps the warnings, and each policy's delivery" {
     `<meta http-equiv="Content-Security-Policy" content="img-src https://b.example">`,
     "Content-Security-Policy: img-src https://b.example; default-src 'nonce-$id'",
   ]
+}
+
+test "using them writes out each warning that the policies alone wouldn't give" {
+  set_time_limit(120s)
+  tab = open_violations(doubtful_paste, [image()])
+  warnings = tab.texts(css("main > .alert"))
+  tab.click(allow_image)
+  tab.click("Use these policies")
+  expect tab.texts(css("main > .alert")) == warnings and warnings.size == 4
+  expect tab.value("Policy") == """
+    Content-Security-Policy: img-src https://b.example; default-src 'nonce-$id'
+    Content-Security-Policy: $variable
+    # A later Header line of the config may replace or change a policy.
+    # The page also has a policy in a tag that a browser ignores.
+    """
 }
 
 test "a link has nothing of the violations or the ticks" {
@@ -368,6 +420,25 @@ test "a link leaves wildcards out, and can't turn them on" {
   tab.visit("/#{forged.percent_encode()}")
   tab.paste(box, image())
   expect tab.value("Policy") == "img-src a" and not tab.is_checked(wildcards)
+}
+
+test "work that an earlier version of the page saved still opens, and is saved the same way" {
+  set_time_limit(120s)
+  saved: List<(Text, Text)> = [
+    ("violations", tiles().join("\n")),
+    ("ticks", ["a", "b", "c"].map(it => "image https://{it}.tile.maps.example/1.png").join("\n")),
+    ("wildcards", "on"),
+  ]
+  tab = open_tab("/")
+  tab.store(:session, "work", `{"site":"https://shop.example","pasted":"default-src 'self'"}`)
+  for (key, text) in saved { tab.store(:session, key, text) }
+
+  tab.reload()
+  tab.click("Violations")
+  expect shown(tab) == [with_wildcard]
+  tab.click("Clear")
+  tab.click("Undo")
+  for (key, text) in saved { expect tab.stored(:session, key) == text }
 }
 
 fn many_images(padding: Str) -> List<Text> {

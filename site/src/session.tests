@@ -396,3 +396,36 @@ test "opening other work withdraws the question, and copies nothing" {
   expect tab.value("Policy") == "img-src TOKEN=SECRET"
   expect tab.count(css("dialog")) == 0 and tab.copied() is none
 }
+
+test "a mixed paste gives its policies and skipped lines in order, and a link has only the policies" {
+  set_time_limit(120s)
+  lines: List<Text> = [
+    `# add_header Content-Security-Policy "img-src old.example";`,
+    "expires 30d;",
+    `add_header Content-Security-Policy "img-src a.example"; add_header Content-Security-Policy-Report-Only "img-src b.example";`,
+    `12:00:01 INFO {"set-cookie":"sid=SECRET","content-security-policy":"img-src c.example"}`,
+    `<meta http-equiv="Content-Security-Policy" content="img-src d.example">`,
+    "$ export TOKEN=SECRET",
+  ]
+  for ending in ["\n", "\r\n"] {
+    expect paste.read_paste(lines.join(ending)).skipped
+      == [lines[1], `"set-cookie": "sid=SECRET"`, lines[5], lines[0]]
+    expect link.policy_text(lines.join(ending)) == """
+      Content-Security-Policy: img-src a.example
+      Content-Security-Policy-Report-Only: img-src b.example
+      Content-Security-Policy: img-src c.example
+      <meta http-equiv="Content-Security-Policy" content="img-src d.example">
+      """
+  }
+
+  tab = open_with(lines.join("\n"))
+  expect tab.is_visible("Skipped 4 lines of the paste")
+  tab.click("Test an address for images")
+  tab.type("Resource address", "https://c.example/1.png")
+  expect tab.texts(css(".verdict h2")) == ["This image is blocked by policy 1 and policy 4"]
+  tab.click("Copy link")
+  expect tab.count(css("dialog")) == 0
+  expect tab.copied() is some(copied)
+    and not copied.contains("SECRET")
+    and not copied.contains("old.example")
+}

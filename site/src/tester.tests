@@ -1,5 +1,5 @@
 import test_tabs { BrowserTab, css, open_tab }
-import ./helpers { open_with }
+import ./helpers { frames_note, object_policies, open_with }
 
 with test_tabs
 
@@ -242,7 +242,6 @@ test "an object's verdict says which test failed, and its suggestion opens which
   set_time_limit(120s)
   written = "default-src 'self'; object-src https://docs.example"
   rule = "An object that isn't a picture has to be allowed both as an object and as a frame."
-  note = "This opens frames too, since an object that isn't a picture is also tested as a frame."
   tab = ask_about(written, "https://docs.example/a.pdf")
   tab.type("Kind", "Objects")
   expect tab.texts(css(".verdict h2, .verdict p"))
@@ -253,7 +252,7 @@ test "an object's verdict says which test failed, and its suggestion opens which
     "Policy 1 blocks it as a frame",
     "No entry of default-src matches it.",
   ]
-  expect cautions(tab) == [note]
+  expect cautions(tab) == [frames_note]
   tab.click(css(".suggestion button"))
   expect tab.copied() == "frame-src 'self' https://docs.example"
 
@@ -272,4 +271,50 @@ test "an object's verdict says which test failed, and its suggestion opens which
   expect cautions(tab) == [] and tab.count(css(".suggestion")) == 1
   replace_policy(tab, "Content-Security-Policy-Report-Only: frame-src 'none'")
   expect headline(tab) == "This object is allowed, but reported"
+}
+
+test "each policy has its own tests of an object, and its own suggestion" {
+  set_time_limit(120s)
+  tab = ask_about(object_policies, "https://docs.example/a.pdf")
+  tab.type("Kind", "Objects")
+  expect headline(tab) == "This object is blocked by policy 1 and policy 2"
+  expect tab.has_text(css(".verdict p"), "It's blocked as an object and as a frame.")
+  expect tab.texts(css(".working h3")) == [
+    "Policy 1 blocks it as an object",
+    "Policy 1 allows it as a frame",
+    "Policy 2 allows it as an object",
+    "Policy 2 blocks it as a frame",
+    "Policy 3, report only reports it as an object",
+    "Policy 3, report only reports it as a frame",
+  ]
+  for (number, suggested, notes) in [
+    (1, "object-src https://docs.example", 0),
+    (2, "frame-src 'self' https://docs.example", 1),
+    (3, "frame-src 'self' https://docs.example; object-src 'self' https://docs.example", 1),
+  ] {
+    working = ".working:nth-of-type({number})"
+    tab.click(css("{working} .suggestion button"))
+    expect tab.copied() == suggested
+    expect tab.texts(css("{working} .alert")) == List.filled(notes, Text(frames_note))
+  }
+
+  tab.type("Resource address", "https://docs.example/a.gif")
+  expect headline(tab) == "This object is blocked by policy 1" and cautions(tab) == []
+  expect tab.texts(css(".working h3"))
+    == ["Policy 1 blocks it", "Policy 2 allows it", "Policy 3, report only reports it"]
+}
+
+test "an object is suggested before and after its upgrade, and its frame only after" {
+  set_time_limit(120s)
+  tab = ask_about("default-src 'self'; upgrade-insecure-requests", "http://docs.example:8080/a.pdf")
+  tab.type("Your site's address", "http://shop.example")
+  tab.type("Kind", "Objects")
+  expect tab.has_text(css(".verdict"), "It's blocked as an object and as a frame.")
+  tab.click(css(".suggestion button"))
+  expect tab.copied()
+    == "frame-src 'self' https://docs.example:8080; object-src 'self' http://docs.example:8080 https://docs.example:8080"
+
+  replace_policy(tab, "object-src 'self'; upgrade-insecure-requests")
+  expect tab.texts(css(".suggestion > p"))
+    == ["If you trust it, add http://docs.example:8080 https://docs.example:8080 to object-src."]
 }
