@@ -1,7 +1,7 @@
 import test_tabs { css, open_tab }
 import ./helpers { open_with }
 import ./rules/address { Address }
-import ./rules/responses {
+import ./rules/paste/responses {
   Form, JsonForm, Sent, Spread, in_json, other_names, other_values, some_policies,
 }
 

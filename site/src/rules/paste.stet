@@ -1,11 +1,12 @@
 // Finds the policies in whatever was pasted: a bare policy, a response's headers, HTML with a meta
 // tag, JSON, or lines of an nginx, Apache or Caddy config.
-import ./config
-import ./headers { Header, Line }
-import ./json_headers
-import ./markup { Page, Piece }
-import ./mentions { find_header }
 import ./names
+import ./paste/config
+import ./paste/excerpt { Excerpt }
+import ./paste/headers { Header, Line }
+import ./paste/json_headers
+import ./paste/markup { Page }
+import ./paste/mentions { find_header }
 import ./policy { Delivery, Policy }
 
 // `skipped` has the lines that belong to no policy. With `has_variable`, one of them sends a
@@ -39,10 +40,10 @@ pub fn read_paste(text: Str) -> Paste {
     if line.is_aside {
       paste.skipped.push(line.text)
     } else if has_json(line) {
-      pieces = lines.take_json(line)
-      paste.add_json(pieces, lines.taken)
+      excerpts = lines.take_json(line)
+      paste.add_json(excerpts, lines.taken)
     } else if not line.is_part and (markup.begins_on(line) or page.goes_on_to(line)) {
-      for piece in lines.take_markup(line, edit page) { paste.add_piece(piece) }
+      for excerpt in lines.take_markup(line, edit page) { paste.add_excerpt(excerpt) }
       if page.has_ignored_tag { paste.has_ignored_tag = true }
     } else if line.is_status() {
       start = first_sent else paste.policies.size
@@ -109,22 +110,22 @@ fn Paste.begin_response(edit self, status_line: Str, first_sent: Size) {
   @has_variable = false
 }
 
-fn Paste.add_piece(edit self, piece: Piece) {
-  if piece.policy is some((delivery, value)) {
+fn Paste.add_excerpt(edit self, excerpt: Excerpt) {
+  if excerpt.policy is some((delivery, value)) {
     @add(value, delivery)
   } else {
-    @skipped.push(piece.text)
+    @skipped.push(excerpt.text)
   }
 }
 
-fn Paste.add_json(edit self, pieces: [Piece], lines: [Text]) {
-  if pieces.all(piece => piece.policy is none) { return @skipped.extend(lines) }
-  for piece in pieces {
-    if piece.policy is some((_, value)) and config.is_variable(value) {
+fn Paste.add_json(edit self, excerpts: [Excerpt], lines: [Text]) {
+  if excerpts.all(excerpt => excerpt.policy is none) { return @skipped.extend(lines) }
+  for excerpt in excerpts {
+    if excerpt.policy is some((_, value)) and config.is_variable(value) {
       @has_variable = true
-      @skipped.push(piece.text)
+      @skipped.push(excerpt.text)
     } else {
-      @add_piece(piece)
+      @add_excerpt(excerpt)
     }
   }
 }
@@ -234,7 +235,7 @@ fn Lines.behind_prefix(edit self, line: Line) -> Line? {
     return if headers.is_named_in(text) { Line { ..line, is_aside: true } } else { none }
   }
 
-  if not reader.names_header() or reader.pieces() is none { return none }
+  if not reader.names_header() or reader.excerpts() is none { return none }
   @pass_over(line.text[..start])
   Line { text, begins_json: true }
 }
@@ -306,28 +307,28 @@ fn Lines.take_through(edit self, start: Str, closer: Str) -> Text {
 }
 
 // Takes the markup that begins on the line that was just read.
-fn Lines.take_markup(edit self, first: Line, edit page: Page) -> List<Piece> {
-  (pieces, later_lines) = page.read_pieces(@source[@starts[@starts.size - @unread.size - 1]..])
+fn Lines.take_markup(edit self, first: Line, edit page: Page) -> List<Excerpt> {
+  (excerpts, later_lines) = page.read_excerpts(@source[@starts[@starts.size - @unread.size - 1]..])
   @unread.truncate(@unread.size - later_lines)
-  if pieces.is_empty() { [Piece { text: first.text }] } else { pieces }
+  if excerpts.is_empty() { [Excerpt { text: first.text }] } else { excerpts }
 }
 
 // Unless it's been found to be JSON, what begins partway through a line isn't followed past it.
-fn Lines.take_json(edit self, first: Line) -> List<Piece> {
+fn Lines.take_json(edit self, first: Line) -> List<Excerpt> {
   var reader = json_headers.Reader(first.text)
   while first.begins_json and @next_if(line => reader.goes_on_to(line)) is some(line) {
     reader.add(line.text)
   }
 
-  pieces = reader.pieces() else return []
+  excerpts = reader.excerpts() else return []
   @pass_over(first.text[..reader.start])
   rest = reader.rest_of_line()
-  if rest.is_empty() { return pieces }
+  if rest.is_empty() { return excerpts }
   has_more = headers.is_named_in(rest) or json_headers.find_span(rest) is not none
-  if not has_more or headers.is_prompt(rest) { return pieces + [Piece { text: rest }] }
+  if not has_more or headers.is_prompt(rest) { return excerpts + [Excerpt { text: rest }] }
 
   @put_back(rest)
-  pieces
+  excerpts
 }
 
 // Takes all of a header's lines, so that its value is never read as anything else.

@@ -1,5 +1,5 @@
 import ./link
-import ./responses { Form, Sent, other_names, other_values, report, some_policies }
+import ./paste/responses { Form, Sent, other_names, other_values, report, some_policies }
 
 fn found(text: Str) -> List<Text> {
   read_paste(text).policies.map(each => each.directives.map(it => it.text()).join("; "))

@@ -2,9 +2,9 @@
 import ./address { Address }
 import ./kinds { Kind }
 import ./marks
-import ./mentions
 import ./names { Name }
 import ./overview
+import ./paste/mentions
 import ./policy { Delivery, Directive, Entry, Policy }
 import ./review { Finding, Review }
 import ./verdict { Request }

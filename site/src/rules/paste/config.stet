@@ -1,7 +1,7 @@
 // Knows the lines of a server's config that look as if they gave a policy, and don't.
+import ../names
+import ../policy { Delivery }
 import ./headers
-import ./names
-import ./policy { Delivery }
 
 const word_ends = ascii_set(" \t(;")
 

@@ -1,11 +1,9 @@
 // Finds the meta tags in pasted HTML, which may have headers or a config below it.
 import html { Tag, Token }
+import ../names
+import ../policy { Delivery }
+import ./excerpt { Excerpt }
 import ./headers { Line }
-import ./names
-import ./policy { Delivery }
-
-// A tag, a comment or a whole closed element, with any policy that it delivers.
-pub data Piece { text: Text, policy: (Delivery, Text)? = none }
 
 // Nothing in one of these is a policy. A browser doesn't obey a meta tag in the body.
 const closed_elements: List<Text> = ["script", "style", "title", "body"]
@@ -75,13 +73,14 @@ pub fn begins_on(line: Line) -> Bool {
     )
 }
 
-// Reads as far as the first line that ends outside any piece, and counts the line breaks before it.
-pub fn Page.read_pieces(edit self, source: Str) -> (List<Piece>, Int) {
-  var tokens = html.tokenizer(source), pieces = List<Piece>(), start = 0
+// Reads as far as the first line that ends outside any excerpt, and counts the line breaks before
+// it.
+pub fn Page.read_excerpts(edit self, source: Str) -> (List<Excerpt>, Int) {
+  var tokens = html.tokenizer(source), excerpts = List<Excerpt>(), start = 0
   while tokens.next() is some(token) {
     if token is :text(_) {
       (text, below) = source[start..tokens.position].cut('\n')
-      if headers.is_named_in(text) { pieces.push(Piece { text: text.trim() }) }
+      if headers.is_named_in(text) { excerpts.push(Excerpt { text: text.trim() }) }
       if below is not none { break }
     } else {
       policy = @read(token)
@@ -93,13 +92,13 @@ pub fn Page.read_pieces(edit self, source: Str) -> (List<Piece>, Int) {
         while tokens.next() is some(inner) and inner != :end(tag.name) { _ = @read(inner) }
       }
 
-      pieces.push(Piece { text: source[start..tokens.position], policy })
+      excerpts.push(Excerpt { text: source[start..tokens.position], policy })
     }
 
     start = tokens.position
   }
 
-  (pieces, source[..start].count("\n"))
+  (excerpts, source[..start].count("\n"))
 }
 
 fn has_end_tag(source: Str, name: Str) -> Bool {

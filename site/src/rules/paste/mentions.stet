@@ -1,8 +1,8 @@
 // Finds the policy's header where a line names it, and cuts a line that names it again into parts.
+import ../names
+import ../policy { Delivery }
 import ./config
 import ./headers { Line }
-import ./names
-import ./policy { Delivery }
 
 const quotes = ascii_set("\"'")
 const after_name = ascii_set(":=>, \t")

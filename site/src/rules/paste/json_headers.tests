@@ -1,5 +1,5 @@
-import ./paste { read_paste }
-import ./policy { Delivery }
+import ../paste { read_paste }
+import ../policy { Delivery }
 import ./responses { JsonForm, Sent, Spread, in_json, some_policies }
 
 fn found(text: Str) -> List<Text> { read_paste(text).policies.map(each => each.text()) }

@@ -1,8 +1,8 @@
 // Finds the policies in headers that are written as JSON, whole or as some of its members or items.
 import json { Member, Node }
+import ../policy { Delivery }
+import ./excerpt { Excerpt }
 import ./headers { Line }
-import ./markup { Piece }
-import ./policy { Delivery }
 
 const openers = ascii_set("\{[")
 const openers_and_blanks = ascii_set("\{[ \t")
@@ -35,7 +35,7 @@ pub fn mark_beginnings(edit lines: [Line]) {
 fn begins_with_member(line: Str) -> Bool {
   if member_name(line) is none { return false }
   is_like_config = round_header_name(line) is some((_, after)) and after.starts_with(":")
-  not is_like_config or is_named_within(line) or Reader(line).pieces() is not none
+  not is_like_config or is_named_within(line) or Reader(line).excerpts() is not none
 }
 
 // The string that a text begins with, and what follows it.
@@ -198,7 +198,7 @@ pub fn Reader.goes_on_to(self, line: Line) -> Bool {
 }
 
 // Returns none if it can't be read.
-pub fn Reader.pieces(self) -> List<Piece>? {
+pub fn Reader.excerpts(self) -> List<Excerpt>? {
   // A script may join a list of directives into one policy.
   if @rest_of_line().starts_with(".") { return none }
 
@@ -208,15 +208,16 @@ pub fn Reader.pieces(self) -> List<Piece>? {
   document = json.parse_with(whole, options) catch _ { return none }
   var finder = Finder {}
   finder.visit(document.root())
-  finder.pieces + @comments.filter(headers.is_named_in).map(comment => Piece { text: comment })
+  finder.excerpts
+    + @comments.filter(headers.is_named_in).map(comment => Excerpt { text: comment })
 }
 
-// `response` is where the pieces of a HAR file's latest response begin and end.
-type Finder { pieces: List<Piece> = [], response: (Size, Size) = (0, 0) }
+// `response` is where the excerpts of a HAR file's latest response begin and end.
+type Finder { excerpts: List<Excerpt> = [], response: (Size, Size) = (0, 0) }
 
-// Whatever has no policy in it becomes one piece.
+// Whatever has no policy in it becomes one excerpt.
 fn Finder.visit(edit self, node: Node, name: Str? = none) {
-  start = @pieces.size
+  start = @excerpts.size
   key = (name else "headers").lower_ascii()
   match node.value() {
     :object(members) if key != "request" => @visit_members(members.list())
@@ -225,15 +226,15 @@ fn Finder.visit(edit self, node: Node, name: Str? = none) {
     else => {}
   }
 
-  if @pieces[start..].all(piece => piece.policy is none) {
-    @pieces.truncate(start)
+  if @excerpts[start..].all(excerpt => excerpt.policy is none) {
+    @excerpts.truncate(start)
     label = if name is some(written) { "{json.quote(written)}: " } else { "" }
-    @pieces.push(Piece { text: label + node.json() })
+    @excerpts.push(Excerpt { text: label + node.json() })
   }
 
   if key == "response" and node.get("status") is not none {
-    for edit earlier in @pieces[@response.0..@response.1] { earlier.policy = none }
-    @response = (start, @pieces.size)
+    for edit earlier in @excerpts[@response.0..@response.1] { earlier.policy = none }
+    @response = (start, @excerpts.size)
   }
 }
 
@@ -268,7 +269,7 @@ fn Finder.visit_headers(edit self, items: [Node]) {
     } else if has_lines
         and text.cut(':') is (name, some(value))
         and headers.delivery_by(name) is some(delivery) {
-      @pieces.push(Piece { text, policy: (delivery, value) })
+      @excerpts.push(Excerpt { text, policy: (delivery, value) })
     } else {
       if at % 2 == 0 { named = headers.delivery_by(text) }
       if named is none { @visit(item) }
@@ -278,7 +279,7 @@ fn Finder.visit_headers(edit self, items: [Node]) {
 
 fn Finder.add_values(edit self, node: Node, delivery: Delivery) {
   match node.value() {
-    :text(value) => @pieces.push(Piece { text: value, policy: (delivery, value) })
+    :text(value) => @excerpts.push(Excerpt { text: value, policy: (delivery, value) })
     :list(items) => for item in items { @add_values(item, delivery) }
     else => @visit(node)
   }

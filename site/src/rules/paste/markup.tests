@@ -1,4 +1,4 @@
-import ./paste { read_paste }
+import ../paste { read_paste }
 
 const tag = `<meta http-equiv="Content-Security-Policy" content="default-src 'none'">`
 

@@ -1,9 +1,9 @@
 // Tells a response's headers from the lines of a policy. One line often can't settle that, since
 // Report-To is both a header and a directive, so each paragraph is judged as a whole.
+import ../names
+import ../policy { Delivery }
+import ../source
 import ./config
-import ./names
-import ./policy { Delivery }
-import ./source
 
 // A header's name is in lower case. If nothing follows it, its value is the line below.
 pub data Header { name: Text, value: Text, has_colon: Bool, is_name_alone: Bool }
