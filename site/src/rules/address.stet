@@ -1,5 +1,6 @@
 // Reads the addresses that a person types into the four parts that a policy looks at.
 import url
+import ./quoting { quotes }
 
 // The scheme and host are in lowercase, and the path is canonical. The port is none when it's the
 // scheme's usual one. An address such as data:… has an empty host and path.
@@ -9,7 +10,6 @@ pub type AddressError = blank | malformed | non_ascii_host | wildcard_host | not
 
 const letters = ascii_set_where(c => c is 'a'..='z' | 'A'..='Z')
 const scheme_bytes = ascii_set_where(c => c is 'a'..='z' | 'A'..='Z' | '0'..='9' | '+' | '-' | '.')
-const quotes = ascii_set("\"'")
 const host_ends = ascii_set("/?#")
 const plain_path_bytes = ascii_set_where(c => scheme_bytes.has(c) or "/_~!$&()*=:@".has(c))
 

@@ -8,6 +8,7 @@ import ./paste/json_headers
 import ./paste/markup { Page }
 import ./paste/mentions { find_header }
 import ./policy { Delivery, Policy }
+import ./quoting { quotes }
 
 // `skipped` has the lines that belong to no policy. With `has_variable`, one of them sends a
 // policy that's in a variable. With `has_override`, a later line of Apache's may undo a policy.
@@ -23,8 +24,6 @@ pub data Paste {
 // A link has none of the skipped lines, so it says these in their place.
 pub const override_note = "# A later Header line of the config may replace or change a policy."
 pub const ignored_tag_note = "# The page also has a policy in a tag that a browser ignores."
-
-const quotes = ascii_set("\"'")
 
 pub fn read_paste(text: Str) -> Paste {
   var paste = noted_in(text.lines())
@@ -240,18 +239,18 @@ fn Lines.behind_prefix(edit self, line: Line) -> Line? {
   Line { text, begins_json: true }
 }
 
-// A syslog's line begins as <134> does, and Ruby's has a process such as #1234.
+// JSON isn't a log's if it's in a tag, a comment, a variable or a command that sends no policy.
 fn could_be_prefix(text: Str) -> Bool {
+  // A syslog's <134> is no tag, and the #1234 of Ruby's process is no comment.
   var plain = Text(text)
   for digit in 0..10 {
     plain = plain.replace("<{digit}", "").replace("#{digit}", "")
   }
 
-  command = plain + headers.policy_header
   not markup.begins_on(Line { text: plain })
     and not mentions.has_comment(" {plain}")
     and not config.sets_variable(plain)
-    and not (config.acts_on_header(command) and config.only_names_header(command))
+    and not config.begins_command_that_sends_nothing(plain)
 }
 
 // Leaves the rest of a line to be read next, with each JSON in it as a part of its own.
@@ -426,13 +425,13 @@ fn Lines.up_to(edit self, text: Str, end: Size?) -> Text {
 }
 
 fn Lines.take_single_quoted(edit self, start: Str) -> Text {
-  var text = "", line = config.with_escapes(start)
-  while config.closing_quote(line) is none and @next_in_quotes() is some(next) {
+  var text = "", line = quoting.with_escapes(start)
+  while quoting.closing_quote(line) is none and @next_in_quotes() is some(next) {
     text += "{line} "
     line = next.text
   }
 
-  (text + @up_to(line, config.closing_quote(line))).replace(`\'`, "'")
+  (text + @up_to(line, quoting.closing_quote(line))).replace(`\'`, "'")
 }
 
 // People wrap long policies, so one goes on until a blank line or the start of something else.

@@ -2,6 +2,7 @@
 import ../names
 import ../policy { Delivery }
 import ./headers
+import ./mentions
 
 const word_ends = ascii_set(" \t(;")
 
@@ -43,30 +44,39 @@ pub fn read_header_command(line: Str) -> HeaderCommand? {
   }
 }
 
-// The words of a command, as far as where it names the policy's header.
-fn command_words(line: Str) -> List<Text> {
-  lower = line.lower_ascii()
-  (before, some(_)) = lower.cut_text(headers.policy_header) else return []
+// The words of the last command in `start`, as far as any place where it names the policy's header.
+fn command_words(start: Str) -> List<Text> {
+  before = start[..mentions.first_in(start)?.name_start else start.size].lower_ascii()
   command = before.cut_last(';').1 else before
   command.split_in(word_ends).map(word => Text(word))
 }
 
-// Whether a command such as add_header or Header names the policy's header. A word with a dash is
-// likelier to be another header's name, as Access-Control-Expose-Headers is.
+// Whether a command such as add_header or Header names the policy's header.
 pub fn acts_on_header(line: Str) -> Bool {
-  command_words(line).any(word => word.contains("header") and not word.has('-'))
+  headers.is_named_in(line) and command_words(line).any(is_about_headers)
 }
 
-// Whether a command names the header, and gives a browser no policy of its own. It may unset the
-// header, edit it, pass it on, add it to a request, or be in a comment.
+// Whether a command names the header, and gives a browser no policy of its own.
 pub fn only_names_header(line: Str) -> Bool {
-  command_words(line).any(word => {
-    word is "unset" | "more_clear_headers" | "header_remove" | "del-header"
-      or word is "edit" | "edit*" | "proxy_set_header" | "requestheader"
-      or word.ends_with("_hide_header")
-      or word.ends_with("_pass_header")
-      or word.starts_with("#")
-  })
+  headers.is_named_in(line) and command_words(line).any(sends_nothing)
+}
+
+// Whether a line that begins so would do both of those, if it went on to name the header.
+pub fn begins_command_that_sends_nothing(start: Str) -> Bool {
+  words = command_words(start)
+  words.any(is_about_headers) and words.any(sends_nothing)
+}
+
+// A word with a dash is likelier to be another header's name, as Access-Control-Expose-Headers is.
+fn is_about_headers(word: Str) -> Bool { word.contains("header") and not word.has('-') }
+
+// These unset a header, edit it, pass it on, add it to a request, or begin a comment.
+fn sends_nothing(word: Str) -> Bool {
+  word is "unset" | "more_clear_headers" | "header_remove" | "del-header"
+    or word is "edit" | "edit*" | "proxy_set_header" | "requestheader"
+    or word.ends_with("_hide_header")
+    or word.ends_with("_pass_header")
+    or word.starts_with("#")
 }
 
 pub fn sets_variable(line: Str) -> Bool {
@@ -92,27 +102,6 @@ pub fn is_command(line: Str) -> Bool {
   not before.is_empty()
     and not names.has_directive(before)
     and names.has_directive(quoted.cut('"').0)
-}
-
-// YAML escapes a quote by doubling it.
-pub fn with_escapes(quoted: Str) -> Text {
-  if quoted.contains(" ''") { quoted.replace("''", `\'`) } else { quoted }
-}
-
-// Where a value in single quotes ends. People often forget to escape the quotes of a keyword.
-pub fn closing_quote(line: Str) -> Int? {
-  var is_in_keyword = false, before: u8 = ' '
-  for at, byte in line.bytes {
-    if byte == '\'' and before != '\\' {
-      begins_keyword = before == ' ' and line.get(at + 1) is some('a'..='z' | 'A'..='Z')
-      if not is_in_keyword and not begins_keyword { return at }
-      is_in_keyword = not is_in_keyword
-    }
-
-    before = byte
-  }
-
-  none
 }
 
 // What's left of a value with no quotes, without the options or the comment that follow it.

@@ -1,15 +1,16 @@
 // Finds the policies in headers that are written as JSON, whole or as some of its members or items.
 import json { Member, Node }
 import ../policy { Delivery }
+import ../quoting { quotes }
 import ./excerpt { Excerpt }
 import ./headers { Line }
+import ./mentions
 
 const openers = ascii_set("\{[")
 const openers_and_blanks = ascii_set("\{[ \t")
 const beginnings = ascii_set("\{[\"")
 const closers = ascii_set("}], \t")
 const punctuation = ascii_set("\{}[], \t")
-const quotes = ascii_set("\"'")
 const joiners = ascii_set(":=> \t")
 
 // What follows a bracket may be on a later line, so this goes from the last line to the first.
@@ -52,9 +53,9 @@ fn member_name(line: Str) -> Text? {
 // The text on each side of the header's name, if that's in quotes of its own.
 fn round_header_name(line: Str) -> (Text, Text)? {
   if line.bytes.find_in(quotes) is none { return none }
-  lower = line.lower_ascii()
-  (before, some(rest)) = lower.cut_text(headers.policy_header) else return none
-  after = rest.trim_prefix("-report-only")
+  found = try mentions.first_in(line)
+  if found.delivery(line) is none { return none }
+  (before, after) = (line[..found.start], line[found.end..])
   if not (quotes.has(try before.bytes.last()) and quotes.has(try after.get(0))) { return none }
   (before[..before.size - 1].trim_end(), after[1..].trim_start())
 }

@@ -1,35 +1,41 @@
 // Finds the policy's header where a line names it, and cuts a line that names it again into parts.
 import ../names
 import ../policy { Delivery }
+import ../quoting { quotes }
 import ./config
 import ./headers { Line }
 
-const quotes = ascii_set("\"'")
 const after_name = ascii_set(":=>, \t")
 const separators = ascii_set(",; \t")
 const name_bytes = ascii_set_where(c => c is 'a'..='z' | '0'..='9' | '-')
 
-// A name that has the header's in it, such as X-Content-Security-Policy. Its value begins after any
-// `quote`, which is before the name if the whole header is in quotes.
-data Mention { start: Size, end: Size, value_start: Size, quote: u8? }
+// A word that has the header's name in it, such as X-Content-Security-Policy. Its value begins after
+// any `quote`, which is before the word if the whole header is in quotes.
+pub data Mention { start: Size, name_start: Size, end: Size, value_start: Size, quote: u8? }
+
+pub fn first_in(line: Str) -> Mention? { mention_in(line.lower_ascii(), 0) }
 
 // `lower` is a line in lowercase.
 fn mention_in(lower: Str, from: Size) -> Mention? {
-  var start = from + (try lower[from..].bytes.find_bytes(headers.policy_header))
-  end = start + names.leading_name(lower[start..]).size
+  name_start = from + (try lower[from..].bytes.find_bytes(headers.policy_header))
+  end = name_start + names.leading_name(lower[name_start..]).size
+  var start = name_start
   while start > from and name_bytes.has(lower[start - 1]) { start -= 1 }
 
   value_start = lower.bytes.skip(lower.bytes.skip(end, quotes), after_name)
   if start > 0 and quotes.has(lower[start - 1]) and lower.get(end) == ':' {
-    return Mention { start, end, value_start, quote: lower[start - 1] }
+    return Mention { start, name_start, end, value_start, quote: lower[start - 1] }
   }
 
   if lower.get(value_start) is some(quote) and quotes.has(quote) {
-    Mention { start, end, value_start: value_start + 1, quote }
+    Mention { start, name_start, end, value_start: value_start + 1, quote }
   } else {
-    Mention { start, end, value_start, quote: none }
+    Mention { start, name_start, end, value_start, quote: none }
   }
 }
+
+// Returns none if the word is more than the name of a policy's header.
+pub fn Mention.delivery(self, line: Str) -> Delivery? { headers.delivery_by(line[@start..@end]) }
 
 // Whether this is a header whatever is before it, since its name is set off from a directive.
 fn Mention.is_plain(self, line: Str) -> Bool {
@@ -39,10 +45,10 @@ fn Mention.is_plain(self, line: Str) -> Bool {
 
 // Finds the header's name as a word of its own, and gives what follows it.
 pub fn find_header(line: Str) -> (Delivery, Text)? {
-  found = try mention_in(line.lower_ascii(), 0)
+  found = try first_in(line)
   before = line[..found.start]
   if before.bytes.last() is not none | some(' ' | '\t' | '"' | '\'') { return none }
-  delivery = try headers.delivery_by(line[found.start..found.end])
+  delivery = try found.delivery(line)
 
   // Another header may mention it, as Access-Control-Expose-Headers does in a list of names.
   is_in_list = before.ends_with(", ") or line.get(found.end) == ','
@@ -56,7 +62,7 @@ pub fn find_header(line: Str) -> (Delivery, Text)? {
 
 // What comes before the header's name, such as a log's prefix.
 pub fn before_header(line: Str) -> Str {
-  line[..mention_in(line.lower_ascii(), 0)?.start else line.size]
+  line[..first_in(line)?.start else line.size]
 }
 
 // Gives a part for each header, or just one part if there's nothing to cut.
@@ -93,7 +99,7 @@ fn end_of_header(line: Str, earlier: Mention, gap_start: Size, later: Mention) -
     size = if quote == '"' {
       value.bytes.find('"')
     } else {
-      config.closing_quote(config.with_escapes(value))
+      quoting.closing_quote(quoting.with_escapes(value))
     }
 
     return earlier.value_start + (try size) + 1
