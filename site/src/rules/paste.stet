@@ -1,6 +1,7 @@
 // Finds the policies in whatever was pasted: a bare policy, a response's headers, HTML with a meta
 // tag, JSON, or lines of an nginx, Apache or Caddy config.
 import ./names
+import ./paste/asides
 import ./paste/config
 import ./paste/excerpt { Excerpt }
 import ./paste/headers { Header, Line }
@@ -36,7 +37,7 @@ pub fn read_paste(text: Str) -> Paste {
       paste.has_override = true
     }
 
-    if line.is_aside {
+    if line.is_aside() {
       paste.skipped.push(line.text)
     } else if has_json(line) {
       excerpts = lines.take_json(line)
@@ -139,7 +140,7 @@ fn has_json(line: Line) -> Bool {
 // Whether this line ends any header or policy that's above it.
 fn is_break(line: Line) -> Bool {
   line.text.is_empty()
-    or line.is_aside
+    or line.is_aside()
     or line.is_part
     or has_json(line)
     or (headers.is_named_in(line.text) and json_headers.find_span(line.text) is not none)
@@ -178,10 +179,13 @@ fn Lines.new(text: Str) -> Lines {
 fn Lines.begin(edit self, is_in_response: Bool) -> Line? {
   @taken.clear()
   var line = try @next()
-  if line.is_aside or line.begins_json or line.is_status() or line.is_other_header() { return line }
+  if line.is_aside() or line.begins_json or line.is_status() or line.is_other_header() {
+    return line
+  }
+
   if @behind_prefix(line) is some(found) { return found }
   if not headers.is_named_in(line.text) or markup.begins_on(line) {
-    return Line { ..line, is_aside: line.is_part }
+    return if line.is_part { Line { ..line, aside: :leftover } } else { line }
   }
 
   // What a server sent is never cut, and nor is a value that doesn't begin with a directive.
@@ -202,7 +206,8 @@ fn Lines.begin(edit self, is_in_response: Bool) -> Line? {
   if line.layout == :no_headers and find_header(line.text) is not none { line.header = none }
 
   // A part is never a bare policy, since the other headers on its line may have cookies.
-  Line { ..line, is_aside: line.is_part and not begins_policy_header(line.text) }
+  if line.is_part and not begins_policy_header(line.text) { line.aside = :leftover }
+  line
 }
 
 fn begins_policy_header(part: Str) -> Bool {
@@ -231,7 +236,7 @@ fn Lines.behind_prefix(edit self, line: Line) -> Line? {
 
   if reader.is_open() {
     @unsearched = min(@unsearched, left)
-    return if headers.is_named_in(text) { Line { ..line, is_aside: true } } else { none }
+    return if headers.is_named_in(text) { Line { ..line, aside: :cut_json } } else { none }
   }
 
   if not reader.names_header() or reader.excerpts() is none { return none }
@@ -292,7 +297,7 @@ fn Lines.next_if(edit self, is_wanted: fn(Line) -> Bool) -> Line? {
 }
 
 // A quote that's left open takes in any line, as far as the next aside.
-fn Lines.next_in_quotes(edit self) -> Line? { @next_if(line => not line.is_aside) }
+fn Lines.next_in_quotes(edit self) -> Line? { @next_if(line => not line.is_aside()) }
 
 // Joins lines on to `start` until `closer` turns up.
 fn Lines.take_through(edit self, start: Str, closer: Str) -> Text {
@@ -324,7 +329,7 @@ fn Lines.take_json(edit self, first: Line) -> List<Excerpt> {
   rest = reader.rest_of_line()
   if rest.is_empty() { return excerpts }
   has_more = headers.is_named_in(rest) or json_headers.find_span(rest) is not none
-  if not has_more or headers.is_prompt(rest) { return excerpts + [Excerpt { text: rest }] }
+  if not has_more or asides.is_prompt(rest) { return excerpts + [Excerpt { text: rest }] }
 
   @put_back(rest)
   excerpts
@@ -375,7 +380,7 @@ fn Lines.take_command(edit self, first: Str) {
 }
 
 fn could_be_policy_value(line: Line) -> Bool {
-  if line.is_aside or has_json(line) { return false }
+  if line.is_aside() or has_json(line) { return false }
   if line.text.strip_prefix("'") is some(quoted) and names.has_directive(quoted) { return true }
   line.looks_like_policy() or config.is_variable(line.text)
 }

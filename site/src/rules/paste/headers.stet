@@ -3,6 +3,7 @@
 import ../names
 import ../policy { Delivery }
 import ../source
+import ./asides { Aside }
 import ./config
 
 // A header's name is in lower case. If nothing follows it, its value is the line below.
@@ -11,15 +12,14 @@ pub data Header { name: Text, value: Text, has_colon: Bool, is_name_alone: Bool 
 // What a paragraph holds. A browser's tools copy names and values on alternate lines.
 pub type Layout = no_headers | one_line_each | alternate_lines | columns
 
-// `header` is what the line would say as a header, if it has the shape of one. An aside is a
-// shell's prompt or one of curl's notes, and is never part of a policy. A part was cut from a
-// longer line.
+// `header` is what the line would say as a header, if it has the shape of one. A part was cut from
+// a longer line.
 pub data Line {
   text: Text,
   indent: Int = 0,
   header: Header? = none,
   layout: Layout = :no_headers,
-  is_aside: Bool = false,
+  aside: Aside? = none,
   begins_json: Bool = false,
   is_part: Bool = false,
 }
@@ -29,7 +29,6 @@ pub const policy_header = "content-security-policy"
 const letters = ascii_set_where(c => c is 'a'..='z' | 'A'..='Z')
 const token_bytes = ascii_set_where(c => letters.has(c) or c.is_digit() or "-_.!#$%&'*+^`|~".has(c))
 const entry_ends = ascii_set(" \t;,")
-const user_ends = ascii_set("@ \t/:;'\"<\{")
 
 const well_known_headers: List<Text> = [
   "age", "cache-control", "content-encoding", "content-length", "content-type", "cookie", "date",
@@ -47,34 +46,24 @@ const common_schemes: List<Text> = [
   "safari-web-extension",
 ]
 
-// Among a response's headers, curl -v prints notes of its own, and the request that it sent.
-const curl_marks: List<Text> = ["* ", "> ", `{ [`, `} [`]
-
 // This drops the "< " that curl puts before a header, and the backslash that continues a line of a
 // config.
 pub fn read_lines(text: Str) -> List<Line> {
   printout = config.with_commands_joined(text.lines())
-  is_from_curl = printout.any(printed => printed.starts_with("< "))
-  var lines = printout.map(printed => {
+  found = asides.in_printout(printout)
+  var lines = List.filled_by(printout.size, at => {
+    printed = printout[at]
     written = if printed == "<" { "" } else { printed.trim_prefix("< ") }
     Line {
       text: written.trim().trim_suffix("\\"),
       indent: written.size - written.trim_start().size,
-      is_aside: is_from_curl and curl_marks.any(mark => printed.starts_with(mark)),
+      aside: found[at],
     }
   })
 
-  // A backslash carries a command on to the next line.
-  var is_in_command = false
-  for at, printed in printout {
-    is_typed = is_in_command or is_prompt(printed.trim())
-    if is_typed { lines[at].is_aside = true }
-    is_in_command = is_typed and printed.ends_with("\\")
-  }
-
   for at in 0..lines.size {
-    if lines[at].is_aside { continue }
-    below = if lines.get(at + 1) is some(next) and not next.is_aside { next.text } else { "" }
+    if lines[at].is_aside() { continue }
+    below = if lines.get(at + 1) is some(next) and not next.is_aside() { next.text } else { "" }
     lines[at].header = read_header(lines[at].text, below)
   }
 
@@ -88,12 +77,6 @@ pub fn read_lines(text: Str) -> List<Line> {
   lines
 }
 
-// An entry can only have an @ after a colon, a slash or a quote, so user@host is never one.
-pub fn is_prompt(line: Str) -> Bool {
-  user = line.cut_in(user_ends).0
-  line == "$" or line.starts_with("$ ") or (not user.is_empty() and line.get(user.size) == '@')
-}
-
 // A blank line between two names is the first one's empty value.
 fn ends_paragraph(lines: [Line], at: Size) -> Bool {
   is_value =
@@ -103,7 +86,7 @@ fn ends_paragraph(lines: [Line], at: Size) -> Bool {
 
 fn lay_out(edit paragraph: [Line]) {
   margin =
-    column_margin(paragraph.map(line => if line.is_aside { Line { text: "" } } else { line }))
+    column_margin(paragraph.map(line => if line.is_aside() { Line { text: "" } } else { line }))
   layout = if margin is none { layout_of(paragraph) } else { Layout.columns }
   end = if margin is none { paragraph.size } else { end_of_headings(paragraph) else paragraph.size }
   for edit line in paragraph[..end] {
@@ -267,6 +250,8 @@ fn Header.shows_alternate_lines(self) -> Bool { not @has_colon or @has_policy_be
 fn Header.has_policy_below(self) -> Bool {
   @is_name_alone and delivery_by(@name) is not none and names.has_directive(@value)
 }
+
+pub fn Line.is_aside(self) -> Bool { @aside is not none }
 
 pub fn Line.is_comment(self) -> Bool { @text.starts_with("#") or @text.starts_with("// ") }
 

@@ -28,7 +28,7 @@ pub fn mark_beginnings(edit lines: [Line]) {
     opens_list = brackets.has('[') and is_string_next
     opens_object = brackets.count("\{") == 1 and is_string_next and not is_code_next
     begins = opens_list or opens_object or begins_with_member(line.text)
-    line.begins_json = begins and not line.is_aside
+    line.begins_json = begins and not line.is_aside()
   }
 }
 
@@ -186,7 +186,7 @@ pub fn Reader.rest_of_line(self) -> Str { (@rest else "").trim_start_chars(close
 // JSON that's left open ends where something else plainly begins.
 pub fn Reader.goes_on_to(self, line: Line) -> Bool {
   is_header = line.is_status() or (line.header is some(header) and header.is_well_known())
-  if @rest is not none or line.is_aside or is_header { return false }
+  if @rest is not none or line.is_aside() or is_header { return false }
   above = @lines[@lines.size - 1]
   if @depth == 0 and not @is_in_string and not above.ends_with(":") {
     // A pair's two members may have been copied without their brackets.

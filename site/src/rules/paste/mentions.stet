@@ -79,7 +79,7 @@ pub fn parts_of(line: Str) -> List<Line> {
     parts.push(part(line[start..cut]))
     (start, earlier) = (cut, later)
     if is_in_comment or has_comment(line[cut..later.start]) {
-      return parts + [Line { ..part(line[cut..]), is_aside: true }]
+      return parts + [Line { ..part(line[cut..]), aside: :comment }]
     }
   }
 
