@@ -8,6 +8,7 @@ import ./paste/headers { Header, Line }
 import ./paste/json_headers
 import ./paste/markup { Page }
 import ./paste/mentions { find_header }
+import ./paste/skipped { Skipped }
 import ./policy { Delivery, Policy }
 import ./quoting { quotes }
 
@@ -37,56 +38,51 @@ pub fn read_paste(text: Str) -> Paste {
       paste.has_override = true
     }
 
-    if line.is_aside() {
-      paste.skipped.push(line.text)
-    } else if has_json(line) {
-      excerpts = lines.take_json(line)
-      paste.add_json(excerpts, lines.taken)
+    if line.is_aside() { continue }
+    if has_json(line) {
+      paste.add_json(lines.take_json(line), edit lines.skipped)
     } else if not line.is_part and (markup.begins_on(line) or page.goes_on_to(line)) {
-      for excerpt in lines.take_markup(line, edit page) { paste.add_excerpt(excerpt) }
+      paste.add_excerpts(lines.take_markup(line, edit page), edit lines.skipped)
       if page.has_ignored_tag { paste.has_ignored_tag = true }
     } else if line.is_status() {
       start = first_sent else paste.policies.size
-      paste.begin_response(line.text, start)
+      paste.begin_response(line.text, start, edit lines.skipped)
       page = Page()
       first_sent = start
       is_in_response = true
     } else if line.is_other_header() {
       lines.take_other_header(line)
-      paste.skipped.extend(lines.taken)
     } else if config.only_names_header(line.text) {
       lines.take_command(line.text)
-      paste.skipped.extend(lines.taken)
     } else if find_header(line.text) is some((delivery, value)) {
       if first_sent is none and line.header is not none { first_sent = paste.policies.size }
       if is_in_response and line.header is some(sent) {
         paste.add(lines.take_sent_value(line, sent), delivery)
+        lines.skipped.unlist_item()
         continue
       }
 
       written = lines.take_header_value(line, value)
       if config.is_variable(written) {
         paste.has_variable = true
-        paste.skipped.extend(lines.taken)
       } else {
-        lines.pass_over(mentions.before_header(line.text))
+        lines.skipped.unlist_item()
+        lines.skipped.add_prefix(mentions.before_header(line.text))
         count = paste.policies.size
         paste.add(written, delivery)
         if command is not none and paste.policies.size > count { configured.add(delivery) }
       }
     } else if config.is_command(line.text) {
       lines.take_command(line.text)
-      paste.skipped.extend(lines.taken)
     } else if line.looks_like_policy() {
       stops_at_headers = line.layout != :no_headers
       if first_sent is none and stops_at_headers { first_sent = paste.policies.size }
       paste.add(unquoted(lines.take_paragraph(line, line.text, stops_at_headers)), Delivery {})
-    } else if not line.text.is_empty() {
-      paste.skipped.push(line.text)
+      lines.skipped.unlist_item()
     }
   }
 
-  paste.skipped.extend(lines.passed_over)
+  paste.skipped = (take lines.skipped).into_list()
   paste
 }
 
@@ -103,31 +99,37 @@ fn Paste.add(edit self, value: Str, delivery: Delivery) {
 }
 
 // curl -L prints each redirect's headers too, but only the last response's policies apply.
-fn Paste.begin_response(edit self, status_line: Str, first_sent: Size) {
-  @skipped.append(@policies[first_sent..].map(earlier => earlier.text()))
-  @skipped.push(status_line)
+fn Paste.begin_response(edit self, status_line: Str, first_sent: Size, edit skipped: Skipped) {
+  skipped.unlist_item()
+  for earlier in @policies[first_sent..] { skipped.add(earlier.text()) }
+
+  skipped.add(status_line)
   @policies.truncate(first_sent)
   @has_variable = false
 }
 
-fn Paste.add_excerpt(edit self, excerpt: Excerpt) {
-  if excerpt.policy is some((delivery, value)) {
-    @add(value, delivery)
-  } else {
-    @skipped.push(excerpt.text)
+fn Paste.add_excerpts(edit self, excerpts: [Excerpt], edit skipped: Skipped) {
+  skipped.unlist_item()
+  for excerpt in excerpts {
+    if excerpt.policy is some((delivery, value)) {
+      @add(value, delivery)
+    } else {
+      skipped.add(excerpt.text)
+    }
   }
 }
 
-fn Paste.add_json(edit self, excerpts: [Excerpt], lines: [Text]) {
-  if excerpts.all(excerpt => excerpt.policy is none) { return @skipped.extend(lines) }
-  for excerpt in excerpts {
+// JSON with no policy in it stays listed as the lines that it was.
+fn Paste.add_json(edit self, take excerpts: List<Excerpt>, edit skipped: Skipped) {
+  if excerpts.all(excerpt => excerpt.policy is none) { return }
+  for edit excerpt in excerpts {
     if excerpt.policy is some((_, value)) and config.is_variable(value) {
       @has_variable = true
-      @skipped.push(excerpt.text)
-    } else {
-      @add_excerpt(excerpt)
+      excerpt.policy = none
     }
   }
+
+  @add_excerpts(excerpts, edit skipped)
 }
 
 fn has_json(line: Line) -> Bool {
@@ -149,17 +151,15 @@ fn is_break(line: Line) -> Bool {
     or config.is_command(line.text)
 }
 
-// `unread` has the lines that are still to be read, with the next one last. `taken` has those of
-// the header or the command that's being read. Markup is read from `source`, where `starts` has the
-// place of each line. Looking for the end of JSON has already failed on all but `unsearched` lines.
-// `passed_over` has the comments and prefixes that are to be listed as skipped.
+// `unread` has the lines that are still to be read, with the next one last. Markup is read from
+// `source`, where `starts` has the place of each line. Looking for the end of JSON has already
+// failed on all but `unsearched` lines.
 type Lines {
   source: Text,
   starts: List<Size>,
   unread: List<Line>,
   unsearched: Size,
-  taken: List<Text> = [],
-  passed_over: List<Text> = [],
+  skipped: Skipped = Skipped(),
 }
 
 fn Lines.new(text: Str) -> Lines {
@@ -177,7 +177,7 @@ fn Lines.new(text: Str) -> Lines {
 }
 
 fn Lines.begin(edit self, is_in_response: Bool) -> Line? {
-  @taken.clear()
+  @skipped.begin_item()
   var line = try @next()
   if line.is_aside() or line.begins_json or line.is_status() or line.is_other_header() {
     return line
@@ -199,7 +199,8 @@ fn Lines.begin(edit self, is_in_response: Bool) -> Line? {
   if parts.size > 1 {
     @unread.append(parts[1..].reversed())
     line = Line { ..line, text: parts[0].text, is_part: true }
-    @taken = [line.text]
+    @skipped.unlist_item()
+    @skipped.add(line.text)
   }
 
   // A log's prefix may have the shape of a header.
@@ -240,7 +241,7 @@ fn Lines.behind_prefix(edit self, line: Line) -> Line? {
   }
 
   if not reader.names_header() or reader.excerpts() is none { return none }
-  @pass_over(line.text[..start])
+  @skipped.add_prefix(line.text[..start])
   Line { text, begins_json: true }
 }
 
@@ -260,7 +261,7 @@ fn could_be_prefix(text: Str) -> Bool {
 
 // Leaves the rest of a line to be read next, with each JSON in it as a part of its own.
 fn Lines.put_back(edit self, text: Str) {
-  if edit @taken.last() is some(last) { last = Text(last.trim_suffix(text)) }
+  @skipped.unlist_end(text)
 
   var parts = List<Line>(), start = 0
   while json_headers.find_span(text[start..]) is some(span) and span.end is some(size) {
@@ -275,13 +276,8 @@ fn Lines.put_back(edit self, text: Str) {
 
 fn Lines.pop(edit self) -> Line? {
   line = try @unread.pop()
-  if not line.text.is_empty() { @taken.push(line.text) }
+  if line.is_aside() or not line.text.is_empty() { @skipped.add(line.text) }
   line
-}
-
-// What comes before a header is only worth listing if it may be part of another policy.
-fn Lines.pass_over(edit self, prefix: Str) {
-  if prefix.split_in(quotes).any(names.has_directive) { @passed_over.push(prefix.trim()) }
 }
 
 fn Lines.next(edit self) -> Line? { @next_if(_ => true) }
@@ -290,7 +286,7 @@ fn Lines.next(edit self) -> Line? { @next_if(_ => true) }
 fn Lines.next_if(edit self, is_wanted: fn(Line) -> Bool) -> Line? {
   while (try @unread.last()).is_comment() {
     comment = (try @unread.pop()).text
-    if headers.is_named_in(comment) { @passed_over.push(comment) }
+    if headers.is_named_in(comment) { @skipped.add_comment(comment) }
   }
 
   if is_wanted(try @unread.last()) { @pop() } else { none }
@@ -325,7 +321,7 @@ fn Lines.take_json(edit self, first: Line) -> List<Excerpt> {
   }
 
   excerpts = reader.excerpts() else return []
-  @pass_over(first.text[..reader.start])
+  @skipped.add_prefix(first.text[..reader.start])
   rest = reader.rest_of_line()
   if rest.is_empty() { return excerpts }
   has_more = headers.is_named_in(rest) or json_headers.find_span(rest) is not none
