@@ -8,6 +8,7 @@ import ./paste/headers { Header, Line }
 import ./paste/json_headers
 import ./paste/markup { Page }
 import ./paste/mentions { find_header }
+import ./paste/roles { has_json, is_break }
 import ./paste/skipped { Skipped }
 import ./policy { Delivery, Policy }
 import ./quoting { quotes }
@@ -28,66 +29,123 @@ pub const override_note = "# A later Header line of the config may replace or ch
 pub const ignored_tag_note = "# The page also has a policy in a tag that a browser ignores."
 
 pub fn read_paste(text: Str) -> Paste {
-  var paste = noted_in(text.lines())
-  var lines = Lines(text), page = Page(), is_in_response = false
-  var first_sent: Size? = none      // Where the policies from responses begin.
-  var configured = Set<Delivery>()  // The headers that Apache's lines have given a policy.
-  while lines.begin(is_in_response) is some(line) {
-    command = config.read_header_command(line.text)
-    if command is some(later) and later.overrides and configured.has(later.delivery) {
-      paste.has_override = true
-    }
+  var scan = Scan { lines: Lines(text), found: noted_in(text.lines()) }
+  while scan.lines.begin(scan.is_in_response) is some(line) { scan.read_item(line) }
 
-    if line.is_aside() { continue }
-    if has_json(line) {
-      paste.add_json(lines.take_json(line), edit lines.skipped)
-    } else if not line.is_part and (markup.begins_on(line) or page.goes_on_to(line)) {
-      paste.add_excerpts(lines.take_markup(line, edit page), edit lines.skipped)
-      if page.has_ignored_tag { paste.has_ignored_tag = true }
-    } else if line.is_status() {
-      start = first_sent else paste.policies.size
-      paste.begin_response(line.text, start, edit lines.skipped)
-      page = Page()
-      first_sent = start
-      is_in_response = true
-    } else if line.is_other_header() {
-      lines.take_other_header(line)
-    } else if config.only_names_header(line.text) {
-      lines.take_command(line.text)
-    } else if find_header(line.text) is some((delivery, value)) {
-      if first_sent is none and line.header is not none { first_sent = paste.policies.size }
-      if is_in_response and line.header is some(sent) {
-        paste.add(lines.take_sent_value(line, sent), delivery)
-        lines.skipped.unlist_item()
-        continue
-      }
-
-      written = lines.take_header_value(line, value)
-      if config.is_variable(written) {
-        paste.has_variable = true
-      } else {
-        lines.skipped.unlist_item()
-        lines.skipped.add_prefix(mentions.before_header(line.text))
-        count = paste.policies.size
-        paste.add(written, delivery)
-        if command is not none and paste.policies.size > count { configured.add(delivery) }
-      }
-    } else if config.is_command(line.text) {
-      lines.take_command(line.text)
-    } else if line.looks_like_policy() {
-      stops_at_headers = line.layout != :no_headers
-      if first_sent is none and stops_at_headers { first_sent = paste.policies.size }
-      paste.add(unquoted(lines.take_paragraph(line, line.text, stops_at_headers)), Delivery {})
-      lines.skipped.unlist_item()
-    }
-  }
-
-  paste.skipped = (take lines.skipped).into_list()
-  paste
+  Scan { lines, found, .. } = take scan
+  Paste { ..found, skipped: lines.skipped.into_list() }
 }
 
 fn noted_in(lines: [Str]) -> Paste {
   Paste { has_override: lines.has(override_note), has_ignored_tag: lines.has(ignored_tag_note) }
+}
+
+// What's known partway through a paste.
+type Scan {
+  lines: Lines,
+  found: Paste,
+  page: Page = Page(),
+  is_in_response: Bool = false,
+  first_sent: Size? = none,           // Where the policies from responses begin.
+  configured: Set<Delivery> = Set(),  // The headers that Apache's lines have given a policy.
+}
+
+// An item stays listed as skipped unless it's read here.
+fn Scan.read_item(edit self, line: Line) {
+  command = config.read_header_command(line.text)
+  if command is some(later) and later.overrides and @configured.has(later.delivery) {
+    @found.has_override = true
+  }
+
+  match roles.role_of(line, @page) {
+    :json => @read_json(line)
+    :markup | :page_text => @read_markup(line)
+    :status => @begin_response(line)
+    :policy_header => @read_policy_header(line, is_apache: command is not none)
+    :bare_policy => @read_bare_policy(line)
+    :other_header => @lines.take_other_header(line)
+    :mention | :command => @lines.take_command(line.text)
+    :aside | :blank | :stray => {}
+  }
+}
+
+// JSON with no policy in it stays listed as the lines that it was.
+fn Scan.read_json(edit self, line: Line) {
+  var excerpts = @lines.take_json(line)
+  if excerpts.all(excerpt => excerpt.policy is none) { return }
+  for edit excerpt in excerpts {
+    if excerpt.policy is some((_, value)) and config.is_variable(value) {
+      @found.has_variable = true
+      excerpt.policy = none
+    }
+  }
+
+  @add_excerpts(excerpts)
+}
+
+fn Scan.read_markup(edit self, line: Line) {
+  @add_excerpts(@lines.take_markup(line, edit @page))
+  if @page.has_ignored_tag { @found.has_ignored_tag = true }
+}
+
+// curl -L prints each redirect's headers too, but only the last response's policies apply.
+fn Scan.begin_response(edit self, status: Line) {
+  start = @first_sent else @found.policies.size
+  @lines.skipped.unlist_item()
+  for earlier in @found.policies[start..] { @lines.skipped.add(earlier.text()) }
+
+  @lines.skipped.add(status.text)
+  @found.policies.truncate(start)
+  @found.has_variable = false
+  @page = Page()
+  @first_sent = start
+  @is_in_response = true
+}
+
+fn Scan.read_policy_header(edit self, line: Line, is_apache: Bool = false) {
+  (delivery, start) = find_header(line.text) else panic("that's the line's role")
+  if line.header is not none { @begin_sent_policies() }
+  if @is_in_response and line.header is some(sent) {
+    return @add_item(@lines.take_sent_value(line, sent), delivery)
+  }
+
+  written = @lines.take_header_value(line, start)
+  if config.is_variable(written) {
+    @found.has_variable = true
+    return
+  }
+
+  @lines.skipped.add_prefix(mentions.before_header(line.text))
+  count = @found.policies.size
+  @add_item(written, delivery)
+  if is_apache and @found.policies.size > count { @configured.add(delivery) }
+}
+
+fn Scan.read_bare_policy(edit self, line: Line) {
+  is_among_headers = line.layout != :no_headers
+  if is_among_headers { @begin_sent_policies() }
+  @add_item(unquoted(@lines.take_paragraph(line, line.text, is_among_headers)), Delivery {})
+}
+
+// A paste may lack its first response's status line.
+fn Scan.begin_sent_policies(edit self) {
+  if @first_sent is none { @first_sent = @found.policies.size }
+}
+
+fn Scan.add_item(edit self, value: Str, delivery: Delivery) {
+  @lines.skipped.unlist_item()
+  @found.add(value, delivery)
+}
+
+fn Scan.add_excerpts(edit self, excerpts: [Excerpt]) {
+  @lines.skipped.unlist_item()
+  for excerpt in excerpts {
+    if excerpt.policy is some((delivery, value)) {
+      @found.add(value, delivery)
+    } else {
+      @lines.skipped.add(excerpt.text)
+    }
+  }
 }
 
 // A comma separates two policies, since that's how HTTP joins headers that share a name.
@@ -96,59 +154,6 @@ fn Paste.add(edit self, value: Str, delivery: Delivery) {
     found = policy.read_policy(text, delivery: delivery)
     if not found.directives.is_empty() { @policies.push(found) }
   }
-}
-
-// curl -L prints each redirect's headers too, but only the last response's policies apply.
-fn Paste.begin_response(edit self, status_line: Str, first_sent: Size, edit skipped: Skipped) {
-  skipped.unlist_item()
-  for earlier in @policies[first_sent..] { skipped.add(earlier.text()) }
-
-  skipped.add(status_line)
-  @policies.truncate(first_sent)
-  @has_variable = false
-}
-
-fn Paste.add_excerpts(edit self, excerpts: [Excerpt], edit skipped: Skipped) {
-  skipped.unlist_item()
-  for excerpt in excerpts {
-    if excerpt.policy is some((delivery, value)) {
-      @add(value, delivery)
-    } else {
-      skipped.add(excerpt.text)
-    }
-  }
-}
-
-// JSON with no policy in it stays listed as the lines that it was.
-fn Paste.add_json(edit self, take excerpts: List<Excerpt>, edit skipped: Skipped) {
-  if excerpts.all(excerpt => excerpt.policy is none) { return }
-  for edit excerpt in excerpts {
-    if excerpt.policy is some((_, value)) and config.is_variable(value) {
-      @has_variable = true
-      excerpt.policy = none
-    }
-  }
-
-  @add_excerpts(excerpts, edit skipped)
-}
-
-fn has_json(line: Line) -> Bool {
-  line.begins_json
-    or (json_headers.is_named_within(line.text)
-      and not line.is_other_header()
-      and not markup.begins_on(line))
-}
-
-// Whether this line ends any header or policy that's above it.
-fn is_break(line: Line) -> Bool {
-  line.text.is_empty()
-    or line.is_aside()
-    or line.is_part
-    or has_json(line)
-    or (headers.is_named_in(line.text) and json_headers.find_span(line.text) is not none)
-    or markup.begins_on(line)
-    or find_header(line.text) is not none
-    or config.is_command(line.text)
 }
 
 // `unread` has the lines that are still to be read, with the next one last. Markup is read from
