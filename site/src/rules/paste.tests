@@ -1,4 +1,5 @@
 import ./link
+import ./names
 import ./paste/responses { Form, Sent, other_names, other_values, report, some_policies }
 
 fn found(text: Str) -> List<Text> {

@@ -4,7 +4,7 @@ import ./kinds { Kind }
 import ./marks
 import ./names { Name }
 import ./overview
-import ./paste/mentions
+import ./paste/cutting
 import ./policy { Delivery, Directive, Entry, Policy }
 import ./review { Finding, Review }
 import ./verdict { Request }
@@ -55,7 +55,7 @@ pub fn wrapping(text: Str, delivery: Delivery) -> (Text, Text) {
   // A spare semicolon changes no policy. It stops a stray quote, variable or backslash from being
   // taken for a config's, or the header's name for a second header, when it's pasted back.
   is_plain =
-    text.get(0) is some('a'..='z' | 'A'..='Z') and mentions.parts_of("{name}: {text}").size == 1
+    text.get(0) is some('a'..='z' | 'A'..='Z') and cutting.parts_of("{name}: {text}").size == 1
   start = if is_plain { "" } else { "; " }
   ("{name}: {start}", if text.ends_with("\\") { ";" } else { "" })
 }

@@ -108,3 +108,7 @@ pub fn is_command(line: Str) -> Bool {
 pub fn without_options(value: Str) -> Str {
   value.cut_text(" #").0.cut_text(" always;").0.cut_text(" env=").0
 }
+
+pub fn has_comment(text: Str) -> Bool {
+  [" ", "\t", ";"].any(gap => ["#", "//", "/*"].any(mark => text.contains(gap + mark)))
+}

@@ -1,5 +1,5 @@
-// Gathers the text of a paste that gives no policy. A line is listed as soon as it's taken, and only
-// comes off the list if its item is then read, so that a reader can't lose one by forgetting it.
+// Gathers the text of a paste that gives no policy. A line is listed as soon as it's taken, and
+// only comes off the list if its item is then read, so that none can be lost by being forgotten.
 import ../names
 import ../quoting { quotes }
 
