@@ -134,8 +134,8 @@ test "an object's suggestion allows it both as an object and as a frame" (
   for typed in ["/a.pdf", "c.example/a.svg", "http://c.example:81/a", "data:,", "blob:null/a"] {
     wanted = Request { kind: :object, site, target: address.read_resource(typed, site) }
     before = trial.hold_trial([policy.read_policy(written)], wanted)
-    remedies = for_policy(before.hearings_of(0), before.transport)
-    if typed == "data:," and before.hearings[0].blocks() {
+    remedies = for_policy(before.hearings[0], before.transport)
+    if typed == "data:," and before.own_hearing(0).blocks() {
       expect remedies == []
       continue
     }

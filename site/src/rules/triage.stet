@@ -55,8 +55,7 @@ fn judge_address(request: Request, policies: [Policy]) -> Judgment {
   claim mending.asks_only_what_is_called_for(result, policies)
 
   // A trial keeps its working for every entry, and a mended policy may have thousands.
-  passes_as_frame = verdict.as_frame(request).map(frame => passes_all(frame, policies)) else true
-  if passes_as_frame and passes_all(request, policies) { return Judgment {} }
+  if not trial.is_refused(policies, request) { return Judgment {} }
 
   held = trial.hold_trial(policies, request)
   var judgment = Judgment {}
@@ -64,13 +63,13 @@ fn judge_address(request: Request, policies: [Policy]) -> Judgment {
     invariant mending.asks_only_what_is_called_for(judgment, policies)
 
     // Once the others let it through as it's written, it will be upgraded and tested again.
-    if held.hearings[index].ruling.allows
+    if held.own_hearing(index).ruling.allows
         and held.transport == :blocked_before_upgrade
         and not verdict.is_allowed([policy], upgrade.after_upgrade(request)) {
       judgment.obstacles.push((index, :refused_once_upgraded))
     }
 
-    refusals = held.hearings_of(index).filter(hearing => not hearing.ruling.allows)
+    refusals = held.hearings[index].filter(hearing => not hearing.ruling.allows)
     if not refusals.is_empty() { judgment.add_refusal(index, policy.delivery.is_report_only) }
     for hearing in refusals {
       found = remedy.for_hearing(hearing, held.transport) else {
@@ -90,16 +89,6 @@ fn judge_address(request: Request, policies: [Policy]) -> Judgment {
   }
 
   judgment
-}
-
-fn passes_all(request: Request, policies: [Policy]) -> Bool {
-  (sent, reported) = (upgrade.as_sent(policies, request), upgrade.as_reported(policies, request))
-  policies.all(
-    policy => verdict.ruling(
-      policy,
-      if policy.delivery.is_report_only { reported } else { sent },
-    ).allows
-  )
 }
 
 // Whatever a violation's address holds, its entry can't be a keyword, a nonce or a wildcard.

@@ -21,8 +21,15 @@ pub type Clue =
   | missing_slash(entry: Text)
   | one_part_differs(entry: Text, part: Part)
 
-// One policy's part in the trial. `request` is as that policy sees it.
+// Most requests are tested in only one way. An object that isn't a picture is tested in two.
+pub type Way = only | as_object | as_frame
+
+// An upgrade can make the request that's enforced on differ from the one that's reported on.
+data Test { way: Way, sent: Request, reported: Request }
+
+// One policy's part in one test. `request` is as that policy sees it.
 pub data Hearing {
+  way: Way,
   request: Request,
   is_report_only: Bool,
   ruling: Ruling,
@@ -31,24 +38,24 @@ pub data Hearing {
   clues: List<Clue>,
 }
 
-// Each policy has one of the `hearings`. For an object that's also tested as a frame, it has one of
-// the `frame_hearings` too.
+// `hearings` has a list for each policy, with a hearing for each of the `ways`.
 pub data Trial {
   sent: Request,
   transport: Transport,
+  ways: List<Way>,
   blockers: List<Size>,
-  hearings: List<Hearing>,
-  frame_hearings: List<Hearing>,
+  hearings: List<List<Hearing>>,
 }
 
-pub fn Trial.hearings_of(self, index: Size) -> List<Hearing> {
-  if @frame_hearings.is_empty() { return [@hearings[index]] }
-  [@hearings[index], @frame_hearings[index]]
-}
+// A policy's hearing of the request as the kind that it is.
+pub fn Trial.own_hearing(self, index: Size) -> read Hearing { @hearings[index][0] }
 
 pub fn Trial.has_refusal(self) -> Bool {
-  @hearings.any(hearing => not hearing.ruling.allows)
-    or @frame_hearings.any(hearing => not hearing.ruling.allows)
+  @hearings.any(heard => heard.any(hearing => not hearing.ruling.allows))
+}
+
+pub fn Trial.is_blocked(self, way: Way) -> Bool {
+  @hearings.any(heard => heard.any(hearing => hearing.way == way and hearing.blocks()))
 }
 
 pub fn Hearing.blocks(self) -> Bool { not @is_report_only and not @ruling.allows }
@@ -66,55 +73,77 @@ pub fn hold_trial(policies: [Policy], request: Request) -> Trial {
   claim result.transport == upgrade.transport(policies, request)
   claim if result.transport == :blocked_before_upgrade { not result.blockers.is_empty() }
 
-  claim are_hearings_of(result.hearings, policies, request, result.sent)
+  // Each policy is heard in turn, once in each way.
   claim if meaning.is_framed(request) {
-    are_hearings_of(result.frame_hearings, policies, frame, sent_frame)
+    result.ways == [:as_object, :as_frame]
   } else {
-    result.frame_hearings.is_empty()
+    result.ways == [:only]
+  }
+
+  claim result.hearings.size == policies.size
+  claim every index, heard in result.hearings {
+    heard.size == result.ways.size
+      and is_heard_on(heard[0], result.ways[0], policies[index], request, result.sent)
+      and if meaning.is_framed(request) {
+        is_heard_on(heard[1], :as_frame, policies[index], frame, sent_frame)
+      }
   }
 
   // The policies that the verdict names are just those whose hearings say that they block it.
   claim every index in result.blockers { index < policies.size }
   claim every index in 0..policies.size {
-    result.blockers.has(index) == any hearing in result.hearings_of(index) {
+    result.blockers.has(index) == any hearing in result.hearings[index] {
       not hearing.is_report_only and not hearing.ruling.allows
     }
   }
 
-  hearings = hear_each(policies, request)
-  frame_hearings = verdict.as_frame(request).map(framed => hear_each(policies, framed)) else []
+  tests = tests_of(policies, request)
+  hearings = policies.map(policy => tests.map(test => hear(policy, test)))
   blockers = List
     .filled_by(policies.size, index => Size(index))
-    .filter(index => hearings[index].blocks() or frame_hearings.get(index)?.blocks() == true)
+    .filter(index => hearings[index].any(hearing => hearing.blocks()))
   Trial {
     sent: upgrade.as_sent(policies, request),
     transport: upgrade.transport(policies, request),
+    ways: tests.map(test => test.way),
     blockers,
     hearings,
-    frame_hearings,
   }
 }
 
-// Each policy is heard in turn, on the request that was sent if it's enforced.
-pub spec fn are_hearings_of(
-  hearings: [Hearing],
-  policies: [Policy],
+// Whether a trial would have a refusal. This keeps no working, so it's quick on a long policy.
+pub fn is_refused(policies: [Policy], request: Request) -> Bool {
+  tests_of(policies, request)
+    .any(test => policies.any(policy => not verdict.ruling(policy, test.seen_by(policy)).allows))
+}
+
+fn tests_of(policies: [Policy], request: Request) -> List<Test> {
+  frame = verdict.as_frame(request) else return [Test(:only, policies, request)]
+  [Test(:as_object, policies, request), Test(:as_frame, policies, frame)]
+}
+
+fn Test.new(way: Way, policies: [Policy], request: Request) -> Test {
+  (sent, reported) = (upgrade.as_sent(policies, request), upgrade.as_reported(policies, request))
+  Test { way, sent, reported }
+}
+
+fn Test.seen_by(self, policy: Policy) -> read Request {
+  if policy.delivery.is_report_only { @reported } else { @sent }
+}
+
+// A policy is heard on the request that was sent, if it's enforced.
+pub spec fn is_heard_on(
+  hearing: Hearing,
+  way: Way,
+  policy: Policy,
   typed: Request,
   sent: Request,
 ) -> Bool {
-  hearings.size == policies.size and every index, hearing in hearings {
-    is_hearing_of(hearing, policies[index])
-      and if hearing.request != sent {
-        hearing.is_report_only and meaning.is_sent_for(hearing.request, typed, false)
-      }
-  }
-}
-
-fn hear_each(policies: [Policy], request: Request) -> List<Hearing> {
-  claim are_hearings_of(result, policies, request, upgrade.as_sent(policies, request))
-
-  (sent, reported) = (upgrade.as_sent(policies, request), upgrade.as_reported(policies, request))
-  policies.map(policy => hear(policy, if policy.delivery.is_report_only { reported } else { sent }))
+  hearing.way == way
+    and is_hearing_of(hearing, policy)
+    and if hearing.request != sent {
+      hearing.is_report_only and meaning.is_sent_for(hearing.request, typed, false)
+    }
 }
 
 // A hearing shows its policy's own ruling and governing directive. One of its comparisons passes
@@ -134,9 +163,11 @@ pub spec fn is_hearing_of(hearing: Hearing, policy: Policy) -> Bool {
     and hearing.is_report_only == policy.delivery.is_report_only
 }
 
-fn hear(policy: Policy, request: Request) -> Hearing {
-  claim result.request == request and is_hearing_of(result, policy)
+fn hear(policy: Policy, test: Test) -> Hearing {
+  claim result.way == test.way and result.request == test.seen_by(policy)
+  claim is_hearing_of(result, policy)
 
+  request = test.seen_by(policy)
   ruling = verdict.ruling(policy, request)
   governor = kinds.governor(policy, request.kind).map(index => policy.directives[index])
   entries = governor?.entries else []
@@ -149,6 +180,7 @@ fn hear(policy: Policy, request: Request) -> Hearing {
   }
 
   Hearing {
+    way: test.way,
     request,
     is_report_only: policy.delivery.is_report_only,
     ruling,

@@ -11,13 +11,11 @@ fn script_trial(text: Str, typed: Str) -> Trial {
   hold_trial(paste.read_paste(text).policies, request(:script, typed))
 }
 
-fn clues(text: Str, typed: Str) -> List<Clue> { script_trial(text, typed).hearings[0].clues }
+fn clues(text: Str, typed: Str) -> List<Clue> { script_trial(text, typed).own_hearing(0).clues }
 
 test "every entry that's about addresses is compared, part by part" {
-  hearing = script_trial(
-    "script-src 'self' 'nonce-a' a.example:81/b/ data: https:",
-    "a.example/c",
-  ).hearings[0]
+  hearing = script_trial("script-src 'self' 'nonce-a' a.example:81/b/ data: https:", "a.example/c")
+    .own_hearing(0)
   expect hearing.comparisons.map(it => it.entry) == ["'self'", "a.example:81/b/", "data:", "https:"]
   expect hearing.comparisons.map(it => it.failed) == [[:host], [:port, :path], [:scheme], []]
   expect hearing.clues == []
@@ -38,7 +36,7 @@ test "a directive that had no say is a clue" {
 test "a report-only policy sees an address before it's upgraded" {
   text = "script-src https:; upgrade-insecure-requests\nContent-Security-Policy-Report-Only: script-src https:"
   held = script_trial(text, "http://a.example")
-  expect held.hearings.map(it => it.ruling) == [:listed, :not_listed]
+  expect held.hearings.flatten().map(it => it.ruling) == [:listed, :not_listed]
   expect held.blockers == []
 }
 
@@ -59,7 +57,7 @@ fn made_by(how: Str, take plain: Request) -> Request {
 }
 
 fn outcome(held: Trial) -> Text {
-  if held.blockers.any(index => held.hearings[index].ruling == :sandboxed) { return "sandboxed" }
+  if held.blockers.any(index => held.own_hearing(index).ruling == :sandboxed) { return "sandboxed" }
   if not held.blockers.is_empty() { return "blocked" }
   if held.transport == :mixed_content { return "mixed" }
   if held.has_refusal() { "reported" } else { "allowed" }

@@ -32,8 +32,8 @@ pub view Answer() {
     }
   </div>
   if tester.answer is :tried(held) {
-    for index in 0..held.hearings.size {
-      <Working index={index} hearings={held.hearings_of(index)} transport={held.transport}/>
+    for index, hearings in held.hearings key index {
+      <Working index={index} hearings={hearings} transport={held.transport}/>
     }
   }
 }
@@ -70,7 +70,7 @@ view Verdict(held: Trial) {
 view Working(index: Int, hearings: [Hearing], transport: Transport) {
   <section class="working">
     for hearing in hearings key hearing.request.kind {
-      way: Text = if hearings.size > 1 { " {reasons.tested_as(hearing)}" } else { "" }
+      way = reasons.tested_as(hearing.way)
       <header>
         <h3>
           <PolicyName index={index} is_report_only={hearing.is_report_only}/>

@@ -2,7 +2,7 @@
 import ../rules/address { Address }
 import ../rules/kinds { Exemption }
 import ../rules/pattern { Part, Pattern }
-import ../rules/trial { Clue, Hearing, Trial }
+import ../rules/trial { Clue, Hearing, Trial, Way }
 import ../rules/upgrade { Transport }
 import ../rules/verdict { Request }
 import ./wording
@@ -27,20 +27,21 @@ pub fn headline(held: Trial) -> Text {
 
 // Returns none unless the request is tested in two ways.
 pub fn both_ways(held: Trial) -> Text? {
-  if held.frame_hearings.is_empty() { return none }
+  if not held.ways.has(:as_frame) { return none }
   rule = "An object that isn't a picture has to be allowed both as an object and as a frame."
-  failed = [held.hearings, held.frame_hearings].filter_map(
-    hearings => hearings.first_where(hearing => hearing.blocks())
-  )
+  failed = held.ways.filter(way => held.is_blocked(way))
   if failed.is_empty() {
     rule
   } else {
-    "It's blocked {failed.map(tested_as).join(" and ")}. {rule}"
+    "It's blocked{failed.map(tested_as).join(" and")}. {rule}"
   }
 }
 
-pub fn tested_as(hearing: Hearing) -> Text {
-  if hearing.request.kind == :frame { "as a frame" } else { "as an object" }
+// This goes after a verb, as in "blocks it as a frame".
+pub table tested_as(way: Way) -> Text {
+  :only      => ""
+  :as_object => " as an object"
+  :as_frame  => " as a frame"
 }
 
 pub table transport(way: Transport) -> Text? {
