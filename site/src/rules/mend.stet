@@ -15,8 +15,7 @@ import ./wildcards
 // The directive that `kind` gets, which ends with the `added` entries.
 pub data Change { kind: Kind, directive: Directive, added: List<Entry>, copied_from: Name? }
 
-// With no changes, `policy` is the one that was pasted. With `opens_frames`, frames gain an entry
-// for an object's sake.
+// With no changes, `policy` is the one that was pasted. It `opens_frames` if any addition does.
 pub data Mended { policy: Policy, changes: List<Change>, opens_frames: Bool }
 
 pub fn mend_all(
@@ -103,9 +102,7 @@ pub fn mend(pasted: Policy, additions: [Addition], site: Address, uses_wildcards
   Mended { policy: with_changes(pasted, changes), changes, opens_frames: opens_frames(additions) }
 }
 
-fn opens_frames(additions: [Addition]) -> Bool {
-  additions.any(addition => addition.kind == :frame and addition.is_for_object)
-}
+fn opens_frames(additions: [Addition]) -> Bool { additions.any(addition => addition.opens_frames) }
 
 // There's none for a kind that has no additions.
 fn each_change(

@@ -373,7 +373,7 @@ test "a mended policy allows all that it did, and nothing new but what's marked 
     .map(it => if written.is_meta_tag { it.text.replace("&amp;", "&") } else { it.text })
     .flat_map(text => text.words().list().map(policy.read_entry))
   named = ticked_rows(pasted, lines).map(row => row.kind)
-    + notes.notes_on(mended, shop).flat_map(opened_by)
+    + notes.on_mend(mended, shop).flat_map(opened_by)
   expect marked.all(
     entry => entry.source is :own_origin | :scheme("data" | "blob") | :location(_) | :hash(_)
   )

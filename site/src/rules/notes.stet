@@ -1,13 +1,13 @@
-// What a mended policy allows beyond the rows that were ticked.
+// What a suggestion or a mend allows beyond what it was made for.
 import ./address { Address }
 import ./kinds { Kind }
 import ./mend { Change, Mended }
 import ./pattern
 import ./policy { Policy }
-import ./remedy { Effect }
+import ./remedy { Effect, Remedy }
 import ./review { Reading }
 import ./source { Source }
-import ./verdict
+import ./verdict { Request }
 import ./wildcards
 
 // `opened` has the kinds that these entries allow too, besides the one that they were added for.
@@ -20,8 +20,17 @@ pub type Note =
   | objects
   | wildcard(kind: Kind, entry: Text)
 
-pub fn notes_on(mended: Mended, site: Address) -> List<Note> {
-  notes = mended.changes.flat_map(change => notes_on_change(change, mended.policy))
+// `remedies` are those that one policy needs for the request.
+pub fn on_suggestion(remedies: [Remedy], policy: Policy, request: Request) -> List<Note> {
+  notes = remedies
+    .filter_map(found => remedy.effect_of(found, policy, request))
+    .filter(effect => effect.breadth != :file or not effect.opened.is_empty())
+    .map(effect => Note.wide(request.kind, effect))
+  if remedies.any(found => found.opens_frames) { notes + [Note.frames] } else { notes }
+}
+
+pub fn on_mend(mended: Mended, site: Address) -> List<Note> {
+  notes = mended.changes.flat_map(change => on_change(change, mended.policy))
   if mended.opens_frames { return [Note.frames] + notes }
   if may_open_objects(mended, site) { [Note.objects] + notes } else { notes }
 }
@@ -39,7 +48,7 @@ fn may_open_objects(mended: Mended, site: Address) -> Bool {
     .any(added => listed.any(other => added.may_overlap(other)))
 }
 
-fn notes_on_change(change: Change, mended: Policy) -> List<Note> {
+fn on_change(change: Change, mended: Policy) -> List<Note> {
   var notes = List<Note>()
   if change.kind is :script | :worker {
     // Every address counts for the same kinds that a star would.

@@ -1,7 +1,7 @@
 import ./helpers { inline_message, mended_by, report, shop, tiles }
 
 fn notes_for(pasted: Str, violations: [Text]) -> List<Note> {
-  notes_on(mended_by(pasted, violations)[0], shop)
+  on_mend(mended_by(pasted, violations)[0], shop)
 }
 
 fn script(address: Str) -> Text { report("script-src-elem", address) }
@@ -52,7 +52,7 @@ test "each added wildcard has a note, and a pasted one has none" {
   sockets = ["a", "b", "c"].map(it => report("connect-src", "wss://{it}.live.example:81"))
   fonts = tiles().map(it => it.replace("img-src", "font-src"))
   pasted = "default-src *.cdn.example"
-  expect notes_on(mended_by(pasted, tiles() + sockets + fonts, uses_wildcards: true)[0], shop) == [
+  expect on_mend(mended_by(pasted, tiles() + sockets + fonts, uses_wildcards: true)[0], shop) == [
     Note.wildcard(:image, "https://*.tile.maps.example"),
     Note.wildcard(:connection, "wss://*.live.example:81"),
     Note.wildcard(:font, "https://*.tile.maps.example"),

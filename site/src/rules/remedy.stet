@@ -11,8 +11,15 @@ import ./trial { Hearing }
 import ./upgrade { Transport }
 import ./verdict { Request }
 
-// `directive` takes the place of any that has its name.
-pub data Remedy { added: Text, directive: Directive, copied_from: Name? }
+// `directive` takes the place of any that has its name, and ends with the `added` entries. There
+// are two if an address needs another once it's upgraded. With `opens_frames`, it's for an object
+// but goes to frames.
+pub data Remedy {
+  added: List<Entry>,
+  directive: Directive,
+  copied_from: Name?,
+  opens_frames: Bool = false,
+}
 
 // How much an entry allows.
 pub type Breadth = file | folder(address: Text) | host(origin: Text) | site | scheme(name: Text)
@@ -34,26 +41,27 @@ pub fn for_policy(hearings: [Hearing], transport: Transport) -> List<Remedy> {
 // Returns none unless listing the address would get it past this policy and the browser.
 pub fn for_hearing(hearing: Hearing, transport: Transport) -> Remedy? {
   if hearing.ruling != :not_listed or transport == :mixed_content { return none }
-  first = try suggest(try hearing.governor, hearing.request)
+  var first = try suggest(try hearing.governor, hearing.request)
+  first.opens_frames = hearing.way == :as_frame
   if hearing.is_report_only or transport != :blocked_before_upgrade { return first }
 
   // Once it's allowed as it's written, it will be upgraded and tested again.
   upgraded = upgrade.after_upgrade(hearing.request)
   if verdict.judge(first.directive, upgraded).allows { return first }
   second = try suggest(first.directive, upgraded)
-  Remedy { ..first, added: "{first.added} {second.added}", directive: second.directive }
+  Remedy { ..first, added: first.added + second.added, directive: second.directive }
 }
 
 // Returns none if no entry could allow the request, or if none should.
 fn suggest(governor: Directive, request: Request) -> Remedy? {
   claim if result is some(remedy) { verdict.judge(remedy.directive, request).allows }
 
-  added = try entry_for(request)
+  added = policy.read_entry(try entry_for(request))
   var directive = starting_point(governor, request.kind, request.site)
-  directive.entries.push(policy.read_entry(added))
+  directive.entries.push(added)
   if not verdict.judge(directive, request).allows { return none }
   is_borrowed = directive.name != governor.name
-  Remedy { added, directive, copied_from: if is_borrowed { governor.name } else { none } }
+  Remedy { added: [added], directive, copied_from: if is_borrowed { governor.name } else { none } }
 }
 
 // The directive that an entry for `kind` is added to. A fallback is copied and not widened.
@@ -89,6 +97,7 @@ pub fn starting_point(governor: Directive, kind: Kind, site: Address) -> Directi
 // Returns none for a kind that isn't code.
 pub fn effect_of(remedy: Remedy, before: Policy, request: Request) -> Effect? {
   if request.kind is not :script | :worker { return none }
+  [added] = remedy.added else panic("code isn't tested before its upgrade, so it needs one entry")
   after = Policy { ..before, directives: [remedy.directive] + before.directives }
   opened = Kind.all.filter(kind => {
     if kind == request.kind or not kind.has_address { return false }
@@ -104,7 +113,7 @@ pub fn effect_of(remedy: Remedy, before: Policy, request: Request) -> Effect? {
     verdict.ruling(after, other).allows and not verdict.ruling(before, other).allows
   })
 
-  Effect { breadth: breadth_of(policy.read_entry(remedy.added)), opened }
+  Effect { breadth: breadth_of(added), opened }
 }
 
 // This is for an entry that was made from an address.

@@ -101,7 +101,7 @@ test "a remedy for code says how far it goes, and names just the other kinds tha
     found = suggest(before.directives[index], wanted) else panic("each of these can be listed")
     effect = effect_of(found, before, wanted) else panic("this is code")
 
-    added = policy.read_entry(found.added)
+    [added] = found.added else panic("it adds one entry")
     let_in =
       [in_folder, on_host, elsewhere].count(other => verdict.admits(added, request(kind, other)))
     expect let_in == match effect.breadth {

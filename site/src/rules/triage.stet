@@ -22,9 +22,9 @@ pub type Obstacle =
   | needs_unsafe_keyword
   | no_hash
 
-// An entry for the directive that `kind` would get. Inline code goes with scripts or stylesheets,
-// and an object may need an entry for frames.
-pub data Addition { kind: Kind, entry: Text, is_for_object: Bool = false }
+// An entry for the directive that `kind` would get. Inline code goes with scripts or stylesheets.
+// `opens_frames` is as its remedy says.
+pub data Addition { kind: Kind, entry: Text, opens_frames: Bool = false }
   where kind.has_address and kind != :ancestor
 
 // Each number is a policy's position.
@@ -81,9 +81,8 @@ fn judge_address(request: Request, policies: [Policy]) -> Judgment {
       prove mending.governing(policy, kind) is some(governor)
         and not verdict.is_strict_dynamic(governor, kind)
 
-      entries = found.added.split(' ').list()
       judgment.additions.append(
-        entries.map(entry => (Size(index), for_address(kind, entry, request.kind == :object)))
+        found.added.map(entry => (Size(index), for_address(kind, entry.text, found.opens_frames)))
       )
     }
   }
@@ -92,12 +91,12 @@ fn judge_address(request: Request, policies: [Policy]) -> Judgment {
 }
 
 // Whatever a violation's address holds, its entry can't be a keyword, a nonce or a wildcard.
-fn for_address(kind: Kind, entry: Str, is_for_object: Bool) -> Addition {
+fn for_address(kind: Kind, entry: Str, opens_frames: Bool) -> Addition {
   require source.read_source(entry) is :own_origin
     | :scheme(_)
     | :location(Location { host: :exactly(_), .. })
 
-  Addition { kind, entry, is_for_object }
+  Addition { kind, entry, opens_frames }
 }
 
 fn lack_of_remedy(hearing: Hearing, transport: Transport) -> Obstacle {

@@ -3,10 +3,10 @@ import extra/viewer_parts
 import ../mender
 import ../reader
 import ../rules/mend { Mended }
-import ../rules/notes { Note }
+import ../rules/notes
 import ../session
 import ./parts { PolicyName, Prose }
-import ./suggestion
+import ./wording/about_changes
 
 pub view Mends() {
   <section class="mends" aria-labelledby="mends">
@@ -61,24 +61,8 @@ view Mend(index: Int, mended: Mended) {
         "A directive whose name is in bold is new, and repeats what its fallback allowed."
       </p>
     }
-    for position, note in notes.notes_on(mended, reader.site) key position {
-      <p class="alert warning"><span><Prose text={sentence(note)}/></span></p>
+    for position, note in notes.on_mend(mended, reader.site) key position {
+      <p class="alert warning"><span><Prose text={about_changes.note(note)}/></span></p>
     }
   </div>
-}
-
-fn sentence(note: Note) -> Text {
-  match note {
-    :wide(kind, effect) => suggestion.caution(effect, kind) else panic("it's wider than a file")
-    :files([file], opened) => "This allows {suggestion.plurals(opened)} from `{file}` too."
-    :files(files, opened) => "This allows {suggestion.plurals(opened)} from the {files.size.with_commas()} added script files too."
-    :hashes(count, opened) => {
-      others = suggestion.plurals(opened).replace("scripts", "script files")
-      "This allows {others} with {if count == 1 { "the" } else { "an" }} added hash too."
-    }
-    :frames => suggestion.frames_note
-    :objects => "This may allow objects too, if they were only refused as frames."
-    :speculation_rules => "This allows inline speculation rules too, since Chromium reads `'inline-speculation-rules'` from the new `script-src` and not from `default-src`."
-    :wildcard(kind, entry) => "`{entry}` also allows {suggestion.plurals([kind])} from hosts that you didn't tick. On a shared domain, those may be strangers'."
-  }
 }
