@@ -10,7 +10,7 @@ import ./tester { Question }
 import ./views/answer { Answer }
 import ./views/directives { Directives }
 import ./views/inputs { Inputs }
-import ./views/mends
+import ./views/mended_policies
 import ./views/parts { Prose }
 import ./views/question { QuestionForm }
 import ./views/resources { Resources }
@@ -22,7 +22,7 @@ claim before session.write_link(shared) {
 }
 
 // Nothing else copies anything, but the button on a piece of code that's on the page.
-claim never uses Clipboard.write except [session.write_link, code_view.Code, mends.Mend]
+claim never uses Clipboard.write except [session.write_link, code_view.Code, mended_policies.Mend]
 
 table Panel  | label: Str {
   resources  | "By resource"

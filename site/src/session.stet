@@ -4,8 +4,8 @@ import json { Json }
 import router
 import widgets/dialog
 import widgets/toasts
+import ./checklist
 import ./examples { Example }
-import ./mender
 import ./packing
 import ./reader
 import ./rules/link
@@ -38,9 +38,9 @@ live shareable = Shared { site: reader.site_text, pasted: reader.pasted, questio
 
 live work = Work {
   shared: @shareable,
-  violations: mender.pasted,
-  ticks: mender.ticks,
-  uses_wildcards: mender.uses_wildcards,
+  violations: checklist.pasted,
+  ticks: checklist.ticks,
+  uses_wildcards: checklist.uses_wildcards,
 }
 
 pub live is_clear = @work == Work {}
@@ -52,9 +52,9 @@ fn show(next: Work) {
   reader.set_site(next.shared.site)
   reader.set_pasted(next.shared.pasted)
   tester.set_question(next.shared.question)
-  mender.set_pasted(next.violations)
-  mender.set_ticks(copy next.ticks)
-  mender.set_uses_wildcards(next.uses_wildcards)
+  checklist.set_pasted(next.violations)
+  checklist.set_ticks(copy next.ticks)
+  checklist.set_uses_wildcards(next.uses_wildcards)
 }
 
 action replace_work(next: Work, notice: Text) {
@@ -81,7 +81,7 @@ pub fn open_example(example: Example) {
 
 pub fn use_mended() {
   pasted =
-    link.written_out(Paste { ..reader.found, policies: mender.mended.map(each => each.policy) })
+    link.written_out(Paste { ..reader.found, policies: checklist.mended.map(each => each.policy) })
   replace_work(
     Work { ..@work, shared: Shared { ..@shareable, pasted } },
     "Put the mended policies in the policy box.",
@@ -105,24 +105,24 @@ task keep_work {
 // The violations may be megabytes, so they aren't written again when something else changes.
 task keep_violations {
   run while @has_restored
-  restart on mender.pasted
+  restart on checklist.pasted
 
-  @are_violations_kept = await packing.keep(violations_key, mender.pasted)
+  @are_violations_kept = await packing.keep(violations_key, checklist.pasted)
 }
 
 task keep_ticks {
   run while @has_restored
-  restart on mender.ticks
+  restart on checklist.ticks
 
-  @are_ticks_kept = await packing.keep(ticks_key, mender.ticks.keys().join("\n"))
+  @are_ticks_kept = await packing.keep(ticks_key, checklist.ticks.keys().join("\n"))
 }
 
 task keep_wildcards {
   run while @has_restored
-  restart on mender.uses_wildcards
+  restart on checklist.uses_wildcards
 
   @are_wildcards_kept =
-    await packing.keep(wildcards_key, if mender.uses_wildcards { "on" } else { "" })
+    await packing.keep(wildcards_key, if checklist.uses_wildcards { "on" } else { "" })
 }
 
 fn restore() {

@@ -2,7 +2,7 @@
 import ./address { Address }
 import ./kinds { Kind }
 import ./marks
-import ./mending
+import ./mend_specs
 import ./merge
 import ./names { Name }
 import ./policy { Directive, Entry, Policy }
@@ -26,10 +26,12 @@ pub fn mend_all(
 ) -> List<Mended> {
   claim result.size == policies.size
   claim every index, mended in result {
-    mending.adds_only_what_is_ticked(mended, index, ticked, site, uses_wildcards)
+    mend_specs.adds_only_what_is_ticked(mended, index, ticked, site, uses_wildcards)
   }
 
-  claim every index, mended in result { mending.is_mend_for(mended, policies, index, ticked, site) }
+  claim every index, mended in result {
+    mend_specs.is_mend_for(mended, policies, index, ticked, site)
+  }
 
   List.filled_by(policies.size, index => mend_one(policies, index, ticked, site, uses_wildcards))
 }
@@ -42,8 +44,8 @@ fn mend_one(
   uses_wildcards: Bool,
 ) -> Mended {
   require index < policies.size
-  claim mending.is_mend_for(result, policies, index, ticked, site)
-  claim mending.adds_only_what_is_ticked(result, index, ticked, site, uses_wildcards)
+  claim mend_specs.is_mend_for(result, policies, index, ticked, site)
+  claim mend_specs.adds_only_what_is_ticked(result, index, ticked, site, uses_wildcards)
 
   mend(policies[index], additions_to(index, ticked), site, uses_wildcards)
 }
@@ -67,29 +69,29 @@ fn additions_to(index: Size, ticked: [Judgment]) -> List<Addition> {
 }
 
 pub fn mend(pasted: Policy, additions: [Addition], site: Address, uses_wildcards: Bool) -> Mended {
-  claim mending.is_mend_of(result, pasted)
+  claim mend_specs.is_mend_of(result, pasted)
   claim every change in result.changes {
     every entry in change.added {
       entry == policy.read_entry(entry.text) and any addition in additions {
         addition.kind == change.kind
-          and mending.is_added_for(
+          and mend_specs.is_added_for(
             entry,
             policy.read_entry(addition.entry),
             site,
-            mending.may_shorten(change.kind, uses_wildcards),
+            mend_specs.may_shorten(change.kind, uses_wildcards),
           )
       }
     }
   }
 
   claim if every addition in additions {
-    mending.is_called_for(source.read_source(addition.entry), addition.kind, pasted)
+    mend_specs.is_called_for(source.read_source(addition.entry), addition.kind, pasted)
   } {
-    mending.adds_only_what_is_called_for(result, pasted)
+    mend_specs.adds_only_what_is_called_for(result, pasted)
   }
 
   claim every addition in additions {
-    kinds.governor(pasted, addition.kind) is none or mending.has_made(result, addition, site)
+    kinds.governor(pasted, addition.kind) is none or mend_specs.has_made(result, addition, site)
   }
 
   by_kind = each_change(pasted, additions, site, uses_wildcards)
@@ -122,23 +124,25 @@ fn change_for(
   uses_wildcards: Bool,
 ) -> Change? {
   claim if result is some(change) {
-    change.kind == kind and mending.is_change_to(change, pasted) and every entry in change.added {
-      entry == policy.read_entry(entry.text) and any addition in additions {
-        addition.kind == kind
-          and mending.is_added_for(
-            entry,
-            policy.read_entry(addition.entry),
-            site,
-            mending.may_shorten(kind, uses_wildcards),
-          )
+    change.kind == kind
+      and mend_specs.is_change_to(change, pasted)
+      and every entry in change.added {
+        entry == policy.read_entry(entry.text) and any addition in additions {
+          addition.kind == kind
+            and mend_specs.is_added_for(
+              entry,
+              policy.read_entry(addition.entry),
+              site,
+              mend_specs.may_shorten(kind, uses_wildcards),
+            )
+        }
       }
-    }
   }
 
   claim if result is some(change) and every addition in additions {
-    mending.is_called_for(source.read_source(addition.entry), addition.kind, pasted)
+    mend_specs.is_called_for(source.read_source(addition.entry), addition.kind, pasted)
   } {
-    every entry in change.added { mending.is_called_for(entry.source, kind, pasted) }
+    every entry in change.added { mend_specs.is_called_for(entry.source, kind, pasted) }
   }
 
   claim every addition in additions {
@@ -164,7 +168,7 @@ fn to_add(texts: [Text], site: Address, is_shortened: Bool) -> List<Entry> {
   claim every entry in result { entry == policy.read_entry(entry.text) }
   claim every entry in result {
     any text in texts {
-      mending.is_added_for(entry, policy.read_entry(text), site, is_shortened)
+      mend_specs.is_added_for(entry, policy.read_entry(text), site, is_shortened)
     }
   }
 
@@ -193,12 +197,12 @@ fn entries_for(kind: Kind, additions: [Addition]) -> List<Text> {
 }
 
 fn with_changes(pasted: Policy, changes: [Change]) -> Policy {
-  proved require every change in changes { mending.is_change_to(change, pasted) }
+  proved require every change in changes { mend_specs.is_change_to(change, pasted) }
   proved require every a in changes {
     every b in changes { a.kind != b.kind or a == b }
   }
 
-  claim mending.has_just_changes(result, changes, pasted)
+  claim mend_specs.has_just_changes(result, changes, pasted)
 
   // A new directive goes to the front, so the last of them has to go there first.
   in_order = changes.sorted_by(change => change.directive.spelling).reversed()
@@ -211,7 +215,7 @@ fn with_changes(pasted: Policy, changes: [Change]) -> Policy {
 
   var mended = pasted
   for at, change in in_order {
-    invariant mending.has_just_changes(mended, in_order[..at], pasted)
+    invariant mend_specs.has_just_changes(mended, in_order[..at], pasted)
 
     prove every earlier in in_order[..at] {
       earlier == change or earlier.directive.name != change.directive.name
@@ -231,9 +235,10 @@ fn put_in_force(edit mended: Policy, directive: Directive) {
     and not directive.is_garbled
   proved require not (mended.delivery.is_meta_tag and mended.delivery.is_report_only)
   claim mended.delivery == old mended.delivery
-  claim mending.in_force(mended, directive.name) == directive
+  claim mend_specs.in_force(mended, directive.name) == directive
   claim every name: Name {
-    name == directive.name or mending.in_force(mended, name) == mending.in_force(old mended, name)
+    name == directive.name
+      or mend_specs.in_force(mended, name) == mend_specs.in_force(old mended, name)
   }
 
   if mended.find(directive.name) is some(index) {
@@ -282,35 +287,35 @@ pub proof fn order_does_not_matter(
 
 // The name of a new directive is marked, and so are the added entries. What it repeats isn't.
 pub type Mark = plain | new_name | added
-pub data Piece { text: Text, mark: Mark = :plain }
+pub data MarkedText { text: Text, mark: Mark = :plain }
 
-// The policy in its header or its tag, in pieces.
-pub fn Mended.marked(self) -> List<Piece> {
-  var pieces = List<Piece>()
+// The policy in its header or its tag, in parts.
+pub fn Mended.marked(self) -> List<MarkedText> {
+  var parts = List<MarkedText>()
   for index, directive in @policy.directives {
-    if index > 0 { pieces.push(Piece { text: "; " }) }
+    if index > 0 { parts.push(MarkedText { text: "; " }) }
     if @changes.first_where(each => @policy.find(each.directive.name) == index) is some(change) {
-      pieces.append(change.marked())
+      parts.append(change.marked())
     } else {
-      pieces.push(Piece { text: directive.text() })
+      parts.push(MarkedText { text: directive.text() })
     }
   }
 
-  for edit piece in pieces { piece.text = tidy.escaped(piece.text, @policy.delivery) }
+  for edit part in parts { part.text = tidy.escaped(part.text, @policy.delivery) }
 
   (before, after) = tidy.wrapping(@policy.text(), @policy.delivery)
-  [Piece { text: before }] + pieces + [Piece { text: after }]
+  [MarkedText { text: before }] + parts + [MarkedText { text: after }]
 }
 
-fn Change.marked(self) -> List<Piece> {
+fn Change.marked(self) -> List<MarkedText> {
   kept = @directive.entries[..@directive.entries.size - @added.size]
   [
-    Piece {
+    MarkedText {
       text: @directive.spelling,
       mark: if @copied_from is none { :plain } else { :new_name },
     },
-    Piece { text: " " + kept.map(entry => "{entry.text} ").join("") },
-    Piece { text: @added.map(entry => entry.text).join(" "), mark: :added },
+    MarkedText { text: " " + kept.map(entry => "{entry.text} ").join("") },
+    MarkedText { text: @added.map(entry => entry.text).join(" "), mark: :added },
   ]
 }
 

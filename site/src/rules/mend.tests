@@ -91,8 +91,8 @@ test "the additions are marked in the policy's own header or tag" {
   violations = [
     script("https://c.example/a&b"), report("font-src", "data"), report("font-src", "blob"),
   ]
-  pieces = mended_by(tag, violations)[0].marked()
-  expect pieces.map(it => if it.mark == :plain { it.text } else { "[{it.text}]" }).join("")
+  parts = mended_by(tag, violations)[0].marked()
+  expect parts.map(it => if it.mark == :plain { it.text } else { "[{it.text}]" }).join("")
     == `<meta http-equiv="Content-Security-Policy" content="[script-src] a/&amp; [https://c.example/a&amp;b]; default-src a/&amp;; font-src b [blob: data:]">`
 }
 
@@ -303,7 +303,7 @@ fn lines_for(sent: [Sent], fleet: Fleet) -> List<Text> {
 }
 
 fn as_copied(mended: Mended) -> Policy {
-  expect mended.marked().map(piece => piece.text).join("") == mended.text_to_copy()
+  expect mended.marked().map(part => part.text).join("") == mended.text_to_copy()
   [copied] = paste.read_paste(mended.text_to_copy()).policies else panic("it's one policy")
   copied
 }

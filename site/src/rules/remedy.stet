@@ -2,7 +2,7 @@
 import ./address { Address }
 import ./kinds { Kind }
 import ./meaning
-import ./mending
+import ./mend_specs
 import ./names { Name }
 import ./pattern
 import ./policy { Directive, Entry, Policy }
@@ -67,10 +67,10 @@ fn suggest(governor: Directive, request: Request) -> Remedy? {
 // The directive that an entry for `kind` is added to. A fallback is copied and not widened.
 pub fn starting_point(governor: Directive, kind: Kind, site: Address) -> Directive {
   claim if kind.has_address and kinds.fallbacks(kind).has(governor.name) {
-    result.name == mending.name_for(kind, governor.name)
+    result.name == mend_specs.name_for(kind, governor.name)
       and not result.is_garbled
       and every entry: Source {
-        meaning.lists(result, entry) == mending.inherits(kind, governor, entry)
+        meaning.lists(result, entry) == mend_specs.inherits(kind, governor, entry)
       }
   }
 

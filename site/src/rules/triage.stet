@@ -1,7 +1,7 @@
 // Judges a violation by the pasted policies, and finds what each of them would need to allow it.
 import ./address { Address }
 import ./kinds { Kind }
-import ./mending
+import ./mend_specs
 import ./policy { Policy }
 import ./remedy
 import ./review { Reading }
@@ -38,7 +38,7 @@ pub data Judgment {
 pub fn Judgment.can_tick(self) -> Bool { @obstacles.is_empty() and not @additions.is_empty() }
 
 pub fn judge(violation: Violation, policies: [Policy], site: Address) -> Judgment {
-  claim mending.asks_only_what_is_called_for(result, policies)
+  claim mend_specs.asks_only_what_is_called_for(result, policies)
 
   if violation.target is some(target) {
     judge_address(Request { kind: violation.kind, site, target }, policies)
@@ -52,7 +52,7 @@ fn Judgment.add_refusal(edit self, index: Size, is_report_only: Bool) {
 }
 
 fn judge_address(request: Request, policies: [Policy]) -> Judgment {
-  claim mending.asks_only_what_is_called_for(result, policies)
+  claim mend_specs.asks_only_what_is_called_for(result, policies)
 
   // A trial keeps its working for every entry, and a mended policy may have thousands.
   if not trial.is_refused(policies, request) { return Judgment {} }
@@ -60,7 +60,7 @@ fn judge_address(request: Request, policies: [Policy]) -> Judgment {
   held = trial.hold_trial(policies, request)
   var judgment = Judgment {}
   for index, policy in policies {
-    invariant mending.asks_only_what_is_called_for(judgment, policies)
+    invariant mend_specs.asks_only_what_is_called_for(judgment, policies)
 
     // Once the others let it through as it's written, it will be upgraded and tested again.
     if held.own_hearing(index).ruling.allows
@@ -78,7 +78,7 @@ fn judge_address(request: Request, policies: [Policy]) -> Judgment {
       }
 
       kind = hearing.request.kind
-      prove mending.governing(policy, kind) is some(governor)
+      prove mend_specs.governing(policy, kind) is some(governor)
         and not verdict.is_strict_dynamic(governor, kind)
 
       judgment.additions.append(
@@ -111,11 +111,11 @@ fn lack_of_remedy(hearing: Hearing, transport: Transport) -> Obstacle {
 
 fn judge_code(kind: Kind, hash: Text?, policies: [Policy]) -> Judgment {
   proved require if hash is some(entry) { source.read_source(entry) is :hash(_) }
-  claim mending.asks_only_what_is_called_for(result, policies)
+  claim mend_specs.asks_only_what_is_called_for(result, policies)
 
   var judgment = Judgment {}
   for index, policy in policies {
-    invariant mending.asks_only_what_is_called_for(judgment, policies)
+    invariant mend_specs.asks_only_what_is_called_for(judgment, policies)
 
     if allows_code(policy, kind, hash.map(source.read_source)) { continue }
     judgment.add_refusal(index, policy.delivery.is_report_only)

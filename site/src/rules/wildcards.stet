@@ -1,7 +1,7 @@
 // Shortens the many hosts of one domain to a wildcard.
 import ./address { Address }
 import ./kinds { Kind }
-import ./mending
+import ./mend_specs
 import ./pattern
 import ./policy { Entry }
 import ./source { Source }
@@ -25,7 +25,7 @@ pub fn shortened(entries: [Entry], site: Address) -> List<Entry> {
   claim every at, entry in result {
     entry == entries[at]
       or (entry == policy.read_entry(entry.text)
-        and mending.is_wildcard_for(entry.source, entries[at].source, site))
+        and mend_specs.is_wildcard_for(entry.source, entries[at].source, site))
   }
 
   wildcards = Map.of(by_domain(entries).flat_map(replacements), pair => pair)
@@ -44,7 +44,7 @@ fn checked(wildcard: Entry, entry: Entry, site: Address) -> Entry {
 }
 
 fn can_replace(wildcard: Source, entry: Source, site: Address) -> Bool {
-  claim if result { mending.is_wildcard_for(wildcard, entry, site) }
+  claim if result { mend_specs.is_wildcard_for(wildcard, entry, site) }
 
   wildcard is :location(place)
     and place.host is :subdomains_of(ending)

@@ -30,11 +30,7 @@ pub fn both_ways(held: Trial) -> Text? {
   if not held.ways.has(:as_frame) { return none }
   rule = "An object that isn't a picture has to be allowed both as an object and as a frame."
   failed = held.ways.filter(way => held.is_blocked(way))
-  if failed.is_empty() {
-    rule
-  } else {
-    "It's blocked{failed.map(tested_as).join(" and")}. {rule}"
-  }
+  if failed.is_empty() { rule } else { "It's blocked{failed.map(tested_as).join(" and")}. {rule}" }
 }
 
 // This goes after a verb, as in "blocks it as a frame".

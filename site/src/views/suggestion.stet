@@ -12,6 +12,7 @@ import ./wording/about_changes
 pub view Suggestion(policy: Policy, hearings: [Hearing], transport: Transport) {
   request = hearings.first()?.request else return
   remedies = remedy.for_policy(hearings, transport)
+
   if remedies.is_empty() { return }
 
   <div class="suggestion">

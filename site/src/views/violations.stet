@@ -1,14 +1,14 @@
 // The box for violations, and a row to tick for each.
 import fields
 import extra/data_table
-import ../mender
+import ../checklist
 import ../reader
 import ../rules/pile { Row }
 import ../rules/triage { Judgment, Obstacle }
 import ../rules/violation { Skip, Violation }
 import ../session
 import ../tester { Question }
-import ./mends { Mends }
+import ./mended_policies { Mends }
 import ./parts { Prose }
 import ./wording
 
@@ -21,8 +21,8 @@ pub view Violations(on.test: Question) {
       class="code"
       spellcheck="false"
       autocapitalize="off"
-      value={mender.pasted}
-      on.input={mender.set_pasted(value)}
+      value={checklist.pasted}
+      on.input={checklist.set_pasted(value)}
     ></textarea>
     <small id="violations-hint">
       "Paste JSON reports, or lines from Chromium's console. They stay in this tab, and out of any link."
@@ -37,11 +37,11 @@ pub view Violations(on.test: Question) {
     <p class="empty">"Give your site's address first, since the answers depend on it."</p>
   } else {
     <SkippedLines/>
-    if not mender.rows.is_empty() {
+    if not checklist.rows.is_empty() {
       <Ticking/>
       <Rows on.test={on.test(value)}/>
       <Mends/>
-    } else if not mender.pasted.is_blank() {
+    } else if not checklist.pasted.is_blank() {
       <p class="empty">"There's no violation in that text."</p>
     }
   }
@@ -57,12 +57,14 @@ table skip_reason(reason: Skip) -> Str {
 }
 
 view SkippedLines() {
-  if mender.skipped.is_empty() { return }
+  if checklist.skipped.is_empty() { return }
 
   <details class="skipped">
-    <summary>"Skipped {mender.skipped.size.with_noun("line", "lines")} of the violations"</summary>
+    <summary>
+      "Skipped {checklist.skipped.size.with_noun("line", "lines")} of the violations"
+    </summary>
     for reason in Skip.all {
-      lines = mender.skipped.filter(each => each.reason == reason).map(each => each.text)
+      lines = checklist.skipped.filter(each => each.reason == reason).map(each => each.text)
       if lines.is_empty() { continue }
       <h3>{skip_reason(reason)}</h3>
       <pre class="code" tabindex="0">{lines.join("\n")}</pre>
@@ -71,15 +73,15 @@ view SkippedLines() {
 }
 
 view Ticking() {
-  live total = mender.rows.sum(row => row.count).with_noun("violation", "violations")
+  live total = checklist.rows.sum(row => row.count).with_noun("violation", "violations")
 
   <div class="row">
     <p class="total" role="status">
-      "{@total} in {mender.rows.size.with_noun("row", "rows")}, {mender.ticked.size.with_commas()} ticked"
+      "{@total} in {checklist.rows.size.with_noun("row", "rows")}, {checklist.ticked.size.with_commas()} ticked"
     </p>
     <div class="row end">
-      <button class="small" on.click={mender.tick_all()}>"Tick all"</button>
-      <button class="small" on.click={mender.set_ticks(Set())}>"Untick all"</button>
+      <button class="small" on.click={checklist.tick_all()}>"Tick all"</button>
+      <button class="small" on.click={checklist.set_ticks(Set())}>"Untick all"</button>
     </div>
   </div>
   <p class="lead">"Anyone can forge a report, so tick only what you know that your site needs."</p>
@@ -101,13 +103,13 @@ view Rows(on.test: Question) {
     ),
     data_table.column("verdict", "By your policies", cell_class: "wrap", has_data: false),
   ]
-  live lines = List.filled_by(mender.rows.size, position => Line { position })
+  live lines = List.filled_by(checklist.rows.size, position => Line { position })
   live table = data_table.table(@lines, line => "{line.position}", @columns, is_paged: false)
 
   <data_table.Table table={@table} label="Violations found" class="violations in-pane">
     view cell(line, field) {
-      row = mender.rows.get(line.position) else return
-      judgment = mender.judgments.get(line.position) else return
+      row = checklist.rows.get(line.position) else return
+      judgment = checklist.judgments.get(line.position) else return
       match field {
         "resource" => <Resource row={row} can_tick={judgment.can_tick()}/>
         "count" => <span class="count">{row.count.with_commas()}</span>
@@ -129,8 +131,8 @@ view Resource(row: Row, can_tick: Bool) {
       type="checkbox"
       aria-label="Allow {name_of(row.violation)}"
       disabled={not can_tick}
-      checked={can_tick and mender.ticks.has(row.id)}
-      on.change={mender.set_tick(row.id, checked)}
+      checked={can_tick and checklist.ticks.has(row.id)}
+      on.change={checklist.set_tick(row.id, checked)}
     />
     <span>
       <strong>{row.violation.kind.plural}</strong> " " <code>{detail_of(row.violation)}</code>

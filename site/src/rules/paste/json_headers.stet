@@ -209,8 +209,7 @@ pub fn Reader.excerpts(self) -> List<Excerpt>? {
   document = json.parse_with(whole, options) catch _ { return none }
   var finder = Finder {}
   finder.visit(document.root())
-  finder.excerpts
-    + @comments.filter(headers.is_named_in).map(comment => Excerpt { text: comment })
+  finder.excerpts + @comments.filter(headers.is_named_in).map(comment => Excerpt { text: comment })
 }
 
 // `response` is where the excerpts of a HAR file's latest response begin and end.

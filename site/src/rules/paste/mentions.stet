@@ -60,6 +60,4 @@ pub fn find_header(line: Str) -> (Delivery, Text)? {
 }
 
 // What comes before the header's name, such as a log's prefix.
-pub fn before_header(line: Str) -> Str {
-  line[..first_in(line)?.start else line.size]
-}
+pub fn before_header(line: Str) -> Str { line[..first_in(line)?.start else line.size] }

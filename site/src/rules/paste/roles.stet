@@ -9,7 +9,7 @@ import ./mentions
 // that `is_break` ends whatever is above it. Whether a status line or a header does depends on what
 // that is, so `Line.is_next_header` decides.
 pub table Role  | is_break: Bool {
-  aside         | true   // A typed command may quote any of the rest.
+  aside         | true  // A typed command may quote any of the rest.
   blank         | true
   json          | true   // Its strings may hold tags, and its members look like headers.
   markup        | true   // A tag has the header's name, and a comment may hold a whole header.

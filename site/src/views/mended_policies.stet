@@ -1,6 +1,6 @@
 // Each policy as it's mended for the ticked violations.
 import extra/viewer_parts
-import ../mender
+import ../checklist
 import ../reader
 import ../rules/mend { Mended }
 import ../rules/notes
@@ -14,7 +14,7 @@ pub view Mends() {
       <h2 id="mends">"Mended policies"</h2>
       <button
         class="primary end"
-        disabled={mender.ticked.is_empty()}
+        disabled={checklist.ticked.is_empty()}
         on.click={session.use_mended()}
       >
         "Use these policies"
@@ -23,12 +23,12 @@ pub view Mends() {
     <label>
       <input
         type="checkbox"
-        checked={mender.uses_wildcards}
-        on.change={mender.set_uses_wildcards(checked)}
+        checked={checklist.uses_wildcards}
+        on.change={checklist.set_uses_wildcards(checked)}
       />
       "Use wildcards"
     </label>
-    for index, mended in mender.mended key index { <Mend index={index} mended={mended}/> }
+    for index, mended in checklist.mended key index { <Mend index={index} mended={mended}/> }
   </section>
 }
 
@@ -47,11 +47,11 @@ view Mend(index: Int, mended: Mended) {
         />
       </viewer_parts.Bar>
       <pre class="code" tabindex="0">
-        for position, piece in mended.marked() key position {
-          match piece.mark {
-            :plain => "{piece.text}"
-            :new_name => <b>{piece.text}</b>
-            :added => <ins>{piece.text}</ins>
+        for position, part in mended.marked() key position {
+          match part.mark {
+            :plain => "{part.text}"
+            :new_name => <b>{part.text}</b>
+            :added => <ins>{part.text}</ins>
           }
         }
       </pre>

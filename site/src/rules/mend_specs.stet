@@ -1,4 +1,4 @@
-// What a mended policy promises. None of this runs.
+// What a mended policy promises, for the claims of mend.stet and its helpers. None of this runs.
 import ./address { Address }
 import ./kinds { Kind }
 import ./marks
