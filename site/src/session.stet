@@ -10,6 +10,7 @@ import ./packing
 import ./reader
 import ./rules/link
 import ./rules/paste { Paste }
+import ./rules/writing
 import ./tester { Question }
 
 const storage_key = "work"
@@ -80,8 +81,11 @@ pub fn open_example(example: Example) {
 }
 
 pub fn use_mended() {
-  pasted =
-    link.written_out(Paste { ..reader.found, policies: checklist.mended.map(each => each.policy) })
+  pasted = writing.written_out(Paste {
+    ..reader.found,
+    policies: checklist.mended.map(each => each.policy),
+  })
+
   replace_work(
     Work { ..@work, shared: Shared { ..@shareable, pasted } },
     "Put the mended policies in the policy box.",

@@ -1,6 +1,6 @@
 // The kinds of resource, and which directive governs each.
 import ./names { Name }
-import ./policy { Policy }
+import ./policy { Directive, Policy }
 
 // A kind that has no address is code that's written in the page itself.
 pub table Kind    | plural: Str        | singular: Str     | has_address: Bool {
@@ -69,6 +69,11 @@ pub fn governor(policy: Policy, kind: Kind) -> Size? {
   }
 
   none
+}
+
+// That directive itself, for claims to speak of.
+pub spec fn governing(policy: Policy, kind: Kind) -> Directive? {
+  governor(policy, kind).map(index => policy.directives[index])
 }
 
 // The fallbacks that a browser looks for, up to the one that it `found`.

@@ -1,26 +1,26 @@
 import ./policy { read_policy }
 
-fn governing(text: Str, kind: Kind) -> Text? {
+fn governor_in(text: Str, kind: Kind) -> Text? {
   parsed = read_policy(text)
   parsed.directives[try governor(parsed, kind)].text()
 }
 
 test "a worker falls back through four directives, whatever order they're written in" {
-  expect governing("default-src d; script-src s; child-src c; worker-src w", :worker)
+  expect governor_in("default-src d; script-src s; child-src c; worker-src w", :worker)
     == "worker-src w"
-  expect governing("default-src d; script-src s; child-src c", :worker) == "child-src c"
-  expect governing("default-src d; script-src s", :worker) == "script-src s"
-  expect governing("default-src d; frame-src f", :worker) == "default-src d"
-  expect governing("frame-src f", :worker) is none
+  expect governor_in("default-src d; script-src s; child-src c", :worker) == "child-src c"
+  expect governor_in("default-src d; script-src s", :worker) == "script-src s"
+  expect governor_in("default-src d; frame-src f", :worker) == "default-src d"
+  expect governor_in("frame-src f", :worker) is none
 }
 
 test "an empty directive still replaces the default" {
-  expect governing("default-src *; img-src", :image) == "img-src"
+  expect governor_in("default-src *; img-src", :image) == "img-src"
 }
 
 test "eval() and event handlers pass over script-src-elem" {
-  expect governing("script-src-elem e; script-src-attr a; script-src s", :eval) == "script-src s"
-  expect governing("script-src-elem e; script-src s", :event_handler) == "script-src s"
+  expect governor_in("script-src-elem e; script-src-attr a; script-src s", :eval) == "script-src s"
+  expect governor_in("script-src-elem e; script-src s", :event_handler) == "script-src s"
 }
 
 test "default-src governs all but forms, base addresses and embedding pages" {
@@ -29,5 +29,5 @@ test "default-src governs all but forms, base addresses and embedding pages" {
 }
 
 test "a garbled directive leaves the fallback in charge" {
-  expect governing("default-src d; img-src ‘self’", :image) == "default-src d"
+  expect governor_in("default-src d; img-src ‘self’", :image) == "default-src d"
 }

@@ -1,10 +1,10 @@
 // What a link holds of a paste and of the addresses, and whether it could have stray text in it.
 import ./address { Address }
 import ./names { Name }
-import ./paste { Paste }
+import ./paste
 import ./policy { Directive }
 import ./source { Source }
-import ./tidy
+import ./writing
 
 const query_starts = ascii_set("?#")
 
@@ -15,16 +15,7 @@ const schemes_without_hosts: List<Text> = ["about", "blob", "data", "javascript"
 const stand_in = Address { scheme: "https", host: "site.invalid", path: "/" }
 
 // A link has only the policies from the paste, since the headers round them may hold cookies.
-pub fn policy_text(pasted: Str) -> Text { written_out(paste.read_paste(pasted)) }
-
-// A paste that gives these policies and warnings again, and has nothing else.
-pub fn written_out(found: Paste) -> Text {
-  var lines = found.policies.map(policy => tidy.delivered(policy.text(), policy.delivery))
-  if found.has_variable { lines.push("Content-Security-Policy: $variable") }
-  if found.has_override { lines.push(paste.override_note) }
-  if found.has_ignored_tag { lines.push(paste.ignored_tag_note) }
-  lines.join("\n")
-}
+pub fn policy_text(pasted: Str) -> Text { writing.written_out(paste.read_paste(pasted)) }
 
 pub fn site_text(typed: Str) -> Text {
   without_secrets(typed, text => address.read_site(text) catch _ { return none })

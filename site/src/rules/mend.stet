@@ -8,9 +8,9 @@ import ./names { Name }
 import ./policy { Directive, Entry, Policy }
 import ./remedy
 import ./source
-import ./tidy
 import ./triage { Addition, Judgment }
 import ./wildcards
+import ./writing
 
 // The directive that `kind` gets, which ends with the `added` entries.
 pub data Change { kind: Kind, directive: Directive, added: List<Entry>, copied_from: Name? }
@@ -301,9 +301,9 @@ pub fn Mended.marked(self) -> List<MarkedText> {
     }
   }
 
-  for edit part in parts { part.text = tidy.escaped(part.text, @policy.delivery) }
+  for edit part in parts { part.text = writing.escaped(part.text, @policy.delivery) }
 
-  (before, after) = tidy.wrapping(@policy.text(), @policy.delivery)
+  (before, after) = writing.wrapping(@policy.text(), @policy.delivery)
   [MarkedText { text: before }] + parts + [MarkedText { text: after }]
 }
 
@@ -319,4 +319,4 @@ fn Change.marked(self) -> List<MarkedText> {
   ]
 }
 
-pub fn Mended.text_to_copy(self) -> Text { tidy.delivered(@policy.text(), @policy.delivery) }
+pub fn Mended.text_to_copy(self) -> Text { writing.delivered(@policy.text(), @policy.delivery) }

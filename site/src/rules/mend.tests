@@ -6,6 +6,7 @@ import ./paste
 import ./pile
 import ./verdict { Request }
 import ./violation { Violation }
+import ./writing
 
 fn texts(pasted: Str, violations: [Text], uses_wildcards: Bool = false) -> List<Text> {
   mended_by(pasted, violations, uses_wildcards: uses_wildcards)
@@ -259,10 +260,10 @@ type FewWritten = List<Written> where 1 <= it.size <= 3
 fn paste_of(written: [Written]) -> Text {
   written
     .map(
-      it => tidy.delivered(helpers.policy_from(it.picks).text() + it.ending.text, policy.Delivery {
-        is_report_only: it.is_report_only,
-        is_meta_tag: it.is_meta_tag,
-      })
+      it => writing.delivered(
+        helpers.policy_from(it.picks).text() + it.ending.text,
+        policy.Delivery { is_report_only: it.is_report_only, is_meta_tag: it.is_meta_tag },
+      )
     )
     .join("\n")
 }

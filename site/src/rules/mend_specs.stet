@@ -16,10 +16,6 @@ pub spec fn in_force(policy: Policy, name: Name) -> Directive? {
   policy.find(name).map(index => policy.directives[index])
 }
 
-pub spec fn governing(policy: Policy, kind: Kind) -> Directive? {
-  kinds.governor(policy, kind).map(index => policy.directives[index])
-}
-
 // The kinds that an entry added for `added_for` can ever count for.
 pub spec fn can_reach(added_for: Kind, kind: Kind) -> Bool {
   kind == added_for
@@ -30,7 +26,7 @@ pub spec fn can_reach(added_for: Kind, kind: Kind) -> Bool {
 // An entry is an address or a hash, and is only added where something is refused. Otherwise a hash
 // could turn 'unsafe-inline' off, and a new worker-src could lose 'strict-dynamic'.
 pub spec fn is_called_for(entry: Source, kind: Kind, pasted: Policy) -> Bool {
-  governor = governing(pasted, kind) else return false
+  governor = kinds.governing(pasted, kind) else return false
   match entry {
     :own_origin | :scheme(_) | :location(_) => not verdict.is_strict_dynamic(governor, kind)
     :hash(_) => (kind == :script
@@ -80,7 +76,7 @@ pub spec fn inherits(kind: Kind, governor: Directive, entry: Source) -> Bool {
 }
 
 pub spec fn is_change_to(change: Change, pasted: Policy) -> Bool {
-  governor = governing(pasted, change.kind) else return false
+  governor = kinds.governing(pasted, change.kind) else return false
   change.kind.has_address
     and change.kind != :ancestor
     and change.directive.name == name_for(change.kind, governor.name)
@@ -195,7 +191,7 @@ spec fn fallback(policy: Policy, kind: Kind, step: Size) -> Directive? {
 
 // A kind's governor is the first of its fallbacks that's in force, and none has more than four.
 proof fn governed_by_first(policy: Policy, kind: Kind) {
-  claim governing(policy, kind)
+  claim kinds.governing(policy, kind)
     == if fallback(policy, kind, 0) is not none {
       fallback(policy, kind, 0)
     } else if fallback(policy, kind, 1) is not none {
@@ -211,35 +207,39 @@ proof fn governed_by_first(policy: Policy, kind: Kind) {
 proof fn governed_alike(mended: Mended, pasted: Policy, kind: Kind) {
   require is_mend_of(mended, pasted)
 
-  claim governing(mended.policy, kind) == governing(pasted, kind) or any change in mended.changes {
-    can_reach(change.kind, kind)
-      and governing(mended.policy, kind) == change.directive
-      and governing(pasted, kind) == governing(pasted, change.kind)
-  }
+  claim kinds.governing(mended.policy, kind) == kinds.governing(pasted, kind)
+    or any change in mended.changes {
+      can_reach(change.kind, kind)
+        and kinds.governing(mended.policy, kind) == change.directive
+        and kinds.governing(pasted, kind) == kinds.governing(pasted, change.kind)
+    }
 
   claim every change in mended.changes {
-    if change.kind == kind { governing(mended.policy, kind) == change.directive }
+    if change.kind == kind { kinds.governing(mended.policy, kind) == change.directive }
   }
 
   governed_by_first(pasted, kind)
   governed_by_first(mended.policy, kind)
   prove every change in mended.changes {
-    if change.kind == kind { governing(mended.policy, kind) == change.directive }
+    if change.kind == kind { kinds.governing(mended.policy, kind) == change.directive }
   } by {
     cases kind
   }
 
   prove every change in mended.changes {
-    if governing(mended.policy, kind) == change.directive {
-      can_reach(change.kind, kind) and governing(pasted, kind) == governing(pasted, change.kind)
+    if kinds.governing(mended.policy, kind) == change.directive {
+      can_reach(change.kind, kind)
+        and kinds.governing(pasted, kind) == kinds.governing(pasted, change.kind)
     }
   } by {
     governed_by_first(pasted, change.kind)
     cases kind
   }
 
-  prove governing(mended.policy, kind) == governing(pasted, kind)
-      or any change in mended.changes { governing(mended.policy, kind) == change.directive } by {
+  prove kinds.governing(mended.policy, kind) == kinds.governing(pasted, kind)
+      or any change in mended.changes {
+        kinds.governing(mended.policy, kind) == change.directive
+      } by {
     cases kind
   }
 }
@@ -252,7 +252,7 @@ pub spec fn is_allowed_by_addition(change: Change, request: Request) -> Bool {
 }
 
 proof fn change_rules_alike(change: Change, pasted: Policy, governor: Directive, request: Request) {
-  require is_change_to(change, pasted) and governing(pasted, change.kind) == governor
+  require is_change_to(change, pasted) and kinds.governing(pasted, change.kind) == governor
   require every entry in change.added { is_called_for(entry.source, change.kind, pasted) }
   require can_reach(change.kind, request.kind)
 
@@ -275,11 +275,11 @@ pub proof fn requests_are_kept(mended: Mended, pasted: Policy, request: Request)
 
   governed_alike(mended, pasted, request.kind)
   prove in_force(mended.policy, :sandbox) == in_force(pasted, :sandbox)
-  if governing(pasted, request.kind) is some(governor)
+  if kinds.governing(pasted, request.kind) is some(governor)
       and mended.changes.first_where(
         change => can_reach(change.kind, request.kind)
-          and governing(mended.policy, request.kind) == change.directive
-          and governing(pasted, change.kind) == governor
+          and kinds.governing(mended.policy, request.kind) == change.directive
+          and kinds.governing(pasted, change.kind) == governor
       ) is some(change) {
     change_rules_alike(change, pasted, governor, request)
   }
@@ -292,7 +292,7 @@ proof fn change_lets_in_alike(
   kind: Kind,
   entry: Source,
 ) {
-  require is_change_to(change, pasted) and governing(pasted, change.kind) == governor
+  require is_change_to(change, pasted) and kinds.governing(pasted, change.kind) == governor
   require every added in change.added { is_called_for(added.source, change.kind, pasted) }
   require can_reach(change.kind, kind) and not kind.has_address
 
@@ -307,9 +307,10 @@ pub proof fn code_is_kept(mended: Mended, pasted: Policy, kind: Kind, entry: Sou
   require is_mend_of(mended, pasted) and adds_only_what_is_called_for(mended, pasted)
   require not kind.has_address
 
-  spec before = governing(pasted, kind) is some(directive) and lets_in(directive, kind, entry)
-  spec after = governing(mended.policy, kind) is some(directive) and lets_in(directive, kind, entry)
-  claim (governing(mended.policy, kind) is none) == (governing(pasted, kind) is none)
+  spec before = kinds.governing(pasted, kind) is some(directive) and lets_in(directive, kind, entry)
+  spec after =
+    kinds.governing(mended.policy, kind) is some(directive) and lets_in(directive, kind, entry)
+  claim (kinds.governing(mended.policy, kind) is none) == (kinds.governing(pasted, kind) is none)
   claim verdict.is_sandboxed(mended.policy, kind) == verdict.is_sandboxed(pasted, kind)
   claim if before { after }
   claim if after and not before {
@@ -320,11 +321,11 @@ pub proof fn code_is_kept(mended: Mended, pasted: Policy, kind: Kind, entry: Sou
 
   governed_alike(mended, pasted, kind)
   prove in_force(mended.policy, :sandbox) == in_force(pasted, :sandbox)
-  if governing(pasted, kind) is some(governor)
+  if kinds.governing(pasted, kind) is some(governor)
       and mended.changes.first_where(
         change => can_reach(change.kind, kind)
-          and governing(mended.policy, kind) == change.directive
-          and governing(pasted, change.kind) == governor
+          and kinds.governing(mended.policy, kind) == change.directive
+          and kinds.governing(pasted, change.kind) == governor
       ) is some(change) {
     change_lets_in_alike(change, pasted, governor, kind, entry)
   }
@@ -345,7 +346,7 @@ pub proof fn addition_allows_its_requests(
 
   governed_alike(mended, pasted, request.kind)
   prove in_force(mended.policy, :sandbox) == in_force(pasted, :sandbox)
-  if governing(pasted, request.kind) is some(governor)
+  if kinds.governing(pasted, request.kind) is some(governor)
       and mended.changes.first_where(
         change => change.kind == request.kind and any entry in change.added {
           marks.stands_in_for(entry.source, source.read_source(addition.entry), request.site)
@@ -376,7 +377,7 @@ pub proof fn hash_allows_its_code(
   require is_mend_of(mended, pasted) and has_made(mended, addition, site) and hash is :hash(_)
   require (addition.kind, kind) is (:script, :inline_script) | (:style, :inline_style)
 
-  claim governing(mended.policy, kind) is some(directive) and lets_in(directive, kind, hash)
+  claim kinds.governing(mended.policy, kind) is some(directive) and lets_in(directive, kind, hash)
 
   governed_alike(mended, pasted, addition.kind)
   governed_by_first(mended.policy, kind)

@@ -3,7 +3,6 @@ import ./address { Address }
 import ./kinds { Kind }
 import ./marks
 import ./meaning
-import ./mend_specs
 import ./names { Name }
 import ./pattern
 import ./policy { Directive, Policy }
@@ -107,7 +106,7 @@ pub spec fn is_treatment_of(
 
   shows_governor
     and shown.frame_governor
-      == if kind == :object { mend_specs.governing(policy, :frame)?.name } else { none }
+      == if kind == :object { kinds.governing(policy, :frame)?.name } else { none }
     and shown.is_report_only == policy.delivery.is_report_only
     and every ignored in shown.ignored { ignored.standing != :in_force }
 }

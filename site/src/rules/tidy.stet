@@ -4,8 +4,7 @@ import ./kinds { Kind }
 import ./marks
 import ./names { Name }
 import ./overview
-import ./paste/cutting
-import ./policy { Delivery, Directive, Entry, Policy }
+import ./policy { Directive, Entry, Policy }
 import ./review { Finding, Review }
 import ./verdict { Request }
 
@@ -39,29 +38,6 @@ fn tidy_directive(review: Review) -> Directive {
 // browser relies on.
 fn can_go(finding: Finding) -> Bool {
   finding.status.is_redundant() or finding.status is :none_among_others | :meaningless_here
-}
-
-// Wraps a policy's text in the header or the tag that delivers it.
-pub fn delivered(text: Str, delivery: Delivery) -> Text {
-  (before, after) = wrapping(text, delivery)
-  before + escaped(text, delivery) + after
-}
-
-// What goes before a policy's text, and what goes after it.
-pub fn wrapping(text: Str, delivery: Delivery) -> (Text, Text) {
-  name = "Content-Security-Policy{if delivery.is_report_only { "-Report-Only" } else { "" }}"
-  if delivery.is_meta_tag { return ("<meta http-equiv=\"{name}\" content=\"", "\">") }
-
-  // A spare semicolon changes no policy. It stops a stray quote, variable or backslash from being
-  // taken for a config's, or the header's name for a second header, when it's pasted back.
-  is_plain =
-    text.get(0) is some('a'..='z' | 'A'..='Z') and cutting.parts_of("{name}: {text}").size == 1
-  start = if is_plain { "" } else { "; " }
-  ("{name}: {start}", if text.ends_with("\\") { ";" } else { "" })
-}
-
-pub fn escaped(text: Str, delivery: Delivery) -> Text {
-  if delivery.is_meta_tag { text.replace("&", "&amp;").replace("\"", "&quot;") } else { text }
 }
 
 // The copy has a tidy form of each directive that isn't repeated, and nothing else.

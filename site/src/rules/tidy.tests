@@ -1,7 +1,6 @@
 import ./helpers { shop }
 import ./kinds { Kind }
 import ./overview
-import ./paste
 import ./policy { Policy, read_policy }
 import ./verdict
 
@@ -41,12 +40,6 @@ test "a tidied policy decides everything as it did before" (
     expect overview.reach(after, kind, shop, has_trusted_types)
       == overview.reach(before, kind, shop, has_trusted_types)
   }
-}
-
-test "a delivered policy can be pasted back" (delivery: Delivery) {
-  text = "img-src 'self'; report-uri /a?b&amp;c"
-  expect paste.read_paste(delivered(text, delivery)).policies
-    == [read_policy(text, delivery: delivery)]
 }
 
 test "a hash isn't dropped for one with too much padding" {

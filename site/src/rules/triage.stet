@@ -78,7 +78,7 @@ fn judge_address(request: Request, policies: [Policy]) -> Judgment {
       }
 
       kind = hearing.request.kind
-      prove mend_specs.governing(policy, kind) is some(governor)
+      prove kinds.governing(policy, kind) is some(governor)
         and not verdict.is_strict_dynamic(governor, kind)
 
       judgment.additions.append(

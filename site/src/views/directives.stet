@@ -4,6 +4,7 @@ import ../reader
 import ../rules/policy { Policy }
 import ../rules/review { Review }
 import ../rules/tidy
+import ../rules/writing
 import ./parts { Entries, IgnoredDirective, PolicyName }
 import ./wording
 
@@ -47,7 +48,7 @@ view TidyCopy(policy: Policy, reviews: [Review]) {
         "This shorter policy does the same on your site. Mistakes are left for you to mend, and what older browsers need is kept."
       </p>
       <code_view.Code
-        text={tidy.delivered(@text, policy.delivery)}
+        text={writing.delivered(@text, policy.delivery)}
         title="Tidy copy"
         line_numbers={false}
         wrap={true}
