@@ -15,6 +15,7 @@ import ./views/parts { Prose }
 import ./views/question { QuestionForm }
 import ./views/resources { Resources }
 import ./views/violations { Violations }
+import ./views/wording/about_pastes
 
 // No link that needs a check is copied until that very text has been shown and agreed to.
 claim before session.write_link(shared) {
@@ -31,15 +32,6 @@ table Panel  | label: Str {
   violations | "Violations"
 }
 
-const variable_advice =
-  "This page doesn't follow variables. Paste its value, or the response's headers."
-
-const override_warning = "A later `Header set`, `edit` or `unset` in the config may replace or change a policy, so the server may send something else. Paste the response's headers to be sure."
-
-const nonce_warning = "A nonce looks like a placeholder, so the server may send something else. A real nonce would turn `'unsafe-inline'` off, and one that's sent like this doesn't work. Paste the response's headers to be sure."
-
-const ignored_tag_warning = "A browser ignores a policy's `<meta>` tag in this page, so it was skipped. It has to be in the `<head>`, above any element such as `<img>` or `<div>`, and outside `<noscript>` and `<template>`."
-
 var panel = Panel.resources
 
 fn open_tester(question: Question) {
@@ -52,7 +44,7 @@ view Page() {
   <div class="page">
     <aside aria-label="Your policy"><Inputs/></aside>
     <main>
-      if reader.has_ignored_tag { <Warning text={ignored_tag_warning}/> }
+      for warning in reader.warnings_shown { <Warning text={about_pastes.warning(warning)}/> }
       if not reader.policies.is_empty() {
         <Panels/>
       } else if reader.has_variable {
@@ -67,11 +59,6 @@ view Page() {
 }
 
 view Panels() {
-  if reader.has_variable {
-    <Warning text="Another policy is in a variable, and these answers leave it out. {variable_advice}"/>
-  }
-  if reader.has_override { <Warning text={override_warning}/> }
-  if reader.has_nonce_placeholder { <Warning text={nonce_warning}/> }
   <tabs.Tabs
     id="panels"
     aria-label="Views"
@@ -102,7 +89,7 @@ view OnlyVariable() {
   <div class="empty">
     <Icon name={icons.variable}/>
     <h2>"The policy is in a variable"</h2>
-    <p>{variable_advice}</p>
+    <p>{about_pastes.variable_advice}</p>
   </div>
 }
 

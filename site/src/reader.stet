@@ -5,6 +5,7 @@ import ./rules/kinds { Kind }
 import ./rules/overview
 import ./rules/paste
 import ./rules/review
+import ./rules/warnings
 
 // This stands in while the site's address is missing. No real entry can name its host.
 const unknown_site = Address { scheme: "https", host: "(your site)", path: "/" }
@@ -18,10 +19,8 @@ pub live site_error = error_in_site(@site_text)
 pub live found = paste.read_paste(@pasted)
 pub live policies = @found.policies
 pub live skipped = @found.skipped
-pub live has_variable = @found.has_variable
-pub live has_override = @found.has_override
-pub live has_ignored_tag = @found.has_ignored_tag
-pub live has_nonce_placeholder = @policies.any(policy => policy.has_nonce_placeholder())
+pub live has_variable = @found.warnings.has(:variable)
+pub live warnings_shown = warnings.to_show(@found.warnings, not @policies.is_empty())
 pub live reviews = @policies.map(policy => review.review_policy(policy, @site))
 pub live rows = Kind.all.map(kind => overview.row(kind, @policies, @reviews, @site))
 

@@ -12,39 +12,33 @@ import ./paste/prefixes
 import ./paste/roles
 import ./paste/values
 import ./policy { Delivery, Policy }
+import ./warnings { Warning }
 
-// `skipped` has the lines that belong to no policy. With `has_variable`, one of them sends a
-// policy that's in a variable. With `has_override`, a later line of Apache's may undo a policy.
-// With `has_ignored_tag`, a policy's tag is where a browser doesn't obey it.
+// `skipped` has the lines that belong to no policy.
 pub data Paste {
   policies: List<Policy> = [],
   skipped: List<Text> = [],
-  has_variable: Bool = false,
-  has_override: Bool = false,
-  has_ignored_tag: Bool = false,
+  warnings: Set<Warning> = Set(),
 }
-
-// A link has none of the skipped lines, so it says these in their place.
-pub const override_note = "# A later Header line of the config may replace or change a policy."
-pub const ignored_tag_note = "# The page also has a policy in a tag that a browser ignores."
 
 pub fn read_paste(text: Str) -> Paste {
   var scan = Scan(text)
   while scan.next_item() is some(line) { scan.read_item(line) }
 
-  Scan { cursor, found, .. } = take scan
-  Paste { ..found, skipped: cursor.skipped.into_list() }
-}
+  if scan.policies.any(policy => policy.has_nonce_placeholder()) {
+    scan.warnings.add(:nonce_placeholder)
+  }
 
-fn noted_in(lines: [Str]) -> Paste {
-  Paste { has_override: lines.has(override_note), has_ignored_tag: lines.has(ignored_tag_note) }
+  Scan { cursor, policies, warnings: found, .. } = take scan
+  Paste { policies, skipped: cursor.skipped.into_list(), warnings: found }
 }
 
 // What's known partway through a paste.
 type Scan {
   cursor: Cursor,
   search: prefixes.Search,
-  found: Paste,
+  policies: List<Policy> = [],
+  warnings: Set<Warning>,
   page: Page = Page(),
   is_in_response: Bool = false,
   first_sent: Size? = none,           // Where the policies from responses begin.
@@ -53,7 +47,7 @@ type Scan {
 
 fn Scan.new(text: Str) -> Scan {
   cursor = Cursor(text)
-  Scan { search: prefixes.Search(cursor), cursor, found: noted_in(text.lines()) }
+  Scan { search: prefixes.Search(cursor), cursor, warnings: warnings.noted_in(text.lines()) }
 }
 
 // Gives the line that begins the next item, without a log's prefix or any later header on it.
@@ -70,7 +64,7 @@ fn Scan.next_item(edit self) -> Line? {
 fn Scan.read_item(edit self, line: Line) {
   command = config.read_header_command(line.text)
   if command is some(later) and later.overrides and @configured.has(later.delivery) {
-    @found.has_override = true
+    @warnings.add(:override)
   }
 
   match roles.role_of(line, @page) {
@@ -91,7 +85,7 @@ fn Scan.read_json(edit self, line: Line) {
   if excerpts.all(excerpt => excerpt.policy is none) { return }
   for edit excerpt in excerpts {
     if excerpt.policy is some((_, value)) and config.is_variable(value) {
-      @found.has_variable = true
+      @warnings.add(:variable)
       excerpt.policy = none
     }
   }
@@ -101,18 +95,18 @@ fn Scan.read_json(edit self, line: Line) {
 
 fn Scan.read_markup(edit self, line: Line) {
   @add_excerpts(items.take_markup(edit @cursor, line, edit @page))
-  if @page.has_ignored_tag { @found.has_ignored_tag = true }
+  if @page.has_ignored_tag { @warnings.add(:ignored_tag) }
 }
 
 // curl -L prints each redirect's headers too, but only the last response's policies apply.
 fn Scan.begin_response(edit self, status: Line) {
-  start = @first_sent else @found.policies.size
+  start = @first_sent else @policies.size
   @cursor.skipped.unlist_item()
-  for earlier in @found.policies[start..] { @cursor.skipped.add(earlier.text()) }
+  for earlier in @policies[start..] { @cursor.skipped.add(earlier.text()) }
 
   @cursor.skipped.add(status.text)
-  @found.policies.truncate(start)
-  @found.has_variable = false
+  @policies.truncate(start)
+  @warnings.retain(warning => not warning.is_settled_by_response)
   @page = Page()
   @first_sent = start
   @is_in_response = true
@@ -127,14 +121,14 @@ fn Scan.read_policy_header(edit self, line: Line, is_apache: Bool = false) {
 
   written = values.take_header_value(edit @cursor, line, start)
   if config.is_variable(written) {
-    @found.has_variable = true
+    @warnings.add(:variable)
     return
   }
 
   @cursor.skipped.add_prefix(mentions.before_header(line.text))
-  count = @found.policies.size
+  count = @policies.size
   @add_item(written, delivery)
-  if is_apache and @found.policies.size > count { @configured.add(delivery) }
+  if is_apache and @policies.size > count { @configured.add(delivery) }
 }
 
 fn Scan.read_bare_policy(edit self, line: Line) {
@@ -144,19 +138,19 @@ fn Scan.read_bare_policy(edit self, line: Line) {
 
 // A paste may lack its first response's status line.
 fn Scan.begin_sent_policies(edit self) {
-  if @first_sent is none { @first_sent = @found.policies.size }
+  if @first_sent is none { @first_sent = @policies.size }
 }
 
 fn Scan.add_item(edit self, value: Str, delivery: Delivery) {
   @cursor.skipped.unlist_item()
-  @found.add(value, delivery)
+  @add_policies(value, delivery)
 }
 
 fn Scan.add_excerpts(edit self, excerpts: [Excerpt]) {
   @cursor.skipped.unlist_item()
   for excerpt in excerpts {
     if excerpt.policy is some((delivery, value)) {
-      @found.add(value, delivery)
+      @add_policies(value, delivery)
     } else {
       @cursor.skipped.add(excerpt.text)
     }
@@ -164,7 +158,7 @@ fn Scan.add_excerpts(edit self, excerpts: [Excerpt]) {
 }
 
 // A comma separates two policies, since that's how HTTP joins headers that share a name.
-fn Paste.add(edit self, value: Str, delivery: Delivery) {
+fn Scan.add_policies(edit self, value: Str, delivery: Delivery) {
   for text in value.split(',') {
     found = policy.read_policy(text, delivery: delivery)
     if not found.directives.is_empty() { @policies.push(found) }

@@ -365,9 +365,9 @@ test "a config gives just the policies that it writes out, and the rest is skipp
     text = choices[line_pick % choices.size].replace("POLICY", written).replace("ESCAPED", escaped)
     lines.push(text)
     is_apache = text.starts_with("Header ") and not text.contains("Set-Cookie")
-    if is_apache and has_apache_policy { expected.has_override = true }
+    if is_apache and has_apache_policy { expected.warnings.add(:override) }
     if is_apache and statement == :sends { has_apache_policy = true }
-    if statement == :sends_variable { expected.has_variable = true }
+    if statement == :sends_variable { expected.warnings.add(:variable) }
     if statement == :sends {
       expected.policies.push(policy.read_policy(written))
       unset = "proxy_hide_header Content-Security-Policy;"
@@ -388,7 +388,8 @@ test "what a response sent is its policy, even if that's a variable's name" {
 
 test "the header below a variable is listed once" {
   lines: List<Text> = ["Content-Security-Policy: $csp", "X-Frame-Options: DENY"]
-  expect read_paste(lines.join("\n")) == Paste { skipped: lines, has_variable: true }
+  expect read_paste(lines.join("\n"))
+    == Paste { skipped: lines, warnings: Set.of([Warning.variable]) }
 }
 
 test "a command and the policy beside it are kept apart" {
@@ -458,7 +459,7 @@ test "curl's notes and requests change no policy, wherever they fall" (notes: Li
     }
 
     expect found(lines.join("\r\n")) == ["img-src a", "font-src"]
-    expect not read_paste(lines.join("\r\n")).has_variable
+    expect not read_paste(lines.join("\r\n")).warnings.has(:variable)
   }
 }
 
@@ -668,7 +669,7 @@ test "a prompt's line is skipped, and changes no policy above or below it" (
     for text in ["{printed}\n{typed}", "{typed}\n{printed}"] {
       pasted = read_paste(text)
       expect (text, pasted.policies) == (text, read_paste(printed).policies)
-      expect not pasted.has_variable
+      expect not pasted.warnings.has(:variable)
       expect typed.lines().all(line => pasted.skipped.has(line.trim().trim_suffix("\\")))
     }
   }
@@ -760,7 +761,7 @@ test "Apache's set, edit or unset is noticed just when that header already has a
   }
 
   pasted = read_paste("<IfModule mod_headers.c>\n{lines.join("\n")}\n</IfModule>")
-  expect pasted.has_override == expected
+  expect pasted.warnings.has(:override) == expected
   expect pasted.policies.size == gives_policy.count(it => it)
 }
 

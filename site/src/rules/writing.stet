@@ -2,6 +2,7 @@
 import ./paste { Paste }
 import ./paste/cutting
 import ./policy { Delivery }
+import ./warnings
 
 // Wraps a policy's text in the header or the tag that delivers it.
 pub fn delivered(text: Str, delivery: Delivery) -> Text {
@@ -28,9 +29,6 @@ pub fn escaped(text: Str, delivery: Delivery) -> Text {
 
 // A paste that gives these policies and warnings again, and has nothing else.
 pub fn written_out(found: Paste) -> Text {
-  var lines = found.policies.map(policy => delivered(policy.text(), policy.delivery))
-  if found.has_variable { lines.push("Content-Security-Policy: $variable") }
-  if found.has_override { lines.push(paste.override_note) }
-  if found.has_ignored_tag { lines.push(paste.ignored_tag_note) }
-  lines.join("\n")
+  lines = found.policies.map(policy => delivered(policy.text(), policy.delivery))
+  (lines + warnings.written_out(found.warnings)).join("\n")
 }

@@ -1,5 +1,6 @@
 import ../paste { read_paste }
 import ../policy { Delivery }
+import ../warnings { Warning }
 import ./responses { JsonForm, Sent, Spread, in_json, some_policies }
 
 fn found(text: Str) -> List<Text> { read_paste(text).policies.map(each => each.text()) }
@@ -43,7 +44,7 @@ test "JSON gives just the policies that it sent, whatever other headers it has" 
     text = in_json(headers, form, spread)
     pasted = read_paste(text)
     expect (text, pasted.policies) == (text, expected)
-    expect not pasted.has_variable
+    expect not pasted.warnings.has(:variable)
     expect pasted.skipped.join("").count("SECRET") == text.count("SECRET")
   }
 }
@@ -144,7 +145,7 @@ test "of a HAR file, only the last response counts, and no request does" {
 
 test "a variable in JSON is no policy, and nor is JSON that's another header's value" {
   expect read_paste(`{"key": "Content-Security-Policy", "value": "${CSP}"}`)
-    == paste.Paste { skipped: [`${CSP}`], has_variable: true }
+    == paste.Paste { skipped: [`${CSP}`], warnings: Set.of([Warning.variable]) }
   value = `{"content-security-policy": ["img-src a"]}`
   expect found("HTTP/2 200\nx-debug{each(": ", "\n", "\t")}{value}") == []
 }

@@ -1,4 +1,5 @@
 import ../paste { read_paste }
+import ../warnings { Warning }
 
 const tag = `<meta http-equiv="Content-Security-Policy" content="default-src 'none'">`
 
@@ -17,7 +18,7 @@ test "a tag that a browser ignores gives no policy, and is skipped" {
   )
   expect found(with_head(head)) == []
   expect read_paste(with_head(head)).skipped.has(tag)
-  expect read_paste(with_head(head)).has_ignored_tag
+  expect read_paste(with_head(head)).warnings.has(:ignored_tag)
 }
 
 test "text, a later element and what's inside the head's own elements don't end the head" {
@@ -27,14 +28,14 @@ test "text, a later element and what's inside the head's own elements don't end 
     `TAG<img src="/p.gif">`,
   )
   expect found(with_head(head)) == ["default-src 'none'"]
-  expect not read_paste(with_head(head)).has_ignored_tag
+  expect not read_paste(with_head(head)).warnings.has(:ignored_tag)
 }
 
 test "a tag in the body is only warned of if the paste has a head" {
   body = "<body>{tag}</body>"
   expect read_paste(body) == paste.Paste { skipped: [body] }
   expect read_paste("<head></head>{body}")
-    == paste.Paste { skipped: ["<head>", "</head>", body], has_ignored_tag: true }
+    == paste.Paste { skipped: ["<head>", "</head>", body], warnings: Set.of([Warning.ignored_tag]) }
 }
 
 test "each response's page has a head of its own" {
@@ -106,5 +107,5 @@ test "a tag gives its policy just where a browser obeys it, and is skipped elsew
   pasted = read_paste(text)
   expect (text, found(text)) == (text, obeyed)
   expect ignored.all(own => pasted.skipped.has(own))
-  expect pasted.has_ignored_tag == not ignored.is_empty()
+  expect pasted.warnings.has(:ignored_tag) == not ignored.is_empty()
 }
