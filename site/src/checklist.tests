@@ -476,6 +476,21 @@ test "more reports than the browser's storage could hold outlast a reload too" {
   expect total(tab) == "5,000 violations in 500 rows, 500 ticked"
 }
 
+test "a tick doesn't write the violations again, and the warning lasts until every part is kept" {
+  set_time_limit(120s)
+  warning = "This browser has no room to keep these over a reload."
+  tab = open_violations("default-src 'self'", [image()])
+  tab.store(:session, "violations", "untouched")
+  tab.set_storage_full(true)
+  tab.click(allow_image)
+  expect tab.is_visible(warning)
+  tab.set_storage_full(false)
+  tab.click(wildcards)
+  expect tab.is_visible(warning)
+  tab.click(allow_image)
+  expect not tab.is_visible(warning) and tab.stored(:session, "violations") == "untouched"
+}
+
 test "the page says if the violations can't be kept, and a reload shows no older ones" {
   set_time_limit(120s)
   warning = "This browser has no room to keep these over a reload."

@@ -14,9 +14,14 @@ import ./rules/writing
 import ./tester { Question }
 
 const storage_key = "work"
-const violations_key = "violations"
-const ticks_key = "ticks"
-const wildcards_key = "wildcards"
+
+// The violations may be megabytes, so each part of the checklist is kept under a key of its own,
+// and isn't written again when something else changes.
+table Part   | key: Str {
+  violations | "violations"
+  ticks      | "ticks"
+  wildcards  | "wildcards"
+}
 
 // A link holds this part. It has no place for violations, which have visitors' tokens in them, or
 // for ticks and wildcards, which nobody else may choose for you.
@@ -31,9 +36,8 @@ data Work {
 }
 
 var has_restored = false
-var are_violations_kept = true
-var are_ticks_kept = true
-var are_wildcards_kept = true
+var last_offered = Map<Part, Text>()  // What the storage was last asked to keep.
+var unkept = Set<Part>()
 
 live shareable = Shared { site: reader.site_text, pasted: reader.pasted, question: tester.question }
 
@@ -46,8 +50,7 @@ live work = Work {
 
 pub live is_clear = @work == Work {}
 
-pub live would_lose_violations =
-  not (@are_violations_kept and @are_ticks_kept and @are_wildcards_kept)
+pub live would_lose_violations = not @unkept.is_empty()
 
 fn show(next: Work) {
   reader.set_site(next.shared.site)
@@ -106,34 +109,38 @@ task keep_work {
   }
 }
 
-// The violations may be megabytes, so they aren't written again when something else changes.
-task keep_violations {
+task keep_checklist {
   run while @has_restored
-  restart on checklist.pasted
+  restart on checklist.pasted, checklist.ticks, checklist.uses_wildcards
 
-  @are_violations_kept = await packing.keep(violations_key, checklist.pasted)
+  for part in Part.all {
+    text = text_of(part)
+    if @last_offered.get(part) == text { continue }
+    @last_offered[part] = text
+    keep(part, text)
+  }
 }
 
-task keep_ticks {
-  run while @has_restored
-  restart on checklist.ticks
+action keep(part: Part, text: Text) {
+  restart if running for part
 
-  @are_ticks_kept = await packing.keep(ticks_key, checklist.ticks.keys().join("\n"))
+  if await packing.keep(part.key, text) { @unkept.swap_remove(part) } else { @unkept.add(part) }
 }
 
-task keep_wildcards {
-  run while @has_restored
-  restart on checklist.uses_wildcards
-
-  @are_wildcards_kept =
-    await packing.keep(wildcards_key, if checklist.uses_wildcards { "on" } else { "" })
+// An empty text takes no room, and leaves no key.
+fn text_of(part: Part) -> Text {
+  match part {
+    :violations => checklist.pasted
+    :ticks => checklist.ticks.keys().join("\n")
+    :wildcards => if checklist.uses_wildcards { "on" } else { "" }
+  }
 }
 
 fn restore() {
   shared = read_shared(Storage.get(:session, storage_key) else "") else return
-  violations = await packing.kept(violations_key) else ""
-  ticks = await packing.kept(ticks_key) else ""
-  uses_wildcards = await packing.kept(wildcards_key) is not none
+  violations = await packing.kept(Part.violations.key) else ""
+  ticks = await packing.kept(Part.ticks.key) else ""
+  uses_wildcards = await packing.kept(Part.wildcards.key) is not none
   show(Work {
     shared,
     violations,
