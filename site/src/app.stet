@@ -15,7 +15,7 @@ import ./views/parts { Prose }
 import ./views/question { QuestionForm }
 import ./views/resources { Resources }
 import ./views/violations { Violations }
-import ./views/wording/about_pastes
+import ./views/wording/about_inputs
 
 // No link that needs a check is copied until that very text has been shown and agreed to.
 claim before session.write_link(shared) {
@@ -44,7 +44,7 @@ view Page() {
   <div class="page">
     <aside aria-label="Your policy"><Inputs/></aside>
     <main>
-      for warning in reader.warnings_shown { <Warning text={about_pastes.warning(warning)}/> }
+      for warning in reader.warnings_shown { <Warning text={about_inputs.warning(warning)}/> }
       if not reader.policies.is_empty() {
         <Panels/>
       } else if reader.has_variable {
@@ -89,7 +89,7 @@ view OnlyVariable() {
   <div class="empty">
     <Icon name={icons.variable}/>
     <h2>"The policy is in a variable"</h2>
-    <p>{about_pastes.variable_advice}</p>
+    <p>{about_inputs.variable_advice}</p>
   </div>
 }
 

@@ -9,9 +9,9 @@ import ../rules/trial { Comparison, Hearing, Trial }
 import ../rules/upgrade { Transport }
 import ../tester
 import ./parts { PolicyName, Prose }
-import ./reasons
 import ./suggestion { Suggestion }
-import ./wording
+import ./wording/about_inputs
+import ./wording/about_verdicts
 
 pub view Answer() {
   <div role="status">
@@ -23,10 +23,10 @@ pub view Answer() {
         "Type a whole address, or a path on your site such as /app.js."
       </p>
       :needs_address(error) => <p class="alert warning">
-        <span><Prose text={wording.address_error(error)}/></span>
+        <span><Prose text={about_inputs.address_error(error)}/></span>
       </p>
       :exempt(reason) => <p class="alert">
-        <span><Prose text={reasons.exemption(reason)}/></span>
+        <span><Prose text={about_verdicts.exemption(reason)}/></span>
       </p>
       :tried(held) => <Verdict held={held}/>
     }
@@ -48,17 +48,17 @@ view Verdict(held: Trial) {
       } else {
         <Icon name={icons.shield_check}/>
       }
-      {reasons.headline(held)}
+      {about_verdicts.headline(held)}
     </h2>
     <dl>
       for part in Part.all {
         <div>
-          <dt>{part.label}</dt><dd><code>{reasons.actual(held.sent.target, part)}</code></dd>
+          <dt>{part.label}</dt><dd><code>{about_verdicts.actual(held.sent.target, part)}</code></dd>
         </div>
       }
     </dl>
-    if reasons.both_ways(held) is some(remark) { <p>{remark}</p> }
-    if reasons.transport(held.transport) is some(remark) { <p><Prose text={remark}/></p> }
+    if about_verdicts.both_ways(held) is some(remark) { <p>{remark}</p> }
+    if about_verdicts.transport(held.transport) is some(remark) { <p><Prose text={remark}/></p> }
     if held.sent.is_redirected {
       <p>
         "Paths aren't compared after a redirect. The address that redirects here has to be allowed too."
@@ -70,7 +70,7 @@ view Verdict(held: Trial) {
 view Working(index: Int, hearings: [Hearing], transport: Transport) {
   <section class="working">
     for hearing in hearings key hearing.request.kind {
-      way = reasons.tested_as(hearing.way)
+      way = about_verdicts.tested_as(hearing.way)
       <header>
         <h3>
           <PolicyName index={index} is_report_only={hearing.is_report_only}/>
@@ -84,11 +84,11 @@ view Working(index: Int, hearings: [Hearing], transport: Transport) {
         </h3>
         <Chain hearing={hearing}/>
       </header>
-      <p class="reason"><Prose text={reasons.ruling(hearing)}/></p>
+      <p class="reason"><Prose text={about_verdicts.ruling(hearing)}/></p>
       for position, clue in hearing.clues key position {
         <p class="clue">
           <Icon name={icons.lightbulb}/>
-          <span><Prose text={reasons.clue(clue, hearing.request)}/></span>
+          <span><Prose text={about_verdicts.clue(clue, hearing.request)}/></span>
         </p>
       }
       if hearing.ruling is :listed | :not_listed and not hearing.comparisons.is_empty() {
@@ -153,6 +153,6 @@ view Check(comparison: Comparison, part: Part) {
     <b role="img" aria-label={if @has_failed { "Fails" } else { "Passes" }}>
       if @has_failed { "✗" } else { "✓" }
     </b>
-    " {reasons.wanted(comparison.pattern, part)}"
+    " {about_verdicts.wanted(comparison.pattern, part)}"
   </span>
 }

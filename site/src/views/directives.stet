@@ -6,7 +6,7 @@ import ../rules/review { Review }
 import ../rules/tidy
 import ../rules/writing
 import ./parts { Entries, IgnoredDirective, PolicyName }
-import ./wording
+import ./wording/about_policies
 
 pub view Directives() {
   for index, policy in reader.policies key index {
@@ -26,7 +26,7 @@ view Directive(review: Review) {
     <dt><code>{review.directive.spelling}</code></dt>
     <dd>
       if review.standing == :in_force {
-        <p class="purpose">{wording.purpose(review)}</p>
+        <p class="purpose">{about_policies.purpose(review)}</p>
         <Entries findings={review.findings}/>
       } else {
         <IgnoredDirective review={review}/>

@@ -1,10 +1,9 @@
 // The side of the page where the policy is pasted.
 import icons { Icon }
 import ../reader
-import ../rules/policy { Policy }
 import ./parts { PolicyName, Prose, Tally }
 import ./toolbar { Toolbar }
-import ./wording
+import ./wording/about_inputs
 
 pub view Inputs() {
   <div class="stack">
@@ -38,7 +37,7 @@ view SiteField() {
     />
     <small id="site-hint">
       if reader.site_error is some(error) {
-        <Prose text={wording.address_error(error)}/> " Until then, an https site is assumed."
+        <Prose text={about_inputs.address_error(error)}/> " Until then, an https site is assumed."
       } else {
         <Prose text="`'self'` stands for `{reader.site.origin()}`."/>
       }
@@ -71,7 +70,7 @@ view Found() {
     for index, policy in reader.policies key index {
       <li>
         <PolicyName index={index} is_report_only={policy.delivery.is_report_only}/>
-        " {size_of(policy)}"
+        " {about_inputs.size_of(policy)}"
         <Tally reviews={reader.reviews.get(index) else []}/>
       </li>
     }
@@ -82,9 +81,4 @@ view Found() {
       <pre class="code">{reader.skipped.join("\n")}</pre>
     </details>
   }
-}
-
-fn size_of(policy: Policy) -> Text {
-  count = policy.directives.size.with_noun("directive", "directives")
-  if policy.delivery.is_meta_tag { "{count}, from a <meta> tag" } else { count }
 }

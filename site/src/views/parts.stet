@@ -1,6 +1,6 @@
 // Small views that several panels share.
 import ../rules/review { Finding, Review }
-import ./wording
+import ./wording/about_policies
 
 table Mark  | label: Str    | tone: Literal {
   plain     | "In effect"   | "success"
@@ -15,6 +15,8 @@ fn mark_for(finding: Finding) -> Mark {
   if finding.status.is_ignored() { :ignored } else { :plain }
 }
 
+// Draws whatever is between backticks as code. A view has only the sentences that are written in
+// its markup. Any that a function, a table or a constant gives is in wording/, by its subject.
 pub view Prose(text: Str) {
   for index, piece in text.split_text("`") key index {
     if index % 2 == 1 { <code>{piece}</code> } else { {piece} }
@@ -29,14 +31,14 @@ pub view Entries(findings: [Finding]) {
     }
   </div>
   for index, finding in findings.filter(each => each.is_notable()) key index {
-    <Note mark={mark_for(finding)}><Prose text={wording.finding(finding)}/></Note>
+    <Note mark={mark_for(finding)}><Prose text={about_policies.finding(finding)}/></Note>
   }
 }
 
 pub view IgnoredDirective(review: Review) {
   <Note mark={:ignored}>
     <del><code>{review.directive.text()}</code></del> " "
-    <Prose text={wording.standing(review.standing)}/>
+    <Prose text={about_policies.standing(review.standing)}/>
   </Note>
 }
 

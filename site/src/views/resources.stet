@@ -6,7 +6,7 @@ import ../rules/kinds { Kind }
 import ../rules/overview { Reach, Row, Treatment }
 import ../rules/review { Review }
 import ./parts { Entries, IgnoredDirective, PolicyName, Prose }
-import ./wording
+import ./wording/about_policies
 
 data Line { kind: Kind }
 Line is fields.Fields
@@ -54,7 +54,7 @@ view Cell(row: Row, field: Str, on.test) {
     match field {
       "kind" => {
         <strong>{row.kind.plural}</strong>
-        <code class="example">{wording.kind_example(row.kind)}</code>
+        <code class="example">{about_policies.kind_example(row.kind)}</code>
       }
       "reach" => {
         <span class="reach badge {tone(row.reach)}">{row.reach.label}</span>
@@ -73,10 +73,10 @@ view Cell(row: Row, field: Str, on.test) {
           <PolicyRules index={index} kind={row.kind} treatment={treatment}/>
         }
         if row.lacks_trusted_types {
-          <p class="remark missing"><Prose text={wording.trusted_types_missing}/></p>
+          <p class="remark missing"><Prose text={about_policies.trusted_types_missing}/></p>
         }
         if row.kind == :eval and row.reach == :trusted {
-          <p class="remark caveat"><Prose text={wording.trusted_eval_caveat}/></p>
+          <p class="remark caveat"><Prose text={about_policies.trusted_eval_caveat}/></p>
         }
       }
     }
@@ -93,12 +93,12 @@ view PolicyRules(index: Int, kind: Kind, treatment: Treatment) {
     </div>
     <div>
       if treatment.is_sandboxed {
-        <p class="remark"><Prose text={wording.sandbox(kind)}/></p>
+        <p class="remark"><Prose text={about_policies.sandbox(kind)}/></p>
       }
       if not treatment.findings.is_empty() {
         <Entries findings={treatment.findings}/>
       } else if not treatment.is_sandboxed {
-        <p class="remark"><Prose text={lack_of_entries(kind, treatment)}/></p>
+        <p class="remark"><Prose text={about_policies.lack_of_entries(kind, treatment)}/></p>
       }
       if treatment.frame_governor is some(name) {
         <p class="remark">
@@ -108,16 +108,6 @@ view PolicyRules(index: Int, kind: Kind, treatment: Treatment) {
       for position, review in treatment.ignored key position { <IgnoredDirective review={review}/> }
     </div>
   </div>
-}
-
-fn lack_of_entries(kind: Kind, treatment: Treatment) -> Text {
-  if treatment.governor is not none { return "No entry allows these." }
-  if treatment.frame_governor is not none { return "No directive limits these as objects." }
-  if kinds.fallbacks(kind).has(:default_src) {
-    "No directive limits these."
-  } else {
-    "No directive limits these, and `default-src` never does."
-  }
 }
 
 // The directives that a browser looks for, as far as the one that it finds.

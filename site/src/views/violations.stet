@@ -5,12 +5,12 @@ import ../checklist
 import ../reader
 import ../rules/pile { Row }
 import ../rules/triage { Judgment, Obstacle }
-import ../rules/violation { Skip, Violation }
+import ../rules/violation { Skip }
 import ../session
 import ../tester { Question }
 import ./mended_policies { Mends }
 import ./parts { Prose }
-import ./wording
+import ./wording/about_violations
 
 pub view Violations(on.test: Question) {
   <label>
@@ -47,15 +47,6 @@ pub view Violations(on.test: Question) {
   }
 }
 
-table skip_reason(reason: Skip) -> Str {
-  :unreadable      => "Not a whole report or a message about a policy"
-  :other_site      => "Not from your site's origin"
-  :extension       => "A browser extension's address"
-  :ancestor        => "About another page that frames yours"
-  :unclear_kind    => "The kind of resource is unclear"
-  :unclear_address => "The address is missing or can't be used"
-}
-
 view SkippedLines() {
   if checklist.skipped.is_empty() { return }
 
@@ -66,7 +57,7 @@ view SkippedLines() {
     for reason in Skip.all {
       lines = checklist.skipped.filter(each => each.reason == reason).map(each => each.text)
       if lines.is_empty() { continue }
-      <h3>{skip_reason(reason)}</h3>
+      <h3>{about_violations.skip_reason(reason)}</h3>
       <pre class="code" tabindex="0">{lines.join("\n")}</pre>
     }
   </details>
@@ -119,23 +110,18 @@ view Rows(on.test: Question) {
   </data_table.Table>
 }
 
-fn detail_of(violation: Violation) -> Text { violation.target?.text() else violation.hash else "" }
-
-fn name_of(violation: Violation) -> Text {
-  "{violation.kind.singular} {detail_of(violation)}".trim()
-}
-
 view Resource(row: Row, can_tick: Bool) {
   <label class="resource">
     <input
       type="checkbox"
-      aria-label="Allow {name_of(row.violation)}"
+      aria-label="Allow {about_violations.name_of(row.violation)}"
       disabled={not can_tick}
       checked={can_tick and checklist.ticks.has(row.id)}
       on.change={checklist.set_tick(row.id, checked)}
     />
     <span>
-      <strong>{row.violation.kind.plural}</strong> " " <code>{detail_of(row.violation)}</code>
+      <strong>{row.violation.kind.plural}</strong> " "
+      <code>{about_violations.detail_of(row.violation)}</code>
     </span>
   </label>
 }
@@ -143,10 +129,12 @@ view Resource(row: Row, can_tick: Bool) {
 view Outcome(row: Row, judgment: Judgment, on.test: Question) {
   <div class="outcome">
     if not judgment.blockers.is_empty() {
-      <b class="danger">"Blocked by {listed(judgment.blockers)}"</b>
-      if not judgment.reporters.is_empty() { ", and reported by {listed(judgment.reporters)}" }
+      <b class="danger">"Blocked by {about_violations.listed(judgment.blockers)}"</b>
+      if not judgment.reporters.is_empty() {
+        ", and reported by {about_violations.listed(judgment.reporters)}"
+      }
     } else if not judgment.reporters.is_empty() {
-      <b class="warning">"Only reported, by {listed(judgment.reporters)}"</b>
+      <b class="warning">"Only reported, by {about_violations.listed(judgment.reporters)}"</b>
     } else {
       <b class="success">"Already allowed"</b>
     }
@@ -157,34 +145,15 @@ view Outcome(row: Row, judgment: Judgment, on.test: Question) {
   for reason in Obstacle.all {
     policies = judgment.obstacles.filter(each => each.1 == reason).map(each => each.0)
     if policies.is_empty() { continue }
-    <p class="why">
-      <Prose text="Can't be ticked, because of {listed(policies)}. {obstacle(reason, row.violation)}"/>
-    </p>
+    <p class="why"><Prose text={about_violations.why_not(policies, reason, row.violation)}/></p>
   }
   if row.violation.target is some(target) {
     <button
       class="link"
-      aria-label="Test {name_of(row.violation)}"
+      aria-label="Test {about_violations.name_of(row.violation)}"
       on.click={on.test(Question { kind: row.violation.kind, address: target.text() })}
     >
       "Test this address"
     </button>
   }
-}
-
-fn listed(policies: [Size]) -> Text {
-  numbers = policies.map(index => "{index + 1}")
-  if numbers.size == 1 { return "policy {numbers[0]}" }
-  "policies {numbers[..numbers.size - 1].join(", ")} and {numbers[numbers.size - 1]}"
-}
-
-table obstacle(reason: Obstacle, violation: Violation) -> Text {
-  :sandboxed             | _ => wording.sandbox(violation.kind)
-  :needs_trust           | _ => "`'strict-dynamic'` turns off every address, so the script needs a nonce or a hash."
-  :mixed_content         | _ => "It's mixed content, which a browser won't load into an https page, whatever the policy says."
-  :data_as_code          | _ => "Allowing `data:` would let anyone who can inject a tag run any code."
-  :unlistable            | _ => "No entry can name that host."
-  :refused_once_upgraded | _ => "It would be refused there once it's upgraded to https. Load it by https instead."
-  :needs_unsafe_keyword  | _ => "No hash or address is enough for this, and the page never offers an unsafe keyword."
-  :no_hash               | _ => "The violation has no hash. Chromium's console message usually has one, so paste that."
 }

@@ -1,11 +1,11 @@
-// The page's sentences about a test. `Prose` draws whatever is between backticks as code.
-import ../rules/address { Address }
-import ../rules/kinds { Exemption }
-import ../rules/pattern { Part, Pattern }
-import ../rules/trial { Clue, Hearing, Trial, Way }
-import ../rules/upgrade { Transport }
-import ../rules/verdict { Request }
-import ./wording
+// The sentences about the test of an address.
+import ../../rules/address { Address }
+import ../../rules/kinds { Exemption }
+import ../../rules/pattern { Part, Pattern }
+import ../../rules/trial { Clue, Hearing, Trial, Way }
+import ../../rules/upgrade { Transport }
+import ../../rules/verdict { Request }
+import ./about_policies
 
 pub fn headline(held: Trial) -> Text {
   subject = "This {held.sent.kind.singular}"
@@ -58,7 +58,7 @@ pub fn ruling(hearing: Hearing) -> Text {
   name = hearing.governor?.name.text() else ""
   match hearing.ruling {
     :unrestricted => "No directive limits {kind.plural.lower_ascii()}."
-    :sandboxed => wording.sandbox(kind)
+    :sandboxed => about_policies.sandbox(kind)
     :by_nonce => "Its nonce is listed in `{name}`, so its address doesn't matter."
     :by_hash => "Its integrity hashes are all listed in `{name}`, so its address doesn't matter."
     :by_trust => "`'strict-dynamic'` in `{name}` lets a running script add it, from any address."
@@ -77,9 +77,9 @@ pub fn clue(found: Clue, request: Request) -> Text {
     :replaced(fallback) =>
       "`{fallback.text()}` would allow it, but a more specific directive replaces that completely."
     :ignored(name, standing) =>
-      "An ignored `{name.text()}` would allow it. {wording.standing(standing)}"
+      "An ignored `{name.text()}` would allow it. {about_policies.standing(standing)}"
     :unreadable(entry, flaw) =>
-      "`{entry}` can't be read, so it allows nothing. {wording.flaw(flaw)}"
+      "`{entry}` can't be read, so it allows nothing. {about_policies.flaw(flaw)}"
     :bare_domain(entry) =>
       "`{entry}` matches only subdomains, and never `{request.target.host}` itself."
     :subdomain(entry) => "`{entry}` matches one host, and none of its subdomains."

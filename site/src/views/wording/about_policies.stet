@@ -1,12 +1,12 @@
-// The page's sentences about policies. `Prose` draws whatever is between backticks as code.
-import ../rules/address { AddressError }
-import ../rules/kinds { Kind }
-import ../rules/names { Name }
-import ../rules/policy { Standing }
-import ../rules/review { Finding, Review, Status }
-import ../rules/slips { Slip }
-import ../rules/source { Flaw }
-import ../rules/verdict
+// The sentences about a policy's directives and entries, and about the row for each kind.
+import ../../rules/kinds { Kind }
+import ../../rules/names { Name }
+import ../../rules/overview { Treatment }
+import ../../rules/policy { Standing }
+import ../../rules/review { Finding, Review, Status }
+import ../../rules/slips { Slip }
+import ../../rules/source { Flaw }
+import ../../rules/verdict
 
 pub table kind_example(kind: Kind) -> Str {
   :script          => "<script src>"
@@ -27,14 +27,6 @@ pub table kind_example(kind: Kind) -> Str {
   :form            => "<form action>"
   :base            => "<base href>"
   :ancestor        => "who may frame you"
-}
-
-pub table address_error(error: AddressError) -> Str {
-  :blank          => "Type an address, such as `https://shop.example`."
-  :malformed      => "That isn't a web address. Check its host and its port."
-  :non_ascii_host => "Write the host in its `xn--` form, as a policy has to."
-  :wildcard_host  => "Type a real address, with no `*` in its host."
-  :not_a_site     => "A site's address begins with `https://` or `http://`."
 }
 
 pub table standing(reason: Standing) -> Str {
@@ -65,6 +57,16 @@ table setting(name: Name) -> Text? {
   :fenced_frame_src          => "Limits fenced frames, in the browsers that have them."
   :webrtc                    => "Allows or blocks WebRTC, in the browsers that read it."
   else                       => none
+}
+
+pub fn lack_of_entries(kind: Kind, treatment: Treatment) -> Text {
+  if treatment.governor is not none { return "No entry allows these." }
+  if treatment.frame_governor is not none { return "No directive limits these as objects." }
+  if kinds.fallbacks(kind).has(:default_src) {
+    "No directive limits these."
+  } else {
+    "No directive limits these, and `default-src` never does."
+  }
 }
 
 pub fn sandbox(kind: Kind) -> Text {
