@@ -11,7 +11,7 @@ import ./views/answer { Answer }
 import ./views/directives { Directives }
 import ./views/inputs { Inputs }
 import ./views/mended_policies
-import ./views/parts { Prose }
+import ./views/parts { Warning }
 import ./views/question { QuestionForm }
 import ./views/resources { Resources }
 import ./views/violations { Violations }
@@ -44,7 +44,9 @@ view Page() {
   <div class="page">
     <aside aria-label="Your policy"><Inputs/></aside>
     <main>
-      for warning in reader.warnings_shown { <Warning text={about_inputs.warning(warning)}/> }
+      for warning in reader.warnings_shown {
+        <Warning role="status" text={about_inputs.warning(warning)}/>
+      }
       if not reader.policies.is_empty() {
         <Panels/>
       } else if reader.has_variable {
@@ -79,10 +81,6 @@ view Panels() {
       }
     }
   </tabs.Panel>
-}
-
-view Warning(text: Str) {
-  <p class="alert warning" role="status"><span><Prose text={text}/></span></p>
 }
 
 view OnlyVariable() {

@@ -8,7 +8,7 @@ import ../rules/pattern { Part }
 import ../rules/trial { Comparison, Hearing, Trial }
 import ../rules/upgrade { Transport }
 import ../tester
-import ./parts { PolicyName, Prose }
+import ./parts { PolicyName, Prose, Warning }
 import ./suggestion { Suggestion }
 import ./wording/about_inputs
 import ./wording/about_verdicts
@@ -22,9 +22,7 @@ pub view Answer() {
       :needs_address(:blank) => <p class="empty">
         "Type a whole address, or a path on your site such as /app.js."
       </p>
-      :needs_address(error) => <p class="alert warning">
-        <span><Prose text={about_inputs.address_error(error)}/></span>
-      </p>
+      :needs_address(error) => <Warning text={about_inputs.address_error(error)}/>
       :exempt(reason) => <p class="alert">
         <span><Prose text={about_verdicts.exemption(reason)}/></span>
       </p>

@@ -2,7 +2,7 @@
 .mends { gap: 1rem; margin-top: 0.75rem }
 h2 { margin: 0; font-size: 1.125rem }
 h3 { flex: 1; margin: 0; font-size: 0.8125rem; font-weight: 400 }
-p { margin: 0 }
+p, .caution { margin: 0 }
 .copied { color: var(--muted-foreground); font-size: 0.8125rem }
 
 pre {

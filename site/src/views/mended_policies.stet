@@ -5,7 +5,7 @@ import ../reader
 import ../rules/mend { Mended }
 import ../rules/notes
 import ../session
-import ./parts { PolicyName, Prose }
+import ./parts { PolicyName, Warning }
 import ./wording/about_changes
 
 pub view Mends() {
@@ -62,7 +62,7 @@ view Mend(index: Int, mended: Mended) {
       </p>
     }
     for position, note in notes.on_mend(mended, reader.site) key position {
-      <p class="alert warning"><span><Prose text={about_changes.note(note)}/></span></p>
+      <Warning class="caution" text={about_changes.note(note)}/>
     }
   </div>
 }

@@ -23,6 +23,10 @@ pub view Prose(text: Str) {
   }
 }
 
+pub view Warning(text: Str, ...p) {
+  <p class="alert warning" ...><span><Prose text={text}/></span></p>
+}
+
 // A directive's entries, and a note for each that doesn't do what it seems to.
 pub view Entries(findings: [Finding]) {
   <div class="entries">

@@ -1,1 +1,1 @@
-p { margin: 0.5rem 0 }
+p, .caution { margin: 0.5rem 0 }

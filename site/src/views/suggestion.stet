@@ -5,7 +5,7 @@ import ../rules/policy { Policy }
 import ../rules/remedy
 import ../rules/trial { Hearing }
 import ../rules/upgrade { Transport }
-import ./parts { Prose }
+import ./parts { Prose, Warning }
 import ./wording/about_changes
 
 // `hearings` are the policy's own.
@@ -18,7 +18,7 @@ pub view Suggestion(policy: Policy, hearings: [Hearing], transport: Transport) {
   <div class="suggestion">
     <p><Prose text={about_changes.advice(remedies)}/></p>
     for position, note in notes.on_suggestion(remedies, policy, request) key position {
-      <p class="alert warning"><span><Prose text={about_changes.note(note)}/></span></p>
+      <Warning class="caution" text={about_changes.note(note)}/>
     }
     <code_view.Code
       text={remedies.map(found => found.directive.text()).join("; ")}

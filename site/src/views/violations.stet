@@ -9,7 +9,7 @@ import ../rules/violation { Skip }
 import ../session
 import ../tester { Question }
 import ./mended_policies { Mends }
-import ./parts { Prose }
+import ./parts { Prose, Warning }
 import ./wording/about_violations
 
 pub view Violations(on.test: Question) {
@@ -29,9 +29,7 @@ pub view Violations(on.test: Question) {
     </small>
   </label>
   if session.would_lose_violations {
-    <p class="alert warning" role="status">
-      "This browser has no room to keep these over a reload."
-    </p>
+    <Warning role="status" text="This browser has no room to keep these over a reload."/>
   }
   if reader.site_error is not none {
     <p class="empty">"Give your site's address first, since the answers depend on it."</p>
