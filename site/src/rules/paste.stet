@@ -113,19 +113,20 @@ fn Scan.begin_response(edit self, status: Line) {
 }
 
 fn Scan.read_policy_header(edit self, line: Line, is_apache: Bool = false) {
-  (delivery, start) = mentions.find_header(line.text) else panic("that's the line's role")
+  name = mentions.first_in(line.text) else panic("its role says that it names the header")
+  delivery = name.delivery(line.text) else panic("and that the name is a word of its own")
   if line.header is not none { @begin_sent_policies() }
   if @is_in_response and line.header is some(sent) {
     return @add_item(values.take_sent_value(edit @cursor, line, sent), delivery)
   }
 
-  written = values.take_header_value(edit @cursor, line, start)
+  written = values.take_header_value(edit @cursor, line, name)
   if config.is_variable(written) {
     @warnings.add(:variable)
     return
   }
 
-  @cursor.skipped.add_prefix(mentions.before_header(line.text))
+  @cursor.skipped.add_prefix(name.before(line.text))
   count = @policies.size
   @add_item(written, delivery)
   if is_apache and @policies.size > count { @configured.add(delivery) }

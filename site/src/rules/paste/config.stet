@@ -2,7 +2,7 @@
 import ../names
 import ../policy { Delivery }
 import ./headers
-import ./mentions
+import ./mentions { Mention }
 
 const word_ends = ascii_set(" \t(;")
 
@@ -44,26 +44,26 @@ pub fn read_header_command(line: Str) -> HeaderCommand? {
   }
 }
 
-// The words of the last command in `start`, as far as any place where it names the policy's header.
-fn command_words(start: Str) -> List<Text> {
-  before = start[..mentions.first_in(start)?.name_start else start.size].lower_ascii()
+// The words of the last command in `start`, as far as any mention of the policy's header.
+fn words_before(found: Mention?, start: Str) -> List<Text> {
+  before = start[..found?.name_start else start.size].lower_ascii()
   command = before.cut_last(';').1 else before
   command.split_in(word_ends).map(word => Text(word))
 }
 
 // Whether a command such as add_header or Header names the policy's header.
 pub fn acts_on_header(line: Str) -> Bool {
-  headers.is_named_in(line) and command_words(line).any(is_about_headers)
+  mentions.first_in(line) is some(found) and words_before(found, line).any(is_about_headers)
 }
 
 // Whether a command names the header, and gives a browser no policy of its own.
 pub fn only_names_header(line: Str) -> Bool {
-  headers.is_named_in(line) and command_words(line).any(sends_nothing)
+  mentions.first_in(line) is some(found) and words_before(found, line).any(sends_nothing)
 }
 
 // Whether a line that begins so would do both of those, if it went on to name the header.
 pub fn begins_command_that_sends_nothing(start: Str) -> Bool {
-  words = command_words(start)
+  words = words_before(mentions.first_in(start), start)
   words.any(is_about_headers) and words.any(sends_nothing)
 }
 
@@ -80,7 +80,8 @@ fn sends_nothing(word: Str) -> Bool {
 }
 
 pub fn sets_variable(line: Str) -> Bool {
-  [command, name, ..] = line.lower_ascii().words_n(3) else return false
+  [first, name, ..] = line.words_n(3) else return false
+  command = first.lower_ascii()
   command is "define" | "setenv" or (command == "set" and name.starts_with("$"))
 }
 

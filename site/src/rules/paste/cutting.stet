@@ -43,7 +43,7 @@ pub fn first_part(edit cursor: Cursor, take line: Line, is_in_response: Bool) ->
 }
 
 fn begins_policy_header(text: Str) -> Bool {
-  (_, written) = find_header(text) else return false
+  written = find_header(text)?.value(text) else return false
   value = written.trim_start_chars(quotes)
   value.is_empty() or names.has_directive(value) or config.is_variable(value)
 }

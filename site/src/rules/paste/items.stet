@@ -58,7 +58,8 @@ fn is_at_value(unread: [Line]) -> Bool {
   if line.text.is_empty() { return false }
   if line.is_name_alone() { return line.is_other_header() or not is_at_name(unread) }
   if line.layout == :alternate_lines { return true }
-  begins_policy = find_header(line.text) is some((_, value)) and names.has_directive(value)
+  begins_policy =
+    find_header(line.text) is some(found) and names.has_directive(found.value(line.text))
   line.header is none and not line.is_status() and not begins_policy
 }
 

@@ -61,8 +61,9 @@ pub fn Page.goes_on_to(self, line: Line) -> Bool {
 }
 
 pub fn begins_on(line: Line) -> Bool {
+  if not line.text.has('<') { return false }
   lower = line.text.lower_ascii()
-  (before, some(_)) = lower.cut('<') else return false
+  before = lower.cut('<').0
   if before.is_empty() { return true }
   if line.is_other_header() or before.contains(headers.policy_header) { return false }
   if names.has_directive(before) { return false }

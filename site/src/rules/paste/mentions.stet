@@ -36,28 +36,32 @@ pub fn in_lowercase(lower: Str, from: Size) -> Mention? {
 // Returns none if the word is more than the name of a policy's header.
 pub fn Mention.delivery(self, line: Str) -> Delivery? { headers.delivery_by(line[@start..@end]) }
 
+// What comes before the word, such as a command or a log's prefix.
+pub fn Mention.before(self, line: Str) -> Str { line[..@start] }
+
+// The rest of the line, from any quote that opens the value.
+pub fn Mention.value(self, line: Str) -> Text {
+  rest = line[@value_start..]
+  if @quote is some(quote) { "{Char(quote)}{rest}" } else { rest }
+}
+
 // Whether this is a header whatever is before it, since its name is set off from a directive.
 pub fn Mention.is_plain(self, line: Str) -> Bool {
   first_word = names.leading_name(line[@value_start..].trim_start())
   line.get(@end) is some(':' | '=' | '"' | '\'') and names.starts_with_directive(first_word)
 }
 
-// Finds the header's name as a word of its own, and gives what follows it.
-pub fn find_header(line: Str) -> (Delivery, Text)? {
+// Finds the header's name as a word of its own, where it may begin a policy.
+pub fn find_header(line: Str) -> Mention? {
   found = try first_in(line)
-  before = line[..found.start]
+  before = found.before(line)
   if before.bytes.last() is not none | some(' ' | '\t' | '"' | '\'') { return none }
-  delivery = try found.delivery(line)
+  if found.delivery(line) is none { return none }
 
   // Another header may mention it, as Access-Control-Expose-Headers does in a list of names.
   is_in_list = before.ends_with(", ") or line.get(found.end) == ','
   is_in_value = before.has(':') and not line.has('"')
   if (is_in_list or is_in_value) and not found.is_plain(line) { return none }
   if config.sets_variable(line) and not before.has(';') { return none }
-
-  value = line[found.value_start..]
-  (delivery, if found.quote is some(quote) { "{Char(quote)}{value}" } else { value })
+  found
 }
-
-// What comes before the header's name, such as a log's prefix.
-pub fn before_header(line: Str) -> Str { line[..first_in(line)?.start else line.size] }

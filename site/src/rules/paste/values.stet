@@ -5,7 +5,7 @@ import ./config
 import ./cursor { Cursor }
 import ./cutting
 import ./headers { Header, Line }
-import ./mentions
+import ./mentions { Mention }
 import ./roles { has_json, is_break }
 
 // It may be one string in double quotes, as it's copied from code.
@@ -31,8 +31,9 @@ fn could_be_policy_value(line: Line) -> Bool {
   line.looks_like_policy() or config.is_variable(line.text)
 }
 
-// `start` is what follows the header's name on the `first` line.
-pub fn take_header_value(edit cursor: Cursor, first: Line, start: Str) -> Text {
+// `name` is the header's, on the `first` line.
+pub fn take_header_value(edit cursor: Cursor, first: Line, name: Mention) -> Text {
+  start = name.value(first.text)
   value: Text = if start.is_empty() { take_value_below(edit cursor) } else { start }
 
   // Nothing is wrapped in a config or a log, unless a quote is open.
@@ -43,7 +44,7 @@ pub fn take_header_value(edit cursor: Cursor, first: Line, start: Str) -> Text {
       return up_to(edit cursor, value, config.without_options(value).size)
     }
 
-    if first.is_part or mentions.before_header(first.text).has(':') { return value }
+    if first.is_part or name.before(first.text).has(':') { return value }
   }
 
   quoted = value.strip_prefix("\"")
