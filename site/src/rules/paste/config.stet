@@ -2,7 +2,7 @@
 import ../names
 import ../policy { Delivery }
 import ./headers
-import ./mentions { Mention }
+import ./mentions
 
 const word_ends = ascii_set(" \t(;")
 
@@ -44,26 +44,26 @@ pub fn read_header_command(line: Str) -> HeaderCommand? {
   }
 }
 
-// The words of the last command in `start`, as far as any mention of the policy's header.
-fn words_before(found: Mention?, start: Str) -> List<Text> {
-  before = start[..found?.name_start else start.size].lower_ascii()
-  command = before.cut_last(';').1 else before
+// `start` is in lowercase.
+fn words_of_last_command(start: Str) -> List<Text> {
+  command = start.cut_last(';').1 else start
   command.split_in(word_ends).map(word => Text(word))
 }
 
-// Whether a command such as add_header or Header names the policy's header.
-pub fn acts_on_header(line: Str) -> Bool {
-  mentions.first_in(line) is some(found) and words_before(found, line).any(is_about_headers)
+// The words of a command, as far as where it names the policy's header.
+fn command_words(line: Str) -> List<Text> {
+  words_of_last_command(mentions.up_to_name(line) else return [])
 }
 
+// Whether a command such as add_header or Header names the policy's header.
+pub fn acts_on_header(line: Str) -> Bool { command_words(line).any(is_about_headers) }
+
 // Whether a command names the header, and gives a browser no policy of its own.
-pub fn only_names_header(line: Str) -> Bool {
-  mentions.first_in(line) is some(found) and words_before(found, line).any(sends_nothing)
-}
+pub fn only_names_header(line: Str) -> Bool { command_words(line).any(sends_nothing) }
 
 // Whether a line that begins so would do both of those, if it went on to name the header.
 pub fn begins_command_that_sends_nothing(start: Str) -> Bool {
-  words = words_before(mentions.first_in(start), start)
+  words = words_of_last_command(mentions.up_to_name(start) else start.lower_ascii())
   words.any(is_about_headers) and words.any(sends_nothing)
 }
 

@@ -66,6 +66,8 @@ pub fn put_back_rest(edit cursor: Cursor, text: Str) {
 pub fn parts_of(line: Str) -> List<Line> {
   lower = line.lower_ascii()
   var earlier = mentions.in_lowercase(lower, 0) else return [part(line)]
+  if mentions.in_lowercase(lower, earlier.end) is none { return [part(line)] }
+
   var parts = List<Line>(), start = 0, searched = earlier.end
   var is_in_comment = config.has_comment(line[..earlier.start])
   while mentions.in_lowercase(lower, searched) is some(later) {

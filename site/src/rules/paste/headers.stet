@@ -143,7 +143,7 @@ fn spaced_margin(paragraph: [Line]) -> Int? {
     awaits_value = line.is_name_alone() and not could_be_value
     if line.header is not none { continue }
     header = read_columns(line.text) else continue
-    is_header = if delivery_by(header.name) is not none {
+    is_header = if header.has_policy() {
       has_others
     } else {
       // Names without a dash, such as "server" and "location", are also nginx's commands.
@@ -228,14 +228,15 @@ fn is_address(before: Str, after: Str) -> Bool {
 pub fn is_named_in(text: Str) -> Bool { text.lower_ascii().contains(policy_header) }
 
 // How the header by this name delivers its policy, if it has one.
-pub fn delivery_by(name: Str) -> Delivery? {
-  is_report_only = name.equals_no_case_ascii("{policy_header}-report-only")
-  if is_report_only or name.equals_no_case_ascii(policy_header) {
-    Delivery { is_report_only }
-  } else {
-    none
-  }
+pub fn delivery_by(name: Str) -> Delivery? { delivery_by_lowercase(name.lower_ascii()) }
+
+table delivery_by_lowercase(name: Str) -> Delivery? {
+  "content-security-policy"             => Delivery {}
+  "content-security-policy-report-only" => Delivery { is_report_only: true }
+  else                                  => none
 }
+
+fn Header.has_policy(self) -> Bool { delivery_by_lowercase(@name) is not none }
 
 // Whether this can't be taken for a line of a policy.
 pub fn Header.is_well_known(self) -> Bool {
@@ -248,7 +249,7 @@ pub fn Header.is_well_known(self) -> Bool {
 fn Header.shows_alternate_lines(self) -> Bool { not @has_colon or @has_policy_below() }
 
 fn Header.has_policy_below(self) -> Bool {
-  @is_name_alone and delivery_by(@name) is not none and names.has_directive(@value)
+  @is_name_alone and @has_policy() and names.has_directive(@value)
 }
 
 pub fn Line.is_aside(self) -> Bool { @aside is not none }
@@ -262,7 +263,7 @@ pub fn Line.is_status(self) -> Bool {
 }
 
 pub fn Line.is_other_header(self) -> Bool {
-  @layout != :no_headers and @header is some(header) and delivery_by(header.name) is none
+  @layout != :no_headers and @header is some(header) and not header.has_policy()
 }
 
 pub fn Line.looks_like_policy(self) -> Bool {

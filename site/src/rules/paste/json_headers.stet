@@ -54,9 +54,9 @@ fn member_name(line: Str) -> Text? {
 fn round_header_name(line: Str) -> (Text, Text)? {
   if line.bytes.find_in(quotes) is none { return none }
   found = try mentions.first_in(line)
-  if found.delivery(line) is none { return none }
   (before, after) = (found.before(line), line[found.end..])
   if not (quotes.has(try before.bytes.last()) and quotes.has(try after.get(0))) { return none }
+  if found.delivery(line) is none { return none }
   (before[..before.size - 1].trim_end(), after[1..].trim_start())
 }
 

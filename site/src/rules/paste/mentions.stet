@@ -10,26 +10,35 @@ const name_bytes = ascii_set_where(c => c is 'a'..='z' | '0'..='9' | '-')
 
 // A word that has the header's name in it, such as X-Content-Security-Policy. Its value begins
 // after any `quote`, which is before the word if the whole header is in quotes.
-pub data Mention { start: Size, name_start: Size, end: Size, value_start: Size, quote: u8? }
+pub data Mention { start: Size, end: Size, value_start: Size, quote: u8? }
+
+fn find_name(lower: Str, from: Size) -> Size? {
+  from + (try lower[from..].bytes.find_bytes(headers.policy_header))
+}
+
+// The line in lowercase, as far as the header's name, even if that's partway through a word.
+pub fn up_to_name(line: Str) -> Text? {
+  lower = line.lower_ascii()
+  lower[..try find_name(lower, 0)]
+}
 
 pub fn first_in(line: Str) -> Mention? { in_lowercase(line.lower_ascii(), 0) }
 
 // Gives the first that's at or after `from`.
 pub fn in_lowercase(lower: Str, from: Size) -> Mention? {
-  name_start = from + (try lower[from..].bytes.find_bytes(headers.policy_header))
-  end = name_start + names.leading_name(lower[name_start..]).size
-  var start = name_start
+  var start = try find_name(lower, from)
+  end = start + names.leading_name(lower[start..]).size
   while start > from and name_bytes.has(lower[start - 1]) { start -= 1 }
 
   value_start = lower.bytes.skip(lower.bytes.skip(end, quotes), after_name)
   if start > 0 and quotes.has(lower[start - 1]) and lower.get(end) == ':' {
-    return Mention { start, name_start, end, value_start, quote: lower[start - 1] }
+    return Mention { start, end, value_start, quote: lower[start - 1] }
   }
 
   if lower.get(value_start) is some(quote) and quotes.has(quote) {
-    Mention { start, name_start, end, value_start: value_start + 1, quote }
+    Mention { start, end, value_start: value_start + 1, quote }
   } else {
-    Mention { start, name_start, end, value_start, quote: none }
+    Mention { start, end, value_start, quote: none }
   }
 }
 
