@@ -1,6 +1,6 @@
-import test_tabs { BrowserTab, becomes_true, css, open_tab, wait }
+import test_tabs { BrowserTab, becomes_true, css, open_tab }
 import ./helpers { doubtful_paste, frames_note, object_policies, open_with }
-import ./rules/helpers as samples { attribute_note, inline_message, report, tiles }
+import ./rules/helpers as samples { attribute_note, image_report, inline_message, report, tiles }
 
 with test_tabs
 
@@ -13,7 +13,7 @@ fn open_violations(policy: Str, lines: [Text]) -> BrowserTab {
   tab
 }
 
-fn first_case() -> BrowserTab {
+fn open_reports() -> BrowserTab {
   open_violations("default-src 'self'; report-uri /r", [
     report("script-src-elem", "https://cdn.example/js/a.js?v=1"),
     report("img-src", "https://img.example/1.png?t=SECRET"),
@@ -25,12 +25,11 @@ fn first_case() -> BrowserTab {
 }
 
 fn total(tab: BrowserTab) -> Text { tab.texts(css(".total")).join("") }
-fn image() -> Text { report("img-src", "https://b.example/a.png") }
 const allow_image = "Allow image https://b.example/a.png"
 
 test "the rows are counted and judged, and none starts ticked" {
   set_time_limit(120s)
-  tab = first_case()
+  tab = open_reports()
   expect tab.texts(css(".resource")) == [
     "Images https://img.example/1.png", "Scripts https://cdn.example/js/a.js", "Images data:",
     "Images https://img.example/2.png", "Workers blob:",
@@ -46,7 +45,7 @@ test "the rows are counted and judged, and none starts ticked" {
   expect tab.count(css(".resource :checked")) == 0
 }
 
-fn second_case() -> BrowserTab {
+fn open_console_messages() -> BrowserTab {
   open_violations("Content-Security-Policy-Report-Only: default-src 'self'", [
     `cart:12 Loading the stylesheet 'https://fonts.example/css?family=A' violates the following Content Security Policy directive: "default-src 'self'". Note that 'style-src-elem' was not explicitly set, so 'default-src' is used as a fallback. The action has been blocked.`,
     `[Report Only] Refused to connect to 'wss://live.example/s' because it violates the following Content Security Policy directive: "connect-src 'none'".`,
@@ -57,7 +56,7 @@ fn second_case() -> BrowserTab {
 
 test "messages and reports are judged by my policies, and the rest is listed" {
   set_time_limit(120s)
-  tab = second_case()
+  tab = open_console_messages()
   expect tab.texts(css(".outcome")) == List.filled(3, Text("Only reported, by policy 1"))
   tab.click("Skipped 1 line of the violations")
   expect tab.texts(css(".skipped h3, .skipped pre")) == [
@@ -70,7 +69,7 @@ test "a row names each policy that refuses it" {
   set_time_limit(120s)
   tab = open_violations(
     "img-src 'none', img-src *, img-src a, img-src b\n\nContent-Security-Policy-Report-Only: img-src c",
-    [image()],
+    [image_report()],
   )
   expect tab.texts(css(".outcome")) == ["Blocked by policies 1, 3 and 4, and reported by policy 5"]
 }
@@ -110,7 +109,7 @@ test "a row that can't be ticked says why" {
 
 test "a row opens in Test an address, without the last test's circumstances" {
   set_time_limit(120s)
-  tab = open_violations("img-src b.example/c/", [image(), report("img-src", "data")])
+  tab = open_violations("img-src b.example/c/", [image_report(), report("img-src", "data")])
   tab.click("Test an address")
   tab.click("Reached by a redirect")
   for address in ["https://b.example/a.png", "data:"] {
@@ -124,11 +123,11 @@ test "a row opens in Test an address, without the last test's circumstances" {
 test "a tick stays with its row as either box is edited" {
   set_time_limit(120s)
   font = report("font-src", "data")
-  tab = open_violations("default-src 'self'", [image(), font])
+  tab = open_violations("default-src 'self'", [image_report(), font])
   tab.click(allow_image)
-  tab.type(box, "{font}{font}\n{image().trim_suffix("}")}")
+  tab.type(box, "{font}{font}\n{image_report().trim_suffix("}")}")
   expect total(tab) == "2 violations in 1 row, 0 ticked"
-  tab.type(box, "{font}{font}\n{image()}")
+  tab.type(box, "{font}{font}\n{image_report()}")
   expect tab.is_checked(allow_image) and not tab.is_checked("Allow font data:")
   tab.type("Policy", "default-src *")
   expect not tab.is_checked(allow_image) and total(tab) == "3 violations in 2 rows, 0 ticked"
@@ -138,7 +137,7 @@ test "a tick stays with its row as either box is edited" {
 
 test "there are no rows until the site is known, and then only its own" {
   set_time_limit(120s)
-  tab = open_violations("default-src 'self'", [image()])
+  tab = open_violations("default-src 'self'", [image_report()])
   tab.type("Your site's address", "")
   expect tab.is_visible("Give your site's address first, since the answers depend on it.")
   tab.type("Your site's address", "other.example")
@@ -152,7 +151,7 @@ fn notes_in(tab: BrowserTab) -> List<Text> { tab.texts(css(".mend .alert")) }
 
 test "the mended policy is marked and copied, and its notes follow the ticks" {
   set_time_limit(120s)
-  tab = first_case()
+  tab = open_reports()
   expect tab.texts(css(".mend h3")) == ["Policy 1 is unchanged"]
     and tab.is_disabled("Use these policies")
   tab.click("Tick all")
@@ -226,7 +225,7 @@ test "an object at data: can be let in as a frame, but not as an object" {
 
 test "a report-only policy is mended in its own header" {
   set_time_limit(120s)
-  tab = second_case()
+  tab = open_console_messages()
   tab.click("Tick all")
   expect shown(tab) == [
     "Content-Security-Policy-Report-Only: connect-src 'self' wss://live.example; frame-src 'self' https://video.example; style-src 'self' https://fonts.example; default-src 'self'",
@@ -253,7 +252,7 @@ test "each sort of note is put in words" {
 test "the mended policies can be used, and that can be undone" {
   set_time_limit(120s)
   typed = "img-src 'none'; img-src c.example, default-src *, default-src 'self' 'unsafe-inline'"
-  tab = open_violations(typed, [image()])
+  tab = open_violations(typed, [image_report()])
   expect tab.texts(css(".outcome")) == ["Blocked by policies 1 and 3"]
   tab.click(allow_image)
   expected = [
@@ -278,7 +277,7 @@ test "using them keeps the warnings, and each policy's delivery" {
     Header edit Content-Security-Policy a b
     Header set Content-Security-Policy-Report-Only $csp
     """
-  tab = open_violations(config, [image()])
+  tab = open_violations(config, [image_report()])
   warnings = tab.texts(css("main > .alert"))
   tab.click("Tick all")
   tab.click("Use these policies")
@@ -291,7 +290,7 @@ test "using them keeps the warnings, and each policy's delivery" {
 
 test "using them writes out each warning that the policies alone wouldn't give" {
   set_time_limit(120s)
-  tab = open_violations(doubtful_paste, [image()])
+  tab = open_violations(doubtful_paste, [image_report()])
   warnings = tab.texts(css("main > .alert"))
   tab.click(allow_image)
   tab.click("Use these policies")
@@ -309,7 +308,7 @@ test "a link has nothing of the violations or the ticks" {
   plain = open_with("default-src 'self'; report-uri /r")
   plain.click("Copy link")
   expected = plain.copied() else panic("nothing was copied")
-  tab = first_case()
+  tab = open_reports()
   tab.click("Tick all")
   tab.click("Copy link")
   expect tab.copied() == expected and not expected.contains("img.example")
@@ -317,13 +316,13 @@ test "a link has nothing of the violations or the ticks" {
 
 test "a link can't bring violations or ticks, and Undo brings back those that it replaced" {
   set_time_limit(120s)
-  tab = open_violations("img-src 'none'", [image()])
+  tab = open_violations("img-src 'none'", [image_report()])
   tab.click("Tick all")
   forged = `{"site":"shop.example","pasted":"img-src a","violations":"a","ticks":["image data:"]}`
   tab.visit("/#{forged.percent_encode()}")
   expect tab.value("Policy") == "img-src a" and tab.value(box) == ""
   tab.click("Undo")
-  expect tab.value(box) == image() and tab.is_checked(allow_image)
+  expect tab.value(box) == image_report() and tab.is_checked(allow_image)
 }
 
 const wildcards = "Use wildcards"
@@ -395,7 +394,7 @@ test "wildcards are part of the work for a reload, Clear and Undo" {
   tab.click("Clear")
   tab.type("Your site's address", "https://shop.example")
   tab.type("Policy", "default-src 'self'")
-  tab.paste(box, image())
+  tab.paste(box, image_report())
   expect not tab.is_checked(wildcards)
   tab.reload()
   tab.click("Violations")
@@ -418,7 +417,7 @@ test "a link leaves wildcards out, and can't turn them on" {
 
   forged = `{"site":"shop.example","pasted":"img-src a","uses_wildcards":true}`
   tab.visit("/#{forged.percent_encode()}")
-  tab.paste(box, image())
+  tab.paste(box, image_report())
   expect tab.value("Policy") == "img-src a" and not tab.is_checked(wildcards)
 }
 
@@ -479,7 +478,7 @@ test "more reports than the browser's storage could hold outlast a reload too" {
 test "a tick doesn't write the violations again, and the warning lasts until every part is kept" {
   set_time_limit(120s)
   warning = "This browser has no room to keep these over a reload."
-  tab = open_violations("default-src 'self'", [image()])
+  tab = open_violations("default-src 'self'", [image_report()])
   tab.store(:session, "violations", "untouched")
   tab.set_storage_full(true)
   tab.click(allow_image)
@@ -494,7 +493,7 @@ test "a tick doesn't write the violations again, and the warning lasts until eve
 test "the page says if the violations can't be kept, and a reload shows no older ones" {
   set_time_limit(120s)
   warning = "This browser has no room to keep these over a reload."
-  tab = open_violations("default-src 'self'", [image()])
+  tab = open_violations("default-src 'self'", [image_report()])
   expect not tab.is_visible(warning)
   tab.set_storage_full(true)
   tab.type(box, report("font-src", "data"))
@@ -518,7 +517,7 @@ test "the tab fits a phone, even with long addresses" {
 
 test "random use doesn't break the tab" {
   set_time_limit(120s)
-  tab = first_case()
+  tab = open_reports()
   tab.click("Tick all")
   tab.run_random_steps(40)
 }

@@ -1,9 +1,7 @@
 import test_tabs { css, open_tab }
 import ./helpers { open_with }
 import ./rules/address { Address }
-import ./rules/paste/responses {
-  Form, JsonForm, Sent, Spread, in_json, other_names, other_values, some_policies,
-}
+import ./rules/paste/responses { Form, JsonForm, Sent, Spread, in_json, other_names, printed }
 
 with test_tabs
 
@@ -152,40 +150,21 @@ test "a link has nothing of a Report-To header, or of the cookie after it" {
 
 fn fragment_from(typed: Shared) -> Text { fragment_for(for_link(typed)) }
 
-fn response(headers: [Sent], form: Form) -> Text {
-  lines = headers.map(header => match header {
-    :other(name, value) =>
-      other_names[name % other_names.size] + form.between + other_values[value % other_values.size]
-    :policy(pick, is_report_only) => {
-      suffix = if is_report_only { "-Report-Only" } else { "" }
-      "Content-Security-Policy{suffix}{form.between}{some_policies[pick % some_policies.size]}"
-    }
-  })
-
-  // Each of these is also just what a wrapped policy has for one entry.
-  clear_lines = lines.filter(line => line.trim() is not "data:" | "https:" | "trace.id:86400")
-  (["HTTP/2 200"] + clear_lines).map(line => form.before + line).join("\r\n")
+// The link to a response that has only these headers' policies.
+fn plain_fragment(headers: [Sent]) -> Text {
+  fragment_from(Shared { pasted: printed(headers.filter(it => it is :policy(_, _)), :curl) })
 }
 
 test "a response's link is the same as if it had no other headers" (headers: List<Sent>) {
-  expected =
-    fragment_from(Shared { pasted: response(headers.filter(it => it is :policy(_, _)), :curl) })
-  has_name_as_value = headers.any(
-    header => header is :other(_, value)
-      and other_values[value % other_values.size] == "Content-Security-Policy"
-  )
+  expected = plain_fragment(headers)
   for form in Form.all {
-    pasted = response(headers, form)
-
-    // An empty value can't be seen on the last line, so there'd be two ways to pair those above.
-    if has_name_as_value and pasted.trim_suffix("\t").ends_with("\n") { continue }
-    expect fragment_from(Shared { pasted }) == expected
+    if responses.pairs_two_ways(headers, form) { continue }
+    expect fragment_from(Shared { pasted: printed(headers, form) }) == expected
   }
 }
 
 test "so is a link from JSON" (headers: List<Sent>, spread: Spread) {
-  expected =
-    fragment_from(Shared { pasted: response(headers.filter(it => it is :policy(_, _)), :curl) })
+  expected = plain_fragment(headers)
   for form in JsonForm.all {
     expect fragment_from(Shared { pasted: in_json(headers, form, spread) }) == expected
   }
@@ -204,7 +183,7 @@ test "the copied link has just the policies, among every sort of other header" {
   expect expected.contains("object-src") and expected.contains("Report-Only")
   for form in Form.all {
     tab.type("Policy", "")
-    tab.paste("Policy", response(headers, form))
+    tab.paste("Policy", printed(headers, form))
     tab.click("Copy link")
     expect tab.copied() == expected
   }

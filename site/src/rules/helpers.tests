@@ -15,6 +15,11 @@ pub fn request(kind: Kind, typed: Str) -> Request {
   Request { kind, site: shop, target: address.read_resource(typed, shop) }
 }
 
+// The text of each policy in a paste.
+pub fn found_in(pasted: Str) -> List<Text> {
+  paste.read_paste(pasted).policies.map(it => it.text())
+}
+
 // These are few and alike, so that generated directives and entries often overlap.
 const some_names: List<Text> = [
   "default-src", "script-src", "script-src-elem", "script-src-attr", "style-src", "img-src",
@@ -109,7 +114,7 @@ pub table Scheme | usual_port: Int {
   wss            | 443
 }
 
-// The ticket's R(D, B).
+// A `csp-report` from the shop's cart, of what `directive` blocked.
 pub fn report(directive: Str, blocked: Str) -> Text {
   json.fill(
     `{"csp-report":{"document-uri":"https://shop.example/cart","effective-directive":?,"blocked-uri":?}}`,
@@ -121,6 +126,10 @@ pub fn report(directive: Str, blocked: Str) -> Text {
 pub fn reports(directive: Str, addresses: [Str]) -> List<Text> {
   addresses.map(blocked => report(directive, blocked))
 }
+
+pub fn image_report() -> Text { report("img-src", "https://b.example/a.png") }
+
+pub fn script_report(blocked: Str) -> Text { report("script-src-elem", blocked) }
 
 pub fn tiles() -> List<Text> {
   ["a", "b", "c"].map(label => report("img-src", "https://{label}.tile.maps.example/1.png"))

@@ -1,5 +1,7 @@
 import random
-import ./helpers { inline_message, mended_by, report, reports, shop, some_hash, tiles }
+import ./helpers {
+  image_report, inline_message, mended_by, report, reports, script_report, shop, some_hash, tiles,
+}
 import ./notes { Note }
 import ./overview
 import ./paste
@@ -13,12 +15,9 @@ fn texts(pasted: Str, violations: [Text], uses_wildcards: Bool = false) -> List<
     .map(it => if it.changes.is_empty() { "unchanged" } else { it.policy.text() })
 }
 
-fn script(address: Str) -> Text { report("script-src-elem", address) }
-fn image() -> Text { report("img-src", "https://b.example/a.png") }
-
 test "new directives come first, sorted, and each copies the policy as it was pasted" {
   violations = [
-    script("https://cdn.example/js/a.js?v=1"),
+    script_report("https://cdn.example/js/a.js?v=1"),
     report("worker-src", "blob"),
     report("img-src", "https://img.example/1.png"),
     report("img-src", "data"),
@@ -32,7 +31,7 @@ test "new directives come first, sorted, and each copies the policy as it was pa
 test "only the policies that refuse a row change" {
   expect texts(
     "img-src 'none'; img-src c.example, default-src *, default-src 'self' 'unsafe-inline'",
-    [image()],
+    [image_report()],
   )
     == [
       "img-src https://b.example; img-src c.example",
@@ -43,18 +42,18 @@ test "only the policies that refuse a row change" {
 
 test "no policy changes for a row that one of them can't allow" {
   expect texts("default-src 'self', script-src 'nonce-abc' 'strict-dynamic'", [
-    script("https://cdn.example/a.js"),
+    script_report("https://cdn.example/a.js"),
   ]) == ["unchanged", "unchanged"]
 }
 
 test "everything else stays as it's written" {
   expect texts("bogus 1; IMG-SRC z.example z.example 'typo'; font-src 'none'; img-src 'none'", [
-    image(),
+    image_report(),
   ])
     == [
       "bogus 1; IMG-SRC z.example z.example 'typo' https://b.example; font-src 'none'; img-src 'none'",
     ]
-  expect texts("default-src 'none'; img-src ‘self’", [image()])
+  expect texts("default-src 'none'; img-src ‘self’", [image_report()])
     == ["img-src https://b.example; default-src 'none'; img-src ‘self’"]
 }
 
@@ -64,7 +63,7 @@ test "a hash goes where a script or a stylesheet would" {
   expect texts("default-src 'self', script-src 'unsafe-inline'", [code])
     == ["script-src 'self' {some_hash}; default-src 'self'", "unchanged"]
   expect texts("script-src-elem 'self'; script-src 'unsafe-inline'", [
-    script("https://c.example/a"),
+    script_report("https://c.example/a"),
     code,
   ]) == ["script-src-elem 'self' {some_hash} https://c.example/a; script-src 'unsafe-inline'"]
   expect texts("default-src 'strict-dynamic' 'unsafe-inline'", [style])
@@ -73,14 +72,17 @@ test "a hash goes where a script or a stylesheet would" {
 
 test "an address adds one entry, whatever it holds" {
   pasted = "script-src 'self'; worker-src 'none'"
-  expect texts(pasted, [script("https://cdn.example/a.js;img-src *")])
+  expect texts(pasted, [script_report("https://cdn.example/a.js;img-src *")])
     == ["script-src 'self' https://cdn.example/a.js%3Bimg-src%20*; worker-src 'none'"]
-  expect texts(pasted, [script("https://cdn.example/a%2C 'unsafe-eval'\"<")])
+  expect texts(pasted, [script_report("https://cdn.example/a%2C 'unsafe-eval'\"<")])
     == ["script-src 'self' https://cdn.example/a%2C%20%27unsafe-eval%27%22%3C; worker-src 'none'"]
 }
 
 test "a folder leaves out its files, in either order" {
-  both: List<Text> = [script("https://cdn.example/js/a.js"), script("https://cdn.example/js/")]
+  both: List<Text> = [
+    script_report("https://cdn.example/js/a.js"),
+    script_report("https://cdn.example/js/"),
+  ]
   for violations in [both, both.reversed()] {
     expect texts("script-src 'self'; worker-src 'none'", violations)
       == ["script-src 'self' https://cdn.example/js/; worker-src 'none'"]
@@ -90,7 +92,7 @@ test "a folder leaves out its files, in either order" {
 test "the additions are marked in the policy's own header or tag" {
   tag = `<meta http-equiv="Content-Security-Policy" content="default-src a/&amp;; font-src b">`
   violations = [
-    script("https://c.example/a&b"), report("font-src", "data"), report("font-src", "blob"),
+    script_report("https://c.example/a&b"), report("font-src", "data"), report("font-src", "blob"),
   ]
   parts = mended_by(tag, violations)[0].marked()
   expect parts.map(it => if it.mark == :plain { it.text } else { "[{it.text}]" }).join("")
@@ -150,7 +152,7 @@ test "separate domains, IP addresses and scripts keep their entries" {
     ]),
     reports("img-src", ["https://10.0.0.1", "https://11.0.0.1", "https://12.0.0.1"]),
     reports("img-src", ["https://a.com.", "https://b.com.", "https://c.com."]),
-    ["a", "b", "c"].map(it => script("https://{it}.cdn.example/a.js")),
+    ["a", "b", "c"].map(it => script_report("https://{it}.cdn.example/a.js")),
   )
   expect [shortened(violations)] == texts("default-src 'self'", violations)
   expect shortened(violations).count("https://") == 3
@@ -235,8 +237,8 @@ const some_addresses: List<Text> = [
 
 const some_hashes: List<Text> = ["'sha256-abc'", "'sha256-abd='", "'sha256-abd'", "'unsafe-inline'"]
 
-type Sent = load(u8, u8) | inline_script(u8) | inline_style(u8)
-type FewSent = List<Sent> where it.size <= 8
+type Refused = load(u8, u8) | inline_script(u8) | inline_style(u8)
+type FewRefused = List<Refused> where it.size <= 8
 
 table Ending | text: Str {
   plain      | ""
@@ -268,8 +270,8 @@ fn paste_of(written: [Written]) -> Text {
     .join("\n")
 }
 
-fn line_for(sent: Sent) -> Text {
-  match sent {
+fn line_for(refused: Refused) -> Text {
+  match refused {
     :load(directive, address) => report(
       some_directives[directive % some_directives.size],
       some_addresses[address % some_addresses.size],
@@ -292,8 +294,8 @@ const related_addresses: List<Text> = [
 // Violations of one kind, from hosts that are alike enough for a wildcard.
 data Fleet { directive: u8, members: [Bool; 16] }
 
-fn lines_for(sent: [Sent], fleet: Fleet) -> List<Text> {
-  var lines = sent.map(line_for)
+fn lines_for(refused: [Refused], fleet: Fleet) -> List<Text> {
+  var lines = refused.map(line_for)
   for at, blocked in related_addresses {
     if fleet.members[at] {
       lines.push(report(some_directives[fleet.directive % some_directives.size], blocked))
@@ -317,10 +319,10 @@ fn ticked_rows(pasted: Str, lines: [Text]) -> List<Violation> {
 
 test "the mended policies allow every ticked row, and need no more mending" (
   written: FewWritten,
-  sent: FewSent,
+  refused: FewRefused,
   fleet: Fleet,
 ) {
-  (pasted, lines) = (paste_of(written), lines_for(sent, fleet))
+  (pasted, lines) = (paste_of(written), lines_for(refused, fleet))
   copied = mended_by(pasted, lines, uses_wildcards: each(false, true)).map(as_copied)
   for row in ticked_rows(pasted, lines) {
     expect triage.judge(row, copied, shop) == Judgment {}
@@ -361,11 +363,11 @@ fn passes(policy: Policy, request: Request) -> Bool {
 
 test "a mended policy allows all that it did, and nothing new but what's marked and named" (
   written: Written,
-  sent: FewSent,
+  refused: FewRefused,
   fleet: Fleet,
 ) {
   set_time_limit(120s)
-  (pasted, lines) = (paste_of([written]), lines_for(sent, fleet))
+  (pasted, lines) = (paste_of([written]), lines_for(refused, fleet))
   before = paste.read_paste(pasted).policies.first() else return
   mended = mended_by(pasted, lines, uses_wildcards: each(false, true))[0]
   after = as_copied(mended)
@@ -404,11 +406,11 @@ test "a mended policy allows all that it did, and nothing new but what's marked 
 
 test "the order of the violations changes nothing, and nor do repeats" (
   written: FewWritten,
-  sent: FewSent,
+  refused: FewRefused,
   fleet: Fleet,
   seed: u8,
 ) {
-  (pasted, lines) = (paste_of(written), lines_for(sent, fleet))
+  (pasted, lines) = (paste_of(written), lines_for(refused, fleet))
   var shuffled = lines + lines[..lines.size / 2], rng = random.new(seed)
   rng.shuffle(edit shuffled)
   uses_wildcards = each(false, true)
@@ -418,11 +420,11 @@ test "the order of the violations changes nothing, and nor do repeats" (
 
 test "wildcards let in no script or worker, and nothing from another domain" (
   written: Written,
-  sent: FewSent,
+  refused: FewRefused,
   fleet: Fleet,
 ) {
   set_time_limit(120s)
-  (pasted, lines) = (paste_of([written]), lines_for(sent, fleet))
+  (pasted, lines) = (paste_of([written]), lines_for(refused, fleet))
   exact = mended_by(pasted, lines).first() else return
   expect exact.changes.all(change => change.added.all(entry => not entry.text.contains("//*")))
 

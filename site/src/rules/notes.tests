@@ -1,19 +1,17 @@
-import ./helpers { inline_message, mended_by, report, shop, tiles }
+import ./helpers { inline_message, mended_by, report, script_report, shop, tiles }
 
 fn notes_for(pasted: Str, violations: [Text]) -> List<Note> {
   on_mend(mended_by(pasted, violations)[0], shop)
 }
 
-fn script(address: Str) -> Text { report("script-src-elem", address) }
-
 test "a script opens workers unless they get a directive of their own" {
-  file = script("https://cdn.example/js/a.js")
+  file = script_report("https://cdn.example/js/a.js")
   expect notes_for("default-src 'self'", [
     file,
     report("worker-src", "blob"),
     report("img-src", "data"),
   ]) == [Note.wide(:worker, Effect { breadth: :scheme("blob"), opened: [] })]
-  expect notes_for("default-src 'self'", [file, script("https://cdn.example/b.js")])
+  expect notes_for("default-src 'self'", [file, script_report("https://cdn.example/b.js")])
     == [Note.files(["https://cdn.example/b.js", "https://cdn.example/js/a.js"], [:worker])]
   for pasted in ["script-src-elem 'self'", "default-src 'self'; child-src 'none'"] {
     expect notes_for(pasted, [file]) == []
@@ -28,7 +26,7 @@ test "a wide entry has a note, and one that's left out has none" {
   breadths: List<remedy.Breadth> = [
     :site, :folder("https://a.example/js/"), :host("https://b.example"),
   ]
-  expect notes_for("script-src 'none'", addresses.map(script))
+  expect notes_for("script-src 'none'", addresses.map(script_report))
     == breadths.map(breadth => Note.wide(:script, Effect { breadth, opened: [:worker] }))
 }
 
@@ -43,9 +41,9 @@ test "a hash names the other kinds that it counts for" {
 
 test "a copy of default-src says if it turns speculation rules on" {
   rest = "'inline-speculation-rules'; worker-src 'none'"
-  expect notes_for("default-src {rest}", [script("https://a.example/a")])
+  expect notes_for("default-src {rest}", [script_report("https://a.example/a")])
     == [Note.speculation_rules]
-  expect notes_for("script-src {rest}", [script("https://a.example/a")]) == []
+  expect notes_for("script-src {rest}", [script_report("https://a.example/a")]) == []
 }
 
 test "each added wildcard has a note, and a pasted one has none" {

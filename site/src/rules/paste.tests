@@ -1,20 +1,17 @@
+import ./helpers { found_in }
 import ./link
 import ./names
-import ./paste/responses { Form, Sent, other_names, other_values, report, some_policies }
-
-fn found(text: Str) -> List<Text> {
-  read_paste(text).policies.map(each => each.directives.map(it => it.text()).join("; "))
-}
+import ./paste/responses { Form, Sent, report_to_value, some_policies }
 
 test "a bare policy may be wrapped, or in quotes" {
-  expect found("default-src 'self';\r\nimg-src a\n  https: data:")
+  expect found_in("default-src 'self';\r\nimg-src a\n  https: data:")
     == ["default-src 'self'; img-src a https: data:"]
-  expect found(`"img-src 'self'";`) == ["img-src 'self'"]
-  expect found("scirpt-src a") == ["scirpt-src a"]
+  expect found_in(`"img-src 'self'";`) == ["img-src 'self'"]
+  expect found_in("scirpt-src a") == ["scirpt-src a"]
 }
 
 test "a comma or a blank line begins another policy" {
-  expect found("img-src a, img-src b,\n\nimg-src c") == ["img-src a", "img-src b", "img-src c"]
+  expect found_in("img-src a, img-src b,\n\nimg-src c") == ["img-src a", "img-src b", "img-src c"]
 }
 
 test "policies are picked out of a response's headers" {
@@ -28,25 +25,27 @@ test "policies are picked out of a response's headers" {
     < Content-Security-Policy-Report-Only: img-src c; report-uri /content-security-policy
     < set-cookie: a=b; sandbox
     """
-  expect found(text)
+  expect found_in(text)
     == ["img-src a; font-src data: b", "img-src c; report-uri /content-security-policy"]
   expect read_paste(text).policies.map(it => it.delivery.is_report_only) == [false, true]
   expect read_paste(text).skipped.size == 4
 }
 
 test "a header's value may be on the line below its name" {
-  expect found("Content-Security-Policy:\nimg-src a\nContent-Type:\ntext/html") == ["img-src a"]
-  expect found("content-security-policy\nimg-src a\ncontent-type\ntext/html") == ["img-src a"]
-  expect found("Content-Security-Policy:\n  img-src a;\n  font-src b") == ["img-src a; font-src b"]
+  expect found_in("Content-Security-Policy:\nimg-src a\nContent-Type:\ntext/html") == ["img-src a"]
+  expect found_in("content-security-policy\nimg-src a\ncontent-type\ntext/html") == ["img-src a"]
+  expect found_in("Content-Security-Policy:\n  img-src a;\n  font-src b")
+    == ["img-src a; font-src b"]
 }
 
 test "a server's config gives up its policy, unless that's commented out" {
-  expect found(`add_header Content-Security-Policy "img-src 'self';" always;`) == ["img-src 'self'"]
-  expect found("Header set Content-Security-Policy \"\\\n img-src a; \\\n\n font-src b\"")
+  expect found_in(`add_header Content-Security-Policy "img-src 'self';" always;`)
+    == ["img-src 'self'"]
+  expect found_in("Header set Content-Security-Policy \"\\\n img-src a; \\\n\n font-src b\"")
     == ["img-src a; font-src b"]
-  expect found(`"Content-Security-Policy": "img-src a",`) == ["img-src a"]
-  expect found(`header("Content-Security-Policy: img-src a");`) == ["img-src a"]
-  expect found(`# add_header Content-Security-Policy "img-src a";`) == []
+  expect found_in(`"Content-Security-Policy": "img-src a",`) == ["img-src a"]
+  expect found_in(`header("Content-Security-Policy: img-src a");`) == ["img-src a"]
+  expect found_in(`# add_header Content-Security-Policy "img-src a";`) == []
 }
 
 test "a meta tag gives up its policy, unless that's commented out" {
@@ -57,20 +56,20 @@ test "a meta tag gives up its policy, unless that's commented out" {
     <meta http-equiv="Content-Security-Policy" content="img-src old">
     -->
     """
-  expect found(text) == ["img-src 'self'; font-src b"]
+  expect found_in(text) == ["img-src 'self'; font-src b"]
   expect read_paste(text).policies[0].delivery == Delivery { is_meta_tag: true }
 }
 
 test "markup may be cut short, or have a config or headers round it" {
-  expect found(meta_tag.trim_suffix(">")) == ["img-src 'none'"]
-  expect found("<body>\n<script>\n\nContent-Security-Policy: img-src a") == ["img-src a"]
+  expect found_in(meta_tag.trim_suffix(">")) == ["img-src 'none'"]
+  expect found_in("<body>\n<script>\n\nContent-Security-Policy: img-src a") == ["img-src a"]
   section = `<If "%{HTTP_HOST} == 'a' && %{TIME_HOUR} > 1">`
-  expect found("{section}\nHeader set Content-Security-Policy \"img-src a\"\n</If>")
+  expect found_in("{section}\nHeader set Content-Security-Policy \"img-src a\"\n</If>")
     == ["img-src a"]
 }
 
 test "other text has no policy" {
-  expect found("") == []
+  expect found_in("") == []
   expect read_paste("hello there\n\nContent-Security-Policy:") == Paste { skipped: ["hello there"] }
 }
 
@@ -87,38 +86,40 @@ test "no jumble gives an empty policy or a panic" (picks: List<u8>) {
 
 test "a redirect's policy doesn't apply to the page that it leads to" {
   text = "HTTP/2 301\ncontent-security-policy: img-src a\n\nHTTP/2 200\ncontent-security-policy: img-src b"
-  expect found(text) == ["img-src b"]
+  expect found_in(text) == ["img-src b"]
   expect read_paste(text).skipped == ["HTTP/2 301", "img-src a", "HTTP/2 200"]
-  expect found(text.trim_prefix("HTTP/2 301")) == ["img-src b"]
+  expect found_in(text.trim_prefix("HTTP/2 301")) == ["img-src b"]
 }
 
 test "an extension's scheme at the start of a line isn't a header" {
-  expect found("Content-Security-Policy: img-src\nmoz-extension: a") == ["img-src moz-extension: a"]
+  expect found_in("Content-Security-Policy: img-src\nmoz-extension: a")
+    == ["img-src moz-extension: a"]
 }
 
 test "a template's placeholder doesn't cut a meta tag short" {
   tag = `<meta http-equiv="Content-Security-Policy" content="script-src 'nonce-<%=n%>'; img-src a">`
-  expect found(tag) == ["script-src 'nonce-<%=n%>'; img-src a"]
-  expect found("<head>{tag}") == found(tag)
-  expect found("script-src 'nonce-<script-nonce>'") == ["script-src 'nonce-<script-nonce>'"]
+  expect found_in(tag) == ["script-src 'nonce-<%=n%>'; img-src a"]
+  expect found_in("<head>{tag}") == found_in(tag)
+  expect found_in("script-src 'nonce-<script-nonce>'") == ["script-src 'nonce-<script-nonce>'"]
 }
 
 test "a policy is found among thousands of tags on one line" {
   tag = `<meta http-equiv="Content-Security-Policy" content="img-src a">`
-  expect found("<p>Hello</p>".repeat(5000) + tag) == ["img-src a"]
+  expect found_in("<p>Hello</p>".repeat(5000) + tag) == ["img-src a"]
 }
 
 test "a Report-To header doesn't begin a policy" {
-  others = ["HTTP/2 200", "report-to: {report}", "set-cookie: session=SECRET; Path=/"]
+  others = ["HTTP/2 200", "report-to: {report_to_value}", "set-cookie: session=SECRET; Path=/"]
   text = "{others.join("\n")}\ncontent-security-policy: default-src 'self'"
-  expect found(text) == ["default-src 'self'"]
+  expect found_in(text) == ["default-src 'self'"]
   expect read_paste(text).skipped == others
 }
 
 test "a Report-To header doesn't join the policy above it" {
   status = each("HTTP/2 200\n", "")
   written = "default-src 'self'; object-src 'none'"
-  expect found("{status}content-security-policy: {written}\nreport-to: {report}") == [written]
+  expect found_in("{status}content-security-policy: {written}\nreport-to: {report_to_value}")
+    == [written]
 }
 
 test "other headers on alternate lines give no policy" {
@@ -129,11 +130,11 @@ test "other headers on alternate lines give no policy" {
     content-security-policy{colon}
     default-src 'self'
     report-to{colon}
-    {report}
+    {report_to_value}
     set-cookie{colon}
     session=SECRET; Path=/
     """
-  expect found(text) == ["default-src 'self'"]
+  expect found_in(text) == ["default-src 'self'"]
   expect read_paste(text).skipped.size == 6
 }
 
@@ -141,18 +142,18 @@ test "a header that only mentions the policy's gives no policy" {
   text = """
     HTTP/2 200
     access-control-expose-headers: ETag, Content-Security-Policy, Location
-    report-to: {report}
+    report-to: {report_to_value}
     """
   expect read_paste(text) == Paste { skipped: text.lines().map(line => Text(line)) }
 }
 
 test "a policy's own lines may look like headers" {
-  expect found(
+  expect found_in(
     "Content-Security-Policy: default-src 'self';\nreport-to csp;\nimg-src\nhttps: data:"
   ) == ["default-src 'self'; report-to csp; img-src https: data:"]
-  expect found("Content-Security-Policy:\n  img-src a;\n  font-src: b;\n  media-src c")
+  expect found_in("Content-Security-Policy:\n  img-src a;\n  font-src: b;\n  media-src c")
     == ["img-src a; font-src: b; media-src c"]
-  expect found("default-src: 'self'; img-src *") == ["default-src: 'self'; img-src *"]
+  expect found_in("default-src: 'self'; img-src *") == ["default-src: 'self'; img-src *"]
 }
 
 test "a line that begins with a scheme stays in its policy if it reads as sources" {
@@ -160,7 +161,7 @@ test "a line that begins with a scheme stays in its policy if it reads as source
     "data:", "data:;", "data: 'self'", "ws: localhost", "https://b", "b.example:443", "  data: b",
     "  mailto: tel:", "  my-host:8080",
   ] {
-    expect found("Content-Security-Policy: img-src a\n{line}\nserver: c")
+    expect found_in("Content-Security-Policy: img-src a\n{line}\nserver: c")
       == ["img-src a {line.trim().trim_suffix(";")}"]
   }
 }
@@ -171,35 +172,33 @@ test "with no status line or well-known header, a paragraph is a bare policy" {
     "script-src\n  unsafe-inline\n  my-app:\n  a.example",
     "report-to\ncsp; img-src a",
   ] {
-    expect found(text) == [text.words().list().join(" ")]
-    expect found("HTTP/2 200\nserver: a\n\nPolicy:\n{text}") == found(text)
+    expect found_in(text) == [text.words().list().join(" ")]
+    expect found_in("HTTP/2 200\nserver: a\n\nPolicy:\n{text}") == found_in(text)
   }
 
-  expect found("img-src a\nset-cookie: session=SECRET") == ["img-src a"]
-  expect found("note: see Content-Security-Policy below") == []
+  expect found_in("img-src a\nset-cookie: session=SECRET") == ["img-src a"]
+  expect found_in("note: see Content-Security-Policy below") == []
 }
 
 test "a block of YAML gives up its policy, but another header's wrapped value doesn't" {
-  expect found("X-Robots-Tag: none\ncontentSecurityPolicy: >-\n  img-src a") == ["img-src a"]
-  expect found("X-WebKit-CSP: font-src b;\n  img-src a") == []
+  expect found_in("X-Robots-Tag: none\ncontentSecurityPolicy: >-\n  img-src a") == ["img-src a"]
+  expect found_in("X-WebKit-CSP: font-src b;\n  img-src a") == []
 }
 
 test "a heading, an empty value or an open quote hides no policy and adds none" {
-  expect found("Response Headers\ncontent-security-policy\nsandbox\nserver\nnginx") == ["sandbox"]
-  expect found("x-empty:\ncontent-security-policy: img-src a") == ["img-src a"]
-  expect found("content-security-policy:\nreport-to: {report}") == []
-  expect found("content-security-policy: \"img-src a\nset-cookie: SECRET") == ["img-src a"]
+  expect found_in("Response Headers\ncontent-security-policy\nsandbox\nserver\nnginx")
+    == ["sandbox"]
+  expect found_in("x-empty:\ncontent-security-policy: img-src a") == ["img-src a"]
+  expect found_in("content-security-policy:\nreport-to: {report_to_value}") == []
+  expect found_in("content-security-policy: \"img-src a\nset-cookie: SECRET") == ["img-src a"]
 }
 
-fn is_named_like_policy(header: Sent) -> Bool {
-  :other(pick, _) = header else return true
-  name = other_names[pick % other_names.size]
-  names.starts_with_directive(name) or name.has('.')
+fn is_named_like_policy(sent: Sent) -> Bool {
+  sent is :policy(_, _) or names.starts_with_directive(sent.header()) or sent.header().has('.')
 }
 
-fn is_named_like_heading(header: Sent) -> Bool {
-  header is :other(pick, _)
-    and other_names[pick % other_names.size] is "data" | "https" | "file-extension" | "it's"
+fn is_named_like_heading(sent: Sent) -> Bool {
+  sent.header() is "data" | "https" | "file-extension" | "it's"
 }
 
 test "a response gives just the policies that it sent, and the rest is skipped" (
@@ -207,7 +206,7 @@ test "a response gives just the policies that it sent, and the rest is skipped" 
   has_status: Bool,
 ) {
   for form in Form.all {
-    var lines = List<Text>(), expected = Paste {}
+    if responses.pairs_two_ways(headers, form) { continue }
 
     // With nothing to show that these are headers, "sandbox a" is a line of a wrapped policy. A
     // plain word above the policy doesn't show it, since that may be a heading.
@@ -217,51 +216,29 @@ test "a response gives just the policies that it sent, and the rest is skipped" 
       and headers[first..].all(is_named_like_policy)
 
     // With no status line or policy beside it, "sandbox: a" is a bare policy with a slip.
-    if could_be_wrapped or has_status or headers.all(header => header is :other(_, _)) {
-      lines.push("{form.before}HTTP/2 200")
-      expected.skipped.push("HTTP/2 200")
-    }
-
-    for header in headers {
-      match header {
-        :other(name_pick, value_pick) => {
-          name = other_names[name_pick % other_names.size]
-          value = other_values[value_pick % other_values.size]
-          text = "{name}{form.between}{value}"
-
-          // Each of these is also just what a wrapped policy has for one entry.
-          if text.trim() is "data:" | "https:" | "trace.id:86400" { continue }
-          lines.push("{form.before}{text}")
-          for line in text.lines() {
-            if not line.is_blank() { expected.skipped.push(line.trim()) }
-          }
-        }
-        :policy(pick, is_report_only) => {
-          text = some_policies[pick % some_policies.size]
-          suffix = if is_report_only { "-Report-Only" } else { "" }
-          lines.push("{form.before}Content-Security-Policy{suffix}{form.between}{text}")
-          expected.policies.push(policy.read_policy(text, delivery: Delivery { is_report_only }))
-        }
+    shows_status = could_be_wrapped or has_status or headers.all(header => header is :other(_, _))
+    var skipped: List<Text> = if shows_status { ["HTTP/2 200"] } else { [] }
+    for header in responses.unlike_entries(headers, form).filter(it => it is :other(_, _)) {
+      for line in header.text(form).lines() {
+        if not line.is_blank() { skipped.push(line.trim()) }
       }
     }
 
-    // An empty value can't be seen on the last line, so there'd be two ways to pair those above.
-    ends_in_name = lines.last() is some(last) and last.trim_suffix("\t").ends_with("\n")
-    if ends_in_name and expected.skipped.has("Content-Security-Policy") { continue }
-    expect read_paste(lines.join("\r\n")) == expected
+    expect read_paste(responses.printed(headers, form, has_status: shows_status))
+      == Paste { policies: responses.policies_sent(headers), skipped }
   }
 }
 
 test "a common header gives no policy, even with no status line to show what it is" {
   form = each(Form.all)
   for (name, value) in [
-    ("report-to", report),
+    ("report-to", report_to_value),
     ("Referrer Policy", "strict-origin"),
     ("set-cookie", "a=SECRET; sandbox"),
     ("x-webkit-csp", "default-src 'self'"),
     ("vary", "ETag, Content-Security-Policy, Location"),
   ] {
-    expect found("{form.before}{name}{form.between}{value}") == []
+    expect found_in("{form.before}{name}{form.between}{value}") == []
   }
 }
 
@@ -269,7 +246,7 @@ test "a line that unsets the header gives no policy, and removes none" {
   unset = "Header unset Content-Security-Policy"
   set = `Header always set Content-Security-Policy "default-src 'self'; img-src *"`
   text = each("{unset}\n{set}", "{set}\n{unset}")
-  expect found(text) == ["default-src 'self'; img-src *"]
+  expect found_in(text) == ["default-src 'self'; img-src *"]
   expect read_paste(text).skipped == [unset]
 }
 
@@ -383,7 +360,7 @@ test "a config gives just the policies that it writes out, and the rest is skipp
 }
 
 test "what a response sent is its policy, even if that's a variable's name" {
-  expect found("HTTP/2 200\ncontent-security-policy: $csp") == ["$csp"]
+  expect found_in("HTTP/2 200\ncontent-security-policy: $csp") == ["$csp"]
 }
 
 test "the header below a variable is listed once" {
@@ -393,11 +370,11 @@ test "the header below a variable is listed once" {
 }
 
 test "a command and the policy beside it are kept apart" {
-  expect found("add_header Content-Security-Policy $csp;\nimg-src a") == ["img-src a"]
-  expect found("add_header Content-Security-Policy sandbox;\nset $a b;") == ["sandbox"]
-  expect found("img-src\nheader.example") == ["img-src header.example"]
-  expect found("set $a b; # Don't.\nimg-src 'self'") == ["img-src 'self'"]
-  expect found(`set $a b; add_header Content-Security-Policy "img-src a";`) == ["img-src a"]
+  expect found_in("add_header Content-Security-Policy $csp;\nimg-src a") == ["img-src a"]
+  expect found_in("add_header Content-Security-Policy sandbox;\nset $a b;") == ["sandbox"]
+  expect found_in("img-src\nheader.example") == ["img-src header.example"]
+  expect found_in("set $a b; # Don't.\nimg-src 'self'") == ["img-src 'self'"]
+  expect found_in(`set $a b; add_header Content-Security-Policy "img-src a";`) == ["img-src a"]
 }
 
 test "headers in columns don't run into the policy, which may be wrapped in its own column" {
@@ -408,19 +385,21 @@ test "headers in columns don't run into the policy, which may be wrapped in its 
     Authorization            Bearer SECRET
     Set-Cookie               session=SECRET; sandbox
     """
-  expect found(text) == ["default-src 'self'; img-src data:"]
-  expect found(text.replace("Key   ", "Header")) == found(text)
-  expect found("HTTP/2 200\ndata\tsee Content-Security-Policy below") == []
-  expect found("HTTP/2 200\nreport-to\tSECRET\nset-cookie\t") == []
-  expect found("content-security-policy\timg-src a\nset-cookie\tsession=SECRET") == ["img-src a"]
-  expect found("Content-Security-Policy img-src a\nSet-Cookie              SECRET") == ["img-src a"]
+  expect found_in(text) == ["default-src 'self'; img-src data:"]
+  expect found_in(text.replace("Key   ", "Header")) == found_in(text)
+  expect found_in("HTTP/2 200\ndata\tsee Content-Security-Policy below") == []
+  expect found_in("HTTP/2 200\nreport-to\tSECRET\nset-cookie\t") == []
+  expect found_in("content-security-policy\timg-src a\nset-cookie\tsession=SECRET") == ["img-src a"]
+  expect found_in("Content-Security-Policy img-src a\nSet-Cookie              SECRET")
+    == ["img-src a"]
 }
 
 test "a policy or a config that's lined up in columns isn't taken for headers" {
-  expect found("default-src  'self';\nreport-to    csp;\nimg-src\ta")
+  expect found_in("default-src  'self';\nreport-to    csp;\nimg-src\ta")
     == ["default-src 'self'; report-to csp; img-src a"]
-  expect found("Content-Security-Policy  \"img-src a;\nfont-src b\"") == ["img-src a; font-src b"]
-  expect found(
+  expect found_in("Content-Security-Policy  \"img-src a;\nfont-src b\"")
+    == ["img-src a; font-src b"]
+  expect found_in(
     "header \{\n X-Frame-Options          DENY\n Content-Security-Policy  \"img-src a\"\n}"
   ) == ["img-src a"]
 }
@@ -432,7 +411,7 @@ test "what curl -v says about a cookie doesn't join the policy above it" {
     * Added cookie session="SECRET" for domain shop.example, path /, expire 0
     < Set-Cookie: session=SECRET
     """
-  expect found(text) == ["default-src 'self'"]
+  expect found_in(text) == ["default-src 'self'"]
 }
 
 const curl_notes: List<Text> = [
@@ -458,7 +437,7 @@ test "curl's notes and requests change no policy, wherever they fall" (notes: Li
       lines.insert(place % (lines.size + 1), curl_notes[pick % curl_notes.size])
     }
 
-    expect found(lines.join("\r\n")) == ["img-src a", "font-src"]
+    expect found_in(lines.join("\r\n")) == ["img-src a", "font-src"]
     expect not read_paste(lines.join("\r\n")).warnings.has(:variable)
   }
 }
@@ -466,7 +445,7 @@ test "curl's notes and requests change no policy, wherever they fall" (notes: Li
 test "headers with one space and no colon don't run into the policy" {
   other = each("set-cookie session=SECRET; sandbox", "authorization Bearer SECRET")
   header = "content-security-policy default-src 'self'"
-  expect found(each("{header}\n{other}", "{other}\n{header}")) == ["default-src 'self'"]
+  expect found_in(each("{header}\n{other}", "{other}\n{header}")) == ["default-src 'self'"]
 }
 
 test "a policy may still be wrapped after its name and one space" {
@@ -477,29 +456,29 @@ test "a policy may still be wrapped after its name and one space" {
     "'self'; font-src a",
     "font-src a",
   ] {
-    expect found("Content-Security-Policy img-src\n{line}") == ["img-src {line}"]
+    expect found_in("Content-Security-Policy img-src\n{line}") == ["img-src {line}"]
   }
 }
 
 test "an nginx config that's lined up gives its policy" {
-  expect found("expires     30d;\nadd_header  Content-Security-Policy \"img-src a\";")
+  expect found_in("expires     30d;\nadd_header  Content-Security-Policy \"img-src a\";")
     == ["img-src a"]
 }
 
 test "a config's value may be in single quotes, or in none" {
   below = "\nproxy_set_header Authorization \"Basic SECRET\";"
-  expect found("add_header Content-Security-Policy 'default-src https:' always;{below}")
+  expect found_in("add_header Content-Security-Policy 'default-src https:' always;{below}")
     == ["default-src https:"]
-  expect found("add_header Content-Security-Policy upgrade-insecure-requests;{below}")
+  expect found_in("add_header Content-Security-Policy upgrade-insecure-requests;{below}")
     == ["upgrade-insecure-requests"]
 }
 
 test "a header that goes to the server behind a proxy is no policy" {
-  expect found(`proxy_set_header Content-Security-Policy "default-src 'self'";`) == []
+  expect found_in(`proxy_set_header Content-Security-Policy "default-src 'self'";`) == []
 }
 
 test "quotes that a server sent are part of its policy" {
-  expect found("HTTP/2 200\ncontent-security-policy: \"img-src 'none'\"") == [`"img-src 'none'"`]
+  expect found_in("HTTP/2 200\ncontent-security-policy: \"img-src 'none'\"") == [`"img-src 'none'"`]
 }
 
 test "a response's policy is read as it was sent, whatever is round it" (form: Form, pick: u8) {
@@ -511,7 +490,7 @@ test "a response's policy is read as it was sent, whatever is round it" (form: F
 }
 
 test "a policy that's wrapped below its header's name stays one policy" {
-  expect found("Content-Security-Policy\ndefault-src 'self';\nimg-src *")
+  expect found_in("Content-Security-Policy\ndefault-src 'self';\nimg-src *")
     == ["default-src 'self'; img-src *"]
 }
 
@@ -532,7 +511,7 @@ test "wrapping a header's value between its directives changes nothing" (
 const meta_tag = `<meta http-equiv="Content-Security-Policy" content="img-src 'none'">`
 
 test "a meta tag above a response still counts" {
-  expect found("{meta_tag}\n\nHTTP/2 200\ncontent-security-policy: img-src *")
+  expect found_in("{meta_tag}\n\nHTTP/2 200\ncontent-security-policy: img-src *")
     == ["img-src 'none'", "img-src *"]
 }
 
@@ -544,7 +523,7 @@ test "every sort of paste keeps its policy, in any order" (places: (u8, u8, u8, 
     (places.3, "frame-src a", "frame-src a"),
   ]
   shuffled = pieces.sorted_by(piece => piece.0)
-  expect found(shuffled.map(piece => piece.1).join("\n\n")) == shuffled.map(piece => piece.2)
+  expect found_in(shuffled.map(piece => piece.1).join("\n\n")) == shuffled.map(piece => piece.2)
 }
 
 test "a meta tag is read as a browser reads it" {
@@ -553,7 +532,7 @@ test "a meta tag is read as a browser reads it" {
     `http-equiv="Content-Security-Policy"content="img-src https://a 'self'"`,
     `id="a content=b" content  = "img-src https://a 'self'" http-equiv=content-security-policy`,
   ] {
-    expect found("<meta {attributes}>") == ["img-src https://a 'self'"]
+    expect found_in("<meta {attributes}>") == ["img-src https://a 'self'"]
   }
 }
 
@@ -577,39 +556,39 @@ test "the rest of a page neither hides its meta tag nor adds a policy" (
 ) {
   parts =
     [before, after].map(picks => picks.map(pick => other_markup[pick % other_markup.size]).join(""))
-  expect found(parts.join(meta_tag)) == ["img-src 'none'"]
+  expect found_in(parts.join(meta_tag)) == ["img-src 'none'"]
 }
 
 test "a block of Caddy's isn't taken for headers with one space" {
   text = "header \{\n X-Frame-Options DENY\n Content-Security-Policy \"img-src a;\n font-src b\"\n}"
-  expect found(text) == ["img-src a; font-src b"]
+  expect found_in(text) == ["img-src a; font-src b"]
 }
 
 test "a tag after a directive doesn't make its line markup" {
   text = "default-src 'self'; {each("<!-- note -->", "<script>", "<meta>")}"
-  expect found(text) == [text]
+  expect found_in(text) == [text]
 }
 
 test "YAML's doubled quotes don't end a value" {
-  expect found("'Content-Security-Policy': 'img-src ''self''; font-src ''none'''")
+  expect found_in("'Content-Security-Policy': 'img-src ''self''; font-src ''none'''")
     == ["img-src 'self'; font-src 'none'"]
 }
 
 test "the command above a response is no policy" {
   command = "curl -I -b 'session=SECRET; referrer=mail' https://shop.example"
-  expect found("{command}\nHTTP/2 200\ncontent-security-policy: img-src a") == ["img-src a"]
+  expect found_in("{command}\nHTTP/2 200\ncontent-security-policy: img-src a") == ["img-src a"]
 }
 
 test "two empty headers don't hide that the next has one space" {
-  expect found("HTTP/2 200\ndate\nvia\nset-cookie {meta_tag}") == []
-  expect found("HTTP/2 200\n{"Referrer Policy sandbox\n".repeat(2)}set-cookie {meta_tag}") == []
+  expect found_in("HTTP/2 200\ndate\nvia\nset-cookie {meta_tag}") == []
+  expect found_in("HTTP/2 200\n{"Referrer Policy sandbox\n".repeat(2)}set-cookie {meta_tag}") == []
 }
 
 test "a line of markup isn't split into commands" {
-  expect found("add_header <metaContent-Security-Policyadd_header Content-Security-Policy") == []
-  expect found(", <p> Content-Security-Policy: img-src a Content-Security-Policy: img-src b")
+  expect found_in("add_header <metaContent-Security-Policyadd_header Content-Security-Policy") == []
+  expect found_in(", <p> Content-Security-Policy: img-src a Content-Security-Policy: img-src b")
     == ["img-src a", "img-src b"]
-  expect found("<!-- {`add_header Content-Security-Policy "img-src a"; `.repeat(2)}-->") == []
+  expect found_in("<!-- {`add_header Content-Security-Policy "img-src a"; `.repeat(2)}-->") == []
 }
 
 test "a shell's prompt ends the policy above it" {
@@ -766,7 +745,7 @@ test "Apache's set, edit or unset is noticed just when that header already has a
 }
 
 test "an edit that breaks off before the header's name gives no policy" {
-  expect found("Header always edit \\\n  Content-Security-Policy img-src font-src") == []
+  expect found_in("Header always edit \\\n  Content-Security-Policy img-src font-src") == []
 }
 
 test "each header on a line gives its policy" {
@@ -837,7 +816,7 @@ test "headers with no quotes may share a line of a log, which ends their policie
   prefix = each("", "got ", "12:00:01 INFO ")
   between = each(" ", ", ", "; ", "\t")
   line = "{prefix}Content-Security-Policy-Report-Only: img-src a; font-src b{between}Content-Security-Policy: default-src 'self'"
-  expect found("{line}\n12:00:02 GET https://evil.example/a.js")
+  expect found_in("{line}\n12:00:02 GET https://evil.example/a.js")
     == ["img-src a; font-src b", "default-src 'self'"]
 }
 
@@ -876,7 +855,7 @@ test "the header's name in a value, a comment or another command begins no polic
       "img-src a",
     ),
   ] {
-    expect (text, found(text)) == (text, [expected])
+    expect (text, found_in(text)) == (text, [expected])
   }
 }
 

@@ -1,4 +1,4 @@
-import ./helpers { report, shop }
+import ./helpers { image_report, report, shop }
 
 fn rows_in(text: Str) -> List<Text> {
   read_pile(text, shop).rows.map(row => "{row.id} ×{row.count}")
@@ -6,7 +6,6 @@ fn rows_in(text: Str) -> List<Text> {
 
 fn skips_in(text: Str) -> List<Skip> { read_pile(text, shop).skipped.map(it => it.reason) }
 
-fn image() -> Text { report("img-src", "https://b.example/a.png") }
 const image_row = "image https://b.example/a.png ×1"
 
 test "rows ignore queries, and go by their counts and then by first appearance" {
@@ -66,7 +65,7 @@ test "the violated directive counts only if there's no effective one" {
     (`"effective-directive":"","violated-directive":"img-src"`, image_row),
     (`"violated-directive":"font-src *","effective-directive":"img-src"`, image_row),
   ] {
-    expect rows_in(image().replace(`"effective-directive":"img-src"`, directives)) == [row]
+    expect rows_in(image_report().replace(`"effective-directive":"img-src"`, directives)) == [row]
   }
 }
 
@@ -82,18 +81,18 @@ test "what's skipped is listed with its reason, and costs the next line nothing"
     (report("img-src", "inline"), :unclear_kind),
     (report("script-src", "wasm-eval"), :unclear_kind),
     (report("require-trusted-types-for", "trusted-types-sink"), :unclear_kind),
-    (image().replace("shop.example/cart", "other.example/"), :other_site),
-    (image().replace("shop.example", "shop.example:8443"), :other_site),
-    (image().replace("shop.example", "shop.example@other.example"), :other_site),
-    (image().replace("https://shop", "http://shop"), :other_site),
-    (image().replace("https://shop.example/cart", "about"), :other_site),
+    (image_report().replace("shop.example/cart", "other.example/"), :other_site),
+    (image_report().replace("shop.example", "shop.example:8443"), :other_site),
+    (image_report().replace("shop.example", "shop.example@other.example"), :other_site),
+    (image_report().replace("https://shop", "http://shop"), :other_site),
+    (image_report().replace("https://shop.example/cart", "about"), :other_site),
     (`{"type":"deprecation","body":{}}`, :unreadable),
-    ("POST /r {image()}", :unreadable),
+    ("POST /r {image_report()}", :unreadable),
   ]
   for (line, reason) in cases {
-    found = read_pile("{line}\n{image()}", shop)
+    found = read_pile("{line}\n{image_report()}", shop)
     expect found.skipped == [Skipped { text: line, reason }]
-    expect rows_in("{line}\n{image()}") == [image_row]
+    expect rows_in("{line}\n{image_report()}") == [image_row]
   }
 }
 
@@ -111,10 +110,10 @@ test "a report that's cut short anywhere is skipped, and its neighbors count" {
   for size in 1..whole.size {
     cut = whole[..size]
     for text in [
-      "{cut}\n{image()}",
-      "{image()}\n{cut}",
-      "[\n{cut},\n{image()}\n]",
-      "[{image()},{cut}",
+      "{cut}\n{image_report()}",
+      "{image_report()}\n{cut}",
+      "[\n{cut},\n{image_report()}\n]",
+      "[{image_report()},{cut}",
     ] {
       expect (text, rows_in(text), skips_in(text)) == (text, [image_row], [Skip.unreadable])
     }
@@ -122,19 +121,20 @@ test "a report that's cut short anywhere is skipped, and its neighbors count" {
 }
 
 test "a list's other items are skipped one by one" {
-  expect rows_in("[null, [{image()}], \"a\"]") == [image_row]
-  expect read_pile("[null, [{image()}], \"a\"]", shop).skipped.map(it => it.text) == ["null", `"a"`]
+  expect rows_in("[null, [{image_report()}], \"a\"]") == [image_row]
+  expect read_pile("[null, [{image_report()}], \"a\"]", shop).skipped.map(it => it.text)
+    == ["null", `"a"`]
 }
 
 test "a damaged report costs a list on one line nothing else" {
-  damaged = image().replace(`"blocked-uri"`, `"blocked-uri":1,"blocked-uri"`)
-  text = "[{damaged},{image()},\{\"a\"},{image()}]"
+  damaged = image_report().replace(`"blocked-uri"`, `"blocked-uri":1,"blocked-uri"`)
+  text = "[{damaged},{image_report()},\{\"a\"},{image_report()}]"
   expect rows_in(text) == ["image https://b.example/a.png ×2"]
   expect read_pile(text, shop).skipped.map(it => it.text) == [damaged, `{"a"}`]
 }
 
 test "brackets that nest for thousands of lines don't stall the reading" {
-  text = "\{\"a\":\n".repeat(50_000) + "{image()}\n" + "x}\n".repeat(50_000)
+  text = "\{\"a\":\n".repeat(50_000) + "{image_report()}\n" + "x}\n".repeat(50_000)
   expect rows_in(text) == [image_row]
 }
 
@@ -178,4 +178,6 @@ test "reports count alike in any shape, in a list or not" (
   expect rows_in(text) == expected and skips_in(text) == []
 }
 
-test "any text can be read" (text: Text) { expect rows_in("{text}\n\n{image()}").has(image_row) }
+test "any text can be read" (text: Text) {
+  expect rows_in("{text}\n\n{image_report()}").has(image_row)
+}

@@ -1,9 +1,7 @@
+import ../helpers { found_in }
 import ../paste { read_paste }
-import ../policy { Delivery }
 import ../warnings { Warning }
-import ./responses { JsonForm, Sent, Spread, in_json, some_policies }
-
-fn found(text: Str) -> List<Text> { read_paste(text).policies.map(each => each.text()) }
+import ./responses { JsonForm, Sent, Spread, in_json }
 
 test "a pair of a name and a value gives its policy" {
   label = each("name", "key")
@@ -17,7 +15,7 @@ test "a pair of a name and a value gives its policy" {
     "\{{(if is_value_first { members.reversed() } else { members }).join(",{gap}")}}"
   })
 
-  expect found("[{pairs.join(",{gap}")}]") == ["default-src 'self'"]
+  expect found_in("[{pairs.join(",{gap}")}]") == ["default-src 'self'"]
 }
 
 test "each string in a list after the header's name is a policy" {
@@ -27,19 +25,14 @@ test "each string in a list after the header's name is a policy" {
     `"set-cookie":["session=SECRET; Path=/"]`,
     "}",
   ].join("\n")
-  expect found(text) == ["default-src 'self'; img-src *", "img-src https://a.example"]
+  expect found_in(text) == ["default-src 'self'; img-src *", "img-src https://a.example"]
 }
 
 test "JSON gives just the policies that it sent, whatever other headers it has" (
   headers: List<Sent>,
   spread: Spread,
 ) {
-  expected = headers.filter_map(header => {
-    :policy(pick, is_report_only) = header else return none
-    text = some_policies[pick % some_policies.size]
-    policy.read_policy(text, delivery: Delivery { is_report_only })
-  })
-
+  expected = responses.policies_sent(headers)
   for form in JsonForm.all {
     text = in_json(headers, form, spread)
     pasted = read_paste(text)
@@ -69,29 +62,29 @@ test "JSON takes nothing from the text round it, and adds nothing to it" (
   spread: Spread,
 ) {
   text = in_json([Sent.policy(0, false)] + headers, form, spread)
-  own = found(text)
+  own = found_in(text)
   expect own.size == 1 + headers.count(header => header is :policy(_, _))
   for above in [
     "img-src a",
     "content-security-policy: img-src a",
     "Content-Security-Policy\nimg-src a",
   ] {
-    expect found("{above}\n{text}\n{above}") == ["img-src a"] + own + ["img-src a"]
+    expect found_in("{above}\n{text}\n{above}") == ["img-src a"] + own + ["img-src a"]
   }
 
-  expect found("Content-Security-Policy\n{text}") == own
-  expect found("$ cat headers.json\n{text}\n$ export TOKEN=SECRET") == own
+  expect found_in("Content-Security-Policy\n{text}") == own
+  expect found_in("$ cat headers.json\n{text}\n$ export TOKEN=SECRET") == own
 }
 
 test "the rest of the JSON is listed as skipped, and so is what follows it on its line" {
   text = `{"vary": ["a"], "content-security-policy": ["img-src a"]}ann@laptop:~$ echo '["SECRET"]'`
-  expect found(text) == ["img-src a"]
+  expect found_in(text) == ["img-src a"]
   expect read_paste(text).skipped == [`"vary": ["a"]`, `ann@laptop:~$ echo '["SECRET"]'`]
 }
 
 test "JSON may have escapes, comments, spare commas, blank lines and wrapped strings" {
   text = "\{\n// Ours.\n\n\"Content-Security-Policy\": \"img-src\n  \\u0027self\\u0027 a\\/b\",\n}"
-  expect found(text) == ["img-src 'self' a/b"]
+  expect found_in(text) == ["img-src 'self' a/b"]
 }
 
 test "these other ways to write the header give its policy too" {
@@ -113,7 +106,7 @@ test "these other ways to write the header give its policy too" {
     "[\{\"name\": \"cut\n\nimg-src a",
     "[\{\"name\": \"cut\ncontent-security-policy: img-src a",
   ] {
-    expect (text, found(text)) == (text, ["img-src a"])
+    expect (text, found_in(text)) == (text, ["img-src a"])
   }
 }
 
@@ -139,7 +132,7 @@ test "of a HAR file, only the last response counts, and no request does" {
   })
 
   text = "\{\"log\": \{\"entries\": [{entries.join(", ")}]}}"
-  expect found(text) == ["img-src new"]
+  expect found_in(text) == ["img-src new"]
   expect read_paste(text).skipped.has("img-src old")
 }
 
@@ -147,16 +140,16 @@ test "a variable in JSON is no policy, and nor is JSON that's another header's v
   expect read_paste(`{"key": "Content-Security-Policy", "value": "${CSP}"}`)
     == paste.Paste { skipped: [`${CSP}`], warnings: Set.of([Warning.variable]) }
   value = `{"content-security-policy": ["img-src a"]}`
-  expect found("HTTP/2 200\nx-debug{each(": ", "\n", "\t")}{value}") == []
+  expect found_in("HTTP/2 200\nx-debug{each(": ", "\n", "\t")}{value}") == []
 }
 
 test "a template's braces don't end a wrapped policy" {
-  expect found("img-src\n\{\{ \"a\" }}; font-src b") == [`img-src {{ "a" }}; font-src b`]
+  expect found_in("img-src\n\{\{ \"a\" }}; font-src b") == [`img-src {{ "a" }}; font-src b`]
 }
 
 test "behind a log's prefix, a request's policy doesn't count, and escapes are read" {
   line = `log {"request":{"headers":{"content-security-policy":"default-src *"}},"response":{"headers":{"content-security-policy":"default-src \u0027self\u0027"}}}`
-  expect found(line) == ["default-src 'self'"]
+  expect found_in(line) == ["default-src 'self'"]
 }
 
 const prefixes: List<Text> = [
@@ -179,6 +172,6 @@ test "JSON gives the same policies behind a log's prefix" (
 
     if form.is_part or spread != :one_line { continue }
     cut = prefix + whole[..size % whole.size]
-    expect (cut, found(cut)) == (cut, [])
+    expect (cut, found_in(cut)) == (cut, [])
   }
 }

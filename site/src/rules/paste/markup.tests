@@ -1,3 +1,4 @@
+import ../helpers { found_in }
 import ../paste { read_paste }
 import ../warnings { Warning }
 
@@ -7,8 +8,6 @@ fn with_head(head: Str) -> Text {
   "<html><head>{head.replace("TAG", tag)}</head><body></body></html>"
 }
 
-fn found(text: Str) -> List<Text> { read_paste(text).policies.map(each => each.text()) }
-
 test "a tag that a browser ignores gives no policy, and is skipped" {
   head = each(
     `<img src="/p.gif">TAG`,
@@ -16,7 +15,7 @@ test "a tag that a browser ignores gives no policy, and is skipped" {
     "<noscript>TAG</noscript>",
     "<template>TAG</template>",
   )
-  expect found(with_head(head)) == []
+  expect found_in(with_head(head)) == []
   expect read_paste(with_head(head)).skipped.has(tag)
   expect read_paste(with_head(head)).warnings.has(:ignored_tag)
 }
@@ -27,7 +26,7 @@ test "text, a later element and what's inside the head's own elements don't end 
     `{% include 'seo' %}TAG`,
     `TAG<img src="/p.gif">`,
   )
-  expect found(with_head(head)) == ["default-src 'none'"]
+  expect found_in(with_head(head)) == ["default-src 'none'"]
   expect not read_paste(with_head(head)).warnings.has(:ignored_tag)
 }
 
@@ -40,13 +39,13 @@ test "a tag in the body is only warned of if the paste has a head" {
 
 test "each response's page has a head of its own" {
   moved = "HTTP/1.1 301\n\n{with_head("<title>Moved</title>")}"
-  expect found("{moved}\nHTTP/2 200\n\n{with_head("TAG")}") == ["default-src 'none'"]
+  expect found_in("{moved}\nHTTP/2 200\n\n{with_head("TAG")}") == ["default-src 'none'"]
 }
 
 test "a header or a config below an open head still counts" {
   below = each("Content-Security-Policy: ", "\n")
   written = "script-src 'nonce-<%=n%>'"
-  expect found("<head>\n{below}{written}") == [written]
+  expect found_in("<head>\n{below}{written}") == [written]
 }
 
 // A template may leave any of these between two elements.
@@ -105,7 +104,7 @@ test "a tag gives its policy just where a browser obeys it, and is skipped elsew
   }
 
   pasted = read_paste(text)
-  expect (text, found(text)) == (text, obeyed)
+  expect (text, found_in(text)) == (text, obeyed)
   expect ignored.all(own => pasted.skipped.has(own))
   expect pasted.warnings.has(:ignored_tag) == not ignored.is_empty()
 }

@@ -1,7 +1,8 @@
 // The parts that tests build a response's headers from.
 import json
+import ../policy { Delivery, Policy }
 
-pub const report = `{"group":"csp","max_age":86400}`
+pub const report_to_value = `{"group":"csp","max_age":86400}`
 
 // The ways that tools print a header.
 pub table Form          | before: Str | between: Str {
@@ -26,9 +27,9 @@ pub const other_names: List<Text> = [
 ]
 
 // And these for a policy, a tag, a status line, a comment or a line of config.
-pub const other_values: List<Text> = [
+const other_values: List<Text> = [
   "session=SECRET; Path=/",
-  report,
+  report_to_value,
   "SECRET",
   "",
   "a=b; sandbox",
@@ -55,6 +56,47 @@ pub const some_policies: List<Text> = [
 
 pub type Sent = other(name: u8, value: u8) | policy(pick: u8, is_report_only: Bool)
 
+pub fn Sent.header(self) -> Text {
+  match self {
+    :other(pick, _) => other_names[pick % other_names.size]
+    :policy(_, false) => "Content-Security-Policy"
+    :policy(_, true) => "Content-Security-Policy-Report-Only"
+  }
+}
+
+fn Sent.value(self) -> Text {
+  match self {
+    :other(_, pick) => other_values[pick % other_values.size]
+    :policy(pick, _) => some_policies[pick % some_policies.size]
+  }
+}
+
+pub fn Sent.text(self, form: Form) -> Text { @header() + form.between + @value() }
+
+pub fn policies_sent(headers: [Sent]) -> List<Policy> {
+  headers.filter_map(header => {
+    :policy(_, is_report_only) = header else return none
+    policy.read_policy(header.value(), delivery: Delivery { is_report_only })
+  })
+}
+
+// Leaves out any header that's also just what a wrapped policy has for one entry.
+pub fn unlike_entries(headers: [Sent], form: Form) -> List<Sent> {
+  headers.filter(header => header.text(form).trim() is not "data:" | "https:" | "trace.id:86400")
+}
+
+pub fn printed(headers: [Sent], form: Form, has_status: Bool = true) -> Text {
+  status: List<Text> = if has_status { ["HTTP/2 200"] } else { [] }
+  lines = status + unlike_entries(headers, form).map(header => header.text(form))
+  lines.map(line => form.before + line).join("\r\n")
+}
+
+// An empty value can't be seen on the last line, so there'd be two ways to pair those above.
+pub fn pairs_two_ways(headers: [Sent], form: Form) -> Bool {
+  printed(headers, form).trim_suffix("\t").ends_with("\n")
+    and headers.any(header => header.value() == "Content-Security-Policy")
+}
+
 // The ways that tools write headers as JSON. A part has no brackets round it.
 pub table JsonForm | is_part: Bool | whole: Str              | header: Str {
   pairs            | false         | "[HEADERS]"             | `{"name": NAME, "value": VALUE}`
@@ -75,16 +117,9 @@ pub type Spread = one_line | line_for_each_header | line_for_each_value
 pub fn in_json(headers: [Sent], form: JsonForm, spread: Spread) -> Text {
   template = spread_out(form.header, spread)
   written = headers.map(header => {
-    (name, value) = match header {
-      :other(name_pick, value_pick) =>
-        (other_names[name_pick % other_names.size], other_values[value_pick % other_values.size])
-      :policy(pick, is_report_only) => (
-        "Content-Security-Policy{if is_report_only { "-Report-Only" } else { "" }}",
-        some_policies[pick % some_policies.size],
-      )
-    }
-
-    template.replace("NAME", json.quote(name)).replace("VALUE", json.quote(value))
+    template
+      .replace("NAME", json.quote(header.header()))
+      .replace("VALUE", json.quote(header.value()))
   })
 
   between = if spread == :one_line { ", " } else { ",\n" }
