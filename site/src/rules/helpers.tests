@@ -15,6 +15,8 @@ pub fn request(kind: Kind, typed: Str) -> Request {
   Request { kind, site: shop, target: address.read_resource(typed, shop) }
 }
 
+pub const meta_tag = `<meta http-equiv="Content-Security-Policy" content="img-src 'none'">`
+
 // The text of each policy in a paste.
 pub fn found_in(pasted: Str) -> List<Text> {
   paste.read_paste(pasted).policies.map(it => it.text())
