@@ -1,5 +1,5 @@
 import test_tabs { BrowserTab, becomes_true, css, open_tab }
-import ./helpers { doubtful_paste, frames_note, object_policies, open_with }
+import ./helpers { copied_link, doubtful_paste, frames_note, object_policies, open_with }
 import ./rules/helpers as samples { attribute_note, image_report, inline_message, report, tiles }
 
 with test_tabs
@@ -306,8 +306,7 @@ test "using them writes out each warning that the policies alone wouldn't give" 
 test "a link has nothing of the violations or the ticks" {
   set_time_limit(120s)
   plain = open_with("default-src 'self'; report-uri /r")
-  plain.click("Copy link")
-  expected = plain.copied() else panic("nothing was copied")
+  expected = copied_link(plain)
   tab = open_reports()
   tab.click("Tick all")
   tab.click("Copy link")
@@ -408,8 +407,7 @@ test "wildcards are part of the work for a reload, Clear and Undo" {
 test "a link leaves wildcards out, and can't turn them on" {
   set_time_limit(120s)
   tab = open_tiles()
-  tab.click("Copy link")
-  expected = tab.copied() else panic("nothing was copied")
+  expected = copied_link(tab)
   tab.click(wildcards)
   tab.click("Copy policy 1")
   tab.click("Copy link")

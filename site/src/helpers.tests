@@ -25,3 +25,10 @@ pub const doubtful_paste = """
   Header edit Content-Security-Policy a b
   Header set Content-Security-Policy-Report-Only $csp
   """
+
+// If the page is expected to ask first, this agrees.
+pub fn copied_link(tab: BrowserTab, is_asked: Bool = false) -> Text {
+  tab.click("Copy link")
+  if is_asked { tab.click("Copy anyway") }
+  tab.copied() else panic("nothing was copied")
+}

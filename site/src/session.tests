@@ -1,5 +1,5 @@
-import test_tabs { css, open_tab }
-import ./helpers { open_with }
+import test_tabs { BrowserTab, css, open_tab }
+import ./helpers { copied_link, open_with }
 import ./rules/address { Address }
 import ./rules/paste/responses { Form, JsonForm, Sent, Spread, in_json, other_names, printed }
 
@@ -55,15 +55,18 @@ test "work outlasts a reload, and each tab has its own" {
   expect second.value("Policy") == "img-src second.example"
 }
 
+fn address_in(copied: Str) -> Text { "/#{copied.cut('#').1 else ""}" }
+
+fn open_as_friend(copied: Str) -> BrowserTab { open_tab(address_in(copied), browser: "friend") }
+
 test "a link carries the policy and the test, but no other header" {
   tab = open_with("set-cookie: secret\ncontent-security-policy: img-src a.example/%41+b")
   tab.type("Your site's address", "mine.example")
   tab.click("Test an address for images")
-  tab.click("Copy link")
-  copied = tab.copied() else panic("nothing was copied")
+  copied = copied_link(tab)
   expect not copied.contains("secret")
 
-  friend = open_tab("/#{copied.cut('#').1 else ""}", browser: "friend")
+  friend = open_as_friend(copied)
   expect friend.value("Policy") == "Content-Security-Policy: img-src a.example/%41+b"
   expect friend.value("Your site's address") == "mine.example"
   friend.click("Test an address")
@@ -82,9 +85,7 @@ test "a link leaves out both addresses' secrets, and my own boxes keep them" {
   tab.type("Your site's address", site)
   tab.click("Test an address for images")
   tab.type("Resource address", image)
-  tab.click("Copy link")
-  copied = tab.copied() else panic("nothing was copied")
-  friend = open_tab("/#{copied.cut('#').1 else ""}", browser: "friend")
+  friend = open_as_friend(copied_link(tab))
   friend.click("Test an address")
   expect friend.value("Your site's address") == "https://shop.example/cart"
   expect friend.value("Resource address") == "https://cdn.example/p/1.png"
@@ -95,8 +96,7 @@ test "a link leaves out both addresses' secrets, and my own boxes keep them" {
   expect tab.value("Your site's address") == site and tab.value("Resource address") == image
 
   tab.type("Resource address", "https://bob:pw@cdn.example:port/1.png?token=S2")
-  tab.click("Copy link")
-  friend.visit("/#{tab.copied()?.cut('#').1 else ""}")
+  friend.visit(address_in(copied_link(tab)))
   expect friend.value("Resource address") == ""
 }
 
@@ -140,10 +140,9 @@ test "a link has nothing of a Report-To header, or of the cookie after it" {
       set-cookie{between}session=SECRET; Path=/
       content-security-policy{between}default-src 'self'
       """)
-    tab.click("Copy link")
-    copied = tab.copied() else panic("nothing was copied")
+    copied = copied_link(tab)
     expect not copied.contains("SECRET") and not copied.contains("max_age")
-    tab.visit("/#{copied.cut('#').1 else ""}")
+    tab.visit(address_in(copied))
     expect tab.value("Policy") == "Content-Security-Policy: default-src 'self'"
   }
 }
@@ -178,8 +177,7 @@ test "the copied link has just the policies, among every sort of other header" {
     Content-Security-Policy: default-src 'self'; object-src 'none'
     Content-Security-Policy-Report-Only: upgrade-insecure-requests
     """)
-  tab.click("Copy link")
-  expected = tab.copied() else panic("nothing was copied")
+  expected = copied_link(tab)
   expect expected.contains("object-src") and expected.contains("Report-Only")
   for form in Form.all {
     tab.type("Policy", "")
@@ -288,10 +286,9 @@ test "so does a link from JSON, whose strings can hold anything" (values: List<T
 
 test "a link warns that a policy in a variable is left out" {
   tab = open_with("add_header Content-Security-Policy $SECRET;\n\nimg-src *")
-  tab.click("Copy link")
-  copied = tab.copied() else panic("nothing was copied")
+  copied = copied_link(tab)
   expect not copied.contains("SECRET")
-  friend = open_tab("/#{copied.cut('#').1 else ""}", browser: "friend")
+  friend = open_as_friend(copied)
   expect friend.has_text(css("main"), "Another policy is in a variable")
 }
 
@@ -313,11 +310,9 @@ test "a link opens with the same answers and warnings, and without the config's 
     Header set Content-Security-Policy-Report-Only $csp
     """)
   expect tab.count(css("main > .alert")) == 3
-  tab.click("Copy link")
-  tab.click("Copy anyway")
-  copied = tab.copied() else panic("nothing was copied")
+  copied = copied_link(tab, is_asked: true)
   expect not copied.contains("SECRET")
-  friend = open_tab("/#{copied.cut('#').1 else ""}", browser: "friend")
+  friend = open_as_friend(copied)
   expect friend.texts(css("main > .alert, .reach")) == tab.texts(css("main > .alert, .reach"))
   expect survives_link(friend.value("Policy"))
 }
@@ -330,9 +325,7 @@ test "a tag that a browser ignores is warned of, with or without a policy, and i
   tab.type("Policy", "font-src b\n{page}")
   expect tab.texts(css(".found li")) == ["Policy 1 1 directive"]
   expect tab.has_text(css("main"), warning)
-  tab.click("Copy link")
-  copied = tab.copied() else panic("nothing was copied")
-  friend = open_tab("/#{copied.cut('#').1 else ""}", browser: "friend")
+  friend = open_as_friend(copied_link(tab))
   expect friend.has_text(css("main"), warning) and not friend.value("Policy").contains("img-src")
 }
 
@@ -350,10 +343,8 @@ test "a link with mistakes is shown first, and only copied if that's agreed" {
   tab.press("escape")
   expect tab.count(css("dialog")) == 0 and tab.copied() is none
 
-  tab.click("Copy link")
-  tab.click("Copy anyway")
-  copied = tab.copied() else panic("nothing was copied")
-  friend = open_tab("/#{copied.cut('#').1 else ""}", browser: "friend")
+  copied = copied_link(tab, is_asked: true)
+  friend = open_as_friend(copied)
   expect friend.value("Policy") == shown and friend.texts(css(".tally")) == ["Ignored: 2"]
 
   // One yes doesn't cover the next link.
