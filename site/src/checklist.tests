@@ -6,6 +6,8 @@ with test_tabs
 
 const box = "Reports and console messages"
 
+const allow_image = "Allow image https://b.example/a.png"
+
 fn open_violations(policy: Str, lines: [Text]) -> BrowserTab {
   tab = open_with(policy)
   tab.click("Violations")
@@ -24,8 +26,22 @@ fn open_reports() -> BrowserTab {
   ])
 }
 
+fn open_console_messages() -> BrowserTab {
+  open_violations("Content-Security-Policy-Report-Only: default-src 'self'", [
+    `cart:12 Loading the stylesheet 'https://fonts.example/css?family=A' violates the following Content Security Policy directive: "default-src 'self'". Note that 'style-src-elem' was not explicitly set, so 'default-src' is used as a fallback. The action has been blocked.`,
+    `[Report Only] Refused to connect to 'wss://live.example/s' because it violates the following Content Security Policy directive: "connect-src 'none'".`,
+    "GET https://shop.example/favicon.ico 404 (Not Found)",
+    `[{"type":"csp-violation","body":{"documentURL":"https://shop.example/","effectiveDirective":"frame-src","blockedURL":"https://video.example"}}]`,
+  ])
+}
+
 fn total(tab: BrowserTab) -> Text { tab.texts(css(".total")).join("") }
-const allow_image = "Allow image https://b.example/a.png"
+
+fn shown(tab: BrowserTab) -> List<Text> { tab.texts(css(".mend pre")) }
+
+fn notes_in(tab: BrowserTab) -> List<Text> { tab.texts(css(".mend .alert")) }
+
+// The rows and their ticks.
 
 test "the rows are counted and judged, and none starts ticked" {
   set_time_limit(120s)
@@ -43,15 +59,6 @@ test "the rows are counted and judged, and none starts ticked" {
     and tab.count(css(".resource :checked")) == 5
   tab.click("Untick all")
   expect tab.count(css(".resource :checked")) == 0
-}
-
-fn open_console_messages() -> BrowserTab {
-  open_violations("Content-Security-Policy-Report-Only: default-src 'self'", [
-    `cart:12 Loading the stylesheet 'https://fonts.example/css?family=A' violates the following Content Security Policy directive: "default-src 'self'". Note that 'style-src-elem' was not explicitly set, so 'default-src' is used as a fallback. The action has been blocked.`,
-    `[Report Only] Refused to connect to 'wss://live.example/s' because it violates the following Content Security Policy directive: "connect-src 'none'".`,
-    "GET https://shop.example/favicon.ico 404 (Not Found)",
-    `[{"type":"csp-violation","body":{"documentURL":"https://shop.example/","effectiveDirective":"frame-src","blockedURL":"https://video.example"}}]`,
-  ])
 }
 
 test "messages and reports are judged by my policies, and the rest is listed" {
@@ -146,8 +153,7 @@ test "there are no rows until the site is known, and then only its own" {
   expect tab.texts(css(".skipped h3")) == ["Not from your site's origin"]
 }
 
-fn shown(tab: BrowserTab) -> List<Text> { tab.texts(css(".mend pre")) }
-fn notes_in(tab: BrowserTab) -> List<Text> { tab.texts(css(".mend .alert")) }
+// The mended policies.
 
 test "the mended policy is marked and copied, and its notes follow the ticks" {
   set_time_limit(120s)
@@ -170,6 +176,34 @@ test "the mended policy is marked and copied, and its notes follow the ticks" {
   tab.click("Copy policy 1")
   expect tab.copied() == shown(tab)[0]
 }
+
+test "a report-only policy is mended in its own header" {
+  set_time_limit(120s)
+  tab = open_console_messages()
+  tab.click("Tick all")
+  expect shown(tab) == [
+    "Content-Security-Policy-Report-Only: connect-src 'self' wss://live.example; frame-src 'self' https://video.example; style-src 'self' https://fonts.example; default-src 'self'",
+  ]
+}
+
+test "each sort of note is put in words" {
+  set_time_limit(120s)
+  addresses = ["https://cdn.example/js/", "https://cdn.example/a.js", "https://cdn.example/b.js"]
+  tab = open_violations(
+    "default-src 'unsafe-hashes' 'inline-speculation-rules'",
+    addresses.map(it => report("script-src-elem", it))
+      + [inline_message("Executing inline script")],
+  )
+  tab.click("Tick all")
+  expect notes_in(tab) == [
+    "This allows every script in the folder https://cdn.example/js/, and workers too.",
+    "This allows workers from the 2 added script files too.",
+    "This allows script files and event handlers with the added hash too.",
+    "This allows inline speculation rules too, since Chromium reads 'inline-speculation-rules' from the new script-src and not from default-src.",
+  ]
+}
+
+// Objects, which may open frames.
 
 test "an object that's only refused as a frame is blocked, and its mend says what it opens" {
   set_time_limit(120s)
@@ -223,31 +257,7 @@ test "an object at data: can be let in as a frame, but not as an object" {
   expect tab.is_disabled("Allow object data:") and tab.has_text(css(".why"), "run any code")
 }
 
-test "a report-only policy is mended in its own header" {
-  set_time_limit(120s)
-  tab = open_console_messages()
-  tab.click("Tick all")
-  expect shown(tab) == [
-    "Content-Security-Policy-Report-Only: connect-src 'self' wss://live.example; frame-src 'self' https://video.example; style-src 'self' https://fonts.example; default-src 'self'",
-  ]
-}
-
-test "each sort of note is put in words" {
-  set_time_limit(120s)
-  addresses = ["https://cdn.example/js/", "https://cdn.example/a.js", "https://cdn.example/b.js"]
-  tab = open_violations(
-    "default-src 'unsafe-hashes' 'inline-speculation-rules'",
-    addresses.map(it => report("script-src-elem", it))
-      + [inline_message("Executing inline script")],
-  )
-  tab.click("Tick all")
-  expect notes_in(tab) == [
-    "This allows every script in the folder https://cdn.example/js/, and workers too.",
-    "This allows workers from the 2 added script files too.",
-    "This allows script files and event handlers with the added hash too.",
-    "This allows inline speculation rules too, since Chromium reads 'inline-speculation-rules' from the new script-src and not from default-src.",
-  ]
-}
+// Use these policies.
 
 test "the mended policies can be used, and that can be undone" {
   set_time_limit(120s)
@@ -303,26 +313,7 @@ test "using them writes out each warning that the policies alone wouldn't give" 
     """
 }
 
-test "a link has nothing of the violations or the ticks" {
-  set_time_limit(120s)
-  plain = open_with("default-src 'self'; report-uri /r")
-  expected = copied_link(plain)
-  tab = open_reports()
-  tab.click("Tick all")
-  tab.click("Copy link")
-  expect tab.copied() == expected and not expected.contains("img.example")
-}
-
-test "a link can't bring violations or ticks, and Undo brings back those that it replaced" {
-  set_time_limit(120s)
-  tab = open_violations("img-src 'none'", [image_report()])
-  tab.click("Tick all")
-  forged = `{"site":"shop.example","pasted":"img-src a","violations":"a","ticks":["image data:"]}`
-  tab.visit("/#{forged.percent_encode()}")
-  expect tab.value("Policy") == "img-src a" and tab.value(box) == ""
-  tab.click("Undo")
-  expect tab.value(box) == image_report() and tab.is_checked(allow_image)
-}
+// Wildcards.
 
 const wildcards = "Use wildcards"
 
@@ -377,6 +368,46 @@ test "the policies are used as they're shown, wildcards and all" {
   expect tab.texts(css(".outcome")) == List.filled(3, Text("Already allowed"))
 }
 
+// Links.
+
+test "a link has nothing of the violations or the ticks" {
+  set_time_limit(120s)
+  plain = open_with("default-src 'self'; report-uri /r")
+  expected = copied_link(plain)
+  tab = open_reports()
+  tab.click("Tick all")
+  tab.click("Copy link")
+  expect tab.copied() == expected and not expected.contains("img.example")
+}
+
+test "a link can't bring violations or ticks, and Undo brings back those that it replaced" {
+  set_time_limit(120s)
+  tab = open_violations("img-src 'none'", [image_report()])
+  tab.click("Tick all")
+  forged = `{"site":"shop.example","pasted":"img-src a","violations":"a","ticks":["image data:"]}`
+  tab.visit("/#{forged.percent_encode()}")
+  expect tab.value("Policy") == "img-src a" and tab.value(box) == ""
+  tab.click("Undo")
+  expect tab.value(box) == image_report() and tab.is_checked(allow_image)
+}
+
+test "a link leaves wildcards out, and can't turn them on" {
+  set_time_limit(120s)
+  tab = open_tiles()
+  expected = copied_link(tab)
+  tab.click(wildcards)
+  tab.click("Copy policy 1")
+  tab.click("Copy link")
+  expect tab.copied() == expected
+
+  forged = `{"site":"shop.example","pasted":"img-src a","uses_wildcards":true}`
+  tab.visit("/#{forged.percent_encode()}")
+  tab.paste(box, image_report())
+  expect tab.value("Policy") == "img-src a" and not tab.is_checked(wildcards)
+}
+
+// What's kept over a reload.
+
 test "wildcards are part of the work for a reload, Clear and Undo" {
   set_time_limit(120s)
   tab = open_tiles()
@@ -402,21 +433,6 @@ test "wildcards are part of the work for a reload, Clear and Undo" {
   tab.set_storage_full(true)
   tab.click(wildcards)
   expect tab.is_visible("This browser has no room to keep these over a reload.")
-}
-
-test "a link leaves wildcards out, and can't turn them on" {
-  set_time_limit(120s)
-  tab = open_tiles()
-  expected = copied_link(tab)
-  tab.click(wildcards)
-  tab.click("Copy policy 1")
-  tab.click("Copy link")
-  expect tab.copied() == expected
-
-  forged = `{"site":"shop.example","pasted":"img-src a","uses_wildcards":true}`
-  tab.visit("/#{forged.percent_encode()}")
-  tab.paste(box, image_report())
-  expect tab.value("Policy") == "img-src a" and not tab.is_checked(wildcards)
 }
 
 test "work that an earlier version of the page saved still opens, and is saved the same way" {
@@ -500,6 +516,8 @@ test "the page says if the violations can't be kept, and a reload shows no older
   tab.click("Violations")
   expect tab.value(box) == "" and tab.value("Policy") == "default-src 'self'"
 }
+
+// The whole tab.
 
 test "the tab fits a phone, even with long addresses" {
   set_time_limit(120s)

@@ -5,6 +5,14 @@ import ./rules/paste/responses { Form, JsonForm, Sent, Spread, in_json, other_na
 
 with test_tabs
 
+fn fragment_path(copied: Str) -> Text { "/#{copied.cut('#').1 else ""}" }
+
+fn open_as_friend(copied: Str) -> BrowserTab { open_tab(fragment_path(copied), browser: "friend") }
+
+fn fragment_from(typed: Shared) -> Text { fragment_for(for_link(typed)) }
+
+// Examples, Clear, Undo and a reload.
+
 test "each example has a blocked resource, and says why" {
   tab = open_tab("/")
   tab.click("Test an address")
@@ -46,6 +54,16 @@ test "clearing can be undone" {
   expect tab.value("Policy") == "img-src mine.example"
 }
 
+test "a late Undo doesn't lose what was typed since" {
+  tab = open_with("img-src old.example")
+  tab.click("Clear")
+  tab.type("Policy", "img-src new.example")
+  tab.click("Undo")
+  expect tab.value("Policy") == "img-src old.example"
+  tab.click("Undo")
+  expect tab.value("Policy") == "img-src new.example"
+}
+
 test "work outlasts a reload, and each tab has its own" {
   first = open_with("img-src first.example")
   second = open_with("img-src second.example")
@@ -55,9 +73,7 @@ test "work outlasts a reload, and each tab has its own" {
   expect second.value("Policy") == "img-src second.example"
 }
 
-fn address_in(copied: Str) -> Text { "/#{copied.cut('#').1 else ""}" }
-
-fn open_as_friend(copied: Str) -> BrowserTab { open_tab(address_in(copied), browser: "friend") }
+// Opening a link.
 
 test "a link carries the policy and the test, but no other header" {
   tab = open_with("set-cookie: secret\ncontent-security-policy: img-src a.example/%41+b")
@@ -75,29 +91,6 @@ test "a link carries the policy and the test, but no other header" {
   friend.type("Policy", "img-src *")
   friend.reload()
   expect friend.value("Policy") == "img-src *"
-}
-
-test "a link leaves out both addresses' secrets, and my own boxes keep them" {
-  set_time_limit(120s)
-  site = "https://ann:hunter2@shop.example/cart?session=S1"
-  image = "https://bob:pw@cdn.example/p/1.png?token=S2#S3"
-  tab = open_with("img-src https://cdn.example/p/")
-  tab.type("Your site's address", site)
-  tab.click("Test an address for images")
-  tab.type("Resource address", image)
-  friend = open_as_friend(copied_link(tab))
-  friend.click("Test an address")
-  expect friend.value("Your site's address") == "https://shop.example/cart"
-  expect friend.value("Resource address") == "https://cdn.example/p/1.png"
-  expect friend.texts(css(".verdict h2")) == ["This image is allowed"]
-
-  tab.reload()
-  tab.click("Test an address")
-  expect tab.value("Your site's address") == site and tab.value("Resource address") == image
-
-  tab.type("Resource address", "https://bob:pw@cdn.example:port/1.png?token=S2")
-  friend.visit(address_in(copied_link(tab)))
-  expect friend.value("Resource address") == ""
 }
 
 test "an older link opens with its addresses whole" {
@@ -122,15 +115,7 @@ test "a link can't ask about inline code, which has no address" {
   expect tab.value("Policy") == "img-src *"
 }
 
-test "a late Undo doesn't lose what was typed since" {
-  tab = open_with("img-src old.example")
-  tab.click("Clear")
-  tab.type("Policy", "img-src new.example")
-  tab.click("Undo")
-  expect tab.value("Policy") == "img-src old.example"
-  tab.click("Undo")
-  expect tab.value("Policy") == "img-src new.example"
-}
+// A link has none of the paste's other lines.
 
 test "a link has nothing of a Report-To header, or of the cookie after it" {
   for between in [": ", "\n", ":\n"] {
@@ -142,12 +127,54 @@ test "a link has nothing of a Report-To header, or of the cookie after it" {
       """)
     copied = copied_link(tab)
     expect not copied.contains("SECRET") and not copied.contains("max_age")
-    tab.visit(address_in(copied))
+    tab.visit(fragment_path(copied))
     expect tab.value("Policy") == "Content-Security-Policy: default-src 'self'"
   }
 }
 
-fn fragment_from(typed: Shared) -> Text { fragment_for(for_link(typed)) }
+test "a command below the policy changes no verdict, and stays out of the link" {
+  command = "$ curl -H 'Authorization: Bearer SECRET' https://api.example/"
+  tab = open_with("content-security-policy: default-src 'self'\n{command}")
+  expect tab.is_visible("Skipped 1 line of the paste")
+  tab.click("Test an address")
+  tab.type("Resource address", "https://api.example/a.js")
+  expect tab.texts(css(".verdict h2")) == ["This script is blocked"]
+  tab.click("Copy link")
+  expect tab.copied() is some(copied) and not copied.contains("SECRET")
+}
+
+test "a mixed paste gives its policies and skipped lines in order, and a link has only the policies" {
+  set_time_limit(120s)
+  lines: List<Text> = [
+    `# add_header Content-Security-Policy "img-src old.example";`,
+    "expires 30d;",
+    `add_header Content-Security-Policy "img-src a.example"; add_header Content-Security-Policy-Report-Only "img-src b.example";`,
+    `12:00:01 INFO {"set-cookie":"sid=SECRET","content-security-policy":"img-src c.example"}`,
+    `<meta http-equiv="Content-Security-Policy" content="img-src d.example">`,
+    "$ export TOKEN=SECRET",
+  ]
+  for ending in ["\n", "\r\n"] {
+    expect paste.read_paste(lines.join(ending)).skipped
+      == [lines[1], `"set-cookie": "sid=SECRET"`, lines[5], lines[0]]
+    expect link.policy_text(lines.join(ending)) == """
+      Content-Security-Policy: img-src a.example
+      Content-Security-Policy-Report-Only: img-src b.example
+      Content-Security-Policy: img-src c.example
+      <meta http-equiv="Content-Security-Policy" content="img-src d.example">
+      """
+  }
+
+  tab = open_with(lines.join("\n"))
+  expect tab.is_visible("Skipped 4 lines of the paste")
+  tab.click("Test an address for images")
+  tab.type("Resource address", "https://c.example/1.png")
+  expect tab.texts(css(".verdict h2")) == ["This image is blocked by policy 1 and policy 4"]
+  tab.click("Copy link")
+  expect tab.count(css("dialog")) == 0
+  expect tab.copied() is some(copied)
+    and not copied.contains("SECRET")
+    and not copied.contains("old.example")
+}
 
 // The link to a response that has only these headers' policies.
 fn plain_fragment(headers: [Sent]) -> Text {
@@ -187,11 +214,40 @@ test "the copied link has just the policies, among every sort of other header" {
   }
 }
 
+// A link has none of the addresses' secrets.
+
+test "a link leaves out both addresses' secrets, and my own boxes keep them" {
+  set_time_limit(120s)
+  site = "https://ann:hunter2@shop.example/cart?session=S1"
+  image = "https://bob:pw@cdn.example/p/1.png?token=S2#S3"
+  tab = open_with("img-src https://cdn.example/p/")
+  tab.type("Your site's address", site)
+  tab.click("Test an address for images")
+  tab.type("Resource address", image)
+  friend = open_as_friend(copied_link(tab))
+  friend.click("Test an address")
+  expect friend.value("Your site's address") == "https://shop.example/cart"
+  expect friend.value("Resource address") == "https://cdn.example/p/1.png"
+  expect friend.texts(css(".verdict h2")) == ["This image is allowed"]
+
+  tab.reload()
+  tab.click("Test an address")
+  expect tab.value("Your site's address") == site and tab.value("Resource address") == image
+
+  tab.type("Resource address", "https://bob:pw@cdn.example:port/1.png?token=S2")
+  friend.visit(fragment_path(copied_link(tab)))
+  expect friend.value("Resource address") == ""
+}
+
 // The parts of an address, as a person might type it.
 const starts: List<Text> = ["https://", "HTTP://", "wss://", "//", "", "blob:https://", "file://"]
+
 const users: List<Text> = ["", "SECRET@", "SECRET:SECRET@", ":SECRET@", "SECRET:a@SECRET@"]
+
 const hosts: List<Text> = ["cdn.example", "localhost:3000", "[::1]", "cdn.example:port", ""]
+
 const paths: List<Text> = ["/p", "/1.png", "/vue@3", "/a%2F..%2Fb", "/..", "/a b ", "/it's", "//a"]
+
 const tails: List<Text> = ["", "?SECRET", "#SECRET", "?a=SECRET@b/c#SECRET?", "?"]
 
 data Typed { start: u8, user: u8, host: u8, path: List<u8>, tail: u8, is_quoted: Bool }
@@ -227,6 +283,8 @@ test "a link has no secret of either address, and asks about the same two" (
     expect (typed, addresses_in(shared)) == (typed, (own, asked))
   }
 }
+
+// A link gives back its policies and their warnings.
 
 fn survives_link(pasted: Str) -> Bool {
   fragment = fragment_from(Shared { pasted }).percent_decode() else return false
@@ -292,17 +350,6 @@ test "a link warns that a policy in a variable is left out" {
   expect friend.has_text(css("main"), "Another policy is in a variable")
 }
 
-test "a command below the policy changes no verdict, and stays out of the link" {
-  command = "$ curl -H 'Authorization: Bearer SECRET' https://api.example/"
-  tab = open_with("content-security-policy: default-src 'self'\n{command}")
-  expect tab.is_visible("Skipped 1 line of the paste")
-  tab.click("Test an address")
-  tab.type("Resource address", "https://api.example/a.js")
-  expect tab.texts(css(".verdict h2")) == ["This script is blocked"]
-  tab.click("Copy link")
-  expect tab.copied() is some(copied) and not copied.contains("SECRET")
-}
-
 test "a link opens with the same answers and warnings, and without the config's other lines" {
   tab = open_with("""
     Header set Content-Security-Policy "script-src 'nonce-$id' 'unsafe-inline'"
@@ -328,6 +375,8 @@ test "a tag that a browser ignores is warned of, with or without a policy, and i
   friend = open_as_friend(copied_link(tab))
   expect friend.has_text(css("main"), warning) and not friend.value("Policy").contains("img-src")
 }
+
+// Copy link asks first about stray text.
 
 test "a link with mistakes is shown first, and only copied if that's agreed" {
   set_time_limit(120s)
@@ -365,37 +414,4 @@ test "opening other work withdraws the question, and copies nothing" {
   tab.visit("/#{`{"pasted":"img-src TOKEN=SECRET"}`.percent_encode()}")
   expect tab.value("Policy") == "img-src TOKEN=SECRET"
   expect tab.count(css("dialog")) == 0 and tab.copied() is none
-}
-
-test "a mixed paste gives its policies and skipped lines in order, and a link has only the policies" {
-  set_time_limit(120s)
-  lines: List<Text> = [
-    `# add_header Content-Security-Policy "img-src old.example";`,
-    "expires 30d;",
-    `add_header Content-Security-Policy "img-src a.example"; add_header Content-Security-Policy-Report-Only "img-src b.example";`,
-    `12:00:01 INFO {"set-cookie":"sid=SECRET","content-security-policy":"img-src c.example"}`,
-    `<meta http-equiv="Content-Security-Policy" content="img-src d.example">`,
-    "$ export TOKEN=SECRET",
-  ]
-  for ending in ["\n", "\r\n"] {
-    expect paste.read_paste(lines.join(ending)).skipped
-      == [lines[1], `"set-cookie": "sid=SECRET"`, lines[5], lines[0]]
-    expect link.policy_text(lines.join(ending)) == """
-      Content-Security-Policy: img-src a.example
-      Content-Security-Policy-Report-Only: img-src b.example
-      Content-Security-Policy: img-src c.example
-      <meta http-equiv="Content-Security-Policy" content="img-src d.example">
-      """
-  }
-
-  tab = open_with(lines.join("\n"))
-  expect tab.is_visible("Skipped 4 lines of the paste")
-  tab.click("Test an address for images")
-  tab.type("Resource address", "https://c.example/1.png")
-  expect tab.texts(css(".verdict h2")) == ["This image is blocked by policy 1 and policy 4"]
-  tab.click("Copy link")
-  expect tab.count(css("dialog")) == 0
-  expect tab.copied() is some(copied)
-    and not copied.contains("SECRET")
-    and not copied.contains("old.example")
 }
