@@ -7,6 +7,43 @@ fn in_row(tab: BrowserTab, kind: Str, part: Str) -> List<Text> {
   tab.texts(css("[data-kind={kind}] {part}"))
 }
 
+// What was found in the paste.
+
+test "with no policy, the page says what to paste" {
+  tab = open_with("")
+  expect tab.is_visible("Paste a policy to begin")
+  tab.type("Policy", "hello")
+  expect tab.is_visible("There's no policy in that text")
+}
+
+test "a header below the policy changes no row, and leaves nothing to tidy" {
+  tab = open_with("""
+    HTTP/2 200
+    content-security-policy: default-src 'self'; object-src 'none'
+    report-to: \{"group":"csp","max_age":86400}
+    """)
+  expect tab.texts(css(".found li")) == ["Policy 1 2 directives"]
+  expect tab.is_visible("Skipped 2 lines of the paste")
+  expect in_row(tab, "object", ".reach") == ["All blocked"]
+  tab.click("By directive")
+  expect tab.is_visible("There's nothing that the page can safely tidy.")
+}
+
+test "a config that unsets the header and then sets it gets the verdicts of what it sets" {
+  tab = open_with("""
+    Header unset Content-Security-Policy
+    Header always set Content-Security-Policy "default-src 'self'; img-src *"
+    """)
+  expect tab.texts(css(".found li")) == ["Policy 1 2 directives"]
+  expect tab.is_visible("Skipped 1 line of the paste")
+  expect in_row(tab, "image", ".reach") == ["Any host"]
+  tab.click("Test an address")
+  tab.type("Resource address", "https://evil.example/a.js")
+  expect tab.texts(css(".verdict h2")) == ["This script is blocked"]
+}
+
+// By resource.
+
 test "the first visit explains the example, row by row" {
   tab = open_tab("/")
   expect tab.texts(css(".governor")) == [
@@ -64,124 +101,16 @@ test "each policy has its own line in a row" {
   expect in_row(tab, "image", ".reach") == ["Any host"]
 }
 
-test "with no policy, the page says what to paste" {
-  tab = open_with("")
-  expect tab.is_visible("Paste a policy to begin")
-  tab.type("Policy", "hello")
-  expect tab.is_visible("There's no policy in that text")
-}
-
 test "a directive that's dropped isn't called unset, and a misspelled one is still shown" {
   tab = open_with("default-src *; img-src ‘self’; scirpt-src 'none'")
   expect in_row(tab, "image", "li") == ["img-src ignored", "default-src"]
   expect tab.texts(css(".strays del")) == ["scirpt-src 'none'"]
 }
 
-test "each directive says what it governs, and the tidy copy leaves nothing more to tidy" {
-  tab = open_with("script-src 'self' shop.example; child-src *; script-src *; report-uri /r")
-  tab.click("By directive")
-  expect tab.texts(css(".purpose")) == [
-    "Governs scripts, inline scripts, event handlers, eval().",
-    "Governs frames, workers.",
-    "Sends reports of violations to these addresses.",
-  ]
-  expect tab.texts(css(".ignored del")) == ["script-src *"]
-
-  tidy = "Content-Security-Policy: script-src 'self'; child-src *; report-uri /r"
-  tab.click(css(".tidy button"))
-  expect tab.copied() == tidy
-  tab.type("Policy", tidy)
-  expect tab.is_visible("There's nothing that the page can safely tidy.")
-}
-
-test "every panel fits a phone, even with long entries" {
-  set_time_limit(120s)
-  long = "https://{"a".repeat(60)}.example/{"b".repeat(90)}"
-  tab = open_with("default-src {long} {long}; {long}")
-  tab.resize(360, 800)
-  for panel in ["Test an address", "By directive", "By resource"] {
-    tab.click(panel)
-    expect not tab.overflows_horizontally(css("html"))
-  }
-}
-
-test "random use doesn't break the page" {
-  set_time_limit(120s)
-  open_tab("/").run_random_steps(60)
-}
-
-test "there's no tidy copy until the site is known, since a bare host takes its scheme" {
-  tab = open_with("img-src a.example https:")
-  tab.click("By directive")
-  expect tab.count(css(".tidy button")) == 1
-  for site in ["", "http://shop.example"] {
-    tab.type("Your site's address", site)
-    expect tab.count(css(".tidy button")) == 0
-  }
-}
-
-test "each policy has its own directives and its own count of notes" {
-  tab = open_with("img-src a.example, font-src b.example b.example")
-  tab.click("By directive")
-  expect tab.texts(css(".directive dt")) == ["img-src", "font-src"]
-  expect tab.texts(css(".found li:last-child .tally")) == ["Redundant: 1"]
-  expect tab.count(css(".tally")) == 1
-}
-
-test "a header below the policy changes no row, and leaves nothing to tidy" {
-  tab = open_with("""
-    HTTP/2 200
-    content-security-policy: default-src 'self'; object-src 'none'
-    report-to: \{"group":"csp","max_age":86400}
-    """)
-  expect tab.texts(css(".found li")) == ["Policy 1 2 directives"]
-  expect tab.is_visible("Skipped 2 lines of the paste")
-  expect in_row(tab, "object", ".reach") == ["All blocked"]
-  tab.click("By directive")
-  expect tab.is_visible("There's nothing that the page can safely tidy.")
-}
-
 test "a colon after a bare policy's first directive is explained" {
   tab = open_with("default-src: 'self'; img-src *")
   expect tab.texts(css(".strays del")) == ["default-src: 'self'"]
   expect tab.has_text(css(".strays"), "that it has no colon")
-}
-
-test "a config that unsets the header and then sets it gets the verdicts of what it sets" {
-  tab = open_with("""
-    Header unset Content-Security-Policy
-    Header always set Content-Security-Policy "default-src 'self'; img-src *"
-    """)
-  expect tab.texts(css(".found li")) == ["Policy 1 2 directives"]
-  expect tab.is_visible("Skipped 1 line of the paste")
-  expect in_row(tab, "image", ".reach") == ["Any host"]
-  tab.click("Test an address")
-  tab.type("Resource address", "https://evil.example/a.js")
-  expect tab.texts(css(".verdict h2")) == ["This script is blocked"]
-}
-
-test "a policy in a variable gets no verdict, and the page says what to paste" {
-  tab = open_with("""
-    set $csp "default-src 'self'; img-src *";
-    add_header Content-Security-Policy $csp always;
-    """)
-  expect tab.texts(css(".found li")) == []
-  expect tab.is_visible("Skipped 2 lines of the paste")
-  expect tab.is_visible("The policy is in a variable")
-  expect tab.has_text(css("main"), "Paste its value, or the response's headers.")
-  expect not tab.is_visible("Test an address")
-}
-
-test "answers about a written policy say that one in a variable is left out" {
-  written = `add_header Content-Security-Policy "img-src *";`
-  tab = open_with("add_header Content-Security-Policy $csp;\n{written}")
-  expect tab.has_text(
-    css("main .alert"),
-    "Another policy is in a variable, and these answers leave it out.",
-  )
-  expect in_row(tab, "image", ".reach") == ["Any host"]
-  tab.type("Policy", written)
-  expect tab.count(css("main .alert")) == 0
 }
 
 test "a sandbox blocks a plugin, but not an object that holds a page" {
@@ -239,6 +168,45 @@ test "only the row where eval goes by trust adds that Chromium may run any strin
   expect tab.count(css(".caveat")) == 0
 }
 
+// By directive.
+
+test "each directive says what it governs, and the tidy copy leaves nothing more to tidy" {
+  tab = open_with("script-src 'self' shop.example; child-src *; script-src *; report-uri /r")
+  tab.click("By directive")
+  expect tab.texts(css(".purpose")) == [
+    "Governs scripts, inline scripts, event handlers, eval().",
+    "Governs frames, workers.",
+    "Sends reports of violations to these addresses.",
+  ]
+  expect tab.texts(css(".ignored del")) == ["script-src *"]
+
+  tidy = "Content-Security-Policy: script-src 'self'; child-src *; report-uri /r"
+  tab.click(css(".tidy button"))
+  expect tab.copied() == tidy
+  tab.type("Policy", tidy)
+  expect tab.is_visible("There's nothing that the page can safely tidy.")
+}
+
+test "each policy has its own directives and its own count of notes" {
+  tab = open_with("img-src a.example, font-src b.example b.example")
+  tab.click("By directive")
+  expect tab.texts(css(".directive dt")) == ["img-src", "font-src"]
+  expect tab.texts(css(".found li:last-child .tally")) == ["Redundant: 1"]
+  expect tab.count(css(".tally")) == 1
+}
+
+test "there's no tidy copy until the site is known, since a bare host takes its scheme" {
+  tab = open_with("img-src a.example https:")
+  tab.click("By directive")
+  expect tab.count(css(".tidy button")) == 1
+  for site in ["", "http://shop.example"] {
+    tab.type("Your site's address", site)
+    expect tab.count(css(".tidy button")) == 0
+  }
+}
+
+// The warnings about a paste.
+
 fn warnings_on_every_tab(tab: BrowserTab) -> List<Text> {
   first = tab.texts(css("main > .alert"))
   for panel in ["Test an address", "By directive", "Violations", "By resource"] {
@@ -247,6 +215,34 @@ fn warnings_on_every_tab(tab: BrowserTab) -> List<Text> {
   }
 
   first
+}
+
+fn warned_of(tab: BrowserTab) -> List<Text> {
+  tab.texts(css("main > .alert")).map(text => text.words_n(4)[..3].join(" "))
+}
+
+test "a policy in a variable gets no verdict, and the page says what to paste" {
+  tab = open_with("""
+    set $csp "default-src 'self'; img-src *";
+    add_header Content-Security-Policy $csp always;
+    """)
+  expect tab.texts(css(".found li")) == []
+  expect tab.is_visible("Skipped 2 lines of the paste")
+  expect tab.is_visible("The policy is in a variable")
+  expect tab.has_text(css("main"), "Paste its value, or the response's headers.")
+  expect not tab.is_visible("Test an address")
+}
+
+test "answers about a written policy say that one in a variable is left out" {
+  written = `add_header Content-Security-Policy "img-src *";`
+  tab = open_with("add_header Content-Security-Policy $csp;\n{written}")
+  expect tab.has_text(
+    css("main .alert"),
+    "Another policy is in a variable, and these answers leave it out.",
+  )
+  expect in_row(tab, "image", ".reach") == ["Any host"]
+  tab.type("Policy", written)
+  expect tab.count(css("main .alert")) == 0
 }
 
 test "a second Header set still counts, under a warning" {
@@ -277,10 +273,6 @@ test "a nonce's placeholder is read as it's written, under a warning" {
   }
 }
 
-fn warned_of(tab: BrowserTab) -> List<Text> {
-  tab.texts(css("main > .alert")).map(text => text.words_n(4)[..3].join(" "))
-}
-
 test "the warnings keep their order, and a later response settles only the variable's" {
   var tab = open_with(doubtful_paste)
   expect tab.count(css(".found li")) == 1
@@ -297,4 +289,22 @@ test "with no policy, an ignored tag is warned of above the variable" {
   tab = open_with("{lines[0]}\n{lines[3]}")
   expect tab.count(css(".found li")) == 0 and warned_of(tab) == ["A browser ignores"]
   expect tab.texts(css("main > .alert + .empty h2")) == ["The policy is in a variable"]
+}
+
+// The whole page.
+
+test "every panel fits a phone, even with long entries" {
+  set_time_limit(120s)
+  long = "https://{"a".repeat(60)}.example/{"b".repeat(90)}"
+  tab = open_with("default-src {long} {long}; {long}")
+  tab.resize(360, 800)
+  for panel in ["Test an address", "By directive", "By resource"] {
+    tab.click(panel)
+    expect not tab.overflows_horizontally(css("html"))
+  }
+}
+
+test "random use doesn't break the page" {
+  set_time_limit(120s)
+  open_tab("/").run_random_steps(60)
 }

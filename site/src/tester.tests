@@ -12,6 +12,15 @@ fn ask_about(policy: Str, typed: Str) -> BrowserTab {
 
 fn headline(tab: BrowserTab) -> Text { tab.texts(css(".verdict h2")).join("") }
 
+fn replace_policy(tab: BrowserTab, text: Str) {
+  tab.type("Policy", "")
+  tab.paste("Policy", text)
+}
+
+fn cautions(tab: BrowserTab) -> List<Text> { tab.texts(css(".suggestion .alert")) }
+
+// The verdict and its working.
+
 test "the example's script is tested against each entry, part by part" {
   tab = open_tab("/")
   tab.click("Test an address for scripts")
@@ -49,6 +58,16 @@ test "the verdict names the policies that block" {
   expect headline(tab) == "This script is allowed"
 }
 
+test "each policy in curl's JSON has its own say" {
+  tab = ask_about(
+    `{"content-security-policy":["default-src 'self'; img-src *","img-src https://a.example"]}`,
+    "https://b.example/a.png",
+  )
+  expect tab.count(css(".found li")) == 2 and tab.count(css(".tally")) == 0
+  tab.type("Kind", "Images")
+  expect headline(tab) == "This image is blocked by policy 2"
+}
+
 test "a report, mixed content and an upgrade are each told apart from a plain yes" {
   tab = ask_about("Content-Security-Policy-Report-Only: script-src 'none'", "a.example")
   expect headline(tab) == "This script is allowed, but reported"
@@ -59,6 +78,36 @@ test "a report, mixed content and an upgrade are each told apart from a plain ye
   expect headline(tab) == "This script is allowed"
   expect tab.texts(css(".verdict dd")) == ["https", "a.example", "443", "/"]
 }
+
+test "a video is blocked before it can be upgraded, and the page says so" {
+  tab = ask_about("media-src https:", "http://a.example/b.mp4")
+  tab.type("Kind", "Audio and video")
+  expect headline(tab) == "This media file is blocked"
+  expect tab.texts(css(".verdict dd")) == ["http", "a.example", "80", "/b.mp4"]
+  expect tab.has_text(css(".verdict"), "before it would upgrade it to https")
+  tab.click(css(".suggestion button"))
+  tab.type("Policy", tab.copied() else "")
+  expect headline(tab) == "This media file is allowed"
+}
+
+test "a port is compared by its number, and the verdict's color follows" {
+  tab = ask_about("script-src a.example:8443", "a.example:9000")
+  expect tab.texts(css(".verdict.blocked dd")) == ["https", "a.example", "9000", "/"]
+  expect tab.texts(css(".failed")) == ["✗ 8443"]
+  expect tab.texts(css(".clue")) == ["a.example:8443 differs only in its port."]
+  tab.type("Resource address", "a.example:8443")
+  expect tab.count(css(".verdict.blocked, .verdict.doubtful")) == 0
+}
+
+test "a policy of 600 hosts is read to its last entry" {
+  set_time_limit(120s)
+  hosts = List.filled_by(600, number => "https://*.host-{number}.example")
+  tab = ask_about("default-src {hosts.join(" ")} a.host-599.example", "b.host-599.example")
+  expect tab.texts(css(".reason")) == ["It matches https://*.host-599.example in default-src."]
+  expect tab.texts(css(".tally")) == ["Redundant: 1"]
+}
+
+// The form, and the addresses that get no verdict.
 
 test "a nonce, a hash or a running script gets past 'strict-dynamic'" {
   tab = ask_about("default-src 'strict-dynamic' 'nonce-abc' 'sha256-def='", "a.example")
@@ -74,6 +123,13 @@ test "a nonce, a hash or a running script gets past 'strict-dynamic'" {
   expect headline(tab) == "This script is allowed"
 }
 
+test "a redirect excuses the path" {
+  tab = ask_about("script-src a.example/b.js", "a.example/c.js")
+  expect tab.texts(css(".failed")) == ["✗ just /b.js"]
+  tab.click("Reached by a redirect")
+  expect headline(tab) == "This script is allowed"
+}
+
 test "a field that's no longer shown has no effect" {
   tab = ask_about("default-src 'nonce-abc'; base-uri a.example/b/", "a.example/c")
   tab.type("Its nonce", "abc")
@@ -82,13 +138,6 @@ test "a field that's no longer shown has no effect" {
   expect headline(tab) == "This image is blocked"
   tab.type("Kind", "Base addresses")
   expect headline(tab) == "This base address is blocked"
-}
-
-test "a redirect excuses the path" {
-  tab = ask_about("script-src a.example/b.js", "a.example/c.js")
-  expect tab.texts(css(".failed")) == ["✗ just /b.js"]
-  tab.click("Reached by a redirect")
-  expect headline(tab) == "This script is allowed"
 }
 
 test "there's no verdict without both addresses" {
@@ -111,6 +160,16 @@ test "both addresses may be in quotes, but one quote alone gets no verdict" {
   expect headline(tab) == "This script is allowed"
 }
 
+test "a frame that fetches nothing gets no verdict from frame-src" {
+  tab = ask_about("default-src 'self'; frame-src javascript:", "about:blank")
+  tab.type("Kind", "Frames")
+  expect headline(tab) == "" and tab.has_text(css("main"), "no policy blocks it")
+  tab.type("Resource address", "javascript:void(0)")
+  expect headline(tab) == "" and tab.has_text(css("main"), "counts as an inline script")
+}
+
+// Suggestions.
+
 test "the suggested directive can be copied, and then lets the resource through" {
   tab = ask_about("default-src 'self'", "a.example/b.js")
   expect tab.has_text(css(".suggestion"), "It repeats what default-src allowed")
@@ -129,34 +188,6 @@ test "no entry is suggested if something else would still block the resource" {
   expect tab.count(css(".suggestion")) == 1
   tab.type("Resource address", "http://a.example")
   expect tab.count(css(".suggestion")) == 0
-}
-
-test "a policy of 600 hosts is read to its last entry" {
-  set_time_limit(120s)
-  hosts = List.filled_by(600, number => "https://*.host-{number}.example")
-  tab = ask_about("default-src {hosts.join(" ")} a.host-599.example", "b.host-599.example")
-  expect tab.texts(css(".reason")) == ["It matches https://*.host-599.example in default-src."]
-  expect tab.texts(css(".tally")) == ["Redundant: 1"]
-}
-
-test "a port is compared by its number, and the verdict's color follows" {
-  tab = ask_about("script-src a.example:8443", "a.example:9000")
-  expect tab.texts(css(".verdict.blocked dd")) == ["https", "a.example", "9000", "/"]
-  expect tab.texts(css(".failed")) == ["✗ 8443"]
-  expect tab.texts(css(".clue")) == ["a.example:8443 differs only in its port."]
-  tab.type("Resource address", "a.example:8443")
-  expect tab.count(css(".verdict.blocked, .verdict.doubtful")) == 0
-}
-
-test "a video is blocked before it can be upgraded, and the page says so" {
-  tab = ask_about("media-src https:", "http://a.example/b.mp4")
-  tab.type("Kind", "Audio and video")
-  expect headline(tab) == "This media file is blocked"
-  expect tab.texts(css(".verdict dd")) == ["http", "a.example", "80", "/b.mp4"]
-  expect tab.has_text(css(".verdict"), "before it would upgrade it to https")
-  tab.click(css(".suggestion button"))
-  tab.type("Policy", tab.copied() else "")
-  expect headline(tab) == "This media file is allowed"
 }
 
 test "the suggestion for a stream on its own port still allows it once it's upgraded" {
@@ -182,31 +213,6 @@ test "whatever the kind and port, following the suggestion is enough" {
     }
   }
 }
-
-fn replace_policy(tab: BrowserTab, text: Str) {
-  tab.type("Policy", "")
-  tab.paste("Policy", text)
-}
-
-test "a frame that fetches nothing gets no verdict from frame-src" {
-  tab = ask_about("default-src 'self'; frame-src javascript:", "about:blank")
-  tab.type("Kind", "Frames")
-  expect headline(tab) == "" and tab.has_text(css("main"), "no policy blocks it")
-  tab.type("Resource address", "javascript:void(0)")
-  expect headline(tab) == "" and tab.has_text(css("main"), "counts as an inline script")
-}
-
-test "each policy in curl's JSON has its own say" {
-  tab = ask_about(
-    `{"content-security-policy":["default-src 'self'; img-src *","img-src https://a.example"]}`,
-    "https://b.example/a.png",
-  )
-  expect tab.count(css(".found li")) == 2 and tab.count(css(".tally")) == 0
-  tab.type("Kind", "Images")
-  expect headline(tab) == "This image is blocked by policy 2"
-}
-
-fn cautions(tab: BrowserTab) -> List<Text> { tab.texts(css(".suggestion .alert")) }
 
 test "a suggestion for a script says what else it allows" {
   set_time_limit(120s)
@@ -237,6 +243,8 @@ test "so does one for a worker, but not one for an image" {
   tab.type("Kind", "Images")
   expect cautions(tab) == [] and tab.count(css(".suggestion")) == 1
 }
+
+// Objects, which are tested as frames too.
 
 test "an object's verdict says which test failed, and its suggestion opens whichever is needed" {
   set_time_limit(120s)
