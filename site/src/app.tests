@@ -293,6 +293,27 @@ test "with no policy, an ignored tag is warned of above the variable" {
 
 // The whole page.
 
+test "the README's example runs as it's shown" {
+  set_time_limit(120s)
+  first = "script-src 'self' *.cdn.example js.cdn.example"
+  tab = open_with("default-src 'self'; {first}; script-src *")
+  tab.type("Your site's address", "https://shop.example")
+  expect in_row(tab, "image", ".governor") == ["default-src"]
+  expect in_row(tab, "script", "[data-mark=redundant]") == ["js.cdn.example"]
+  expect in_row(tab, "script", "del") == ["script-src *"]
+
+  tab.click("Test an address for scripts")
+  tab.type("Resource address", "https://cdn.example/app.js")
+  expect tab.texts(css(".verdict h2")) == ["This script is blocked"]
+  expect tab.texts(css(".clue"))[0]
+    == "*.cdn.example matches only subdomains, and never cdn.example itself."
+  tab.click(css(".suggestion button"))
+  suggested = "{first} https://cdn.example/app.js"
+  expect tab.copied() == suggested
+  tab.type("Policy", "default-src 'self'; {suggested}; script-src *")
+  expect tab.texts(css(".verdict h2")) == ["This script is allowed"]
+}
+
 test "every panel fits a phone, even with long entries" {
   set_time_limit(120s)
   long = "https://{"a".repeat(60)}.example/{"b".repeat(90)}"
