@@ -15,9 +15,9 @@ import ./tester { Question }
 
 const storage_key = "work"
 
-// The violations may be megabytes, so each part of the checklist is kept under a key of its own,
+// The violations may be megabytes, so each part of the checklist is kept in a slot of its own,
 // and isn't written again when something else changes.
-table Part   | key: Str {
+table Slot   | key: Str {
   violations | "violations"
   ticks      | "ticks"
   wildcards  | "wildcards"
@@ -36,8 +36,8 @@ data Work {
 }
 
 var has_restored = false
-var last_offered = Map<Part, Text>()  // What the storage was last asked to keep.
-var unkept = Set<Part>()
+var last_offered = Map<Slot, Text>()  // What the storage was last asked to keep.
+var unkept = Set<Slot>()
 
 live shareable = Shared { site: reader.site_text, pasted: reader.pasted, question: tester.question }
 
@@ -113,23 +113,23 @@ task keep_checklist {
   run while @has_restored
   restart on checklist.pasted, checklist.ticks, checklist.uses_wildcards
 
-  for part in Part.all {
-    text = text_of(part)
-    if @last_offered.get(part) == text { continue }
-    @last_offered[part] = text
-    keep(part, text)
+  for slot in Slot.all {
+    text = text_of(slot)
+    if @last_offered.get(slot) == text { continue }
+    @last_offered[slot] = text
+    keep(slot, text)
   }
 }
 
-action keep(part: Part, text: Text) {
-  restart if running for part
+action keep(slot: Slot, text: Text) {
+  restart if running for slot
 
-  if await packing.keep(part.key, text) { @unkept.swap_remove(part) } else { @unkept.add(part) }
+  if await packing.keep(slot.key, text) { @unkept.swap_remove(slot) } else { @unkept.add(slot) }
 }
 
 // An empty text takes no room, and leaves no key.
-fn text_of(part: Part) -> Text {
-  match part {
+fn text_of(slot: Slot) -> Text {
+  match slot {
     :violations => checklist.pasted
     :ticks => checklist.ticks.keys().join("\n")
     :wildcards => if checklist.uses_wildcards { "on" } else { "" }
@@ -138,9 +138,9 @@ fn text_of(part: Part) -> Text {
 
 fn restore() {
   shared = read_shared(Storage.get(:session, storage_key) else "") else return
-  violations = await packing.kept(Part.violations.key) else ""
-  ticks = await packing.kept(Part.ticks.key) else ""
-  uses_wildcards = await packing.kept(Part.wildcards.key) is not none
+  violations = await packing.kept(Slot.violations.key) else ""
+  ticks = await packing.kept(Slot.ticks.key) else ""
+  uses_wildcards = await packing.kept(Slot.wildcards.key) is not none
   show(Work {
     shared,
     violations,
